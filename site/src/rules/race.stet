@@ -1,0 +1,100 @@
+// One race's sheet: who crossed the line in what order, and what became of the rest.
+import json { Json }
+import ./club { Fleet }
+
+// A sailor's position in the club's list, from which nobody is ever removed.
+pub type SailorId = Size
+
+pub table Mark | title: Str     | code: Str {
+  finished     | "Finished"     | ""
+  retired      | "Retired"      | "RET"
+  disqualified | "Disqualified" | "DSQ"
+  excused      | "On duty"      | "AVG"
+}
+
+pub Mark is Json
+
+// A line keeps its position whatever its mark, so a sailor who is reinstated gets their place back.
+// `protest` is the reason for a protest against this sailor that hasn't been heard yet.
+pub data Line is Json {
+  sailor: SailorId,
+  fleet: Fleet,
+  mark: Mark = :finished,
+  protest: Text? = none,
+}
+
+pub fn Line.has_started(self) -> Bool { @mark != :excused }
+
+// The fleets share one sheet, and only the order within a fleet means anything.
+pub type Race { pub readonly lines: List<Line> = [] }
+  // allow(slow-guard): A sheet has a line for each sailor in one club.
+  claim every i, a in @lines {
+    every j, b in @lines { i == j or a.sailor != b.sailor }
+  }
+
+pub Race is Json
+
+pub fn Race.new() -> Race { Race {} }
+
+pub fn Race.has(self, sailor: SailorId) -> Bool { @lines.any(line => line.sailor == sailor) }
+
+pub fn Race.line_of(self, sailor: SailorId) -> Line? {
+  try @lines.first_where(line => line.sailor == sailor)
+}
+
+pub fn Race.lines_in(self, fleet: Fleet) -> List<Line> {
+  @lines.filter(line => line.fleet == fleet)
+}
+
+// A fleet may sit out a race that the others sail, as when the wind dies between starts.
+pub fn Race.was_sailed_by(self, fleet: Fleet) -> Bool {
+  @lines.any(line => line.fleet == fleet and line.has_started())
+}
+
+// Something that the scorer does to one sailor's line.
+pub type Change =
+  | place(before: SailorId?)
+  | mark(Mark)
+  | erase
+  | protest(reason: Text)
+  | uphold
+  | dismiss
+
+pub fn Race.apply(edit self, sailor: SailorId, fleet: Fleet, change: Change) {
+  // Everyone else keeps their line, and their order.
+  claim @lines.filter(line => line.sailor != sailor)
+    == (old @lines).filter(line => line.sailor != sailor)
+  claim every line in @lines {
+    if line.sailor == sailor { line.fleet == fleet }
+  }
+
+  // A sailor only leaves the race when the scorer says that they didn't sail it.
+  claim if old @has(sailor) and change is not :erase { @has(sailor) }
+
+  position = @lines.find_where(line => line.sailor == sailor)
+  was: Line? = if position is some(at) { @lines.remove(at) } else { none }
+  (mark, protest) = amended(was, change) else return
+  destination = match change {
+    :place(before) => @lines.find_where(line => some(line.sailor) == before)
+    else => position
+  }
+
+  @lines.insert(destination else @lines.size, Line { sailor, fleet, mark, protest })
+}
+
+// Returns the sailor's mark and protest after a change, or none if they then have no line.
+fn amended(was: Line?, change: Change) -> (Mark, Text?)? {
+  start = was.map(line => (line.mark, line.protest))
+  (mark, protest) = start else (Mark.finished, none)
+  has_started = was is some(line) and line.has_started()
+  match change {
+    :place(_) => (if has_started { mark } else { :finished }, protest)
+    :mark(:excused) => (:excused, none)
+    :mark(new_mark) => (new_mark, protest)
+    :erase => none
+    :protest(reason) if has_started => (mark, reason)
+    :uphold if protest is not none => (:disqualified, none)
+    :dismiss if protest is not none => (mark, none)
+    else => start
+  }
+}
