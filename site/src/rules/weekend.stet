@@ -1,0 +1,129 @@
+// A weekend of racing: who is in each fleet, and the sheet of each race.
+import json { Json }
+import time
+import ./club { Fleet, Settings }
+import ./race { Change, Race, SailorId }
+
+pub const max_races = 12
+
+// `drawn` is the fleet that the weekend before gave this sailor, unless they joined since. It's
+// kept beside `fleet` so that a move by hand can be told from the effect of a correction.
+pub data Entry is Json { sailor: SailorId, fleet: Fleet, drawn: Fleet? = none }
+
+// The entries are in seeding order, which settles a tie that nothing else can.
+pub type Weekend {
+  pub day: time.Date,
+  pub lake: Text,
+  pub readonly settings: Settings,
+  pub readonly entries: List<Entry>,
+  pub readonly races: List<Race>,
+} where 1 <= races.size <= max_races
+  // Each sailor belongs to one fleet.
+  // allow(slow-guard): There's an entry for each sailor in one club.
+  claim every i, a in @entries {
+    every j, b in @entries { i == j or a.sailor != b.sailor }
+  }
+  // No fleet is overfilled.
+  claim every fleet in Fleet.all {
+    @entries.count(entry => entry.fleet == fleet) <= @settings.berths.of(fleet)
+  }
+  // Whoever has a result is still in the fleet that they got it in.
+  // allow(slow-guard): There are at most twelve races.
+  claim every race in @races {
+    every line in race.lines {
+      any entry in @entries { entry.sailor == line.sailor and entry.fleet == line.fleet }
+    }
+  }
+
+pub Weekend is Json
+
+pub type Refusal = full(Fleet) | has_raced(Fleet) | already_entered | not_entered
+
+pub fn Weekend.new(day: time.Date, lake: Str, settings: Settings) -> Weekend {
+  Weekend { day, lake, settings, entries: [], races: [Race()] }
+}
+
+pub fn Weekend.fleet_of(self, sailor: SailorId) -> Fleet? {
+  @entries.first_where(entry => entry.sailor == sailor)?.fleet
+}
+
+pub fn Weekend.members(self, fleet: Fleet) -> List<SailorId> {
+  @entries.filter(entry => entry.fleet == fleet).map(entry => entry.sailor)
+}
+
+pub fn Weekend.size_of(self, fleet: Fleet) -> Int { @entries.count(entry => entry.fleet == fleet) }
+
+pub fn Weekend.has_room(self, fleet: Fleet) -> Bool { @size_of(fleet) < @settings.berths.of(fleet) }
+
+pub fn Weekend.has_result(self, sailor: SailorId) -> Bool { @races.any(race => race.has(sailor)) }
+
+pub fn Weekend.has_raced(self, fleet: Fleet) -> Bool {
+  @races.any(race => race.was_sailed_by(fleet))
+}
+
+pub fn Weekend.record(edit self, race: Size, sailor: SailorId, change: Change) {
+  require race < @races.size
+
+  // A result changes nobody's fleet, and no other race.
+  claim @entries == old @entries and @races.size == old @races.size
+  claim every other in 0..@races.size { other == race or @races[other] == (old @races)[other] }
+  claim @races[race].lines.filter(line => line.sailor != sailor)
+    == (old @races)[race].lines.filter(line => line.sailor != sailor)
+
+  fleet = @fleet_of(sailor) else fail Refusal.not_entered
+  @races[race].apply(sailor, fleet, change)
+}
+
+pub fn Weekend.add_race(edit self) {
+  if @races.size < max_races { @races.push(Race()) }
+}
+
+pub fn Weekend.can_remove_race(self) -> Bool {
+  @races.size > 1 and @races[@races.size - 1].lines.is_empty()
+}
+
+// Removes the last race, if nothing has been recorded in it.
+pub fn Weekend.remove_race(edit self) {
+  if @can_remove_race() { @races.pop() }
+}
+
+pub fn Weekend.enter(edit self, sailor: SailorId, fleet: Fleet) {
+  claim succeeds == (old @fleet_of(sailor) is none and old @has_room(fleet))
+  claim @entries == if succeeds { old @entries + [Entry { sailor, fleet }] } else { old @entries }
+
+  if @fleet_of(sailor) is not none { fail Refusal.already_entered }
+  if not @has_room(fleet) { fail Refusal.full(fleet) }
+  @entries.push(Entry { sailor, fleet })
+}
+
+// Finds the entry of a sailor who is free to leave their fleet.
+fn Weekend.free_entry(self, sailor: SailorId) -> Size {
+  at = @entries.find_where(entry => entry.sailor == sailor) else fail Refusal.not_entered
+  if @has_result(sailor) { fail Refusal.has_raced(@entries[at].fleet) }
+  at
+}
+
+pub fn Weekend.transfer(edit self, sailor: SailorId, fleet: Fleet) {
+  claim if succeeds { @fleet_of(sailor) == fleet } else { @entries == old @entries }
+
+  at = @free_entry(sailor)
+  if @entries[at].fleet != fleet and not @has_room(fleet) { fail Refusal.full(fleet) }
+  @entries[at].fleet = fleet
+}
+
+pub fn Weekend.withdraw(edit self, sailor: SailorId) {
+  claim if succeeds { @fleet_of(sailor) is none } else { @entries == old @entries }
+
+  @entries.remove(@free_entry(sailor))
+}
+
+// Refuses settings that would leave a fleet with more sailors than berths.
+pub fn Weekend.adopt(edit self, settings: Settings) {
+  claim @settings == if succeeds { settings } else { old @settings }
+
+  for fleet in Fleet.all {
+    if @size_of(fleet) > settings.berths.of(fleet) { fail Refusal.full(fleet) }
+  }
+
+  @settings = settings
+}

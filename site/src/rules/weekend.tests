@@ -1,0 +1,53 @@
+import json
+import ./club { Berths }
+import ./fixtures { fleets_of, id, sailed, weekend_of }
+
+const two_each = Settings { berths: Berths { gold: 2, silver: 2, bronze: 2 } }
+
+test "a sailor enters once, and only where there's a berth" {
+  var weekend = weekend_of("AB C", settings: two_each)
+  expect weekend.enter(id('C'), :bronze) fails :already_entered
+  expect weekend.enter(id('D'), :gold) fails :full(:gold)
+  weekend.enter(id('D'), :silver)
+  expect fleets_of(weekend) == "AB CD "
+}
+
+test "a sailor changes fleet or withdraws only until they have a result" {
+  var weekend = sailed("AB C D", ["A"], settings: two_each)
+  expect weekend.transfer(id('A'), :silver) fails :has_raced(:gold)
+  expect weekend.withdraw(id('A')) fails :has_raced(:gold)
+  expect weekend.transfer(id('C'), :gold) fails :full(:gold)
+  weekend.transfer(id('B'), :bronze)
+  weekend.withdraw(id('D'))
+  expect fleets_of(weekend) == "A C B"
+  expect weekend.record(0, id('D'), :place(none)) fails :not_entered
+}
+
+test "berths can't be cut below the sailors who hold them" {
+  var weekend = weekend_of("A BCD")
+  expect weekend.adopt(two_each) fails :full(:silver)
+  weekend.withdraw(id('D'))
+  weekend.adopt(two_each)
+  expect not weekend.has_room(:silver)
+}
+
+test "races are added up to the limit, and only an empty one is removed" {
+  var weekend = sailed("AB", ["AB", "BA"])
+  for _ in 0..20 { weekend.add_race() }
+  expect weekend.races.size == 12
+  for _ in 0..20 { weekend.remove_race() }
+  expect weekend.races.size == 2
+}
+
+test "a saved weekend that breaks a rule isn't read" {
+  weekend = sailed("AB C", ["AB"], settings: two_each)
+  saved = json.encode(weekend)
+  expect json.try_decode<Weekend>(saved) == weekend
+  for (right, wrong) in [
+    (`"gold":2`, `"gold":1`),
+    (`{"sailor":2,"fleet":"silver"}`, `{"sailor":1,"fleet":"silver"}`),
+    (`{"sailor":1,"fleet":"gold"}`, `{"sailor":1,"fleet":"silver"}`),
+  ] {
+    expect json.try_decode<Weekend>(saved.replace(right, wrong)) is none
+  }
+}
