@@ -1,0 +1,37 @@
+// Points, held exactly. An average may be a fraction, and rounding one could make or break a tie.
+
+// Points are counted in parts, of which `one` make a point.
+pub type Points = Int
+
+// This is the least number that every count of races, from 1 to 12, divides.
+pub const one = 27_720
+
+pub fn whole(count: Int) -> Points { count * one }
+
+// The average of some whole numbers of points.
+pub fn average(counts: [Int]) -> Points {
+  require 1 <= counts.size <= 12
+
+  // Nothing is rounded away.
+  claim result * counts.size == counts.sum() * one
+
+  counts.sum() * (one / counts.size)
+}
+
+// Writes points as "7", or as a mixed number such as "2 1/3".
+pub fn show(points: Points) -> Text {
+  (units, rest) = (points / one, points % one)
+  if rest == 0 { return "{units}" }
+  common = common_divisor(rest, one)
+  "{units} {rest / common}/{one / common}"
+}
+
+fn common_divisor(a: Int, b: Int) -> Int {
+  if b == 0 { a } else { common_divisor(b, a % b) }
+}
+
+expect show(whole(7)) == "7"
+expect show(average([1, 2, 4])) == "2 1/3"
+expect show(average([1, 2, 4]) * 3) == "7"
+expect show(average([1, 2, 3, 4])) == "2 1/2"
+expect show(average([2, 2, 2, 2, 2, 2, 2, 2, 2, 2, 3])) == "2 1/11"

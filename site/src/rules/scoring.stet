@@ -1,0 +1,179 @@
+// Low-point scoring of one sailor's weekend, after Appendix A of the Racing Rules of Sailing.
+import ./club { Settings }
+import ./points { Points }
+import ./race { Line, SailorId }
+
+// What became of a sailor in one race.
+pub type Outcome =
+  | placed(Int)
+  | retired(starters: Int)
+  | disqualified(starters: Int)
+  | excused
+  | missed
+
+pub fn Outcome.has_started(self) -> Bool { self is :placed(_) | :retired(_) | :disqualified(_) }
+
+// `lines` are those of one fleet in one race.
+pub fn outcome_in(lines: [Line], sailor: SailorId) -> Outcome {
+  claim (result is :missed) == every line in lines { line.sailor != sailor }
+
+  // A place counts only the finishers ahead, so a disqualification moves up everyone behind it.
+  claim if result is :placed(place) {
+    any at, line in lines {
+      line.sailor == sailor
+        and line.mark == :finished
+        and place == 1 + lines[..at].count(ahead => ahead.mark == :finished)
+    }
+  }
+
+  at = lines.find_where(line => line.sailor == sailor) else return :missed
+  starters = lines.count(line => line.has_started())
+  match lines[at].mark {
+    :finished => :placed(1 + lines[..at].count(ahead => ahead.mark == :finished))
+    :retired => :retired(starters)
+    :disqualified => :disqualified(starters)
+    :excused => :excused
+  }
+}
+
+// The whole points for an outcome. Duty costs as much as a missed race if there's nothing to
+// average.
+pub fn cost(outcome: Outcome, fleet_size: Int) -> Int {
+  match outcome {
+    :placed(place) => place
+    :retired(starters) | :disqualified(starters) => starters + 1
+    :excused | :missed => fleet_size + 1
+  }
+}
+
+// In one race, finishing beats not finishing, and starting is never worse than staying home.
+pub proof fn effort_pays(lines: [Line], fleet_size: Size, a: SailorId, b: SailorId) {
+  require lines.size <= fleet_size
+
+  spec (first, second) = (outcome_in(lines, a), outcome_in(lines, b))
+  claim if first is :placed(_) and second is not :placed(_) {
+    cost(first, fleet_size) < cost(second, fleet_size)
+  }
+
+  claim if second is :missed { cost(first, fleet_size) <= cost(second, fleet_size) }
+}
+
+// `race` is the race's position in the weekend.
+pub data Score { race: Size, outcome: Outcome, points: Points, is_dropped: Bool = false }
+
+// The whole points of each race that a sailor started, which are what duty is averaged over.
+pub fn started_costs(outcomes: [Outcome], fleet_size: Int) -> List<Int> {
+  outcomes.filter(outcome => outcome.has_started()).map(outcome => cost(outcome, fleet_size))
+}
+
+pub fn points_for(outcome: Outcome, started: [Int], fleet_size: Int) -> Points {
+  require started.size <= 12
+  claim if outcome is :excused and started.size > 0 {
+    result * started.size == started.sum() * points.one
+  } else {
+    result == cost(outcome, fleet_size) * points.one
+  }
+
+  if outcome is :excused and not started.is_empty() { return points.average(started) }
+  points.whole(cost(outcome, fleet_size))
+}
+
+pub fn drops_allowed(races: Size, settings: Settings) -> Size {
+  // At least half of the races always count.
+  claim result * 2 <= races
+
+  races / (settings.races_per_drop else return 0)
+}
+
+pub fn can_drop(outcome: Outcome, settings: Settings) -> Bool {
+  settings.can_drop_disqualification or outcome is not :disqualified(_)
+}
+
+// Marks the worst scores as dropped. Of equal scores, the earliest goes first.
+pub fn drop_worst(edit scores: List<Score>, settings: Settings) {
+  proved require every score in scores { not score.is_dropped }
+  claim scores.size == old scores.size
+  claim every at, score in scores {
+    score == Score { ..(old scores)[at], is_dropped: score.is_dropped }
+  }
+
+  // As many are dropped as the settings allow, unless no more can be.
+  claim scores.count(score => score.is_dropped) <= drops_allowed(scores.size, settings)
+  claim scores.count(score => score.is_dropped) == drops_allowed(scores.size, settings)
+    or every score in scores { score.is_dropped or not can_drop(score.outcome, settings) }
+
+  // No score is kept that could have been dropped in place of a better one.
+  claim are_worst_dropped(scores, settings)
+
+  for dropped in 0..drops_allowed(scores.size, settings) {
+    invariant scores.size == old scores.size
+    invariant every at, score in scores {
+      score == Score { ..(old scores)[at], is_dropped: score.is_dropped }
+    }
+
+    invariant scores.count(score => score.is_dropped) == dropped
+    invariant are_worst_dropped(scores, settings)
+
+    worst = worst_kept(scores, settings) else return
+    scores[worst].is_dropped = true
+  }
+}
+
+spec fn are_worst_dropped(scores: [Score], settings: Settings) -> Bool {
+  every gone in scores {
+    if gone.is_dropped {
+      can_drop(gone.outcome, settings) and every kept in scores {
+        kept.is_dropped or not can_drop(kept.outcome, settings) or kept.points <= gone.points
+      }
+    }
+  }
+}
+
+fn worst_kept(scores: [Score], settings: Settings) -> Size? {
+  claim match result {
+    some(at) =>
+      at < scores.size and not scores[at].is_dropped and can_drop(scores[at].outcome, settings)
+    none => true
+  }
+
+  claim every score in scores {
+    score.is_dropped
+      or not can_drop(score.outcome, settings)
+      or (result is some(at) and score.points <= scores[at].points)
+  }
+
+  var worst: Size? = none
+  for at, score in scores {
+    if score.is_dropped or not can_drop(score.outcome, settings) { continue }
+    if worst is some(other) and scores[other].points >= score.points { continue }
+    worst = at
+  }
+
+  worst
+}
+
+// One fleet's lines in a race that it sailed.
+pub data Heat { race: Size, lines: List<Line> }
+
+pub fn scores_of(
+  sailor: SailorId,
+  heats: [Heat],
+  fleet_size: Int,
+  settings: Settings,
+) -> List<Score> {
+  require heats.size <= 12
+  claim result.size == heats.size
+  claim every at, heat in heats { result[at].outcome == outcome_in(heat.lines, sailor) }
+  claim are_worst_dropped(result, settings)
+
+  outcomes = heats.map(heat => outcome_in(heat.lines, sailor))
+  started = started_costs(outcomes, fleet_size)
+  var scores = List.filled_by(heats.size, at => Score {
+    race: heats[at].race,
+    outcome: outcomes[at],
+    points: points_for(outcomes[at], started, fleet_size),
+  })
+
+  drop_worst(edit scores, settings)
+  scores
+}
