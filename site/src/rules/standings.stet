@@ -1,0 +1,124 @@
+// Ranks a fleet after a weekend's races, and says what decided between any two sailors.
+import ./club { Fleet }
+import ./points { Points }
+import ./race { SailorId }
+import ./scoring { Heat, Score }
+import ./weekend { Weekend }
+
+// One sailor's scores. `seed` is their position in the fleet as the weekend began.
+pub data Card { sailor: SailorId, seed: Size, scores: List<Score> }
+
+pub fn Card.has_sailed(self) -> Bool { @scores.any(score => score.outcome.has_started()) }
+
+pub fn Card.was_on_duty(self) -> Bool { @scores.any(score => score.outcome is :excused) }
+
+pub fn Card.gross(self) -> Points { @scores.sum(score => score.points) }
+
+pub fn Card.kept(self) -> List<Points> {
+  @scores.filter(score => not score.is_dropped).map(score => score.points)
+}
+
+// What a sailor is ranked by, in the order that it's looked at. Lower is better throughout.
+pub data Merit { net: Points, best_first: List<Points>, latest_first: List<Points>, seed: Size }
+
+pub fn Card.merit(self) -> Merit {
+  claim result.net == @kept().sum()
+  claim is_permutation(result.best_first, @kept()) and result.best_first.is_sorted()
+  claim result.latest_first == @scores.map(score => score.points).reversed()
+
+  Merit {
+    net: @kept().sum(),
+    best_first: @kept().sorted(),
+    latest_first: @scores.map(score => score.points).reversed(),
+    seed: @seed,
+  }
+}
+
+pub data Ranked { card: Card, merit: Merit }
+
+pub spec fn is_no_worse(a: Merit, b: Merit) -> Bool {
+  if a.net != b.net { return a.net < b.net }
+  if a.best_first != b.best_first { return a.best_first < b.best_first }
+  if a.latest_first != b.latest_first { return a.latest_first < b.latest_first }
+  a.seed <= b.seed
+}
+
+// Puts those who started a race in order, from the winner down.
+pub fn rank(cards: [Card]) -> List<Ranked> {
+  claim is_permutation(result.map(row => row.card), cards.filter(card => card.has_sailed()))
+  claim every row in result { row.merit == row.card.merit() }
+  claim every later in 0..result.size {
+    every earlier in 0..later { is_no_worse(result[earlier].merit, result[later].merit) }
+  }
+
+  var rows =
+    cards.filter(card => card.has_sailed()).map(card => Ranked { card, merit: card.merit() })
+  rows.sort_by(row => (row.merit.net, row.merit.best_first, row.merit.latest_first, row.merit.seed))
+  rows
+}
+
+// The step that parts two sailors, and the position in their lists at which it does.
+pub type Decider = net | best_scores(at: Size) | latest_race(at: Size) | seeding
+
+pub fn decider(a: Merit, b: Merit) -> Decider {
+  // Every earlier step was level, and this one isn't.
+  claim (result is :net) == (a.net != b.net)
+  claim match result {
+    :net => true
+    :best_scores(at) => first_differ_at(a.best_first, b.best_first, at)
+    :latest_race(at) =>
+      a.best_first == b.best_first and first_differ_at(a.latest_first, b.latest_first, at)
+    :seeding => a.best_first == b.best_first and a.latest_first == b.latest_first
+  }
+
+  if a.net != b.net { return :net }
+  if first_difference(a.best_first, b.best_first) is some(at) { return :best_scores(at) }
+  if first_difference(a.latest_first, b.latest_first) is some(at) { return :latest_race(at) }
+  :seeding
+}
+
+pub spec fn first_differ_at(a: [Points], b: [Points], at: Int) -> Bool {
+  a.get(at) != b.get(at) and every before in 0..at { a.get(before) == b.get(before) }
+}
+
+fn first_difference(a: [Points], b: [Points]) -> Size? {
+  claim if result is some(at) { first_differ_at(a, b, at) } else { a == b }
+
+  for at in 0..max(a.size, b.size) {
+    if a.get(at) != b.get(at) { return at }
+  }
+
+  none
+}
+
+// One fleet's weekend. `races` are those that it sailed, and `absent` the sailors who started none.
+pub data Standings { fleet: Fleet, races: List<Size>, ranked: List<Ranked>, absent: List<Card> }
+
+pub fn Standings.size(self) -> Int { @ranked.size + @absent.size }
+
+pub fn Standings.position_of(self, sailor: SailorId) -> Size? {
+  try @ranked.find_where(row => row.card.sailor == sailor)
+}
+
+pub fn Standings.cards(self) -> List<Card> { @ranked.map(row => row.card) + @absent }
+
+pub fn of(weekend: Weekend, fleet: Fleet) -> Standings {
+  var heats = List<Heat>()
+  for race, sheet in weekend.races {
+    if sheet.was_sailed_by(fleet) { heats.push(Heat { race, lines: sheet.lines_in(fleet) }) }
+  }
+
+  members = weekend.members(fleet)
+  cards = List.filled_by(members.size, seed => Card {
+    sailor: members[seed],
+    seed,
+    scores: scoring.scores_of(members[seed], heats, members.size, weekend.settings),
+  })
+
+  Standings {
+    fleet,
+    races: heats.map(heat => heat.race),
+    ranked: rank(cards),
+    absent: cards.filter(card => not card.has_sailed()),
+  }
+}
