@@ -102,23 +102,38 @@ pub fn Standings.position_of(self, sailor: SailorId) -> Size? {
 
 pub fn Standings.cards(self) -> List<Card> { @ranked.map(row => row.card) + @absent }
 
-pub fn of(weekend: Weekend, fleet: Fleet) -> Standings {
+// The fleet's part of each race that it sailed.
+fn heats_of(weekend: Weekend, fleet: Fleet) -> List<Heat> {
+  claim every heat in result {
+    every line in heat.lines { weekend.has_result(line.sailor) }
+  }
+
   var heats = List<Heat>()
   for race, sheet in weekend.races {
     if sheet.was_sailed_by(fleet) { heats.push(Heat { race, lines: sheet.lines_in(fleet) }) }
   }
 
-  members = weekend.members(fleet)
-  cards = List.filled_by(members.size, seed => Card {
-    sailor: members[seed],
-    seed,
-    scores: scoring.scores_of(members[seed], heats, members.size, weekend.settings),
-  })
+  heats
+}
 
-  Standings {
-    fleet,
-    races: heats.map(heat => heat.race),
-    ranked: rank(cards),
-    absent: cards.filter(card => not card.has_sailed()),
-  }
+fn card_of(weekend: Weekend, fleet: Fleet, sailor: SailorId, seed: Size) -> Card {
+  claim if result.has_sailed() { weekend.has_result(result.sailor) }
+
+  heats = heats_of(weekend, fleet)
+  scores = scoring.scores_of(sailor, heats, weekend.size_of(fleet), weekend.settings)
+  Card { sailor, seed, scores }
+}
+
+pub fn of(weekend: Weekend, fleet: Fleet) -> Standings {
+  // There's a row for each member of the fleet, and only those with a result are ranked.
+  claim result.size() == weekend.size_of(fleet)
+  claim every row in result.ranked { weekend.has_result(row.card.sailor) }
+
+  members = weekend.members(fleet)
+  cards = List.filled_by(members.size, seed => card_of(weekend, fleet, members[seed], seed))
+  ranked = rank(cards)
+  absent = cards.filter(card => not card.has_sailed())
+  prove ranked.size == cards.count(card => card.has_sailed())
+  prove every card in ranked.map(row => row.card) { weekend.has_result(card.sailor) }
+  Standings { fleet, races: heats_of(weekend, fleet).map(heat => heat.race), ranked, absent }
 }

@@ -1,0 +1,111 @@
+import ./club { Berths, Exchange, Settings }
+import ./fixtures { id, letters, sailed, weekend_of }
+
+const tight = Settings { berths: Berths { gold: 4, silver: 4, bronze: 4 } }
+const twelve = "ABCD EFGH IJKL"
+
+fn next_fleets(weekends: [Weekend]) -> Text {
+  proposals = propose(weekends)
+  Fleet.all
+    .map(fleet => letters(proposals.filter(it => it.to == fleet).map(it => it.sailor).sorted()))
+    .join(" ")
+}
+
+fn reason_for(sailor: u8, weekends: [Weekend]) -> Reason? {
+  propose(weekends).first_where(it => it.sailor == id(sailor))?.reason
+}
+
+test "two go up and two go down between full fleets" {
+  expect next_fleets([sailed(twelve, ["DCBA HGFE LKJI"], settings: tight)]) == "CDGH ABKL EFIJ"
+}
+
+test "nobody moves after a weekend with no racing" {
+  weekend = weekend_of(twelve)
+  expect next_fleets([weekend]) == twelve and reason_for('E', [weekend]) == Reason.no_racing
+}
+
+test "when Gold doesn't race, Silver's winner takes its one spare berth and the runner-up waits" {
+  one_spare = Settings { berths: Berths { gold: 5, silver: 4, bronze: 4 } }
+  weekend = sailed(twelve, ["HGFE LKJI"], settings: one_spare)
+  expect next_fleets([weekend]) == "ABCDH GKL EFIJ"
+  expect propose([weekend]).filter(it => it.is_held()).map(it => it.sailor) == [id('G')]
+}
+
+test "a spare berth in Silver goes to a promotion before a relegation" {
+  one_spare = Settings { berths: Berths { gold: 4, silver: 5, bronze: 4 } }
+  expect next_fleets([sailed(twelve, ["ABCD IJKL"], settings: one_spare)]) == "ABCD EFGHI JKL"
+}
+
+test "a move that's refused doesn't undo a trade between the other fleets" {
+  // Only three sail in Silver, so one goes down and just one can come up from Bronze.
+  expect next_fleets([sailed(twelve, ["ABCD EFG IJKL"], settings: tight)]) == "ABEF CDHI GJKL"
+}
+
+test "a sailor keeps their fleet for one missed weekend, and then goes down in another's place" {
+  weekend = sailed("ABCDE FGHI", ["BCDE FGHI"])
+  expect reason_for('A', [weekend]) == Reason.away(1)
+  expect next_fleets([weekend]) == "ABCFG DE HI"
+  expect reason_for('A', [weekend, weekend]) == Reason.away_too_long(2)
+  expect next_fleets([weekend, weekend]) == "BCDFG AE HI"
+}
+
+test "bad ice neither counts as an absence nor ends a run of them" {
+  (missed, bad_ice) = (sailed("AB", ["B"]), weekend_of("AB"))
+  expect reason_for('A', [bad_ice, missed]) == Reason.away(1)
+  expect reason_for('A', [missed, bad_ice]) == Reason.no_racing
+  expect reason_for('A', [missed, bad_ice, missed]) == Reason.away_too_long(2)
+}
+
+test "duty, a retirement or a new fleet starts the count again" {
+  missed = sailed("AB", ["B"])
+  for between in [sailed("AB", ["BA*"]), sailed("AB", ["BA-"]), sailed("B AC", ["BC"])] {
+    expect reason_for('A', [missed, between, missed]) == Reason.away(1)
+  }
+
+  expect reason_for('A', [missed, sailed("AB", ["BA*"])]) == Reason.on_duty
+}
+
+test "absence costs nothing in Bronze, or if the club sets no limit" {
+  in_bronze = sailed("  AB", ["B"])
+  expect reason_for('A', [in_bronze, in_bronze]) == Reason.away(2)
+  lenient = sailed("AB", ["B"], settings: Settings { grace: none })
+  expect reason_for('A', [lenient, lenient, lenient]) == Reason.away(3)
+}
+
+type Sailor = Int where 0 <= it <= 11
+type Spare = Int where 0 <= it <= 2
+
+test "whoever sails, the moves are fair" (
+  order: List<Sailor>,
+  exchange: Exchange,
+  spare: (Spare, Spare, Spare),
+  is_strict: Bool,
+) {
+  room = Berths { gold: 4 + spare.0, silver: 4 + spare.1, bronze: 4 + spare.2 }
+  var weekend = weekend_of(twelve, settings: Settings {
+    berths: room,
+    exchange,
+    grace: if is_strict { 0 } else { 1 },
+  })
+
+  for sailor in order { weekend.record(0, sailor, :place(none)) }
+  proposals = propose([weekend])
+  racers = proposals.filter(it => order.has(it.sailor))
+  for a in proposals {
+    if not order.has(a.sailor) {
+      expect not a.is_promotion() and (is_strict or a.to == a.from)
+    }
+
+    // Two sailors who could simply trade places are never both held back.
+    expect not proposals.any(
+      b => a.is_held() and b.is_held() and a.aim() == b.from and b.aim() == a.from
+    )
+  }
+
+  for a in racers {
+    if a.position == 0 { expect not a.is_relegation() }
+
+    // Nobody ends up in a lower fleet than someone whom they beat.
+    expect racers.all(b => a.from != b.from or a.position >= b.position or Int(a.to) <= Int(b.to))
+  }
+}
