@@ -1,7 +1,8 @@
-// Builds weekends for the tests of the rules.
+// Builds weekends and seasons for the tests of the rules.
 import time
 import ./club { Fleet, Settings }
 import ./race { Change, Mark, SailorId }
+import ./season { Sailor, Season }
 import ./weekend { Weekend }
 
 pub fn january(day: Int) -> time.Date {
@@ -54,4 +55,28 @@ pub fn sailed(fleets: Str, orders: [Str], settings: Settings = Settings {}) -> W
   }
 
   weekend
+}
+
+// The letters of `fleets` have to run from A, in order. Each sailor's name is their letter.
+pub fn season_of(fleets: Str, settings: Settings = Settings {}) -> Season {
+  var season = Season("Test Club", january(2), "Lake Mendota", settings: settings)
+  for at, members in fleets.split(' ').list() {
+    for letter in members.bytes {
+      season.add_sailor(Sailor { name: "{Char(letter)}" }, Fleet.all[at])
+    }
+  }
+
+  season
+}
+
+// Records a race on the latest weekend, after any that it has.
+pub fn sail(edit season: Season, order: Str) {
+  if not season.latest().is_blank() { season.add_race(season.last()) }
+  for (sailor, change) in changes_in(order) {
+    season.record(season.last(), season.latest().races.size - 1, sailor, change)
+  }
+}
+
+pub fn move_on(edit season: Season) {
+  season.open_weekend(january(2 + 7 * (season.weekends.size % 5)), "Lake Monona")
 }

@@ -43,6 +43,19 @@ pub fn Weekend.new(day: time.Date, lake: Str, settings: Settings) -> Weekend {
   Weekend { day, lake, settings, entries: [], races: [Race()] }
 }
 
+// The weekend after this one, with the same settings and no results.
+pub fn Weekend.followed_by(self, day: time.Date, lake: Str, take entries: List<Entry>) -> Weekend {
+  proved require every i, a in entries {
+    every j, b in entries { i == j or a.sailor != b.sailor }
+  }
+
+  proved require every fleet in Fleet.all {
+    entries.count(entry => entry.fleet == fleet) <= @settings.berths.of(fleet)
+  }
+
+  Weekend { day, lake, settings: @settings, entries, races: [Race()] }
+}
+
 pub fn Weekend.fleet_of(self, sailor: SailorId) -> Fleet? {
   @entries.first_where(entry => entry.sailor == sailor)?.fleet
 }
@@ -56,6 +69,8 @@ pub fn Weekend.size_of(self, fleet: Fleet) -> Int { @entries.count(entry => entr
 pub fn Weekend.has_room(self, fleet: Fleet) -> Bool { @size_of(fleet) < @settings.berths.of(fleet) }
 
 pub fn Weekend.has_result(self, sailor: SailorId) -> Bool { @races.any(race => race.has(sailor)) }
+
+pub fn Weekend.is_blank(self) -> Bool { @races.all(race => race.lines.is_empty()) }
 
 pub fn Weekend.has_raced(self, fleet: Fleet) -> Bool {
   @races.any(race => race.was_sailed_by(fleet))

@@ -1,0 +1,120 @@
+// A club's season: its sailors, and its weekends in order. Results can be changed on any weekend,
+// but fleets and settings only on the latest.
+import json { Json }
+import time
+import ./club { Fleet, Settings }
+import ./promotion { Proposal }
+import ./race { Change, SailorId }
+import ./weekend { Entry, Refusal, Weekend }
+
+pub data Sailor is Json { name: Text, sail: Text = "" }
+
+pub type Season {
+  pub club: Text,
+  pub readonly sailors: List<Sailor>,
+  pub readonly weekends: List<Weekend>,
+} where weekends.size >= 1
+  // allow(slow-guard): This reads each entry once.
+  claim every weekend in @weekends {
+    every entry in weekend.entries { entry.sailor < @sailors.size }
+  }
+  // Nothing, now or added later, moves a sailor out of a fleet in which they have a result.
+  claim every method { keeps_racers_in_place(old @weekends, @weekends) }
+
+pub Season is Json
+
+pub spec fn keeps_racers_in_place(before: [Weekend], after: [Weekend]) -> Bool {
+  every at, weekend in before {
+    every entry in weekend.entries {
+      if weekend.has_result(entry.sailor) {
+        at < after.size and after[at].fleet_of(entry.sailor) == entry.fleet
+      }
+    }
+  }
+}
+
+pub fn Season.new(
+  club: Str,
+  day: time.Date,
+  lake: Str,
+  settings: Settings = Settings {},
+) -> Season {
+  Season { club, sailors: [], weekends: [Weekend(day, lake, settings)] }
+}
+
+pub fn Season.last(self) -> Size { @weekends.size - 1 }
+
+pub fn Season.latest(self) -> read Weekend { @weekends[@last()] }
+
+pub fn Season.name_of(self, sailor: SailorId) -> Str { @sailors[sailor].name }
+
+// The fleets that this weekend's results call for, as those results stand now.
+pub fn Season.proposals(self, weekend: Size) -> List<Proposal> {
+  require weekend < @weekends.size
+
+  promotion.propose(@weekends[..weekend + 1])
+}
+
+// Enters a result, or corrects an old one.
+pub fn Season.record(edit self, weekend: Size, race: Size, sailor: SailorId, change: Change) {
+  require weekend < @weekends.size and race < @weekends[weekend].races.size
+
+  // By itself, a correction changes no fleet, and nothing at all on any other weekend.
+  claim @weekends.size == old @weekends.size
+  claim @weekends[weekend].entries == (old @weekends)[weekend].entries
+  claim every at, other in old @weekends { at == weekend or @weekends[at] == other }
+
+  @weekends[weekend].record(race, sailor, change)
+}
+
+pub fn Season.add_race(edit self, weekend: Size) { @weekends[weekend].add_race() }
+
+pub fn Season.remove_race(edit self, weekend: Size) { @weekends[weekend].remove_race() }
+
+pub fn Season.describe(edit self, weekend: Size, day: time.Date, lake: Str) {
+  @weekends[weekend].day = day
+  @weekends[weekend].lake = lake
+}
+
+// Opens a weekend with the proposed fleets, seeded by how everyone did on the one before.
+pub fn Season.open_weekend(edit self, day: time.Date, lake: Str) {
+  claim @weekends.size == old @weekends.size + 1 and @weekends[..@last()] == old @weekends
+  claim is_permutation(@latest().entries, (old self).proposals(old @last()).map(entry_for))
+
+  proposals = @proposals(@last())
+  seeded = proposals.sorted_by(it => (Int(it.from), it.position))
+  @weekends.push(@latest().followed_by(day, lake, seeded.map(entry_for)))
+}
+
+pub fn entry_for(proposal: Proposal) -> Entry {
+  Entry { sailor: proposal.sailor, fleet: proposal.to, drawn: proposal.to }
+}
+
+pub fn Season.can_cancel_weekend(self) -> Bool { @weekends.size > 1 and @latest().is_blank() }
+
+// Removes the latest weekend, if nothing has been recorded on it.
+pub fn Season.cancel_weekend(edit self) {
+  if @can_cancel_weekend() { @weekends.pop() }
+}
+
+pub fn Season.add_sailor(edit self, sailor: Sailor, fleet: Fleet) {
+  if not @latest().has_room(fleet) { fail Refusal.full(fleet) }
+  @sailors.push(sailor)
+  @weekends[@last()].enter(@sailors.size - 1, fleet)
+}
+
+pub fn Season.rename(edit self, id: SailorId, sailor: Sailor) { @sailors[id] = sailor }
+
+// Puts a sailor in a fleet by hand, or with none takes them out of the racing.
+pub fn Season.assign(edit self, sailor: SailorId, fleet: Fleet?) {
+  require sailor < @sailors.size
+
+  edit latest = @weekends[@last()]
+  match fleet {
+    none => latest.withdraw(sailor)
+    some(chosen) if latest.fleet_of(sailor) is none => latest.enter(sailor, chosen)
+    some(chosen) => latest.transfer(sailor, chosen)
+  }
+}
+
+pub fn Season.adopt(edit self, settings: Settings) { @weekends[@last()].adopt(settings) }

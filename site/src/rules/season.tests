@@ -1,0 +1,49 @@
+import json
+import ./club { Berths }
+import ./fixtures { fleets_of, id, letters, move_on, sail, season_of }
+
+test "a new weekend has the proposed fleets, seeded by the last" {
+  var season = season_of("ABCD EFGH IJKL")
+  sail(edit season, "DCBA HGFE LKJI")
+  move_on(edit season)
+  expect Fleet.all.map(it => letters(season.latest().members(it))) == ["DCHG", "BALK", "FEJI"]
+  expect fleets_of(season.weekends[0]) == "ABCD EFGH IJKL" and season.latest().is_blank()
+}
+
+test "new settings and new sailors leave earlier weekends alone" {
+  var season = season_of("AB CD")
+  sail(edit season, "AB CD")
+  move_on(edit season)
+  first = copy season.weekends[0]
+  season.adopt(Settings { exchange: 0 })
+  season.add_sailor(Sailor { name: "E" }, :gold)
+  season.assign(id('A'), none)
+  expect season.weekends[0] == first and fleets_of(season.latest()) == "CE B D"
+  season.assign(id('A'), :bronze)
+  season.assign(id('B'), :bronze)
+  expect fleets_of(season.latest()) == "CE  ABD"
+}
+
+test "a sailor who finds no berth isn't added to the club" {
+  var season = season_of("A", settings: Settings { berths: Berths { gold: 1 } })
+  expect season.add_sailor(Sailor { name: "B" }, :gold) fails :full(:gold)
+  expect season.sailors.size == 1
+}
+
+test "only a weekend with no results is canceled, and never the first" {
+  var season = season_of("AB")
+  season.cancel_weekend()
+  move_on(edit season)
+  sail(edit season, "AB")
+  move_on(edit season)
+  for _ in 0..3 { season.cancel_weekend() }
+  expect season.weekends.size == 2
+}
+
+test "a saved season is read back, unless it names a sailor that it doesn't have" {
+  var season = season_of("AB")
+  sail(edit season, "BA-")
+  saved = json.encode(season)
+  expect json.try_decode<Season>(saved) == season
+  expect json.try_decode<Season>(saved.replace(`"sailor":1`, `"sailor":2`)) is none
+}
