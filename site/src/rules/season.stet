@@ -90,6 +90,33 @@ pub fn entry_for(proposal: Proposal) -> Entry {
   Entry { sailor: proposal.sailor, fleet: proposal.to, drawn: proposal.to }
 }
 
+// The fleet that each entry of a weekend should have, now that earlier results may have changed.
+pub fn Season.due_fleets(self, weekend: Size) -> List<Fleet> {
+  require weekend < @weekends.size
+  claim result.size == @weekends[weekend].entries.size
+
+  proposals = if weekend == 0 { List<Proposal>() } else { @proposals(weekend - 1) }
+  @weekends[weekend].entries.map(entry => {
+    proposed = proposals.first_where(it => it.sailor == entry.sailor)?.to
+
+    // While the proposal is the one that was drawn, any move by hand stands.
+    if entry.drawn is none or proposed == entry.drawn {
+      entry.fleet
+    } else {
+      proposed else entry.fleet
+    }
+  })
+}
+
+// Carries corrections into the latest weekend's fleets, for the sailors who can still move.
+pub fn Season.redraw(edit self) {
+  claim @weekends.size == old @weekends.size and @weekends[..@last()] == (old @weekends)[..@last()]
+  claim @latest().races == (old self).latest().races
+
+  due = @due_fleets(@last())
+  @weekends[@last()].redraw(due)
+}
+
 pub fn Season.can_cancel_weekend(self) -> Bool { @weekends.size > 1 and @latest().is_blank() }
 
 // Removes the latest weekend, if nothing has been recorded on it.

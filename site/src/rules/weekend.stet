@@ -1,6 +1,7 @@
 // A weekend of racing: who is in each fleet, and the sheet of each race.
 import json { Json }
 import time
+import ./berths { Request }
 import ./club { Fleet, Settings }
 import ./race { Change, Race, SailorId }
 
@@ -141,4 +142,37 @@ pub fn Weekend.adopt(edit self, settings: Settings) {
   }
 
   @settings = settings
+}
+
+// Whether a correction may still send this sailor to `fleet`. It's too late once they have a
+// result, and also once that fleet has raced, since they would be scored for missing its races.
+pub fn Weekend.can_send(self, sailor: SailorId, fleet: Fleet) -> Bool {
+  not @has_result(sailor) and not @has_raced(fleet)
+}
+
+// Sends each entry to the fleet at its position in `due`, where there's still time and a berth.
+pub fn Weekend.redraw(edit self, due: [Fleet]) {
+  require due.size == @entries.size
+  claim @races == old @races and @entries.size == old @entries.size
+  claim every at, was in old @entries {
+    @entries[at] == was
+      or ((old self).can_send(was.sailor, due[at])
+        and @entries[at] == Entry { sailor: was.sailor, fleet: due[at], drawn: due[at] })
+  }
+
+  requests = List.filled_by(@entries.size, at => {
+    entry = @entries[at]
+    to = if @can_send(entry.sailor, due[at]) { due[at] } else { entry.fleet }
+    Request { from: entry.fleet, to, turn: at }
+  })
+
+  fleets = berths.allot(requests, @settings.berths)
+  @entries = List.filled_by(@entries.size, at => {
+    entry = @entries[at]
+    if fleets[at] == entry.fleet {
+      entry
+    } else {
+      Entry { ..entry, fleet: fleets[at], drawn: fleets[at] }
+    }
+  })
 }
