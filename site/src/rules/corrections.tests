@@ -1,5 +1,6 @@
 import ./club { Berths, Settings }
-import ./fixtures { fleets_of, id, move_on, sail, season_of }
+import ./fixtures { fleets_of, move_on, season_of }
+import ./shorthand { id, sail }
 import ./race { Change, Mark }
 
 const tight = Settings { berths: Berths { gold: 3, silver: 3, bronze: 3 }, exchange: 1 }

@@ -1,16 +1,14 @@
-// Builds weekends and seasons for the tests of the rules.
+// Builds weekends and seasons for tests, from shorthand.
 import time
 import ./club { Fleet, Settings }
-import ./race { Change, Mark, SailorId }
+import ./race { SailorId }
 import ./season { Sailor, Season }
+import ./shorthand { changes_in, id }
 import ./weekend { Weekend }
 
 pub fn january(day: Int) -> time.Date {
   time.Date.parse("2027-01-{day.zero_pad(2)}") else panic("January has no such day")
 }
-
-// In these tests a sailor is a letter, so that a fleet or a finishing order is a word.
-pub fn id(letter: u8) -> SailorId { Int(letter) - Int('A') }
 
 pub fn letters(sailors: [SailorId]) -> Text { sailors.map(it => "{Char(u8(it + 65))}").join("") }
 
@@ -26,25 +24,6 @@ pub fn weekend_of(fleets: Str, settings: Settings = Settings {}) -> Weekend {
 
 pub fn fleets_of(weekend: Weekend) -> Text {
   Fleet.all.map(fleet => letters(weekend.members(fleet).sorted())).join(" ")
-}
-
-// Reads a finishing order such as "BA-C!D*", in which A retired, C was disqualified and D was on
-// duty. Spaces mean nothing.
-pub fn changes_in(order: Str) -> List<(SailorId, Change)> {
-  var changes = List<(SailorId, Change)>(), sailor: SailorId = 0
-  for letter in order.replace(" ", "").bytes {
-    if letter is 'A'..='Z' { sailor = id(letter) }
-    change: Change = match letter {
-      '-' => :mark(:retired)
-      '!' => :mark(:disqualified)
-      '*' => :mark(:excused)
-      else => :place(none)
-    }
-
-    changes.push((sailor, change))
-  }
-
-  changes
 }
 
 pub fn sailed(fleets: Str, orders: [Str], settings: Settings = Settings {}) -> Weekend {
@@ -67,14 +46,6 @@ pub fn season_of(fleets: Str, settings: Settings = Settings {}) -> Season {
   }
 
   season
-}
-
-// Records a race on the latest weekend, after any that it has.
-pub fn sail(edit season: Season, order: Str) {
-  if not season.latest().is_blank() { season.add_race(season.last()) }
-  for (sailor, change) in changes_in(order) {
-    season.record(season.last(), season.latest().races.size - 1, sailor, change)
-  }
 }
 
 pub fn move_on(edit season: Season) {

@@ -1,5 +1,6 @@
 import ./club { Berths, Exchange, Settings }
-import ./fixtures { id, letters, sailed, weekend_of }
+import ./fixtures { letters, sailed, weekend_of }
+import ./shorthand { id }
 
 const tight = Settings { berths: Berths { gold: 4, silver: 4, bronze: 4 } }
 const twelve = "ABCD EFGH IJKL"

@@ -1,4 +1,5 @@
-import ./fixtures { id, sailed }
+import ./fixtures { sailed }
+import ./shorthand { id }
 
 // Scores a sailor in a Gold fleet of five, with brackets round what's dropped.
 fn card(sailor: u8, orders: [Str], settings: Settings = Settings {}) -> Text {

@@ -1,6 +1,7 @@
 import json
 import ./club { Berths }
-import ./fixtures { fleets_of, id, letters, move_on, sail, season_of }
+import ./fixtures { fleets_of, letters, move_on, season_of }
+import ./shorthand { id, sail }
 
 test "a new weekend has the proposed fleets, seeded by the last" {
   var season = season_of("ABCD EFGH IJKL")

@@ -1,5 +1,6 @@
 import ./club { Settings }
-import ./fixtures { id, letters, sailed, weekend_of }
+import ./fixtures { letters, sailed, weekend_of }
+import ./shorthand { id }
 import ./race { Change, Mark }
 
 fn gold_after(orders: [Str]) -> Standings { of(sailed("ABCD", orders), :gold) }

@@ -1,6 +1,7 @@
 import json
 import ./club { Berths }
-import ./fixtures { fleets_of, id, sailed, weekend_of }
+import ./fixtures { fleets_of, sailed, weekend_of }
+import ./shorthand { id }
 
 const two_each = Settings { berths: Berths { gold: 2, silver: 2, bronze: 2 } }
 
