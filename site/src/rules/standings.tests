@@ -1,6 +1,5 @@
 import ./club { Settings }
 import ./fixtures { letters, sailed, weekend_of }
-import ./shorthand { id }
 import ./race { Change, Mark }
 
 fn gold_after(orders: [Str]) -> Standings { of(sailed("ABCD", orders), :gold) }

@@ -1,0 +1,56 @@
+// The season, which is saved in the browser, and the part of it that's on the screen.
+import storage
+import widgets/toasts
+import ./rules/club { Fleet }
+import ./rules/example
+import ./rules/race { Change, SailorId }
+import ./rules/season { Season }
+import ./rules/standings
+import ./rules/weekend { Refusal }
+import ./words
+
+live slot = storage.slot("season", example.sample, area: :unsent)
+
+pub live saved = @slot.value
+
+// With none, the page follows the latest weekend, and the last race that has a result.
+var chosen_weekend: Size? = none
+var chosen_race: Size? = none
+
+pub live weekend_at: Size = min(@chosen_weekend else @saved.last(), @saved.last())
+pub live shown = @saved.weekends[@weekend_at]
+pub live is_latest = @weekend_at == @saved.last()
+
+live last_begun = @shown.races.find_last_where(race => not race.lines.is_empty()) else 0
+pub live race_at: Size = min(@chosen_race else @last_begun, @shown.races.size - 1)
+
+pub live tables = Fleet.all.map(fleet => standings.of(@shown, fleet))
+pub live proposals = @saved.proposals(@weekend_at)
+
+pub fn show_weekend(at: Size) {
+  @chosen_weekend = at
+  @chosen_race = none
+}
+
+pub fn show_race(at: Size) { @chosen_race = at }
+
+// Every change to the season goes through here. If it's refused, this says why and returns false.
+pub fn change(make: fn(edit Season) fails Refusal) -> ignorable Bool {
+  var next = copy @saved
+  make(edit next) catch refusal {
+    toasts.show(words.refusal(refusal), kind: :warning)
+    return false
+  }
+
+  if next != @saved { @slot.set(next) }
+  true
+}
+
+// Changes a sailor's result in the race that's on the board.
+pub fn record(sailor: SailorId, result: Change) {
+  (weekend, race) = (@weekend_at, @race_at)
+
+  // Otherwise, erasing a race's only result would turn the board back to the race before.
+  show_race(race)
+  change(season => season.record(weekend, race, sailor, result))
+}

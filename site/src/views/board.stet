@@ -1,0 +1,52 @@
+// The race board: a column for each fleet, in which sailors are dragged into finishing order.
+import icons { Icon }
+import widgets/tabs
+import ../rules/club { Fleet }
+import ../rules/weekend { max_races }
+import ../store
+import ./fleet_column { FleetColumn }
+
+pub view Board() {
+  <section class="board" aria-label="Race board">
+    <RaceTabs/>
+    <tabs.Panel id="races" class="fleets">
+      // The key ends any drag when the board turns to another race.
+      for fleet in Fleet.all key (store.weekend_at, store.race_at, fleet) {
+        <FleetColumn fleet={fleet}/>
+      }
+    </tabs.Panel>
+  </section>
+}
+
+view RaceTabs() {
+  live positions = List.filled_by(store.shown.races.size, at => Size(at))
+
+  fn add_race() {
+    at = store.weekend_at
+    store.change(season => season.add_race(at))
+    store.show_race(store.shown.races.size - 1)
+  }
+
+  fn remove_race() {
+    at = store.weekend_at
+    store.change(season => season.remove_race(at))
+  }
+
+  <div class="races">
+    <tabs.Tabs
+      id="races"
+      aria-label="Races"
+      items={@positions}
+      selected={store.race_at}
+      on.select={store.show_race(value)}
+    >
+      view label(at) { "Race {at + 1}" }
+    </tabs.Tabs>
+    <button class="ghost small" disabled={@positions.size >= max_races} on.click={add_race()}>
+      <Icon name={icons.plus}/>"Add a race"
+    </button>
+    if store.shown.can_remove_race() {
+      <button class="ghost small" on.click={remove_race()}>"Remove race {@positions.size}"</button>
+    }
+  </div>
+}

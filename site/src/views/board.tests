@@ -1,0 +1,105 @@
+import test_tabs { BrowserTab, css, wait }
+import ../rules/fixtures { move_on, season_of }
+import ../rules/shorthand { sail }
+import ./helpers { go_to, go_to_weekend, mark, open_with, order_in, pits_of, small_club }
+
+with test_tabs
+
+fn after_one_race() -> BrowserTab {
+  var season = small_club()
+  sail(edit season, "ABC DE")
+  open_with(season)
+}
+
+// Lifts a sailor with the mouse, and holds them over the top of an element.
+fn carry(tab: BrowserTab, sailor: Str, to: Str) {
+  tab.point_at(css(".name", text: sailor), 5.0, 5.0)
+  tab.pointer_down()
+  tab.point_at(css(".name", text: sailor), 25.0, 5.0)
+  wait(100ms)
+  tab.point_at(to, 60.0, 8.0)
+  wait(500ms)
+}
+
+fn drag(tab: BrowserTab, sailor: Str, to: Str) {
+  carry(tab, sailor, to)
+  tab.pointer_up()
+  wait(1s)
+}
+
+test "sailors are finished with a tap each, and the order outlasts a reload" {
+  tab = open_with(small_club())
+  for sailor in ["C", "A", "E"] { tab.click("Finish {sailor}") }
+  tab.reload()
+  expect order_in(tab, "gold") == "1 C, 2 A" and pits_of(tab, "gold") == "B"
+  expect order_in(tab, "silver") == "1 E" and pits_of(tab, "bronze") == "G H I"
+  expect tab.texts(css(".fleets .fleet-heading small"))
+    == ["2 of 3 started", "1 of 3 started", "0 of 3 started"]
+}
+
+test "sailors are dragged into place, out of the pits and back" {
+  tab = after_one_race()
+  tab.resize(1360, 900)
+  drag(tab, "C", css(".gold .order"))
+  expect order_in(tab, "gold") == "1 C, 2 A, 3 B"
+  drag(tab, "F", css(".silver .order"))
+  expect order_in(tab, "silver") == "1 F, 2 D, 3 E"
+  drag(tab, "H", css(".bronze .order"))
+  expect order_in(tab, "bronze") == "1 H"
+  drag(tab, "A", css(".gold .pits"))
+  expect order_in(tab, "gold") == "1 C, 2 B" and pits_of(tab, "gold") == "A"
+}
+
+test "a drag that's given up changes nothing, and none crosses into another fleet" {
+  tab = after_one_race()
+  tab.resize(1360, 900)
+  carry(tab, "C", css(".gold .order"))
+  tab.press("escape")
+  tab.pointer_up()
+  wait(1s)
+  expect order_in(tab, "gold") == "1 A, 2 B, 3 C"
+  drag(tab, "D", css(".gold .order"))
+  expect order_in(tab, "gold") == "1 A, 2 B, 3 C" and order_in(tab, "silver") == "1 D, 2 E"
+}
+
+test "the keys move a sailor too" {
+  tab = after_one_race()
+  tab.focus("Move A")
+  for key in ["space", "down", "space"] { tab.press(key) }
+  expect order_in(tab, "gold") == "1 B, 2 A, 3 C"
+}
+
+test "a mark moves up those behind, and can be taken back" {
+  tab = after_one_race()
+  mark(tab, "A", "Disqualified")
+  mark(tab, "B", "Retired")
+  expect order_in(tab, "gold") == "DSQ A, RET B, 1 C"
+  mark(tab, "A", "Finished")
+  mark(tab, "B", "On duty")
+  mark(tab, "C", "Did not start")
+  expect order_in(tab, "gold") == "1 A" and pits_of(tab, "gold") == "AVG B C"
+}
+
+test "each race has its own order, and an empty one can be removed" {
+  tab = after_one_race()
+  tab.click("Add a race")
+  tab.click("Finish B")
+  expect order_in(tab, "gold") == "1 B" and not tab.is_visible("Remove race 2")
+  go_to(tab, "Race 1")
+  expect order_in(tab, "gold") == "1 A, 2 B, 3 C"
+  go_to(tab, "Race 2")
+  mark(tab, "B", "Did not start")
+  expect order_in(tab, "gold") == ""
+  tab.click("Remove race 2")
+  expect order_in(tab, "gold") == "1 A, 2 B, 3 C"
+}
+
+test "each weekend shows its own fleets, and an empty fleet says so" {
+  var season = season_of("AB CD")
+  sail(edit season, "BA")
+  move_on(edit season)
+  tab = open_with(season)
+  expect pits_of(tab, "gold") == "B" and pits_of(tab, "silver") == "A C D"
+  go_to_weekend(tab, 1)
+  expect order_in(tab, "gold") == "1 B, 2 A" and tab.is_visible("Nobody is in Bronze this weekend.")
+}

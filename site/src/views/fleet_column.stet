@@ -1,0 +1,101 @@
+// One fleet's part of a race: its finishing order, and below that those who are still in the pits.
+import icons { Icon }
+import extra/sortable
+import widgets/floating
+import widgets/menus
+import ../rules/club { Fleet }
+import ../rules/race { Line, Mark, SailorId }
+import ../rules/scoring { Outcome }
+import ../store
+import ./parts { FleetHeading, SailorName }
+
+data Boat { id: SailorId, name: Text, line: Line?, outcome: Outcome }
+
+// The board's two lists.
+const finish_line = 0
+const pits = 1
+
+pub view FleetColumn(fleet: Fleet) {
+  live lines = store.shown.races[store.race_at].lines_in(fleet)
+  live starters = @lines.filter(line => line.has_started()).map(line => line.sailor)
+  live waiting = store.shown.members(fleet).filter(sailor => not @starters.has(sailor))
+  live lists = [@starters.map(it => boat(it, @lines)), @waiting.map(it => boat(it, @lines))]
+  live board = sortable.board(@lists, boat => boat.id, boat => boat.name, on.move: drop(value))
+
+  <section class="fleet-card {fleet.name}" aria-label="{fleet.title} fleet">
+    <FleetHeading fleet={fleet}>
+      "{@starters.size} of {store.shown.size_of(fleet)} started"
+    </FleetHeading>
+    if store.shown.size_of(fleet) == 0 {
+      <p class="hint">"Nobody is in {fleet.title} this weekend."</p>
+    } else {
+      <sortable.Column
+        board={@board}
+        index={finish_line}
+        label="{fleet.title} finishing order"
+        class="boats order"
+      >
+        view row(boat) { <BoatRow boat={boat}/> }
+      </sortable.Column>
+      <h3>"In the pits"</h3>
+      <sortable.Column board={@board} index={pits} label="{fleet.title} pits" class="boats pits">
+        view row(boat) { <BoatRow boat={boat}/> }
+      </sortable.Column>
+    }
+  </section>
+}
+
+fn boat(id: SailorId, lines: [Line]) -> Boat {
+  line = lines.filter(it => it.sailor == id).pop()
+  Boat { id, name: store.saved.name_of(id), line, outcome: scoring.outcome_in(lines, id) }
+}
+
+fn drop(move: sortable.Move<SailorId>) {
+  if move.to.list == finish_line {
+    store.record(move.id, :place(move.before))
+  } else if move.from.list == finish_line {
+    store.record(move.id, :erase)
+  }
+}
+
+view BoatRow(boat: Boat) {
+  match boat.outcome {
+    :placed(place) => <span class="place">"{place}"</span>
+    else => if boat.line is some(line) {
+      <span class="code {line.mark.name}">{line.mark.code}</span>
+    }
+  }
+  <SailorName sailor={boat.id}/>
+  if not boat.outcome.has_started() {
+    <button
+      class="icon small"
+      aria-label="Finish {boat.name}"
+      data-tip="Next across the line"
+      on.click={store.record(boat.id, :place(none))}
+    >
+      <Icon name={icons.arrow_up_to_line}/>
+    </button>
+  }
+  <MarkMenu boat={boat}/>
+}
+
+view MarkMenu(boat: Boat) {
+  <menus.Menu
+    class="ghost icon small"
+    aria-label="Mark {boat.name}"
+    placement={floating.Placement { align: :end }}
+  >
+    view label() { <Icon name={icons.ellipsis}/> }
+    for mark in Mark.all {
+      <menus.RadioItem
+        checked={boat.line?.mark == mark}
+        on.click={store.record(boat.id, :mark(mark))}
+      >
+        {mark.title}
+      </menus.RadioItem>
+    }
+    <menus.RadioItem checked={boat.line is none} on.click={store.record(boat.id, :erase)}>
+      "Did not start"
+    </menus.RadioItem>
+  </menus.Menu>
+}

@@ -1,0 +1,42 @@
+// Opens the page on a given season, and reads it back.
+import json
+import test_tabs { BrowserTab, css, open_tab, role }
+import ../rules/club { Berths, Settings }
+import ../rules/fixtures { season_of }
+import ../rules/season { Season }
+
+pub fn open_with(season: Season) -> BrowserTab {
+  tab = open_tab("/")
+  tab.store(:unsent, "season", json.encode(season))
+  tab.reload()
+  tab
+}
+
+// Three full fleets of three, of which one sailor goes up and one goes down.
+pub fn small_club() -> Season {
+  berths = Berths { gold: 3, silver: 3, bronze: 3 }
+  season_of("ABC DEF GHI", settings: Settings { berths, exchange: 1 })
+}
+
+// A fleet's finishing order on the board, as in "1 B, RET A".
+pub fn order_in(tab: BrowserTab, fleet: Str) -> Text {
+  tab.texts(css(".{fleet} .order :is(.place, .code, .name)"))
+    .chunks(2)
+    .map(it => it.join(" "))
+    .join(", ")
+}
+
+pub fn pits_of(tab: BrowserTab, fleet: Str) -> Text {
+  tab.texts(css(".{fleet} .pits :is(.code, .name)")).join(" ")
+}
+
+pub fn mark(tab: BrowserTab, sailor: Str, item: Str) {
+  tab.click("Mark {sailor}")
+  tab.click(item)
+}
+
+pub fn go_to(tab: BrowserTab, screen: Str) { tab.click(role(:tab, screen)) }
+
+pub fn go_to_weekend(tab: BrowserTab, number: Int) {
+  tab.click(css("[role=tab]", showing: "Weekend {number}"))
+}

@@ -1,0 +1,37 @@
+.masthead {
+  position: relative;
+  overflow: hidden;
+  color: #f2f8fd;
+  background: linear-gradient(170deg, #0a1f38 10%, #164a76 75%, #2f78a8);
+}
+
+.inner {
+  position: relative;
+  display: flex;
+  flex-wrap: wrap;
+  align-items: start;
+  justify-content: space-between;
+  gap: 0.75rem 1rem;
+  box-sizing: border-box;
+  max-width: var(--page-width);
+  min-height: 8.25rem;
+  margin-inline: auto;
+  padding: 1.1rem var(--page-gutter) 0;
+}
+
+hgroup { flex: 1; min-width: 0; }
+hgroup p { margin: 0; color: #9fd0f0; font-size: 0.75rem; font-weight: 600; letter-spacing: 0.14em; text-transform: uppercase; }
+h1 { margin: 0; color: inherit; font-size: clamp(1.25rem, 3.4vw, 1.9rem); overflow-wrap: anywhere; }
+
+.lake { position: absolute; right: 0; bottom: 0; width: 40rem; height: 8.25rem; mask-image: linear-gradient(90deg, transparent, #000 28%); }
+.shore { fill: #0c2a48; opacity: 0.7; }
+.ice { fill: #a9d6f2; opacity: 0.3; }
+.tracks { stroke: #fff; opacity: 0.35; }
+.sail { fill: var(--metal); }
+.battens { stroke: #0a1f38; opacity: 0.25; }
+.hull { fill: #f2f8fd; }
+.rig { fill: none; stroke: #f2f8fd; stroke-width: 1.3; stroke-linecap: round; }
+
+@media (max-width: 1180px) {
+  .lake { opacity: 0.22; }
+}

@@ -1,0 +1,17 @@
+// Small pieces that several screens share.
+import ../rules/club { Fleet }
+import ../rules/race { SailorId }
+import ../store
+
+pub view FleetHeading(fleet: Fleet, children: view()) {
+  <header class="fleet-heading">
+    <h2>{fleet.title}</h2>
+    <small>children()</small>
+  </header>
+}
+
+pub view SailorName(sailor: SailorId) {
+  known = store.saved.sailors.get(sailor) else return
+
+  <span class="sailor"><span class="name">{known.name}</span><small>{known.sail}</small></span>
+}

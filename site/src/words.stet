@@ -1,0 +1,26 @@
+// The sentences that the page makes from the rules' answers.
+import ./rules/weekend { Refusal }
+
+pub fn refusal(why: Refusal) -> Text {
+  match why {
+    :full(fleet) => "{fleet.title} is full. Move someone out, or add a berth in the club's rules."
+    :has_raced(fleet) =>
+      "They already have a result in {fleet.title}, so they stay there this weekend."
+    :already_entered => "They're already in a fleet this weekend."
+    :not_entered => "They aren't in a fleet this weekend."
+  }
+}
+
+pub fn ordinal(number: Int) -> Text {
+  suffix = match (number % 100, number % 10) {
+    (11..=13, _) => "th"
+    (_, 1) => "st"
+    (_, 2) => "nd"
+    (_, 3) => "rd"
+    else => "th"
+  }
+
+  "{number}{suffix}"
+}
+
+expect [1, 2, 3, 4, 11, 13, 21].map(ordinal).join(" ") == "1st 2nd 3rd 4th 11th 13th 21st"
