@@ -77,3 +77,5 @@ main { box-sizing: border-box; max-width: var(--page-width); margin-inline: auto
     text-align: center;
   }
 }
+
+.fraction { font-size: 0.72em; white-space: nowrap; }

@@ -1,6 +1,9 @@
 // A regatta board for an iceboat club that races in three fleets.
+import widgets/tabs
 import widgets/toasts
 import widgets/tooltips
+import ./store
+import ./views/results { Results }
 import ./views/board { Board }
 import ./views/masthead { Masthead }
 import ./views/weekends { WeekendStrip }
@@ -9,7 +12,12 @@ view Page() {
   <div class="app">
     <Masthead/>
     <main>
-      <WeekendStrip><Board/></WeekendStrip>
+      <tabs.Panel id="screens">
+        match store.screen {
+          :board => <WeekendStrip><Board/></WeekendStrip>
+          :standings => <WeekendStrip><Results/></WeekendStrip>
+        }
+      </tabs.Panel>
     </main>
     <toasts.ToastList/>
     <tooltips.Tooltips/>

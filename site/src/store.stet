@@ -13,6 +13,13 @@ live slot = storage.slot("season", example.sample, area: :unsent)
 
 pub live saved = @slot.value
 
+pub table Screen | title: Str {
+  board          | "Race board"
+  standings      | "Standings"
+}
+
+pub var screen = Screen.board
+
 // With none, the page follows the latest weekend, and the last race that has a result.
 var chosen_weekend: Size? = none
 var chosen_race: Size? = none
@@ -26,6 +33,8 @@ pub live race_at: Size = min(@chosen_race else @last_begun, @shown.races.size - 
 
 pub live tables = Fleet.all.map(fleet => standings.of(@shown, fleet))
 pub live proposals = @saved.proposals(@weekend_at)
+
+pub fn show_screen(chosen: Screen) { @screen = chosen }
 
 pub fn show_weekend(at: Size) {
   @chosen_weekend = at

@@ -1,4 +1,5 @@
 // The sentences that the page makes from the rules' answers.
+import ./rules/scoring { Outcome }
 import ./rules/weekend { Refusal }
 
 pub fn refusal(why: Refusal) -> Text {
@@ -9,6 +10,15 @@ pub fn refusal(why: Refusal) -> Text {
     :already_entered => "They're already in a fleet this weekend."
     :not_entered => "They aren't in a fleet this weekend."
   }
+}
+
+// The racing rules' abbreviation, which a plain finish doesn't need.
+pub table code(outcome: Outcome) -> Str {
+  :placed(_)       => ""
+  :retired(_)      => "RET"
+  :disqualified(_) => "DSQ"
+  :excused         => "AVG"
+  :missed          => "DNS"
 }
 
 pub fn ordinal(number: Int) -> Text {

@@ -5,11 +5,11 @@ import ./club { Fleet }
 // A sailor's position in the club's list, from which nobody is ever removed.
 pub type SailorId = Size
 
-pub table Mark | title: Str     | code: Str {
-  finished     | "Finished"     | ""
-  retired      | "Retired"      | "RET"
-  disqualified | "Disqualified" | "DSQ"
-  excused      | "On duty"      | "AVG"
+pub table Mark | title: Str {
+  finished     | "Finished"
+  retired      | "Retired"
+  disqualified | "Disqualified"
+  excused      | "On duty"
 }
 
 pub Mark is Json

@@ -102,6 +102,19 @@ pub fn Standings.position_of(self, sailor: SailorId) -> Size? {
 
 pub fn Standings.cards(self) -> List<Card> { @ranked.map(row => row.card) + @absent }
 
+// Two neighbors in the standings who have the same net points.
+pub data Tie { ahead: Ranked, behind: Ranked }
+
+pub fn Standings.ties(self) -> List<Tie> {
+  var ties = List<Tie>()
+  for at in 1..@ranked.size {
+    (ahead, behind) = (@ranked[at - 1], @ranked[at])
+    if ahead.merit.net == behind.merit.net { ties.push(Tie { ahead, behind }) }
+  }
+
+  ties
+}
+
 // The fleet's part of each race that it sailed.
 fn heats_of(weekend: Weekend, fleet: Fleet) -> List<Heat> {
   claim every heat in result {

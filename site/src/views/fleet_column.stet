@@ -7,6 +7,7 @@ import ../rules/club { Fleet }
 import ../rules/race { Line, Mark, SailorId }
 import ../rules/scoring { Outcome }
 import ../store
+import ../words
 import ./parts { FleetHeading, SailorName }
 
 data Boat { id: SailorId, name: Text, line: Line?, outcome: Outcome }
@@ -62,7 +63,7 @@ view BoatRow(boat: Boat) {
   match boat.outcome {
     :placed(place) => <span class="place">"{place}"</span>
     else => if boat.line is some(line) {
-      <span class="code {line.mark.name}">{line.mark.code}</span>
+      <span class="code {line.mark.name}">{words.code(boat.outcome)}</span>
     }
   }
   <SailorName sailor={boat.id}/>

@@ -23,6 +23,10 @@ hgroup { flex: 1; min-width: 0; }
 hgroup p { margin: 0; color: #9fd0f0; font-size: 0.75rem; font-weight: 600; letter-spacing: 0.14em; text-transform: uppercase; }
 h1 { margin: 0; color: inherit; font-size: clamp(1.25rem, 3.4vw, 1.9rem); overflow-wrap: anywhere; }
 
+.screens { display: flex; flex: 0 0 100%; align-self: end; gap: 1.4rem; min-width: 0; border: 0; box-shadow: none; overflow-x: auto; }
+.screens :global([role="tab"]) { flex: none; color: #bcd9ee; font-size: 0.95rem; }
+.screens :global([aria-selected="true"]) { color: #fff; }
+
 .lake { position: absolute; right: 0; bottom: 0; width: 40rem; height: 8.25rem; mask-image: linear-gradient(90deg, transparent, #000 28%); }
 .shore { fill: #0c2a48; opacity: 0.7; }
 .ice { fill: #a9d6f2; opacity: 0.3; }

@@ -1,5 +1,6 @@
 // The top of the page: the club's name, over a lake with a fleet on it.
-import ../store
+import widgets/tabs
+import ../store { Screen }
 
 pub view Masthead() {
   <header class="masthead dark">
@@ -9,6 +10,16 @@ pub view Masthead() {
         <p>"Iceboat Fleet Promotions"</p>
         <h1>{store.saved.club}</h1>
       </hgroup>
+      <tabs.Tabs
+        id="screens"
+        class="screens"
+        aria-label="Screens"
+        items={Screen.all}
+        selected={store.screen}
+        on.select={store.show_screen(value)}
+      >
+        view label(screen) { {screen.title} }
+      </tabs.Tabs>
     </div>
   </header>
 }

@@ -1,0 +1,120 @@
+// The standings: a table of scores for each fleet, with its ties worked out beside it.
+import fields
+import extra/data_table
+import ../rules/points { Points }
+import ../rules/race { SailorId }
+import ../rules/scoring { Score }
+import ../rules/standings { Card, Standings }
+import ../store
+import ../words
+import ./parts { Figure, FleetHeading }
+import ./tie_break { TieBreak }
+
+pub view Results() {
+  <div class="stack">
+    for table in store.tables key (store.weekend_at, table.fleet) {
+      <FleetResults fleet_table={table}/>
+    }
+    <p class="legend">
+      "Lowest wins, and a score in brackets is dropped. RET is retired, DSQ disqualified, DNS did not start, and AVG on duty."
+    </p>
+  </div>
+}
+
+view FleetResults(fleet_table: Standings) {
+  fleet = fleet_table.fleet
+  drops = scoring.drops_allowed(fleet_table.races.size, store.shown.settings)
+
+  <section class="fleet-card {fleet.name}" aria-label="{fleet.title} standings">
+    <FleetHeading fleet={fleet}>
+      "{fleet_table.races.size.with_noun("race", "races")}, {drops.with_noun("drop", "drops")}"
+    </FleetHeading>
+    if fleet_table.races.is_empty() {
+      <p class="hint">"{fleet.title} hasn't raced this weekend."</p>
+    } else {
+      <div class="sheet">
+        <ScoreTable fleet_table={fleet_table}/>
+        <div class="ties">
+          for at, tie in fleet_table.ties() key (tie.ahead.card.sailor, tie.behind.card.sailor) {
+            <TieBreak tie={tie} is_open={at == 0}/>
+          }
+          if fleet_table.ties().is_empty() { <p class="hint">"No ties to break."</p> }
+        </div>
+      </div>
+    }
+  </section>
+}
+
+// What a table sorts by. A sailor who started no race has no place and no totals.
+data Row { sailor: SailorId, place: Int?, name: Text, gross: Points?, net: Points? }
+Row is fields.Fields
+
+fn row_of(card: Card, fleet_table: Standings) -> Row {
+  position = fleet_table.position_of(card.sailor)
+  Row {
+    sailor: card.sailor,
+    place: position.map(at => Int(at) + 1),
+    name: store.saved.name_of(card.sailor),
+    gross: position.map(_ => card.gross()),
+    net: position.map(at => fleet_table.ranked[at].merit.net),
+  }
+}
+
+fn race_field(race: Size) -> Text { "race-{race}" }
+
+fn columns_for(races: [Size]) -> List<data_table.Column> {
+  [
+    data_table.column("place", "Place", width: 72),
+    data_table.column("name", "Sailor", width: 170),
+  ].list()
+    + races.map(
+      race => data_table.column(
+        race_field(race),
+        "R{race + 1}",
+        width: 84,
+        numeric: true,
+        has_data: false,
+      )
+    )
+    + [data_table.column("gross", "Total", width: 76), data_table.column("net", "Net", width: 76)]
+}
+
+view ScoreTable(fleet_table: Standings) {
+  live cards = fleet_table.cards()
+  live rows = @cards.map(card => row_of(card, fleet_table))
+  live columns = columns_for(fleet_table.races)
+  live table = data_table.table(@rows, row => "{row.sailor}", @columns, is_paged: false)
+
+  fn score_of(sailor: SailorId, field: Str) -> Score? {
+    card = try @cards.first_where(it => it.sailor == sailor)
+    try card.scores.first_where(score => race_field(score.race) == field)
+  }
+
+  <data_table.Table
+    table={@table}
+    label="{fleet_table.fleet.title} scores"
+    cards={false}
+    class="scores"
+  >
+    view cell(row, field) {
+      match field {
+        "place" => if row.place is some(place) { <b>"{place}"</b> } else { "–" }
+        "name" => "{row.name}"
+        "gross" => if row.gross is some(gross) { <Figure value={gross}/> } else { "–" }
+        "net" => if row.net is some(net) { <b><Figure value={net}/></b> } else { "–" }
+        else => if score_of(row.sailor, field) is some(score) { <ScoreCell score={score}/> }
+      }
+    }
+  </data_table.Table>
+}
+
+view ScoreCell(score: Score) {
+  <span class.dropped={score.is_dropped}>
+    if score.is_dropped { "(" }
+    if score.outcome is not :placed(_) {
+      <small class="code">"{words.code(score.outcome)} "</small>
+    }
+    <Figure value={score.points}/>
+    if score.is_dropped { ")" }
+  </span>
+}

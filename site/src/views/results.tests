@@ -1,0 +1,58 @@
+import test_tabs { BrowserTab, css, role }
+import ../rules/fixtures { season_of }
+import ../rules/shorthand { sail }
+import ./helpers { go_to, open_with }
+
+with test_tabs
+
+fn standings_after(orders: [Str]) -> BrowserTab {
+  var season = season_of("ABCDE FG")
+  for order in orders { sail(edit season, order) }
+  tab = open_with(season)
+  go_to(tab, "Standings")
+  tab
+}
+
+test "the table has each score, what's dropped, and the totals" {
+  tab = standings_after(["ABCD", "BC!AD-", "CDBA*", "CBAD"])
+  expect tab.texts(css(".gold tbody tr:has(td + td)")) == [
+    "1 B 2 1 (3) 2 8 5",
+    "2 A 1 2 AVG 2 (3) 8 5",
+    "3 C (3) DSQ 5 1 1 10 7",
+    "4 D 4 (RET 5) 2 4 15 10",
+    "– E (DNS 6) DNS 6 DNS 6 DNS 6 – –",
+  ]
+
+  expect tab.texts(css(".fleet-heading small"))
+    == ["4 races, 1 drop", "0 races, 0 drops", "0 races, 0 drops"]
+  expect tab.is_visible("Silver hasn't raced this weekend.")
+}
+
+test "a fraction is shown exactly, and sorts by its value" {
+  tab = standings_after(["AB", "BA", "BA*"])
+  expect tab.texts(css(".gold tbody tr:has(b)"))
+    == ["1 B 2 1 1 4 4", "2 A 1 2 AVG 1 1/2 4 1/2 4 1/2"]
+  expect tab.is_visible("No ties to break.")
+  for _ in 0..2 { tab.click(role(:button, "Net")) }
+  expect tab.texts(css(".gold tbody tr:has(b) td:nth-child(2)")) == ["A", "B"]
+}
+
+test "a tie that the best scores break stops at that step" {
+  tab = standings_after(["BACD", "BCAD", "ADCB"])
+  expect tab.texts(css("summary")) == ["B beats A Tied on 6, decided by the 2nd best score"]
+  expect tab.texts(css(".tie li")) == ["Compare the scores that count, best first. B 1 1 4 A 1 2 3"]
+  expect tab.texts(css("mark")) == ["1", "2"]
+}
+
+test "a tie that goes back through the races names the one that broke it" {
+  tab = standings_after(["FG", "AB", "BA", "C"])
+  expect tab.texts(css("summary")) == ["B beats A Tied on 9, decided by race 3"]
+  expect tab.texts(css(".comparison")) == ["B 1 2 6 A 1 2 6", "B 6 1 2 A 6 2 1"]
+  expect tab.texts(css("mark")) == ["1", "2"]
+}
+
+test "a tie in every race falls to the seeding" {
+  tab = standings_after(["D-B-"])
+  expect tab.is_visible("Level in every race, so the seeding stands: 2nd before 4th.")
+  expect tab.texts(css("summary")) == ["B beats D Tied on 3, decided by seeding"]
+}
