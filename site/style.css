@@ -79,3 +79,43 @@ main { box-sizing: border-box; max-width: var(--page-width); margin-inline: auto
 }
 
 .fraction { font-size: 0.72em; white-space: nowrap; }
+
+.move {
+  display: inline-flex;
+  flex: none;
+  align-items: center;
+  gap: 0.1rem;
+  padding: 0.1rem 0.45rem;
+  border-radius: 1rem;
+  background: color-mix(in srgb, currentColor 12%, transparent);
+  font-size: 0.75rem;
+  font-weight: 650;
+  white-space: nowrap;
+
+  &.up { color: var(--up); }
+  &.down { color: var(--down); }
+  &.held { color: var(--notice); }
+}
+
+.berth-dots {
+  display: flex;
+  flex-wrap: wrap;
+  gap: 0.25rem;
+  padding: 0 0.85rem 0.35rem;
+
+  i { width: 1.1rem; height: 0.35rem; border-radius: 1rem; box-shadow: inset 0 0 0 1px var(--metal); }
+  .taken { background: var(--metal); }
+}
+
+/* The heading of a screen, with its main button. */
+.lead {
+  display: flex;
+  flex-wrap: wrap;
+  align-items: center;
+  justify-content: space-between;
+  gap: 0.5rem 1rem;
+  margin: 0.25rem 0 1rem;
+
+  h2 { margin: 0; font-family: var(--font-heading); font-size: 1.45rem; }
+  p { max-width: 50rem; margin: 0; color: var(--muted-foreground); }
+}

@@ -3,6 +3,7 @@ import widgets/tabs
 import widgets/toasts
 import widgets/tooltips
 import ./store
+import ./views/next_fleets { NextFleets }
 import ./views/results { Results }
 import ./views/board { Board }
 import ./views/masthead { Masthead }
@@ -16,6 +17,7 @@ view Page() {
         match store.screen {
           :board => <WeekendStrip><Board/></WeekendStrip>
           :standings => <WeekendStrip><Results/></WeekendStrip>
+          :next => <WeekendStrip><NextFleets/></WeekendStrip>
         }
       </tabs.Panel>
     </main>

@@ -3,6 +3,7 @@ import storage
 import widgets/toasts
 import ./rules/club { Fleet }
 import ./rules/example
+import ./rules/promotion { Proposal }
 import ./rules/race { Change, SailorId }
 import ./rules/season { Season }
 import ./rules/standings
@@ -16,6 +17,7 @@ pub live saved = @slot.value
 pub table Screen | title: Str {
   board          | "Race board"
   standings      | "Standings"
+  next           | "Next fleets"
 }
 
 pub var screen = Screen.board
@@ -33,6 +35,10 @@ pub live race_at: Size = min(@chosen_race else @last_begun, @shown.races.size - 
 
 pub live tables = Fleet.all.map(fleet => standings.of(@shown, fleet))
 pub live proposals = @saved.proposals(@weekend_at)
+
+pub fn proposal_for(sailor: SailorId) -> Proposal? {
+  try @proposals.first_where(proposal => proposal.sailor == sailor)
+}
 
 pub fn show_screen(chosen: Screen) { @screen = chosen }
 

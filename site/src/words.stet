@@ -1,4 +1,5 @@
 // The sentences that the page makes from the rules' answers.
+import ./rules/promotion { Proposal }
 import ./rules/scoring { Outcome }
 import ./rules/weekend { Refusal }
 
@@ -10,6 +11,20 @@ pub fn refusal(why: Refusal) -> Text {
     :already_entered => "They're already in a fleet this weekend."
     :not_entered => "They aren't in a fleet this weekend."
   }
+}
+
+// What a proposal rests on, as in "2nd in Silver, but Gold is full".
+pub fn grounds(proposal: Proposal) -> Text {
+  fleet = proposal.from.title
+  reason = match proposal.reason {
+    :top(place) | :middle(place) | :bottom(place) => "{ordinal(place)} in {fleet}"
+    :away(1) | :away_too_long(1) => "Missed the weekend"
+    :away(weekends) | :away_too_long(weekends) => "Missed {weekends} weekends in a row"
+    :on_duty => "On duty"
+    :no_racing => "{fleet} hasn't raced"
+  }
+
+  if proposal.is_held() { "{reason}, but {proposal.aim().title} is full" } else { reason }
 }
 
 // The racing rules' abbreviation, which a plain finish doesn't need.

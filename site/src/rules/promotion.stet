@@ -155,3 +155,8 @@ pub fn propose(weekends: [Weekend]) -> List<Proposal> {
   fleets = berths.allot(requests, weekend.settings.berths)
   List.filled_by(judged.size, at => Proposal { ..judged[at], to: fleets[at] })
 }
+
+// Those who come down are seeded first in their new fleet, and those who come up last.
+pub fn in_seeding_order(proposals: [Proposal]) -> List<Proposal> {
+  proposals.sorted_by(it => (Int(it.from), it.position))
+}

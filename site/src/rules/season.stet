@@ -81,8 +81,7 @@ pub fn Season.open_weekend(edit self, day: time.Date, lake: Str) {
   claim @weekends.size == old @weekends.size + 1 and @weekends[..@last()] == old @weekends
   claim is_permutation(@latest().entries, (old self).proposals(old @last()).map(entry_for))
 
-  proposals = @proposals(@last())
-  seeded = proposals.sorted_by(it => (Int(it.from), it.position))
+  seeded = promotion.in_seeding_order(@proposals(@last()))
   @weekends.push(@latest().followed_by(day, lake, seeded.map(entry_for)))
 }
 

@@ -1,6 +1,8 @@
 // Small pieces that several screens share.
+import icons { Icon }
 import ../rules/club { Fleet }
 import ../rules/points { Points }
+import ../rules/promotion { Proposal }
 import ../rules/race { SailorId }
 import ../store
 
@@ -24,4 +26,26 @@ pub view Figure(value: Points) {
 
   "{units}"
   if fraction is some(part) { <span class="fraction">" {part}"</span> }
+}
+
+// Where a sailor is going. It draws nothing for one who isn't due to move.
+pub view MoveTag(proposal: Proposal) {
+  if proposal.is_promotion() {
+    <span class="move up">
+      <Icon name={icons.chevrons_up}/>"Up"<span class="sr-only">" to {proposal.to.title}"</span>
+    </span>
+  } else if proposal.is_relegation() {
+    <span class="move down">
+      <Icon name={icons.chevrons_down}/>"Down"<span class="sr-only">" to {proposal.to.title}"</span>
+    </span>
+  } else if proposal.is_held() {
+    <span class="move held">"No berth"</span>
+  }
+}
+
+// A dot for each of a fleet's berths, filled if it's taken.
+pub view BerthDots(taken: Int, berths: Int) {
+  <div class="berth-dots" aria-hidden="true">
+    for berth in 0..berths { <i class.taken={berth < taken}></i> }
+  </div>
 }

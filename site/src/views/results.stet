@@ -7,7 +7,7 @@ import ../rules/scoring { Score }
 import ../rules/standings { Card, Standings }
 import ../store
 import ../words
-import ./parts { Figure, FleetHeading }
+import ./parts { Figure, FleetHeading, MoveTag }
 import ./tie_break { TieBreak }
 
 pub view Results() {
@@ -76,7 +76,11 @@ fn columns_for(races: [Size]) -> List<data_table.Column> {
         has_data: false,
       )
     )
-    + [data_table.column("gross", "Total", width: 76), data_table.column("net", "Net", width: 76)]
+    + [
+      data_table.column("gross", "Total", width: 76),
+      data_table.column("net", "Net", width: 76),
+      data_table.column("next", "Next", width: 100, has_data: false),
+    ]
 }
 
 view ScoreTable(fleet_table: Standings) {
@@ -99,6 +103,9 @@ view ScoreTable(fleet_table: Standings) {
     view cell(row, field) {
       match field {
         "place" => if row.place is some(place) { <b>"{place}"</b> } else { "–" }
+        "next" => if store.proposal_for(row.sailor) is some(proposal) {
+          <MoveTag proposal={proposal}/>
+        }
         "name" => "{row.name}"
         "gross" => if row.gross is some(gross) { <Figure value={gross}/> } else { "–" }
         "net" => if row.net is some(net) { <b><Figure value={net}/></b> } else { "–" }

@@ -18,8 +18,8 @@ test "the table has each score, what's dropped, and the totals" {
   expect tab.texts(css(".gold tbody tr:has(td + td)")) == [
     "1 B 2 1 (3) 2 8 5",
     "2 A 1 2 AVG 2 (3) 8 5",
-    "3 C (3) DSQ 5 1 1 10 7",
-    "4 D 4 (RET 5) 2 4 15 10",
+    "3 C (3) DSQ 5 1 1 10 7 Down to Silver",
+    "4 D 4 (RET 5) 2 4 15 10 Down to Silver",
     "– E (DNS 6) DNS 6 DNS 6 DNS 6 – –",
   ]
 
@@ -31,7 +31,7 @@ test "the table has each score, what's dropped, and the totals" {
 test "a fraction is shown exactly, and sorts by its value" {
   tab = standings_after(["AB", "BA", "BA*"])
   expect tab.texts(css(".gold tbody tr:has(b)"))
-    == ["1 B 2 1 1 4 4", "2 A 1 2 AVG 1 1/2 4 1/2 4 1/2"]
+    == ["1 B 2 1 1 4 4", "2 A 1 2 AVG 1 1/2 4 1/2 4 1/2 Down to Silver"]
   expect tab.is_visible("No ties to break.")
   for _ in 0..2 { tab.click(role(:button, "Net")) }
   expect tab.texts(css(".gold tbody tr:has(b) td:nth-child(2)")) == ["A", "B"]

@@ -1,10 +1,21 @@
 // The row of weekends, above whatever is shown of the chosen one.
+import icons { Icon }
 import locale
 import widgets/tabs
 import ../store
+import ./weekend_form { EditWeekend }
 
 pub view WeekendStrip(children: view()) {
+  var is_editing = false
   live positions = List.filled_by(store.saved.weekends.size, at => Size(at))
+
+  // A long season's row scrolls, and the chosen weekend may be far along it.
+  task reveal_chosen {
+    restart on store.weekend_at
+
+    await next_draw()
+    Window.scroll_into_view("weekend-{store.weekend_at}")
+  }
 
   <div class="strip">
     <tabs.Tabs
@@ -17,13 +28,25 @@ pub view WeekendStrip(children: view()) {
     >
       view label(at) { <WeekendLabel at={at}/> }
     </tabs.Tabs>
+    <button
+      class="ghost icon"
+      aria-label="Edit weekend {store.weekend_at + 1}"
+      data-tip="Change its date or lake"
+      on.click={@is_editing = true}
+    >
+      <Icon name={icons.pencil}/>
+    </button>
   </div>
+  if @is_editing { <EditWeekend on.close={@is_editing = false}/> }
   <tabs.Panel id="weekends">children()</tabs.Panel>
 }
 
 view WeekendLabel(at: Size) {
   weekend = store.saved.weekends.get(at) else return
 
-  <strong>"Weekend {at + 1}"</strong>
-  <small>"{locale.date(weekend.day, :month_and_day)} · {weekend.lake}"</small>
+  <strong id="weekend-{at}">"Weekend {at + 1}"</strong>
+  <small>
+    {locale.date(weekend.day, :month_and_day)}
+    if not weekend.lake.is_empty() { " · {weekend.lake}" }
+  </small>
 }

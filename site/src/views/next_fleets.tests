@@ -1,0 +1,77 @@
+import test_tabs { BrowserTab, css }
+import ../rules/fixtures { move_on }
+import ../rules/shorthand { sail }
+import ./helpers { go_to, go_to_weekend, open_with, pits_of, small_club }
+
+with test_tabs
+
+fn proposed_after(order: Str) -> BrowserTab {
+  var season = small_club()
+  sail(edit season, order)
+  tab = open_with(season)
+  go_to(tab, "Next fleets")
+  tab
+}
+
+test "each sailor is listed in their next fleet, with the reason" {
+  tab = proposed_after("BAC FED HG")
+  expect tab.texts(css(".gold li"))
+    == ["B 1st in Gold", "A 2nd in Gold", "F 1st in Silver Up to Gold"]
+  expect tab.texts(css(".silver li"))
+    == ["C 3rd in Gold Down to Silver", "E 2nd in Silver", "H 1st in Bronze Up to Silver"]
+  expect tab.texts(css(".bronze li"))
+    == ["D 3rd in Silver Down to Bronze", "G 2nd in Bronze", "I Missed the weekend"]
+}
+
+test "a winner who finds no berth is told so" {
+  tab = proposed_after("FED")
+  expect tab.texts(css(".silver li")) == [
+    "F 1st in Silver, but Gold is full No berth",
+    "E 2nd in Silver",
+    "D 3rd in Silver, but Bronze is full No berth",
+  ]
+
+  expect tab.texts(css(".gold li small")) == List.filled(3, Text("Gold hasn't raced"))
+  expect tab.texts(css(".fleet-heading small")) == List.filled(3, Text("3 of 3 berths"))
+}
+
+test "a second missed weekend sends a sailor down" {
+  var season = small_club()
+  sail(edit season, "B DEF")
+  move_on(edit season)
+  sail(edit season, "BC DEF")
+  tab = open_with(season)
+  go_to(tab, "Next fleets")
+  expect tab.texts(css(".silver li"))[0] == "A Missed 2 weekends in a row Down to Silver"
+}
+
+test "opening a weekend puts the proposed fleets on a fresh board" {
+  tab = proposed_after("BAC FED HG")
+  tab.click("Open weekend 2")
+  expect tab.value("Date") == "2027-01-09"
+    and tab.has_text(css("dialog"), "4 sailors change fleet.")
+  tab.type("Date", "")
+  expect tab.is_disabled("Draw the fleets")
+  tab.type("Date", "2027-01-16")
+  tab.type("Lake", " Green Lake ")
+  tab.click("Draw the fleets")
+  expect tab.texts(css(".weekend-tabs [aria-selected=true]")) == ["Weekend 2 Jan 16 · Green Lake"]
+  expect ["gold", "silver", "bronze"].map(it => pits_of(tab, it)) == ["B A F", "C E H", "D G I"]
+  go_to(tab, "Next fleets")
+  expect tab.is_visible("Open weekend 3")
+  go_to_weekend(tab, 1)
+  expect tab.count(css(".lead button")) == 0
+}
+
+test "a weekend can be moved to another lake, or removed while it has no results" {
+  tab = proposed_after("BAC")
+  tab.click("Open weekend 2")
+  tab.click("Draw the fleets")
+  tab.click("Edit weekend 2")
+  tab.click("Remove this weekend")
+  tab.click("Edit weekend 1")
+  expect not tab.is_visible("Remove this weekend")
+  tab.type("Lake", "Lake Pepin")
+  tab.click("Save")
+  expect tab.texts(css(".weekend-tabs [role=tab]")) == ["Weekend 1 Jan 2 · Lake Pepin"]
+}
