@@ -27,6 +27,23 @@ pub fn grounds(proposal: Proposal) -> Text {
   if proposal.is_held() { "{reason}, but {proposal.aim().title} is full" } else { reason }
 }
 
+// The rule that turns those grounds into a fleet.
+pub fn ruling(proposal: Proposal) -> Text {
+  fleet = proposal.to.title
+  if proposal.is_held() {
+    return "A fleet is never overfilled, so they stay in {fleet}."
+  }
+
+  match proposal.reason {
+    :top(_) => "That's a promotion place, so they go up to {fleet}."
+    :bottom(_) => "That's a relegation place, so they go down to {fleet}."
+    :away_too_long(_) => "That's more than the absence rule allows, so they go down to {fleet}."
+    :away(_) => "Under the absence rule they keep their berth in {fleet}."
+    :on_duty => "That isn't an absence, so they stay in {fleet}."
+    :middle(_) | :no_racing => "They stay in {fleet}."
+  }
+}
+
 // The racing rules' abbreviation, which a plain finish doesn't need.
 pub table code(outcome: Outcome) -> Str {
   :placed(_)       => ""

@@ -1,6 +1,7 @@
 .sheet { display: grid; grid-template-columns: minmax(0, 1fr) 22rem; align-items: start; gap: 1rem; padding: 0.25rem 0.85rem 0.85rem; }
 .ties { display: grid; gap: 0.5rem; }
 .scores { --background: var(--card); font-variant-numeric: tabular-nums; }
+.link { font-weight: 550; text-decoration-color: var(--input); white-space: nowrap; }
 .dropped { color: var(--muted-foreground); }
 .code { color: var(--notice); font-size: 0.68rem; font-weight: 700; }
 .legend { margin: 0; color: var(--muted-foreground); font-size: 0.85rem; }

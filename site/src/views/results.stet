@@ -9,19 +9,23 @@ import ../store
 import ../words
 import ./parts { Figure, FleetHeading, MoveTag }
 import ./tie_break { TieBreak }
+import ./working { Working }
 
 pub view Results() {
+  var explained: SailorId? = none
+
   <div class="stack">
-    for table in store.tables key (store.weekend_at, table.fleet) {
-      <FleetResults fleet_table={table}/>
-    }
     <p class="legend">
-      "Lowest wins, and a score in brackets is dropped. RET is retired, DSQ disqualified, DNS did not start, and AVG on duty."
+      "Pick a name to see that score worked out. Lowest wins, and a score in brackets is dropped. RET is retired, DSQ disqualified, DNS did not start, and AVG on duty."
     </p>
+    for table in store.tables key (store.weekend_at, table.fleet) {
+      <FleetResults fleet_table={table} on.pick={@explained = value}/>
+    }
   </div>
+  if @explained is some(sailor) { <Working sailor={sailor} on.close={@explained = none}/> }
 }
 
-view FleetResults(fleet_table: Standings) {
+view FleetResults(fleet_table: Standings, on.pick: SailorId) {
   fleet = fleet_table.fleet
   drops = scoring.drops_allowed(fleet_table.races.size, store.shown.settings)
 
@@ -33,7 +37,7 @@ view FleetResults(fleet_table: Standings) {
       <p class="hint">"{fleet.title} hasn't raced this weekend."</p>
     } else {
       <div class="sheet">
-        <ScoreTable fleet_table={fleet_table}/>
+        <ScoreTable fleet_table={fleet_table} on.pick={on.pick(value)}/>
         <div class="ties">
           for at, tie in fleet_table.ties() key (tie.ahead.card.sailor, tie.behind.card.sailor) {
             <TieBreak tie={tie} is_open={at == 0}/>
@@ -65,7 +69,7 @@ fn race_field(race: Size) -> Text { "race-{race}" }
 fn columns_for(races: [Size]) -> List<data_table.Column> {
   [
     data_table.column("place", "Place", width: 72),
-    data_table.column("name", "Sailor", width: 170),
+    data_table.column("name", "Sailor", width: 200),
   ].list()
     + races.map(
       race => data_table.column(
@@ -83,7 +87,7 @@ fn columns_for(races: [Size]) -> List<data_table.Column> {
     ]
 }
 
-view ScoreTable(fleet_table: Standings) {
+view ScoreTable(fleet_table: Standings, on.pick: SailorId) {
   live cards = fleet_table.cards()
   live rows = @cards.map(card => row_of(card, fleet_table))
   live columns = columns_for(fleet_table.races)
@@ -106,7 +110,7 @@ view ScoreTable(fleet_table: Standings) {
         "next" => if store.proposal_for(row.sailor) is some(proposal) {
           <MoveTag proposal={proposal}/>
         }
-        "name" => "{row.name}"
+        "name" => <button class="link" on.click={on.pick(row.sailor)}>{row.name}</button>
         "gross" => if row.gross is some(gross) { <Figure value={gross}/> } else { "–" }
         "net" => if row.net is some(net) { <b><Figure value={net}/></b> } else { "–" }
         else => if score_of(row.sailor, field) is some(score) { <ScoreCell score={score}/> }

@@ -1,0 +1,48 @@
+import test_tabs { BrowserTab, css, role }
+import ../rules/fixtures { season_of }
+import ../rules/shorthand { sail }
+import ./helpers { go_to, open_with }
+
+with test_tabs
+
+fn working_for(sailor: Str, orders: [Str]) -> BrowserTab {
+  var season = season_of("ABCDE FG")
+  for order in orders { sail(edit season, order) }
+  tab = open_with(season)
+  go_to(tab, "Standings")
+  tab.click(role(:button, sailor))
+  tab
+}
+
+test "a score is worked out from the finishes to the next fleet" {
+  tab = working_for("A", ["ABC", "BCA!", "BA-", "BCA*", "BC"])
+  expect tab.texts(css(".race")) == [
+    "Race 1 Finished 1st 1",
+    "Race 2 Disqualified: 3 starters + 1 4",
+    "Race 3 Retired: 2 starters + 1 3",
+    "Race 4 On duty: (1 + 4 + 3) ÷ 3 2 2/3",
+    "Race 5 Did not start: 5 in the fleet + 1 6",
+  ]
+
+  expect tab.texts(css(".steps > li > p")) == [
+    "With one drop for every 4 races, 5 races drop the 6 from race 5. A disqualification can't be dropped.",
+    "1 + 4 + 3 + 2 2/3 = 10 2/3",
+    "3rd of the 3 who sailed.",
+    "3rd in Gold. That's a relegation place, so they go down to Silver.",
+  ]
+}
+
+test "a sailor's own ties are shown, and nobody else's" {
+  tab = working_for("D", ["ABCD", "BADC"])
+  expect tab.texts(css("dialog summary")) == ["D beats C Tied on 7, decided by race 2"]
+  expect tab.is_visible("Nothing is dropped until 4 races have been sailed.")
+  tab.click("Close")
+  expect tab.count(css("dialog")) == 0
+}
+
+test "an absentee is told of the absence rule" {
+  expect working_for("E", ["AB"]).texts(css(".steps > li > p")) == [
+    "Started no race, so isn't ranked.",
+    "Missed the weekend. Under the absence rule they keep their berth in Gold.",
+  ]
+}
