@@ -119,3 +119,27 @@ main { box-sizing: border-box; max-width: var(--page-width); margin-inline: auto
   h2 { margin: 0; font-family: var(--font-heading); font-size: 1.45rem; }
   p { max-width: 50rem; margin: 0; color: var(--muted-foreground); }
 }
+
+/* A card on the scorer's desk. */
+.note {
+  display: grid;
+  grid-template-columns: minmax(0, 1fr);
+  gap: 0.55rem;
+  padding: 0.75rem 0.85rem 0.85rem;
+  border: 1px solid var(--border);
+  border-radius: var(--radius);
+  background: var(--card);
+  overflow-wrap: anywhere;
+
+  h2 { display: flex; align-items: center; gap: 0.4rem; margin: 0; font-size: 0.95rem; }
+  h2 svg { flex: none; }
+  p, li { margin: 0; }
+  ul { display: grid; gap: 0.5rem; margin: 0; padding: 0; list-style: none; }
+  ul:not(:has(li)) { display: none; }
+  small { color: var(--muted-foreground); }
+
+  &.attention { border-color: color-mix(in srgb, var(--notice) 45%, transparent); background: color-mix(in srgb, #f5b83d 11%, var(--card)); }
+  &.attention h2 { color: var(--notice); }
+}
+
+.fleet-name { color: var(--metal-text); }

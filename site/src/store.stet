@@ -2,6 +2,7 @@
 import storage
 import widgets/toasts
 import ./rules/club { Fleet }
+import ./rules/corrections
 import ./rules/example
 import ./rules/promotion { Proposal }
 import ./rules/race { Change, SailorId }
@@ -35,6 +36,7 @@ pub live race_at: Size = min(@chosen_race else @last_begun, @shown.races.size - 
 
 pub live tables = Fleet.all.map(fleet => standings.of(@shown, fleet))
 pub live proposals = @saved.proposals(@weekend_at)
+pub live shifts = corrections.shifts(@saved)
 
 pub fn proposal_for(sailor: SailorId) -> Proposal? {
   try @proposals.first_where(proposal => proposal.sailor == sailor)
@@ -67,5 +69,9 @@ pub fn record(sailor: SailorId, result: Change) {
 
   // Otherwise, erasing a race's only result would turn the board back to the race before.
   show_race(race)
+  before = copy @shifts
   change(season => season.record(weekend, race, sailor, result))
+  if not @is_latest and @shifts != before and not @shifts.is_empty() {
+    toasts.show("That correction changes the fleets that would have been drawn.")
+  }
 }

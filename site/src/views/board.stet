@@ -4,18 +4,20 @@ import widgets/tabs
 import ../rules/club { Fleet }
 import ../rules/weekend { max_races }
 import ../store
+import ./desk { Desk }
 import ./fleet_column { FleetColumn }
 
 pub view Board() {
-  <section class="board" aria-label="Race board">
-    <RaceTabs/>
+  <RaceTabs/>
+  <div class="board">
     <tabs.Panel id="races" class="fleets">
       // The key ends any drag when the board turns to another race.
       for fleet in Fleet.all key (store.weekend_at, store.race_at, fleet) {
         <FleetColumn fleet={fleet}/>
       }
     </tabs.Panel>
-  </section>
+    <Desk/>
+  </div>
 }
 
 view RaceTabs() {

@@ -13,9 +13,9 @@ fn after_one_race() -> BrowserTab {
 
 // Lifts a sailor with the mouse, and holds them over the top of an element.
 fn carry(tab: BrowserTab, sailor: Str, to: Str) {
-  tab.point_at(css(".name", text: sailor), 5.0, 5.0)
+  tab.point_at(css(".boats .name", text: sailor), 5.0, 5.0)
   tab.pointer_down()
-  tab.point_at(css(".name", text: sailor), 25.0, 5.0)
+  tab.point_at(css(".boats .name", text: sailor), 25.0, 5.0)
   wait(100ms)
   tab.point_at(to, 60.0, 8.0)
   wait(500ms)

@@ -3,6 +3,7 @@ import ../rules/club { Fleet }
 import ../rules/promotion
 import ../store
 import ../words
+import ./corrections { Corrections }
 import ./parts { BerthDots, FleetHeading, MoveTag }
 import ./weekend_form { OpenWeekend }
 
@@ -28,6 +29,7 @@ pub view NextFleets() {
   <div class="fleets">
     for fleet in Fleet.all { <NextFleet fleet={fleet}/> }
   </div>
+  <div class="aftermath"><Corrections/></div>
   if @is_opening { <OpenWeekend on.close={@is_opening = false}/> }
 }
 

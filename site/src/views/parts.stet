@@ -49,3 +49,12 @@ pub view BerthDots(taken: Int, berths: Int) {
     for berth in 0..berths { <i class.taken={berth < taken}></i> }
   </div>
 }
+
+pub view FleetName(fleet: Fleet) { <b class="fleet-name {fleet.name}">{fleet.title}</b> }
+
+pub view Note(title: Str, icon: icons.Drawing, children: view(), ...section) {
+  <section class="note" ...>
+    <h2><Icon name={icon}/>{title}</h2>
+    children()
+  </section>
+}

@@ -17,3 +17,4 @@
 .weekend-tabs :global([aria-selected="true"]) { border-color: var(--primary); background: var(--card); box-shadow: 0 0 0 1px var(--primary); }
 strong { display: flex; align-items: center; gap: 0.35rem; }
 small { color: var(--muted-foreground); font-weight: 400; }
+.flag { color: var(--notice); }

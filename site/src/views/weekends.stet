@@ -44,7 +44,12 @@ pub view WeekendStrip(children: view()) {
 view WeekendLabel(at: Size) {
   weekend = store.saved.weekends.get(at) else return
 
-  <strong id="weekend-{at}">"Weekend {at + 1}"</strong>
+  <strong id="weekend-{at}">
+    "Weekend {at + 1}"
+    if store.shifts.any(it => it.weekend == at) {
+      <Icon name={icons.history} class="flag" role="img" aria-label="would have differed"/>
+    }
+  </strong>
   <small>
     {locale.date(weekend.day, :month_and_day)}
     if not weekend.lake.is_empty() { " · {weekend.lake}" }

@@ -1,0 +1,67 @@
+import test_tabs { BrowserTab, css }
+import ../rules/fixtures { move_on }
+import ../rules/shorthand { sail }
+import ./helpers { go_to, go_to_weekend, mark, open_with, order_in, pits_of, small_club }
+
+with test_tabs
+
+// Opens the first weekend, after which the fleets were ABD, CEG and FHI.
+fn first_weekend(second_weekends_race: Str) -> BrowserTab {
+  var season = small_club()
+  sail(edit season, "ABC DEF GHI")
+  move_on(edit season)
+  sail(edit season, second_weekends_race)
+  tab = open_with(season)
+  go_to_weekend(tab, 1)
+  tab
+}
+
+test "the desk says who moves as the results come in" {
+  tab = open_with(small_club())
+  expect tab.is_visible("Nobody changes fleet after this weekend.")
+  for sailor in ["B", "A", "F"] { tab.click("Finish {sailor}") }
+  expect tab.texts(css(".movers li"))
+    == ["A 2nd in Gold Down to Silver", "F 1st in Silver Up to Gold"]
+  tab.click("See the next fleets")
+  expect tab.is_visible("Open weekend 2")
+}
+
+test "a correction before the next racing is offered, and moves nobody until it's taken" {
+  tab = first_weekend("")
+  expect tab.has_text(css("aside"), "nobody's fleet would have changed")
+  mark(tab, "G", "Disqualified")
+  expect tab.is_visible("That correction changes the fleets that would have been drawn.")
+  expect tab.texts(css(".shifts li")) == [
+    "G would have been in Bronze. Hasn't raced in Silver yet, and can still move.",
+    "H would have been in Silver. Hasn't raced in Bronze yet, and can still move.",
+  ]
+
+  go_to_weekend(tab, 2)
+  expect pits_of(tab, "silver") == "C E G" and tab.count(css(".weekend-tabs .flag")) == 1
+  tab.click("Move 2 sailors")
+  expect pits_of(tab, "silver") == "C E H" and tab.count(css(".shifts, .weekend-tabs .flag")) == 0
+}
+
+test "a correction never takes anyone out of a race that they have sailed" {
+  tab = first_weekend("DAB")
+  mark(tab, "D", "Disqualified")
+  expect tab.texts(css(".shifts h2")) == ["Weekend 2 would have differed"]
+  expect tab.texts(css(".shifts li")) == [
+    "D would have been in Bronze. Stays in Gold, with results there already.",
+    "E would have been in Gold. Stays in Silver, since Gold has begun racing.",
+    "F would have been in Silver. Stays in Bronze, since Silver is full.",
+  ]
+
+  expect tab.count(css(".shifts button")) == 0
+  go_to_weekend(tab, 2)
+  expect order_in(tab, "gold") == "1 D, 2 A, 3 B"
+  go_to(tab, "Next fleets")
+  expect tab.count(css(".shifts li")) == 3
+}
+
+test "a correction that changes no fleet says so" {
+  tab = first_weekend("DAB")
+  mark(tab, "I", "Retired")
+  expect tab.has_text(css("aside"), "nobody's fleet would have changed")
+    and tab.count(css(".toast")) == 0
+}
