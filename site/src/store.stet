@@ -36,6 +36,7 @@ pub live race_at: Size = min(@chosen_race else @last_begun, @shown.races.size - 
 
 pub live tables = Fleet.all.map(fleet => standings.of(@shown, fleet))
 pub live proposals = @saved.proposals(@weekend_at)
+pub live protests = corrections.open_protests(@saved)
 pub live shifts = corrections.shifts(@saved)
 
 pub fn proposal_for(sailor: SailorId) -> Proposal? {

@@ -5,10 +5,12 @@ import ../store
 import ../words
 import ./corrections { Corrections }
 import ./parts { MoveTag, Note }
+import ./protests { OpenProtests }
 
 pub view Desk() {
   <aside aria-label="Scorer's desk">
     <Corrections/>
+    <OpenProtests/>
     <Movers/>
   </aside>
 }

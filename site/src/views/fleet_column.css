@@ -8,3 +8,4 @@ h3 { margin: 0.25rem 0.85rem 0; color: var(--muted-foreground); font-family: var
 .place { color: #16202b; background: var(--metal); }
 .code { color: var(--muted-foreground); background: var(--muted); font-size: 0.68rem; }
 .code.disqualified { color: var(--down); background: color-mix(in srgb, var(--down) 14%, transparent); }
+.protested { flex: none; color: var(--down); fill: currentColor; }

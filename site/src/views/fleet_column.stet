@@ -9,6 +9,7 @@ import ../rules/scoring { Outcome }
 import ../store
 import ../words
 import ./parts { FleetHeading, SailorName }
+import ./protests { ProtestForm }
 
 data Boat { id: SailorId, name: Text, line: Line?, outcome: Outcome }
 
@@ -17,6 +18,7 @@ const finish_line = 0
 const pits = 1
 
 pub view FleetColumn(fleet: Fleet) {
+  var protested: SailorId? = none
   live lines = store.shown.races[store.race_at].lines_in(fleet)
   live starters = @lines.filter(line => line.has_started()).map(line => line.sailor)
   live waiting = store.shown.members(fleet).filter(sailor => not @starters.has(sailor))
@@ -36,12 +38,15 @@ pub view FleetColumn(fleet: Fleet) {
         label="{fleet.title} finishing order"
         class="boats order"
       >
-        view row(boat) { <BoatRow boat={boat}/> }
+        view row(boat) { <BoatRow boat={boat} on.protest={@protested = boat.id}/> }
       </sortable.Column>
       <h3>"In the pits"</h3>
       <sortable.Column board={@board} index={pits} label="{fleet.title} pits" class="boats pits">
-        view row(boat) { <BoatRow boat={boat}/> }
+        view row(boat) { <BoatRow boat={boat} on.protest={@protested = boat.id}/> }
       </sortable.Column>
+    }
+    if @protested is some(sailor) {
+      <ProtestForm sailor={sailor} on.close={@protested = none}/>
     }
   </section>
 }
@@ -59,7 +64,7 @@ fn drop(move: sortable.Move<SailorId>) {
   }
 }
 
-view BoatRow(boat: Boat) {
+view BoatRow(boat: Boat, on.protest) {
   match boat.outcome {
     :placed(place) => <span class="place">"{place}"</span>
     else => if boat.line is some(line) {
@@ -67,6 +72,9 @@ view BoatRow(boat: Boat) {
     }
   }
   <SailorName sailor={boat.id}/>
+  if boat.line?.protest is not none {
+    <Icon name={icons.flag} class="protested" role="img" aria-label="Under protest"/>
+  }
   if not boat.outcome.has_started() {
     <button
       class="icon small"
@@ -77,10 +85,10 @@ view BoatRow(boat: Boat) {
       <Icon name={icons.arrow_up_to_line}/>
     </button>
   }
-  <MarkMenu boat={boat}/>
+  <MarkMenu boat={boat} on.protest={on.protest()}/>
 }
 
-view MarkMenu(boat: Boat) {
+view MarkMenu(boat: Boat, on.protest) {
   <menus.Menu
     class="ghost icon small"
     aria-label="Mark {boat.name}"
@@ -98,5 +106,9 @@ view MarkMenu(boat: Boat) {
     <menus.RadioItem checked={boat.line is none} on.click={store.record(boat.id, :erase)}>
       "Did not start"
     </menus.RadioItem>
+    if boat.outcome.has_started() {
+      <hr/>
+      <menus.MenuItem on.click={on.protest()}>"Protest…"</menus.MenuItem>
+    }
   </menus.Menu>
 }

@@ -21,6 +21,11 @@ pub view OpenWeekend(on.close) {
     <p>
       "{@moving.with_noun("sailor changes", "sailors change")} fleet. You can still correct earlier results afterward."
     </p>
+    if not store.protests.is_empty() {
+      <p class="alert warning">
+        "{store.protests.size.with_noun("protest is", "protests are")} still to be heard, which may change the fleets."
+      </p>
+    }
     <WeekendForm
       first_day={@latest.day.plus_days(7) else @latest.day}
       first_lake={@latest.lake}
