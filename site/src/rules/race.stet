@@ -76,7 +76,8 @@ pub fn Race.apply(edit self, sailor: SailorId, fleet: Fleet, change: Change) {
   (mark, protest) = amended(was, change) else return
   destination = match change {
     :place(before) => @lines.find_where(line => some(line.sailor) == before)
-    else => position
+    // A line for duty was never part of the finishing order, so it has no place to keep.
+    else => if was is some(line) and line.has_started() { position } else { none }
   }
 
   @lines.insert(destination else @lines.size, Line { sailor, fleet, mark, protest })

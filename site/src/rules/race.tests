@@ -38,6 +38,14 @@ test "dragging keeps a retirement, but puts a sailor who was on duty into the ra
   expect race.was_sailed_by(:gold) and not race.was_sailed_by(:silver)
 }
 
+test "a sailor who was marked on duty before the finish doesn't win by being marked finished" {
+  var race = Race()
+  race.apply(1, :gold, :mark(:excused))
+  race.apply(2, :gold, :place(none))
+  race.apply(1, :gold, :mark(:finished))
+  expect race.order() == [2, 1]
+}
+
 test "a protest disqualifies if it's upheld, and is heard only once" {
   var race = race_of([1, 2])
   for sailor in [1, 2] { race.apply(sailor, :gold, :protest("Port and starboard")) }
