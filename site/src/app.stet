@@ -7,6 +7,7 @@ import ./views/next_fleets { NextFleets }
 import ./views/results { Results }
 import ./views/board { Board }
 import ./views/masthead { Masthead }
+import ./views/roster { Roster }
 import ./views/weekends { WeekendStrip }
 
 view Page() {
@@ -18,6 +19,7 @@ view Page() {
           :board => <WeekendStrip><Board/></WeekendStrip>
           :standings => <WeekendStrip><Results/></WeekendStrip>
           :next => <WeekendStrip><NextFleets/></WeekendStrip>
+          :roster => <Roster/>
         }
       </tabs.Panel>
     </main>

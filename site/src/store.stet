@@ -19,6 +19,7 @@ pub table Screen | title: Str {
   board          | "Race board"
   standings      | "Standings"
   next           | "Next fleets"
+  roster         | "Sailors"
 }
 
 pub var screen = Screen.board

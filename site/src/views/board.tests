@@ -1,7 +1,9 @@
 import test_tabs { BrowserTab, css, wait }
 import ../rules/fixtures { move_on, season_of }
 import ../rules/shorthand { sail }
-import ./helpers { go_to, go_to_weekend, mark, open_with, order_in, pits_of, small_club }
+import ./helpers {
+  carry, drag, go_to, go_to_weekend, mark, open_with, order_in, pits_of, small_club,
+}
 
 with test_tabs
 
@@ -9,22 +11,6 @@ fn after_one_race() -> BrowserTab {
   var season = small_club()
   sail(edit season, "ABC DE")
   open_with(season)
-}
-
-// Lifts a sailor with the mouse, and holds them over the top of an element.
-fn carry(tab: BrowserTab, sailor: Str, to: Str) {
-  tab.point_at(css(".boats .name", text: sailor), 5.0, 5.0)
-  tab.pointer_down()
-  tab.point_at(css(".boats .name", text: sailor), 25.0, 5.0)
-  wait(100ms)
-  tab.point_at(to, 60.0, 8.0)
-  wait(500ms)
-}
-
-fn drag(tab: BrowserTab, sailor: Str, to: Str) {
-  carry(tab, sailor, to)
-  tab.pointer_up()
-  wait(1s)
 }
 
 test "sailors are finished with a tap each, and the order outlasts a reload" {

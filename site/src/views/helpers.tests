@@ -1,6 +1,6 @@
 // Opens the page on a given season, and reads it back.
 import json
-import test_tabs { BrowserTab, css, open_tab, role }
+import test_tabs { BrowserTab, css, open_tab, role, wait }
 import ../rules/club { Berths, Settings }
 import ../rules/fixtures { season_of }
 import ../rules/season { Season }
@@ -39,4 +39,20 @@ pub fn go_to(tab: BrowserTab, screen: Str) { tab.click(role(:tab, screen)) }
 
 pub fn go_to_weekend(tab: BrowserTab, number: Int) {
   tab.click(css("[role=tab]", showing: "Weekend {number}"))
+}
+
+// Lifts a sailor with the mouse, and holds them over the top of an element.
+pub fn carry(tab: BrowserTab, sailor: Str, to: Str) {
+  tab.point_at(css(".boats .name", text: sailor), 5.0, 5.0)
+  tab.pointer_down()
+  tab.point_at(css(".boats .name", text: sailor), 25.0, 5.0)
+  wait(100ms)
+  tab.point_at(to, 60.0, 8.0)
+  wait(500ms)
+}
+
+pub fn drag(tab: BrowserTab, sailor: Str, to: Str) {
+  carry(tab, sailor, to)
+  tab.pointer_up()
+  wait(1s)
 }

@@ -1,0 +1,84 @@
+// The club's sailors in the latest weekend's fleets, where they can be added and moved by hand.
+import icons { Icon }
+import locale
+import extra/sortable
+import ../rules/club { Fleet }
+import ../rules/race { SailorId }
+import ../store
+import ./parts { BerthDots, FleetHeading, SailorName }
+import ./sailor_form { AddSailor, EditSailor }
+
+// The board's lists. The last is for sailors who are in no fleet.
+const groups: List<Fleet?> = [:gold, :silver, :bronze, none]
+
+data Member { id: SailorId, name: Text }
+
+pub view Roster() {
+  var editing: SailorId? = none
+  live latest = store.saved.latest()
+  live lists = groups.map(group => members_of(group))
+  live board = sortable.board(@lists, it => it.id, it => it.name, on.move: drop(value))
+
+  <header class="lead">
+    <hgroup>
+      <h2>"Sailors for weekend {store.saved.weekends.size}"</h2>
+      <p>
+        "Drag a sailor to another fleet to move them by hand. Anyone with a result this weekend is locked in."
+      </p>
+    </hgroup>
+  </header>
+  <AddSailor/>
+  <div class="fleets">
+    for at, group in groups key at {
+      <section class="fleet-card {group?.name else "ashore"}">
+        if group is some(fleet) {
+          berths = @latest.settings.berths.of(fleet)
+          <FleetHeading fleet={fleet}>
+            "{@lists[at].size} of {berths.with_noun("berth", "berths")}"
+          </FleetHeading>
+          <BerthDots taken={@lists[at].size} berths={berths}/>
+        } else {
+          <header class="fleet-heading">
+            <h2>"Not racing"</h2><small>"They hold no berth"</small>
+          </header>
+        }
+        <sortable.Column
+          board={@board}
+          index={at}
+          label={group?.title else "Not racing"}
+          class="boats members"
+        >
+          view row(member) {
+            <MemberRow member={member} on.change={@editing = member.id}/>
+          }
+        </sortable.Column>
+      </section>
+    }
+  </div>
+  if @editing is some(id) { <EditSailor id={id} on.close={@editing = none}/> }
+}
+
+view MemberRow(member: Member, on.change) {
+  <SailorName sailor={member.id}/>
+  if store.saved.latest().has_result(member.id) {
+    <Icon name={icons.lock} class="locked" role="img" aria-label="Has a result"/>
+  }
+  <button class="ghost icon small" aria-label="Edit {member.name}" on.click={on.change()}>
+    <Icon name={icons.pencil}/>
+  </button>
+}
+
+fn members_of(group: Fleet?) -> List<Member> {
+  var members = List<Member>()
+  for id, sailor in store.saved.sailors {
+    if store.saved.latest().fleet_of(id) == group { members.push(Member { id, name: sailor.name }) }
+  }
+
+  locale.sort_by(edit members, member => member.name)
+  members
+}
+
+fn drop(move: sortable.Move<SailorId>) {
+  if move.to.list == move.from.list { return }
+  store.change(season => season.assign(move.id, groups[move.to.list]))
+}
