@@ -8,6 +8,7 @@ import ./views/results { Results }
 import ./views/board { Board }
 import ./views/masthead { Masthead }
 import ./views/roster { Roster }
+import ./views/rulebook { Rulebook }
 import ./views/weekends { WeekendStrip }
 
 view Page() {
@@ -20,6 +21,7 @@ view Page() {
           :standings => <WeekendStrip><Results/></WeekendStrip>
           :next => <WeekendStrip><NextFleets/></WeekendStrip>
           :roster => <Roster/>
+          :rules => <Rulebook/>
         }
       </tabs.Panel>
     </main>

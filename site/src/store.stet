@@ -20,6 +20,7 @@ pub table Screen | title: Str {
   standings      | "Standings"
   next           | "Next fleets"
   roster         | "Sailors"
+  rules          | "Club rules"
 }
 
 pub var screen = Screen.board

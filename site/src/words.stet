@@ -6,6 +6,7 @@ import ./rules/weekend { Refusal }
 pub fn refusal(why: Refusal) -> Text {
   match why {
     :full(fleet) => "{fleet.title} is full. Move someone out, or add a berth in the club's rules."
+    :too_few_berths(fleet) => "{fleet.title} has more sailors than that. Move someone out first."
     :has_raced(fleet) =>
       "They already have a result in {fleet.title}, so they stay there this weekend."
     :already_entered => "They're already in a fleet this weekend."

@@ -38,7 +38,12 @@ pub type Weekend {
 
 pub Weekend is Json
 
-pub type Refusal = full(Fleet) | has_raced(Fleet) | already_entered | not_entered
+pub type Refusal =
+  | full(Fleet)
+  | too_few_berths(Fleet)
+  | has_raced(Fleet)
+  | already_entered
+  | not_entered
 
 pub fn Weekend.new(day: time.Date, lake: Str, settings: Settings) -> Weekend {
   Weekend { day, lake, settings, entries: [], races: [Race()] }
@@ -138,7 +143,7 @@ pub fn Weekend.adopt(edit self, settings: Settings) {
   claim @settings == if succeeds { settings } else { old @settings }
 
   for fleet in Fleet.all {
-    if @size_of(fleet) > settings.berths.of(fleet) { fail Refusal.full(fleet) }
+    if @size_of(fleet) > settings.berths.of(fleet) { fail Refusal.too_few_berths(fleet) }
   }
 
   @settings = settings

@@ -26,7 +26,7 @@ test "a sailor changes fleet or withdraws only until they have a result" {
 
 test "berths can't be cut below the sailors who hold them" {
   var weekend = weekend_of("A BCD")
-  expect weekend.adopt(two_each) fails :full(:silver)
+  expect weekend.adopt(two_each) fails :too_few_berths(:silver)
   weekend.withdraw(id('D'))
   weekend.adopt(two_each)
   expect not weekend.has_room(:silver)

@@ -1,0 +1,82 @@
+// The club's rules in words, as its settings have them, beside the form that changes those.
+import icons
+import ../rules/club { Settings }
+import ../store
+import ./parts { Note }
+import ./settings_form { SettingsForm }
+
+pub view Rulebook() {
+  live settings = store.saved.latest().settings
+
+  <header class="lead">
+    <hgroup>
+      <h2>"Club rules"</h2>
+      <p>
+        "These apply from weekend {store.saved.weekends.size} on. Earlier weekends keep the rules that they were sailed under."
+      </p>
+    </hgroup>
+  </header>
+  <div class="rulebook">
+    // The key starts the form over if its settings change under it, as they do at an Undo.
+    <SettingsForm
+      key={(store.saved.club, @settings)}
+      club_name={store.saved.club}
+      saved={@settings}
+    />
+    <div class="articles">
+      <Note title="Scoring" icon={icons.calculator} class="scoring">
+        <p>
+          "A finisher scores their place, and the lowest total wins. Retiring or being disqualified scores one more than the number who started."
+        </p>
+        <p>{dropping_rule(@settings)}</p>
+      </Note>
+      <Note title="Ties" icon={icons.scale}>
+        <p>
+          "Compare the scores that count, best first. If those are level, go back from the last race, counting dropped scores too. If every race is level, the seeding stands."
+        </p>
+        <p>
+          "Sailors are seeded by the weekend before, and newcomers in the order that they joined."
+        </p>
+      </Note>
+      <Note title="Absence" icon={icons.user_x} class="absence">
+        <p>
+          "A missed race scores one more than the size of the fleet. A sailor on duty for the club scores the exact average of the races that they started."
+        </p>
+        <p>
+          "Whoever starts no race isn't ranked, and can't go up. {absence_rule(@settings)} Weekends when their fleet doesn't race aren't counted, and duty isn't an absence."
+        </p>
+      </Note>
+      <Note title="Promotion" icon={icons.arrow_down_up} class="promotion">
+        <p>{promotion_rule(@settings)}</p>
+        <p>
+          "No fleet is ever overfilled. Sailors who trade places always move, and spare berths go to promotions before relegations. Anyone left without a berth stays put."
+        </p>
+      </Note>
+      <Note title="Corrections" icon={icons.history}>
+        <p>
+          "Any result can be corrected, and the board shows whose fleet would have changed. Nobody is moved out of a race that they have sailed."
+        </p>
+        <p>
+          "You can move a sailor on the latest weekend if they have no result yet, and their new fleet has a berth and hasn't begun racing."
+        </p>
+      </Note>
+    </div>
+  </div>
+}
+
+fn dropping_rule(settings: Settings) -> Text {
+  races = settings.races_per_drop else return "Every race counts."
+  ending = if settings.can_drop_disqualification { "even" } else { "but never" }
+  "For every {races} races, a sailor drops their worst score, {ending} a disqualification."
+}
+
+fn absence_rule(settings: Settings) -> Text {
+  grace = settings.grace else return "They keep their fleet however long they're away."
+  missing = if grace == 0 { "a weekend" } else { "{grace + 1} weekends in a row" }
+  "After missing {missing} they go down a fleet, in place of someone who sailed."
+}
+
+fn promotion_rule(settings: Settings) -> Text {
+  if settings.exchange == 0 { return "Nobody changes fleet on their results." }
+  "The top {settings.exchange} in a fleet can go up, and the bottom {settings.exchange} down. When few sail, only the top half go up, and only the bottom half down."
+}

@@ -1,0 +1,65 @@
+import test_tabs { BrowserTab, css }
+import ../rules/fixtures { move_on }
+import ../rules/shorthand { sail }
+import ./helpers { go_to, go_to_weekend, open_with, small_club }
+
+with test_tabs
+
+// Both weekends have two races in Gold.
+fn rules_on_second_weekend() -> BrowserTab {
+  var season = small_club()
+  for order in ["ABC", "BAC"] { sail(edit season, order) }
+  move_on(edit season)
+  for order in ["ABC", "BA!C"] { sail(edit season, order) }
+  tab = open_with(season)
+  go_to(tab, "Club rules")
+  tab
+}
+
+test "the stated rules follow the settings" {
+  tab = rules_on_second_weekend()
+  expect tab.is_disabled("Save the rules")
+  expect tab.has_text(css(".absence"), "After missing 2 weekends in a row they go down a fleet")
+  expect tab.has_text(
+    css(".scoring"),
+    "For every 4 races, a sailor drops their worst score, but never",
+  )
+  tab.type("Club name", "Pepin Runners")
+  tab.type("Promotion and relegation", "3 up and 3 down")
+  tab.type("Dropped scores", "Every race counts")
+  tab.type("Weekends a sailor may miss", "Any number")
+  tab.click("Save the rules")
+  expect tab.texts(css("h1")) == ["Pepin Runners"] and tab.is_visible("Every race counts.")
+  expect tab.has_text(css(".absence"), "however long they're away")
+  expect tab.has_text(css(".promotion"), "The top 3 in a fleet can go up, and the bottom 3 down.")
+  expect tab.is_disabled("Save the rules")
+}
+
+test "new settings rescore the latest weekend, and no earlier one" {
+  tab = rules_on_second_weekend()
+  tab.type("Dropped scores", "One for every 2 races")
+  tab.click("A disqualification can be dropped")
+  tab.click("Save the rules")
+  go_to(tab, "Standings")
+  expect tab.texts(css(".gold .dropped")) == ["(2)", "(DSQ 4)", "(3)"]
+  go_to_weekend(tab, 1)
+  expect tab.count(css(".gold .dropped")) == 0
+}
+
+test "berths are refused if they aren't a number, or are too few for the fleet" {
+  tab = rules_on_second_weekend()
+  for typed in ["", "0", "lots"] {
+    tab.type("Silver berths", typed)
+    expect tab.is_disabled("Save the rules")
+      and tab.is_visible("Each fleet needs from 1 to 99 berths.")
+  }
+
+  tab.type("Silver berths", "2")
+  tab.click("Save the rules")
+  expect tab.has_text(css(".toasts"), "Silver has more sailors than that.")
+  tab.type("Silver berths", "5")
+  tab.click("Save the rules")
+  go_to(tab, "Sailors")
+  expect tab.texts(css(".fleet-heading small"))[..3]
+    == ["3 of 3 berths", "3 of 5 berths", "3 of 3 berths"]
+}

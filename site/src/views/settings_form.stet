@@ -1,0 +1,77 @@
+// The club's settings. They're saved together, so that a half-typed number never rescores a race.
+import unicode
+import widgets/toasts
+import ../rules/club { BerthCount, Berths, DropInterval, Grace, Settings }
+import ../store
+
+pub view SettingsForm(club_name: Str, saved: Settings) {
+  var name: Text = club_name
+  var gold: BerthCount? = saved.berths.gold
+  var silver: BerthCount? = saved.berths.silver
+  var bronze: BerthCount? = saved.berths.bronze
+  var rest = saved
+
+  fn entered() -> Settings? {
+    Settings {
+      ..@rest,
+      berths: Berths { gold: try @gold, silver: try @silver, bronze: try @bronze },
+    }
+  }
+
+  live title = unicode.trim(@name)
+  live can_save =
+    not @title.is_empty() and entered() is some(new) and (new != saved or @title != club_name)
+
+  fn save() {
+    (settings, new_name) = (entered() else return, Text(@title))
+    is_saved = store.change(season => {
+      season.adopt(settings)
+      season.club = new_name
+    })
+
+    if is_saved { toasts.show("The rules are saved.", kind: :success) }
+  }
+
+  <form class="card" on.submit={save()}>
+    <label>"Club name" <input maxlength="60" value={edit @name}/></label>
+    <div class="berths">
+      <label>"Gold berths" <input inputmode="numeric" value={edit @gold}/></label>
+      <label>"Silver berths" <input inputmode="numeric" value={edit @silver}/></label>
+      <label>"Bronze berths" <input inputmode="numeric" value={edit @bronze}/></label>
+    </div>
+    if entered() is none {
+      <p class="danger" role="alert">"Each fleet needs from 1 to 99 berths."</p>
+    }
+    <label>
+      "Promotion and relegation"
+      <select value={edit @rest.exchange}>
+        <option value="0">"Nobody moves on results"</option>
+        for count in 1..=5 {
+          <option value="{count}">"{count} up and {count} down"</option>
+        }
+      </select>
+    </label>
+    <label>
+      "Dropped scores"
+      <select value={edit @rest.races_per_drop}>
+        <option value="">"Every race counts"</option>
+        for races in 2..=12 {
+          <option value="{races}">"One for every {races} races"</option>
+        }
+      </select>
+    </label>
+    <label>
+      <input type="checkbox" checked={edit @rest.can_drop_disqualification}/>
+      "A disqualification can be dropped"
+    </label>
+    <label>
+      "Weekends a sailor may miss"
+      <select value={edit @rest.grace}>
+        <option value="0">"None"</option>
+        for weekends in 1..=5 { <option value="{weekends}">"{weekends} in a row"</option> }
+        <option value="">"Any number"</option>
+      </select>
+    </label>
+    <footer><button class="primary" disabled={not @can_save}>"Save the rules"</button></footer>
+  </form>
+}
