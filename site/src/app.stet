@@ -1,4 +1,5 @@
 // A regatta board for an iceboat club that races in three fleets.
+import widgets/shortcuts
 import widgets/tabs
 import widgets/toasts
 import widgets/tooltips
@@ -11,8 +12,24 @@ import ./views/roster { Roster }
 import ./views/rulebook { Rulebook }
 import ./views/weekends { WeekendStrip }
 
+type Command = undo | redo
+
+const commands: List<shortcuts.Command<Command>> = [
+  shortcuts.Command { id: :undo, label: "Undo", keys: "mod+z" },
+  shortcuts.Command { id: :redo, label: "Redo", keys: "mod+shift+z" },
+]
+
+fn run(command: Command) {
+  match command {
+    :undo => store.step_back()
+    :redo => store.step_forward()
+  }
+}
+
 view Page() {
-  <div class="app">
+  var listener = shortcuts.Listener()
+
+  <div on.keydown={if @listener.press(event, commands) is some(command) { run(command) }}>
     <Masthead/>
     <main>
       <tabs.Panel id="screens">

@@ -1,5 +1,6 @@
 // The season, which is saved in the browser, and the part of it that's on the screen.
 import storage
+import extra/undo
 import widgets/toasts
 import ./rules/club { Fleet }
 import ./rules/corrections
@@ -11,7 +12,9 @@ import ./rules/standings
 import ./rules/weekend { Refusal }
 import ./words
 
-live slot = storage.slot("season", example.sample, area: :unsent)
+// After another tab's change, an Undo here would erase that tab's work.
+live slot =
+  storage.slot("season", example.sample, area: :unsent, on.outside_change: @history.clear())
 
 pub live saved = @slot.value
 
@@ -28,6 +31,16 @@ pub var screen = Screen.board
 // With none, the page follows the latest weekend, and the last race that has a result.
 var chosen_weekend: Size? = none
 var chosen_race: Size? = none
+
+// A version of the season remembers where it was made, so that Undo and Redo happen in sight.
+data Place { screen: Screen = :board, weekend: Size = 0, race: Size = 0 }
+data Version { season: Season, made_at: Place }
+
+var changed_at = Place {}
+var history = undo.History<Version>.new(max_steps: 200)
+
+pub live can_undo = @history.can_undo()
+pub live can_redo = @history.can_redo()
 
 pub live weekend_at: Size = min(@chosen_weekend else @saved.last(), @saved.last())
 pub live shown = @saved.weekends[@weekend_at]
@@ -62,8 +75,40 @@ pub fn change(make: fn(edit Season) fails Refusal) -> ignorable Bool {
     return false
   }
 
-  if next != @saved { @slot.set(next) }
+  save(next)
   true
+}
+
+fn save(next: Season) {
+  if next == @saved { return }
+  @history.record(current())
+  place = Place { screen: @screen, weekend: @weekend_at, race: @race_at }
+  restore(Version { season: next, made_at: place })
+}
+
+fn current() -> Version { Version { season: @saved, made_at: @changed_at } }
+
+fn restore(version: Version) {
+  @slot.set(version.season)
+  @changed_at = version.made_at
+}
+
+fn show_last_change() {
+  (@screen, @chosen_weekend, @chosen_race) = (@changed_at.screen, @changed_at.weekend, @changed_at.race)
+}
+
+pub fn step_back() {
+  var version = current()
+  if not @history.undo(edit version) { return }
+  show_last_change()
+  restore(version)
+}
+
+pub fn step_forward() {
+  var version = current()
+  if not @history.redo(edit version) { return }
+  restore(version)
+  show_last_change()
 }
 
 // Changes a sailor's result in the race that's on the board.

@@ -1,6 +1,7 @@
 // The top of the page: the club's name, over a lake with a fleet on it.
 import widgets/tabs
 import ../store { Screen }
+import ./toolbar { Toolbar }
 
 pub view Masthead() {
   <header class="masthead dark">
@@ -10,6 +11,7 @@ pub view Masthead() {
         <p>"Iceboat Fleet Promotions"</p>
         <h1>{store.saved.club}</h1>
       </hgroup>
+      <Toolbar/>
       <tabs.Tabs
         id="screens"
         class="screens"
