@@ -1,4 +1,5 @@
 // A regatta board for an iceboat club that races in three fleets.
+import widgets/dialog
 import widgets/shortcuts
 import widgets/tabs
 import widgets/toasts
@@ -32,6 +33,11 @@ view Page() {
   <div on.keydown={if @listener.press(event, commands) is some(command) { run(command) }}>
     <Masthead/>
     <main>
+      if store.is_unreadable {
+        <p class="alert warning" role="alert">
+          "The season saved in this browser couldn't be read, so this is the example. If you have a downloaded copy, open that."
+        </p>
+      }
       <tabs.Panel id="screens">
         match store.screen {
           :board => <WeekendStrip><Board/></WeekendStrip>
@@ -42,6 +48,7 @@ view Page() {
         }
       </tabs.Panel>
     </main>
+    <dialog.ConfirmDialog/>
     <toasts.ToastList/>
     <tooltips.Tooltips/>
   </div>

@@ -17,6 +17,8 @@ live slot =
   storage.slot("season", example.sample, area: :unsent, on.outside_change: @history.clear())
 
 pub live saved = @slot.value
+pub live is_example = @saved.club == example.sample.club
+pub live is_unreadable = @slot.is_unreadable
 
 pub table Screen | title: Str {
   board          | "Race board"
@@ -79,6 +81,11 @@ pub fn change(make: fn(edit Season) fails Refusal) -> ignorable Bool {
   true
 }
 
+pub fn start_over(with_season: Season, first_screen: Screen) {
+  save(with_season)
+  (@screen, @chosen_weekend, @chosen_race) = (first_screen, none, none)
+}
+
 fn save(next: Season) {
   if next == @saved { return }
   @history.record(current())
@@ -94,7 +101,8 @@ fn restore(version: Version) {
 }
 
 fn show_last_change() {
-  (@screen, @chosen_weekend, @chosen_race) = (@changed_at.screen, @changed_at.weekend, @changed_at.race)
+  (@screen, @chosen_weekend, @chosen_race) =
+    (@changed_at.screen, @changed_at.weekend, @changed_at.race)
 }
 
 pub fn step_back() {

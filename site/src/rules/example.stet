@@ -28,13 +28,12 @@ const sailors: [(Str, Str)] = [
   ("Tess Whitaker", "US 2815"),
 ]
 
-pub const club_name = "Four Winds Ice Yacht Club"
-
 pub const sample: Season = build()
 
 fn build() -> Season {
   settings = Settings { berths: Berths { gold: 7, silver: 7, bronze: 8 } }
-  var built = Season(club_name, day("2026-12-05"), "Lake Puckaway", settings: settings)
+  var built =
+    Season("Four Winds Ice Yacht Club", day("2026-12-05"), "Lake Puckaway", settings: settings)
   for at, (name, number) in sailors {
     built.add_sailor(Sailor { name, sail: number }, Fleet.all[at / 7])
   }

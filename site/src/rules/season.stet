@@ -143,4 +143,11 @@ pub fn Season.assign(edit self, sailor: SailorId, fleet: Fleet?) {
   }
 }
 
+// A fresh season under the same settings, whose sailors start in the fleets that this one proposes.
+pub fn Season.carried_over(self, club: Str, day: time.Date, lake: Str) -> Season {
+  seeded = promotion.in_seeding_order(@proposals(@last()))
+  first = @latest().followed_by(day, lake, seeded.map(entry_for))
+  Season { club, sailors: @sailors, weekends: [first] }
+}
+
 pub fn Season.adopt(edit self, settings: Settings) { @weekends[@last()].adopt(settings) }

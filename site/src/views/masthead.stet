@@ -8,7 +8,10 @@ pub view Masthead() {
     <Lake/>
     <div class="inner">
       <hgroup>
-        <p>"Iceboat Fleet Promotions"</p>
+        <p>
+          "Iceboat Fleet Promotions"
+          if store.is_example { " · an example" }
+        </p>
         <h1>{store.saved.club}</h1>
       </hgroup>
       <Toolbar/>
