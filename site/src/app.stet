@@ -11,6 +11,7 @@ import ./views/board { Board }
 import ./views/masthead { Masthead }
 import ./views/roster { Roster }
 import ./views/rulebook { Rulebook }
+import ./views/season_chart { SeasonChart }
 import ./views/weekends { WeekendStrip }
 
 type Command = undo | redo
@@ -43,6 +44,7 @@ view Page() {
           :board => <WeekendStrip><Board/></WeekendStrip>
           :standings => <WeekendStrip><Results/></WeekendStrip>
           :next => <WeekendStrip><NextFleets/></WeekendStrip>
+          :season => <SeasonChart/>
           :roster => <Roster/>
           :rules => <Rulebook/>
         }

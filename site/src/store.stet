@@ -24,6 +24,7 @@ pub table Screen | title: Str {
   board          | "Race board"
   standings      | "Standings"
   next           | "Next fleets"
+  season         | "Season"
   roster         | "Sailors"
   rules          | "Club rules"
 }
