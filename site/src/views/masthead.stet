@@ -4,7 +4,7 @@ import ../store { Screen }
 import ./toolbar { Toolbar }
 
 pub view Masthead() {
-  <header class="masthead dark">
+  <header class="masthead">
     <Lake/>
     <div class="inner">
       <hgroup>
@@ -17,7 +17,7 @@ pub view Masthead() {
       <Toolbar/>
       <tabs.Tabs
         id="screens"
-        class="screens"
+        class="screens dark"
         aria-label="Screens"
         items={Screen.all}
         selected={store.screen}
@@ -30,9 +30,9 @@ pub view Masthead() {
 }
 
 view Lake() {
-  <svg class="lake" viewBox="0 0 640 132" aria-hidden="true">
-    <path class="shore" d="M0 96q70-3 130-9t120-2 130-10 140 1 120-8v28z"/>
-    <path class="ice" d="M0 96h640v36H0z"/>
+  <svg class="lake" viewBox="0 0 1600 132" aria-hidden="true">
+    <path class="shore" d="M0 96q70-3 130-9t120-2 130-10 140 1 120-8 200 12 320 4 340 6 640-2v8z"/>
+    <path class="ice" d="M0 96h1600v36H0z"/>
     <path class="tracks" d="M40 107h130M120 115h150M190 124h180M250 103h60"/>
     <g class="bronze" transform="translate(170 56) scale(.5)"><Iceboat/></g>
     <g class="silver" transform="translate(260 41) scale(.72)"><Iceboat/></g>

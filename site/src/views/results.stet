@@ -36,7 +36,7 @@ view FleetResults(fleet_table: Standings, on.pick: SailorId) {
     if fleet_table.races.is_empty() {
       <p class="hint">"{fleet.title} hasn't raced this weekend."</p>
     } else {
-      <div class="sheet">
+      <div class="sheet" class.long={fleet_table.races.size > 4}>
         <ScoreTable fleet_table={fleet_table} on.pick={on.pick(value)}/>
         <div class="ties">
           for at, tie in fleet_table.ties() key (tie.ahead.card.sailor, tie.behind.card.sailor) {
@@ -66,25 +66,27 @@ fn row_of(card: Card, fleet_table: Standings) -> Row {
 
 fn race_field(race: Size) -> Text { "race-{race}" }
 
+// On a phone each row is a card, which leaves the races to the sailor's own working.
 fn columns_for(races: [Size]) -> List<data_table.Column> {
-  [
-    data_table.column("place", "Place", width: 72),
-    data_table.column("name", "Sailor", width: 200),
-  ].list()
-    + races.map(
-      race => data_table.column(
+  var columns: List<data_table.Column> = [data_table.column("place", "Sailor", width: 230)]
+  for race in races {
+    columns.push(
+      data_table.column(
         race_field(race),
         "R{race + 1}",
         width: 84,
         numeric: true,
+        cell_class: "wide-only",
         has_data: false,
       )
     )
-    + [
-      data_table.column("gross", "Total", width: 76),
-      data_table.column("net", "Net", width: 76),
-      data_table.column("next", "Next", width: 100, has_data: false),
-    ]
+  }
+
+  columns + [
+    data_table.column("gross", "Total", width: 76, cell_class: "wide-only"),
+    data_table.column("net", "Net", width: 76, cell_class: "card-top net"),
+    data_table.column("next", "Next", width: 100, cell_class: "card-top", has_data: false),
+  ]
 }
 
 view ScoreTable(fleet_table: Standings, on.pick: SailorId) {
@@ -101,22 +103,29 @@ view ScoreTable(fleet_table: Standings, on.pick: SailorId) {
   <data_table.Table
     table={@table}
     label="{fleet_table.fleet.title} scores"
-    cards={false}
-    class="scores"
+    class="scores pin-first"
   >
     view cell(row, field) {
       match field {
-        "place" => if row.place is some(place) { <b>"{place}"</b> } else { "–" }
+        "place" => <Entrant row={row} on.pick={on.pick(row.sailor)}/>
         "next" => if store.proposal_for(row.sailor) is some(proposal) {
           <MoveTag proposal={proposal}/>
         }
-        "name" => <button class="link" on.click={on.pick(row.sailor)}>{row.name}</button>
         "gross" => if row.gross is some(gross) { <Figure value={gross}/> } else { "–" }
         "net" => if row.net is some(net) { <b><Figure value={net}/></b> } else { "–" }
         else => if score_of(row.sailor, field) is some(score) { <ScoreCell score={score}/> }
       }
     }
   </data_table.Table>
+}
+
+view Entrant(row: Row, on.pick) {
+  <div class="entrant">
+    <div class="place">
+      if row.place is some(place) { <b>"{place}"</b> } else { "–" }
+    </div>
+    <div class="who"><button class="link" on.click={on.pick()}>{row.name}</button></div>
+  </div>
 }
 
 view ScoreCell(score: Score) {

@@ -34,7 +34,7 @@ test "a fraction is shown exactly, and sorts by its value" {
     == ["1 B 2 1 1 4 4", "2 A 1 2 AVG 1 1/2 4 1/2 4 1/2 Down to Silver"]
   expect tab.is_visible("No ties to break.")
   for _ in 0..2 { tab.click(role(:button, "Net")) }
-  expect tab.texts(css(".gold tbody tr:has(b) td:nth-child(2)")) == ["A", "B"]
+  expect tab.texts(css(".gold tbody tr:has(b) .link")) == ["A", "B"]
 }
 
 test "a tie that the best scores break stops at that step" {

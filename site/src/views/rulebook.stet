@@ -57,7 +57,7 @@ pub view Rulebook() {
           "Any result can be corrected, and the board shows whose fleet would have changed. Nobody is moved out of a race that they have sailed."
         </p>
         <p>
-          "You can move a sailor on the latest weekend if they have no result yet, and their new fleet has a berth and hasn't begun racing."
+          "The move can still be made on the latest weekend, if the sailor has no result yet and their new fleet has a berth and hasn't begun racing."
         </p>
       </Note>
     </div>

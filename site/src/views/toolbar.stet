@@ -12,7 +12,7 @@ import ./new_season { NewSeason }
 pub view Toolbar() {
   var is_starting = false
 
-  <div class="toolbar">
+  <div class="toolbar dark">
     <button
       class="ghost icon"
       aria-label="Undo"

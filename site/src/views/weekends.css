@@ -15,6 +15,6 @@
 }
 
 .weekend-tabs :global([aria-selected="true"]) { border-color: var(--primary); background: var(--card); box-shadow: 0 0 0 1px var(--primary); }
-strong { display: flex; align-items: center; gap: 0.35rem; }
+strong { display: flex; align-items: center; gap: 0.35rem; scroll-margin-inline: 7rem; }
 small { color: var(--muted-foreground); font-weight: 400; }
 .flag { color: var(--notice); }
