@@ -73,6 +73,11 @@ pub fn Race.apply(edit self, sailor: SailorId, fleet: Fleet, change: Change) {
 
   position = @lines.find_where(line => line.sailor == sailor)
   was: Line? = if position is some(at) { @lines.remove(at) } else { none }
+
+  // This step spares the prover a long search.
+  prove @lines.filter(line => line.sailor != sailor)
+    == (old @lines).filter(line => line.sailor != sailor)
+
   (mark, protest) = amended(was, change) else return
   destination = match change {
     :place(before) => @lines.find_where(line => some(line.sailor) == before)

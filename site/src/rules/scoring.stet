@@ -165,6 +165,7 @@ pub fn scores_of(
   claim result.size == heats.size
   claim every at, heat in heats { result[at].outcome == outcome_in(heat.lines, sailor) }
   claim are_worst_dropped(result, settings)
+  claim result.count(score => score.is_dropped) <= drops_allowed(heats.size, settings)
 
   outcomes = heats.map(heat => outcome_in(heat.lines, sailor))
   started = started_costs(outcomes, fleet_size)

@@ -55,3 +55,11 @@ pub fn curve(x1: Int, y1: Int, x2: Int, y2: Int) -> Text {
   middle = (x1 + x2) / 2
   "M{x1} {y1}C{middle} {y1} {middle} {y2} {x2} {y2}"
 }
+
+// SVG has no ellipsis of its own, so a name is cut to about what fits beside the chart.
+pub fn shortened(name: Str) -> Text {
+  if name.size <= 20 { name } else { "{name.first_bytes(18)}…" }
+}
+
+expect shortened("Greta Halvorsen") == "Greta Halvorsen"
+expect shortened("Wolfgang Oberhauser-Lindqvist") == "Wolfgang Oberhause…"

@@ -49,5 +49,5 @@ view Iceboat() {
     class="rig"
     d="M29 0Q53 38 59 87M44 28L88 90M12 100l16-7M2 101h20l3-2M86 93v5M77 99h19l3-2"
   />
-  <circle class="hull" cx="15" cy="84" r="3.500"/>
+  <circle class="hull" cx="15" cy="84" r="3.5"/>
 }

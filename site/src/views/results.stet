@@ -68,7 +68,7 @@ fn race_field(race: Size) -> Text { "race-{race}" }
 
 // On a phone each row is a card, which leaves the races to the sailor's own working.
 fn columns_for(races: [Size]) -> List<data_table.Column> {
-  var columns: List<data_table.Column> = [data_table.column("place", "Sailor", width: 230)]
+  var columns: List<data_table.Column> = [data_table.column("name", "Sailor", width: 230)]
   for race in races {
     columns.push(
       data_table.column(
@@ -107,7 +107,7 @@ view ScoreTable(fleet_table: Standings, on.pick: SailorId) {
   >
     view cell(row, field) {
       match field {
-        "place" => <Entrant row={row} on.pick={on.pick(row.sailor)}/>
+        "name" => <Entrant row={row} on.pick={on.pick(row.sailor)}/>
         "next" => if store.proposal_for(row.sailor) is some(proposal) {
           <MoveTag proposal={proposal}/>
         }

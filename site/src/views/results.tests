@@ -1,5 +1,7 @@
-import test_tabs { BrowserTab, css, role }
+import test_tabs { BrowserTab, css, role, wait }
+import ../rules/club { Berths, Settings }
 import ../rules/fixtures { season_of }
+import ../rules/season { Sailor }
 import ../rules/shorthand { sail }
 import ./helpers { go_to, open_with }
 
@@ -55,4 +57,18 @@ test "a tie in every race falls to the seeding" {
   tab = standings_after(["D-B-"])
   expect tab.is_visible("Level in every race, so the seeding stands: 2nd before 4th.")
   expect tab.texts(css("summary")) == ["B beats D Tied on 3, decided by seeding"]
+}
+
+test "the last sailor of the largest fleet is in the table" {
+  var season = season_of("", settings: Settings { berths: Berths { gold: 99 } })
+  for sailor in 0..99 {
+    season.add_sailor(Sailor { name: "Sailor {sailor + 1}" }, :gold)
+    season.record(0, 0, sailor, :place(none))
+  }
+
+  tab = open_with(season)
+  go_to(tab, "Standings")
+  tab.scroll_by(css("html"), 0, 9000)
+  wait(1s)
+  expect tab.texts(css("tbody tr:has(b)")).last() == "99 Sailor 99 99 99 99 Down to Silver"
 }

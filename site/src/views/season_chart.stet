@@ -86,7 +86,7 @@ view Backdrop(layout: Layout) {
 }
 
 view Track(journey: Journey, layout: Layout) {
-  name = store.saved.name_of(journey.sailor)
+  name = chart_layout.shortened(store.saved.name_of(journey.sailor))
   (first, last) = (journey.stops[0], journey.stops[journey.stops.size - 1])
   proposed = layout.columns - 1
 
