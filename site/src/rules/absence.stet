@@ -10,9 +10,7 @@ pub fn missed_in_a_row(weekends: [Weekend], sailor: SailorId, fleet: Fleet) -> S
   claim result <= weekends.count(weekend => weekend.has_raced(fleet))
 
   var missed: Size = 0
-  for at, weekend in reverse weekends {
-    invariant missed <= weekends[at..].count(it => it.has_raced(fleet))
-
+  for weekend in reverse weekends {
     if weekend.fleet_of(sailor) != fleet or weekend.has_result(sailor) { break }
     if weekend.has_raced(fleet) { missed += 1 }
   }

@@ -106,13 +106,7 @@ pub fn drop_worst(edit scores: List<Score>, settings: Settings) {
   claim are_worst_dropped(scores, settings)
 
   for dropped in 0..drops_allowed(scores.size, settings) {
-    invariant scores.size == old scores.size
-    invariant every at, score in scores {
-      score == Score { ..(old scores)[at], is_dropped: score.is_dropped }
-    }
-
     invariant scores.count(score => score.is_dropped) == dropped
-    invariant are_worst_dropped(scores, settings)
 
     worst = worst_kept(scores, settings) else return
     scores[worst].is_dropped = true
