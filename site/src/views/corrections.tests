@@ -65,3 +65,19 @@ test "a correction that changes no fleet says so" {
   expect tab.has_text(css("aside"), "nobody's fleet would have changed")
     and tab.count(css(".toast")) == 0
 }
+
+test "a weekend that's over is reported, but not on the weekends after it" {
+  var season = small_club()
+  sail(edit season, "ABC DEF GHI")
+  for _ in 0..2 { move_on(edit season) }
+  tab = open_with(season)
+  go_to_weekend(tab, 1)
+  mark(tab, "G", "Retired")
+  expect tab.texts(css(".shifts small")) == [
+    "Stays in Silver, since that weekend is over.",
+    "Stays in Bronze, since that weekend is over.",
+  ]
+
+  go_to_weekend(tab, 3)
+  expect tab.count(css(".shifts")) == 0
+}

@@ -63,3 +63,17 @@ test "berths are refused if they aren't a number, or are too few for the fleet" 
   expect tab.texts(css(".fleet-heading small"))[..3]
     == ["3 of 3 berths", "3 of 5 berths", "3 of 3 berths"]
 }
+
+test "an earlier weekend is still explained by the rules that it was sailed under" {
+  tab = rules_on_second_weekend()
+  tab.type("Dropped scores", "Every race counts")
+  tab.type("Gold berths", "9")
+  tab.click("Save the rules")
+  go_to(tab, "Next fleets")
+  expect tab.texts(css(".gold .fleet-heading small")) == ["3 of 9 berths"]
+  go_to_weekend(tab, 1)
+  expect tab.texts(css(".gold .fleet-heading small")) == ["3 of 3 berths"]
+  go_to(tab, "Standings")
+  tab.click(css(".link", text: "A"))
+  expect tab.is_visible("Nothing is dropped until 4 races have been sailed.")
+}
