@@ -4,7 +4,6 @@
 .entrant { display: flex; gap: 0.9rem; }
 .place { flex: none; width: 1.3rem; text-align: end; }
 .who { min-width: 0; overflow: hidden; }
-.scores :global(.net) { order: 9; }
 .scores { --background: var(--card); --row-background: var(--card); font-variant-numeric: tabular-nums; }
 .link { font-weight: 550; text-decoration-color: var(--input); white-space: nowrap; }
 .dropped { color: var(--muted-foreground); }
