@@ -66,17 +66,18 @@ calls that return:
   erase a result, use Undo, or replace the whole season.
 - A proposal gives everyone one fleet, within the berths, and a new weekend has just those fleets. A
   move is refused only if its fleet ends up full. Nobody skips a fleet, or goes up with no result.
-- The places that go up and down are as stated above, and first place never goes down.
+- The promotion and relegation places are as stated above, and first is never a relegation place.
 - A place counts just the finishers ahead, and an average loses nothing to rounding. The dropped
-  scores are the worst that may be dropped, and are as many as the settings allow.
+  scores are the worst of those that may be dropped.
 - Sailors are ranked by net points and then by the tie breaks in order, and the step that's said to
   decide a tie is the first that differs.
 
 These are only tested:
 
 - That those pieces add up to the right standings, which is compared with a slow model on generated
-  results, and that the standings feed the right sailors into the proposal.
-- The points for not finishing, the absence rule, and who gets a berth when there are too few.
+  results, and that each sailor's place is turned into the right move.
+- The points for not finishing, how many scores are dropped and which may be, the absence rule, and
+  who gets a berth when there are too few.
 - That everyone whose fleet would have changed is listed, that the moves on offer are the ones made,
   and what hangs on a protest.
 - All that's on the screen: dragging, the wording, the figures, the chart, Undo, files and two tabs

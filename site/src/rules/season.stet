@@ -64,6 +64,14 @@ pub fn Season.record(edit self, weekend: Size, race: Size, sailor: SailorId, cha
   claim @weekends[weekend].entries == (old @weekends)[weekend].entries
   claim every at, other in old @weekends { at == weekend or @weekends[at] == other }
 
+  // On its own weekend, it changes only this sailor's line in this race.
+  claim every at, was in (old @weekends)[weekend].races {
+    at == race or @weekends[weekend].races[at] == was
+  }
+
+  claim @weekends[weekend].races[race].lines.filter(line => line.sailor != sailor)
+    == (old @weekends)[weekend].races[race].lines.filter(line => line.sailor != sailor)
+
   @weekends[weekend].record(race, sailor, change)
 }
 
