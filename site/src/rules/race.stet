@@ -39,6 +39,11 @@ pub fn Race.new() -> Race { Race {} }
 pub fn Race.has(self, sailor: SailorId) -> Bool { @lines.any(line => line.sailor == sailor) }
 
 pub fn Race.line_of(self, sailor: SailorId) -> Line? {
+  claim (result is none) == every line in @lines { line.sailor != sailor }
+  claim every line in @lines {
+    if line.sailor == sailor { result == line }
+  }
+
   try @lines.first_where(line => line.sailor == sailor)
 }
 
@@ -60,7 +65,52 @@ pub type Change =
   | uphold
   | dismiss
 
+// Whether a sailor's mark and protest are what the scorer asked for.
+pub spec fn is_marked_as_asked(was: Line?, now: Line?, change: Change) -> Bool {
+  has_started = was is some(line) and line.mark != :excused
+  is_protested = was is some(line) and line.protest is not none
+  protest: Text? = if was is some(line) { line.protest } else { none }
+  match change {
+    // Dragging doesn't undo a retirement or a disqualification.
+    :place(_) if has_started => now == was
+    :place(_) => now is some(line) and line.mark == :finished and line.protest == protest
+    :mark(:excused) => now is some(line) and line.mark == :excused and line.protest is none
+    :mark(mark) => now is some(line) and line.mark == mark and line.protest == protest
+    :erase => now is none
+    :protest(reason) if has_started =>
+      now is some(line) and line.mark == was?.mark and line.protest == reason
+    :uphold if is_protested =>
+      now is some(line) and line.mark == :disqualified and line.protest is none
+    :dismiss if is_protested =>
+      now is some(line) and line.mark == was?.mark and line.protest is none
+    else => now == was
+  }
+}
+
+// Whether a sailor's line, if they have one, is where the scorer asked for it.
+pub spec fn is_placed_as_asked(was: [Line], now: [Line], sailor: SailorId, change: Change) -> Bool {
+  every at, line in now {
+    if line.sailor == sailor {
+      is_last = at == now.size - 1
+      match change {
+        :place(some(next)) if next != sailor and was.any(it => it.sailor == next) =>
+          not is_last and now[at + 1].sailor == next
+        :place(_) => is_last
+        _ if was.any(it => it.sailor == sailor and it.mark != :excused) =>
+          at < was.size and was[at].sailor == sailor
+        else => is_last
+      }
+    }
+  }
+}
+
 pub fn Race.apply(edit self, sailor: SailorId, fleet: Fleet, change: Change) {
+  proved require every line in @lines { line.sailor != sailor or line.fleet == fleet }
+
+  // The sailor gets the mark and the place that were asked for.
+  claim is_marked_as_asked(old @line_of(sailor), @line_of(sailor), change)
+  claim is_placed_as_asked(old @lines, @lines, sailor, change)
+
   // Everyone else keeps their line, and their order.
   claim @lines.filter(line => line.sailor != sailor)
     == (old @lines).filter(line => line.sailor != sailor)

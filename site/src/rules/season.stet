@@ -4,7 +4,7 @@ import json { Json }
 import time
 import ./club { Fleet, Settings }
 import ./promotion { Proposal }
-import ./race { Change, SailorId }
+import ./race { Change, SailorId, is_marked_as_asked, is_placed_as_asked }
 import ./weekend { Entry, Refusal, Weekend }
 
 pub data Sailor is Json { name: Text, sail: Text = "" }
@@ -59,9 +59,11 @@ pub fn Season.proposals(self, weekend: Size) -> List<Proposal> {
 pub fn Season.record(edit self, weekend: Size, race: Size, sailor: SailorId, change: Change) {
   require weekend < @weekends.size and race < @weekends[weekend].races.size
 
-  // By itself, a correction changes no fleet, and nothing at all on any other weekend.
+  // By itself, a correction changes no fleet or setting, and nothing at all on any other weekend.
   claim @weekends.size == old @weekends.size
   claim @weekends[weekend].entries == (old @weekends)[weekend].entries
+  claim @weekends[weekend].settings == (old @weekends)[weekend].settings
+  claim @weekends[weekend].races.size == (old @weekends)[weekend].races.size
   claim every at, other in old @weekends { at == weekend or @weekends[at] == other }
 
   // On its own weekend, it changes only this sailor's line in this race.
@@ -71,6 +73,14 @@ pub fn Season.record(edit self, weekend: Size, race: Size, sailor: SailorId, cha
 
   claim @weekends[weekend].races[race].lines.filter(line => line.sailor != sailor)
     == (old @weekends)[weekend].races[race].lines.filter(line => line.sailor != sailor)
+
+  // Anyone who was in a fleet that weekend gets the mark and the place that were asked for.
+  claim succeeds == (@weekends[weekend].fleet_of(sailor) is not none)
+  claim if succeeds {
+    (was, now) = ((old @weekends)[weekend].races[race], @weekends[weekend].races[race])
+    is_marked_as_asked(was.line_of(sailor), now.line_of(sailor), change)
+      and is_placed_as_asked(was.lines, now.lines, sailor, change)
+  }
 
   @weekends[weekend].record(race, sailor, change)
 }

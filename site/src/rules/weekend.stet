@@ -3,7 +3,7 @@ import json { Json }
 import time
 import ./berths { Request }
 import ./club { Fleet, Settings }
-import ./race { Change, Race, SailorId }
+import ./race { Change, Race, SailorId, is_marked_as_asked, is_placed_as_asked }
 
 pub const max_races = 12
 
@@ -90,6 +90,14 @@ pub fn Weekend.record(edit self, race: Size, sailor: SailorId, change: Change) {
   claim every other in 0..@races.size { other == race or @races[other] == (old @races)[other] }
   claim @races[race].lines.filter(line => line.sailor != sailor)
     == (old @races)[race].lines.filter(line => line.sailor != sailor)
+
+  // It's refused only for a sailor who is in no fleet, and otherwise is just what was asked for.
+  claim succeeds == (@fleet_of(sailor) is not none)
+  claim if succeeds {
+    (was, now) = ((old @races)[race], @races[race])
+    is_marked_as_asked(was.line_of(sailor), now.line_of(sailor), change)
+      and is_placed_as_asked(was.lines, now.lines, sailor, change)
+  }
 
   fleet = @fleet_of(sailor) else fail Refusal.not_entered
   @races[race].apply(sailor, fleet, change)
