@@ -1,4 +1,6 @@
 // Low-point scoring of one sailor's weekend, after Appendix A of the Racing Rules of Sailing.
+// The spec functions state the rules for the claims. They call none of the code that they judge, so
+// that one slip can't change both.
 import ./club { Settings }
 import ./points { Points }
 import ./race { Line, SailorId }
@@ -13,8 +15,24 @@ pub type Outcome =
 
 pub fn Outcome.has_started(self) -> Bool { self is :placed(_) | :retired(_) | :disqualified(_) }
 
+// Whether `outcome` is what a fleet's lines in one race say of a sailor.
+pub spec fn is_outcome(outcome: Outcome, lines: [Line], sailor: SailorId) -> Bool {
+  at = lines.find_where(line => line.sailor == sailor) else return outcome is :missed
+  mark = lines[at].mark
+  on_the_ice = lines.count(line => line.mark != :excused)
+  match outcome {
+    :placed(place) =>
+      mark == :finished and place == 1 + lines[..at].count(ahead => ahead.mark == :finished)
+    :retired(starters) => mark == :retired and starters == on_the_ice
+    :disqualified(starters) => mark == :disqualified and starters == on_the_ice
+    :excused => mark == :excused
+    :missed => false
+  }
+}
+
 // `lines` are those of one fleet in one race.
 pub fn outcome_in(lines: [Line], sailor: SailorId) -> Outcome {
+  claim is_outcome(result, lines, sailor)
   claim (result is :missed) == every line in lines { line.sailor != sailor }
 
   // A place counts only the finishers ahead, so a disqualification moves up everyone behind it.
@@ -36,9 +54,34 @@ pub fn outcome_in(lines: [Line], sailor: SailorId) -> Outcome {
   }
 }
 
+pub spec fn is_start(outcome: Outcome) -> Bool { outcome is not :excused | :missed }
+
+spec fn charge(outcome: Outcome, fleet_size: Int) -> Int {
+  match outcome {
+    :placed(place) => place
+    :retired(starters) => starters + 1
+    :disqualified(starters) => starters + 1
+    else => fleet_size + 1
+  }
+}
+
+// Whether each score has the points for its outcome, with duty at the exact average of the starts.
+pub spec fn are_points_right(scores: [Score], fleet_size: Int) -> Bool {
+  starts = scores.map(score => score.outcome).filter(is_start).map(it => charge(it, fleet_size))
+  every score in scores {
+    if score.outcome is :excused and starts.size > 0 {
+      score.points * starts.size == starts.sum() * points.one
+    } else {
+      score.points == charge(score.outcome, fleet_size) * points.one
+    }
+  }
+}
+
 // The whole points for an outcome. Duty costs as much as a missed race if there's nothing to
 // average.
 pub fn cost(outcome: Outcome, fleet_size: Int) -> Int {
+  claim result == charge(outcome, fleet_size)
+
   match outcome {
     :placed(place) => place
     :retired(starters) | :disqualified(starters) => starters + 1
@@ -48,7 +91,7 @@ pub fn cost(outcome: Outcome, fleet_size: Int) -> Int {
 
 // In one race, finishing beats not finishing, and starting is never worse than staying home.
 pub proof fn effort_pays(lines: [Line], fleet_size: Size, a: SailorId, b: SailorId) {
-  require lines.size <= fleet_size
+  require lines.size <= fleet_size and lines.size <= Size.max_items()
 
   spec (first, second) = (outcome_in(lines, a), outcome_in(lines, b))
   claim if first is :placed(_) and second is not :placed(_) {
@@ -56,6 +99,9 @@ pub proof fn effort_pays(lines: [Line], fleet_size: Size, a: SailorId, b: Sailor
   }
 
   claim if second is :missed { cost(first, fleet_size) <= cost(second, fleet_size) }
+
+  prove if first is :placed(place) { place <= lines.count(line => line.mark == :finished) }
+  prove lines.count(line => line.mark == :finished) <= lines.count(line => line.mark != :excused)
 }
 
 // `race` is the race's position in the weekend.
@@ -63,6 +109,8 @@ pub data Score { race: Size, outcome: Outcome, points: Points, is_dropped: Bool 
 
 // The whole points of each race that a sailor started, which are what duty is averaged over.
 pub fn started_costs(outcomes: [Outcome], fleet_size: Int) -> List<Int> {
+  claim result == outcomes.filter(is_start).map(it => charge(it, fleet_size))
+
   outcomes.filter(outcome => outcome.has_started()).map(outcome => cost(outcome, fleet_size))
 }
 
@@ -76,6 +124,18 @@ pub fn points_for(outcome: Outcome, started: [Int], fleet_size: Int) -> Points {
 
   if outcome is :excused and not started.is_empty() { return points.average(started) }
   points.whole(cost(outcome, fleet_size))
+}
+
+spec fn may_go(score: Score, settings: Settings) -> Bool {
+  if score.outcome is :disqualified(_) { settings.can_drop_disqualification } else { true }
+}
+
+// Whether just the right number of scores are dropped, and those are the worst that may be.
+pub spec fn are_drops_right(scores: [Score], settings: Settings) -> Bool {
+  earned = if settings.races_per_drop is some(races) { scores.size / races } else { 0 }
+  scores.count(score => score.is_dropped)
+      == min(earned, scores.count(score => may_go(score, settings)))
+    and are_worst_dropped(scores, settings)
 }
 
 pub fn drops_allowed(races: Size, settings: Settings) -> Size {
@@ -103,7 +163,7 @@ pub fn drop_worst(edit scores: List<Score>, settings: Settings) {
     or every score in scores { score.is_dropped or not can_drop(score.outcome, settings) }
 
   // No score is kept that could have been dropped in place of a better one.
-  claim are_worst_dropped(scores, settings)
+  claim are_drops_right(scores, settings)
 
   for dropped in 0..drops_allowed(scores.size, settings) {
     invariant scores.count(score => score.is_dropped) == dropped
@@ -116,8 +176,8 @@ pub fn drop_worst(edit scores: List<Score>, settings: Settings) {
 spec fn are_worst_dropped(scores: [Score], settings: Settings) -> Bool {
   every gone in scores {
     if gone.is_dropped {
-      can_drop(gone.outcome, settings) and every kept in scores {
-        kept.is_dropped or not can_drop(kept.outcome, settings) or kept.points <= gone.points
+      may_go(gone, settings) and every kept in scores {
+        kept.is_dropped or not may_go(kept, settings) or kept.points <= gone.points
       }
     }
   }
@@ -157,8 +217,12 @@ pub fn scores_of(
 ) -> List<Score> {
   require heats.size <= 12
   claim result.size == heats.size
-  claim every at, heat in heats { result[at].outcome == outcome_in(heat.lines, sailor) }
-  claim are_worst_dropped(result, settings)
+  claim every at, heat in heats {
+    result[at].race == heat.race and result[at].outcome == outcome_in(heat.lines, sailor)
+  }
+
+  claim are_points_right(result, fleet_size)
+  claim are_drops_right(result, settings)
   claim result.count(score => score.is_dropped) <= drops_allowed(heats.size, settings)
 
   outcomes = heats.map(heat => outcome_in(heat.lines, sailor))

@@ -2,7 +2,7 @@
 import ./club { Fleet }
 import ./points { Points }
 import ./race { SailorId }
-import ./scoring { Heat, Score }
+import ./scoring { Heat, Score, are_drops_right, are_points_right, is_outcome, is_start }
 import ./weekend { Weekend }
 
 // One sailor's scores. `seed` is their position in the fleet as the weekend began.
@@ -21,10 +21,18 @@ pub fn Card.kept(self) -> List<Points> {
 // What a sailor is ranked by, in the order that it's looked at. Lower is better throughout.
 pub data Merit { net: Points, best_first: List<Points>, latest_first: List<Points>, seed: Size }
 
+pub spec fn is_merit_of(merit: Merit, card: Card) -> Bool {
+  opaque
+  counted = card.scores.filter(score => not score.is_dropped).map(score => score.points)
+  merit.net == counted.sum()
+    and is_permutation(merit.best_first, counted)
+    and merit.best_first.is_sorted()
+    and merit.latest_first == card.scores.map(score => score.points).reversed()
+    and merit.seed == card.seed
+}
+
 pub fn Card.merit(self) -> Merit {
-  claim result.net == @kept().sum()
-  claim is_permutation(result.best_first, @kept()) and result.best_first.is_sorted()
-  claim result.latest_first == @scores.map(score => score.points).reversed()
+  claim is_merit_of(result, self)
 
   Merit {
     net: @kept().sum(),
@@ -46,7 +54,11 @@ pub spec fn is_no_worse(a: Merit, b: Merit) -> Bool {
 // Puts those who started a race in order, from the winner down.
 pub fn rank(cards: [Card]) -> List<Ranked> {
   claim is_permutation(result.map(row => row.card), cards.filter(card => card.has_sailed()))
-  claim every row in result { row.merit == row.card.merit() }
+  claim every row in result {
+    row.merit == row.card.merit() and is_merit_of(row.merit, row.card)
+  }
+
+  claim every row in result { row.card.scores.any(score => is_start(score.outcome)) }
   claim every later in 0..result.size {
     every earlier in 0..later { is_no_worse(result[earlier].merit, result[later].merit) }
   }
@@ -115,8 +127,37 @@ pub fn Standings.ties(self) -> List<Tie> {
   ties
 }
 
+// The races that anyone in a fleet started.
+pub spec fn races_sailed(weekend: Weekend, fleet: Fleet) -> [Int] {
+  range_list(0, weekend.races.size).filter(race => {
+    weekend.races[race].lines.any(line => line.fleet == fleet and line.mark != :excused)
+  })
+}
+
+// Whether a card has its sailor's scores, from the sheet of each race that the fleet sailed.
+pub spec fn is_scored_right(card: Card, weekend: Weekend, fleet: Fleet) -> Bool {
+  opaque
+  card.scores.map(score => Int(score.race)) == races_sailed(weekend, fleet)
+    and (every score in card.scores {
+      score.race < weekend.races.size
+        and is_outcome(
+          score.outcome,
+          weekend.races[score.race].lines.filter(line => line.fleet == fleet),
+          card.sailor,
+        )
+    })
+    and are_points_right(card.scores, weekend.entries.count(entry => entry.fleet == fleet))
+    and are_drops_right(card.scores, weekend.settings)
+}
+
 // The fleet's part of each race that it sailed.
 fn heats_of(weekend: Weekend, fleet: Fleet) -> List<Heat> {
+  claim result.map(heat => Int(heat.race)) == races_sailed(weekend, fleet)
+  claim every heat in result {
+    heat.race < weekend.races.size
+      and heat.lines == weekend.races[heat.race].lines.filter(line => line.fleet == fleet)
+  }
+
   claim every heat in result {
     every line in heat.lines { weekend.has_result(line.sailor) }
   }
@@ -130,6 +171,8 @@ fn heats_of(weekend: Weekend, fleet: Fleet) -> List<Heat> {
 }
 
 fn card_of(weekend: Weekend, fleet: Fleet, sailor: SailorId, seed: Size) -> Card {
+  claim result.sailor == sailor and result.seed == seed
+  claim is_scored_right(result, weekend, fleet)
   claim if result.has_sailed() { weekend.has_result(result.sailor) }
 
   heats = heats_of(weekend, fleet)
@@ -142,10 +185,37 @@ pub fn of(weekend: Weekend, fleet: Fleet) -> Standings {
   claim result.size() == weekend.size_of(fleet)
   claim every row in result.ranked { weekend.has_result(row.card.sailor) }
 
+  // Each member has one card, with their own seed and scores.
+  spec seeded = weekend.entries.filter(entry => entry.fleet == fleet).map(entry => entry.sailor)
+  spec all_cards = result.ranked.map(row => row.card) + result.absent
+  claim is_permutation(all_cards.map(card => card.sailor), seeded)
+  claim every card in all_cards { seeded.get(card.seed) == card.sailor }
+  claim every card in all_cards { is_scored_right(card, weekend, fleet) }
+  claim result.fleet == fleet
+    and result.races.map(race => Int(race)) == races_sailed(weekend, fleet)
+
+  // Just those who started a race are ranked, by those scores, from the winner down.
+  claim every row in result.ranked { row.card.scores.any(score => is_start(score.outcome)) }
+  claim every card in result.absent { not card.scores.any(score => is_start(score.outcome)) }
+  claim every row in result.ranked { is_merit_of(row.merit, row.card) }
+  claim every later in 0..result.ranked.size {
+    every earlier in 0..later {
+      is_no_worse(result.ranked[earlier].merit, result.ranked[later].merit)
+    }
+  }
+
   members = weekend.members(fleet)
   cards = List.filled_by(members.size, seed => card_of(weekend, fleet, members[seed], seed))
   ranked = rank(cards)
   absent = cards.filter(card => not card.has_sailed())
+  prove cards.map(card => card.sailor) == seeded
+  prove every card in cards {
+    seeded.get(card.seed) == card.sailor and is_scored_right(card, weekend, fleet)
+  }
+
+  proof permutation_partition(cards, card => card.has_sailed(), card => not card.has_sailed())
+  prove is_permutation(ranked.map(row => row.card) + absent, cards)
+  proof permutation_map(ranked.map(row => row.card) + absent, cards, card => card.sailor)
   prove ranked.size == cards.count(card => card.has_sailed())
   prove every card in ranked.map(row => row.card) { weekend.has_result(card.sailor) }
   Standings { fleet, races: heats_of(weekend, fleet).map(heat => heat.race), ranked, absent }
