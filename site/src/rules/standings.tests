@@ -1,5 +1,7 @@
+import ./chance { any_season }
 import ./club { Settings }
 import ./fixtures { letters, sailed, weekend_of }
+import ./model
 import ./race { Change, Mark }
 
 fn gold_after(orders: [Str]) -> Standings { of(sailed("ABCD", orders), :gold) }
@@ -44,47 +46,21 @@ test "a race that only another fleet sailed doesn't count" {
   expect of(weekend, :bronze).size() == 0
 }
 
-// The model below scores a fleet the slow way, in fractions over each sailor's own denominator.
+fn compare_with_model(weekend: Weekend, fleet: Fleet) {
+  (table, tallies) = (of(weekend, fleet), model.ranking(weekend, fleet))
+  expect table.ranked.map(row => Int(row.card.sailor)) == tallies.map(it => it.sailor)
+  expect table.absent.map(card => Int(card.sailor))
+    == model.members(weekend, fleet).filter(sailor => tallies.all(it => it.sailor != sailor))
+  for at, tally in tallies {
+    row = table.ranked[at]
+    expect row.card.scores.map(it => it.points * tally.over) == tally.all.map(it => it * points.one)
+    expect row.card.gross() * tally.over == tally.all.sum() * points.one
+    expect row.merit.net * tally.over == tally.kept.sum() * points.one
+  }
+}
+
 type Sailor = Int where 0 <= it <= 4
 type RaceNumber = Int where 0 <= it <= 5
-data Tally { sailor: Int, over: Int, all: List<Int>, kept: List<Int> }
-
-fn model_tally(weekend: Weekend, sailor: Int) -> Tally? {
-  var costs = List<(Int, Mark?)>()
-  for race in weekend.races {
-    starters = race.lines.count(line => line.mark != :excused)
-    if starters == 0 { continue }
-    mark = race.line_of(sailor)?.mark
-    place = race.lines.filter(line => line.mark == :finished).find_where(it => it.sailor == sailor)
-    unplaced = if mark is some(:retired | :disqualified) { starters } else { 5 }
-    costs.push(((place else unplaced) + 1, mark))
-  }
-
-  started = costs.filter(((_, mark)) => mark is some(:finished | :retired | :disqualified))
-  if started.is_empty() { return none }
-  all = costs.map(((cost, mark)) => {
-    if mark == Mark.excused { started.sum(it => it.0) } else { cost * started.size }
-  })
-
-  var kept = List<Int>(), droppable = List<Int>()
-  for at, (_, mark) in costs {
-    if mark == Mark.disqualified { kept.push(all[at]) } else { droppable.push(all[at]) }
-  }
-
-  droppable.sort()
-  for _ in 0..costs.size / 2 { droppable.pop() }
-  Tally { sailor, over: started.size, all, kept: (kept + droppable).sorted() }
-}
-
-fn model_beats(a: Tally, b: Tally) -> Bool {
-  mine = [a.kept.sum()].list() + a.kept + a.all.reversed()
-  theirs = [b.kept.sum()].list() + b.kept + b.all.reversed()
-  for at in 0..min(mine.size, theirs.size) {
-    if mine[at] * b.over != theirs[at] * a.over { return mine[at] * b.over < theirs[at] * a.over }
-  }
-
-  a.sailor < b.sailor
-}
 
 test "the standings match a slow model" (results: List<(RaceNumber, Sailor, Mark?)>) {
   var weekend = weekend_of("ABCDE", settings: Settings { races_per_drop: 2 })
@@ -93,12 +69,34 @@ test "the standings match a slow model" (results: List<(RaceNumber, Sailor, Mark
     weekend.record(race, sailor, if mark is some(given) { :mark(given) } else { :place(none) })
   }
 
-  tallies = [0, 1, 2, 3, 4].filter_map(sailor => model_tally(weekend, sailor))
-  ranked = of(weekend, :gold).ranked
-  expect ranked.size == tallies.size
-  for tally in tallies {
-    row = ranked[tallies.count(other => model_beats(other, tally))]
-    expect row.card.sailor == tally.sailor
-    expect row.merit.net * tally.over == tally.kept.sum() * points.one
+  compare_with_model(weekend, :gold)
+}
+
+test "every fleet's standings match the model, under any settings" (seed: Int) {
+  for weekend in any_season(seed).weekends {
+    for fleet in Fleet.all { compare_with_model(weekend, fleet) }
   }
+}
+
+// This keeps the test above honest, should the made-up seasons ever get tamer.
+test "the made-up seasons reach every tie break, a fraction and a dropped disqualification" {
+  var deciders = Set<Text>(), scores = List<Score>()
+  for seed in 0..60 {
+    for weekend in any_season(seed).weekends {
+      for fleet in Fleet.all {
+        compare_with_model(weekend, fleet)
+        table = of(weekend, fleet)
+        for tie in table.ties() {
+          deciders.add(decider(tie.ahead.merit, tie.behind.merit).name)
+        }
+
+        for row in table.ranked { scores += row.card.scores }
+      }
+    }
+  }
+
+  expect ["best_scores", "latest_race", "seeding"].all(name => deciders.has(name))
+  expect scores.any(score => score.points % points.one != 0)
+  expect scores.any(score => score.is_dropped and score.outcome is :disqualified(_))
+  expect scores.any(score => score.race == 11)
 }
