@@ -87,8 +87,10 @@ pub fn meddle(edit season: Season, edit rng: Rng) {
   match rng.below(8) {
     0 => season.adopt(any_settings(edit rng, Fleet.all.map(it => season.latest().size_of(it))))
     1 => join(edit season, Fleet.all[rng.below(3)])
-    2 | 3 if not season.sailors.is_empty() =>
-      season.assign(rng.below(season.sailors.size), Fleet.all.get(rng.below(4))) catch _ {}
+    2 | 3 if not season.sailors.is_empty() => season.assign(
+      rng.below(season.sailors.size),
+      Fleet.all.get(rng.below(4)),
+    ) catch _ {}
     else => {}
   }
 }

@@ -46,8 +46,11 @@ fn tally(weekend: Weekend, fleet: Fleet, sailor: Int) -> Tally? {
 }
 
 fn beats(a: Tally, b: Tally) -> Bool {
-  steps: List<(List<Int>, List<Int>)> =
-    [([a.kept.sum()], [b.kept.sum()]), (a.kept, b.kept), (a.all.reversed(), b.all.reversed())]
+  steps: List<(List<Int>, List<Int>)> = [
+    ([a.kept.sum()], [b.kept.sum()]),
+    (a.kept, b.kept),
+    (a.all.reversed(), b.all.reversed()),
+  ]
   for (mine, theirs) in steps {
     for at in 0..min(mine.size, theirs.size) {
       (my_score, their_score) = (mine[at] * b.over, theirs[at] * a.over)
@@ -62,4 +65,84 @@ fn beats(a: Tally, b: Tally) -> Bool {
 pub fn ranking(weekend: Weekend, fleet: Fleet) -> List<Tally> {
   tallies = members(weekend, fleet).filter_map(sailor => tally(weekend, fleet, sailor))
   tallies.sorted_by(mine => tallies.count(other => beats(other, mine)))
+}
+
+fn has_line(weekend: Weekend, sailor: Int) -> Bool {
+  weekend.races.any(race => race.lines.any(line => line.sailor == sailor))
+}
+
+// The weekends in a row that a sailor has missed, counted forward from the start of the season.
+pub fn missed(weekends: [Weekend], sailor: Int, fleet: Fleet) -> Int {
+  var run = 0
+  for weekend in weekends {
+    if has_line(weekend, sailor) or not members(weekend, fleet).has(sailor) {
+      run = 0
+    } else if not ranking(weekend, fleet).is_empty() {
+      run += 1
+    }
+  }
+
+  run
+}
+
+// Who is due to leave a fleet, in the order that they get a berth.
+data Leavers { up: List<Int>, down: List<Int> }
+
+fn leavers(weekends: [Weekend], fleet: Fleet) -> Leavers {
+  weekend = weekends[weekends.size - 1]
+  order = ranking(weekend, fleet).map(it => it.sailor)
+  var up = List<Int>(), down = List<Int>()
+  if order.is_empty() { return Leavers { up, down } }
+
+  for sailor in members(weekend, fleet).reversed() {
+    if weekend.settings.grace is some(grace) and missed(weekends, sailor, fleet) > grace {
+      down.push(sailor)
+    }
+  }
+
+  top_half = (order.size + 1) / 2
+  for sailor in order[..top_half] {
+    if up.size < weekend.settings.exchange { up.push(sailor) }
+  }
+
+  for sailor in order[top_half..].reversed() {
+    if down.size < weekend.settings.exchange { down.push(sailor) }
+  }
+
+  Leavers {
+    up: if fleet == :gold { [] } else { up },
+    down: if fleet == :bronze { [] } else { down },
+  }
+}
+
+// Each sailor's fleet after the last of `weekends`. Where the code grants every move and takes some
+// back, this makes the trades and then hands out the spare berths.
+pub fn next_fleets(weekends: [Weekend]) -> Map<Int, Fleet> {
+  weekend = weekends[weekends.size - 1]
+  (gold, silver, bronze) =
+    (leavers(weekends, :gold), leavers(weekends, :silver), leavers(weekends, :bronze))
+  upper_trades = min(gold.down.size, silver.up.size)
+  lower_trades = min(silver.down.size, bronze.up.size)
+  moves: List<(List<Int>, Fleet, Bool)> = [
+    (silver.up[..upper_trades], :gold, true),
+    (gold.down[..upper_trades], :silver, true),
+    (bronze.up[..lower_trades], :silver, true),
+    (silver.down[..lower_trades], :bronze, true),
+    // Whoever leaves Silver frees a berth there, so Silver's own are handed out last.
+    (silver.up[upper_trades..], :gold, false),
+    (silver.down[lower_trades..], :bronze, false),
+    (bronze.up[lower_trades..], :silver, false),
+    (gold.down[upper_trades..], :silver, false),
+  ]
+
+  berths = weekend.settings.berths
+  var fleets = Map.of(weekend.entries, entry => (Int(entry.sailor), entry.fleet))
+  for (sailors, to, is_trade) in moves {
+    room = [berths.gold, berths.silver, berths.bronze][Int(to)]
+    for sailor in sailors {
+      if is_trade or fleets.count((_, fleet) => fleet == to) < room { fleets[sailor] = to }
+    }
+  }
+
+  fleets
 }

@@ -1,5 +1,7 @@
+import ./chance { any_season }
 import ./club { Berths, Exchange, Settings }
 import ./fixtures { letters, sailed, weekend_of }
+import ./model
 import ./shorthand { id }
 
 const tight = Settings { berths: Berths { gold: 4, silver: 4, bronze: 4 } }
@@ -108,5 +110,72 @@ test "whoever sails, the moves are fair" (
 
     // Nobody ends up in a lower fleet than someone whom they beat.
     expect racers.all(b => a.from != b.from or a.position >= b.position or Int(a.to) <= Int(b.to))
+  }
+}
+
+// Checks the proposal after each weekend of a made-up season, and returns them.
+fn compare_with_model(seed: Int) -> List<List<Proposal>> {
+  weekends = any_season(seed).weekends
+  var all = List<List<Proposal>>()
+  for count in 1..=weekends.size {
+    so_far = weekends[..count]
+    proposals = propose(so_far)
+    expect Map.of(proposals, it => (Int(it.sailor), it.to)) == model.next_fleets(so_far)
+    for it in proposals {
+      if it.reason is :away(missed) | :away_too_long(missed) {
+        expect missed == model.missed(so_far, it.sailor, it.from)
+      }
+    }
+
+    all.push(proposals)
+  }
+
+  all
+}
+
+test "just the right sailors go up and down, all through a season" (seed: Int) {
+  _ = compare_with_model(seed)
+}
+
+test "the made-up seasons reach long absences, and every way of running out of berths" {
+  var weekends = List<List<Proposal>>()
+  for seed in 0..200 { weekends += compare_with_model(seed) }
+  proposals = weekends.flatten()
+  for name in ["top", "bottom", "away_too_long"] {
+    expect proposals.any(it => it.reason.name == name and it.to != it.from)
+    expect proposals.any(it => it.reason.name == name and it.is_held())
+  }
+
+  expect proposals.any(it => it.reason is :away_too_long(3..=6) and it.is_relegation())
+  expect proposals.any(it => it.reason is :away(2..=6) and it.from != :bronze)
+
+  // A promotion and a relegation both want Silver's last berth.
+  expect weekends.any(moves => {
+    moves.any(it => it.from == :gold and it.is_held())
+      and moves.count(it => it.from == :bronze and it.to == :silver)
+        > moves.count(it => it.from == :silver and it.to == :bronze)
+  })
+}
+
+test "no season moves a sailor in a way that they could call unfair" (seed: Int) {
+  season = any_season(seed)
+  for at, weekend in season.weekends {
+    proposals = season.proposals(at)
+    for a in proposals {
+      if a.reason is :on_duty | :no_racing | :away(_) { expect a.to == a.from }
+      if a.reason is not :top(_) | :middle(_) | :bottom(_) { continue }
+      for b in proposals.filter(it => it.from == a.from and it.position > a.position) {
+        // Nobody ends up below someone whom they beat, or is put down while an overdue absentee
+        // stays.
+        if b.reason is :top(_) | :middle(_) | :bottom(_) | :away_too_long(_) {
+          expect Int(a.to) <= Int(b.to)
+        }
+      }
+    }
+
+    for fleet in Fleet.all {
+      promoted = proposals.count(it => it.from == fleet and it.is_promotion())
+      expect promoted <= weekend.settings.exchange
+    }
   }
 }
