@@ -1,5 +1,9 @@
 const one_each = Berths { gold: 1, silver: 1, bronze: 1 }
 
+fn settle(requests: [Request], berths: Berths) -> List<Fleet> {
+  allot(requests, berths).map(it => it.to)
+}
+
 test "sailors trade places between full fleets, even in a ring of three" {
   ring = [
     Request { from: :gold, to: :bronze },
@@ -7,7 +11,7 @@ test "sailors trade places between full fleets, even in a ring of three" {
     Request { from: :bronze, to: :silver },
   ]
 
-  expect allot(ring, one_each) == [:bronze, :gold, :silver]
+  expect settle(ring, one_each) == [:bronze, :gold, :silver]
 }
 
 test "the last berth goes to the earlier turn" {
@@ -16,7 +20,7 @@ test "the last berth goes to the earlier turn" {
     Request { from: :silver, to: :gold, turn: 1 },
   ]
 
-  expect allot(requests, Berths { ..one_each, silver: 2 }) == [:silver, :gold]
+  expect settle(requests, Berths { ..one_each, silver: 2 }) == [:silver, :gold]
 }
 
 test "a sailor who can't go up keeps their berth from the one below" {
@@ -26,13 +30,13 @@ test "a sailor who can't go up keeps their berth from the one below" {
     Request { from: :bronze, to: :silver },
   ]
 
-  expect allot(requests, one_each) == [:gold, :silver, :bronze]
+  expect settle(requests, one_each) == [:gold, :silver, :bronze]
 }
 
 test "any requests are settled within the berths" (requests: List<Request>, spare: Bool) {
   some_requests = requests.first_items(40)
   held = Fleet.all.map(fleet => some_requests.count(request => request.from == fleet))
   room = held.map(count => max(count + Int(spare), 1))
-  fleets = allot(some_requests, Berths { gold: room[0], silver: room[1], bronze: room[2] })
+  fleets = settle(some_requests, Berths { gold: room[0], silver: room[1], bronze: room[2] })
   for at, fleet in Fleet.all { expect fleets.count(it => it == fleet) <= room[at] }
 }

@@ -3,7 +3,7 @@
 import random { Rng }
 import ./club { Berths, Fleet, Settings }
 import ./fixtures { january, move_on }
-import ./race { Change, SailorId }
+import ./race { Change, Mark, SailorId }
 import ./season { Sailor, Season }
 
 // Any settings at all, with berths for fleets of these sizes and few to spare.
@@ -106,4 +106,20 @@ pub fn any_season(seed: Int) -> Season {
   }
 
   season
+}
+
+// Changes one result on any weekend, or lodges a protest against it.
+pub fn correct(edit season: Season, edit rng: Rng) {
+  at = rng.below(season.weekends.size)
+  entries = copy season.weekends[at].entries
+  entry = rng.choice(entries) else return
+  change: Change = match rng.below(8) {
+    0 => :erase
+    1 => :mark(Mark.all[rng.below(4)])
+    2 => :mark(:disqualified)
+    3 | 4 => :protest("Port and starboard")
+    else => :place(rng.choice(entries)?.sailor)
+  }
+
+  season.record(at, rng.below(season.weekends[at].races.size), entry.sailor, change)
 }

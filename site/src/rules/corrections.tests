@@ -1,5 +1,8 @@
+import random
+import ./chance
 import ./club { Berths, Settings }
 import ./fixtures { fleets_of, move_on, season_of }
+import ./model
 import ./shorthand { id, sail }
 import ./race { Change, Mark }
 
@@ -41,6 +44,21 @@ test "a sailor who has raced stays, and keeps the berth that another was due" {
   season.assign(id('C'), none)
   season.redraw()
   expect fleets_of(season.latest()) == "ABD EFG HI"
+}
+
+test "two sailors trade places, though a third with an earlier turn has to wait for a berth" {
+  var season = second_weekend()
+  sail(edit season, "BD")
+  season.record(0, 0, id('A'), :place(none))
+  season.record(0, 0, id('H'), :place(id('G')))
+  expect listed(season) == [
+    "A silver fleet_is_full",
+    "C gold fleet_has_raced",
+    "G bronze can_move",
+    "H silver can_move",
+  ]
+  season.redraw()
+  expect fleets_of(season.latest()) == "ABD CEH FGI"
 }
 
 test "a weekend that's over is never redrawn" {
@@ -131,4 +149,129 @@ test "a redraw moves just those who were told that they can move" (steps: List<S
       }
     }
   }
+}
+
+// The fleet that the model gave each sailor on each weekend. The tests below keep this themselves,
+// so that they don't rest on what the season remembers in `drawn`.
+type Draws = Map<(Int, Int), Fleet>
+
+// Checks the list against the model's fleets for the results as they stand now.
+fn check_shifts(season: Season, draws: Draws) {
+  var expected = List<(Int, Int, Fleet, Fleet)>()
+  for at in 1..season.weekends.size {
+    now = model.next_fleets(season.weekends[..at])
+    for entry in season.weekends[at].entries {
+      drawn = draws.get((at, entry.sailor)) else continue
+      due = now[entry.sailor]
+      if due != drawn and due != entry.fleet { expected.push((at, entry.sailor, entry.fleet, due)) }
+    }
+  }
+
+  found = shifts(season)
+  expect found.map(it => (Int(it.weekend), Int(it.sailor), it.fleet, it.due)) == expected
+  for shift in found {
+    weekend = season.weekends[shift.weekend]
+    if weekend.races.any(race => race.lines.any(line => line.sailor == shift.sailor)) {
+      expect shift.remedy == :has_raced
+    } else if shift.weekend < season.weekends.size - 1 {
+      expect shift.remedy == :weekend_is_over
+    } else if not model.ranking(weekend, shift.due).is_empty() {
+      expect shift.remedy == :fleet_has_raced
+    } else {
+      expect shift.remedy is :can_move | :fleet_is_full
+    }
+  }
+}
+
+// Takes the moves on offer, and checks that what the scorer was told comes true.
+fn check_redraw(edit season: Season, edit draws: Draws) {
+  before = copy season
+  told = shifts_on(season, season.last())
+  season.redraw()
+  latest = season.latest()
+  expect latest.races == before.latest().races
+  for entry in before.latest().entries {
+    due = told.first_where(it => it.sailor == entry.sailor and it.remedy == :can_move)?.due
+    expect latest.fleet_of(entry.sailor) == (due else entry.fleet)
+    if due is some(fleet) { draws[(season.last(), entry.sailor)] = fleet }
+  }
+
+  waiting = told.filter(it => it.remedy == :fleet_is_full)
+  for a in waiting {
+    expect model.members(latest, a.due).size == latest.settings.berths.of(a.due)
+
+    // Two sailors who could simply trade places aren't both told that there's no room.
+    expect not waiting.any(b => b.fleet == a.due and b.due == a.fleet)
+  }
+
+  // One press makes every move that can be made.
+  expect shifts(season).all(it => it.remedy != :can_move)
+}
+
+// Checks that each protest is listed, and that upholding it moves just those who were named.
+fn check_protests(season: Season) -> List<Stake> {
+  protests = open_protests(season)
+  lines = season.weekends.flat_map(it => it.races).flat_map(it => it.lines)
+  expect protests.size == lines.count(line => line.protest is not none)
+  var all = List<Stake>()
+  for protest in protests {
+    var upheld = copy season, dismissed = copy season
+    upheld.record(protest.weekend, protest.race, protest.sailor, :mark(:disqualified))
+    dismissed.record(protest.weekend, protest.race, protest.sailor, :dismiss)
+    expect open_protests(dismissed) == protests.filter(it => it != protest)
+    after = model.next_fleets(upheld.weekends[..protest.weekend + 1])
+    var expected = List<Stake>()
+    for sailor, fleet in model.next_fleets(dismissed.weekends[..protest.weekend + 1]) {
+      if after[sailor] != fleet {
+        expected.push(Stake { sailor, if_dismissed: fleet, if_upheld: after[sailor] })
+      }
+    }
+
+    expect stakes(season, protest) == expected
+    all += expected
+  }
+
+  all
+}
+
+// Plays a season in which the scorer keeps going back to old results. It returns what they saw.
+fn play(seed: Int) -> (List<Shift>, List<Stake>) {
+  var rng = random.new(seed)
+  var season = chance.new_club(edit rng), draws = Draws(), seen = List<Shift>()
+  for _ in 0..1 + rng.below(4) {
+    chance.sail_weekend(edit season, edit rng)
+    for sailor, fleet in model.next_fleets(season.weekends) {
+      draws[(season.weekends.size, sailor)] = fleet
+    }
+
+    move_on(edit season)
+    for _ in 0..3 {
+      chance.meddle(edit season, edit rng)
+
+      // A sailor who is taken out of the racing loses their draw, even if they're put back.
+      draws.retain(((at, sailor), _) => season.weekends[at].fleet_of(sailor) is not none)
+      for _ in 0..rng.below(10) { chance.correct(edit season, edit rng) }
+      check_shifts(season, draws)
+      seen += shifts(season)
+      if rng.chance(0.7) { check_redraw(edit season, edit draws) }
+    }
+  }
+
+  (seen, check_protests(season))
+}
+
+test "corrections and protests name just the sailors whose fleet they change" (seed: Int) {
+  _ = play(seed)
+}
+
+test "the made-up corrections reach every remedy, and protests that matter" {
+  var seen = List<Shift>(), at_stake = List<Stake>()
+  for seed in 0..100 {
+    (more_shifts, more_stakes) = play(seed)
+    seen += more_shifts
+    at_stake += more_stakes
+  }
+
+  for remedy in Remedy.all { expect seen.count(it => it.remedy == remedy) >= 5 }
+  expect at_stake.size >= 5
 }

@@ -95,23 +95,13 @@ fn judge(weekends: [Weekend], table: Standings, sailor: SailorId, fleet: Fleet) 
   Proposal { sailor, from: fleet, position: at, reason, to: fleet }
 }
 
-// The sailors who are due to move, with the strongest case for a berth first. Those who trade
-// places need no spare berth, so they lead. The other promotions follow, and then the other
-// relegations.
-fn queue_for_berths(judged: [Proposal]) -> List<SailorId> {
-  in_order = judged.sorted_by(it => it.position)
-  var trades = List<SailorId>(), promotions = List<SailorId>(), relegations = List<SailorId>()
-  for (upper, lower) in [(Fleet.gold, Fleet.silver), (Fleet.silver, Fleet.bronze)] {
-    up = in_order.filter(it => it.from == lower and it.aim() == upper).map(it => it.sailor)
-    down =
-      in_order.filter(it => it.from == upper and it.aim() == lower).map(it => it.sailor).reversed()
-    pairs = min(up.size, down.size)
-    trades += up[..pairs] + down[..pairs]
-    promotions += up[pairs..]
-    relegations += down[pairs..]
+// Promotions get spare berths first, from the winner down, and then relegations, from the last up.
+fn turn_for_berth(proposal: Proposal, entries: Size) -> Int {
+  if proposal.reason is :top(_) {
+    Int(proposal.position) - entries
+  } else {
+    Int(entries) - proposal.position
   }
-
-  trades + promotions + relegations
 }
 
 // Gives a fleet to each sailor of the last of `weekends`. The earlier ones tell who has been away.
@@ -149,11 +139,10 @@ pub fn propose(weekends: [Weekend]) -> List<Proposal> {
   weekend = weekends[weekends.size - 1]
   tables = Fleet.all.map(fleet => standings.of(weekend, fleet))
   judged = weekend.entries.map(it => judge(weekends, tables[Int(it.fleet)], it.sailor, it.fleet))
-  queue = queue_for_berths(judged)
   requests =
-    judged.map(it => Request { from: it.from, to: it.aim(), turn: queue.find(it.sailor) else 0 })
-  fleets = berths.allot(requests, weekend.settings.berths)
-  List.filled_by(judged.size, at => Proposal { ..judged[at], to: fleets[at] })
+    judged.map(it => Request { from: it.from, to: it.aim(), turn: turn_for_berth(it, judged.size) })
+  granted = berths.allot(requests, weekend.settings.berths)
+  List.filled_by(judged.size, at => Proposal { ..judged[at], to: granted[at].to })
 }
 
 // Those who come down are seeded first in their new fleet, and those who come up last.

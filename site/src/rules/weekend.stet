@@ -179,13 +179,9 @@ pub fn Weekend.redraw(edit self, due: [Fleet]) {
     Request { from: entry.fleet, to, turn: at }
   })
 
-  fleets = berths.allot(requests, @settings.berths)
+  granted = berths.allot(requests, @settings.berths)
   @entries = List.filled_by(@entries.size, at => {
-    entry = @entries[at]
-    if fleets[at] == entry.fleet {
-      entry
-    } else {
-      Entry { ..entry, fleet: fleets[at], drawn: fleets[at] }
-    }
+    (entry, fleet) = (@entries[at], granted[at].to)
+    if fleet == entry.fleet { entry } else { Entry { ..entry, fleet, drawn: fleet } }
   })
 }
