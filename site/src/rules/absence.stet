@@ -1,16 +1,30 @@
 // The absence rule. A sailor who misses more weekends in a row than the club's grace goes down.
 import ./club { Fleet, Settings }
 import ./race { SailorId }
-import ./weekend { Weekend }
+import ./weekend { Weekend, has_a_starter, is_on_a_sheet }
+
+// The rule for the claims, from the sheets themselves.
+pub spec fn absences(weekends: [Weekend], sailor: SailorId, fleet: Fleet) -> Int {
+  claim 0 <= result <= weekends.size
+
+  last = weekends.last() else return 0
+  is_member = last.entries.any(entry => entry.sailor == sailor and entry.fleet == fleet)
+  if not is_member or is_on_a_sheet(last, sailor) { return 0 }
+  absences(weekends[..weekends.size - 1], sailor, fleet) + Int(has_a_starter(last, fleet))
+}
 
 // Counts back from the last of `weekends`. One on which the fleet didn't race is passed over, and
 // the count starts again after a race, a turn of duty or a change of fleet.
 pub fn missed_in_a_row(weekends: [Weekend], sailor: SailorId, fleet: Fleet) -> Size {
+  claim result == absences(weekends, sailor, fleet)
+
   // Bad ice is never held against anyone.
   claim result <= weekends.count(weekend => weekend.has_raced(fleet))
 
   var missed: Size = 0
-  for weekend in reverse weekends {
+  for at, weekend in reverse weekends {
+    invariant missed + absences(weekends[..at], sailor, fleet) == absences(weekends, sailor, fleet)
+
     if weekend.fleet_of(sailor) != fleet or weekend.has_result(sailor) { break }
     if weekend.has_raced(fleet) { missed += 1 }
   }

@@ -1,10 +1,10 @@
 // Proposes the fleets for the next weekend.
-import ./absence
+import ./absence { absences }
 import ./berths { Request }
 import ./club { Fleet }
 import ./race { SailorId }
-import ./standings { Standings }
-import ./weekend { Weekend }
+import ./standings { Standings, has_row }
+import ./weekend { Weekend, has_a_starter, is_on_a_sheet }
 
 // How a sailor's weekend went, as far as their fleet is concerned.
 pub type Reason =
@@ -28,7 +28,16 @@ pub table aim(from: Fleet, reason: Reason) -> Fleet {
   _       | _                               => from
 }
 
-pub fn Proposal.aim(self) -> Fleet { aim(@from, @reason) }
+pub fn Proposal.aim(self) -> Fleet {
+  // A promotion is one fleet up and a relegation one down, as far as there are fleets.
+  claim Int(result) == match @reason {
+    :top(_) => max(Int(@from) - 1, 0)
+    :bottom(_) | :away_too_long(_) => min(Int(@from) + 1, 2)
+    else => Int(@from)
+  }
+
+  aim(@from, @reason)
+}
 
 pub fn Proposal.is_promotion(self) -> Bool { Int(@to) < Int(@from) }
 
@@ -36,6 +45,55 @@ pub fn Proposal.is_relegation(self) -> Bool { Int(@to) > Int(@from) }
 
 // Whether the sailor's move was refused for want of a berth.
 pub fn Proposal.is_held(self) -> Bool { @to != @aim() }
+
+// Whether a sailor has been away for longer than the club allows. There's nowhere below Bronze.
+spec fn is_overdue(weekends: [Weekend], sailor: SailorId, fleet: Fleet) -> Bool {
+  last = weekends.last() else return false
+  grace = last.settings.grace else return false
+  fleet != :bronze and has_a_starter(last, fleet) and absences(weekends, sailor, fleet) > grace
+}
+
+// Whether this is the reason for a sailor who started no race on the last of `weekends`.
+spec fn is_absentees_reason(
+  reason: Reason,
+  weekends: [Weekend],
+  sailor: SailorId,
+  fleet: Fleet,
+) -> Bool {
+  last = weekends.last() else return false
+  if not has_a_starter(last, fleet) { return reason is :no_racing }
+  if is_on_a_sheet(last, sailor) { return reason is :on_duty }
+  match reason {
+    :away(missed) =>
+      missed == absences(weekends, sailor, fleet) and not is_overdue(weekends, sailor, fleet)
+    :away_too_long(missed) =>
+      missed == absences(weekends, sailor, fleet) and is_overdue(weekends, sailor, fleet)
+    else => false
+  }
+}
+
+// Whether a proposal has its sailor's row in `table`, and the reason that the rules give that row.
+spec fn is_judged_right(proposal: Proposal, weekends: [Weekend], table: Standings) -> Bool {
+  opaque
+  last = weekends.last() else return false
+  (fleet, place, ranked) = (proposal.from, proposal.position + 1, table.ranked.size)
+  if place > ranked {
+    return table.absent.get(proposal.position - ranked)?.sailor == proposal.sailor
+      and is_absentees_reason(proposal.reason, weekends, proposal.sailor, fleet)
+  }
+
+  overdue = table.absent.count(card => is_overdue(weekends, card.sailor, fleet))
+  is_top_half = place * 2 <= ranked + 1
+  goes_up = fleet != :gold and is_top_half and place <= last.settings.exchange
+  goes_down =
+    fleet != :bronze and not is_top_half and ranked - place + overdue < last.settings.exchange
+  table.ranked[proposal.position].card.sailor == proposal.sailor and match proposal.reason {
+    :top(said) => said == place and goes_up
+    :bottom(said) => said == place and goes_down
+    :middle(said) => said == place and not goes_up and not goes_down
+    else => false
+  }
+}
 
 // Judges the sailor who came in `place` of `ranked`. Only the top half can go up and only the
 // bottom half down, and each of the `overdue` absentees goes down in place of someone who sailed.
@@ -65,19 +123,23 @@ pub fn judge_place(
 fn judge_absence(weekends: [Weekend], sailor: SailorId, fleet: Fleet) -> Reason {
   require not weekends.is_empty()
   claim result is not :top(_)
+  claim is_absentees_reason(result, weekends, sailor, fleet)
+  claim (result is :away_too_long(_)) == is_overdue(weekends, sailor, fleet)
 
   weekend = weekends[weekends.size - 1]
   if not weekend.has_raced(fleet) { return :no_racing }
   if weekend.has_result(sailor) { return :on_duty }
   missed = absence.missed_in_a_row(weekends, sailor, fleet)
-  is_overdue = fleet != :bronze and absence.is_past_grace(missed, weekend.settings)
-  if is_overdue { :away_too_long(missed) } else { :away(missed) }
+  goes_down = fleet != :bronze and absence.is_past_grace(missed, weekend.settings)
+  if goes_down { :away_too_long(missed) } else { :away(missed) }
 }
 
 // Judges one sailor, and leaves them where they are for now.
 fn judge(weekends: [Weekend], table: Standings, sailor: SailorId, fleet: Fleet) -> Proposal {
   require not weekends.is_empty()
+  proved require has_row(table, sailor)
   claim result.sailor == sailor and result.from == fleet
+  claim is_judged_right(result, weekends, table)
   claim if result.reason is :top(_) {
     any row in table.ranked { row.card.sailor == sailor }
   }
@@ -115,6 +177,11 @@ pub fn propose(weekends: [Weekend]) -> List<Proposal> {
     result[at].sailor == entry.sailor and result[at].from == entry.fleet
   }
 
+  // Each is judged by their own row of their fleet's standings, or else by the absence rule.
+  claim every proposal in result {
+    is_judged_right(proposal, weekends, standings.of(last, proposal.from))
+  }
+
   // Promotions never overfill a fleet.
   claim every fleet in Fleet.all {
     result.count(it => it.to == fleet) <= last.settings.berths.of(fleet)
@@ -122,7 +189,7 @@ pub fn propose(weekends: [Weekend]) -> List<Proposal> {
 
   // A move is only refused if its fleet ends up full, and the sailor then stays where they were.
   claim every proposal in result {
-    if proposal.is_held() {
+    if proposal.to != proposal.aim() {
       proposal.to == proposal.from
         and result.count(it => it.to == proposal.aim()) == last.settings.berths.of(proposal.aim())
     }
@@ -130,7 +197,7 @@ pub fn propose(weekends: [Weekend]) -> List<Proposal> {
 
   // Nobody goes up by staying home.
   claim every proposal in result {
-    if proposal.is_promotion() { last.has_result(proposal.sailor) }
+    if Int(proposal.to) < Int(proposal.from) { last.has_result(proposal.sailor) }
   }
 
   // Nobody skips a fleet.
@@ -138,6 +205,7 @@ pub fn propose(weekends: [Weekend]) -> List<Proposal> {
 
   weekend = weekends[weekends.size - 1]
   tables = Fleet.all.map(fleet => standings.of(weekend, fleet))
+  prove every entry in weekend.entries { has_row(tables[Int(entry.fleet)], entry.sailor) }
   judged = weekend.entries.map(it => judge(weekends, tables[Int(it.fleet)], it.sailor, it.fleet))
   requests =
     judged.map(it => Request { from: it.from, to: it.aim(), turn: turn_for_berth(it, judged.size) })

@@ -180,9 +180,18 @@ fn card_of(weekend: Weekend, fleet: Fleet, sailor: SailorId, seed: Size) -> Card
   Card { sailor, seed, scores }
 }
 
+pub spec fn has_row(table: Standings, sailor: SailorId) -> Bool {
+  table.ranked.any(row => row.card.sailor == sailor)
+    or table.absent.any(card => card.sailor == sailor)
+}
+
 pub fn of(weekend: Weekend, fleet: Fleet) -> Standings {
   // There's a row for each member of the fleet, and only those with a result are ranked.
   claim result.size() == weekend.size_of(fleet)
+  claim every entry in weekend.entries {
+    if entry.fleet == fleet { has_row(result, entry.sailor) }
+  }
+
   claim every row in result.ranked { weekend.has_result(row.card.sailor) }
 
   // Each member has one card, with their own seed and scores.

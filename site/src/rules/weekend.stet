@@ -63,6 +63,11 @@ pub fn Weekend.followed_by(self, day: time.Date, lake: Str, take entries: List<E
 }
 
 pub fn Weekend.fleet_of(self, sailor: SailorId) -> Fleet? {
+  claim (result is none) == every entry in @entries { entry.sailor != sailor }
+  claim every entry in @entries {
+    if entry.sailor == sailor { result == entry.fleet }
+  }
+
   @entries.first_where(entry => entry.sailor == sailor)?.fleet
 }
 
@@ -74,11 +79,29 @@ pub fn Weekend.size_of(self, fleet: Fleet) -> Int { @entries.count(entry => entr
 
 pub fn Weekend.has_room(self, fleet: Fleet) -> Bool { @size_of(fleet) < @settings.berths.of(fleet) }
 
-pub fn Weekend.has_result(self, sailor: SailorId) -> Bool { @races.any(race => race.has(sailor)) }
+pub spec fn is_on_a_sheet(weekend: Weekend, sailor: SailorId) -> Bool {
+  any race in weekend.races {
+    any line in race.lines { line.sailor == sailor }
+  }
+}
+
+pub fn Weekend.has_result(self, sailor: SailorId) -> Bool {
+  claim result == is_on_a_sheet(self, sailor)
+
+  @races.any(race => race.has(sailor))
+}
 
 pub fn Weekend.is_blank(self) -> Bool { @races.all(race => race.lines.is_empty()) }
 
+pub spec fn has_a_starter(weekend: Weekend, fleet: Fleet) -> Bool {
+  any race in weekend.races {
+    any line in race.lines { line.fleet == fleet and line.mark != :excused }
+  }
+}
+
 pub fn Weekend.has_raced(self, fleet: Fleet) -> Bool {
+  claim result == has_a_starter(self, fleet)
+
   @races.any(race => race.was_sailed_by(fleet))
 }
 
