@@ -1,7 +1,7 @@
 // Proposes the fleets for the next weekend.
 import ./absence { absences }
-import ./berths { Request }
-import ./club { Fleet }
+import ./berths { Request, crossings }
+import ./club { Berths, Fleet }
 import ./race { SailorId }
 import ./standings { Standings, has_row }
 import ./weekend { Weekend, has_a_starter, is_on_a_sheet }
@@ -139,7 +139,7 @@ fn judge(weekends: [Weekend], table: Standings, sailor: SailorId, fleet: Fleet) 
   require not weekends.is_empty()
   proved require has_row(table, sailor)
   claim result.sailor == sailor and result.from == fleet
-  claim is_judged_right(result, weekends, table)
+  claim is_judged_right(result, weekends, table) and result.position < table.size()
   claim if result.reason is :top(_) {
     any row in table.ranked { row.card.sailor == sailor }
   }
@@ -164,6 +164,81 @@ fn turn_for_berth(proposal: Proposal, entries: Size) -> Int {
   } else {
     Int(entries) - proposal.position
   }
+}
+
+// How many are due to go from one fleet to another, and how many do.
+spec fn due(proposals: [Proposal], from: Fleet, to: Fleet) -> Int {
+  proposals.count(it => it.from == from and it.aim() == to)
+}
+
+spec fn moved(proposals: [Proposal], from: Fleet, to: Fleet) -> Int {
+  proposals.count(it => it.from == from and it.to == to)
+}
+
+spec fn makes_every_trade(proposals: [Proposal]) -> Bool {
+  opaque
+  every a: Fleet {
+    every b: Fleet {
+      moved(proposals, a, b) >= min(due(proposals, a, b), due(proposals, b, a))
+    }
+  }
+}
+
+// Of two who are due the same move, the better goes up first and the worse goes down first.
+spec fn goes_by_standings(proposals: [Proposal]) -> Bool {
+  opaque
+  every held in proposals {
+    every mover in proposals {
+      if held.to != held.aim() and mover.from == held.from and mover.to == held.aim() {
+        if held.reason is :top(_) {
+          mover.position <= held.position
+        } else {
+          mover.position >= held.position
+        }
+      }
+    }
+  }
+}
+
+// While a promotion waits for a berth in Silver, nobody comes down to it except in a trade.
+spec fn puts_promotions_first(proposals: [Proposal]) -> Bool {
+  opaque
+  every held in proposals {
+    if held.from == :bronze and held.to != held.aim() {
+      moved(proposals, :gold, :silver) <= moved(proposals, :silver, :gold)
+    }
+  }
+}
+
+// Sends those who have been judged to their fleets, as far as there's room.
+fn give_berths(judged: [Proposal], room: Berths) -> List<Proposal> {
+  proved require every fleet in Fleet.all { judged.count(it => it.from == fleet) <= room.of(fleet) }
+  proved require every it in judged { it.position < judged.size }
+  claim result.size == judged.size
+  claim every at, it in result { it == Proposal { ..judged[at], to: it.to } }
+  claim every fleet in Fleet.all { result.count(it => it.to == fleet) <= room.of(fleet) }
+  claim every it in result {
+    it.to == it.aim()
+      or (it.to == it.from and result.count(other => other.to == it.aim()) == room.of(it.aim()))
+  }
+
+  claim makes_every_trade(result)
+  claim goes_by_standings(result)
+  claim puts_promotions_first(result)
+
+  requests =
+    judged.map(it => Request { from: it.from, to: it.aim(), turn: turn_for_berth(it, judged.size) })
+  granted = berths.allot(requests, room)
+  settled = List.filled_by(judged.size, at => Proposal { ..judged[at], to: granted[at].to })
+  prove every a: Fleet {
+    every b: Fleet { moved(settled, a, b) == crossings(granted, a, b) }
+  }
+
+  prove every a: Fleet {
+    every b: Fleet { due(settled, a, b) == crossings(requests, a, b) }
+  }
+
+  settled
 }
 
 // Gives a fleet to each sailor of the last of `weekends`. The earlier ones tell who has been away.
@@ -195,6 +270,9 @@ pub fn propose(weekends: [Weekend]) -> List<Proposal> {
     }
   }
 
+  // When there are too few berths, they go to the right sailors.
+  claim makes_every_trade(result) and goes_by_standings(result) and puts_promotions_first(result)
+
   // Nobody goes up by staying home.
   claim every proposal in result {
     if Int(proposal.to) < Int(proposal.from) { last.has_result(proposal.sailor) }
@@ -207,10 +285,7 @@ pub fn propose(weekends: [Weekend]) -> List<Proposal> {
   tables = Fleet.all.map(fleet => standings.of(weekend, fleet))
   prove every entry in weekend.entries { has_row(tables[Int(entry.fleet)], entry.sailor) }
   judged = weekend.entries.map(it => judge(weekends, tables[Int(it.fleet)], it.sailor, it.fleet))
-  requests =
-    judged.map(it => Request { from: it.from, to: it.aim(), turn: turn_for_berth(it, judged.size) })
-  granted = berths.allot(requests, weekend.settings.berths)
-  List.filled_by(judged.size, at => Proposal { ..judged[at], to: granted[at].to })
+  give_berths(judged, weekend.settings.berths)
 }
 
 // Those who come down are seeded first in their new fleet, and those who come up last.
