@@ -1,7 +1,8 @@
 // Works out whose fleet a correction would have changed, and what a protest would do if upheld.
 import ./club { Fleet }
 import ./race { SailorId }
-import ./season { Season }
+import ./season { Season, contradicts }
+import ./weekend { has_a_starter, is_on_a_sheet }
 
 // Whether a sailor can still be put in the fleet that they're due, or else why not.
 pub type Remedy = can_move | has_raced | weekend_is_over | fleet_has_raced | fleet_is_full
@@ -11,6 +12,34 @@ pub data Shift { weekend: Size, sailor: SailorId, fleet: Fleet, due: Fleet, reme
 
 pub fn shifts_on(season: Season, weekend: Size) -> List<Shift> {
   require weekend < season.weekends.size
+
+  spec entries = season.weekends[weekend].entries
+
+  // Everyone whose fleet the weekend before would now change is listed, once, and nobody else.
+  claim if weekend > 0 {
+    every entry in entries {
+      every it in season.proposals(weekend - 1) {
+        if contradicts(it, entry) {
+          any shift in result { shift.sailor == entry.sailor and shift.due == it.to }
+        }
+      }
+    }
+  }
+
+  claim every shift in result {
+    weekend > 0 and shift.weekend == weekend and any entry in entries {
+      entry.sailor == shift.sailor
+        and entry.fleet == shift.fleet
+        and any it in season.proposals(weekend - 1) {
+          contradicts(it, entry) and shift.due == it.to
+        }
+    }
+  }
+
+  claim result.all_distinct(shift => shift.sailor)
+  claim every shift in result {
+    shift.remedy == remedy_for(season, weekend, shift.sailor, shift.due)
+  }
 
   // Nobody who has a result is offered a move.
   claim every shift in result {
@@ -29,18 +58,62 @@ pub fn shifts_on(season: Season, weekend: Size) -> List<Shift> {
 }
 
 pub fn shifts(season: Season) -> List<Shift> {
+  claim every weekend in 0..season.weekends.size {
+    every shift in shifts_on(season, weekend) { result.has(shift) }
+  }
+
+  claim every shift in result {
+    any weekend in 0..season.weekends.size { shifts_on(season, weekend).has(shift) }
+  }
+
   List.filled_by(season.weekends.size, weekend => shifts_on(season, weekend)).flatten()
 }
 
 fn remedy_for(season: Season, weekend: Size, sailor: SailorId, due: Fleet) -> Remedy {
+  require weekend < season.weekends.size
+  spec sailed = season.weekends[weekend]
+  spec is_latest = weekend == season.weekends.size - 1
+  claim (result == :has_raced) == is_on_a_sheet(sailed, sailor)
+  claim if result == :weekend_is_over { not is_latest }
+  claim if result == :fleet_has_raced { is_latest and has_a_starter(sailed, due) }
+  claim if result is :can_move | :fleet_is_full {
+    is_latest
+      and not has_a_starter(sailed, due)
+      and (result == :can_move) == (redrawn(season).latest().fleet_of(sailor) == due)
+  }
+
   if season.weekends[weekend].has_result(sailor) { return :has_raced }
   if weekend < season.last() { return :weekend_is_over }
   if season.latest().has_raced(due) { return :fleet_has_raced }
 
   // Whether there's a berth depends on who else moves, so this tries the whole redraw.
-  var redrawn = copy season
-  redrawn.redraw()
-  if redrawn.latest().fleet_of(sailor) == due { :can_move } else { :fleet_is_full }
+  if redrawn(season).latest().fleet_of(sailor) == due { :can_move } else { :fleet_is_full }
+}
+
+fn redrawn(season: Season) -> Season {
+  var trial = copy season
+  trial.redraw()
+  trial
+}
+
+// The moves that are made are just the ones that were offered.
+pub proof fn offers_are_kept(season: Season) {
+  spec offered = shifts_on(season, season.last())
+  spec after = redrawn(season).latest()
+  claim every shift in offered {
+    after.fleet_of(shift.sailor) == if shift.remedy == :can_move { shift.due } else { shift.fleet }
+  }
+
+  claim every entry in season.latest().entries {
+    after.fleet_of(entry.sailor) == entry.fleet
+      or any shift in offered { shift.sailor == entry.sailor }
+  }
+
+  claim every shift in offered {
+    if shift.remedy == :fleet_is_full {
+      after.size_of(shift.due) == after.settings.berths.of(shift.due)
+    }
+  }
 }
 
 // A protest against `sailor` that hasn't been heard.

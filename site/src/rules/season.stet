@@ -107,10 +107,31 @@ pub fn entry_for(proposal: Proposal) -> Entry {
   Entry { sailor: proposal.sailor, fleet: proposal.to, drawn: proposal.to }
 }
 
+// Whether a proposal now gives its sailor a fleet that they weren't drawn in, and aren't in.
+pub spec fn contradicts(proposal: Proposal, entry: Entry) -> Bool {
+  proposal.sailor == entry.sailor
+    and entry.drawn is some(drawn)
+    and proposal.to != drawn
+    and proposal.to != entry.fleet
+}
+
 // The fleet that each entry of a weekend should have, now that earlier results may have changed.
 pub fn Season.due_fleets(self, weekend: Size) -> List<Fleet> {
   require weekend < @weekends.size
   claim result.size == @weekends[weekend].entries.size
+  claim every at, entry in @weekends[weekend].entries {
+    result[at] == entry.fleet
+      or (weekend > 0
+        and any it in @proposals(weekend - 1) { contradicts(it, entry) and result[at] == it.to })
+  }
+
+  claim if weekend > 0 {
+    every at, entry in @weekends[weekend].entries {
+      every it in @proposals(weekend - 1) {
+        if contradicts(it, entry) { result[at] == it.to }
+      }
+    }
+  }
 
   proposals = if weekend == 0 { List<Proposal>() } else { @proposals(weekend - 1) }
   @weekends[weekend].entries.map(entry => {

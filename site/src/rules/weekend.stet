@@ -183,6 +183,8 @@ pub fn Weekend.adopt(edit self, settings: Settings) {
 // Whether a correction may still send this sailor to `fleet`. It's too late once they have a
 // result, and also once that fleet has raced, since they would be scored for missing its races.
 pub fn Weekend.can_send(self, sailor: SailorId, fleet: Fleet) -> Bool {
+  claim result == (not is_on_a_sheet(self, sailor) and not has_a_starter(self, fleet))
+
   not @has_result(sailor) and not @has_raced(fleet)
 }
 
@@ -194,6 +196,13 @@ pub fn Weekend.redraw(edit self, due: [Fleet]) {
     @entries[at] == was
       or ((old self).can_send(was.sailor, due[at])
         and @entries[at] == Entry { sailor: was.sailor, fleet: due[at], drawn: due[at] })
+  }
+
+  // Whoever could be sent and wasn't finds that fleet full.
+  claim every at, was in old @entries {
+    if (old self).can_send(was.sailor, due[at]) and @entries[at].fleet != due[at] {
+      @entries.count(entry => entry.fleet == due[at]) == @settings.berths.of(due[at])
+    }
   }
 
   requests = List.filled_by(@entries.size, at => {
