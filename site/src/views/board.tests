@@ -2,7 +2,8 @@ import test_tabs { BrowserTab, css, wait }
 import ../rules/fixtures { move_on, season_of }
 import ../rules/shorthand { sail }
 import ./helpers {
-  carry, drag, go_to, go_to_weekend, mark, open_with, order_in, pits_of, small_club,
+  carry, drag, go_to, go_to_weekend, mark, open_on_a_phone, open_with, order_in, pits_of,
+  small_club,
 }
 
 with test_tabs
@@ -46,6 +47,73 @@ test "a drag that's given up changes nothing, and none crosses into another flee
   expect order_in(tab, "gold") == "1 A, 2 B, 3 C"
   drag(tab, "D", css(".gold .order"))
   expect order_in(tab, "gold") == "1 A, 2 B, 3 C" and order_in(tab, "silver") == "1 D, 2 E"
+}
+
+fn phone_after_one_race() -> BrowserTab {
+  var season = small_club()
+  sail(edit season, "AB DE")
+  open_on_a_phone(season)
+}
+
+fn name_of(sailor: Str) -> Text { css(".boats .name", text: sailor) }
+
+// Rests a finger on a sailor until they lift, and slides them over the top of an element.
+fn carry_by_finger(tab: BrowserTab, sailor: Str, to: Str) {
+  tab.finger_down(name_of(sailor), 5.0, 5.0)
+  wait(1s)
+  tab.finger_move(to, 60.0, 8.0)
+  wait(500ms)
+}
+
+fn let_go(tab: BrowserTab) {
+  tab.finger_up()
+  wait(1s)
+}
+
+test "a finger drags sailors into place, out of the pits and back" {
+  tab = phone_after_one_race()
+  carry_by_finger(tab, "B", css(".gold .order"))
+  let_go(tab)
+  expect order_in(tab, "gold") == "1 B, 2 A"
+  carry_by_finger(tab, "C", css(".gold .order li:nth-child(2)"))
+  let_go(tab)
+  expect order_in(tab, "gold") == "1 B, 2 C, 3 A" and pits_of(tab, "gold") == ""
+  carry_by_finger(tab, "B", css(".gold .pits"))
+  let_go(tab)
+  tab.reload()
+  expect order_in(tab, "gold") == "1 C, 2 A" and pits_of(tab, "gold") == "B"
+}
+
+test "a finger drags by the handle at once, or taps it and then the new place" {
+  tab = phone_after_one_race()
+  tab.finger_down("Move B", 5.0, 5.0)
+  tab.finger_move(css(".gold .order"), 20.0, 8.0)
+  wait(500ms)
+  let_go(tab)
+  expect order_in(tab, "gold") == "1 B, 2 A"
+  tab.tap("Move A")
+  tab.tap(name_of("B"))
+  wait(1s)
+  expect order_in(tab, "gold") == "1 A, 2 B"
+}
+
+test "a swipe over a sailor scrolls the page, and changes no result" {
+  tab = phone_after_one_race()
+  top = tab.bounding_box(css(".gold .order")).y
+  tab.finger_down(name_of("B"), 5.0, 5.0)
+  tab.finger_move(css(".gold .order"), 60.0, 8.0)
+  let_go(tab)
+  expect tab.bounding_box(css(".gold .order")).y < top
+  expect order_in(tab, "gold") == "1 A, 2 B" and tab.is_disabled("Undo")
+}
+
+test "a drag by finger that's interrupted changes nothing" {
+  tab = phone_after_one_race()
+  carry_by_finger(tab, "B", css(".gold .order"))
+  expect tab.has_text(css("body"), "B is 1 of 2 in Gold finishing order.")
+  tab.cancel_touch()
+  wait(1s)
+  expect order_in(tab, "gold") == "1 A, 2 B" and tab.is_disabled("Undo")
 }
 
 test "the keys move a sailor too" {

@@ -1,12 +1,22 @@
 // Opens the page on a given season, and reads it back.
 import json
-import test_tabs { BrowserTab, css, open_tab, role, wait }
+import test_tabs { BrowserTab, css, open_blank_tab, open_tab, role, wait }
 import ../rules/club { Berths, Settings }
 import ../rules/fixtures { season_of }
 import ../rules/season { Season }
 
 pub fn open_with(season: Season) -> BrowserTab {
   tab = open_tab("/")
+  tab.store(:unsent, "season", json.encode(season))
+  tab.reload()
+  tab
+}
+
+pub fn open_on_a_phone(season: Season) -> BrowserTab {
+  tab = open_blank_tab()
+  tab.add_touch_screen()
+  tab.resize(390, 800)
+  tab.visit("/")
   tab.store(:unsent, "season", json.encode(season))
   tab.reload()
   tab
