@@ -35,3 +35,16 @@ expect show(average([1, 2, 4])) == "2 1/3"
 expect show(average([1, 2, 4]) * 3) == "7"
 expect show(average([1, 2, 3, 4])) == "2 1/2"
 expect show(average([2, 2, 2, 2, 2, 2, 2, 2, 2, 2, 3])) == "2 1/11"
+
+test "what's shown is the exact value, in its lowest terms" (total: u16) {
+  for races in 1..=12 {
+    (units, fraction) = show(Int(total) * one / races).cut(' ')
+    (top, bottom) = (fraction else "0/1").cut('/')
+    [whole_part, over, under] = [units, top, bottom else ""].filter_map(it => it.to_int()) else {
+      panic("it isn't a mixed number")
+    }
+
+    expect (whole_part * under + over) * races == Int(total) * under and over < under
+    for factor in 2..=12 { expect over % factor != 0 or under % factor != 0 }
+  }
+}

@@ -98,6 +98,7 @@ pub fn Season.describe(edit self, weekend: Size, day: time.Date, lake: Str) {
 pub fn Season.open_weekend(edit self, day: time.Date, lake: Str) {
   claim @weekends.size == old @weekends.size + 1 and @weekends[..@last()] == old @weekends
   claim is_permutation(@latest().entries, (old self).proposals(old @last()).map(entry_for))
+  claim @latest().settings == (old self).latest().settings and @latest().is_blank()
 
   seeded = promotion.in_seeding_order(@proposals(@last()))
   @weekends.push(@latest().followed_by(day, lake, seeded.map(entry_for)))

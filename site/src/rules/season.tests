@@ -1,6 +1,8 @@
 import json
+import ./chance { any_season }
 import ./club { Berths }
-import ./fixtures { fleets_of, letters, move_on, season_of }
+import ./fixtures { fleets_of, january, letters, move_on, season_of }
+import ./model
 import ./shorthand { id, sail }
 
 test "a new weekend has the proposed fleets, seeded by the last" {
@@ -9,6 +11,25 @@ test "a new weekend has the proposed fleets, seeded by the last" {
   move_on(edit season)
   expect Fleet.all.map(it => letters(season.latest().members(it))) == ["DCHG", "BALK", "FEJI"]
   expect fleets_of(season.weekends[0]) == "ABCD EFGH IJKL" and season.latest().is_blank()
+}
+
+test "any new weekend or season has the model's fleets, in the order of the weekend before" (
+  seed: Int,
+) {
+  var season = any_season(seed)
+  fleets = model.next_fleets(season.weekends)
+  var order = List<Int>()
+  for fleet in Fleet.all {
+    ranked = model.ranking(season.latest(), fleet).map(it => it.sailor)
+    order += ranked + model.members(season.latest(), fleet).filter(sailor => not ranked.has(sailor))
+  }
+
+  next_season = season.carried_over("Next Club", january(2), "Lake Monona")
+  move_on(edit season)
+  for weekend in [season.latest(), next_season.latest()] {
+    expect weekend.entries.map(it => (Int(it.sailor), it.fleet))
+      == order.map(it => (it, fleets[it]))
+  }
 }
 
 test "new settings and new sailors leave earlier weekends alone" {
@@ -47,4 +68,9 @@ test "a saved season is read back, unless it names a sailor that it doesn't have
   saved = json.encode(season)
   expect json.try_decode<Season>(saved) == season
   expect json.try_decode<Season>(saved.replace(`"sailor":1`, `"sailor":2`)) is none
+}
+
+test "any season is read back as it was saved" (seed: Int) {
+  season = any_season(seed)
+  expect json.try_decode<Season>(json.encode(season)) == season
 }

@@ -118,6 +118,15 @@ pub fn Standings.cards(self) -> List<Card> { @ranked.map(row => row.card) + @abs
 pub data Tie { ahead: Ranked, behind: Ranked }
 
 pub fn Standings.ties(self) -> List<Tie> {
+  // Every tie is there to be shown, the right way round, and nothing else is.
+  claim every tie: Tie {
+    result.has(tie) == any at in 1..@ranked.size {
+      tie.ahead == @ranked[at - 1]
+        and tie.behind == @ranked[at]
+        and tie.ahead.merit.net == tie.behind.merit.net
+    }
+  }
+
   var ties = List<Tie>()
   for at in 1..@ranked.size {
     (ahead, behind) = (@ranked[at - 1], @ranked[at])

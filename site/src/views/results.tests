@@ -1,9 +1,12 @@
 import test_tabs { BrowserTab, css, role, wait }
-import ../rules/club { Berths, Settings }
+import ../rules/chance { any_season }
+import ../rules/club { Berths, Fleet, Settings }
 import ../rules/fixtures { season_of }
+import ../rules/model
+import ../rules/points
 import ../rules/season { Sailor }
 import ../rules/shorthand { sail }
-import ./helpers { go_to, open_with }
+import ./helpers { go_to, go_to_weekend, open_with }
 
 with test_tabs
 
@@ -71,4 +74,28 @@ test "the last sailor of the largest fleet is in the table" {
   tab.scroll_by(css("html"), 0, 9000)
   wait(1s)
   expect tab.texts(css("tbody tr:has(b)")).last() == "99 Sailor 99 99 99 99 Down to Silver"
+}
+
+test "each weekend of a made-up season shows the model's order, net scores and next fleets" {
+  set_time_limit(120s)
+  season = any_season(each(0..4))
+  tab = open_with(season)
+  for at, weekend in season.weekends {
+    go_to_weekend(tab, at + 1)
+    go_to(tab, "Standings")
+    for fleet in Fleet.all {
+      tallies = model.ranking(weekend, fleet)
+      expect tab.texts(css(".{fleet.name} tbody tr:has(b) .link"))
+        == tallies.map(it => "Sailor {it.sailor}")
+      expect tab.texts(css(".{fleet.name} tbody .card-top b"))
+        == tallies.map(it => points.show(it.kept.sum() * points.one / it.over))
+    }
+
+    go_to(tab, "Next fleets")
+    next = model.next_fleets(season.weekends[..at + 1])
+    for fleet in Fleet.all {
+      expect tab.texts(css(".fleet-card.{fleet.name} .name")).sorted()
+        == next.keys().filter(it => next[it] == fleet).map(it => "Sailor {it}").sorted()
+    }
+  }
 }
