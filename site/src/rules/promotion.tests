@@ -1,3 +1,4 @@
+import random
 import ./chance { any_season }
 import ./club { Berths, Exchange, Settings }
 import ./fixtures { letters, sailed, weekend_of }
@@ -178,4 +179,22 @@ test "no season moves a sailor in a way that they could call unfair" (seed: Int)
       expect promoted <= weekend.settings.exchange
     }
   }
+}
+
+test "the largest club, over twelve races, moves as the model says" {
+  settings = Settings { berths: Berths { gold: 99, silver: 99, bronze: 99 }, exchange: 5, grace: 0 }
+  var weekend = weekend_of("", settings: settings), rng = random.new(1)
+  for sailor in 0..297 { weekend.enter(sailor, Fleet.all[sailor % 3]) }
+
+  // Seven of Gold stay home, which is more than can trade places with Silver's best.
+  var present = List.filled_by(297, at => Size(at)).filter(it => it % 3 != 0 or it >= 21)
+  for race in 0..12 {
+    if race > 0 { weekend.add_race() }
+    rng.shuffle(edit present)
+    for sailor in present { weekend.record(race, sailor, :place(none)) }
+  }
+
+  proposals = propose([weekend])
+  expect Map.of(proposals, it => (Int(it.sailor), it.to)) == model.next_fleets([weekend])
+  expect proposals.count(it => it.to != it.from) == 20 and proposals.count(it => it.is_held()) == 2
 }

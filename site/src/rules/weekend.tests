@@ -40,6 +40,12 @@ test "races are added up to the limit, and only an empty one is removed" {
   expect weekend.races.size == 2
 }
 
+test "when a correction sends two sailors to one berth, the higher seed gets it" {
+  var weekend = weekend_of("A CB D", settings: two_each)
+  weekend.redraw([:gold, :gold, :gold, :bronze])
+  expect fleets_of(weekend) == "AC B D"
+}
+
 test "a saved weekend that breaks a rule isn't read" {
   weekend = sailed("AB C", ["AB"], settings: two_each)
   saved = json.encode(weekend)
