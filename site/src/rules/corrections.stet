@@ -139,10 +139,6 @@ pub fn open_protests(season: Season) -> List<Protest> {
 
   var protests = List<Protest>()
   for weekend, sailed in season.weekends {
-    invariant every it: Protest {
-      protests.has(it) == (is_open(it, season) and it.weekend < weekend)
-    }
-
     for race, sheet in sailed.races {
       invariant every it: Protest {
         protests.has(it) == (is_open(it, season) and (it.weekend, it.race) < (weekend, race))

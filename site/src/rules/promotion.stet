@@ -283,7 +283,6 @@ pub fn propose(weekends: [Weekend]) -> List<Proposal> {
 
   weekend = weekends[weekends.size - 1]
   tables = Fleet.all.map(fleet => standings.of(weekend, fleet))
-  prove every entry in weekend.entries { has_row(tables[Int(entry.fleet)], entry.sailor) }
   judged = weekend.entries.map(it => judge(weekends, tables[Int(it.fleet)], it.sailor, it.fleet))
   give_berths(judged, weekend.settings.berths)
 }

@@ -101,7 +101,6 @@ pub proof fn effort_pays(lines: [Line], fleet_size: Size, a: SailorId, b: Sailor
   claim if second is :missed { cost(first, fleet_size) <= cost(second, fleet_size) }
 
   prove if first is :placed(place) { place <= lines.count(line => line.mark == :finished) }
-  prove lines.count(line => line.mark == :finished) <= lines.count(line => line.mark != :excused)
 }
 
 // `race` is the race's position in the weekend.

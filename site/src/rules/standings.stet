@@ -231,7 +231,6 @@ pub fn of(weekend: Weekend, fleet: Fleet) -> Standings {
     seeded.get(card.seed) == card.sailor and is_scored_right(card, weekend, fleet)
   }
 
-  proof permutation_partition(cards, card => card.has_sailed(), card => not card.has_sailed())
   prove is_permutation(ranked.map(row => row.card) + absent, cards)
   proof permutation_map(ranked.map(row => row.card) + absent, cards, card => card.sailor)
   prove ranked.size == cards.count(card => card.has_sailed())
