@@ -16,6 +16,9 @@ pub type BerthCount = Int where 1 <= it <= 99, "A fleet has from 1 to 99 berths.
 pub data Berths is Json { gold: BerthCount = 8, silver: BerthCount = 8, bronze: BerthCount = 12 }
 
 pub fn Berths.of(self, fleet: Fleet) -> BerthCount {
+  // Every claim about berths reads them through here.
+  claim result == [@gold, @silver, @bronze][Int(fleet)]
+
   match fleet {
     :gold => @gold
     :silver => @silver

@@ -98,6 +98,10 @@ pub fn Season.describe(edit self, weekend: Size, day: time.Date, lake: Str) {
 pub fn Season.open_weekend(edit self, day: time.Date, lake: Str) {
   claim @weekends.size == old @weekends.size + 1 and @weekends[..@last()] == old @weekends
   claim is_permutation(@latest().entries, (old self).proposals(old @last()).map(entry_for))
+  claim every it in (old self).proposals(old @last()) {
+    @latest().entries.has(Entry { sailor: it.sailor, fleet: it.to, drawn: it.to })
+  }
+
   claim @latest().settings == (old self).latest().settings and @latest().is_blank()
 
   seeded = promotion.in_seeding_order(@proposals(@last()))
