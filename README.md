@@ -47,41 +47,62 @@ Racing Rules of Sailing, and the numbers in bold are settings.
   is a weekend on which the fleet didn't race.
 - **Promotion.** The top **2** go up and the bottom **2** down, but only from the top and bottom
   halves of those who sailed. Trades between fleets always happen, spare berths go to promotions
-  first, and anyone left without a berth stays put.
+  first, and anyone left without a berth stays put. The better sailor goes up first, and the worse
+  down first, with absentees counted as last.
 - **Corrections** move nobody by themselves. On the latest weekend, the scorer is offered the move if
-  the sailor has no result, and the new fleet has a berth and hasn't raced. The page doesn't guess
-  how anyone would have done in a fleet that they didn't sail in.
+  the sailor has no result, and the new fleet has a berth and hasn't raced. Sailors who can trade
+  places need no spare berth, and the last spare one goes to the higher seed. The page doesn't guess
+  how anyone would have done in a fleet that they didn't sail in, and a weekend keeps the seeding
+  that it was opened with.
 - Settings and fleets can be changed only on the latest weekend. A weekend has up to 12 races, and a
   fleet up to 99 berths.
 
 ## What's proved, and what's only tested
 
 The rules are in site/src/rules, which has no vars or views. These are proved for every input, of
-calls that return:
+calls that return. That they do return, and don't panic, is only tested.
 
-- No weekend has a sailor twice, a fleet with more sailors than berths, or a result in a fleet other
-  than the sailor's own. A saved or opened season is checked for the same as it's read.
-- No change to a season takes a sailor who has a result out of that weekend's fleet. Recording a
-  result changes no fleet, no other race, and nobody else's mark or order. The scorer can still
-  erase a result, use Undo, or replace the whole season.
-- A proposal gives everyone one fleet, within the berths, and a new weekend has just those fleets. A
-  move is refused only if its fleet ends up full. Nobody skips a fleet, or goes up with no result.
-- The promotion and relegation places are as stated above, and first is never a relegation place.
-- A place counts just the finishers ahead, and an average loses nothing to rounding. The dropped
-  scores are the worst of those that may be dropped.
-- Sailors are ranked by net points and then by the tie breaks in order, and the step that's said to
-  decide a tie is the first that differs.
+- **Fleets.** No weekend has a sailor twice, a fleet with more sailors than berths, or a result in a
+  fleet other than the sailor's own. A saved or opened season is checked for the same as it's read.
+- **Results.** Anyone in a weekend's fleets gets the place, mark or protest that the scorer asked
+  for. That changes no fleet, no other race, and nobody else's mark or order.
+- **Scores.** Each member of a fleet has one row in its standings, with a score from the sheet of
+  each race that the fleet sailed. The points are as stated above, and an average loses nothing to
+  rounding. Just as many are dropped as the settings allow, and they're the worst that may be.
+- **Order.** Just those who started a race are ranked, by net points and then by the tie breaks in
+  order. Every two neighbors with the same net points are listed as a tie, and the step that's said
+  to decide it is the first that differs.
+- **Who is due to move** follows from each sailor's own row in those standings, or from the weekends
+  in a row that they've missed, as stated above. First is never a relegation place, and nobody skips
+  a fleet or goes up with no result.
+- **Who does move.** Everyone who is due to does, unless that fleet ends up full, and none is
+  overfilled. Trades always happen, and Silver's spare berths go to promotions first. Of two who are
+  due the same move, the better goes up first and the worse down first. A new weekend has just the
+  proposed fleets.
+- **Corrections.** A sailor is listed, once, just when the weekend before now proposes a fleet that
+  they weren't drawn in and aren't in. The reason given for staying is true, and the moves that are
+  made are just those that were offered.
+- **Protests.** Every open one is listed, with just the sailors whose proposed fleet would change if
+  it were upheld.
+- **Races sailed.** No change to a season takes a sailor who has a result out of that weekend's
+  fleet. The scorer can still erase a result, use Undo, or replace the whole season.
 
-These are only tested:
+The proofs stop at these, which are only tested:
 
-- That those pieces add up to the right standings, which is compared with a slow model on generated
-  results, and that each sailor's place is turned into the right move.
-- The points for not finishing, how many scores are dropped and which may be, the absence rule, and
-  who gets a berth when there are too few.
-- That everyone whose fleet would have changed is listed, that the moves on offer are the ones made,
-  and what hangs on a protest.
-- All that's on the screen: dragging, the wording, the figures, the chart, Undo, files and two tabs
-  at once. If two tabs save within a few milliseconds of each other, one change may be lost.
+- That a proposal is given the season's weekends up to its own, and that a new season carries over
+  the proposed fleets.
+- The seeding that a weekend gets from the one before, and which of two equal scores is dropped.
+- That a move by hand keeps a sailor's draw, and so isn't taken for a correction. After a
+  correction, that sailors can trade places, and who gets the last berth.
+- How a fraction is written, the total before drops, and that a season is read back as it was saved.
+- All that's on the screen: turning a drag by mouse, finger or keys into a change, the wording, the
+  figures, the chart, Undo, files and two tabs at once. Touch is tried on Chromium's emulated touch
+  screen, and not on a phone. If two tabs save within a few milliseconds of each other, one change
+  may be lost.
+
+The standings, proposals, corrections and protests are also compared with a slow model
+(model.tests), on made-up seasons with any settings, absences and too few berths (chance.tests).
+Other tests check that those seasons do reach the hard cases.
 
 ## Stet's parts
 
