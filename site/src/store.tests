@@ -1,8 +1,9 @@
 // Two tabs share one saved season, and neither may erase what the other has saved.
 import json
 import test_tabs { BrowserTab, css }
-import ./rules/shorthand { sail }
-import ./views/helpers { open_with, order_in, small_club }
+import ./rules/fixtures { move_on }
+import ./rules/shorthand { id, sail }
+import ./views/helpers { go_to, go_to_weekend, mark, open_with, order_in, small_club }
 
 with test_tabs
 
@@ -26,4 +27,128 @@ test "a tab that slept through a race doesn't erase it, and goes on from there" 
   tab.click("Finish B")
   tab.reload()
   expect order_in(tab, "gold") == "1 C, 2 A, 3 B" and order_in(tab, "silver") == "1 D, 2 E, 3 F"
+}
+
+// Every way that the page changes the season.
+type Deed =
+  | finish
+  | retire
+  | lodge
+  | uphold
+  | add_race
+  | remove_race
+  | redraw
+  | edit_weekend
+  | remove_weekend
+  | open_weekend
+  | add_sailor
+  | edit_sailor
+  | save_rules
+  | new_season
+  | load_example
+  | open_file
+  | undo
+  | redo
+
+// A blank second weekend, with a spare race and berth, an open protest and two moves on offer.
+fn busy_season() -> Season {
+  var season = small_club()
+  sail(edit season, "ABC DEF GHI")
+  move_on(edit season)
+  season.record(0, 0, id('G'), :mark(:retired))
+  season.record(0, 0, id('A'), :protest("Port and starboard"))
+  season.assign(id('I'), none)
+  season.add_race(1)
+  season
+}
+
+// Takes every step of a deed but the last, and returns the control that finishes it.
+fn prepare(tab: BrowserTab, deed: Deed) -> Text {
+  match deed {
+    :finish => "Finish A"
+    :retire => {
+      tab.click("Mark A")
+      "Retired"
+    }
+    :lodge => {
+      go_to_weekend(tab, 1)
+      mark(tab, "B", "Protest…")
+      "Lodge the protest"
+    }
+    :uphold => "Uphold the protest against A"
+    :add_race => "Add a race"
+    :remove_race => "Remove race 2"
+    :redraw => "Move 2 sailors"
+    :edit_weekend | :remove_weekend => {
+      tab.click("Edit weekend 2")
+      tab.type("Lake", "Lake Pepin")
+      if deed == :edit_weekend { "Save" } else { "Remove this weekend" }
+    }
+    :open_weekend => {
+      go_to(tab, "Next fleets")
+      tab.click("Open weekend 3")
+      "Draw the fleets"
+    }
+    :add_sailor => {
+      go_to(tab, "Sailors")
+      tab.type("Name", "Zed")
+      "Add sailor"
+    }
+    :edit_sailor => {
+      go_to(tab, "Sailors")
+      tab.click("Edit H")
+      tab.type(css("dialog label:first-of-type input"), "Hal")
+      "Save"
+    }
+    :save_rules => {
+      go_to(tab, "Club rules")
+      tab.type("Gold berths", "9")
+      "Save the rules"
+    }
+    :new_season | :load_example => {
+      tab.click("New season")
+      if deed == :new_season { "Start the season" } else { "Load the example" }
+    }
+    :open_file => {
+      tab.add_file("season.json", "application/json", json.encode(small_club()).bytes)
+      tab.type(css("input[type=file]"), "season.json")
+      "Open it"
+    }
+    :undo | :redo => {
+      tab.click("Finish A")
+      if deed == :undo { return "Undo" }
+      tab.click("Undo")
+      "Redo"
+    }
+  }
+}
+
+test "a change is saved just when the season on the screen is the one that's saved" {
+  set_time_limit(120s)
+  (deed, is_behind) = (each(Deed.all), each(false, true))
+  tab = open_with(busy_season())
+  last_step = prepare(tab, deed)
+  var newest = saved_in(tab) else panic("the season was saved")
+  if is_behind {
+    newest.club = "Pepin Runners"
+    save_unheard(tab, newest)
+  }
+
+  tab.click(last_step)
+  expect (saved_in(tab) == newest) == is_behind
+  if is_behind {
+    expect tab.texts(css("h1")) == ["Pepin Runners"] and tab.has_text(css(".toasts"), "another tab")
+    expect tab.count(css(".toolbar :is([aria-label=Undo], [aria-label=Redo]):disabled")) == 2
+  }
+}
+
+test "results that couldn't be saved are kept, and saved once there's room" {
+  tab = open_with(small_club())
+  tab.set_storage_full(true)
+  for sailor in ["B", "A"] { tab.click("Finish {sailor}") }
+  expect tab.has_text(css("body"), "couldn't be saved")
+  tab.set_storage_full(false)
+  tab.click("Finish C")
+  tab.reload()
+  expect order_in(tab, "gold") == "1 B, 2 A, 3 C"
 }
