@@ -79,56 +79,74 @@ pub fn change(make: fn(edit Season) fails Refusal) -> ignorable Bool {
   }
 
   save(next)
+}
+
+pub fn start_over(with_season: Season, first_screen: Screen) -> ignorable Bool {
+  if not save(with_season) { return false }
+  (@screen, @chosen_weekend, @chosen_race) = (first_screen, none, none)
   true
 }
 
-pub fn start_over(with_season: Season, first_screen: Screen) {
-  save(with_season)
-  (@screen, @chosen_weekend, @chosen_race) = (first_screen, none, none)
-}
-
-fn save(next: Season) {
-  if next == @saved { return }
-  @history.record(current())
+fn save(next: Season) -> Bool {
+  if next == @saved { return true }
+  before = current()
   place = Place { screen: @screen, weekend: @weekend_at, race: @race_at }
-  restore(Version { season: next, made_at: place })
+  if not restore(Version { season: next, made_at: place }) { return false }
+  @history.record(before)
+  true
 }
 
 fn current() -> Version { Version { season: @saved, made_at: @changed_at } }
 
-fn restore(version: Version) {
-  @slot.set(version.season)
+type Outdated {}
+
+// A tab that was asleep hasn't heard what the others saved. Its change was chosen from an old
+// screen, so this refuses it, and the page catches up instead.
+fn restore(version: Version) -> Bool {
+  on_screen = copy @saved
+  @slot.change(newest => {
+    if newest != on_screen { fail Outdated {} }
+    newest = version.season
+  }) catch _ {
+    toasts.show(
+      "The season was changed in another tab, so that wasn't done. Check it, and try again.",
+      kind: :warning,
+    )
+    return false
+  }
+
   @changed_at = version.made_at
+  true
 }
 
-fn show_last_change() {
-  (@screen, @chosen_weekend, @chosen_race) =
-    (@changed_at.screen, @changed_at.weekend, @changed_at.race)
+fn show_place(place: Place) {
+  (@screen, @chosen_weekend, @chosen_race) = (place.screen, place.weekend, place.race)
 }
 
 pub fn step_back() {
   var version = current()
   if not @history.undo(edit version) { return }
-  show_last_change()
-  restore(version)
+  undone_at = copy @changed_at
+  if restore(version) { show_place(undone_at) }
 }
 
 pub fn step_forward() {
   var version = current()
   if not @history.redo(edit version) { return }
-  restore(version)
-  show_last_change()
+  if restore(version) { show_place(version.made_at) }
 }
 
 // Changes a sailor's result in the race that's on the board.
-pub fn record(sailor: SailorId, result: Change) {
+pub fn record(sailor: SailorId, result: Change) -> ignorable Bool {
   (weekend, race) = (@weekend_at, @race_at)
 
   // Otherwise, erasing a race's only result would turn the board back to the race before.
   show_race(race)
   before = copy @shifts
-  change(season => season.record(weekend, race, sailor, result))
+  if not change(season => season.record(weekend, race, sailor, result)) { return false }
   if not @is_latest and @shifts != before and not @shifts.is_empty() {
     toasts.show("That correction changes the fleets that would have been drawn.")
   }
+
+  true
 }

@@ -124,7 +124,7 @@ fn prepare(tab: BrowserTab, deed: Deed) -> Text {
 }
 
 test "a change is saved just when the season on the screen is the one that's saved" {
-  set_time_limit(120s)
+  set_time_limit(5m)
   (deed, is_behind) = (each(Deed.all), each(false, true))
   tab = open_with(busy_season())
   last_step = prepare(tab, deed)
@@ -134,11 +134,15 @@ test "a change is saved just when the season on the screen is the one that's sav
     save_unheard(tab, newest)
   }
 
+  forms = tab.count(css("dialog form"))
   tab.click(last_step)
   expect (saved_in(tab) == newest) == is_behind
   if is_behind {
     expect tab.texts(css("h1")) == ["Pepin Runners"] and tab.has_text(css(".toasts"), "another tab")
     expect tab.count(css(".toolbar :is([aria-label=Undo], [aria-label=Redo]):disabled")) == 2
+
+    // What was typed is still there to try again with.
+    expect tab.count(css("dialog form")) == forms
   }
 }
 

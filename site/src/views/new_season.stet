@@ -20,13 +20,11 @@ pub view NewSeason(on.close) {
       Season(name, first_day, first_lake)
     }
 
-    store.start_over(fresh, :roster)
-    on.close()
+    if store.start_over(fresh, :roster) { on.close() }
   }
 
   fn show_example() {
-    store.start_over(example.sample, :board)
-    on.close()
+    if store.start_over(example.sample, :board) { on.close() }
   }
 
   <dialog.Dialog aria-label="New season" on.close={on.close()}>

@@ -68,8 +68,7 @@ pub view ProtestForm(sailor: SailorId, on.close) {
   live title = "Protest against {store.saved.name_of(sailor)}"
 
   fn lodge() {
-    store.record(sailor, :protest(unicode.trim(@reason)))
-    on.close()
+    if store.record(sailor, :protest(unicode.trim(@reason))) { on.close() }
   }
 
   <dialog.Dialog aria-label={@title} on.close={on.close()}>

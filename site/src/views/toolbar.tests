@@ -54,11 +54,13 @@ test "a file that isn't a season changes nothing" {
     and pits_of(tab, "gold") == "A B C"
 }
 
-test "a saved season that can't be read is reported" {
+test "a saved season that can't be read is reported, and set aside at the next save" {
   tab = open_tab("/")
   tab.store(:unsent, "season", "damaged")
   tab.reload()
   expect tab.has_text(css("main .alert"), "couldn't be read")
+  tab.click("Add a race")
+  expect tab.is_visible("Remove race 4") and tab.stored(:unsent, "season.unread") == "damaged"
 }
 
 test "a club starts its own season with no sailors, and every screen copes" {

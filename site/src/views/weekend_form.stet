@@ -10,7 +10,7 @@ pub view OpenWeekend(on.close) {
   live moving = store.saved.proposals(store.saved.last()).count(it => it.to != it.from)
 
   fn open(day: time.Date, lake: Text) {
-    store.change(season => season.open_weekend(day, lake))
+    if not store.change(season => season.open_weekend(day, lake)) { return }
     store.show_weekend(store.saved.last())
     store.show_screen(:board)
     on.close()
@@ -39,12 +39,11 @@ pub view OpenWeekend(on.close) {
 pub view EditWeekend(on.close) {
   fn save(day: time.Date, lake: Text) {
     at = store.weekend_at
-    store.change(season => season.describe(at, day, lake))
-    on.close()
+    if store.change(season => season.describe(at, day, lake)) { on.close() }
   }
 
   fn cancel_weekend() {
-    store.change(season => season.cancel_weekend())
+    if not store.change(season => season.cancel_weekend()) { return }
     store.show_weekend(store.saved.last())
     on.close()
   }
