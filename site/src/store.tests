@@ -1,6 +1,6 @@
 // Two tabs share one saved season, and neither may erase what the other has saved.
 import json
-import test_tabs { BrowserTab, css }
+import test_tabs { BrowserTab, css, open_tab }
 import ./rules/fixtures { move_on }
 import ./rules/shorthand { id, sail }
 import ./views/helpers { go_to, go_to_weekend, mark, open_with, order_in, small_club }
@@ -155,4 +155,42 @@ test "results that couldn't be saved are kept, and saved once there's room" {
   tab.click("Finish C")
   tab.reload()
   expect order_in(tab, "gold") == "1 B, 2 A, 3 C"
+}
+
+test "renaming a sailor doesn't put back the fleet that another tab took them out of" {
+  (first, second) = (open_with(small_club()), open_tab("/"))
+  for tab in [first, second] {
+    go_to(tab, "Sailors")
+    tab.click("Edit I")
+  }
+
+  second.type(css("dialog select"), "Not racing")
+  second.click("Save")
+  if first.count(css("dialog")) == 0 { first.click("Edit I") }
+  first.type(css("dialog label:first-of-type input"), "Ida")
+  first.click("Save")
+  expect second.texts(css(".ashore .name")) == ["Ida"]
+}
+
+test "a weekend's date and lake aren't written over one that another tab has just opened" {
+  (first, second) = (open_with(small_club()), open_tab("/"))
+  first.click("Edit weekend 1")
+  first.type("Lake", "Lake Pepin")
+  go_to(second, "Next fleets")
+  second.click("Open weekend 2")
+  second.click("Draw the fleets")
+  first.click("Save")
+  expect second.texts(css(".weekend-tabs small")) == ["Jan 2 · Lake Pepin", "Jan 9 · Lake Mendota"]
+}
+
+test "a protest that's being typed outlasts the next race's start in another tab" {
+  var season = small_club()
+  sail(edit season, "ABC")
+  (first, second) = (open_with(season), open_tab("/"))
+  mark(first, "A", "Protest…")
+  first.type("What happened", "Port and starboard")
+  second.click("Add a race")
+  second.click("Finish A")
+  first.click("Lodge the protest")
+  expect second.texts(css(".hearing :is(small, q)")) == ["Weekend 1, race 1", "Port and starboard"]
 }
