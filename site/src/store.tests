@@ -1,7 +1,8 @@
 // Two tabs share one saved season, and neither may erase what the other has saved.
 import json
 import test_tabs { BrowserTab, css, open_tab }
-import ./rules/fixtures { move_on }
+import ./rules/fixtures { january, move_on, season_of }
+import ./rules/season { Sailor }
 import ./rules/shorthand { id, sail }
 import ./views/helpers { go_to, go_to_weekend, mark, open_with, order_in, small_club }
 
@@ -193,4 +194,54 @@ test "a protest that's being typed outlasts the next race's start in another tab
   second.click("Finish A")
   first.click("Lodge the protest")
   expect second.texts(css(".hearing :is(small, q)")) == ["Weekend 1, race 1", "Port and starboard"]
+}
+
+// What another tab does to the busy season while a dialog is open in this one.
+type Meanwhile = finish | erase | redraw | move_day | next_weekend | cancel_weekend | replace
+
+fn changed_by(meanwhile: Meanwhile) -> Season {
+  var season = busy_season()
+  match meanwhile {
+    :finish => season.record(1, 1, id('C'), :place(none))
+    :erase => season.record(0, 0, id('B'), :erase)
+    :redraw => season.redraw()
+    :move_day => season.describe(1, january(30), "Green Lake")
+    :next_weekend => move_on(edit season)
+    :cancel_weekend => season.cancel_weekend()
+    :replace => season = season_of("A")
+  }
+
+  season
+}
+
+table touches_subject(deed: Deed, meanwhile: Meanwhile) -> Bool {
+  _             | :replace                     => true
+  :lodge        | :erase                       => true
+  :edit_sailor  | :redraw                      => true
+  :edit_weekend | :move_day or :cancel_weekend => true
+  :open_weekend | :move_day or :cancel_weekend or :next_weekend => true
+  _             | _                            => false
+}
+
+test "a dialog saves just what was typed, where it was meant, or closes if that has changed" {
+  set_time_limit(5m)
+  deed = each(Deed.lodge, Deed.edit_sailor, Deed.edit_weekend, Deed.open_weekend)
+  meanwhile = each(Meanwhile.all)
+  tab = open_with(busy_season())
+  last_step = prepare(tab, deed)
+  var expected = changed_by(meanwhile)
+  tab.store(:unsent, "season", json.encode(expected))
+  if touches_subject(deed, meanwhile) {
+    expect tab.count(css("dialog")) == 0
+  } else {
+    tab.click(last_step)
+    match deed {
+      :lodge => expected.record(0, 0, id('B'), :protest(""))
+      :edit_sailor => expected.rename(id('H'), Sailor { name: "Hal" })
+      :edit_weekend => expected.describe(1, january(9), "Lake Pepin")
+      else => expected.open_weekend(january(16), "Lake Monona")
+    }
+  }
+
+  expect saved_in(tab) == expected
 }
