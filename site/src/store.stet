@@ -70,6 +70,9 @@ pub fn show_weekend(at: Size) {
 
 pub fn show_race(at: Size) { @chosen_race = at }
 
+// Stops following the latest race, so that another tab can't turn the board under a dialog.
+pub fn stay() { (@chosen_weekend, @chosen_race) = (@weekend_at, @race_at) }
+
 // Every change to the season goes through here. If it's refused, this says why and returns false.
 pub fn change(make: fn(edit Season) fails Refusal) -> ignorable Bool {
   var next = copy @saved

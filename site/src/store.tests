@@ -244,4 +244,5 @@ test "a dialog saves just what was typed, where it was meant, or closes if that 
   }
 
   expect saved_in(tab) == expected
+  expect tab.has_text(css("body"), "another tab") == touches_subject(deed, meanwhile)
 }

@@ -10,6 +10,7 @@ import ../store
 import ../words
 import ./parts { FleetHeading, SailorName }
 import ./protests { ProtestForm }
+import ./while_unchanged { WhileUnchanged }
 
 data Boat { id: SailorId, name: Text, line: Line?, outcome: Outcome }
 
@@ -25,6 +26,11 @@ pub view FleetColumn(fleet: Fleet) {
   live lists = [@starters.map(it => boat(it, @lines)), @waiting.map(it => boat(it, @lines))]
   live board = sortable.board(@lists, boat => boat.id, boat => boat.name, on.move: drop(value))
 
+  fn protest(sailor: SailorId) {
+    store.stay()
+    @protested = sailor
+  }
+
   <section class="fleet-card {fleet.name}" aria-label="{fleet.title} fleet">
     <FleetHeading fleet={fleet}>
       "{@starters.size} of {store.shown.size_of(fleet)} started"
@@ -38,15 +44,20 @@ pub view FleetColumn(fleet: Fleet) {
         label="{fleet.title} finishing order"
         class="boats order"
       >
-        view row(boat) { <BoatRow boat={boat} on.protest={@protested = boat.id}/> }
+        view row(boat) { <BoatRow boat={boat} on.protest={protest(boat.id)}/> }
       </sortable.Column>
       <h3>"In the pits"</h3>
       <sortable.Column board={@board} index={pits} label="{fleet.title} pits" class="boats pits">
-        view row(boat) { <BoatRow boat={boat} on.protest={@protested = boat.id}/> }
+        view row(boat) { <BoatRow boat={boat} on.protest={protest(boat.id)}/> }
       </sortable.Column>
     }
     if @protested is some(sailor) {
-      <ProtestForm sailor={sailor} on.close={@protested = none}/>
+      <WhileUnchanged
+        subject={(store.saved.sailors.get(sailor)?.name, @lines.filter(it => it.sailor == sailor))}
+        on.close={@protested = none}
+      >
+        <ProtestForm sailor={sailor} on.close={@protested = none}/>
+      </WhileUnchanged>
     }
   </section>
 }

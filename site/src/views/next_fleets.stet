@@ -6,6 +6,7 @@ import ../words
 import ./corrections { Corrections }
 import ./parts { BerthDots, FleetHeading, MoveTag }
 import ./weekend_form { OpenWeekend }
+import ./while_unchanged { WhileUnchanged }
 
 pub view NextFleets() {
   var is_opening = false
@@ -30,7 +31,11 @@ pub view NextFleets() {
     for fleet in Fleet.all { <NextFleet fleet={fleet}/> }
   </div>
   <div class="aftermath"><Corrections/></div>
-  if @is_opening { <OpenWeekend on.close={@is_opening = false}/> }
+  if @is_opening {
+    <WhileUnchanged subject={store.saved.weekends.map(it => it.day)} on.close={@is_opening = false}>
+      <OpenWeekend on.close={@is_opening = false}/>
+    </WhileUnchanged>
+  }
 }
 
 view NextFleet(fleet: Fleet) {

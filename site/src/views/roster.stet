@@ -4,9 +4,11 @@ import locale
 import extra/sortable
 import ../rules/club { Fleet }
 import ../rules/race { SailorId }
+import ../rules/season { Sailor }
 import ../store
 import ./parts { BerthDots, FleetHeading, SailorName }
 import ./sailor_form { AddSailor, EditSailor }
+import ./while_unchanged { WhileUnchanged }
 
 // The board's lists. The last is for sailors who are in no fleet.
 const groups: List<Fleet?> = [:gold, :silver, :bronze, none]
@@ -55,7 +57,11 @@ pub view Roster() {
       </section>
     }
   </div>
-  if @editing is some(id) { <EditSailor id={id} on.close={@editing = none}/> }
+  if @editing is some(id) {
+    <WhileUnchanged subject={details_of(id)} on.close={@editing = none}>
+      <EditSailor id={id} on.close={@editing = none}/>
+    </WhileUnchanged>
+  }
 }
 
 view MemberRow(member: Member, on.change) {
@@ -66,6 +72,10 @@ view MemberRow(member: Member, on.change) {
   <button class="ghost icon small" aria-label="Edit {member.name}" on.click={on.change()}>
     <Icon name={icons.pencil}/>
   </button>
+}
+
+fn details_of(id: SailorId) -> (Sailor, Fleet?)? {
+  (try store.saved.sailors.get(id), store.saved.latest().fleet_of(id))
 }
 
 fn members_of(group: Fleet?) -> List<Member> {

@@ -4,6 +4,7 @@ import locale
 import widgets/tabs
 import ../store
 import ./weekend_form { EditWeekend }
+import ./while_unchanged { WhileUnchanged }
 
 pub view WeekendStrip(children: view()) {
   var is_editing = false
@@ -15,6 +16,11 @@ pub view WeekendStrip(children: view()) {
 
     await next_draw()
     Window.scroll_into_view("weekend-{store.weekend_at}")
+  }
+
+  fn edit_weekend() {
+    store.stay()
+    @is_editing = true
   }
 
   <div class="strip">
@@ -32,12 +38,19 @@ pub view WeekendStrip(children: view()) {
       class="ghost icon"
       aria-label="Edit weekend {store.weekend_at + 1}"
       data-tip="Change its date or lake"
-      on.click={@is_editing = true}
+      on.click={edit_weekend()}
     >
       <Icon name={icons.pencil}/>
     </button>
   </div>
-  if @is_editing { <EditWeekend on.close={@is_editing = false}/> }
+  if @is_editing {
+    <WhileUnchanged
+      subject={(store.weekend_at, store.shown.day, store.shown.lake)}
+      on.close={@is_editing = false}
+    >
+      <EditWeekend on.close={@is_editing = false}/>
+    </WhileUnchanged>
+  }
   <tabs.Panel id="weekends">children()</tabs.Panel>
 }
 
