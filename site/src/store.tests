@@ -246,3 +246,12 @@ test "a dialog saves just what was typed, where it was meant, or closes if that 
   expect saved_in(tab) == expected
   expect tab.has_text(css("body"), "another tab") == touches_subject(deed, meanwhile)
 }
+
+test "every screen follows when another tab replaces the season with a smaller one" {
+  left_on = each(Screen.all)
+  tab = open_tab("/")
+  go_to(tab, left_on.title)
+  if left_on == :standings { tab.click(css(".link", text: "Tess Whitaker")) }
+  tab.store(:unsent, "season", json.encode(season_of("A")))
+  expect tab.texts(css("h1")) == ["Test Club"] and not tab.has_text(css("main"), "Tess")
+}
