@@ -90,6 +90,14 @@ test "a move by hand isn't taken for a correction" {
   expect listed(season) == []
 }
 
+test "a sailor who was taken out of the racing and put back is still reached by a correction" {
+  var season = second_weekend()
+  season.assign(id('D'), none)
+  season.assign(id('D'), :gold)
+  disqualify_d(edit season)
+  expect listed(season) == ["D bronze can_move", "E gold can_move", "F silver can_move"]
+}
+
 test "finding that an absentee did sail reaches two weekends on" {
   var season = season_of("AB")
   for _ in 0..2 {

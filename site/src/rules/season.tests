@@ -46,6 +46,15 @@ test "new settings and new sailors leave earlier weekends alone" {
   expect fleets_of(season.latest()) == "CE  ABD"
 }
 
+test "a sailor who was taken out of the racing and put back still wins a tie on seeding" {
+  var season = season_of("ABC", settings: Settings { exchange: 1 })
+  season.assign(id('A'), none)
+  season.assign(id('A'), :gold)
+  sail(edit season, "CA-B-")
+  move_on(edit season)
+  expect fleets_of(season.latest()) == "AC B "
+}
+
 test "a sailor who finds no berth isn't added to the club" {
   var season = season_of("A", settings: Settings { berths: Berths { gold: 1 } })
   expect season.add_sailor(Sailor { name: "B" }, :gold) fails :full(:gold)
