@@ -255,9 +255,6 @@ fn play(seed: Int) -> (List<Shift>, List<Stake>) {
     move_on(edit season)
     for _ in 0..3 {
       chance.meddle(edit season, edit rng)
-
-      // A sailor who is taken out of the racing loses their draw, even if they're put back.
-      draws.retain(((at, sailor), _) => season.weekends[at].fleet_of(sailor) is not none)
       for _ in 0..rng.below(10) { chance.correct(edit season, edit rng) }
       check_shifts(season, draws)
       seen += shifts(season)

@@ -55,6 +55,29 @@ test "a sailor who was taken out of the racing and put back still wins a tie on 
   expect fleets_of(season.latest()) == "AC B "
 }
 
+type Anyone = Int where 0 <= it <= 6
+
+test "whatever is done by hand, everyone keeps their draw and seed, and newcomers follow" (
+  moves: List<(Anyone, Fleet?)>,
+) {
+  var season = season_of("AB CD EFG")
+  season.assign(id('F'), none)
+  season.assign(id('G'), none)
+  sail(edit season, "BA DC E")
+  move_on(edit season)
+  var roll = season.latest().entries.map(it => (it.sailor, it.drawn))
+  var fleets = Map.of(season.latest().entries, it => (it.sailor, it.fleet))
+  for (sailor, fleet) in moves {
+    if fleet is none and not fleets.has(sailor) { continue }
+    season.assign(sailor, fleet)
+    if fleet is some(chosen) { fleets[sailor] = chosen } else { fleets.swap_remove(sailor) }
+    if not roll.any(it => it.0 == sailor) { roll.push((sailor, none)) }
+    season = json.decode<Season>(json.encode(season))
+    expect season.latest().entries
+      == roll.filter_map(((who, drawn)) => Entry { sailor: who, fleet: try fleets.get(who), drawn })
+  }
+}
+
 test "a sailor who finds no berth isn't added to the club" {
   var season = season_of("A", settings: Settings { berths: Berths { gold: 1 } })
   expect season.add_sailor(Sailor { name: "B" }, :gold) fails :full(:gold)

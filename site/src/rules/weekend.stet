@@ -169,6 +169,24 @@ pub fn Weekend.withdraw(edit self, sailor: SailorId) {
   @entries.remove(@free_entry(sailor))
 }
 
+// Taking a sailor out and putting them back costs them neither their draw nor their seed.
+pub proof fn comes_back_as_before(weekend: Weekend, at: Size, fleet: Fleet) {
+  require at < weekend.entries.size
+
+  claim if out_and_back(weekend, weekend.entries[at].sailor, fleet) is some(after) {
+    after.entries.size == weekend.entries.size and every other, was in weekend.entries {
+      after.entries[other] == if other == at { Entry { ..was, fleet } } else { was }
+    }
+  }
+}
+
+fn out_and_back(weekend: Weekend, sailor: SailorId, fleet: Fleet) -> Weekend? {
+  var trial = copy weekend
+  trial.withdraw(sailor) catch _ { return none }
+  trial.enter(sailor, fleet) catch _ { return none }
+  trial
+}
+
 // Refuses settings that would leave a fleet with more sailors than berths.
 pub fn Weekend.adopt(edit self, settings: Settings) {
   claim @settings == if succeeds { settings } else { old @settings }
