@@ -106,3 +106,14 @@ test "any season is read back as it was saved" (seed: Int) {
   season = any_season(seed)
   expect json.try_decode<Season>(json.encode(season)) == season
 }
+
+// As the first release saved it, before a weekend remembered who had been taken out.
+const first_releases_file = `{"club":"Test Club","sailors":[{"name":"A","sail":""},{"name":"B","sail":""}],"weekends":[{"day":"2027-01-02","lake":"Lake Mendota","settings":{"berths":{"gold":8,"silver":8,"bronze":12},"exchange":2,"races_per_drop":4,"can_drop_disqualification":false,"grace":1},"entries":[{"sailor":0,"fleet":"gold"},{"sailor":1,"fleet":"gold"}],"races":[{"lines":[{"sailor":1,"fleet":"gold","mark":"finished","protest":"Barging"},{"sailor":0,"fleet":"gold","mark":"retired"}]}]},{"day":"2027-01-09","lake":"Lake Monona","settings":{"berths":{"gold":8,"silver":8,"bronze":12},"exchange":2,"races_per_drop":4,"can_drop_disqualification":false,"grace":1},"entries":[{"sailor":1,"fleet":"gold","drawn":"gold"},{"sailor":0,"fleet":"silver","drawn":"silver"}],"races":[{"lines":[]}]}]}`
+
+test "a season from the first release is still read" {
+  var season = season_of("AB")
+  sail(edit season, "BA-")
+  season.record(0, 0, id('B'), :protest("Barging"))
+  move_on(edit season)
+  expect json.try_decode<Season>(first_releases_file) == season
+}

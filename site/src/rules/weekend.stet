@@ -11,6 +11,10 @@ pub const max_races = 12
 // kept beside `fleet` so that a move by hand can be told from the effect of a correction.
 pub data Entry is Json { sailor: SailorId, fleet: Fleet, drawn: Fleet? = none }
 
+// What a sailor who was taken out of the racing gets back if they return. `ahead` is everyone who
+// was seeded before them, whether in a fleet or not.
+data Withdrawal is Json { sailor: SailorId, drawn: Fleet?, ahead: List<SailorId> }
+
 // The entries are in seeding order, which settles a tie that nothing else can.
 pub type Weekend {
   pub day: time.Date,
@@ -18,11 +22,16 @@ pub type Weekend {
   pub readonly settings: Settings,
   pub readonly entries: List<Entry>,
   pub readonly races: List<Race>,
+  withdrawn: List<Withdrawal> = [],
 } where 1 <= races.size <= max_races
   // Each sailor belongs to one fleet.
   // allow(slow-guard): There's an entry for each sailor in one club.
   claim every i, a in @entries {
     every j, b in @entries { i == j or a.sailor != b.sailor }
+  }
+  // allow(slow-guard): There's at most one withdrawal for each sailor in one club.
+  claim every gone in @withdrawn {
+    every entry in @entries { entry.sailor != gone.sailor }
   }
   // No fleet is overfilled.
   claim every fleet in Fleet.all {
@@ -59,7 +68,7 @@ pub fn Weekend.followed_by(self, day: time.Date, lake: Str, take entries: List<E
     entries.count(entry => entry.fleet == fleet) <= @settings.berths.of(fleet)
   }
 
-  Weekend { day, lake, settings: @settings, entries, races: [Race()] }
+  Weekend { day, lake, settings: @settings, entries, races: [Race()], withdrawn: [] }
 }
 
 pub fn Weekend.fleet_of(self, sailor: SailorId) -> Fleet? {
@@ -139,13 +148,42 @@ pub fn Weekend.remove_race(edit self) {
   if @can_remove_race() { @races.pop() }
 }
 
+// A newcomer is seeded last, and a sailor who returns where they were.
 pub fn Weekend.enter(edit self, sailor: SailorId, fleet: Fleet) {
   claim succeeds == (old @fleet_of(sailor) is none and old @has_room(fleet))
-  claim @entries == if succeeds { old @entries + [Entry { sailor, fleet }] } else { old @entries }
+  claim if succeeds { @fleet_of(sailor) == fleet } else { @entries == old @entries }
+  claim @others_than(sailor) == old @others_than(sailor)
+  claim if succeeds {
+    match (old self).withdrawal_of(sailor) {
+      none => @entries == old @entries + [Entry { sailor, fleet }]
+      some(gone) => {
+        (was, seed) = (old @entries, (old self).seed_for(gone))
+        @entries == was[..seed] + [Entry { sailor, fleet, drawn: gone.drawn }] + was[seed..]
+      }
+    }
+  }
 
   if @fleet_of(sailor) is not none { fail Refusal.already_entered }
   if not @has_room(fleet) { fail Refusal.full(fleet) }
-  @entries.push(Entry { sailor, fleet })
+  if @withdrawal_of(sailor) is some(gone) {
+    @entries.insert(@seed_for(gone), Entry { sailor, fleet, drawn: gone.drawn })
+  } else {
+    @entries.push(Entry { sailor, fleet })
+  }
+
+  @withdrawn.retain(it => it.sailor != sailor)
+}
+
+fn Weekend.withdrawal_of(self, sailor: SailorId) -> Withdrawal? {
+  try @withdrawn.first_where(it => it.sailor == sailor)
+}
+
+fn Weekend.seed_for(self, gone: Withdrawal) -> Size {
+  @entries.count(entry => gone.ahead.has(entry.sailor))
+}
+
+pub spec fn Weekend.others_than(self, sailor: SailorId) -> [Entry] {
+  @entries.filter(entry => entry.sailor != sailor)
 }
 
 // Finds the entry of a sailor who is free to leave their fleet.
@@ -165,8 +203,27 @@ pub fn Weekend.transfer(edit self, sailor: SailorId, fleet: Fleet) {
 
 pub fn Weekend.withdraw(edit self, sailor: SailorId) {
   claim if succeeds { @fleet_of(sailor) is none } else { @entries == old @entries }
+  claim @others_than(sailor) == old @others_than(sailor)
 
-  @entries.remove(@free_entry(sailor))
+  // The withdrawal has their draw, and counts just those who were ahead of them.
+  claim every seed, was in old @entries {
+    if succeeds and was.sailor == sailor {
+      @entries == (old @entries)[..seed] + (old @entries)[seed + 1..]
+        and @withdrawal_of(sailor) is some(gone)
+        and gone.drawn == was.drawn
+        and @seed_for(gone) == seed
+    }
+  }
+
+  at = @free_entry(sailor)
+  ahead = @entries[..at].map(entry => entry.sailor)
+    + @withdrawn.filter(other => not other.ahead.has(sailor)).map(other => other.sailor)
+  drawn = @entries.remove(at).drawn
+  prove every entry in @entries[..at] { ahead.has(entry.sailor) }
+  prove every entry in @entries[at..] { not ahead.has(entry.sailor) }
+  prove @entries[..at].count(entry => ahead.has(entry.sailor)) == at
+  prove @entries[at..].count(entry => ahead.has(entry.sailor)) == 0
+  @withdrawn.push(Withdrawal { sailor, drawn, ahead })
 }
 
 // Taking a sailor out and putting them back costs them neither their draw nor their seed.
