@@ -145,7 +145,9 @@ fn judge(weekends: [Weekend], table: Standings, sailor: SailorId, fleet: Fleet) 
   }
 
   at = table.position_of(sailor) else {
-    position = table.ranked.size + (table.absent.find_where(card => card.sailor == sailor) else 0)
+    row = table.absent.find_where(card => card.sailor == sailor)
+      else panic("every member has a row")
+    position = table.ranked.size + row
     reason = judge_absence(weekends, sailor, fleet)
     return Proposal { sailor, from: fleet, position, reason, to: fleet }
   }
