@@ -20,6 +20,10 @@ pub type Season {
   }
   // Nothing, now or added later, moves a sailor out of a fleet in which they have a result.
   claim every method { keeps_racers_in_place(old @weekends, @weekends) }
+  // A result is only changed or lost when the scorer records that.
+  claim every method except [record] { keeps_results(old @weekends, @weekends) }
+  // Once the next weekend is open, a weekend's fleets, seeding and settings are fixed.
+  claim every method { keeps_past_weekends(old @weekends, @weekends) }
 
 pub Season is Json
 
@@ -30,6 +34,23 @@ pub spec fn keeps_racers_in_place(before: [Weekend], after: [Weekend]) -> Bool {
         at < after.size and after[at].fleet_of(entry.sailor) == entry.fleet
       }
     }
+  }
+}
+
+pub spec fn keeps_results(before: [Weekend], after: [Weekend]) -> Bool {
+  every at, weekend in before {
+    every number, race in weekend.races {
+      race.lines.is_empty()
+        or (at < after.size and number < after[at].races.size and after[at].races[number] == race)
+    }
+  }
+}
+
+pub spec fn keeps_past_weekends(before: [Weekend], after: [Weekend]) -> Bool {
+  every at in 0..before.size - 1 {
+    at < after.size
+      and after[at].entries == before[at].entries
+      and after[at].settings == before[at].settings
   }
 }
 
@@ -189,6 +210,10 @@ pub fn Season.assign(edit self, sailor: SailorId, fleet: Fleet?) {
 
 // A fresh season under the same settings, whose sailors start in the fleets that this one proposes.
 pub fn Season.carried_over(self, club: Str, day: time.Date, lake: Str) -> Season {
+  claim result.sailors == @sailors and result.weekends.size == 1
+  claim is_permutation(result.latest().entries, @proposals(@last()).map(entry_for))
+  claim result.latest().settings == @latest().settings and result.latest().is_blank()
+
   seeded = promotion.in_seeding_order(@proposals(@last()))
   first = @latest().followed_by(day, lake, seeded.map(entry_for))
   Season { club, sailors: @sailors, weekends: [first] }

@@ -196,6 +196,11 @@ fn Weekend.free_entry(self, sailor: SailorId) -> Size {
 pub fn Weekend.transfer(edit self, sailor: SailorId, fleet: Fleet) {
   claim if succeeds { @fleet_of(sailor) == fleet } else { @entries == old @entries }
 
+  // Nobody else moves, and everyone keeps their draw and their seed.
+  claim @entries.size == old @entries.size and every at, was in old @entries {
+    @entries[at] == if succeeds and was.sailor == sailor { Entry { ..was, fleet } } else { was }
+  }
+
   at = @free_entry(sailor)
   if @entries[at].fleet != fleet and not @has_room(fleet) { fail Refusal.full(fleet) }
   @entries[at].fleet = fleet
