@@ -35,7 +35,7 @@ pub view Rulebook() {
           "Compare the scores that count, best first. If those are level, go back from the last race, counting dropped scores too. If every race is level, the seeding stands."
         </p>
         <p>
-          "Sailors are seeded by the weekend before, and newcomers in the order that they joined."
+          "Sailors are seeded by the weekend before, as it stood when this one was opened, and newcomers in the order that they joined."
         </p>
       </Note>
       <Note title="Absence" icon={icons.user_x} class="absence">
