@@ -10,6 +10,36 @@ pages are experimental, and has been tried only in Chromium.
     stet test           # runs the tests, some of them in Chromium
     stet release        # writes the site to site/dist
 
+## Open questions for the owner
+
+The brief doesn't settle these. Each says what the page does today, and then the alternative. The
+first three can put a sailor in the wrong fleet, so decide them before a release.
+
+1. **Should a change to the roster rescore races that have been sailed?** A missed race scores the
+   fleet's size plus one, by its size now. Say that Gold finishes A, B, C and then B, C, so that C is
+   due to go down. Add a member to Gold before the next weekend is opened, and A goes down instead,
+   with no warning, while the newcomer is charged an absence. Taking out an absentee, by hand or
+   after a correction, changes scores too. The size could be fixed at the fleet's first start, with
+   later arrivals joining the next weekend.
+2. **Should a correction carry through a weekend with no ice?** If weekend 2 was never sailed and
+   weekend 3 is open, a correction to weekend 1 is listed for weekend 2 as "over". No move is offered
+   on weekend 3, though nobody has raced since. It could be offered there.
+3. **Should a correction reseed the weekend after it?** It doesn't. If two sailors change places on
+   weekend 1, and both retire from weekend 2's only race, the old order decides who goes down, and
+   the page says that nobody's fleet would have changed. Reseeding would show it, but would alter
+   the standings of a later weekend.
+4. **Who gets the last berth after a correction?** The higher seed does, so a sailor coming down to
+   Silver gets it before one coming up. After a weekend, it's the other way round.
+5. **Should a thin turnout move anyone?** A fleet's only starter goes up even if they were
+   disqualified. If two of eight sail, the second goes down, and the six who stayed home don't.
+   Promotion could need a finish, and relegation a least number of starters.
+6. **Should the page ask before it discards these?** A result's open protest goes when the sailor is
+   dragged to the pits or put on duty. Removing a blank weekend takes its changes to the rules and
+   the roster with it. Only Undo brings them back.
+7. **Should a saved season that can't be read be offered as a download?** The page warns and shows
+   the example. At the next change the warning goes, and the text is kept in the browser's storage
+   as `season.unread`, where the page can't reach it.
+
 ## Using it
 
 It opens on a made-up club, in the middle of a race. Finish the Silver fleet, or uphold the protest
@@ -23,8 +53,11 @@ from the weekend before and see whose fleet would have changed. **Start your own
 - **Season** charts everyone's track through the fleets.
 - **Sailors** adds people and moves them by hand, and **Club rules** has the settings.
 
-Undo (Ctrl+Z) takes back any change until the page is reloaded. Download the season now and then,
-since clearing the browser's data erases it.
+Undo (Ctrl+Z) takes back the last 200 changes, until the page is reloaded or another tab saves.
+Download the season now and then, since clearing the browser's data erases it.
+
+Tabs share the season. One that has missed a save refuses its next change, and catches up. A dialog
+closes if another tab changes what it was editing.
 
 ## The rules that it keeps
 
@@ -54,6 +87,8 @@ Racing Rules of Sailing, and the numbers in bold are settings.
   places need no spare berth, and the last spare one goes to the higher seed. The page doesn't guess
   how anyone would have done in a fleet that they didn't sail in, and a weekend keeps the seeding
   that it was opened with.
+- **Moves by hand** keep a sailor's seed and the fleet that they were drawn in, even by way of Not
+  racing, so a correction still reaches them. A newcomer is seeded last.
 - Settings and fleets can be changed only on the latest weekend. A weekend has up to 12 races, and a
   fleet up to 99 berths.
 
@@ -65,7 +100,8 @@ calls that return. That they do return, and don't panic, is only tested.
 - **Fleets.** No weekend has a sailor twice, a fleet with more sailors than berths, or a result in a
   fleet other than the sailor's own. A saved or opened season is checked for the same as it's read.
 - **Results.** Anyone in a weekend's fleets gets the place, mark or protest that the scorer asked
-  for. That changes no fleet, no other race, and nobody else's mark or order.
+  for. That changes no fleet, no other race, and nobody else's mark or order. No other change to a
+  season alters or loses a result, and none alters an earlier weekend's fleets or settings.
 - **Scores.** Each member of a fleet has one row in its standings, with a score from the sheet of
   each race that the fleet sailed. The points are as stated above, and an average loses nothing to
   rounding. Just as many are dropped as the settings allow, and they're the worst that may be.
@@ -78,10 +114,12 @@ calls that return. That they do return, and don't panic, is only tested.
 - **Who does move.** Everyone who is due to does, unless that fleet ends up full, and none is
   overfilled. Trades always happen, and Silver's spare berths go to promotions first. Of two who are
   due the same move, the better goes up first and the worse down first. A new weekend has just the
-  proposed fleets.
-- **Corrections.** A sailor is listed, once, just when the weekend before now proposes a fleet that
-  they weren't drawn in and aren't in. The reason given for staying is true, and the moves that are
-  made are just those that were offered.
+  proposed fleets, and so does a new season that keeps its sailors.
+- **Corrections.** A sailor who is in a fleet is listed, once, just when the weekend before now
+  proposes one that they weren't drawn in and aren't in. The reason given for staying is true, and
+  the moves that are made are just those that were offered.
+- **Moves by hand.** Moving a sailor to another fleet, or taking them out and putting them straight
+  back, moves nobody else and changes nobody's draw or seed.
 - **Protests.** Every open one is listed, with just the sailors whose proposed fleet would change if
   it were upheld.
 - **Races sailed.** No change to a season takes a sailor who has a result out of that weekend's
@@ -89,11 +127,11 @@ calls that return. That they do return, and don't panic, is only tested.
 
 The proofs stop at these, which are only tested:
 
-- That a proposal is given the season's weekends up to its own, and that a new season carries over
-  the proposed fleets.
+- That a proposal is given the season's weekends up to its own.
 - The seeding that a weekend gets from the one before, and which of two equal scores is dropped.
-- That a move by hand keeps a sailor's draw, and so isn't taken for a correction. After a
-  correction, that sailors can trade places, and who gets the last berth.
+- That a sailor gets their draw and seed back when other changes were made while they were out, and
+  that the scorer's choice of fleet is turned into the right move.
+- After a correction, that sailors can trade places, and who gets the last berth.
 - How a fraction is written, the total before drops, and that a season is read back as it was saved.
 - All that's on the screen: turning a drag by mouse, finger or keys into a change, the wording, the
   figures, the chart, Undo, files and two tabs at once. Touch is tried on Chromium's emulated touch
