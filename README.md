@@ -10,36 +10,6 @@ pages are experimental, and has been tried only in Chromium.
     stet test           # runs the tests, some of them in Chromium
     stet release        # writes the site to site/dist
 
-## Open questions for the owner
-
-The brief doesn't settle these. Each says what the page does today, and then the alternative. The
-first three can put a sailor in the wrong fleet, so decide them before a release.
-
-1. **Should a change to the roster rescore races that have been sailed?** A missed race scores the
-   fleet's size plus one, by its size now. Say that Gold finishes A, B, C and then B, C, so that C is
-   due to go down. Add a member to Gold before the next weekend is opened, and A goes down instead,
-   with no warning, while the newcomer is charged an absence. Taking out an absentee, by hand or
-   after a correction, changes scores too. The size could be fixed at the fleet's first start, with
-   later arrivals joining the next weekend.
-2. **Should a correction carry through a weekend with no ice?** If weekend 2 was never sailed and
-   weekend 3 is open, a correction to weekend 1 is listed for weekend 2 as "over". No move is offered
-   on weekend 3, though nobody has raced since. It could be offered there.
-3. **Should a correction reseed the weekend after it?** It doesn't. If two sailors change places on
-   weekend 1, and both retire from weekend 2's only race, the old order decides who goes down, and
-   the page says that nobody's fleet would have changed. Reseeding would show it, but would alter
-   the standings of a later weekend.
-4. **Who gets the last berth after a correction?** The higher seed does, so a sailor coming down to
-   Silver gets it before one coming up. After a weekend, it's the other way round.
-5. **Should a thin turnout move anyone?** A fleet's only starter goes up even if they were
-   disqualified. If two of eight sail, the second goes down, and the six who stayed home don't.
-   Promotion could need a finish, and relegation a least number of starters.
-6. **Should the page ask before it discards these?** A result's open protest goes when the sailor is
-   dragged to the pits or put on duty. Removing a blank weekend takes its changes to the rules and
-   the roster with it. Only Undo brings them back.
-7. **Should a saved season that can't be read be offered as a download?** The page warns and shows
-   the example. At the next change the warning goes, and the text is kept in the browser's storage
-   as `season.unread`, where the page can't reach it.
-
 ## Using it
 
 It opens on a made-up club, in the middle of a race. Finish the Silver fleet, or uphold the protest
@@ -55,6 +25,12 @@ from the weekend before and see whose fleet would have changed. **Start your own
 
 Undo (Ctrl+Z) takes back the last 200 changes, until the page is reloaded or another tab saves.
 Download the season now and then, since clearing the browser's data erases it.
+
+The page asks first if erasing a result or changing it to duty would drop an open protest, or if
+removing a blank weekend would drop changes to its rules or roster. It says what would be lost.
+
+If the saved season can't be read, the page shows the example and a warning. That stays, with a
+button that downloads the text as it was stored, until the scorer discards it.
 
 Tabs share the season. One that has missed a save refuses its next change, and catches up. A dialog
 closes if another tab changes what it was editing.
@@ -82,6 +58,9 @@ Racing Rules of Sailing, and the numbers in bold are settings.
   halves of those who sailed. Trades between fleets always happen, spare berths go to promotions
   first, and anyone left without a berth stays put. The better sailor goes up first, and the worse
   down first, with absentees counted as last.
+- **A thin turnout** sends down nobody who sailed. That's when fewer than half of the fleet's size
+  started a race that weekend. It changes neither who is due up nor the absence rule. The switch is
+  **on**, except in a season that was saved before there was one.
 - **Corrections** move nobody by themselves. On the latest weekend, the scorer is offered the move if
   the sailor has no result, and the new fleet has a berth and hasn't raced. Sailors who can trade
   places need no spare berth, and the last spare one goes to the higher seed. The page doesn't guess
