@@ -3,7 +3,9 @@ import ./chance { any_season }
 import ./club { Berths }
 import ./fixtures { fleets_of, january, letters, move_on, season_of }
 import ./model
+import ./points
 import ./shorthand { id, sail }
+import ./standings
 
 test "a new weekend has the proposed fleets, seeded by the last" {
   var season = season_of("ABCD EFGH IJKL")
@@ -116,4 +118,53 @@ test "a season from the first release is still read" {
   season.record(0, 0, id('B'), :protest("Barging"))
   move_on(edit season)
   expect json.try_decode<Season>(first_releases_file) == season
+}
+
+// Three fleets of three, with a spare berth in Gold, after two races. C is due down.
+fn spare_berth_in_gold() -> Season {
+  berths = Berths { gold: 4, silver: 3, bronze: 3 }
+  var season = season_of("ABC DEF GHI", settings: Settings { berths, exchange: 1 })
+  sail(edit season, "ABC DEF GHI")
+  sail(edit season, "BC")
+  season
+}
+
+// Gold's standings on the latest weekend, and who is due down from it.
+fn gold_of(season: Season) -> Text {
+  rows = standings.of(season.latest(), :gold).ranked
+    .map(row => "{season.name_of(row.card.sailor)} {points.show(row.merit.net)}")
+  down = season.proposals(season.last()).filter(it => it.from == :gold and it.aim() == :silver)
+  "{rows.join(", ")}; {letters(down.map(it => it.sailor))} down"
+}
+
+test "a member who is added after the racing changes no score, and hasn't missed the weekend" {
+  var season = spare_berth_in_gold()
+  season.add_sailor(Sailor { name: "J" }, :gold)
+  expect gold_of(season) == "B 3, A 5, C 5; C down"
+  move_on(edit season)
+  sail(edit season, "ABD")
+  expect season.proposals(1).any(it => {
+    it.sailor == id('J') and it.reason == :away(1) and it.to == :gold
+  })
+}
+
+test "a later arrival counts toward the fleet's size while they have a result" {
+  var season = spare_berth_in_gold()
+  season.add_sailor(Sailor { name: "J" }, :gold)
+  season.record(0, 1, id('J'), :place(none))
+  expect gold_of(season) == "B 3, C 5, A 6, J 8; J down"
+  season.record(0, 1, id('J'), :erase)
+  expect gold_of(season) == "B 3, A 5, C 5; C down"
+}
+
+test "a sailor who was there at the first start still counts after they're taken out" {
+  berths = Berths { gold: 4, silver: 3, bronze: 3 }
+  var season = season_of("ABC DEF GHI", settings: Settings { berths, exchange: 1 })
+  season.add_sailor(Sailor { name: "J" }, :gold)
+  sail(edit season, "ABC DEF GHI")
+  sail(edit season, "BC")
+  expect gold_of(season) == "B 3, C 5, A 6; A down"
+  season.assign(id('J'), none)
+  expect gold_of(season) == "B 3, C 5, A 6; A down"
+  expect gold_of(json.decode<Season>(json.encode(season))) == "B 3, C 5, A 6; A down"
 }
