@@ -82,15 +82,20 @@ pub fn sail_weekend(edit season: Season, edit rng: Rng) {
   }
 }
 
-// Perhaps changes the latest weekend's settings or fleets by hand. What's refused is left undone.
+// Adds a sailor, or moves one by hand or takes them out. What's refused is left undone.
+pub fn change_roster(edit season: Season, edit rng: Rng) {
+  if season.sailors.is_empty() or rng.below(3) == 0 {
+    join(edit season, Fleet.all[rng.below(3)])
+  } else {
+    season.assign(rng.below(season.sailors.size), Fleet.all.get(rng.below(4))) catch _ {}
+  }
+}
+
+// Perhaps changes the latest weekend's settings or fleets by hand.
 pub fn meddle(edit season: Season, edit rng: Rng) {
   match rng.below(8) {
     0 => season.adopt(any_settings(edit rng, Fleet.all.map(it => season.latest().size_of(it))))
-    1 => join(edit season, Fleet.all[rng.below(3)])
-    2 | 3 if not season.sailors.is_empty() => season.assign(
-      rng.below(season.sailors.size),
-      Fleet.all.get(rng.below(4)),
-    ) catch _ {}
+    1..=3 => change_roster(edit season, edit rng)
     else => {}
   }
 }

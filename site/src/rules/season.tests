@@ -1,9 +1,11 @@
 import json
+import random
 import ./chance { any_season }
 import ./club { Berths }
 import ./fixtures { fleets_of, january, letters, move_on, season_of }
 import ./model
 import ./points
+import ./scoring { Score }
 import ./shorthand { id, sail }
 import ./standings
 
@@ -167,4 +169,37 @@ test "a sailor who was there at the first start still counts after they're taken
   season.assign(id('J'), none)
   expect gold_of(season) == "B 3, C 5, A 6; A down"
   expect gold_of(json.decode<Season>(json.encode(season))) == "B 3, C 5, A 6; A down"
+}
+
+// Each fleet's sailors who have a result on the latest weekend, in order, with their scores.
+fn as_scored(season: Season) -> List<List<(SailorId, List<Score>)>> {
+  Fleet.all.map(fleet => {
+    standings.of(season.latest(), fleet)
+      .cards()
+      .filter(card => card.has_sailed() or card.was_on_duty())
+      .map(card => (card.sailor, card.scores))
+  })
+}
+
+test "no change to the roster alters the points or the place of anyone who has raced" (seed: Int) {
+  var season = any_season(seed), rng = random.new(seed)
+  for _ in 0..20 {
+    chance.correct(edit season, edit rng)
+    before = as_scored(season)
+    if rng.chance(0.2) { season.redraw() } else { chance.change_roster(edit season, edit rng) }
+    expect as_scored(json.decode<Season>(json.encode(season))) == before
+  }
+}
+
+test "nobody is charged an absence for racing that began before they joined" (seed: Int) {
+  var season = any_season(seed), rng = random.new(seed)
+  move_on(edit season)
+  at_the_start = copy season.latest()
+  chance.sail_weekend(edit season, edit rng)
+  for _ in 0..20 { chance.change_roster(edit season, edit rng) }
+  for it in season.proposals(season.last()) {
+    if it.reason is :away(_) | :away_too_long(_) {
+      expect at_the_start.fleet_of(it.sailor) == it.from
+    }
+  }
 }
