@@ -41,8 +41,10 @@ closes if another tab changes what it was editing.
 2. Promotions never overfill a fleet.
 3. Scores and tie breaks are exact, and are shown step by step.
 4. A correction never moves anyone out of a race that they have sailed.
+5. Once a fleet has raced, adding, moving or taking out a sailor who has no result changes nobody
+   else's points or place in it.
 
-The brief leaves the rest open, so these are our choices. They mostly follow Appendix A of the
+The brief leaves the rest open, and these settle it. They mostly follow Appendix A of the
 Racing Rules of Sailing, and the numbers in bold are settings.
 
 - **Scoring.** A finisher scores their place. Retiring or being disqualified scores the starters
@@ -50,10 +52,14 @@ Racing Rules of Sailing, and the numbers in bold are settings.
   club allows it. A race that a fleet didn't sail doesn't count for it.
 - **Ties** go to the better kept scores, then back from the last race, and then to the seeding, which
   is the order of the weekend before.
+- **A fleet's size** is those who were in it at its first start that weekend, even if they've since
+  left, plus any later arrival who has a result in it. Erasing all of its starts leaves it open
+  again. Berths are counted by who is in the fleet now.
 - **Absence.** A missed race scores the fleet's size plus one. Duty scores the average of the races
   started, as a fraction. Whoever starts no race isn't ranked. They keep their fleet for **1** missed
   weekend in a row, and then go down in place of someone who sailed. Duty isn't an absence, and nor
-  is a weekend on which the fleet didn't race.
+  is a weekend on which the fleet didn't race. Whoever joined it after the racing began isn't
+  charged one, and their count starts again, as it does after a change of fleet.
 - **Promotion.** The top **2** go up and the bottom **2** down, but only from the top and bottom
   halves of those who sailed. Trades between fleets always happen, spare berths go to promotions
   first, and anyone left without a berth stays put. The better sailor goes up first, and the worse

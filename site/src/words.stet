@@ -22,6 +22,7 @@ pub fn grounds(proposal: Proposal) -> Text {
     :away(1) | :away_too_long(1) => "Missed the weekend"
     :away(weekends) | :away_too_long(weekends) => "Missed {weekends} weekends in a row"
     :on_duty => "On duty"
+    :joined_late => "Joined {fleet} after the racing began"
     :no_racing => "{fleet} hasn't raced"
   }
 
@@ -40,7 +41,7 @@ pub fn ruling(proposal: Proposal) -> Text {
     :bottom(_) => "That's a relegation place, so they go down to {fleet}."
     :away_too_long(_) => "That's more than the absence rule allows, so they go down to {fleet}."
     :away(_) => "Under the absence rule they keep their berth in {fleet}."
-    :on_duty => "That isn't an absence, so they stay in {fleet}."
+    :on_duty | :joined_late => "That isn't an absence, so they stay in {fleet}."
     :middle(_) | :no_racing => "They stay in {fleet}."
   }
 }

@@ -1,7 +1,7 @@
 // The absence rule. A sailor who misses more weekends in a row than the club's grace goes down.
 import ./club { Fleet, Settings }
 import ./race { SailorId }
-import ./weekend { Weekend, has_a_starter, is_on_a_sheet }
+import ./weekend { Weekend, came_late, has_a_starter, is_on_a_sheet }
 
 // The rule for the claims, from the sheets themselves.
 pub spec fn absences(weekends: [Weekend], sailor: SailorId, fleet: Fleet) -> Int {
@@ -9,12 +9,12 @@ pub spec fn absences(weekends: [Weekend], sailor: SailorId, fleet: Fleet) -> Int
 
   last = weekends.last() else return 0
   is_member = last.entries.any(entry => entry.sailor == sailor and entry.fleet == fleet)
-  if not is_member or is_on_a_sheet(last, sailor) { return 0 }
+  if not is_member or came_late(last, sailor, fleet) or is_on_a_sheet(last, sailor) { return 0 }
   absences(weekends[..weekends.size - 1], sailor, fleet) + Int(has_a_starter(last, fleet))
 }
 
 // Counts back from the last of `weekends`. One on which the fleet didn't race is passed over, and
-// the count starts again after a race, a turn of duty or a change of fleet.
+// the count starts again after a race, a turn of duty, a change of fleet or a late arrival.
 pub fn missed_in_a_row(weekends: [Weekend], sailor: SailorId, fleet: Fleet) -> Size {
   claim result == absences(weekends, sailor, fleet)
 
@@ -26,6 +26,7 @@ pub fn missed_in_a_row(weekends: [Weekend], sailor: SailorId, fleet: Fleet) -> S
     invariant missed + absences(weekends[..at], sailor, fleet) == absences(weekends, sailor, fleet)
 
     if weekend.fleet_of(sailor) != fleet or weekend.has_result(sailor) { break }
+    if weekend.is_late(sailor, fleet) { break }
     if weekend.has_raced(fleet) { missed += 1 }
   }
 

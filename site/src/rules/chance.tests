@@ -108,6 +108,12 @@ pub fn any_season(seed: Int) -> Season {
     if weekend > 0 { move_on(edit season) }
     meddle(edit season, edit rng)
     sail_weekend(edit season, edit rng)
+
+    // Some come and go after the first start, and may yet get a result.
+    if rng.chance(0.3) {
+      for _ in 0..4 { change_roster(edit season, edit rng) }
+      if rng.chance(0.5) { sail_weekend(edit season, edit rng) }
+    }
   }
 
   season

@@ -11,8 +11,19 @@ pub fn members(weekend: Weekend, fleet: Fleet) -> List<Int> {
   weekend.entries.filter(entry => entry.fleet == fleet).map(entry => Int(entry.sailor))
 }
 
+// Everyone who was in a fleet at its first start, or has a result in it.
+fn size(weekend: Weekend, fleet: Fleet) -> Int {
+  var counted = Set.of(weekend.lineups[Int(fleet)])
+  for race in weekend.races {
+    for line in race.lines.filter(it => it.fleet == fleet) { counted.add(line.sailor) }
+  }
+
+  counted.size
+}
+
 fn tally(weekend: Weekend, fleet: Fleet, sailor: Int) -> Tally? {
   seeded = members(weekend, fleet)
+  fleet_size = size(weekend, fleet)
   var costs = List<(Int, Mark?)>()
   for race in weekend.races {
     lines = race.lines.filter(line => seeded.has(line.sailor))
@@ -20,7 +31,7 @@ fn tally(weekend: Weekend, fleet: Fleet, sailor: Int) -> Tally? {
     if starters == 0 { continue }
     mark = lines.first_where(line => line.sailor == sailor)?.mark
     place = lines.filter(line => line.mark == :finished).find_where(it => it.sailor == sailor)
-    unplaced = if mark is some(:retired | :disqualified) { starters } else { seeded.size }
+    unplaced = if mark is some(:retired | :disqualified) { starters } else { fleet_size }
     costs.push(((place else unplaced) + 1, mark))
   }
 
@@ -78,7 +89,7 @@ pub fn missed(weekends: [Weekend], sailor: Int, fleet: Fleet) -> Int {
     if has_line(weekend, sailor) or not members(weekend, fleet).has(sailor) {
       run = 0
     } else if not ranking(weekend, fleet).is_empty() {
-      run += 1
+      run = if weekend.lineups[Int(fleet)].any(it => it == sailor) { run + 1 } else { 0 }
     }
   }
 

@@ -4,7 +4,7 @@ import ./berths { Request, crossings }
 import ./club { Berths, Fleet }
 import ./race { SailorId }
 import ./standings { Standings, has_row }
-import ./weekend { Weekend, has_a_starter, is_on_a_sheet }
+import ./weekend { Weekend, came_late, has_a_starter, is_on_a_sheet }
 
 // How a sailor's weekend went, as far as their fleet is concerned.
 pub type Reason =
@@ -14,6 +14,7 @@ pub type Reason =
   | away(weekends: Int)
   | away_too_long(weekends: Int)
   | on_duty
+  | joined_late
   | no_racing
 
 // `position` is the sailor's row in their fleet's standings, where the absent come last.
@@ -63,6 +64,7 @@ spec fn is_absentees_reason(
   last = weekends.last() else return false
   if not has_a_starter(last, fleet) { return reason is :no_racing }
   if is_on_a_sheet(last, sailor) { return reason is :on_duty }
+  if came_late(last, sailor, fleet) { return reason is :joined_late }
   match reason {
     :away(missed) =>
       missed == absences(weekends, sailor, fleet) and not is_overdue(weekends, sailor, fleet)
@@ -129,6 +131,7 @@ fn judge_absence(weekends: [Weekend], sailor: SailorId, fleet: Fleet) -> Reason 
   weekend = weekends[weekends.size - 1]
   if not weekend.has_raced(fleet) { return :no_racing }
   if weekend.has_result(sailor) { return :on_duty }
+  if weekend.is_late(sailor, fleet) { return :joined_late }
   missed = absence.missed_in_a_row(weekends, sailor, fleet)
   goes_down = fleet != :bronze and absence.is_past_grace(missed, weekend.settings)
   if goes_down { :away_too_long(missed) } else { :away(missed) }

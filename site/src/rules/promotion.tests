@@ -69,6 +69,12 @@ test "duty, a retirement or a new fleet starts the count again" {
   expect reason_for('A', [missed, sailed("AB", ["BA*"])]) == Reason.on_duty
 }
 
+test "a later arrival isn't sent down, even with no grace, and saves nobody who sailed" {
+  var weekend = sailed("ABC", ["ABC"], settings: Settings { exchange: 1, grace: 0 })
+  weekend.enter(id('D'), :gold)
+  expect reason_for('D', [weekend]) == Reason.joined_late and next_fleets([weekend]) == "ABD C "
+}
+
 test "absence costs nothing in Bronze, or if the club sets no limit" {
   in_bronze = sailed("  AB", ["B"])
   expect reason_for('A', [in_bronze, in_bronze]) == Reason.away(2)
@@ -149,6 +155,7 @@ test "the made-up seasons reach long absences, and every way of running out of b
 
   expect proposals.any(it => it.reason is :away_too_long(3..=6) and it.is_relegation())
   expect proposals.any(it => it.reason is :away(2..=6) and it.from != :bronze)
+  expect proposals.any(it => it.reason is :joined_late)
 
   // A promotion and a relegation both want Silver's last berth.
   expect weekends.any(moves => {
@@ -163,7 +170,7 @@ test "no season moves a sailor in a way that they could call unfair" (seed: Int)
   for at, weekend in season.weekends {
     proposals = season.proposals(at)
     for a in proposals {
-      if a.reason is :on_duty | :no_racing | :away(_) { expect a.to == a.from }
+      if a.reason is :on_duty | :joined_late | :no_racing | :away(_) { expect a.to == a.from }
       if a.reason is not :top(_) | :middle(_) | :bottom(_) { continue }
       for b in proposals.filter(it => it.from == a.from and it.position > a.position) {
         // Nobody ends up below someone whom they beat, or is put down while an overdue absentee

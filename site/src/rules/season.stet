@@ -5,7 +5,7 @@ import time
 import ./club { Fleet, Settings }
 import ./promotion { Proposal }
 import ./race { Change, SailorId, is_marked_as_asked, is_placed_as_asked }
-import ./weekend { Entry, Refusal, Weekend }
+import ./weekend { Entry, Refusal, Weekend, counted_in, has_a_starter }
 
 pub data Sailor is Json { name: Text, sail: Text = "" }
 
@@ -22,10 +22,37 @@ pub type Season {
   claim every method { keeps_racers_in_place(old @weekends, @weekends) }
   // A result is only changed or lost when the scorer records that.
   claim every method except [record] { keeps_results(old @weekends, @weekends) }
+  // Once a fleet has raced, only a result changes the size that its missed races are scored by.
+  claim every method except [record] { keeps_scoring_sizes(old @weekends, @weekends) }
   // Once the next weekend is open, a weekend's fleets, seeding and settings are fixed.
   claim every method { keeps_past_weekends(old @weekends, @weekends) }
 
-pub Season is Json
+pub Season is Json {
+  is_saved = true
+  version = 2
+
+  // The first version scored a missed race by whoever was in the fleet, so its scores stand.
+  fn upgrade(take old: SeasonV1) -> Season {
+    SeasonV1 { club, sailors, weekends } = take old
+    Season { club, sailors, weekends: weekends.map(upgraded) }
+  }
+}
+
+// A season as it was saved before a weekend kept its lineups.
+type SeasonV1 { club: Text, sailors: List<Sailor>, weekends: List<Weekend> }
+  where weekends.size >= 1
+  // allow(slow-guard): This reads each entry once.
+  claim every weekend in @weekends {
+    every entry in weekend.entries { entry.sailor < @sailors.size }
+  }
+
+pub SeasonV1 is Json
+
+fn upgraded(weekend: Weekend) -> Weekend {
+  var kept = copy weekend
+  kept.fix_lineups()
+  kept
+}
 
 pub spec fn keeps_racers_in_place(before: [Weekend], after: [Weekend]) -> Bool {
   every at, weekend in before {
@@ -42,6 +69,16 @@ pub spec fn keeps_results(before: [Weekend], after: [Weekend]) -> Bool {
     every number, race in weekend.races {
       race.lines.is_empty()
         or (at < after.size and number < after[at].races.size and after[at].races[number] == race)
+    }
+  }
+}
+
+pub spec fn keeps_scoring_sizes(before: [Weekend], after: [Weekend]) -> Bool {
+  every at, weekend in before {
+    every fleet: Fleet {
+      if has_a_starter(weekend, fleet) {
+        at < after.size and counted_in(after[at], fleet) == counted_in(weekend, fleet)
+      }
     }
   }
 }

@@ -203,3 +203,14 @@ test "nobody is charged an absence for racing that began before they joined" (se
     }
   }
 }
+
+// As it was saved before a weekend kept its lineups. Gold's races finished A, B and then B, and
+// after them F was taken out and G was added.
+const before_lineups = `{"club":"Test Club","sailors":[{"name":"A","sail":""},{"name":"B","sail":""},{"name":"C","sail":""},{"name":"D","sail":""},{"name":"E","sail":""},{"name":"F","sail":""},{"name":"G","sail":""}],"weekends":[{"day":"2027-01-02","lake":"Lake Mendota","settings":{"berths":{"gold":8,"silver":8,"bronze":12},"exchange":1,"races_per_drop":4,"can_drop_disqualification":false,"grace":1},"entries":[{"sailor":0,"fleet":"gold"},{"sailor":1,"fleet":"gold"},{"sailor":2,"fleet":"gold"},{"sailor":3,"fleet":"gold"},{"sailor":4,"fleet":"gold"},{"sailor":6,"fleet":"gold"}],"races":[{"lines":[{"sailor":0,"fleet":"gold","mark":"finished"},{"sailor":1,"fleet":"gold","mark":"finished"}]},{"lines":[{"sailor":1,"fleet":"gold","mark":"finished"}]}],"withdrawn":[{"sailor":5,"ahead":[0,1,2,3,4]}]}]}`
+
+test "a season that was saved with no lineups opens with the same scores, and then keeps them" {
+  var season = json.decode<Season>(before_lineups)
+  expect gold_of(season) == "B 3, A 8; A down"
+  season.assign(id('C'), none)
+  expect gold_of(json.decode<Season>(json.encode(season))) == "B 3, A 8; A down"
+}

@@ -3,7 +3,7 @@ import ./club { Fleet }
 import ./points { Points }
 import ./race { SailorId }
 import ./scoring { Heat, Score, are_drops_right, are_points_right, is_outcome, is_start }
-import ./weekend { Weekend }
+import ./weekend { Weekend, counted_in }
 
 // One sailor's scores. `seed` is their position in the fleet as the weekend began.
 pub data Card { sailor: SailorId, seed: Size, scores: List<Score> }
@@ -104,7 +104,14 @@ fn first_difference(a: [Points], b: [Points]) -> Size? {
 }
 
 // One fleet's weekend. `races` are those that it sailed, and `absent` the sailors who started none.
-pub data Standings { fleet: Fleet, races: List<Size>, ranked: List<Ranked>, absent: List<Card> }
+// `scoring_size` is the size of the fleet that its missed races were scored by.
+pub data Standings {
+  fleet: Fleet,
+  scoring_size: Int,
+  races: List<Size>,
+  ranked: List<Ranked>,
+  absent: List<Card>,
+}
 
 pub fn Standings.size(self) -> Int { @ranked.size + @absent.size }
 
@@ -155,7 +162,7 @@ pub spec fn is_scored_right(card: Card, weekend: Weekend, fleet: Fleet) -> Bool 
           card.sailor,
         )
     })
-    and are_points_right(card.scores, weekend.entries.count(entry => entry.fleet == fleet))
+    and are_points_right(card.scores, counted_in(weekend, fleet))
     and are_drops_right(card.scores, weekend.settings)
 }
 
@@ -179,13 +186,20 @@ fn heats_of(weekend: Weekend, fleet: Fleet) -> List<Heat> {
   heats
 }
 
-fn card_of(weekend: Weekend, fleet: Fleet, sailor: SailorId, seed: Size) -> Card {
+fn card_of(
+  weekend: Weekend,
+  fleet: Fleet,
+  scoring_size: Int,
+  sailor: SailorId,
+  seed: Size,
+) -> Card {
+  proved require scoring_size == counted_in(weekend, fleet)
   claim result.sailor == sailor and result.seed == seed
   claim is_scored_right(result, weekend, fleet)
   claim if result.has_sailed() { weekend.has_result(result.sailor) }
 
   heats = heats_of(weekend, fleet)
-  scores = scoring.scores_of(sailor, heats, weekend.size_of(fleet), weekend.settings)
+  scores = scoring.scores_of(sailor, heats, scoring_size, weekend.settings)
   Card { sailor, seed, scores }
 }
 
@@ -210,6 +224,7 @@ pub fn of(weekend: Weekend, fleet: Fleet) -> Standings {
   claim every card in all_cards { seeded.get(card.seed) == card.sailor }
   claim every card in all_cards { is_scored_right(card, weekend, fleet) }
   claim result.fleet == fleet
+    and result.scoring_size == counted_in(weekend, fleet)
     and result.races.map(race => Int(race)) == races_sailed(weekend, fleet)
 
   // Just those who started a race are ranked, by those scores, from the winner down.
@@ -222,8 +237,9 @@ pub fn of(weekend: Weekend, fleet: Fleet) -> Standings {
     }
   }
 
-  members = weekend.members(fleet)
-  cards = List.filled_by(members.size, seed => card_of(weekend, fleet, members[seed], seed))
+  (members, scoring_size) = (weekend.members(fleet), weekend.scoring_size(fleet))
+  cards =
+    List.filled_by(members.size, seed => card_of(weekend, fleet, scoring_size, members[seed], seed))
   ranked = rank(cards)
   absent = cards.filter(card => not card.has_sailed())
   prove cards.map(card => card.sailor) == seeded
@@ -235,5 +251,11 @@ pub fn of(weekend: Weekend, fleet: Fleet) -> Standings {
   proof permutation_map(ranked.map(row => row.card) + absent, cards, card => card.sailor)
   prove ranked.size == cards.count(card => card.has_sailed())
   prove every card in ranked.map(row => row.card) { weekend.has_result(card.sailor) }
-  Standings { fleet, races: heats_of(weekend, fleet).map(heat => heat.race), ranked, absent }
+  Standings {
+    fleet,
+    scoring_size,
+    races: heats_of(weekend, fleet).map(heat => heat.race),
+    ranked,
+    absent,
+  }
 }

@@ -23,6 +23,8 @@ pub type Weekend {
   pub readonly entries: List<Entry>,
   pub readonly races: List<Race>,
   withdrawn: List<Withdrawal> = [],
+  // Who was in each fleet at its first start, from Gold down. It's empty until the fleet has raced.
+  pub readonly lineups: [List<SailorId>; 3] = [[], [], []],
 } where 1 <= races.size <= max_races
   // Each sailor belongs to one fleet.
   // allow(slow-guard): There's an entry for each sailor in one club.
@@ -68,7 +70,15 @@ pub fn Weekend.followed_by(self, day: time.Date, lake: Str, take entries: List<E
     entries.count(entry => entry.fleet == fleet) <= @settings.berths.of(fleet)
   }
 
-  Weekend { day, lake, settings: @settings, entries, races: [Race()], withdrawn: [] }
+  Weekend {
+    day,
+    lake,
+    settings: @settings,
+    entries,
+    races: [Race()],
+    withdrawn: [],
+    lineups: [[], [], []],
+  }
 }
 
 pub fn Weekend.fleet_of(self, sailor: SailorId) -> Fleet? {
@@ -114,6 +124,48 @@ pub fn Weekend.has_raced(self, fleet: Fleet) -> Bool {
   @races.any(race => race.was_sailed_by(fleet))
 }
 
+// Whether a sailor wasn't in a fleet when it began racing.
+pub fn Weekend.is_late(self, sailor: SailorId, fleet: Fleet) -> Bool {
+  claim result == came_late(self, sailor, fleet)
+
+  not @lineups[Int(fleet)].has(sailor) and @has_raced(fleet)
+}
+
+pub spec fn came_late(weekend: Weekend, sailor: SailorId, fleet: Fleet) -> Bool {
+  has_a_starter(weekend, fleet) and not weekend.lineups[Int(fleet)].has(sailor)
+}
+
+// Those who were in a fleet at its first start, even if they've left, and later arrivals who have a
+// result. Until there's a start, it's whoever is in the fleet.
+pub spec fn counted_in(weekend: Weekend, fleet: Fleet) -> Int {
+  if not has_a_starter(weekend, fleet) { return weekend.entries.count(it => it.fleet == fleet) }
+  lineup = weekend.lineups[Int(fleet)]
+  lineup.size + weekend.entries.count(it => {
+    it.fleet == fleet and not lineup.has(it.sailor) and is_on_a_sheet(weekend, it.sailor)
+  })
+}
+
+// The size that a missed race is scored by. Berths go by `size_of`.
+pub fn Weekend.scoring_size(self, fleet: Fleet) -> Int {
+  claim result == counted_in(self, fleet)
+
+  if not @has_raced(fleet) { return @size_of(fleet) }
+  @lineups[Int(fleet)].size + @entries.count(
+    it => it.fleet == fleet and @is_late(it.sailor, fleet) and @has_result(it.sailor)
+  )
+}
+
+// Takes each fleet that has raced to have begun with the sailors that it has now.
+pub fn Weekend.fix_lineups(edit self) {
+  claim every fleet: Fleet { counted_in(self, fleet) == @size_of(fleet) }
+
+  for fleet in Fleet.all { @fix_lineup(fleet) }
+}
+
+fn Weekend.fix_lineup(edit self, fleet: Fleet) {
+  @lineups[Int(fleet)] = if @has_raced(fleet) { @members(fleet) } else { [] }
+}
+
 pub fn Weekend.record(edit self, race: Size, sailor: SailorId, change: Change) {
   require race < @races.size
 
@@ -131,8 +183,18 @@ pub fn Weekend.record(edit self, race: Size, sailor: SailorId, change: Change) {
       and is_placed_as_asked(was.lines, now.lines, sailor, change)
   }
 
+  // A fleet's lineup is taken at its first start, and stands until all of its starts are erased.
+  claim every fleet: Fleet {
+    if has_a_starter(self, fleet) {
+      @lineups[Int(fleet)]
+        == if has_a_starter(old self, fleet) { (old @lineups)[Int(fleet)] } else { @members(fleet) }
+    }
+  }
+
   fleet = @fleet_of(sailor) else fail Refusal.not_entered
+  had_raced = @has_raced(fleet)
   @races[race].apply(sailor, fleet, change)
+  if @has_raced(fleet) != had_raced { @fix_lineup(fleet) }
 }
 
 pub fn Weekend.add_race(edit self) {

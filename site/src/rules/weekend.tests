@@ -1,6 +1,7 @@
 import json
 import ./club { Berths }
 import ./fixtures { fleets_of, sailed, weekend_of }
+import ./race { Mark }
 import ./shorthand { id }
 
 const two_each = Settings { berths: Berths { gold: 2, silver: 2, bronze: 2 } }
@@ -57,4 +58,44 @@ test "a saved weekend that breaks a rule isn't read" {
   ] {
     expect json.try_decode<Weekend>(saved.replace(right, wrong)) is none
   }
+}
+
+type Anyone = Int where 0 <= it <= 4
+type Step = move(Anyone, Fleet?) | mark(Anyone, Bool, Mark?)
+
+test "a fleet's size is those at its first start, and later arrivals with a result" (
+  steps: List<Step>,
+) {
+  var weekend = weekend_of("AB CD"), at_first_start = Map<Fleet, List<SailorId>>()
+  weekend.add_race()
+  for step in steps {
+    _ = match step {
+      :move(sailor, none) => weekend.withdraw(sailor)
+      :move(sailor, some(to)) if weekend.fleet_of(sailor) is none => weekend.enter(sailor, to)
+      :move(sailor, some(to)) => weekend.transfer(sailor, to)
+      :mark(sailor, is_second, some(mark)) => weekend.record(Int(is_second), sailor, :mark(mark))
+      :mark(sailor, is_second, none) => weekend.record(Int(is_second), sailor, :erase)
+    } catch _ {}
+
+    for fleet in Fleet.all {
+      lines = weekend.races.flat_map(race => race.lines_in(fleet))
+      if lines.all(line => line.mark == :excused) {
+        at_first_start.swap_remove(fleet)
+      } else {
+        _ = at_first_start.get_or_insert(fleet, weekend.members(fleet))
+      }
+
+      counted = (at_first_start.get(fleet) else weekend.members(fleet)) + lines.map(it => it.sailor)
+      expect weekend.scoring_size(fleet) == Set.of(counted).size
+    }
+  }
+}
+
+test "erasing all of a fleet's starts leaves its size open again, and berths go by who is there" {
+  var weekend = sailed("AB C", ["A"], settings: two_each)
+  weekend.withdraw(id('B'))
+  expect weekend.scoring_size(:gold) == 2 and weekend.has_room(:gold)
+  weekend.record(0, id('A'), :erase)
+  weekend.record(0, id('A'), :place(none))
+  expect weekend.scoring_size(:gold) == 1
 }

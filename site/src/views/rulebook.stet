@@ -40,10 +40,10 @@ pub view Rulebook() {
       </Note>
       <Note title="Absence" icon={icons.user_x} class="absence">
         <p>
-          "A missed race scores one more than the size of the fleet. A sailor on duty for the club scores the exact average of the races that they started."
+          "A missed race scores one more than the size of the fleet. That counts everyone who was in it at its first start, and any later arrival who has a result. A sailor on duty for the club scores the exact average of the races that they started."
         </p>
         <p>
-          "Whoever starts no race isn't ranked, and can't go up. {absence_rule(@settings)} Weekends when their fleet doesn't race aren't counted, and duty isn't an absence."
+          "Whoever starts no race isn't ranked, and can't go up. {absence_rule(@settings)} Weekends when their fleet doesn't race aren't counted, and neither duty nor joining after the racing began is an absence."
         </p>
       </Note>
       <Note title="Promotion" icon={icons.arrow_down_up} class="promotion">

@@ -36,7 +36,7 @@ pub view Working(sailor: SailorId, on.close) {
       <li>
         <h3>"Score each race"</h3>
         for score in card.scores key score.race {
-          <RaceScore score={score} card={card} fleet_size={fleet_table.size()}/>
+          <RaceScore score={score} card={card} fleet_size={fleet_table.scoring_size}/>
         }
       </li>
       if card.has_sailed() {

@@ -1,6 +1,7 @@
 import test_tabs { BrowserTab, css, role }
 import ../rules/fixtures { season_of }
-import ../rules/shorthand { sail }
+import ../rules/season { Sailor }
+import ../rules/shorthand { id, sail }
 import ./helpers { go_to, open_with }
 
 with test_tabs
@@ -45,4 +46,20 @@ test "an absentee is told of the absence rule" {
     "Started no race, so isn't ranked.",
     "Missed the weekend. Under the absence rule they keep their berth in Gold.",
   ]
+}
+
+test "a missed race shows the size that it was scored by, and a later arrival isn't an absentee" {
+  var season = season_of("ABCD")
+  for order in ["ABC", "BC"] { sail(edit season, order) }
+  for sailor in ["J", "K"] { season.add_sailor(Sailor { name: sailor }, :gold) }
+  season.assign(id('D'), none)
+  tab = open_with(season)
+  go_to(tab, "Standings")
+  tab.click(role(:button, "A"))
+  expect tab.texts(css(".race"))[1] == "Race 2 Did not start: 4 in the fleet + 1 5"
+  tab.click("Close")
+  tab.click(role(:button, "J"))
+  expect tab.is_visible(
+    "Joined Gold after the racing began. That isn't an absence, so they stay in Gold."
+  )
 }
