@@ -72,6 +72,31 @@ test "a weekend that's over is never redrawn" {
   expect season == before
 }
 
+test "a correction passes through a weekend with no ice, and can be taken back" {
+  var season = second_weekend()
+  move_on(edit season)
+  disqualify_d(edit season)
+  expect shifts_on(season, 1) == []
+  expect listed(season) == ["D bronze can_move", "E gold can_move", "F silver can_move"]
+  season.redraw()
+  expect season.weekends[1..].map(fleets_of) == ["ABD CEG FHI", "ABE CFG DHI"]
+  expect listed(season) == []
+  season.record(0, 0, id('D'), :mark(:finished))
+  expect listed(season) == ["D gold can_move", "E silver can_move", "F bronze can_move"]
+}
+
+test "a correction that has passed through bad ice moves nobody out of a race" {
+  var season = second_weekend()
+  move_on(edit season)
+  sail(edit season, "D")
+  disqualify_d(edit season)
+  expect shifts(season).map(it => it.weekend) == [2, 2, 2]
+  expect listed(season)
+    == ["D bronze has_raced", "E gold fleet_has_raced", "F silver fleet_is_full"]
+  season.redraw()
+  expect fleets_of(season.latest()) == "ABD CEG FHI"
+}
+
 test "a correction that's taken back leaves no trace, or can be redrawn again" {
   var season = second_weekend()
   disqualify_d(edit season)
