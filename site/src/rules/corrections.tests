@@ -1,3 +1,4 @@
+import json
 import random
 import ./chance
 import ./club { Berths, Settings }
@@ -5,6 +6,7 @@ import ./fixtures { fleets_of, move_on, season_of }
 import ./model
 import ./shorthand { id, sail }
 import ./race { Change, Mark }
+import ./season { Sailor }
 
 const tight = Settings { berths: Berths { gold: 3, silver: 3, bronze: 3 }, exchange: 1 }
 
@@ -304,4 +306,53 @@ test "the made-up corrections reach every remedy, and protests that matter" {
 
   for remedy in Remedy.all { expect seen.count(it => it.remedy == remedy) >= 5 }
   expect at_stake.size >= 5
+}
+
+// What's listed, whatever the order of seeding.
+fn moves_in(season: Season) -> List<(Int, Text)> {
+  shifts(season)
+    .map(it => (Int(it.sailor), "{it.fleet.name} {it.due.name} {it.remedy.name}"))
+    .sorted()
+}
+
+type Deed = correct(Anyone, Mark) | assign(Anyone, Fleet?) | join(Fleet) | redraw | bad_ice
+
+fn carry_out(edit season: Season, deed: Deed) {
+  match deed {
+    :correct(sailor, mark) => season.record(0, 0, sailor, :mark(mark))
+    :assign(sailor, fleet) => season.assign(sailor, fleet) catch :not_entered {}
+    :join(fleet) => season.add_sailor(Sailor { name: "New" }, fleet)
+    :redraw => season.redraw()
+    :bad_ice => move_on(edit season)
+  }
+}
+
+test "weekends with no ice change nothing that a correction lists or does" (seed: Int) {
+  roomy = Settings { berths: Berths { gold: 99, silver: 99, bronze: 99 }, exchange: 1 }
+  var unbroken = season_of("ABC DEF GHI", settings: roomy), rng = random.new(seed)
+  sail(edit unbroken, "ABC DEF GHI")
+  move_on(edit unbroken)
+  var broken = copy unbroken
+  for _ in 0..40 {
+    // These are Silver's sailors, who can be due in any fleet.
+    sailor = 3 + rng.below(3)
+    deed: Deed = match rng.below(12) {
+      0..=3 => :correct(sailor, Mark.all[rng.below(4)])
+      4..=6 => :assign(sailor, Fleet.all.get(rng.below(4)))
+      7 => :join(Fleet.all[rng.below(3)])
+      8 | 9 => :redraw
+      else => :bad_ice
+    }
+
+    empty_weekends = broken.weekends[1..broken.last()].list()
+    carry_out(edit broken, deed)
+    if deed is not :bad_ice { carry_out(edit unbroken, deed) }
+    broken = json.decode<Season>(json.encode(broken))
+    expect moves_in(broken) == moves_in(unbroken)
+    expect shifts(broken).all(it => it.weekend == broken.last())
+    expect Fleet.all.all(
+      it => broken.latest().members(it).sorted() == unbroken.latest().members(it).sorted()
+    )
+    expect broken.weekends[1..1 + empty_weekends.size] == empty_weekends
+  }
 }
