@@ -40,7 +40,8 @@ closes if another tab changes what it was editing.
 1. Each sailor belongs to one fleet on a weekend.
 2. Promotions never overfill a fleet.
 3. Scores and tie breaks are exact, and are shown step by step.
-4. A correction never moves anyone out of a race that they have sailed.
+4. A correction never moves anyone out of a race that they have sailed, and never overfills a
+   fleet.
 5. Once a fleet has raced, adding, moving or taking out a sailor who has no result changes nobody
    else's points or place in it.
 
@@ -72,6 +73,10 @@ Racing Rules of Sailing, and the numbers in bold are settings.
   places need no spare berth, and the last spare one goes to the higher seed. The page doesn't guess
   how anyone would have done in a fleet that they didn't sail in, and a weekend keeps the seeding
   that it was opened with.
+- **Bad ice** doesn't stop a correction. It passes through any run of weekends on which no fleet
+  raced, and is listed once, on the next that had racing or else on the latest. The empty weekends
+  keep their fleets, and a move by hand on one of them counts like one on the weekend that's listed.
+  Moves that have been made aren't listed again, and taking the correction back offers the reverse.
 - **Moves by hand** keep a sailor's seed and the fleet that they were drawn in, even by way of Not
   racing, so a correction still reaches them. A newcomer is seeded last.
 - Settings and fleets can be changed only on the latest weekend. A weekend has up to 12 races, and a

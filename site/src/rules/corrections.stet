@@ -1,8 +1,8 @@
 // Works out whose fleet a correction would have changed, and what a protest would do if upheld.
 import ./club { Fleet }
 import ./race { Mark, SailorId }
-import ./season { Season, contradicts }
-import ./weekend { has_a_starter, is_on_a_sheet }
+import ./season { Season, is_due }
+import ./weekend { had_ice, has_a_starter, is_on_a_sheet }
 
 // Whether a sailor can still be put in the fleet that they're due, or else why not.
 pub type Remedy = can_move | has_raced | weekend_is_over | fleet_has_raced | fleet_is_full
@@ -15,24 +15,23 @@ pub fn shifts_on(season: Season, weekend: Size) -> List<Shift> {
 
   spec entries = season.weekends[weekend].entries
 
-  // Everyone whose fleet the weekend before would now change is listed, once, and nobody else.
-  claim if weekend > 0 {
+  // A weekend with no racing passes its corrections on, unless it's the latest.
+  spec is_listed = weekend == season.weekends.size - 1 or had_ice(season.weekends[weekend])
+  claim if not is_listed { result.is_empty() }
+
+  // On any other, everyone who is due in another fleet is listed, once, and nobody else.
+  claim if is_listed {
     every entry in entries {
-      every it in season.proposals(weekend - 1) {
-        if contradicts(it, entry) {
-          any shift in result { shift.sailor == entry.sailor and shift.due == it.to }
-        }
-      }
+      is_due(season, weekend, entry, entry.fleet)
+        or any shift in result { shift.sailor == entry.sailor }
     }
   }
 
   claim every shift in result {
-    weekend > 0 and shift.weekend == weekend and any entry in entries {
+    shift.weekend == weekend and shift.due != shift.fleet and any entry in entries {
       entry.sailor == shift.sailor
         and entry.fleet == shift.fleet
-        and any it in season.proposals(weekend - 1) {
-          contradicts(it, entry) and shift.due == it.to
-        }
+        and is_due(season, weekend, entry, shift.due)
     }
   }
 
@@ -46,6 +45,7 @@ pub fn shifts_on(season: Season, weekend: Size) -> List<Shift> {
     if season.weekends[weekend].has_result(shift.sailor) { shift.remedy == :has_raced }
   }
 
+  if weekend < season.last() and not season.weekends[weekend].had_racing() { return [] }
   due = season.due_fleets(weekend)
   var shifts = List<Shift>()
   for at, entry in season.weekends[weekend].entries {

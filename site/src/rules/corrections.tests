@@ -65,6 +65,7 @@ test "two sailors trade places, though a third with an earlier turn has to wait 
 
 test "a weekend that's over is never redrawn" {
   var season = second_weekend()
+  sail(edit season, "A")
   move_on(edit season)
   disqualify_d(edit season)
   expect shifts(season).map(it => (it.weekend, it.remedy))
@@ -107,6 +108,40 @@ test "a correction that's taken back leaves no trace, or can be redrawn again" {
   expect listed(season).size == 3
   season.redraw()
   expect season == second_weekend()
+}
+
+test "moves that were made before the ice failed aren't listed again" {
+  var season = second_weekend()
+  disqualify_d(edit season)
+  season.redraw()
+  for _ in 0..2 { move_on(edit season) }
+  expect listed(season) == []
+}
+
+test "a correction is listed once, on the first weekend with racing, and duty isn't racing" {
+  var season = second_weekend()
+  sail(edit season, "D*")
+  move_on(edit season)
+  sail(edit season, "A")
+  move_on(edit season)
+  disqualify_d(edit season)
+  expect shifts(season).map(it => (it.weekend, it.remedy))
+    == List.filled(3, (2, Remedy.weekend_is_over))
+}
+
+test "erasing a weekend's results takes back the moves that they made, but none made by hand" {
+  var season = season_of("AB CD", settings: Settings { exchange: 1 })
+  sail(edit season, "A")
+  move_on(edit season)
+  season.assign(id('A'), :bronze)
+  season.add_sailor(Sailor { name: "E" }, :silver)
+  sail(edit season, "A E")
+  for _ in 0..2 { move_on(edit season) }
+  for sailor in "AE".bytes { season.record(1, 0, id(sailor), :erase) }
+  expect listed(season) == ["E silver can_move", "A bronze can_move"]
+  season.redraw()
+  season.assign(id('A'), :gold)
+  expect listed(season) == []
 }
 
 test "a move by hand isn't taken for a correction" {
@@ -188,17 +223,43 @@ test "a redraw moves just those who were told that they can move" (steps: List<S
 
 // The fleet that the model gave each sailor on each weekend. The tests below keep this themselves,
 // so that they don't rest on what the season remembers in `drawn`.
-type Draws = Map<(Int, Int), Fleet>
+type Draws = Map<(Int, Int), Draw>
+
+// A draw is carried if a correction made it, across weekends with no racing.
+data Draw { fleet: Fleet, is_carried: Bool = false }
+
+// What the last weekend with racing before `at`, or else the first, now gives a sailor.
+fn earned(season: Season, at: Int, sailor: Int) -> Fleet? {
+  if follows_bad_ice(season, at) { return earned(season, at - 1, sailor) }
+  try model.next_fleets(season.weekends[..at]).get(sailor)
+}
+
+fn follows_bad_ice(season: Season, at: Int) -> Bool {
+  at > 1 and not model.had_racing(season.weekends[at - 1])
+}
+
+// The fleet that a sailor should have been given on a weekend, if it's not the one that they were.
+fn correction(season: Season, draws: Draws, at: Int, sailor: Int) -> Fleet? {
+  draw = draws.get((at, sailor))
+  var due = earned(season, at, sailor)
+  if follows_bad_ice(season, at) and (due is none or draw?.is_carried != true) {
+    earlier = correction(season, draws, at - 1, sailor)
+    stayed_in = season.weekends[at - 1].entries.first_where(it => it.sailor == sailor)?.fleet
+    if draw is none or draw?.fleet == stayed_in { return earlier }
+    due = if earlier is none { stayed_in } else { earlier }
+  }
+
+  if due == (try draw).fleet { none } else { due }
+}
 
 // Checks the list against the model's fleets for the results as they stand now.
 fn check_shifts(season: Season, draws: Draws) {
   var expected = List<(Int, Int, Fleet, Fleet)>()
   for at in 1..season.weekends.size {
-    now = model.next_fleets(season.weekends[..at])
+    if at < season.weekends.size - 1 and not model.had_racing(season.weekends[at]) { continue }
     for entry in season.weekends[at].entries {
-      drawn = draws.get((at, entry.sailor)) else continue
-      due = now[entry.sailor]
-      if due != drawn and due != entry.fleet { expected.push((at, entry.sailor, entry.fleet, due)) }
+      due = correction(season, draws, at, entry.sailor) else continue
+      if due != entry.fleet { expected.push((at, entry.sailor, entry.fleet, due)) }
     }
   }
 
@@ -228,7 +289,10 @@ fn check_redraw(edit season: Season, edit draws: Draws) {
   for entry in before.latest().entries {
     due = told.first_where(it => it.sailor == entry.sailor and it.remedy == :can_move)?.due
     expect latest.fleet_of(entry.sailor) == (due else entry.fleet)
-    if due is some(fleet) { draws[(season.last(), entry.sailor)] = fleet }
+    fleet = due else continue
+    at = (Int(season.last()), Int(entry.sailor))
+    is_carried = follows_bad_ice(season, at.0) and earned(season, at.0, at.1) == fleet
+    draws[at] = Draw { fleet, is_carried: is_carried or draws.get(at)?.is_carried == true }
   }
 
   waiting = told.filter(it => it.remedy == :fleet_is_full)
@@ -274,9 +338,9 @@ fn play(seed: Int) -> (List<Shift>, List<Stake>) {
   var rng = random.new(seed)
   var season = chance.new_club(edit rng), draws = Draws(), seen = List<Shift>()
   for _ in 0..1 + rng.below(4) {
-    chance.sail_weekend(edit season, edit rng)
+    if rng.chance(0.7) { chance.sail_weekend(edit season, edit rng) }
     for sailor, fleet in model.next_fleets(season.weekends) {
-      draws[(season.weekends.size, sailor)] = fleet
+      draws[(season.weekends.size, sailor)] = Draw { fleet }
     }
 
     move_on(edit season)

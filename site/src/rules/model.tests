@@ -78,6 +78,10 @@ pub fn ranking(weekend: Weekend, fleet: Fleet) -> List<Tally> {
   tallies.sorted_by(mine => tallies.count(other => beats(other, mine)))
 }
 
+pub fn had_racing(weekend: Weekend) -> Bool {
+  weekend.races.any(race => race.lines.any(line => line.mark != :excused))
+}
+
 fn has_line(weekend: Weekend, sailor: Int) -> Bool {
   weekend.races.any(race => race.lines.any(line => line.sailor == sailor))
 }

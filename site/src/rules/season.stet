@@ -3,6 +3,7 @@
 import json { Json }
 import time
 import ./club { Fleet, Settings }
+import ./draws
 import ./promotion { Proposal }
 import ./race { Change, SailorId, is_marked_as_asked, is_placed_as_asked }
 import ./weekend { Entry, Refusal, Weekend, counted_in, has_a_starter }
@@ -178,34 +179,41 @@ pub spec fn contradicts(proposal: Proposal, entry: Entry) -> Bool {
     and proposal.to != entry.fleet
 }
 
+// Whether `due` is a fleet that the results now allow for an entry of a weekend.
+pub spec fn is_due(season: Season, weekend: Size, entry: Entry, due: Fleet) -> Bool {
+  if weekend == 0 or weekend >= season.weekends.size { return due == entry.fleet }
+  source = draws.source_of(season.weekends, weekend)
+  run = season.weekends[source + 1..weekend + 1]
+  proposals = season.proposals(source)
+
+  // The draw is the one from just after the source, or the one that a correction made here.
+  is_carried = season.weekends[weekend].carried.has(entry.sailor)
+  as_drawn = if is_carried { entry } else { Entry { ..entry, drawn: run[0].draw_of(entry.sailor) } }
+  if run.size == 1
+      or draws.is_handed_on(run, entry.sailor)
+      or (is_carried and proposals.any(it => it.sailor == entry.sailor)) {
+    return (every it in proposals {
+      if contradicts(it, as_drawn) { due == it.to }
+    }) and (due == entry.fleet or any it in proposals { contradicts(it, as_drawn) and due == it.to })
+  }
+
+  // Otherwise the draw changed along the run, and it's at least a fleet that they earned or were in.
+  (any it in proposals { it.sailor == entry.sailor and it.to == due })
+    or any passed in run { passed.fleet_of(entry.sailor) == due }
+}
+
 // The fleet that each entry of a weekend should have, now that earlier results may have changed.
 pub fn Season.due_fleets(self, weekend: Size) -> List<Fleet> {
   require weekend < @weekends.size
   claim result.size == @weekends[weekend].entries.size
-  claim every at, entry in @weekends[weekend].entries {
-    result[at] == entry.fleet
-      or (weekend > 0
-        and any it in @proposals(weekend - 1) { contradicts(it, entry) and result[at] == it.to })
-  }
+  claim every at, entry in @weekends[weekend].entries { is_due(self, weekend, entry, result[at]) }
 
-  claim if weekend > 0 {
-    every at, entry in @weekends[weekend].entries {
-      every it in @proposals(weekend - 1) {
-        if contradicts(it, entry) { result[at] == it.to }
-      }
-    }
-  }
-
-  proposals = if weekend == 0 { List<Proposal>() } else { @proposals(weekend - 1) }
+  if weekend == 0 { return @weekends[0].entries.map(entry => entry.fleet) }
+  source = draws.source_of(@weekends, weekend)
+  proposals = @proposals(source)
   @weekends[weekend].entries.map(entry => {
     proposed = proposals.first_where(it => it.sailor == entry.sailor)?.to
-
-    // While the proposal is the one that was drawn, any move by hand stands.
-    if entry.drawn is none or proposed == entry.drawn {
-      entry.fleet
-    } else {
-      proposed else entry.fleet
-    }
+    draws.owed(@weekends[source + 1..weekend + 1], entry.sailor, proposed) else entry.fleet
   })
 }
 
@@ -214,8 +222,11 @@ pub fn Season.redraw(edit self) {
   claim @weekends.size == old @weekends.size and @weekends[..@last()] == (old @weekends)[..@last()]
   claim @latest().races == (old self).latest().races
 
+  if @last() == 0 { return }
   due = @due_fleets(@last())
-  @weekends[@last()].redraw(due)
+  source = draws.source_of(@weekends, @last())
+  from_afar = if source + 1 < @last() { @proposals(source).map(entry_for) } else { List<Entry>() }
+  @weekends[@last()].redraw(due, from_afar: from_afar)
 }
 
 pub fn Season.can_cancel_weekend(self) -> Bool { @weekends.size > 1 and @latest().is_blank() }

@@ -25,6 +25,9 @@ pub type Weekend {
   withdrawn: List<Withdrawal> = [],
   // Who was in each fleet at its first start, from Gold down. It's empty until the fleet has raced.
   pub readonly lineups: [List<SailorId>; 3] = [[], [], []],
+  // Those whom a correction moved here across weekends with no racing. Their draw is then that
+  // correction's, and not just the fleet that they were in on the weekend before.
+  pub readonly carried: List<SailorId> = [],
 } where 1 <= races.size <= max_races
   // Each sailor belongs to one fleet.
   // allow(slow-guard): There's an entry for each sailor in one club.
@@ -78,6 +81,7 @@ pub fn Weekend.followed_by(self, day: time.Date, lake: Str, take entries: List<E
     races: [Race()],
     withdrawn: [],
     lineups: [[], [], []],
+    carried: [],
   }
 }
 
@@ -88,6 +92,16 @@ pub fn Weekend.fleet_of(self, sailor: SailorId) -> Fleet? {
   }
 
   @entries.first_where(entry => entry.sailor == sailor)?.fleet
+}
+
+// The fleet that a sailor was drawn in, even if they've been taken out of the racing.
+pub fn Weekend.draw_of(self, sailor: SailorId) -> Fleet? {
+  claim every entry in @entries {
+    if entry.sailor == sailor { result == entry.drawn }
+  }
+
+  if @entries.first_where(entry => entry.sailor == sailor) is some(entry) { return entry.drawn }
+  @withdrawal_of(sailor)?.drawn
 }
 
 pub fn Weekend.members(self, fleet: Fleet) -> List<SailorId> {
@@ -122,6 +136,16 @@ pub fn Weekend.has_raced(self, fleet: Fleet) -> Bool {
   claim result == has_a_starter(self, fleet)
 
   @races.any(race => race.was_sailed_by(fleet))
+}
+
+pub spec fn had_ice(weekend: Weekend) -> Bool {
+  any fleet: Fleet { has_a_starter(weekend, fleet) }
+}
+
+pub fn Weekend.had_racing(self) -> Bool {
+  claim result == had_ice(self)
+
+  Fleet.all.any(fleet => @has_raced(fleet))
 }
 
 // Whether a sailor wasn't in a fleet when it began racing.
@@ -331,7 +355,8 @@ pub fn Weekend.can_send(self, sailor: SailorId, fleet: Fleet) -> Bool {
 }
 
 // Sends each entry to the fleet at its position in `due`, where there's still time and a berth.
-pub fn Weekend.redraw(edit self, due: [Fleet]) {
+// `from_afar` has the entries that a correction calls for across weekends with no racing.
+pub fn Weekend.redraw(edit self, due: [Fleet], from_afar: [Entry] = []) {
   require due.size == @entries.size
   claim @races == old @races and @entries.size == old @entries.size
   claim every at, was in old @entries {
@@ -354,8 +379,12 @@ pub fn Weekend.redraw(edit self, due: [Fleet]) {
   })
 
   granted = berths.allot(requests, @settings.berths)
-  @entries = List.filled_by(@entries.size, at => {
+  redrawn = List.filled_by(@entries.size, at => {
     (entry, fleet) = (@entries[at], granted[at].to)
     if fleet == entry.fleet { entry } else { Entry { ..entry, fleet, drawn: fleet } }
   })
+
+  arrivals = from_afar.filter(it => redrawn.has(it) and not @entries.has(it)).map(it => it.sailor)
+  @carried += arrivals.filter(sailor => not @carried.has(sailor))
+  @entries = redrawn
 }

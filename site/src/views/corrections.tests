@@ -69,7 +69,9 @@ test "a correction that changes no fleet says so" {
 test "a weekend that's over is reported, but not on the weekends after it" {
   var season = small_club()
   sail(edit season, "ABC DEF GHI")
-  for _ in 0..2 { move_on(edit season) }
+  move_on(edit season)
+  sail(edit season, "A")
+  move_on(edit season)
   tab = open_with(season)
   go_to_weekend(tab, 1)
   mark(tab, "G", "Retired")
@@ -80,4 +82,20 @@ test "a weekend that's over is reported, but not on the weekends after it" {
 
   go_to_weekend(tab, 3)
   expect tab.count(css(".shifts")) == 0
+}
+
+test "a correction is offered past a weekend with no ice, which keeps its fleets" {
+  var season = small_club()
+  sail(edit season, "ABC DEF GHI")
+  for _ in 0..2 { move_on(edit season) }
+  tab = open_with(season)
+  go_to_weekend(tab, 1)
+  mark(tab, "D", "Disqualified")
+  expect tab.texts(css(".shifts h2")) == ["Weekend 3 would have differed"]
+  expect tab.count(css("#weekend-2 .flag")) == 1 and tab.count(css(".weekend-tabs .flag")) == 1
+  tab.click("Move 3 sailors")
+  for (weekend, silver) in [(2, "C E G"), (3, "C G F")] {
+    go_to_weekend(tab, weekend)
+    expect pits_of(tab, "silver") == silver and tab.count(css(".shifts")) == 0
+  }
 }

@@ -57,7 +57,7 @@ pub view Rulebook() {
           "Any result can be corrected, and the board shows whose fleet would have changed. Nobody is moved out of a race that they have sailed."
         </p>
         <p>
-          "The move can still be made on the latest weekend, if the sailor has no result yet and their new fleet has a berth and hasn't begun racing."
+          "The move can still be made on the latest weekend, if the sailor has no result yet and their new fleet has a berth and hasn't begun racing. A correction passes through any weekends on which no fleet raced."
         </p>
       </Note>
     </div>
