@@ -75,6 +75,13 @@ test "a later arrival isn't sent down, even with no grace, and saves nobody who 
   expect reason_for('D', [weekend]) == Reason.joined_late and next_fleets([weekend]) == "ABD C "
 }
 
+test "a fleet's only starter doesn't go up if they're disqualified" {
+  settings = Settings { berths: Berths { gold: 3, silver: 3, bronze: 3 }, exchange: 1 }
+  weekend = sailed("ABC DEF GHI", ["ABC D! GHI"], settings: settings)
+  expect next_fleets([weekend]) == "ABC DEF GHI"
+  expect letters(propose([weekend]).filter(it => it.is_held()).map(it => it.sailor)) == "CG"
+}
+
 test "absence costs nothing in Bronze, or if the club sets no limit" {
   in_bronze = sailed("  AB", ["B"])
   expect reason_for('A', [in_bronze, in_bronze]) == Reason.away(2)
