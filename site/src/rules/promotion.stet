@@ -4,7 +4,7 @@ import ./berths { Request, crossings }
 import ./club { Berths, Fleet }
 import ./race { SailorId }
 import ./standings { Standings, has_row }
-import ./weekend { Weekend, came_late, has_a_starter, is_on_a_sheet }
+import ./weekend { Weekend, came_late, has_a_finish, has_a_starter, is_on_a_sheet }
 
 // How a sailor's weekend went, as far as their fleet is concerned.
 pub type Reason =
@@ -278,9 +278,9 @@ pub fn propose(weekends: [Weekend]) -> List<Proposal> {
   // When there are too few berths, they go to the right sailors.
   claim makes_every_trade(result) and goes_by_standings(result) and puts_promotions_first(result)
 
-  // Nobody goes up by staying home.
+  // Nobody goes up without a finish, and so nobody by staying home.
   claim every proposal in result {
-    if Int(proposal.to) < Int(proposal.from) { last.has_result(proposal.sailor) }
+    if Int(proposal.to) < Int(proposal.from) { has_a_finish(last, proposal.sailor) }
   }
 
   // Nobody skips a fleet.

@@ -176,7 +176,9 @@ test "no season moves a sailor in a way that they could call unfair" (seed: Int)
   season = any_season(seed)
   for at, weekend in season.weekends {
     proposals = season.proposals(at)
+    finishes = weekend.races.flat_map(race => race.lines).filter(line => line.mark == :finished)
     for a in proposals {
+      if a.is_promotion() { expect finishes.any(line => line.sailor == a.sailor) }
       if a.reason is :on_duty | :joined_late | :no_racing | :away(_) { expect a.to == a.from }
       if a.reason is not :top(_) | :middle(_) | :bottom(_) { continue }
       for b in proposals.filter(it => it.from == a.from and it.position > a.position) {

@@ -124,6 +124,12 @@ pub fn Weekend.has_result(self, sailor: SailorId) -> Bool {
   @races.any(race => race.has(sailor))
 }
 
+pub spec fn has_a_finish(weekend: Weekend, sailor: SailorId) -> Bool {
+  any race in weekend.races {
+    any line in race.lines { line.sailor == sailor and line.mark == :finished }
+  }
+}
+
 pub fn Weekend.is_blank(self) -> Bool { @races.all(race => race.lines.is_empty()) }
 
 pub spec fn has_a_starter(weekend: Weekend, fleet: Fleet) -> Bool {
