@@ -44,6 +44,7 @@ closes if another tab changes what it was editing.
    fleet.
 5. Once a fleet has raced, adding, moving or taking out a sailor who has no result changes nobody
    else's points or place in it.
+6. Nobody is promoted without a finish.
 
 The brief leaves the rest open, and these settle it. They mostly follow Appendix A of the
 Racing Rules of Sailing, and the numbers in bold are settings.
@@ -62,7 +63,8 @@ Racing Rules of Sailing, and the numbers in bold are settings.
   is a weekend on which the fleet didn't race. Whoever joined it after the racing began isn't
   charged one, and their count starts again, as it does after a change of fleet.
 - **Promotion.** The top **2** go up and the bottom **2** down, but only from the top and bottom
-  halves of those who sailed. Trades between fleets always happen, spare berths go to promotions
+  halves of those who sailed. A sailor in a promotion place who finished no race stays, and the
+  place doesn't pass to the next. Trades between fleets always happen, spare berths go to promotions
   first, and anyone left without a berth stays put. The better sailor goes up first, and the worse
   down first, with absentees counted as last.
 - **A thin turnout** sends down nobody who sailed. That's when fewer than half of the fleet's size

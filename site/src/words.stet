@@ -19,6 +19,7 @@ pub fn grounds(proposal: Proposal) -> Text {
   fleet = proposal.from.title
   reason = match proposal.reason {
     :top(place) | :middle(place) | :bottom(place) => "{ordinal(place)} in {fleet}"
+    :no_finish(place) => "{ordinal(place)} in {fleet}, but finished no race"
     :away(1) | :away_too_long(1) => "Missed the weekend"
     :away(weekends) | :away_too_long(weekends) => "Missed {weekends} weekends in a row"
     :on_duty => "On duty"
@@ -38,6 +39,7 @@ pub fn ruling(proposal: Proposal) -> Text {
 
   match proposal.reason {
     :top(_) => "That's a promotion place, so they go up to {fleet}."
+    :no_finish(_) => "Going up needs a finish, so they stay in {fleet}."
     :bottom(_) => "That's a relegation place, so they go down to {fleet}."
     :away_too_long(_) => "That's more than the absence rule allows, so they go down to {fleet}."
     :away(_) => "Under the absence rule they keep their berth in {fleet}."

@@ -14,7 +14,7 @@ pub fn of(season: Season) -> List<Journey> {
   var journeys = List.filled_by(season.sailors.size, sailor => Journey { sailor, stops: [] })
   for weekend in 0..season.weekends.size {
     for it in season.proposals(weekend) {
-      has_sailed = it.reason is :top(_) | :middle(_) | :bottom(_)
+      has_sailed = it.reason.has_sailed()
       journeys[it.sailor].stops.push(Stop { weekend, fleet: it.from, row: it.position, has_sailed })
     }
   }

@@ -124,6 +124,8 @@ fn leavers(weekends: [Weekend], fleet: Fleet) -> Leavers {
     if down.size < weekend.settings.exchange { down.push(sailor) }
   }
 
+  finishes = weekend.races.flat_map(race => race.lines).filter(line => line.mark == :finished)
+  up.retain(sailor => finishes.any(line => line.sailor == sailor))
   Leavers {
     up: if fleet == :gold { [] } else { up },
     down: if fleet == :bronze { [] } else { down },

@@ -9,6 +9,7 @@ import ./weekend { Weekend, came_late, has_a_finish, has_a_starter, is_on_a_shee
 // How a sailor's weekend went, as far as their fleet is concerned.
 pub type Reason =
   | top(place: Int)
+  | no_finish(place: Int)
   | middle(place: Int)
   | bottom(place: Int)
   | away(weekends: Int)
@@ -16,6 +17,8 @@ pub type Reason =
   | on_duty
   | joined_late
   | no_racing
+
+pub fn Reason.has_sailed(self) -> Bool { self is :top(_) | :no_finish(_) | :middle(_) | :bottom(_) }
 
 // `position` is the sailor's row in their fleet's standings, where the absent come last.
 pub data Proposal { sailor: SailorId, from: Fleet, position: Size, reason: Reason, to: Fleet }
@@ -90,7 +93,8 @@ spec fn is_judged_right(proposal: Proposal, weekends: [Weekend], table: Standing
   goes_down =
     fleet != :bronze and not is_top_half and ranked - place + overdue < last.settings.exchange
   table.ranked[proposal.position].card.sailor == proposal.sailor and match proposal.reason {
-    :top(said) => said == place and goes_up
+    :top(said) => said == place and goes_up and has_a_finish(last, proposal.sailor)
+    :no_finish(said) => said == place and goes_up and not has_a_finish(last, proposal.sailor)
     :bottom(said) => said == place and goes_down
     :middle(said) => said == place and not goes_up and not goes_down
     else => false
@@ -105,9 +109,11 @@ pub fn judge_place(
   ranked: Size,
   overdue: Size,
   exchange: Size,
+  has_finished: Bool,
 ) -> Reason {
   require 1 <= place <= ranked
-  claim (result is :top(_)) == (fleet != :gold and place <= exchange and place * 2 <= ranked + 1)
+  claim if result is :top(_) | :no_finish(_) { (result is :top(_)) == has_finished }
+  claim (result is :top(_) | :no_finish(_)) == (fleet != :gold and place <= exchange and place * 2 <= ranked + 1)
   claim (result is :bottom(_))
     == (fleet != :bronze and ranked - place + overdue < exchange and place * 2 > ranked + 1)
 
@@ -116,7 +122,7 @@ pub fn judge_place(
 
   going_up = if fleet == :gold { 0 } else { min(exchange, ranked.ceil_div(2)) }
   going_down = if fleet == :bronze { 0 } else { min(exchange - overdue, ranked / 2) }
-  if place <= going_up { return :top(place) }
+  if place <= going_up { return if has_finished { :top(place) } else { :no_finish(place) } }
   if place > ranked - going_down { return :bottom(place) }
   :middle(place)
 }
@@ -143,9 +149,7 @@ fn judge(weekends: [Weekend], table: Standings, sailor: SailorId, fleet: Fleet) 
   proved require has_row(table, sailor)
   claim result.sailor == sailor and result.from == fleet
   claim is_judged_right(result, weekends, table) and result.position < table.size()
-  claim if result.reason is :top(_) {
-    any row in table.ranked { row.card.sailor == sailor }
-  }
+  claim if result.reason is :top(_) { has_a_finish(weekends[weekends.size - 1], sailor) }
 
   at = table.position_of(sailor) else {
     row = table.absent.find_where(card => card.sailor == sailor)
@@ -157,8 +161,9 @@ fn judge(weekends: [Weekend], table: Standings, sailor: SailorId, fleet: Fleet) 
 
   overdue =
     table.absent.count(card => judge_absence(weekends, card.sailor, fleet) is :away_too_long(_))
-  exchange = weekends[weekends.size - 1].settings.exchange
-  reason = judge_place(fleet, at + 1, table.ranked.size, overdue, exchange)
+  weekend = weekends[weekends.size - 1]
+  (exchange, has_finished) = (weekend.settings.exchange, weekend.has_finished(sailor))
+  reason = judge_place(fleet, at + 1, table.ranked.size, overdue, exchange, has_finished)
   Proposal { sailor, from: fleet, position: at, reason, to: fleet }
 }
 

@@ -78,8 +78,18 @@ test "a later arrival isn't sent down, even with no grace, and saves nobody who 
 test "a fleet's only starter doesn't go up if they're disqualified" {
   settings = Settings { berths: Berths { gold: 3, silver: 3, bronze: 3 }, exchange: 1 }
   weekend = sailed("ABC DEF GHI", ["ABC D! GHI"], settings: settings)
-  expect next_fleets([weekend]) == "ABC DEF GHI"
+  expect next_fleets([weekend]) == "ABC DEF GHI" and reason_for('D', [weekend]) == Reason.no_finish(1)
   expect letters(propose([weekend]).filter(it => it.is_held()).map(it => it.sailor)) == "CG"
+}
+
+test "a promotion place with no finish doesn't pass on, and one finish is enough" {
+  one_up = Settings { exchange: 1 }
+
+  // A retires from three races alone, and still leads B, who finished the fourth.
+  weekend = sailed(" ABCD", ["A-", "A-", "A-", "BC"], settings: one_up)
+  expect reason_for('A', [weekend]) == Reason.no_finish(1)
+  expect reason_for('B', [weekend]) == Reason.middle(2)
+  expect reason_for('A', [sailed(" AB", ["A!", "A"], settings: one_up)]) == Reason.top(1)
 }
 
 test "absence costs nothing in Bronze, or if the club sets no limit" {
@@ -163,6 +173,7 @@ test "the made-up seasons reach long absences, and every way of running out of b
   expect proposals.any(it => it.reason is :away_too_long(3..=6) and it.is_relegation())
   expect proposals.any(it => it.reason is :away(2..=6) and it.from != :bronze)
   expect proposals.any(it => it.reason is :joined_late)
+  expect proposals.any(it => it.reason is :no_finish(_))
 
   // A promotion and a relegation both want Silver's last berth.
   expect weekends.any(moves => {
@@ -179,12 +190,12 @@ test "no season moves a sailor in a way that they could call unfair" (seed: Int)
     finishes = weekend.races.flat_map(race => race.lines).filter(line => line.mark == :finished)
     for a in proposals {
       if a.is_promotion() { expect finishes.any(line => line.sailor == a.sailor) }
-      if a.reason is :on_duty | :joined_late | :no_racing | :away(_) { expect a.to == a.from }
+      if a.reason is :on_duty | :joined_late | :no_racing | :away(_) | :no_finish(_) { expect a.to == a.from }
       if a.reason is not :top(_) | :middle(_) | :bottom(_) { continue }
       for b in proposals.filter(it => it.from == a.from and it.position > a.position) {
         // Nobody ends up below someone whom they beat, or is put down while an overdue absentee
         // stays.
-        if b.reason is :top(_) | :middle(_) | :bottom(_) | :away_too_long(_) {
+        if b.reason.has_sailed() or b.reason is :away_too_long(_) {
           expect Int(a.to) <= Int(b.to)
         }
       }

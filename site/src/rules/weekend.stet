@@ -130,6 +130,12 @@ pub spec fn has_a_finish(weekend: Weekend, sailor: SailorId) -> Bool {
   }
 }
 
+pub fn Weekend.has_finished(self, sailor: SailorId) -> Bool {
+  claim result == has_a_finish(self, sailor)
+
+  @races.any(race => race.lines.any(line => line.sailor == sailor and line.mark == :finished))
+}
+
 pub fn Weekend.is_blank(self) -> Bool { @races.all(race => race.lines.is_empty()) }
 
 pub spec fn has_a_starter(weekend: Weekend, fleet: Fleet) -> Bool {

@@ -35,6 +35,14 @@ test "a winner who finds no berth is told so" {
   expect tab.texts(css(".fleet-heading small")) == List.filled(3, Text("3 of 3 berths"))
 }
 
+test "a disqualified starter stays for want of a finish, and frees no berth" {
+  tab = proposed_after("ABC D! GHI")
+  expect tab.texts(css(".silver li"))[0] == "D 1st in Silver, but finished no race"
+  expect tab.texts(css(".gold li"))[2] == "C 3rd in Gold, but Silver is full No berth"
+  expect tab.texts(css(".bronze li"))[0] == "G 1st in Bronze, but Silver is full No berth"
+  expect tab.count(css(".move.up, .move.down")) == 0
+}
+
 test "a second missed weekend sends a sailor down" {
   var season = small_club()
   sail(edit season, "B DEF")

@@ -78,5 +78,5 @@ fn absence_rule(settings: Settings) -> Text {
 
 fn promotion_rule(settings: Settings) -> Text {
   if settings.exchange == 0 { return "Nobody changes fleet on their results." }
-  "The top {settings.exchange} in a fleet can go up, and the bottom {settings.exchange} down. When few sail, only the top half go up, and only the bottom half down."
+  "The top {settings.exchange} in a fleet can go up, and the bottom {settings.exchange} down. When few sail, only the top half go up, and only the bottom half down. Whoever finished no race doesn't go up, and their place doesn't pass to the next sailor."
 }
