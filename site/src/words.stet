@@ -20,6 +20,8 @@ pub fn grounds(proposal: Proposal) -> Text {
   reason = match proposal.reason {
     :top(place) | :middle(place) | :bottom(place) => "{ordinal(place)} in {fleet}"
     :no_finish(place) => "{ordinal(place)} in {fleet}, but finished no race"
+    :spared(place, started, size) =>
+      "{ordinal(place)} in {fleet}, but only {started} of {size} started"
     :away(1) | :away_too_long(1) => "Missed the weekend"
     :away(weekends) | :away_too_long(weekends) => "Missed {weekends} weekends in a row"
     :on_duty => "On duty"
@@ -41,6 +43,8 @@ pub fn ruling(proposal: Proposal) -> Text {
     :top(_) => "That's a promotion place, so they go up to {fleet}."
     :no_finish(_) => "Going up needs a finish, so they stay in {fleet}."
     :bottom(_) => "That's a relegation place, so they go down to {fleet}."
+    :spared(_, _, _) =>
+      "Nobody who sailed goes down when fewer than half start, so they stay in {fleet}."
     :away_too_long(_) => "That's more than the absence rule allows, so they go down to {fleet}."
     :away(_) => "Under the absence rule they keep their berth in {fleet}."
     :on_duty | :joined_late => "That isn't an absence, so they stay in {fleet}."

@@ -24,6 +24,7 @@ fn any_settings(edit rng: Rng, sizes: [Int]) -> Settings {
       1 => rng.below(6)
       else => rng.below(3)
     },
+    spares_thin_turnout: rng.chance(0.6),
   }
 }
 

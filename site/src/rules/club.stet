@@ -39,4 +39,6 @@ pub data Settings is Json {
   can_drop_disqualification: Bool = false,
   // How many weekends in a row a sailor may miss and keep their fleet. With none, there's no limit.
   grace: Grace? = 1,
+  // Whether those who sailed keep their fleet when fewer than half of it started a race.
+  spares_thin_turnout: Bool = true,
 }

@@ -120,8 +120,10 @@ fn leavers(weekends: [Weekend], fleet: Fleet) -> Leavers {
     if up.size < weekend.settings.exchange { up.push(sailor) }
   }
 
+  is_spared =
+    weekend.settings.spares_thin_turnout and order.size < size(weekend, fleet) - order.size
   for sailor in order[top_half..].reversed() {
-    if down.size < weekend.settings.exchange { down.push(sailor) }
+    if not is_spared and down.size < weekend.settings.exchange { down.push(sailor) }
   }
 
   finishes = weekend.races.flat_map(race => race.lines).filter(line => line.mark == :finished)

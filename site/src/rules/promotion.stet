@@ -4,7 +4,7 @@ import ./berths { Request, crossings }
 import ./club { Berths, Fleet }
 import ./race { SailorId }
 import ./standings { Standings, has_row }
-import ./weekend { Weekend, came_late, has_a_finish, has_a_starter, is_on_a_sheet }
+import ./weekend { Weekend, came_late, counted_in, has_a_finish, has_a_starter, is_on_a_sheet }
 
 // How a sailor's weekend went, as far as their fleet is concerned.
 pub type Reason =
@@ -12,13 +12,16 @@ pub type Reason =
   | no_finish(place: Int)
   | middle(place: Int)
   | bottom(place: Int)
+  | spared(place: Int, started: Int, size: Int)
   | away(weekends: Int)
   | away_too_long(weekends: Int)
   | on_duty
   | joined_late
   | no_racing
 
-pub fn Reason.has_sailed(self) -> Bool { self is :top(_) | :no_finish(_) | :middle(_) | :bottom(_) }
+pub fn Reason.has_sailed(self) -> Bool {
+  self is :top(_) | :no_finish(_) | :middle(_) | :bottom(_) | :spared(_, _, _)
+}
 
 // `position` is the sailor's row in their fleet's standings, where the absent come last.
 pub data Proposal { sailor: SailorId, from: Fleet, position: Size, reason: Reason, to: Fleet }
@@ -92,10 +95,13 @@ spec fn is_judged_right(proposal: Proposal, weekends: [Weekend], table: Standing
   goes_up = fleet != :gold and is_top_half and place <= last.settings.exchange
   goes_down =
     fleet != :bronze and not is_top_half and ranked - place + overdue < last.settings.exchange
+  is_thin = last.settings.spares_thin_turnout and ranked * 2 < table.scoring_size
   table.ranked[proposal.position].card.sailor == proposal.sailor and match proposal.reason {
     :top(said) => said == place and goes_up and has_a_finish(last, proposal.sailor)
     :no_finish(said) => said == place and goes_up and not has_a_finish(last, proposal.sailor)
-    :bottom(said) => said == place and goes_down
+    :bottom(said) => said == place and goes_down and not is_thin
+    :spared(said, started, size) =>
+      said == place and goes_down and is_thin and started == ranked and size == table.scoring_size
     :middle(said) => said == place and not goes_up and not goes_down
     else => false
   }
@@ -113,7 +119,8 @@ pub fn judge_place(
 ) -> Reason {
   require 1 <= place <= ranked
   claim if result is :top(_) | :no_finish(_) { (result is :top(_)) == has_finished }
-  claim (result is :top(_) | :no_finish(_)) == (fleet != :gold and place <= exchange and place * 2 <= ranked + 1)
+  claim (result is :top(_) | :no_finish(_))
+    == (fleet != :gold and place <= exchange and place * 2 <= ranked + 1)
   claim (result is :bottom(_))
     == (fleet != :bronze and ranked - place + overdue < exchange and place * 2 > ranked + 1)
 
@@ -122,7 +129,10 @@ pub fn judge_place(
 
   going_up = if fleet == :gold { 0 } else { min(exchange, ranked.ceil_div(2)) }
   going_down = if fleet == :bronze { 0 } else { min(exchange - overdue, ranked / 2) }
-  if place <= going_up { return if has_finished { :top(place) } else { :no_finish(place) } }
+  if place <= going_up {
+    return if has_finished { :top(place) } else { :no_finish(place) }
+  }
+
   if place > ranked - going_down { return :bottom(place) }
   :middle(place)
 }
@@ -163,7 +173,10 @@ fn judge(weekends: [Weekend], table: Standings, sailor: SailorId, fleet: Fleet) 
     table.absent.count(card => judge_absence(weekends, card.sailor, fleet) is :away_too_long(_))
   weekend = weekends[weekends.size - 1]
   (exchange, has_finished) = (weekend.settings.exchange, weekend.has_finished(sailor))
-  reason = judge_place(fleet, at + 1, table.ranked.size, overdue, exchange, has_finished)
+  started = table.ranked.size
+  var reason = judge_place(fleet, at + 1, started, overdue, exchange, has_finished)
+  is_thin = weekend.settings.spares_thin_turnout and started * 2 < table.scoring_size
+  if is_thin and reason is :bottom(place) { reason = :spared(place, started, table.scoring_size) }
   Proposal { sailor, from: fleet, position: at, reason, to: fleet }
 }
 
@@ -286,6 +299,16 @@ pub fn propose(weekends: [Weekend]) -> List<Proposal> {
   // Nobody goes up without a finish, and so nobody by staying home.
   claim every proposal in result {
     if Int(proposal.to) < Int(proposal.from) { has_a_finish(last, proposal.sailor) }
+  }
+
+  // Where the club says so, turning out never costs a sailor their fleet when most stayed home.
+  claim every proposal in result {
+    table = standings.of(last, proposal.from)
+    if last.settings.spares_thin_turnout
+        and table.ranked.size * 2 < counted_in(last, proposal.from)
+        and proposal.position < table.ranked.size {
+      Int(proposal.to) <= Int(proposal.from)
+    }
   }
 
   // Nobody skips a fleet.

@@ -78,7 +78,8 @@ test "a later arrival isn't sent down, even with no grace, and saves nobody who 
 test "a fleet's only starter doesn't go up if they're disqualified" {
   settings = Settings { berths: Berths { gold: 3, silver: 3, bronze: 3 }, exchange: 1 }
   weekend = sailed("ABC DEF GHI", ["ABC D! GHI"], settings: settings)
-  expect next_fleets([weekend]) == "ABC DEF GHI" and reason_for('D', [weekend]) == Reason.no_finish(1)
+  expect next_fleets([weekend]) == "ABC DEF GHI"
+    and reason_for('D', [weekend]) == Reason.no_finish(1)
   expect letters(propose([weekend]).filter(it => it.is_held()).map(it => it.sailor)) == "CG"
 }
 
@@ -90,6 +91,27 @@ test "a promotion place with no finish doesn't pass on, and one finish is enough
   expect reason_for('A', [weekend]) == Reason.no_finish(1)
   expect reason_for('B', [weekend]) == Reason.middle(2)
   expect reason_for('A', [sailed(" AB", ["A!", "A"], settings: one_up)]) == Reason.top(1)
+}
+
+test "when fewer than half start, nobody who sailed goes down, unless the switch is off" {
+  thin = sailed("ABCDEFGH", ["ABC"])
+  expect next_fleets([thin]) == "ABCDEFGH  " and reason_for('C', [thin]) == Reason.spared(3, 3, 8)
+  expect reason_for('B', [thin]) == Reason.middle(2)
+  switched_off = Settings { spares_thin_turnout: false }
+  expect next_fleets([sailed("ABCDEFGH", ["ABC"], settings: switched_off)]) == "ABDEFGH C "
+  expect next_fleets([sailed("ABCDEFGH", ["ABCD"])]) == "ABEFGH CD "
+}
+
+test "a turnout counts starters in any race but not duty, out of the fleet's size as it's scored" {
+  expect reason_for('C', [sailed("ABCDEFGH", ["ABC", "ABD-"])]) == Reason.bottom(3)
+  var weekend = sailed("ABCDEFGH", ["ABCD*"])
+  for sailor in "EFGH".bytes { weekend.withdraw(id(sailor)) }
+  expect reason_for('C', [weekend]) == Reason.spared(3, 3, 8)
+}
+
+test "a thin turnout changes neither who goes up nor the absence rule" {
+  missed = sailed(" ABCDEFG", ["ABCDEF"])
+  expect next_fleets([missed, sailed(" ABCDEFG", ["ABC"])]) == "AB CDEF G"
 }
 
 test "absence costs nothing in Bronze, or if the club sets no limit" {
@@ -174,6 +196,7 @@ test "the made-up seasons reach long absences, and every way of running out of b
   expect proposals.any(it => it.reason is :away(2..=6) and it.from != :bronze)
   expect proposals.any(it => it.reason is :joined_late)
   expect proposals.any(it => it.reason is :no_finish(_))
+  expect proposals.any(it => it.reason is :spared(_, _, _))
 
   // A promotion and a relegation both want Silver's last berth.
   expect weekends.any(moves => {
@@ -190,14 +213,15 @@ test "no season moves a sailor in a way that they could call unfair" (seed: Int)
     finishes = weekend.races.flat_map(race => race.lines).filter(line => line.mark == :finished)
     for a in proposals {
       if a.is_promotion() { expect finishes.any(line => line.sailor == a.sailor) }
-      if a.reason is :on_duty | :joined_late | :no_racing | :away(_) | :no_finish(_) { expect a.to == a.from }
-      if a.reason is not :top(_) | :middle(_) | :bottom(_) { continue }
+      if a.reason is :on_duty | :joined_late | :no_racing | :away(_) | :no_finish(_) {
+        expect a.to == a.from
+      }
+
+      if not a.reason.has_sailed() or a.reason is :no_finish(_) { continue }
       for b in proposals.filter(it => it.from == a.from and it.position > a.position) {
         // Nobody ends up below someone whom they beat, or is put down while an overdue absentee
         // stays.
-        if b.reason.has_sailed() or b.reason is :away_too_long(_) {
-          expect Int(a.to) <= Int(b.to)
-        }
+        if b.reason.has_sailed() or b.reason is :away_too_long(_) { expect Int(a.to) <= Int(b.to) }
       }
     }
 

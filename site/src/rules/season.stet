@@ -32,14 +32,13 @@ pub Season is Json {
   is_saved = true
   version = 2
 
-  // The first version scored a missed race by whoever was in the fleet, so its scores stand.
   fn upgrade(take old: SeasonV1) -> Season {
     SeasonV1 { club, sailors, weekends } = take old
     Season { club, sailors, weekends: weekends.map(upgraded) }
   }
 }
 
-// A season as it was saved before a weekend kept its lineups.
+// A season as it was saved before there were lineups, or a switch for a thin turnout.
 type SeasonV1 { club: Text, sailors: List<Sailor>, weekends: List<Weekend> }
   where weekends.size >= 1
   // allow(slow-guard): This reads each entry once.
@@ -51,7 +50,7 @@ pub SeasonV1 is Json
 
 fn upgraded(weekend: Weekend) -> Weekend {
   var kept = copy weekend
-  kept.fix_lineups()
+  kept.keep_first_rules()
   kept
 }
 
@@ -194,10 +193,12 @@ pub spec fn is_due(season: Season, weekend: Size, entry: Entry, due: Fleet) -> B
       or (is_carried and proposals.any(it => it.sailor == entry.sailor)) {
     return (every it in proposals {
       if contradicts(it, as_drawn) { due == it.to }
-    }) and (due == entry.fleet or any it in proposals { contradicts(it, as_drawn) and due == it.to })
+    })
+      and (due == entry.fleet or any it in proposals { contradicts(it, as_drawn) and due == it.to })
   }
 
-  // Otherwise the draw changed along the run, and it's at least a fleet that they earned or were in.
+  // Otherwise the draw changed along the run, and it's at least a fleet that they earned or were
+  // in.
   (any it in proposals { it.sailor == entry.sailor and it.to == due })
     or any passed in run { passed.fleet_of(entry.sailor) == due }
 }

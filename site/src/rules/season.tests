@@ -115,7 +115,7 @@ test "any season is read back as it was saved" (seed: Int) {
 const first_releases_file = `{"club":"Test Club","sailors":[{"name":"A","sail":""},{"name":"B","sail":""}],"weekends":[{"day":"2027-01-02","lake":"Lake Mendota","settings":{"berths":{"gold":8,"silver":8,"bronze":12},"exchange":2,"races_per_drop":4,"can_drop_disqualification":false,"grace":1},"entries":[{"sailor":0,"fleet":"gold"},{"sailor":1,"fleet":"gold"}],"races":[{"lines":[{"sailor":1,"fleet":"gold","mark":"finished","protest":"Barging"},{"sailor":0,"fleet":"gold","mark":"retired"}]}]},{"day":"2027-01-09","lake":"Lake Monona","settings":{"berths":{"gold":8,"silver":8,"bronze":12},"exchange":2,"races_per_drop":4,"can_drop_disqualification":false,"grace":1},"entries":[{"sailor":1,"fleet":"gold","drawn":"gold"},{"sailor":0,"fleet":"silver","drawn":"silver"}],"races":[{"lines":[]}]}]}`
 
 test "a season from the first release is still read" {
-  var season = season_of("AB")
+  var season = season_of("AB", settings: Settings { spares_thin_turnout: false })
   sail(edit season, "BA-")
   season.record(0, 0, id('B'), :protest("Barging"))
   move_on(edit season)
@@ -208,8 +208,9 @@ test "nobody is charged an absence for racing that began before they joined" (se
 // after them F was taken out and G was added.
 const before_lineups = `{"club":"Test Club","sailors":[{"name":"A","sail":""},{"name":"B","sail":""},{"name":"C","sail":""},{"name":"D","sail":""},{"name":"E","sail":""},{"name":"F","sail":""},{"name":"G","sail":""}],"weekends":[{"day":"2027-01-02","lake":"Lake Mendota","settings":{"berths":{"gold":8,"silver":8,"bronze":12},"exchange":1,"races_per_drop":4,"can_drop_disqualification":false,"grace":1},"entries":[{"sailor":0,"fleet":"gold"},{"sailor":1,"fleet":"gold"},{"sailor":2,"fleet":"gold"},{"sailor":3,"fleet":"gold"},{"sailor":4,"fleet":"gold"},{"sailor":6,"fleet":"gold"}],"races":[{"lines":[{"sailor":0,"fleet":"gold","mark":"finished"},{"sailor":1,"fleet":"gold","mark":"finished"}]},{"lines":[{"sailor":1,"fleet":"gold","mark":"finished"}]}],"withdrawn":[{"sailor":5,"ahead":[0,1,2,3,4]}]}]}`
 
-test "a season that was saved with no lineups opens with the same scores, and then keeps them" {
+test "a season that was saved with no lineups keeps its scores, and spares no thin turnout" {
   var season = json.decode<Season>(before_lineups)
+  expect not season.latest().settings.spares_thin_turnout
   expect gold_of(season) == "B 3, A 8; A down"
   season.assign(id('C'), none)
   expect gold_of(json.decode<Season>(json.encode(season))) == "B 3, A 8; A down"

@@ -191,10 +191,13 @@ pub fn Weekend.scoring_size(self, fleet: Fleet) -> Int {
   )
 }
 
-// Takes each fleet that has raced to have begun with the sailors that it has now.
-pub fn Weekend.fix_lineups(edit self) {
+// Gives a weekend from the first version of a saved season the rules that it was scored under. A
+// missed race went by whoever was in the fleet, and a thin turnout spared nobody.
+pub fn Weekend.keep_first_rules(edit self) {
   claim every fleet: Fleet { counted_in(self, fleet) == @size_of(fleet) }
+  claim @settings == Settings { ..old @settings, spares_thin_turnout: false }
 
+  @settings.spares_thin_turnout = false
   for fleet in Fleet.all { @fix_lineup(fleet) }
 }
 

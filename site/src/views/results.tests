@@ -36,7 +36,7 @@ test "the table has each score, what's dropped, and the totals" {
 test "a fraction is shown exactly, and sorts by its value" {
   tab = standings_after(["AB", "BA", "BA*"])
   expect tab.texts(css(".gold tbody tr:has(b)"))
-    == ["1 B 2 1 1 4 4", "2 A 1 2 AVG 1 1/2 4 1/2 4 1/2 Down to Silver"]
+    == ["1 B 2 1 1 4 4", "2 A 1 2 AVG 1 1/2 4 1/2 4 1/2"]
   expect tab.is_visible("No ties to break.")
   for _ in 0..2 { tab.click(role(:button, "Net")) }
   expect tab.texts(css(".gold tbody tr:has(b) .link")) == ["A", "B"]

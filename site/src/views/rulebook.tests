@@ -1,5 +1,5 @@
 import test_tabs { BrowserTab, css }
-import ../rules/fixtures { move_on }
+import ../rules/fixtures { move_on, season_of }
 import ../rules/shorthand { sail }
 import ./helpers { go_to, go_to_weekend, open_with, small_club }
 
@@ -76,4 +76,21 @@ test "an earlier weekend is still explained by the rules that it was sailed unde
   go_to(tab, "Standings")
   tab.click(css(".link", text: "A"))
   expect tab.is_visible("Nothing is dropped until 4 races have been sailed.")
+}
+
+test "whoever a thin turnout spares is told both numbers, until the switch is turned off" {
+  var season = season_of("ABCDEFGH")
+  sail(edit season, "ABC")
+  tab = open_with(season)
+  go_to(tab, "Next fleets")
+  expect tab.texts(css(".gold li"))[2] == "C 3rd in Gold, but only 3 of 8 started"
+  go_to(tab, "Club rules")
+  switch = "Nobody who sailed goes down if fewer than half started"
+  expect tab.is_checked(switch) and tab.has_text(css(".promotion"), "fewer than half")
+  tab.click(switch)
+  tab.click("Save the rules")
+  expect not tab.has_text(css(".promotion"), "fewer than half")
+  tab.reload()
+  go_to(tab, "Next fleets")
+  expect tab.texts(css(".silver li")) == ["C 3rd in Gold Down to Silver"]
 }

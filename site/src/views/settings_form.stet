@@ -52,6 +52,10 @@ pub view SettingsForm(club_name: Str, saved: Settings) {
       </select>
     </label>
     <label>
+      <input type="checkbox" checked={edit @rest.spares_thin_turnout}/>
+      "Nobody who sailed goes down if fewer than half started"
+    </label>
+    <label>
       "Dropped scores"
       <select value={edit @rest.races_per_drop}>
         <option value="">"Every race counts"</option>
