@@ -36,6 +36,7 @@ type Deed =
   | retire
   | lodge
   | uphold
+  | drop_protest
   | add_race
   | remove_race
   | redraw
@@ -77,6 +78,11 @@ fn prepare(tab: BrowserTab, deed: Deed) -> Text {
       "Lodge the protest"
     }
     :uphold => "Uphold the protest against A"
+    :drop_protest => {
+      go_to_weekend(tab, 1)
+      mark(tab, "A", "On duty")
+      "Drop the protest"
+    }
     :add_race => "Add a race"
     :remove_race => "Remove race 2"
     :redraw => "Move 2 sailors"
@@ -197,13 +203,22 @@ test "a protest that's being typed outlasts the next race's start in another tab
 }
 
 // What another tab does to the busy season while a dialog is open in this one.
-type Meanwhile = finish | erase | redraw | move_day | next_weekend | cancel_weekend | replace
+type Meanwhile =
+  | finish
+  | erase
+  | uphold
+  | redraw
+  | move_day
+  | next_weekend
+  | cancel_weekend
+  | replace
 
 fn changed_by(meanwhile: Meanwhile) -> Season {
   var season = busy_season()
   match meanwhile {
     :finish => season.record(1, 1, id('C'), :place(none))
     :erase => season.record(0, 0, id('B'), :erase)
+    :uphold => season.record(0, 0, id('A'), :uphold)
     :redraw => season.redraw()
     :move_day => season.describe(1, january(30), "Green Lake")
     :next_weekend => move_on(edit season)
@@ -217,6 +232,7 @@ fn changed_by(meanwhile: Meanwhile) -> Season {
 table touches_subject(deed: Deed, meanwhile: Meanwhile) -> Bool {
   _             | :replace                     => true
   :lodge        | :erase                       => true
+  :drop_protest | :uphold                      => true
   :edit_sailor  | :redraw                      => true
   :edit_weekend | :move_day or :cancel_weekend => true
   :open_weekend | :move_day or :cancel_weekend or :next_weekend => true
@@ -225,7 +241,7 @@ table touches_subject(deed: Deed, meanwhile: Meanwhile) -> Bool {
 
 test "a dialog saves just what was typed, where it was meant, or closes if that has changed" {
   set_time_limit(5m)
-  deed = each(Deed.lodge, Deed.edit_sailor, Deed.edit_weekend, Deed.open_weekend)
+  deed = each(Deed.lodge, Deed.drop_protest, Deed.edit_sailor, Deed.edit_weekend, Deed.open_weekend)
   meanwhile = each(Meanwhile.all)
   tab = open_with(busy_season())
   last_step = prepare(tab, deed)
@@ -237,6 +253,7 @@ test "a dialog saves just what was typed, where it was meant, or closes if that 
     tab.click(last_step)
     match deed {
       :lodge => expected.record(0, 0, id('B'), :protest(""))
+      :drop_protest => expected.record(0, 0, id('A'), :mark(:excused))
       :edit_sailor => expected.rename(id('H'), Sailor { name: "Hal" })
       :edit_weekend => expected.describe(1, january(9), "Lake Pepin")
       else => expected.open_weekend(january(16), "Lake Monona")

@@ -87,6 +87,17 @@ pub spec fn is_marked_as_asked(was: Line?, now: Line?, change: Change) -> Bool {
   }
 }
 
+// Whether a change would leave this line's protest gone without a hearing.
+pub fn Line.loses_protest(self, change: Change) -> Bool {
+  claim every now: Line? {
+    if is_marked_as_asked(self, now, change) {
+      result == (@protest is not none and now?.protest is none and change is not :uphold | :dismiss)
+    }
+  }
+
+  @protest is not none and change is :erase | :mark(:excused)
+}
+
 // Whether a sailor's line, if they have one, is where the scorer asked for it.
 pub spec fn is_placed_as_asked(was: [Line], now: [Line], sailor: SailorId, change: Change) -> Bool {
   every at, line in now {

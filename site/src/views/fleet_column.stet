@@ -4,12 +4,12 @@ import extra/sortable
 import widgets/floating
 import widgets/menus
 import ../rules/club { Fleet }
-import ../rules/race { Line, Mark, SailorId }
+import ../rules/race { Change, Line, Mark, SailorId }
 import ../rules/scoring { Outcome }
 import ../store
 import ../words
 import ./parts { FleetHeading, SailorName }
-import ./protests { ProtestForm }
+import ./protests { DropProtest, ProtestForm }
 import ./while_unchanged { WhileUnchanged }
 
 data Boat { id: SailorId, name: Text, line: Line?, outcome: Outcome }
@@ -20,6 +20,7 @@ const pits = 1
 
 pub view FleetColumn(fleet: Fleet) {
   var protested: SailorId? = none
+  var in_question: (SailorId, Change)? = none
   live lines = store.shown.races[store.race_at].lines_in(fleet)
   live starters = @lines.filter(line => line.has_started()).map(line => line.sailor)
   live waiting = store.shown.members(fleet).filter(sailor => not @starters.has(sailor))
@@ -29,6 +30,23 @@ pub view FleetColumn(fleet: Fleet) {
   fn protest(sailor: SailorId) {
     store.stay()
     @protested = sailor
+  }
+
+  fn record(sailor: SailorId, change: Change) {
+    if @lines.any(line => line.sailor == sailor and line.loses_protest(change)) {
+      store.stay()
+      @in_question = (sailor, change)
+    } else {
+      store.record(sailor, change)
+    }
+  }
+
+  fn drop(move: sortable.Move<SailorId>) {
+    if move.to.list == finish_line {
+      record(move.id, :place(move.before))
+    } else if move.from.list == finish_line {
+      record(move.id, :erase)
+    }
   }
 
   <section class="fleet-card {fleet.name}" aria-label="{fleet.title} fleet">
@@ -44,19 +62,24 @@ pub view FleetColumn(fleet: Fleet) {
         label="{fleet.title} finishing order"
         class="boats order"
       >
-        view row(boat) { <BoatRow boat={boat} on.protest={protest(boat.id)}/> }
+        view row(boat) { <BoatRow boat={boat} on.record={record(boat.id, value)} on.protest={protest(boat.id)}/> }
       </sortable.Column>
       <h3>"In the pits"</h3>
       <sortable.Column board={@board} index={pits} label="{fleet.title} pits" class="boats pits">
-        view row(boat) { <BoatRow boat={boat} on.protest={protest(boat.id)}/> }
+        view row(boat) { <BoatRow boat={boat} on.record={record(boat.id, value)} on.protest={protest(boat.id)}/> }
       </sortable.Column>
     }
     if @protested is some(sailor) {
       <WhileUnchanged
-        subject={(store.saved.sailors.get(sailor)?.name, @lines.filter(it => it.sailor == sailor))}
+        subject={details_of(sailor, @lines)}
         on.close={@protested = none}
       >
         <ProtestForm sailor={sailor} on.close={@protested = none}/>
+      </WhileUnchanged>
+    }
+    if @in_question is some((sailor, change)) {
+      <WhileUnchanged subject={details_of(sailor, @lines)} on.close={@in_question = none}>
+        <DropProtest sailor={sailor} change={change} on.close={@in_question = none}/>
       </WhileUnchanged>
     }
   </section>
@@ -67,15 +90,11 @@ fn boat(id: SailorId, lines: [Line]) -> Boat {
   Boat { id, name: store.saved.name_of(id), line, outcome: scoring.outcome_in(lines, id) }
 }
 
-fn drop(move: sortable.Move<SailorId>) {
-  if move.to.list == finish_line {
-    store.record(move.id, :place(move.before))
-  } else if move.from.list == finish_line {
-    store.record(move.id, :erase)
-  }
+fn details_of(sailor: SailorId, lines: [Line]) -> (Text?, List<Line>) {
+  (store.saved.sailors.get(sailor)?.name, lines.filter(it => it.sailor == sailor))
 }
 
-view BoatRow(boat: Boat, on.protest) {
+view BoatRow(boat: Boat, on.record: Change, on.protest) {
   match boat.outcome {
     :placed(place) => <span class="place">"{place}"</span>
     else => if boat.line is some(line) {
@@ -91,15 +110,15 @@ view BoatRow(boat: Boat, on.protest) {
       class="icon small"
       aria-label="Finish {boat.name}"
       data-tip="Next across the line"
-      on.click={store.record(boat.id, :place(none))}
+      on.click={on.record(:place(none))}
     >
       <Icon name={icons.arrow_up_to_line}/>
     </button>
   }
-  <MarkMenu boat={boat} on.protest={on.protest()}/>
+  <MarkMenu boat={boat} on.record={on.record(value)} on.protest={on.protest()}/>
 }
 
-view MarkMenu(boat: Boat, on.protest) {
+view MarkMenu(boat: Boat, on.record: Change, on.protest) {
   <menus.Menu
     class="ghost icon small"
     aria-label="Mark {boat.name}"
@@ -109,12 +128,12 @@ view MarkMenu(boat: Boat, on.protest) {
     for mark in Mark.all {
       <menus.RadioItem
         checked={boat.line?.mark == mark}
-        on.click={store.record(boat.id, :mark(mark))}
+        on.click={on.record(:mark(mark))}
       >
         {mark.title}
       </menus.RadioItem>
     }
-    <menus.RadioItem checked={boat.line is none} on.click={store.record(boat.id, :erase)}>
+    <menus.RadioItem checked={boat.line is none} on.click={on.record(:erase)}>
       "Did not start"
     </menus.RadioItem>
     if boat.outcome.has_started() {

@@ -1,5 +1,6 @@
 // Small pieces that several screens share.
 import icons { Icon }
+import widgets/dialog
 import ../rules/club { Fleet }
 import ../rules/points { Points }
 import ../rules/promotion { Proposal }
@@ -57,4 +58,16 @@ pub view Note(title: Str, icon: icons.Drawing, children: view(), ...section) {
     <h2><Icon name={icon}/>{title}</h2>
     children()
   </section>
+}
+
+// Asks before something is thrown away. The children say what would be lost.
+pub view AskFirst(title: Str, accept: Str, children: view(), on.accept, on.close) {
+  <dialog.AlertDialog aria-label={title} on.close={on.close()}>
+    <h2>{title}</h2>
+    children()
+    <footer>
+      <button type="button" autofocus on.click={on.close()}>"Keep it"</button>
+      <button type="button" class="danger" on.click={on.accept()}>{accept}</button>
+    </footer>
+  </dialog.AlertDialog>
 }

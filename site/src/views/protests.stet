@@ -5,7 +5,7 @@ import widgets/dialog
 import ../rules/corrections { Protest }
 import ../rules/race { Change, SailorId }
 import ../store
-import ./parts { FleetName, Note }
+import ./parts { AskFirst, FleetName, Note }
 
 // A protest may be heard weeks after its race, so this lists those of every weekend.
 pub view OpenProtests() {
@@ -84,4 +84,21 @@ pub view ProtestForm(sailor: SailorId, on.close) {
       </footer>
     </form>
   </dialog.Dialog>
+}
+
+// Asks before a change that takes a sailor's protest with it.
+pub view DropProtest(sailor: SailorId, change: Change, on.close) {
+  live name = store.saved.name_of(sailor)
+  live reason = store.shown.races[store.race_at].line_of(sailor)?.protest else ""
+  live deed = if change is :erase { "Erasing their result" } else { "Putting them on duty" }
+
+  <AskFirst
+    title="Drop the protest against {@name}?"
+    accept="Drop the protest"
+    on.accept={if store.record(sailor, change) { on.close() }}
+    on.close={on.close()}
+  >
+    <p>"{@deed} in race {store.race_at + 1} also drops the protest, which hasn't been heard."</p>
+    if not @reason.is_empty() { <p><q>{@reason}</q></p> }
+  </AskFirst>
 }

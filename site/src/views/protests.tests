@@ -1,6 +1,6 @@
 import test_tabs { BrowserTab, css, open_tab }
 import ../rules/shorthand { sail }
-import ./helpers { go_to, mark, open_with, order_in, small_club }
+import ./helpers { drag, go_to, mark, open_with, order_in, pits_of, small_club }
 
 with test_tabs
 
@@ -51,4 +51,35 @@ test "the example's old protest turns the board back, and moves nobody who has r
     "Fritz Baumann would have been in Silver. Stays in Gold, with results there already.",
     "Dale Schroeder would have been in Gold. Stays in Silver, with results there already.",
   ]
+}
+
+test "dragging a protested sailor to the pits asks first, and dragging another doesn't" {
+  tab = protest_against("B")
+  tab.click("Lodge the protest")
+  tab.resize(1360, 900)
+  drag(tab, "B", css(".gold .pits"))
+  expect tab.texts(css("dialog :is(h2, q)"))
+    == ["Drop the protest against B?", "Port and starboard"]
+  tab.click("Keep it")
+  expect order_in(tab, "gold") == "1 A, 2 B, 3 C" and tab.count(css(".hearing, .protested")) == 2
+  drag(tab, "C", css(".gold .pits"))
+  expect order_in(tab, "gold") == "1 A, 2 B" and tab.count(css("dialog")) == 0
+}
+
+test "just the marks that would drop a protest ask first, and declining changes nothing" {
+  item = each("Did not start", "On duty", "Finished", "Retired", "Disqualified")
+  tab = protest_against("B")
+  tab.click("Lodge the protest")
+  before = tab.stored(:unsent, "season")
+  mark(tab, "B", item)
+  if item is "Did not start" | "On duty" {
+    tab.press("escape")
+    expect tab.stored(:unsent, "season") == before and tab.count(css("dialog")) == 0
+    mark(tab, "B", item)
+    tab.click("Drop the protest")
+    expect order_in(tab, "gold") == "1 A, 2 C" and tab.count(css("dialog, .hearing")) == 0
+    expect pits_of(tab, "gold") == if item == "On duty" { "AVG B" } else { "B" }
+  } else {
+    expect tab.count(css("dialog")) == 0 and tab.count(css(".hearing")) == 1
+  }
 }
