@@ -89,7 +89,9 @@ fn prepare(tab: BrowserTab, deed: Deed) -> Text {
     :edit_weekend | :remove_weekend => {
       tab.click("Edit weekend 2")
       tab.type("Lake", "Lake Pepin")
-      if deed == :edit_weekend { "Save" } else { "Remove this weekend" }
+      if deed == :edit_weekend { return "Save" }
+      tab.click("Remove this weekend")
+      "Remove it"
     }
     :open_weekend => {
       go_to(tab, "Next fleets")
@@ -271,4 +273,12 @@ test "every screen follows when another tab replaces the season with a smaller o
   if left_on == :standings { tab.click(css(".link", text: "Tess Whitaker")) }
   tab.store(:unsent, "season", json.encode(season_of("A")))
   expect tab.texts(css("h1")) == ["Test Club"] and not tab.has_text(css("main"), "Tess")
+}
+
+test "the question before removing a weekend closes when another tab changes what would be lost" {
+  meanwhile = each(Meanwhile.finish, Meanwhile.redraw, Meanwhile.next_weekend)
+  tab = open_with(busy_season())
+  expect tab.is_visible(prepare(tab, :remove_weekend))
+  tab.store(:unsent, "season", json.encode(changed_by(meanwhile)))
+  expect not tab.is_visible("Remove it") and saved_in(tab) == changed_by(meanwhile)
 }

@@ -1,4 +1,5 @@
 // The sentences that the page makes from the rules' answers.
+import ./rules/club { Fleet, Settings }
 import ./rules/promotion { Proposal }
 import ./rules/scoring { Outcome }
 import ./rules/weekend { Refusal }
@@ -49,6 +50,39 @@ pub fn ruling(proposal: Proposal) -> Text {
     :away(_) => "Under the absence rule they keep their berth in {fleet}."
     :on_duty | :joined_late => "That isn't an absence, so they stay in {fleet}."
     :middle(_) | :no_racing => "They stay in {fleet}."
+  }
+}
+
+// Each setting that differs from what it was, as it is now.
+pub fn changed_settings(was: Settings, now: Settings) -> List<Text> {
+  before = settings_in_short(was)
+  settings_in_short(now).filter(line => not before.has(line))
+}
+
+fn settings_in_short(settings: Settings) -> List<Text> {
+  Fleet.all.map(fleet => "{fleet.title} berths: {settings.berths.of(fleet)}") + [
+    "Promotion and relegation: {settings.exchange} up and {settings.exchange} down",
+    "Nobody who sailed goes down if fewer than half started: {on_or_off(settings.spares_thin_turnout)}",
+    "Dropped scores: {settings.races_per_drop.map(races => "one for every {races} races") else "none"}",
+    "A disqualification can be dropped: {on_or_off(settings.can_drop_disqualification)}",
+    "Weekends a sailor may miss: {settings.grace.map(grace => "{grace}") else "any number"}",
+  ]
+}
+
+fn on_or_off(is_on: Bool) -> Str {
+  if is_on { "on" } else { "off" }
+}
+
+test "a change to any setting is named" (was: Settings, now: Settings) {
+  for changed in [
+    Settings { ..was, berths: now.berths },
+    Settings { ..was, exchange: now.exchange },
+    Settings { ..was, races_per_drop: now.races_per_drop },
+    Settings { ..was, can_drop_disqualification: now.can_drop_disqualification },
+    Settings { ..was, grace: now.grace },
+    Settings { ..was, spares_thin_turnout: now.spares_thin_turnout },
+  ] {
+    expect changed_settings(was, changed).is_empty() == (changed == was)
   }
 }
 

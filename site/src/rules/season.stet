@@ -237,6 +237,19 @@ pub fn Season.cancel_weekend(edit self) {
   if @can_cancel_weekend() { @weekends.pop() }
 }
 
+// The sailors who were added, moved or taken out since the latest weekend was opened, where opening
+// it again wouldn't do the same. A correction to the weekend just before would.
+pub fn Season.roster_changes(self) -> List<SailorId> {
+  require @weekends.size > 1
+
+  (before, latest) = (@weekends[@last() - 1], @latest())
+  List.filled_by(@sailors.size, sailor => SailorId(sailor)).filter(sailor => {
+    fleet = latest.fleet_of(sailor) else return before.fleet_of(sailor) is not none
+    fleet
+      != if latest.carried.has(sailor) { before.fleet_of(sailor) } else { latest.draw_of(sailor) }
+  })
+}
+
 pub fn Season.add_sailor(edit self, sailor: Sailor, fleet: Fleet) {
   if not @latest().has_room(fleet) { fail Refusal.full(fleet) }
   @sailors.push(sailor)

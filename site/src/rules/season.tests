@@ -98,6 +98,36 @@ test "only a weekend with no results is canceled, and never the first" {
   expect season.weekends.size == 2
 }
 
+test "the changes to a weekend's roster are those that opening it again wouldn't make" {
+  var season = spare_berth_in_gold()
+  move_on(edit season)
+  season.record(0, 0, id('G'), :mark(:retired))
+  expect season.roster_changes() == []
+  season.redraw()
+  season.assign(id('A'), none)
+  season.assign(id('A'), :gold)
+  expect season.roster_changes() == []
+
+  // Across bad ice, a correction's moves would have to be made again.
+  move_on(edit season)
+  season.record(0, 0, id('G'), :mark(:finished))
+  season.redraw()
+  expect letters(season.roster_changes()) == "GH"
+}
+
+test "with no correction, a roster's changes are just where it differs from when it was opened" (
+  seed: Int,
+) {
+  var season = any_season(seed), rng = random.new(seed)
+  move_on(edit season)
+  opened = copy season.latest()
+  for _ in 0..rng.below(8) { chance.change_roster(edit season, edit rng) }
+  for sailor in 0..season.sailors.size {
+    expect season.roster_changes().has(sailor)
+      == (season.latest().fleet_of(sailor) != opened.fleet_of(sailor))
+  }
+}
+
 test "a saved season is read back, unless it names a sailor that it doesn't have" {
   var season = season_of("AB")
   sail(edit season, "BA-")

@@ -1,6 +1,8 @@
 import test_tabs { BrowserTab, css }
+import ../rules/club { Berths, Settings }
 import ../rules/fixtures { move_on }
-import ../rules/shorthand { sail }
+import ../rules/season { Sailor }
+import ../rules/shorthand { id, sail }
 import ./helpers { go_to, go_to_weekend, open_with, pits_of, small_club }
 
 with test_tabs
@@ -82,4 +84,37 @@ test "a weekend can be moved to another lake, or removed while it has no results
   tab.type("Lake", "Lake Pepin")
   tab.click("Save")
   expect tab.texts(css(".weekend-tabs [role=tab]")) == ["Weekend 1 Jan 2 · Lake Pepin"]
+}
+
+test "removing a weekend whose rules or roster were changed asks first, and says what's lost" {
+  (changes_rules, changes_roster) = each((true, false), (false, true), (true, true))
+  var season = small_club(), lost = List<Text>()
+  move_on(edit season)
+  if changes_rules {
+    season.adopt(Settings {
+      berths: Berths { gold: 4, silver: 3, bronze: 3 },
+      exchange: 1,
+      grace: none,
+    })
+
+    lost += ["Gold berths: 4", "Weekends a sailor may miss: any number"]
+  }
+
+  if changes_roster {
+    season.assign(id('A'), none)
+    season.assign(id('D'), :gold)
+    season.add_sailor(Sailor { name: "J" }, :silver)
+    lost += ["A was put in Not racing", "D was put in Gold", "J was put in Silver"]
+  }
+
+  tab = open_with(season)
+  before = tab.stored(:unsent, "season")
+  tab.click("Edit weekend 2")
+  tab.click("Remove this weekend")
+  expect tab.texts(css("dialog li")) == lost
+  tab.click("Keep it")
+  expect tab.stored(:unsent, "season") == before
+  tab.click("Remove this weekend")
+  tab.click("Remove it")
+  expect tab.count(css(".weekend-tabs [role=tab]")) == 1 and tab.count(css("dialog, .toast")) == 0
 }

@@ -3,6 +3,9 @@ import time
 import unicode
 import widgets/dialog
 import ../store
+import ../words
+import ./parts { AskFirst }
+import ./while_unchanged { WhileUnchanged }
 
 pub view OpenWeekend(on.close) {
   live number = store.saved.weekends.size + 1
@@ -37,6 +40,8 @@ pub view OpenWeekend(on.close) {
 }
 
 pub view EditWeekend(on.close) {
+  var is_asking = false
+
   fn save(day: time.Date, lake: Text) {
     at = store.weekend_at
     if store.change(season => season.describe(at, day, lake)) { on.close() }
@@ -58,12 +63,37 @@ pub view EditWeekend(on.close) {
       on.close={on.close()}
     >
       if store.is_latest and store.saved.can_cancel_weekend() {
-        <button type="button" class="danger" on.click={cancel_weekend()}>
+        <button type="button" class="danger" on.click={if losses().is_empty() { cancel_weekend() } else { @is_asking = true }}>
           "Remove this weekend"
         </button>
       }
     </WeekendForm>
   </dialog.Dialog>
+  if @is_asking {
+    <WhileUnchanged subject={(store.saved.last(), store.shown)} on.close={@is_asking = false}>
+      <AskFirst
+        title="Remove weekend {store.weekend_at + 1}?"
+        accept="Remove it"
+        on.accept={cancel_weekend()}
+        on.close={@is_asking = false}
+      >
+        <p>"These changes to its rules and roster would be lost:"</p>
+        <ul>
+          for at, loss in losses() key at { <li>{loss}</li> }
+        </ul>
+      </AskFirst>
+    </WhileUnchanged>
+  }
+}
+
+// What removing the latest weekend would throw away.
+fn losses() -> List<Text> {
+  season = store.saved
+  if not season.can_cancel_weekend() { return [] }
+  (before, latest) = (season.weekends[season.last() - 1], season.latest())
+  words.changed_settings(before.settings, latest.settings) + season.roster_changes().map(sailor => {
+    "{season.name_of(sailor)} was put in {latest.fleet_of(sailor)?.title else "Not racing"}"
+  })
 }
 
 view WeekendForm(
