@@ -12,6 +12,7 @@ import ./views/masthead { Masthead }
 import ./views/roster { Roster }
 import ./views/rulebook { Rulebook }
 import ./views/season_chart { SeasonChart }
+import ./views/unread { UnreadSeasons }
 import ./views/weekends { WeekendStrip }
 
 type Command = undo | redo
@@ -34,11 +35,7 @@ view Page() {
   <div on.keydown={if @listener.press(event, commands) is some(command) { run(command) }}>
     <Masthead/>
     <main>
-      if store.is_unreadable {
-        <p class="alert warning" role="alert">
-          "The season saved in this browser couldn't be read, so this is the example. If you have a downloaded copy, open that."
-        </p>
-      }
+      <UnreadSeasons/>
       <tabs.Panel id="screens">
         match store.screen {
           :board => <WeekendStrip><Board/></WeekendStrip>

@@ -1,4 +1,5 @@
 // The season, which is saved in the browser, and the part of it that's on the screen.
+import json
 import storage
 import extra/undo
 import widgets/toasts
@@ -18,7 +19,38 @@ live slot =
 
 pub live saved = @slot.value
 pub live is_example = @saved.club == example.sample.club
-pub live is_unreadable = @slot.is_unreadable
+
+// A save first copies any text that the slot can't read to "season.unread", or if that's taken to
+// "season.unread.2" and so on.
+var stored = read_stored()
+live other_tabs = storage.watch("season", on.outside_change: @stored = read_stored())
+
+pub live unreadable_now: Text? = if @slot.is_unreadable { @stored.get("season") } else { none }
+
+pub live unread =
+  Set.of(@stored.filter((key, _) => key != "season" or @slot.is_unreadable).values()).keys()
+
+fn read_stored() -> Map<Text, Text> {
+  var texts = Map<Text, Text>()
+  for key in Storage.keys(:unsent) {
+    if key == "season" or key.starts_with("season.unread") {
+      texts[key] = Storage.get(:unsent, key) else continue
+    }
+  }
+
+  texts
+}
+
+// This goes by what's stored now, since another tab may have saved a season in that text's place.
+pub fn discard_unread(text: Str) {
+  for key, found in read_stored() {
+    is_in_use = key == "season" and json.try_decode<Season>(found) is not none
+    if found == text and not is_in_use { _ = Storage.set(:unsent, key, none) }
+  }
+
+  @stored = read_stored()
+  @slot.read_again()
+}
 
 pub table Screen | title: Str {
   board          | "Race board"
@@ -119,6 +151,7 @@ fn restore(version: Version) -> Bool {
   }
 
   @changed_at = version.made_at
+  @stored = read_stored()
   true
 }
 
