@@ -2,7 +2,7 @@
 import ./club { Fleet }
 import ./race { Mark, SailorId }
 import ./season { Season, is_due }
-import ./weekend { had_ice, has_a_starter, is_on_a_sheet }
+import ./weekend { Weekend, had_ice, has_a_starter, is_on_a_sheet }
 
 // Whether a sailor can still be put in the fleet that they're due, or else why not.
 pub type Remedy = can_move | has_raced | weekend_is_over | fleet_has_raced | fleet_is_full
@@ -32,6 +32,15 @@ pub fn shifts_on(season: Season, weekend: Size) -> List<Shift> {
       entry.sailor == shift.sailor
         and entry.fleet == shift.fleet
         and is_due(season, weekend, entry, shift.due)
+    }
+  }
+
+  // It's the same list that a redraw goes by.
+  claim if is_listed {
+    every at, entry in entries {
+      fleet = season.due_fleets(weekend)[at]
+      (fleet == entry.fleet or any shift in result { shift.sailor == entry.sailor })
+        and every shift in result { shift.sailor != entry.sailor or shift.due == fleet }
     }
   }
 
@@ -104,22 +113,24 @@ fn redrawn(season: Season) -> Season {
 
 // The moves that are made are just the ones that were offered.
 pub proof fn offers_are_kept(season: Season) {
-  spec offered = shifts_on(season, season.last())
-  spec after = redrawn(season).latest()
-  claim every shift in offered {
+  claim if shifts_on(season, season.last()) returns offered {
+    if redrawn(season) returns after { are_offers_kept(offered, season.latest(), after.latest()) }
+  }
+}
+
+spec fn are_offers_kept(offered: [Shift], before: Weekend, after: Weekend) -> Bool {
+  (every shift in offered {
     after.fleet_of(shift.sailor) == if shift.remedy == :can_move { shift.due } else { shift.fleet }
-  }
-
-  claim every entry in season.latest().entries {
-    after.fleet_of(entry.sailor) == entry.fleet
-      or any shift in offered { shift.sailor == entry.sailor }
-  }
-
-  claim every shift in offered {
-    if shift.remedy == :fleet_is_full {
-      after.size_of(shift.due) == after.settings.berths.of(shift.due)
+  })
+    and (every entry in before.entries {
+      after.fleet_of(entry.sailor) == entry.fleet
+        or any shift in offered { shift.sailor == entry.sailor }
+    })
+    and every shift in offered {
+      if shift.remedy == :fleet_is_full {
+        after.size_of(shift.due) == after.settings.berths.of(shift.due)
+      }
     }
-  }
 }
 
 // A protest against `sailor` that hasn't been heard.

@@ -6,7 +6,7 @@ import ./weekend { Weekend, had_ice }
 // The weekend whose results a later one's fleets rest on. That's the last before it that had
 // racing, or else the first.
 pub fn source_of(weekends: [Weekend], weekend: Size) -> Size {
-  require 0 < weekend < weekends.size
+  proved require 0 < weekend < weekends.size
   claim result < weekend and (result == 0 or had_ice(weekends[result]))
   claim every between in result + 1..weekend { not had_ice(weekends[between]) }
 
@@ -25,7 +25,7 @@ pub spec fn is_handed_on(run: [Weekend], sailor: SailorId) -> Bool {
 // The fleet that a sailor is owed on the last weekend of `run`, or none if their draw stands, and
 // with it any move by hand. The run starts just after the source, which now proposes `proposed`.
 pub fn owed(run: [Weekend], sailor: SailorId, proposed: Fleet?) -> Fleet? {
-  require not run.is_empty()
+  proved require not run.is_empty()
 
   // The proposal is compared with the first draw, or with the one that a correction has since made.
   claim if is_handed_on(run, sailor) { result == instead_of(run[0].draw_of(sailor), proposed) }
@@ -39,6 +39,10 @@ pub fn owed(run: [Weekend], sailor: SailorId, proposed: Fleet?) -> Fleet? {
 
   var owing: Fleet? = none
   for at, weekend in run {
+    invariant if at > 0 and is_handed_on(run, sailor) {
+      owing == instead_of(run[0].draw_of(sailor), proposed)
+    }
+
     drawn = weekend.draw_of(sailor)
     if at == 0 or (weekend.carried.has(sailor) and proposed is not none) {
       owing = instead_of(drawn, proposed)

@@ -6,7 +6,7 @@ import ./club { Fleet, Settings }
 import ./draws
 import ./promotion { Proposal }
 import ./race { Change, SailorId, is_marked_as_asked, is_placed_as_asked }
-import ./weekend { Entry, Refusal, Weekend, counted_in, has_a_starter }
+import ./weekend { Entry, Refusal, Weekend, keeps_sizes }
 
 pub data Sailor is Json { name: Text, sail: Text = "" }
 
@@ -75,11 +75,7 @@ pub spec fn keeps_results(before: [Weekend], after: [Weekend]) -> Bool {
 
 pub spec fn keeps_scoring_sizes(before: [Weekend], after: [Weekend]) -> Bool {
   every at, weekend in before {
-    every fleet: Fleet {
-      if has_a_starter(weekend, fleet) {
-        at < after.size and counted_in(after[at], fleet) == counted_in(weekend, fleet)
-      }
-    }
+    if at < after.size { keeps_sizes(weekend, after[at]) }
   }
 }
 
@@ -180,6 +176,7 @@ pub spec fn contradicts(proposal: Proposal, entry: Entry) -> Bool {
 
 // Whether `due` is a fleet that the results now allow for an entry of a weekend.
 pub spec fn is_due(season: Season, weekend: Size, entry: Entry, due: Fleet) -> Bool {
+  opaque
   if weekend == 0 or weekend >= season.weekends.size { return due == entry.fleet }
   source = draws.source_of(season.weekends, weekend)
   run = season.weekends[source + 1..weekend + 1]
@@ -212,9 +209,10 @@ pub fn Season.due_fleets(self, weekend: Size) -> List<Fleet> {
   if weekend == 0 { return @weekends[0].entries.map(entry => entry.fleet) }
   source = draws.source_of(@weekends, weekend)
   proposals = @proposals(source)
+  run = @weekends[source + 1..weekend + 1]
   @weekends[weekend].entries.map(entry => {
     proposed = proposals.first_where(it => it.sailor == entry.sailor)?.to
-    draws.owed(@weekends[source + 1..weekend + 1], entry.sailor, proposed) else entry.fleet
+    draws.owed(run, entry.sailor, proposed) else entry.fleet
   })
 }
 
@@ -222,6 +220,21 @@ pub fn Season.due_fleets(self, weekend: Size) -> List<Fleet> {
 pub fn Season.redraw(edit self) {
   claim @weekends.size == old @weekends.size and @weekends[..@last()] == (old @weekends)[..@last()]
   claim @latest().races == (old self).latest().races
+
+  // Just those who can be sent go where they're due, unless that fleet ends up full.
+  spec before = (old self).latest()
+  spec wanted = (old self).due_fleets(old @last())
+  claim @latest().entries.size == before.entries.size and every at, was in before.entries {
+    (now, can_go) = (@latest().entries[at], before.can_send(was.sailor, wanted[at]))
+    now.sailor == was.sailor
+      and if now.fleet == wanted[at] {
+        can_go or now == was
+      } else {
+        now == was
+          and (not can_go
+            or @latest().size_of(wanted[at]) == @latest().settings.berths.of(wanted[at]))
+      }
+  }
 
   if @last() == 0 { return }
   due = @due_fleets(@last())

@@ -181,6 +181,12 @@ pub spec fn counted_in(weekend: Weekend, fleet: Fleet) -> Int {
   })
 }
 
+pub spec fn keeps_sizes(before: Weekend, after: Weekend) -> Bool {
+  every fleet: Fleet {
+    if has_a_starter(before, fleet) { counted_in(after, fleet) == counted_in(before, fleet) }
+  }
+}
+
 // The size that a missed race is scored by. Berths go by `size_of`.
 pub fn Weekend.scoring_size(self, fleet: Fleet) -> Int {
   claim result == counted_in(self, fleet)
@@ -198,11 +204,26 @@ pub fn Weekend.keep_first_rules(edit self) {
   claim @settings == Settings { ..old @settings, spares_thin_turnout: false }
 
   @settings.spares_thin_turnout = false
-  for fleet in Fleet.all { @fix_lineup(fleet) }
+  @lineups = [@lineup_now(:gold), @lineup_now(:silver), @lineup_now(:bronze)]
+  proof counts_its_members(self, :gold)
+  proof counts_its_members(self, :silver)
+  proof counts_its_members(self, :bronze)
 }
 
-fn Weekend.fix_lineup(edit self, fleet: Fleet) {
-  @lineups[Int(fleet)] = if @has_raced(fleet) { @members(fleet) } else { [] }
+proof fn counts_its_members(weekend: Weekend, fleet: Fleet) {
+  spec lineup = weekend.lineups[Int(fleet)]
+
+  require if has_a_starter(weekend, fleet) { lineup == weekend.members(fleet) }
+
+  claim counted_in(weekend, fleet) == weekend.size_of(fleet)
+
+  prove every entry in weekend.entries {
+    if has_a_starter(weekend, fleet) and entry.fleet == fleet { lineup.has(entry.sailor) }
+  }
+}
+
+fn Weekend.lineup_now(self, fleet: Fleet) -> List<SailorId> {
+  if @has_raced(fleet) { @members(fleet) } else { [] }
 }
 
 pub fn Weekend.record(edit self, race: Size, sailor: SailorId, change: Change) {
@@ -233,7 +254,7 @@ pub fn Weekend.record(edit self, race: Size, sailor: SailorId, change: Change) {
   fleet = @fleet_of(sailor) else fail Refusal.not_entered
   had_raced = @has_raced(fleet)
   @races[race].apply(sailor, fleet, change)
-  if @has_raced(fleet) != had_raced { @fix_lineup(fleet) }
+  if @has_raced(fleet) != had_raced { @lineups[Int(fleet)] = @lineup_now(fleet) }
 }
 
 pub fn Weekend.add_race(edit self) {
@@ -251,6 +272,7 @@ pub fn Weekend.remove_race(edit self) {
 
 // A newcomer is seeded last, and a sailor who returns where they were.
 pub fn Weekend.enter(edit self, sailor: SailorId, fleet: Fleet) {
+  claim keeps_sizes(old self, self)
   claim succeeds == (old @fleet_of(sailor) is none and old @has_room(fleet))
   claim if succeeds { @fleet_of(sailor) == fleet } else { @entries == old @entries }
   claim @others_than(sailor) == old @others_than(sailor)
@@ -295,6 +317,7 @@ fn Weekend.free_entry(self, sailor: SailorId) -> Size {
 }
 
 pub fn Weekend.transfer(edit self, sailor: SailorId, fleet: Fleet) {
+  claim keeps_sizes(old self, self)
   claim if succeeds { @fleet_of(sailor) == fleet } else { @entries == old @entries }
 
   // Nobody else moves, and everyone keeps their draw and their seed.
@@ -308,6 +331,7 @@ pub fn Weekend.transfer(edit self, sailor: SailorId, fleet: Fleet) {
 }
 
 pub fn Weekend.withdraw(edit self, sailor: SailorId) {
+  claim keeps_sizes(old self, self)
   claim if succeeds { @fleet_of(sailor) is none } else { @entries == old @entries }
   claim @others_than(sailor) == old @others_than(sailor)
 

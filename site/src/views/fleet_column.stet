@@ -62,18 +62,19 @@ pub view FleetColumn(fleet: Fleet) {
         label="{fleet.title} finishing order"
         class="boats order"
       >
-        view row(boat) { <BoatRow boat={boat} on.record={record(boat.id, value)} on.protest={protest(boat.id)}/> }
+        view row(boat) {
+          <BoatRow boat={boat} on.record={record(boat.id, value)} on.protest={protest(boat.id)}/>
+        }
       </sortable.Column>
       <h3>"In the pits"</h3>
       <sortable.Column board={@board} index={pits} label="{fleet.title} pits" class="boats pits">
-        view row(boat) { <BoatRow boat={boat} on.record={record(boat.id, value)} on.protest={protest(boat.id)}/> }
+        view row(boat) {
+          <BoatRow boat={boat} on.record={record(boat.id, value)} on.protest={protest(boat.id)}/>
+        }
       </sortable.Column>
     }
     if @protested is some(sailor) {
-      <WhileUnchanged
-        subject={details_of(sailor, @lines)}
-        on.close={@protested = none}
-      >
+      <WhileUnchanged subject={details_of(sailor, @lines)} on.close={@protested = none}>
         <ProtestForm sailor={sailor} on.close={@protested = none}/>
       </WhileUnchanged>
     }
@@ -126,10 +127,7 @@ view MarkMenu(boat: Boat, on.record: Change, on.protest) {
   >
     view label() { <Icon name={icons.ellipsis}/> }
     for mark in Mark.all {
-      <menus.RadioItem
-        checked={boat.line?.mark == mark}
-        on.click={on.record(:mark(mark))}
-      >
+      <menus.RadioItem checked={boat.line?.mark == mark} on.click={on.record(:mark(mark))}>
         {mark.title}
       </menus.RadioItem>
     }

@@ -63,7 +63,11 @@ pub view EditWeekend(on.close) {
       on.close={on.close()}
     >
       if store.is_latest and store.saved.can_cancel_weekend() {
-        <button type="button" class="danger" on.click={if losses().is_empty() { cancel_weekend() } else { @is_asking = true }}>
+        <button
+          type="button"
+          class="danger"
+          on.click={if losses().is_empty() { cancel_weekend() } else { @is_asking = true }}
+        >
           "Remove this weekend"
         </button>
       }
