@@ -205,9 +205,11 @@ pub fn Weekend.keep_first_rules(edit self) {
 
   @settings.spares_thin_turnout = false
   @lineups = [@lineup_now(:gold), @lineup_now(:silver), @lineup_now(:bronze)]
-  proof counts_its_members(self, :gold)
-  proof counts_its_members(self, :silver)
-  proof counts_its_members(self, :bronze)
+
+  // With all of its members in its lineup, no fleet has a later arrival.
+  prove every fleet: Fleet { counted_in(self, fleet) == @size_of(fleet) } by {
+    counts_its_members(self, fleet)
+  }
 }
 
 proof fn counts_its_members(weekend: Weekend, fleet: Fleet) {
