@@ -49,7 +49,9 @@ pub view Rulebook() {
       <Note title="Promotion" icon={icons.arrow_down_up} class="promotion">
         <p>{promotion_rule(@settings)}</p>
         if @settings.spares_thin_turnout {
-          <p>"If fewer than half of a fleet start a race, nobody who sailed in it goes down."</p>
+          <p>
+            "If fewer than half of a fleet start any race on a weekend, nobody who sailed in it goes down."
+          </p>
         }
         <p>
           "No fleet is ever overfilled. Sailors who trade places always move, and spare berths go to promotions before relegations. Anyone left without a berth stays put."

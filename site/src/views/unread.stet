@@ -11,7 +11,7 @@ pub view UnreadSeasons() {
         } else {
           "A season that was saved in this browser couldn't be read, and has been set aside."
         }
-        " Its text is kept until you discard it."
+        " The unreadable text is kept until you discard it."
       </p>
       <div class="row">
         <button class="small" on.click={Files.download(File([text], "iceboat-season-unread.txt"))}>
