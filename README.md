@@ -27,7 +27,8 @@ Undo (Ctrl+Z) takes back the last 200 changes, until the page is reloaded or ano
 Download the season now and then, since clearing the browser's data erases it.
 
 The page asks first if erasing a result or changing it to duty would drop an open protest, or if
-removing a blank weekend would drop changes to its rules or roster. It says what would be lost.
+removing a blank weekend would drop changes to its rules or roster. It says what would be lost. A
+correction's moves count as such changes if they were made across bad ice.
 
 If the saved season can't be read, the page shows the example and a warning. That stays, with a
 button that downloads the text as it was stored, until the scorer discards it.
@@ -97,23 +98,27 @@ calls that return. That they do return, and don't panic, is only tested.
 - **Scores.** Each member of a fleet has one row in its standings, with a score from the sheet of
   each race that the fleet sailed. The points are as stated above, and an average loses nothing to
   rounding. Just as many are dropped as the settings allow, and they're the worst that may be.
+- **A fleet's size** is taken at its first start, and counted as stated above. Once the fleet has
+  raced, no change to a season alters it except recording a result.
 - **Order.** Just those who started a race are ranked, by net points and then by the tie breaks in
   order. Every two neighbors with the same net points are listed as a tie, and the step that's said
   to decide it is the first that differs.
 - **Who is due to move** follows from each sailor's own row in those standings, or from the weekends
-  in a row that they've missed, as stated above. First is never a relegation place, and nobody skips
-  a fleet or goes up with no result.
+  in a row that they've missed, as stated above. First is never a relegation place, and no proposal
+  skips a fleet or promotes anyone without a finish. With the switch on, a thin turnout sends down
+  nobody who sailed.
 - **Who does move.** Everyone who is due to does, unless that fleet ends up full, and none is
   overfilled. Trades always happen, and Silver's spare berths go to promotions first. Of two who are
   due the same move, the better goes up first and the worse down first. A new weekend has just the
   proposed fleets, and so does a new season that keeps its sailors.
-- **Corrections.** A sailor who is in a fleet is listed, once, just when the weekend before now
-  proposes one that they weren't drawn in and aren't in. The reason given for staying is true, and
-  the moves that are made are just those that were offered.
+- **Corrections.** A weekend with no racing lists nothing, unless it's the latest. On any other, a
+  sailor who is in a fleet is listed, once, just when the last weekend with racing now proposes one
+  that they weren't drawn in and aren't in. The reason given for staying is true, and the moves that
+  are made are just those that were offered.
 - **Moves by hand.** Moving a sailor to another fleet, or taking them out and putting them straight
   back, moves nobody else and changes nobody's draw or seed.
 - **Protests.** Every open one is listed, with just the sailors whose proposed fleet would change if
-  it were upheld.
+  it were upheld. The changes that count as dropping a protest are just those that lose it unheard.
 - **Races sailed.** No change to a season takes a sailor who has a result out of that weekend's
   fleet. The scorer can still erase a result, use Undo, or replace the whole season.
 
@@ -123,12 +128,19 @@ The proofs stop at these, which are only tested:
 - The seeding that a weekend gets from the one before, and which of two equal scores is dropped.
 - That a sailor gets their draw and seed back when other changes were made while they were out, and
   that the scorer's choice of fleet is turned into the right move.
+- That a change to the roster leaves everyone else's place alone, and the same one of their scores
+  dropped. The results and the size that those come from are proved to stay.
 - After a correction, that sailors can trade places, and who gets the last berth.
-- How a fraction is written, the total before drops, and that a season is read back as it was saved.
+- Remembering that a correction's moves were made across bad ice, and the draw of a sailor who sat
+  out the empty weekend. Also who is listed when their draw changed along the empty weekends, by
+  such a move or by results that were then erased.
+- What removing a weekend would lose.
+- How a fraction is written, the total before drops, and that a season is read back as it was saved,
+  or with the same scores if an earlier version saved it.
 - All that's on the screen: turning a drag by mouse, finger or keys into a change, the wording, the
-  figures, the chart, Undo, files and two tabs at once. Touch is tried on Chromium's emulated touch
-  screen, and not on a phone. If two tabs save within a few milliseconds of each other, one change
-  may be lost.
+  figures, the chart, Undo, asking first, files, an unreadable season and two tabs at once. Touch is
+  tried on Chromium's emulated touch screen, and not on a phone. If two tabs save within a few
+  milliseconds of each other, one change may be lost.
 
 The standings, proposals, corrections and protests are also compared with a slow model
 (model.tests), on made-up seasons with any settings, absences and too few berths (chance.tests).
