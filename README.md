@@ -46,6 +46,11 @@ closes if another tab changes what it was editing.
 5. Once a fleet has raced, adding, moving or taking out a sailor who has no result changes nobody
    else's points or place in it.
 6. Nobody is promoted without a finish.
+7. Championship scores and tie breaks are exact and shown step by step, however long the season.
+8. On any weekend, a ranked sailor scores better in the championship than everyone ranked below them
+   or in a lower fleet, and everyone scored as missing it.
+9. Adding, moving or taking out a sailor who has no result changes nobody else's championship
+   scores.
 
 The brief leaves the rest open, and these settle it. They mostly follow Appendix A of the
 Racing Rules of Sailing, and the numbers in bold are settings.
@@ -84,6 +89,41 @@ Racing Rules of Sailing, and the numbers in bold are settings.
   racing, so a correction still reaches them. A newcomer is seeded last.
 - Settings and fleets can be changed only on the latest weekend. A weekend has up to 12 races, and a
   fleet up to 99 berths.
+
+### The championship
+
+It's one table for the whole club, on which the lowest net wins. It moves nobody between fleets.
+
+- **A weekend counts** once any fleet has raced, and goes by its own berths. Whoever has no ranked
+  weekend isn't listed.
+- **A ranked sailor** scores their place plus the berths of all higher fleets. After a correction,
+  that's still by the fleet that they really sailed in.
+- **An average** goes to an unranked sailor who had duty, or whose fleet didn't race. It's the exact
+  average of all their ranked weekends, dropped ones included. They get at most as many as they have
+  ranked weekends, earliest first. Duty counts even in a race that their fleet didn't sail. Their
+  fleet is the one that they ended the weekend in, even if they were moved there by hand.
+- **Any other weekend is missed,** and scores all three fleets' berths plus one. That includes
+  weekends before joining, in Not racing, or as a late arrival with no result.
+- **Drops.** Each sailor drops their worst weekend for every **3** that count, the earlier of equals
+  first. This one setting covers the whole season, and carries into a new one that keeps its
+  sailors. A season that was saved before there was one gets 3.
+- **Ties** go to the better kept scores, best first, and then back from the last weekend, dropped
+  scores included. Sailors who are still level share the place, in the order that they joined the
+  club, and the following places are skipped.
+- **Protests.** While any is open, the table is provisional. A protest says who would lead if it
+  alone were upheld, just when that would change. Coming to share the lead, or ceasing to, is a
+  change.
+
+### The sheet
+
+- It has the chosen weekend's standings in rank order, its ties, the next fleets, and the
+  championship as if the season had ended with that weekend. It's provisional if a protest of that
+  weekend or an earlier one is open, and lists those.
+- On the latest weekend the next fleets are the proposal, with the reason for each move, and for any
+  that found no berth. Otherwise they're those that the following weekend really has. Each is in
+  order of name.
+- Twelve races or weekends fit across Letter paper. A longer season goes on in another table, twelve
+  weekends at a time.
 
 ## What's proved, and what's only tested
 
