@@ -1,9 +1,9 @@
 // Builds weekends and seasons for tests, from shorthand.
 import time
-import ./club { Fleet, Settings }
+import ./club { Berths, Exchange, Fleet, Settings }
 import ./race { SailorId }
 import ./season { Sailor, Season }
-import ./shorthand { changes_in, id }
+import ./shorthand { changes_in, id, sail }
 import ./weekend { Weekend }
 
 pub fn january(day: Int) -> time.Date {
@@ -51,3 +51,20 @@ pub fn season_of(fleets: Str, settings: Settings = Settings {}) -> Season {
 pub fn move_on(edit season: Season) {
   season.open_weekend(january(2 + 7 * (season.weekends.size % 5)), "Lake Monona")
 }
+
+// Three full fleets of three, after a weekend of one race for each of `orders`.
+pub fn club_after(orders: [Str], exchange: Exchange = 1) -> Season {
+  berths = Berths { gold: 3, silver: 3, bronze: 3 }
+  var season = season_of("ABC DEF GHI", settings: Settings { berths, exchange })
+  for at, order in orders {
+    if at > 0 { move_on(edit season) }
+    sail(edit season, order)
+  }
+
+  season
+}
+
+pub fn two_weekends() -> Season { club_after(["ABC DEF GHI", "DAB CGE FH"]) }
+
+// Those two, then one with no ice, and one on which only Gold raced.
+pub fn four_weekends() -> Season { club_after(["ABC DEF GHI", "DAB CGE FH", "", "CDA"]) }

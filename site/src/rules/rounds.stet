@@ -1,0 +1,99 @@
+// The weekends that count for the championship, and how each of them went for each sailor.
+import ./club { Berths, Fleet }
+import ./race { SailorId }
+import ./standings { Standings }
+import ./weekend { Weekend, had_ice, has_a_starter, is_on_a_sheet }
+
+pub type Outing =
+  | ranked(fleet: Fleet, place: Int)
+  | on_duty(Fleet)
+  | no_racing(Fleet)
+  | no_result(Fleet)
+  | in_no_fleet
+
+pub fn Outing.is_ranked(self) -> Bool { self is :ranked(_, _) }
+
+pub fn Outing.is_excused(self) -> Bool { self is :on_duty(_) | :no_racing(_) }
+
+// `weekend` is the position in the season, and `outings` has one for each of the club's sailors.
+pub data Round { weekend: Size, berths: Berths, outings: List<Outing> }
+
+// Whether `outing` is what a weekend's own fleets and standings say of a sailor.
+pub spec fn is_outing(outing: Outing, weekend: Weekend, sailor: SailorId) -> Bool {
+  opaque
+  fleet = weekend.fleet_of(sailor) else return outing is :in_no_fleet
+  at = standings.of(weekend, fleet).ranked.find_where(row => row.card.sailor == sailor)
+  if at is some(row) {
+    return outing is :ranked(said, place) and said == fleet and place == row + 1
+  }
+
+  if is_on_a_sheet(weekend, sailor) { return outing == :on_duty(fleet) }
+  if has_a_starter(weekend, fleet) {
+    outing == :no_result(fleet)
+  } else {
+    outing == :no_racing(fleet)
+  }
+}
+
+fn outing_of(weekend: Weekend, tables: [Standings], sailor: SailorId) -> Outing {
+  fleet = weekend.fleet_of(sailor) else return :in_no_fleet
+  if tables[Int(fleet)].position_of(sailor) is some(at) { return :ranked(fleet, at + 1) }
+
+  // A result that isn't a start is a turn of duty.
+  if weekend.has_result(sailor) { return :on_duty(fleet) }
+  if weekend.has_raced(fleet) { :no_result(fleet) } else { :no_racing(fleet) }
+}
+
+pub fn round_of(weekend: Weekend, at: Size, sailors: Size) -> Round {
+  claim result.weekend == at and result.berths == weekend.settings.berths
+  claim result.outings.size == sailors
+  claim every sailor, outing in result.outings { is_outing(outing, weekend, sailor) }
+
+  tables = Fleet.all.map(fleet => standings.of(weekend, fleet))
+  outings = List.filled_by(sailors, sailor => outing_of(weekend, tables, sailor))
+  Round { weekend: at, berths: weekend.settings.berths, outings }
+}
+
+pub fn of(weekends: [Weekend], sailors: Size) -> List<Round> {
+  // A weekend counts once any fleet has raced.
+  claim result.map(round => Int(round.weekend))
+    == range_list(0, weekends.size).filter(at => had_ice(weekends[at]))
+  claim every round in result {
+    round.weekend < weekends.size
+      and round == round_of(weekends[round.weekend], round.weekend, sailors)
+  }
+
+  var counted = List<Round>()
+  for at, weekend in weekends {
+    if weekend.had_racing() { counted.push(round_of(weekend, at, sailors)) }
+  }
+
+  counted
+}
+
+pub fn berths_above(fleet: Fleet, berths: Berths) -> Int {
+  match fleet {
+    :gold => 0
+    :silver => berths.gold
+    :bronze => berths.gold + berths.silver
+  }
+}
+
+pub spec fn charge(outing: Outing, berths: Berths) -> Int {
+  match outing {
+    :ranked(:gold, place) => place
+    :ranked(:silver, place) => place + berths.gold
+    :ranked(:bronze, place) => place + berths.gold + berths.silver
+    else => berths.gold + berths.silver + berths.bronze + 1
+  }
+}
+
+// The whole points for an outing, unless it's given an average.
+pub fn cost(outing: Outing, berths: Berths) -> Int {
+  claim result == charge(outing, berths)
+
+  match outing {
+    :ranked(fleet, place) => place + berths_above(fleet, berths)
+    else => berths_above(:bronze, berths) + berths.bronze + 1
+  }
+}
