@@ -1,6 +1,6 @@
 // Points, held exactly. An average may be a fraction, and rounding one could make or break a tie.
 
-// Points are counted in parts, of which `one` make a point.
+// Points are counted in parts. Within a weekend, `one` of them make a point.
 pub type Points = Int
 
 // This is the least number that every count of races, from 1 to 12, divides.
@@ -18,12 +18,12 @@ pub fn average(counts: [Int]) -> Points {
   counts.sum() * (one / counts.size)
 }
 
-// Writes points as "7", or as a mixed number such as "2 1/3".
-pub fn show(points: Points) -> Text {
-  (units, rest) = (points / one, points % one)
+// Writes points as "7", or as a mixed number such as "2 1/3", where `parts` make a point.
+pub fn show(points: Points, parts: Int = one) -> Text {
+  (units, rest) = (points / parts, points % parts)
   if rest == 0 { return "{units}" }
-  common = common_divisor(rest, one)
-  "{units} {rest / common}/{one / common}"
+  common = common_divisor(rest, parts)
+  "{units} {rest / common}/{parts / common}"
 }
 
 fn common_divisor(a: Int, b: Int) -> Int {
@@ -35,6 +35,7 @@ expect show(average([1, 2, 4])) == "2 1/3"
 expect show(average([1, 2, 4]) * 3) == "7"
 expect show(average([1, 2, 3, 4])) == "2 1/2"
 expect show(average([2, 2, 2, 2, 2, 2, 2, 2, 2, 2, 3])) == "2 1/11"
+expect show(28, parts: 26) == "1 1/13"
 
 test "what's shown is the exact value, in its lowest terms" (total: u16) {
   for races in 1..=12 {

@@ -18,6 +18,9 @@ pub fn Outing.is_excused(self) -> Bool { self is :on_duty(_) | :no_racing(_) }
 // `weekend` is the position in the season, and `outings` has one for each of the club's sailors.
 pub data Round { weekend: Size, berths: Berths, outings: List<Outing> }
 
+// Someone who isn't in the club's list was in no fleet.
+pub fn Round.outing_of(self, sailor: SailorId) -> Outing { @outings.get(sailor) else :in_no_fleet }
+
 // Whether `outing` is what a weekend's own fleets and standings say of a sailor.
 pub spec fn is_outing(outing: Outing, weekend: Weekend, sailor: SailorId) -> Bool {
   opaque
@@ -35,7 +38,7 @@ pub spec fn is_outing(outing: Outing, weekend: Weekend, sailor: SailorId) -> Boo
   }
 }
 
-fn outing_of(weekend: Weekend, tables: [Standings], sailor: SailorId) -> Outing {
+fn judge(weekend: Weekend, tables: [Standings], sailor: SailorId) -> Outing {
   fleet = weekend.fleet_of(sailor) else return :in_no_fleet
   if tables[Int(fleet)].position_of(sailor) is some(at) { return :ranked(fleet, at + 1) }
 
@@ -50,7 +53,7 @@ pub fn round_of(weekend: Weekend, at: Size, sailors: Size) -> Round {
   claim every sailor, outing in result.outings { is_outing(outing, weekend, sailor) }
 
   tables = Fleet.all.map(fleet => standings.of(weekend, fleet))
-  outings = List.filled_by(sailors, sailor => outing_of(weekend, tables, sailor))
+  outings = List.filled_by(sailors, sailor => judge(weekend, tables, sailor))
   Round { weekend: at, berths: weekend.settings.berths, outings }
 }
 

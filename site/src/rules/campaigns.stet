@@ -1,0 +1,173 @@
+// One sailor's scores in the championship. As in scoring.stet, the spec functions state the rules
+// for the claims, and call none of the code that they judge.
+import ./club { DropInterval }
+import ./points { Points }
+import ./race { SailorId }
+import ./rounds { Outing, Round, charge }
+import ./standings { Merit }
+
+pub data Score {
+  weekend: Size,
+  outing: Outing,
+  is_average: Bool,
+  points: Points,
+  is_dropped: Bool = false,
+}
+
+// A season has no limit on its length, so no one size of part would hold every average. Each
+// sailor's point has `parts`, one for each of their ranked weekends.
+pub data Campaign { sailor: SailorId, parts: Int, scores: List<Score> } where parts >= 1
+
+pub spec fn ranked_charges(counted: [Round], sailor: SailorId) -> [Int] {
+  counted
+    .filter(round => round.outing_of(sailor) is :ranked(_, _))
+    .map(round => charge(round.outing_of(sailor), round.berths))
+}
+
+// The whole points of each ranked weekend, which are what an average is taken over.
+pub fn ranked_costs(counted: [Round], sailor: SailorId) -> List<Int> {
+  claim result == ranked_charges(counted, sailor)
+
+  var costs = List<Int>()
+  for round in counted {
+    outing = round.outing_of(sailor)
+    if outing.is_ranked() { costs.push(rounds.cost(outing, round.berths)) }
+  }
+
+  costs
+}
+
+// Whether a sailor has the right score for each round. An average is the sum of the ranked weekends
+// over their number, so in that many parts it's just the sum.
+pub spec fn are_scores_right(scores: [Score], counted: [Round], sailor: SailorId) -> Bool {
+  ranked = ranked_charges(counted, sailor)
+  scores.size == counted.size and every at, score in scores {
+    earlier = counted[..at].count(it => it.outing_of(sailor) is :on_duty(_) | :no_racing(_))
+    score.weekend == counted[at].weekend
+      and score.outing == counted[at].outing_of(sailor)
+      and score.is_average
+        == (score.outing is :on_duty(_) | :no_racing(_) and earlier < ranked.size)
+      and score.points
+        == if score.is_average {
+          ranked.sum()
+        } else {
+          charge(score.outing, counted[at].berths) * ranked.size
+        }
+  }
+}
+
+fn scores_of(counted: [Round], sailor: SailorId, ranked: [Int]) -> List<Score> {
+  proved require ranked == ranked_charges(counted, sailor)
+  claim are_scores_right(result, counted, sailor)
+  claim every score in result { not score.is_dropped }
+
+  sum = ranked.sum()
+  var scores = List<Score>(), excused = 0
+  for round in counted {
+    outing = round.outing_of(sailor)
+    is_average = outing.is_excused() and excused < ranked.size
+    scores.push(Score {
+      weekend: round.weekend,
+      outing,
+      is_average,
+      points: if is_average { sum } else { rounds.cost(outing, round.berths) * ranked.size },
+    })
+
+    if outing.is_excused() { excused += 1 }
+  }
+
+  scores
+}
+
+pub fn drops_allowed(weekends: Size, interval: DropInterval?) -> Size {
+  weekends / (interval else return 0)
+}
+
+// Whether just the right number of scores are dropped, and those are the worst.
+pub spec fn are_drops_right(scores: [Score], interval: DropInterval?) -> Bool {
+  earned = if interval is some(weekends) { scores.size / weekends } else { 0 }
+  scores.count(score => score.is_dropped) == earned and are_worst_dropped(scores)
+}
+
+// Of equal scores, the earliest goes first.
+spec fn are_worst_dropped(scores: [Score]) -> Bool {
+  every i, gone in scores {
+    every j, kept in scores {
+      if gone.is_dropped and not kept.is_dropped {
+        kept.points < gone.points or (kept.points == gone.points and i < j)
+      }
+    }
+  }
+}
+
+fn drop_worst(edit scores: List<Score>, interval: DropInterval?) {
+  proved require every score in scores { not score.is_dropped }
+  claim scores.size == old scores.size
+  claim every at, score in scores {
+    score == Score { ..(old scores)[at], is_dropped: score.is_dropped }
+  }
+
+  claim are_drops_right(scores, interval)
+
+  for _ in 0..drops_allowed(scores.size, interval) {
+    worst = worst_kept(scores) else panic("at most half are dropped")
+    scores[worst].is_dropped = true
+  }
+}
+
+fn worst_kept(scores: [Score]) -> Size? {
+  var worst: Size? = none
+  for at, score in scores {
+    if score.is_dropped or (worst is some(other) and scores[other].points >= score.points) {
+      continue
+    }
+
+    worst = at
+  }
+
+  worst
+}
+
+pub spec fn is_campaign(campaign: Campaign, counted: [Round], interval: DropInterval?) -> Bool {
+  opaque
+  campaign.parts == ranked_charges(counted, campaign.sailor).size
+    and are_scores_right(campaign.scores, counted, campaign.sailor)
+    and are_drops_right(campaign.scores, interval)
+}
+
+// Returns none for a sailor who has no ranked weekend.
+pub fn of(counted: [Round], sailor: SailorId, interval: DropInterval?) -> Campaign? {
+  claim (result is none) == every round in counted { round.outing_of(sailor) is not :ranked(_, _) }
+  claim if result is some(it) { it.sailor == sailor and is_campaign(it, counted, interval) }
+
+  ranked = ranked_costs(counted, sailor)
+  if ranked.is_empty() { return none }
+  var scores = scores_of(counted, sailor, ranked)
+  drop_worst(edit scores, interval)
+  Campaign { sailor, parts: ranked.size, scores }
+}
+
+pub fn Campaign.kept(self) -> List<Points> {
+  @scores.filter(score => not score.is_dropped).map(score => score.points)
+}
+
+pub spec fn is_merit_of(merit: Merit, campaign: Campaign) -> Bool {
+  opaque
+  kept = campaign.scores.filter(score => not score.is_dropped).map(score => score.points)
+  merit.net == kept.sum()
+    and is_permutation(merit.best_first, kept)
+    and merit.best_first.is_sorted()
+    and merit.latest_first == campaign.scores.map(score => score.points).reversed()
+}
+
+// This is in the sailor's own parts. The championship has no seeding, so everyone's is the same.
+pub fn Campaign.merit(self) -> Merit {
+  claim is_merit_of(result, self)
+
+  Merit {
+    net: @kept().sum(),
+    best_first: @kept().sorted(),
+    latest_first: @scores.map(score => score.points).reversed(),
+    seed: 0,
+  }
+}
