@@ -2,7 +2,7 @@
 // but fleets and settings only on the latest.
 import json { Json }
 import time
-import ./club { Fleet, Settings }
+import ./club { DropInterval, Fleet, Settings }
 import ./draws
 import ./promotion { Proposal }
 import ./race { Change, SailorId, is_marked_as_asked, is_placed_as_asked }
@@ -14,6 +14,8 @@ pub type Season {
   pub club: Text,
   pub readonly sailors: List<Sailor>,
   pub readonly weekends: List<Weekend>,
+  // The championship drops one weekend for each of this many that count. With none, it keeps all.
+  pub weekends_per_drop: DropInterval? = 3,
 } where weekends.size >= 1
   // allow(slow-guard): This reads each entry once.
   claim every weekend in @weekends {
@@ -288,10 +290,11 @@ pub fn Season.carried_over(self, club: Str, day: time.Date, lake: Str) -> Season
   claim result.sailors == @sailors and result.weekends.size == 1
   claim is_permutation(result.latest().entries, @proposals(@last()).map(entry_for))
   claim result.latest().settings == @latest().settings and result.latest().is_blank()
+  claim result.weekends_per_drop == @weekends_per_drop
 
   seeded = promotion.in_seeding_order(@proposals(@last()))
   first = @latest().followed_by(day, lake, seeded.map(entry_for))
-  Season { club, sailors: @sailors, weekends: [first] }
+  Season { club, sailors: @sailors, weekends: [first], weekends_per_drop: @weekends_per_drop }
 }
 
 pub fn Season.adopt(edit self, settings: Settings) { @weekends[@last()].adopt(settings) }

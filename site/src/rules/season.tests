@@ -245,3 +245,18 @@ test "a season that was saved with no lineups keeps its scores, and spares no th
   season.assign(id('C'), none)
   expect gold_of(json.decode<Season>(json.encode(season))) == "B 3, A 8; A down"
 }
+
+test "a season that was saved before the championship drops one weekend in three" {
+  before_the_championship = json.encode(season_of("AB")).replace(`,"weekends_per_drop":3`, "")
+  for saved in [first_releases_file, before_lineups, before_the_championship] {
+    expect not saved.contains("weekends_per_drop")
+    expect json.decode<Season>(saved).weekends_per_drop == 3
+  }
+}
+
+test "the championship's drops are saved, and carry into a new season" (interval: DropInterval?) {
+  var season = season_of("AB")
+  season.weekends_per_drop = interval
+  next = season.carried_over("Next Club", january(2), "Lake Monona")
+  expect json.decode<Season>(json.encode(next)).weekends_per_drop == interval
+}

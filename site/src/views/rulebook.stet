@@ -1,6 +1,6 @@
 // The club's rules in words, as its settings have them, beside the form that changes those.
 import icons
-import ../rules/club { Settings }
+import ../rules/club { DropInterval, Settings }
 import ../store
 import ./parts { Note }
 import ./settings_form { SettingsForm }
@@ -12,16 +12,17 @@ pub view Rulebook() {
     <hgroup>
       <h2>"Club rules"</h2>
       <p>
-        "These apply from weekend {store.saved.weekends.size} on. Earlier weekends keep the rules that they were sailed under."
+        "These apply from weekend {store.saved.weekends.size} on. Earlier weekends keep the rules that they were sailed under, but the championship's drops cover the whole season."
       </p>
     </hgroup>
   </header>
   <div class="rulebook">
     // The key starts the form over if its settings change under it, as they do at an Undo.
     <SettingsForm
-      key={(store.saved.club, @settings)}
+      key={(store.saved.club, @settings, store.saved.weekends_per_drop)}
       club_name={store.saved.club}
       saved={@settings}
+      saved_interval={store.saved.weekends_per_drop}
     />
     <div class="articles">
       <Note title="Scoring" icon={icons.calculator} class="scoring">
@@ -65,6 +66,17 @@ pub view Rulebook() {
           "The move can still be made on the latest weekend, if the sailor has no result yet and their new fleet has a berth and hasn't begun racing. A correction passes through any weekends on which no fleet raced."
         </p>
       </Note>
+      <Note title="Championship" icon={icons.trophy} class="championship">
+        <p>
+          "A weekend counts once any fleet has raced. A ranked sailor scores their place plus the berths of all higher fleets, and the lowest net wins. {championship_rule(store.saved.weekends_per_drop)}"
+        </p>
+        <p>
+          "An unranked sailor who had duty, or whose fleet didn't race, scores the exact average of their ranked weekends, at most once for each of those. Any other weekend is missed, and scores all three fleets' berths plus one."
+        </p>
+        <p>
+          "Ties go to the better kept scores, and then back from the last weekend. Sailors who are still level share the place."
+        </p>
+      </Note>
     </div>
   </div>
 }
@@ -73,6 +85,11 @@ fn dropping_rule(settings: Settings) -> Text {
   races = settings.races_per_drop else return "Every race counts."
   ending = if settings.can_drop_disqualification { "even" } else { "but never" }
   "For every {races} races, a sailor drops their worst score, {ending} a disqualification."
+}
+
+fn championship_rule(interval: DropInterval?) -> Text {
+  weekends = interval else return "No weekend is dropped."
+  "For every {weekends} weekends that count, a sailor drops their worst."
 }
 
 fn absence_rule(settings: Settings) -> Text {

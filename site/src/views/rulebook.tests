@@ -94,3 +94,13 @@ test "whoever a thin turnout spares is told both numbers, until the switch is tu
   go_to(tab, "Next fleets")
   expect tab.texts(css(".silver li")) == ["C 3rd in Gold Down to Silver"]
 }
+
+test "the championship's drops are saved by themselves, and the form follows an Undo" {
+  tab = rules_on_second_weekend()
+  tab.type("Championship drops", "None")
+  tab.click("Save the rules")
+  expect tab.has_text(css(".championship"), "No weekend is dropped.")
+  tab.click("Undo")
+  expect tab.has_text(css(".championship"), "For every 3 weekends that count")
+  expect tab.is_disabled("Save the rules")
+}

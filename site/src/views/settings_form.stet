@@ -4,12 +4,13 @@ import widgets/toasts
 import ../rules/club { BerthCount, Berths, DropInterval, Grace, Settings }
 import ../store
 
-pub view SettingsForm(club_name: Str, saved: Settings) {
+pub view SettingsForm(club_name: Str, saved: Settings, saved_interval: DropInterval?) {
   var name: Text = club_name
   var gold: BerthCount? = saved.berths.gold
   var silver: BerthCount? = saved.berths.silver
   var bronze: BerthCount? = saved.berths.bronze
   var rest = saved
+  var weekends_per_drop = saved_interval
 
   fn entered() -> Settings? {
     Settings {
@@ -20,13 +21,14 @@ pub view SettingsForm(club_name: Str, saved: Settings) {
 
   live title = unicode.trim(@name)
   live can_save =
-    not @title.is_empty() and entered() is some(new) and (new != saved or @title != club_name)
+    not @title.is_empty() and entered() is some(new) and (new != saved or @title != club_name or @weekends_per_drop != saved_interval)
 
   fn save() {
-    (settings, new_name) = (entered() else return, Text(@title))
+    (settings, new_name, interval) = (entered() else return, Text(@title), @weekends_per_drop)
     is_saved = store.change(season => {
       season.adopt(settings)
       season.club = new_name
+      season.weekends_per_drop = interval
     })
 
     if is_saved { toasts.show("The rules are saved.", kind: :success) }
@@ -74,6 +76,15 @@ pub view SettingsForm(club_name: Str, saved: Settings) {
         <option value="0">"None"</option>
         for weekends in 1..=5 { <option value="{weekends}">"{weekends} in a row"</option> }
         <option value="">"Any number"</option>
+      </select>
+    </label>
+    <label>
+      "Championship drops"
+      <select value={edit @weekends_per_drop}>
+        <option value="">"None"</option>
+        for weekends in 2..=12 {
+          <option value="{weekends}">"One for every {weekends} weekends"</option>
+        }
       </select>
     </label>
     <footer><button class="primary" disabled={not @can_save}>"Save the rules"</button></footer>
