@@ -1,5 +1,8 @@
-import ./club { Berths, Settings }
+import random
+import ./chance { any_season }
+import ./club { Berths, Fleet, Settings }
 import ./fixtures { club_after, four_weekends, two_weekends }
+import ./model
 import ./season { Sailor }
 import ./shorthand { id }
 
@@ -55,3 +58,125 @@ test "an average of thirteen weekends is exact" {
 }
 
 test "a season with no racing has an empty table" { expect table_of(club_after(["A*", ""])) == [] }
+
+fn check_against_the_model(season: Season) {
+  rows = table_of(season)
+  expected = model.championship(season.weekends, season.sailors.size, season.weekends_per_drop)
+  expect rows.map(row => (Int(row.sailor()), row.place))
+    == expected.map(it => (it.sailor, it.place))
+  common = model.common_parts(season.weekends)
+  for at, placing in expected {
+    Contender { campaign, merit } = rows[at].contender
+    expect campaign.scores.map(it => common.mul_int(it.points))
+      == placing.all.map(it => it.mul_int(campaign.parts))
+    expect common.mul_int(merit.net) == model.net_of(placing).mul_int(campaign.parts)
+    for round, score in campaign.scores { expect score.is_dropped == placing.dropped.has(round) }
+  }
+}
+
+// Three sailors who are so often on duty that they may end level, as a whole club hardly ever does.
+fn close_season(seed: Int) -> Season {
+  var rng = random.new(seed), orders = List<Text>(), sailors: List<Text> = ["A", "B", "C"]
+  for _ in 0..2 + rng.below(5) {
+    rng.shuffle(edit sailors)
+    var order = ""
+    for sailor in sailors {
+      order += if rng.chance(0.5) { "{sailor}*" } else { sailor }
+    }
+
+    orders.push(order)
+  }
+
+  club_after(orders.map(it => it[..]), exchange: 0)
+}
+
+test "any season has the model's table" (seed: Int, interval: DropInterval?) {
+  var seasons = [any_season(seed), close_season(seed)], rng = random.new(seed)
+  for edit season in seasons {
+    season.weekends_per_drop = interval
+    check_against_the_model(season)
+    for _ in 0..5 { chance.correct(edit season, edit rng) }
+    check_against_the_model(season)
+  }
+}
+
+test "the made-up seasons reach fractions, spent averages and each step of a tie break" {
+  var scores = List<(campaigns.Score, Int)>(), steps = List<Text>()
+  for seed in 0..300 {
+    rows = table_of(if seed % 2 == 0 { any_season(seed) } else { close_season(seed) })
+    for row in rows {
+      scores += row.contender.campaign.scores.map(it => (it, row.contender.campaign.parts))
+    }
+
+    for tie in ties(rows) {
+      (a, b) = (tie.ahead.contender, tie.behind.contender)
+      decider = standings.decider(a.merit_beside(b), b.merit_beside(a))
+      expect (decider is :seeding) == (tie.ahead.place == tie.behind.place)
+      steps.push(match decider {
+        :net => "net"
+        :best_scores(_) => "best"
+        :latest_race(_) => "latest"
+        :seeding => "level"
+      })
+    }
+  }
+
+  expect scores.count(((score, parts)) => score.points % parts != 0) >= 5
+  expect scores.count(((score, _)) => score.outing.is_excused() and not score.is_average) >= 5
+  for step in ["best", "latest", "level"] { expect steps.count(it => it == step) >= 3 }
+  expect not steps.has("net")
+}
+
+test "a season is exact even if no Int could hold a common denominator for its averages" {
+  // Each sailor is ranked on a different prime number of weekends, and on duty after that.
+  primes = [163, 157, 151, 149, 139, 137, 131, 127, 113]
+  orders = List.filled_by(primes[0], weekend => {
+    List
+      .filled_by(9, at => (at + weekend) % 9)
+      .map(it => "{Char(u8(65 + it))}{if weekend < primes[it] { "" } else { "*" }}")
+      .join("")
+  })
+
+  check_against_the_model(club_after(orders.map(it => it[..]), exchange: 0))
+}
+
+test "a ranked sailor scores better than those below them, in a lower fleet or missing" (
+  seed: Int,
+) {
+  season = any_season(seed)
+  rows = table_of(season)
+  for at, round in rounds_of(season) {
+    scored = Map.of(rows, row => {
+      campaign = row.contender.campaign
+      (
+        Int(row.sailor()),
+        (campaign.scores[at].points / campaign.parts, campaign.scores[at].is_average),
+      )
+    })
+
+    order = Fleet.all
+      .flat_map(it => model.ranking(season.weekends[round.weekend], it))
+      .map(it => it.sailor)
+    for place, sailor in order {
+      for other, (theirs, is_average) in scored {
+        if not is_average and not order[..place + 1].has(other) { expect scored[sailor].0 < theirs }
+      }
+    }
+  }
+}
+
+test "a change to the roster alters the scores of nobody whose fleet it leaves alone" (seed: Int) {
+  var season = any_season(seed), rng = random.new(seed)
+  for _ in 0..10 {
+    chance.correct(edit season, edit rng)
+    (before, was) = (table_of(season), copy season.latest())
+    if rng.chance(0.2) { season.redraw() } else { chance.change_roster(edit season, edit rng) }
+    after = table_of(season)
+    expect after.size == before.size
+    for row in before {
+      if season.latest().fleet_of(row.sailor()) == was.fleet_of(row.sailor()) {
+        expect after.any(it => it.contender == row.contender)
+      }
+    }
+  }
+}

@@ -1,5 +1,6 @@
 // A slow, plain model of the rules in README.md. It reads a weekend's fields, and calls none of the
 // code that it's compared with.
+import big { Integer }
 import ./club { Fleet }
 import ./race { Mark }
 import ./weekend { Weekend }
@@ -164,4 +165,85 @@ pub fn next_fleets(weekends: [Weekend]) -> Map<Int, Fleet> {
   }
 
   fleets
+}
+
+// A sailor's line of the championship. Its points are over one huge denominator, `common_parts`.
+pub data Placing {
+  sailor: Int,
+  place: Int,
+  all: List<Integer>,
+  dropped: List<Int>,
+  kept: List<Integer>,
+}
+
+pub fn common_parts(weekends: [Weekend]) -> Integer {
+  var product = Integer.from_int(1)
+  for count in 1..=weekends.size { product = product.mul_int(count) }
+  product
+}
+
+pub fn net_of(placing: Placing) -> Integer {
+  var sum = Integer.from_int(0)
+  for score in placing.kept { sum = sum.add(score) }
+  sum
+}
+
+// The points of each ranked sailor on a weekend, and those for missing it.
+fn trophy_points(weekend: Weekend) -> (Map<Int, Int>, Int) {
+  berths = weekend.settings.berths
+  var scored = Map<Int, Int>(), above = 0
+  for fleet, room in [berths.gold, berths.silver, berths.bronze] {
+    for at, it in ranking(weekend, Fleet.all[fleet]) { scored[it.sailor] = above + at + 1 }
+    above += room
+  }
+
+  (scored, above + 1)
+}
+
+fn has_an_excuse(weekend: Weekend, sailor: Int) -> Bool {
+  lines = weekend.races.flat_map(race => race.lines)
+  lines.any(line => line.sailor == sailor and line.mark == :excused)
+    or Fleet.all.any(
+      fleet => members(weekend, fleet).has(sailor) and ranking(weekend, fleet).is_empty()
+    )
+}
+
+fn outscores(a: Placing, b: Placing) -> Bool {
+  (mine, theirs) =
+    ([net_of(a)] + a.kept + a.all.reversed(), [net_of(b)] + b.kept + b.all.reversed())
+  for at, score in mine {
+    if score != theirs[at] { return score.compare(theirs[at]) < 0 }
+  }
+
+  false
+}
+
+pub fn championship(weekends: [Weekend], sailors: Int, weekends_per_drop: Int?) -> List<Placing> {
+  counted = weekends.filter(had_racing)
+  (sheets, parts) = (counted.map(trophy_points), common_parts(weekends))
+  drops = if weekends_per_drop is some(interval) { counted.size / interval } else { 0 }
+  var placings = List<Placing>()
+  for sailor in 0..sailors {
+    ranked = sheets.filter_map(sheet => Int(try sheet.0.get(sailor)))
+    share = parts.div_rem_floor(Integer.from_int(ranked.size)) else continue
+    var all = List<Integer>(), averages_left = Int(ranked.size)
+    for at, (scored, for_missing) in sheets {
+      if not scored.has(sailor) and averages_left > 0 and has_an_excuse(counted[at], sailor) {
+        averages_left -= 1
+        all.push(share.quotient.mul_int(ranked.sum()))
+      } else {
+        all.push(parts.mul_int(scored.get(sailor) else for_missing))
+      }
+    }
+
+    worst_first = List
+      .filled_by(all.size, at => Int(at))
+      .sorted_by(at => all.count(it => it.compare(all[at]) > 0))
+    kept = worst_first[drops..].reversed().map(at => all[at])
+    placings.push(Placing { sailor, place: 0, all, dropped: worst_first[..drops].sorted(), kept })
+  }
+
+  placings
+    .map(it => Placing { ..it, place: 1 + placings.count(other => outscores(other, it)) })
+    .sorted_by(it => it.place)
 }

@@ -20,8 +20,9 @@ pub view SettingsForm(club_name: Str, saved: Settings, saved_interval: DropInter
   }
 
   live title = unicode.trim(@name)
-  live can_save =
-    not @title.is_empty() and entered() is some(new) and (new != saved or @title != club_name or @weekends_per_drop != saved_interval)
+  live can_save = not @title.is_empty()
+    and entered() is some(new)
+    and (new != saved or @title != club_name or @weekends_per_drop != saved_interval)
 
   fn save() {
     (settings, new_name, interval) = (entered() else return, Text(@title), @weekends_per_drop)
