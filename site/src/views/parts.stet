@@ -21,12 +21,32 @@ pub view SailorName(sailor: SailorId) {
 }
 
 // Points, with any fraction set smaller so that "2 1/3" can't be misread as two numbers.
-pub view Figure(value: Points) {
-  shown = points.show(value)
+pub view Figure(value: Points, parts: Int = points.one) {
+  shown = points.show(value, parts: parts)
   (units, fraction) = shown.cut(' ')
 
   "{units}"
   if fraction is some(part) { <span class="fraction">" {part}"</span> }
+}
+
+// A score as a table has it, after any code, and in brackets if it's dropped.
+pub view ScoreCell(value: Points, code: Str, is_dropped: Bool, parts: Int = points.one) {
+  <span class.dropped={is_dropped}>
+    if is_dropped { "(" }
+    if not code.is_empty() { <small class="code">"{code} "</small> }
+    <Figure value={value} parts={parts}/>
+    if is_dropped { ")" }
+  </span>
+}
+
+// The start of a table's row: a place, and a name that can be picked.
+pub view Entrant(place: Int?, name: Str, on.pick) {
+  <div class="entrant">
+    <div class="place">
+      if place is some(number) { <b>"{number}"</b> } else { "–" }
+    </div>
+    <div class="who"><button class="link" on.click={on.pick()}>{name}</button></div>
+  </div>
 }
 
 // Where a sailor is going. It draws nothing for one who isn't due to move.

@@ -7,7 +7,7 @@ import ../rules/scoring { Score }
 import ../rules/standings { Card, Standings }
 import ../store
 import ../words
-import ./parts { Figure, FleetHeading, MoveTag }
+import ./parts { Entrant, Figure, FleetHeading, MoveTag, ScoreCell }
 import ./tie_break { TieBreak }
 import ./working { Working }
 
@@ -40,7 +40,7 @@ view FleetResults(fleet_table: Standings, on.pick: SailorId) {
         <ScoreTable fleet_table={fleet_table} on.pick={on.pick(value)}/>
         <div class="ties">
           for at, tie in fleet_table.ties() key (tie.ahead.card.sailor, tie.behind.card.sailor) {
-            <TieBreak tie={tie} is_open={at == 0}/>
+            <TieBreak tie={tie_break.in_fleet(tie)} is_open={at == 0}/>
           }
           if fleet_table.ties().is_empty() { <p class="hint">"No ties to break."</p> }
         </div>
@@ -107,34 +107,20 @@ view ScoreTable(fleet_table: Standings, on.pick: SailorId) {
   >
     view cell(row, field) {
       match field {
-        "name" => <Entrant row={row} on.pick={on.pick(row.sailor)}/>
+        "name" => <Entrant place={row.place} name={row.name} on.pick={on.pick(row.sailor)}/>
         "next" => if store.proposal_for(row.sailor) is some(proposal) {
           <MoveTag proposal={proposal}/>
         }
         "gross" => if row.gross is some(gross) { <Figure value={gross}/> } else { "–" }
         "net" => if row.net is some(net) { <b><Figure value={net}/></b> } else { "–" }
-        else => if score_of(row.sailor, field) is some(score) { <ScoreCell score={score}/> }
+        else => if score_of(row.sailor, field) is some(score) {
+          <ScoreCell
+            value={score.points}
+            code={words.code(score.outcome)}
+            is_dropped={score.is_dropped}
+          />
+        }
       }
     }
   </data_table.Table>
-}
-
-view Entrant(row: Row, on.pick) {
-  <div class="entrant">
-    <div class="place">
-      if row.place is some(place) { <b>"{place}"</b> } else { "–" }
-    </div>
-    <div class="who"><button class="link" on.click={on.pick()}>{row.name}</button></div>
-  </div>
-}
-
-view ScoreCell(score: Score) {
-  <span class.dropped={score.is_dropped}>
-    if score.is_dropped { "(" }
-    if score.outcome is not :placed(_) {
-      <small class="code">"{words.code(score.outcome)} "</small>
-    }
-    <Figure value={score.points}/>
-    if score.is_dropped { ")" }
-  </span>
 }

@@ -1,19 +1,32 @@
 // Shows how one tie was broken, a step at a time, as far as the step that decided it.
 import ../rules/points { Points }
-import ../rules/standings { Decider, Tie }
+import ../rules/standings { Merit }
 import ../store
 import ../words
 import ./parts { Figure }
 
-pub view TieBreak(tie: Tie, is_open: Bool = false) {
+pub data Side { name: Text, merit: Merit }
+
+// A tie as it's told. `latest_first` has the race that each score of that name came from.
+pub data Tied { ahead: Side, behind: Side, latest_first: List<Size> }
+
+pub fn in_fleet(tie: standings.Tie) -> Tied {
+  Tied {
+    ahead: Side { name: store.saved.name_of(tie.ahead.card.sailor), merit: tie.ahead.merit },
+    behind: Side { name: store.saved.name_of(tie.behind.card.sailor), merit: tie.behind.merit },
+    latest_first: tie.ahead.card.scores.map(score => score.race).reversed(),
+  }
+}
+
+pub view TieBreak(tie: Tied, is_open: Bool = false) {
   (a, b) = (tie.ahead.merit, tie.behind.merit)
   decider = standings.decider(a, b)
 
   <details class="tie" open={is_open}>
     <summary>
       <span>
-        <b>{name_of(tie.ahead)}</b>" beats "<b>{name_of(tie.behind)}</b>
-        <small>"Tied on "<Figure value={a.net}/>", {verdict(tie, decider)}"</small>
+        <b>{tie.ahead.name}</b>" beats "<b>{tie.behind.name}</b>
+        <small>"Tied on "<Figure value={a.net}/>", {verdict(tie)}"</small>
       </span>
     </summary>
     <ol>
@@ -46,23 +59,20 @@ pub view TieBreak(tie: Tie, is_open: Bool = false) {
   </details>
 }
 
-fn name_of(row: standings.Ranked) -> Text { store.saved.name_of(row.card.sailor) }
-
-fn verdict(tie: Tie, decider: Decider) -> Text {
-  scores = tie.ahead.card.scores
-  match decider {
+pub fn verdict(tie: Tied) -> Text {
+  match standings.decider(tie.ahead.merit, tie.behind.merit) {
     :net => "decided on points"
     :best_scores(0) => "decided by the best score"
     :best_scores(at) => "decided by the {words.ordinal(at + 1)} best score"
-    :latest_race(at) => "decided by race {scores[scores.size - 1 - at].race + 1}"
+    :latest_race(at) => "decided by race {tie.latest_first[at] + 1}"
     :seeding => "decided by seeding"
   }
 }
 
-view Comparison(tie: Tie, ahead: List<Points>, behind: List<Points>, decided_at: Size?) {
+view Comparison(tie: Tied, ahead: List<Points>, behind: List<Points>, decided_at: Size?) {
   <div class="comparison">
-    <Scores name={name_of(tie.ahead)} scores={ahead} decided_at={decided_at} is_winner/>
-    <Scores name={name_of(tie.behind)} scores={behind} decided_at={decided_at}/>
+    <Scores name={tie.ahead.name} scores={ahead} decided_at={decided_at} is_winner/>
+    <Scores name={tie.behind.name} scores={behind} decided_at={decided_at}/>
   </div>
 }
 

@@ -4,10 +4,10 @@ h2 { margin: 0; font-family: var(--font-heading); font-size: 1.5rem; overflow-wr
 hgroup p { margin: 0; color: var(--metal-text); font-weight: 600; }
 
 .steps { margin: 1rem 0 0; padding: 0; list-style: none; counter-reset: step; }
-.steps > li { position: relative; display: grid; grid-template-columns: minmax(0, 1fr); gap: 0.35rem; margin: 0 0 0 0.8rem; padding: 0 0 1.15rem 1.4rem; border-left: 2px solid var(--metal); }
-.steps > li:last-child { border-color: transparent; }
+.steps > :global(li) { position: relative; display: grid; grid-template-columns: minmax(0, 1fr); gap: 0.35rem; margin: 0 0 0 0.8rem; padding: 0 0 1.15rem 1.4rem; border-left: 2px solid var(--metal); }
+.steps > :global(li):last-child { border-color: transparent; }
 
-.steps > li::before {
+.steps > :global(li)::before {
   content: counter(step);
   counter-increment: step;
   position: absolute;
@@ -23,8 +23,8 @@ hgroup p { margin: 0; color: var(--metal-text); font-weight: 600; }
   font-weight: 700;
 }
 
-h3 { display: flex; align-items: center; gap: 0.5rem; min-height: 1.6rem; margin: 0; font-size: 1rem; }
-p { margin: 0; }
+.steps :global(h3) { display: flex; align-items: center; gap: 0.5rem; min-height: 1.6rem; margin: 0; font-size: 1rem; }
+.steps :global(p) { margin: 0; }
 .sum { font-size: 1.15rem; font-variant-numeric: tabular-nums; }
 .race { display: grid; grid-template-columns: 3.7rem 1fr auto; gap: 0.5rem; }
 .number, .dropped { color: var(--muted-foreground); }

@@ -2,6 +2,7 @@
 import icons { Icon }
 import locale
 import widgets/dialog
+import ../rules/club { Fleet }
 import ../rules/points
 import ../rules/race { SailorId }
 import ../rules/scoring { Score }
@@ -17,38 +18,48 @@ pub view Working(sailor: SailorId, on.close) {
   card = fleet_table.cards()[proposal.position]
   name = store.saved.name_of(sailor)
 
+  <Steps
+    name={name}
+    subject="{proposal.from.title} fleet, weekend {store.weekend_at + 1}"
+    metal={proposal.from}
+    on.close={on.close()}
+  >
+    <li>
+      <h3>"Score each race"</h3>
+      for score in card.scores key score.race {
+        <RaceScore score={score} card={card} fleet_size={fleet_table.scoring_size}/>
+      }
+    </li>
+    if card.has_sailed() {
+      <li><h3>"Drop the worst"</h3><p>{dropping(card)}</p></li>
+      <li><h3>"Add up the rest"</h3><p class="sum">{adding(card)}</p></li>
+    }
+    <li><h3>"Rank the fleet"</h3><Ranking card={card} fleet_table={fleet_table}/></li>
+    <li>
+      <h3>"Choose the next fleet" <MoveTag proposal={proposal}/></h3>
+      <p>"{words.grounds(proposal)}. {words.ruling(proposal)}"</p>
+    </li>
+  </Steps>
+}
+
+// The panel that a sailor's working is shown in, in a fleet's color. Each child is one step.
+pub view Steps(name: Str, subject: Str, metal: Fleet, children: view(), on.close) {
   <dialog.Sheet
     side={:right}
-    class="working {proposal.from.name}"
+    class="working {metal.name}"
     aria-label="{name}'s score"
     on.close={on.close()}
   >
     <header>
       <hgroup>
         <h2>{name}</h2>
-        <p>"{proposal.from.title} fleet, weekend {store.weekend_at + 1}"</p>
+        <p>{subject}</p>
       </hgroup>
       <button class="ghost icon" aria-label="Close" on.click={on.close()}>
         <Icon name={icons.x}/>
       </button>
     </header>
-    <ol class="steps">
-      <li>
-        <h3>"Score each race"</h3>
-        for score in card.scores key score.race {
-          <RaceScore score={score} card={card} fleet_size={fleet_table.scoring_size}/>
-        }
-      </li>
-      if card.has_sailed() {
-        <li><h3>"Drop the worst"</h3><p>{dropping(card)}</p></li>
-        <li><h3>"Add up the rest"</h3><p class="sum">{adding(card)}</p></li>
-      }
-      <li><h3>"Rank the fleet"</h3><Ranking card={card} fleet_table={fleet_table}/></li>
-      <li>
-        <h3>"Choose the next fleet" <MoveTag proposal={proposal}/></h3>
-        <p>"{words.grounds(proposal)}. {words.ruling(proposal)}"</p>
-      </li>
-    </ol>
+    <ol class="steps">children()</ol>
   </dialog.Sheet>
 }
 
@@ -65,7 +76,7 @@ view Ranking(card: Card, fleet_table: Standings) {
     <p>"{words.ordinal(at + 1)} of the {fleet_table.ranked.size} who sailed."</p>
     for tie in fleet_table.ties() key tie.ahead.card.sailor {
       if card.sailor == tie.ahead.card.sailor or card.sailor == tie.behind.card.sailor {
-        <TieBreak tie={tie} is_open/>
+        <TieBreak tie={tie_break.in_fleet(tie)} is_open/>
       }
     }
   } else {

@@ -1,0 +1,6 @@
+.entrant { display: flex; gap: 0.9rem; }
+.place { flex: none; width: 1.3rem; text-align: end; }
+.who { min-width: 0; overflow: hidden; }
+.link { font-weight: 550; text-decoration-color: var(--input); white-space: nowrap; }
+.dropped { color: var(--muted-foreground); }
+.code { color: var(--notice); font-size: 0.68rem; font-weight: 700; }
