@@ -8,6 +8,7 @@ import ./store
 import ./views/next_fleets { NextFleets }
 import ./views/results { Results }
 import ./views/board { Board }
+import ./views/championship { Championship }
 import ./views/masthead { Masthead }
 import ./views/roster { Roster }
 import ./views/rulebook { Rulebook }
@@ -41,6 +42,7 @@ view Page() {
           :board => <WeekendStrip><Board/></WeekendStrip>
           :standings => <WeekendStrip><Results/></WeekendStrip>
           :next => <WeekendStrip><NextFleets/></WeekendStrip>
+          :championship => <Championship/>
           :season => <SeasonChart/>
           :roster => <Roster/>
           :rules => <Rulebook/>

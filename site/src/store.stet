@@ -3,6 +3,7 @@ import json
 import storage
 import extra/undo
 import widgets/toasts
+import ./rules/championship
 import ./rules/club { Fleet }
 import ./rules/corrections
 import ./rules/example
@@ -56,6 +57,7 @@ pub table Screen | title: Str {
   board          | "Race board"
   standings      | "Standings"
   next           | "Next fleets"
+  championship   | "Championship"
   season         | "Season"
   roster         | "Sailors"
   rules          | "Club rules"
@@ -88,6 +90,8 @@ pub live tables = Fleet.all.map(fleet => standings.of(@shown, fleet))
 pub live proposals = @saved.proposals(@weekend_at)
 pub live protests = corrections.open_protests(@saved)
 pub live shifts = corrections.shifts(@saved)
+pub live rounds = championship.rounds_of(@saved)
+pub live overall = championship.table(@saved, @rounds)
 
 pub fn proposal_for(sailor: SailorId) -> Proposal? {
   try @proposals.first_where(proposal => proposal.sailor == sailor)

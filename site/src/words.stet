@@ -1,4 +1,5 @@
 // The sentences that the page makes from the rules' answers.
+import ./rules/campaigns
 import ./rules/club { Fleet, Settings }
 import ./rules/promotion { Proposal }
 import ./rules/scoring { Outcome }
@@ -94,6 +95,15 @@ pub table code(outcome: Outcome) -> Str {
   :excused         => "AVG"
   :missed          => "DNS"
 }
+
+// What a championship score is marked with: the fleet that it was sailed in, or else what it is.
+pub fn weekend_code(score: campaigns.Score) -> Text {
+  if score.outing is :ranked(fleet, _) { return fleet.title }
+  if score.is_average { "AVG" } else { "MISS" }
+}
+
+pub const weekend_codes =
+  "Gold, Silver or Bronze is the fleet sailed, AVG an average, and MISS a missed weekend."
 
 pub fn ordinal(number: Int) -> Text {
   suffix = match (number % 100, number % 10) {

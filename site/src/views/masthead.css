@@ -48,5 +48,5 @@ h1 { margin: 0; color: inherit; font-size: clamp(1.25rem, 3.4vw, 1.9rem); overfl
 @media (max-width: 560px) {
   .lake { display: none; }
   .inner { gap: 0.4rem; padding-top: 0.75rem; }
-  .screens { display: grid; grid-template-columns: repeat(3, 1fr); gap: 0; }
+  .screens { display: grid; grid-template-columns: repeat(4, auto); gap: 0; }
 }

@@ -3,4 +3,4 @@
 .who { min-width: 0; overflow: hidden; }
 .link { font-weight: 550; text-decoration-color: var(--input); white-space: nowrap; }
 .dropped { color: var(--muted-foreground); }
-.code { color: var(--notice); font-size: 0.68rem; font-weight: 700; }
+.code { color: var(--code-color, var(--notice)); font-size: 0.68rem; font-weight: 700; }

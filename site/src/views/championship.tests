@@ -1,0 +1,81 @@
+import test_tabs { BrowserTab, css, role }
+import ../rules/fixtures { club_after, four_weekends, two_weekends }
+import ../rules/season { Season }
+import ./helpers { go_to, go_to_weekend, mark, open_with, small_club }
+
+with test_tabs
+
+fn championship_of(season: Season) -> BrowserTab {
+  tab = open_with(season)
+  go_to(tab, "Championship")
+  tab
+}
+
+fn rows_in(tab: BrowserTab) -> List<Text> { tab.texts(css("tbody tr:has(b)")) }
+
+fn nets_in(tab: BrowserTab) -> Text {
+  tab.texts(css("tbody :is(.link, .card-top b)")).chunks(2).map(it => it.join(" ")).join(", ")
+}
+
+test "the table marks drops, averages, missed weekends and the fleet sailed" {
+  tab = championship_of(four_weekends())
+  expect tab.is_visible("3 weekends count, with 1 drop.")
+  expect tab.texts(css("thead th")) == ["Sailor", "Net", "W1", "W2", "W4"]
+  expect rows_in(tab) == [
+    "1 D 3 (Silver 4) Gold 1 Gold 2",
+    "2 A 3 Gold 1 Gold 2 (Gold 3)",
+    "3 C 4 Gold 3 (Silver 4) Gold 1",
+    "4 B 4 1/2 Gold 2 (Gold 3) AVG 2 1/2",
+    "5 E 10 1/2 Silver 5 (Silver 6) AVG 5 1/2",
+    "6 G 11 (Bronze 7) Silver 5 AVG 6",
+    "7 F 12 1/2 Silver 6 (Bronze 7) AVG 6 1/2",
+    "8 H 16 (Bronze 8) Bronze 8 AVG 8",
+    "9 I 18 Bronze 9 (MISS 10) AVG 9",
+  ]
+
+  for _ in 0..2 { tab.click(role(:button, "Net")) }
+  expect tab.texts(css("tbody .link")).join("") == "IHFGEBCAD"
+}
+
+test "the drops belong to the season, and outlast the weekend on which they were set" {
+  tab = open_with(four_weekends())
+  go_to(tab, "Next fleets")
+  tab.click("Open weekend 5")
+  tab.click("Draw the fleets")
+  go_to(tab, "Club rules")
+  tab.type("Championship drops", "None")
+  tab.click("Save the rules")
+  go_to(tab, "Race board")
+  tab.click("Edit weekend 5")
+  tab.click("Remove this weekend")
+  expect tab.count(css("dialog")) == 0 and tab.count(css(".weekend-tabs [role=tab]")) == 4
+  tab.reload()
+  go_to(tab, "Championship")
+  expect nets_in(tab).starts_with("A 6, D 7, B 7 1/2, C 8,")
+}
+
+test "the table is provisional until the last protest is heard, and is rescored at once" {
+  tab = open_with(two_weekends())
+  go_to_weekend(tab, 1)
+  for sailor in ["A", "H"] {
+    mark(tab, sailor, "Protest…")
+    tab.click("Lodge the protest")
+  }
+
+  for decision in ["Uphold the protest against A", "Dismiss the protest against H"] {
+    go_to(tab, "Championship")
+    expect tab.has_text(css("main"), "This table is provisional")
+    go_to(tab, "Race board")
+    tab.click(decision)
+  }
+
+  expect tab.has_text(css(".shifts"), "A would have been in Silver.")
+  go_to(tab, "Championship")
+  expect nets_in(tab).starts_with("B 4, D 5, A 5, C 6,")
+    and rows_in(tab)[2] == "3 A 5 Gold 3 Gold 2"
+  expect not tab.has_text(css("main"), "provisional")
+}
+
+test "a season with no racing says that there's no table yet" {
+  expect championship_of(small_club()).is_visible("The table begins once a fleet has raced.")
+}
