@@ -270,7 +270,7 @@ test "every screen follows when another tab replaces the season with a smaller o
   left_on = each(Screen.all)
   tab = open_tab("/")
   go_to(tab, left_on.title)
-  if left_on == :standings { tab.click(css(".link", text: "Tess Whitaker")) }
+  if left_on is :standings | :championship { tab.click(css(".link", text: "Tess Whitaker")) }
   tab.store(:unsent, "season", json.encode(season_of("A")))
   expect tab.texts(css("h1")) == ["Test Club"] and not tab.has_text(css("main"), "Tess")
 }

@@ -2,13 +2,18 @@
 import fields
 import extra/data_table
 import ../rules/campaigns { Score }
+import ../rules/championship
 import ../rules/race { SailorId }
 import ../rules/rounds { Round }
 import ../store
 import ../words
+import ./championship_working { ChampionshipWorking }
 import ./parts { Entrant, Figure, ScoreCell }
+import ./tie_break { TieBreak }
 
 pub view Championship() {
+  var explained: SailorId? = none
+  live ties = championship.ties(store.overall)
   live drops = campaigns.drops_allowed(store.rounds.size, store.saved.weekends_per_drop)
 
   <header class="lead">
@@ -32,10 +37,19 @@ pub view Championship() {
         "Pick a name to see that score worked out. Lowest wins, and a score in brackets is dropped. {words.weekend_codes}"
       </p>
       <section class="fleet-card overall" aria-label="Championship">
-        <Table on.pick={}/>
+        <Table on.pick={@explained = value}/>
+        <div class="ties">
+          for at, tie in @ties key (tie.ahead.sailor(), tie.behind.sailor()) {
+            <TieBreak tie={tie_break.in_championship(tie)} is_open={at == 0}/>
+          }
+          if @ties.is_empty() { <p class="hint">"No ties to break."</p> }
+        </div>
       </section>
     }
   </div>
+  if @explained is some(sailor) {
+    <ChampionshipWorking sailor={sailor} on.close={@explained = none}/>
+  }
 }
 
 // What the table sorts by. Each net has its own denominator, so that column goes by the row's

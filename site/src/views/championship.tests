@@ -79,3 +79,66 @@ test "the table is provisional until the last protest is heard, and is rescored 
 test "a season with no racing says that there's no table yet" {
   expect championship_of(small_club()).is_visible("The table begins once a fleet has raced.")
 }
+
+test "a tie that the best score breaks stops at that step" {
+  tab = championship_of(two_weekends())
+  expect tab.texts(css("summary")) == ["D beats B Tied on 5, decided by the best score"]
+  expect tab.texts(css(".tie li")) == ["Compare the scores that count, best first. D 1 4 B 2 3"]
+}
+
+test "a tie that goes back through the weekends names the one that broke it" {
+  tab = championship_of(four_weekends())
+  expect tab.texts(css("summary")) == ["D beats A Tied on 3, decided by weekend 4"]
+  expect tab.texts(css(".comparison")) == ["D 1 2 A 1 2", "D 2 1 4 A 3 2 1"]
+  expect tab.texts(css("mark")) == ["2", "3"]
+}
+
+test "a tie is exact between sailors who were ranked on different numbers of weekends" {
+  tab = championship_of(club_after(["ACB*", "BCA*", "BCA*"], exchange: 0))
+  expect rows_in(tab)[..2] == ["1 B 2 (AVG 1) Gold 1 Gold 1", "2 A 2 Gold 1 AVG 1 (MISS 10)"]
+  expect tab.texts(css("summary")) == ["B beats A Tied on 2, decided by weekend 3"]
+  expect tab.texts(css(".comparison")) == ["B 1 1 A 1 1", "B 1 1 1 A 10 1 1"]
+}
+
+test "sailors who are level are shown to share the place" {
+  tab = championship_of(club_after(["ACB*", "BCA*"], exchange: 0))
+  expect rows_in(tab) == ["1 A 2 Gold 1 AVG 1", "1 B 2 AVG 1 Gold 1", "3 C 4 Gold 2 Gold 2"]
+  expect tab.texts(css("summary"))
+    == ["A shares the place with B Tied on 2, and level on every weekend"]
+  expect tab.texts(css(".tie li")).last() == "Level on every weekend, so they share the place."
+  tab.click(role(:button, "B"))
+  expect tab.is_visible("Shares 1st of the 3 in the championship.")
+  expect tab.count(css("dialog summary")) == 1
+}
+
+test "a name opens its working, from each weekend to the place" {
+  tab = championship_of(four_weekends())
+  tab.click(role(:button, "F"))
+  expect tab.texts(css("dialog .weekend")) == [
+    "Weekend 1 3rd in Silver: 3 + 3 berths above 6",
+    "Weekend 2 1st in Bronze: 1 + 6 berths above 7",
+    "Weekend 4 Silver didn't race: (6 + 7) ÷ 2 6 1/2",
+  ]
+
+  expect tab.texts(css(".steps > li > p")) == [
+    "With one drop for every 3 weekends, 3 weekends drop the 7 from weekend 2.",
+    "6 + 6 1/2 = 12 1/2",
+    "7th of the 9 in the championship.",
+  ]
+
+  expect tab.count(css("dialog summary")) == 0
+}
+
+test "the working says why a weekend was missed" {
+  var season = club_after(["AB", "BA*", "BA*", "B", "B"], exchange: 0)
+  season.assign(0, none)
+  tab = championship_of(season)
+  tab.click(role(:button, "A"))
+  expect tab.texts(css("dialog .weekend")) == [
+    "Weekend 1 1st in Gold 1",
+    "Weekend 2 On duty: (1) ÷ 1 1",
+    "Weekend 3 On duty, but has had an average for each ranked weekend: 9 berths + 1 10",
+    "Weekend 4 No result in Gold: 9 berths + 1 10",
+    "Weekend 5 In no fleet: 9 berths + 1 10",
+  ]
+}

@@ -1,4 +1,5 @@
 // Shows how one tie was broken, a step at a time, as far as the step that decided it.
+import ../rules/championship
 import ../rules/points { Points }
 import ../rules/standings { Merit }
 import ../store
@@ -7,15 +8,44 @@ import ./parts { Figure }
 
 pub data Side { name: Text, merit: Merit }
 
-// A tie as it's told. `latest_first` has the race that each score of that name came from.
-pub data Tied { ahead: Side, behind: Side, latest_first: List<Size> }
+// What a tie is in, and what each score there is for.
+pub table Contest | unit: Str {
+  fleet           | "race"
+  championship    | "weekend"
+}
+
+// A tie as it's told. In both merits, `parts` make a point. `latest_first` has the race or the
+// weekend that each score of that name came from.
+pub data Tied { contest: Contest, ahead: Side, behind: Side, parts: Int, latest_first: List<Size> }
 
 pub fn in_fleet(tie: standings.Tie) -> Tied {
   Tied {
+    contest: :fleet,
     ahead: Side { name: store.saved.name_of(tie.ahead.card.sailor), merit: tie.ahead.merit },
     behind: Side { name: store.saved.name_of(tie.behind.card.sailor), merit: tie.behind.merit },
+    parts: points.one,
     latest_first: tie.ahead.card.scores.map(score => score.race).reversed(),
   }
+}
+
+pub fn in_championship(tie: championship.Tie) -> Tied {
+  (a, b) = (tie.ahead.contender, tie.behind.contender)
+  Tied {
+    contest: :championship,
+    ahead: Side { name: store.saved.name_of(a.campaign.sailor), merit: a.merit_beside(b) },
+    behind: Side { name: store.saved.name_of(b.campaign.sailor), merit: b.merit_beside(a) },
+    parts: a.campaign.parts * b.campaign.parts,
+    latest_first: a.campaign.scores.map(score => score.weekend).reversed(),
+  }
+}
+
+// The championship has no seeding to fall back on.
+fn Tied.is_shared(self) -> Bool {
+  @contest == :championship and standings.decider(@ahead.merit, @behind.merit) is :seeding
+}
+
+pub fn Tied.verb(self) -> Text {
+  if @is_shared() { "shares the place with" } else { "beats" }
 }
 
 pub view TieBreak(tie: Tied, is_open: Bool = false) {
@@ -25,8 +55,8 @@ pub view TieBreak(tie: Tied, is_open: Bool = false) {
   <details class="tie" open={is_open}>
     <summary>
       <span>
-        <b>{tie.ahead.name}</b>" beats "<b>{tie.behind.name}</b>
-        <small>"Tied on "<Figure value={a.net}/>", {verdict(tie)}"</small>
+        <b>{tie.ahead.name}</b>" {tie.verb()} "<b>{tie.behind.name}</b>
+        <small>"Tied on "<Figure value={a.net} parts={tie.parts}/>", {verdict(tie)}"</small>
       </span>
     </summary>
     <ol>
@@ -41,7 +71,7 @@ pub view TieBreak(tie: Tied, is_open: Bool = false) {
       </li>
       if decider is :latest_race(_) | :seeding {
         <li>
-          "Still level, so go back from the last race, counting dropped scores too."
+          "Still level, so go back from the last {tie.contest.unit}, counting dropped scores too."
           <Comparison
             tie={tie}
             ahead={a.latest_first}
@@ -50,7 +80,9 @@ pub view TieBreak(tie: Tied, is_open: Bool = false) {
           />
         </li>
       }
-      if decider is :seeding {
+      if tie.is_shared() {
+        <li>"Level on every weekend, so they share the place."</li>
+      } else if decider is :seeding {
         <li>
           "Level in every race, so the seeding stands: {words.ordinal(a.seed + 1)} before {words.ordinal(b.seed + 1)}."
         </li>
@@ -64,27 +96,40 @@ pub fn verdict(tie: Tied) -> Text {
     :net => "decided on points"
     :best_scores(0) => "decided by the best score"
     :best_scores(at) => "decided by the {words.ordinal(at + 1)} best score"
-    :latest_race(at) => "decided by race {tie.latest_first[at] + 1}"
+    :latest_race(at) => "decided by {tie.contest.unit} {tie.latest_first[at] + 1}"
+    :seeding if tie.is_shared() => "and level on every weekend"
     :seeding => "decided by seeding"
   }
 }
 
 view Comparison(tie: Tied, ahead: List<Points>, behind: List<Points>, decided_at: Size?) {
   <div class="comparison">
-    <Scores name={tie.ahead.name} scores={ahead} decided_at={decided_at} is_winner/>
-    <Scores name={tie.behind.name} scores={behind} decided_at={decided_at}/>
+    <Scores
+      name={tie.ahead.name}
+      scores={ahead}
+      parts={tie.parts}
+      decided_at={decided_at}
+      is_winner
+    />
+    <Scores name={tie.behind.name} scores={behind} parts={tie.parts} decided_at={decided_at}/>
   </div>
 }
 
-view Scores(name: Str, scores: List<Points>, decided_at: Size?, is_winner: Bool = false) {
+view Scores(
+  name: Str,
+  scores: List<Points>,
+  parts: Int,
+  decided_at: Size?,
+  is_winner: Bool = false,
+) {
   <div class="scores" class.winner={is_winner}>
     <div class="who">{name}</div>
     for at, score in scores key at {
       <div class="score">
         if decided_at == at {
-          <mark><Figure value={score}/></mark>
+          <mark><Figure value={score} parts={parts}/></mark>
         } else {
-          <Figure value={score}/>
+          <Figure value={score} parts={parts}/>
         }
       </div>
     }
