@@ -1,6 +1,7 @@
 // The season's championship: one table for the whole club, on which the lowest net wins.
 import ./campaigns { Campaign, is_campaign, is_merit_of }
 import ./club { DropInterval }
+import ./corrections { Protest }
 import ./points { Points }
 import ./race { SailorId }
 import ./rounds { Round }
@@ -93,4 +94,19 @@ pub fn ties(rows: [Row]) -> List<Tie> {
   }
 
   found
+}
+
+// Those who have first place in the table, in the order that they joined the club.
+fn leaders(season: Season, counted: [Round]) -> List<SailorId> {
+  table(season, counted).filter(row => row.place == 1).map(row => row.sailor())
+}
+
+// Who would lead if a protest were upheld, or none if that's who leads now. The caller passes the
+// season's rounds, so that each protest has only its own weekend to score again.
+pub fn lead_at_stake(season: Season, counted: [Round], protest: Protest) -> List<SailorId>? {
+  trial = corrections.upheld(season, protest)
+  rescored = rounds.round_of(trial.weekends[protest.weekend], protest.weekend, season.sailors.size)
+  after =
+    leaders(season, counted.map(it => if it.weekend == protest.weekend { rescored } else { it }))
+  if after == leaders(season, counted) { none } else { after }
 }

@@ -180,3 +180,29 @@ test "a change to the roster alters the scores of nobody whose fleet it leaves a
     }
   }
 }
+
+fn models_leaders(season: Season) -> List<SailorId> {
+  model.championship(season.weekends, season.sailors.size, season.weekends_per_drop)
+    .filter(it => it.place == 1)
+    .map(it => SailorId(it.sailor))
+    .sorted()
+}
+
+test "a protest names the leaders that upholding it would give, just when they'd be different" {
+  var changes = 0, others = 0
+  for seed in 0..100 {
+    var season = if seed % 2 == 0 { any_season(seed) } else { close_season(seed) }
+    var rng = random.new(seed)
+    for _ in 0..20 { chance.correct(edit season, edit rng) }
+    for protest in corrections.open_protests(season) {
+      var heard = copy season
+      heard.record(protest.weekend, protest.race, protest.sailor, :mark(:disqualified))
+      told = lead_at_stake(season, rounds_of(season), protest)
+      expect (told is none) == (models_leaders(heard) == models_leaders(season))
+      expect told is none or told == models_leaders(heard)
+      if told is none { others += 1 } else { changes += 1 }
+    }
+  }
+
+  expect changes >= 10 and others >= 10
+}

@@ -208,7 +208,7 @@ pub fn stakes(season: Season, protest: Protest) -> List<Stake> {
 }
 
 // The season as it would be if the protest were upheld.
-fn upheld(season: Season, protest: Protest) -> Season {
+pub fn upheld(season: Season, protest: Protest) -> Season {
   claim result.weekends.size == season.weekends.size
   claim if is_open(protest, season) {
     result.weekends[protest.weekend].races[protest.race].line_of(protest.sailor)?.mark

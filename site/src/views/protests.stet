@@ -1,7 +1,9 @@
 // Lodging a protest, and settling one with its consequences in view.
 import icons
+import locale
 import unicode
 import widgets/dialog
+import ../rules/championship
 import ../rules/corrections { Protest }
 import ../rules/race { Change, SailorId }
 import ../store
@@ -17,6 +19,7 @@ pub view OpenProtests() {
 view Hearing(protest: Protest) {
   live name = store.saved.name_of(protest.sailor)
   live stakes = corrections.stakes(store.saved, protest)
+  live new_lead = championship.lead_at_stake(store.saved, store.rounds, protest)
 
   // This turns the board to the protest's race, so that the scorer sees what was changed.
   fn settle(decision: Change) {
@@ -43,6 +46,12 @@ view Hearing(protest: Protest) {
           </li>
         }
       </ul>
+    }
+    if @new_lead is some(leaders) {
+      names = locale.list(leaders.map(sailor => Text(store.saved.name_of(sailor))))
+      <p class="new-lead">
+        "If it's upheld, {names} would {if leaders.size == 1 { "lead" } else { "share the lead in" }} the championship."
+      </p>
     }
     <div class="row">
       <button

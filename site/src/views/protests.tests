@@ -1,5 +1,6 @@
 import test_tabs { BrowserTab, css, open_tab }
-import ../rules/shorthand { sail }
+import ../rules/fixtures { club_after, two_weekends }
+import ../rules/shorthand { id, sail }
 import ./helpers { drag, go_to, mark, open_with, order_in, pits_of, small_club }
 
 with test_tabs
@@ -82,4 +83,20 @@ test "just the marks that would drop a protest ask first, and declining changes 
   } else {
     expect tab.count(css("dialog")) == 0 and tab.count(css(".hearing")) == 1
   }
+}
+
+test "a protest says who would lead the championship, just when that would change" {
+  var season = two_weekends()
+  for sailor in "AH".bytes { season.record(0, 0, id(sailor), :protest("")) }
+  tab = open_with(season)
+  [against_a, against_h] = tab.texts(css(".hearing")) else panic("there are two")
+  expect against_a.contains("If it's upheld, B would lead the championship.")
+  expect against_h.starts_with("Protest against H") and not against_h.contains("lead")
+}
+
+test "coming to share the lead is a change" {
+  var season = club_after(["ACB*", "CBA*"], exchange: 0)
+  season.record(1, 0, id('C'), :protest(""))
+  expect open_with(season).texts(css(".new-lead"))
+    == ["If it's upheld, A and B would share the lead in the championship."]
 }
