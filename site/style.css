@@ -143,3 +143,9 @@ main { box-sizing: border-box; max-width: var(--page-width); margin-inline: auto
 }
 
 .fleet-name { color: var(--metal-text); }
+
+/* Once a weekend's sheet has been drawn, it's all that is printed, unless a dialog is open. */
+@media print {
+  :is(html, body):has(.printout) { background: #fff; }
+  :has(> .printout):not(:has(dialog[open])) > :not(.printout) { display: none !important; }
+}

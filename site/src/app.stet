@@ -10,6 +10,7 @@ import ./views/results { Results }
 import ./views/board { Board }
 import ./views/championship { Championship }
 import ./views/masthead { Masthead }
+import ./views/printout { Printout }
 import ./views/roster { Roster }
 import ./views/rulebook { Rulebook }
 import ./views/season_chart { SeasonChart }
@@ -49,6 +50,7 @@ view Page() {
         }
       </tabs.Panel>
     </main>
+    if store.screen == :standings { <Printout/> }
     <dialog.ConfirmDialog/>
     <toasts.ToastList/>
     <tooltips.Tooltips/>

@@ -96,14 +96,15 @@ pub table code(outcome: Outcome) -> Str {
   :missed          => "DNS"
 }
 
+pub const race_codes = "Lowest wins, and a score in brackets is dropped. RET is retired, DSQ disqualified, DNS did not start, and AVG on duty."
+
 // What a championship score is marked with: the fleet that it was sailed in, or else what it is.
 pub fn weekend_code(score: campaigns.Score) -> Text {
   if score.outing is :ranked(fleet, _) { return fleet.title }
   if score.is_average { "AVG" } else { "MISS" }
 }
 
-pub const weekend_codes =
-  "Gold, Silver or Bronze is the fleet sailed, AVG an average, and MISS a missed weekend."
+pub const weekend_codes = "Lowest wins, and a score in brackets is dropped. Gold, Silver or Bronze is the fleet sailed, AVG an average, and MISS a missed weekend."
 
 pub fn ordinal(number: Int) -> Text {
   suffix = match (number % 100, number % 10) {

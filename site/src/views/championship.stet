@@ -33,9 +33,7 @@ pub view Championship() {
     if store.overall.is_empty() {
       <p class="empty">"The table begins once a fleet has raced."</p>
     } else {
-      <p class="legend">
-        "Pick a name to see that score worked out. Lowest wins, and a score in brackets is dropped. {words.weekend_codes}"
-      </p>
+      <p class="legend">"Pick a name to see that score worked out. {words.weekend_codes}"</p>
       <section class="fleet-card overall" aria-label="Championship">
         <Table on.pick={@explained = value}/>
         <div class="ties">

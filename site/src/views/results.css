@@ -2,7 +2,7 @@
 .sheet.long { grid-template-columns: minmax(0, 1fr); }
 .ties { display: grid; grid-template-columns: repeat(auto-fill, minmax(min(20rem, 100%), 1fr)); align-items: start; gap: 0.5rem; }
 .scores { --background: var(--card); --row-background: var(--card); font-variant-numeric: tabular-nums; }
-.legend { margin: 0; color: var(--muted-foreground); font-size: 0.85rem; }
+.legend { flex: 1 1 20rem; margin: 0; color: var(--muted-foreground); font-size: 0.85rem; }
 
 @media (max-width: 960px) {
   .sheet { grid-template-columns: minmax(0, 1fr); }

@@ -1,5 +1,6 @@
 // The standings: a table of scores for each fleet, with its ties worked out beside it.
 import fields
+import icons { Icon }
 import extra/data_table
 import ../rules/points { Points }
 import ../rules/race { SailorId }
@@ -8,6 +9,7 @@ import ../rules/standings { Card, Standings }
 import ../store
 import ../words
 import ./parts { Entrant, Figure, FleetHeading, MoveTag, ScoreCell }
+import ./printout
 import ./tie_break { TieBreak }
 import ./working { Working }
 
@@ -15,9 +17,12 @@ pub view Results() {
   var explained: SailorId? = none
 
   <div class="stack">
-    <p class="legend">
-      "Pick a name to see that score worked out. Lowest wins, and a score in brackets is dropped. RET is retired, DSQ disqualified, DNS did not start, and AVG on duty."
-    </p>
+    <div class="row">
+      <p class="legend">"Pick a name to see that score worked out. {words.race_codes}"</p>
+      <button class="small" on.click={printout.print()}>
+        <Icon name={icons.printer}/>"Print the sheet"
+      </button>
+    </div>
     for table in store.tables key (store.weekend_at, table.fleet) {
       <FleetResults fleet_table={table} on.pick={@explained = value}/>
     }
