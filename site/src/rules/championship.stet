@@ -76,6 +76,11 @@ fn contenders_in(counted: [Round], sailors: Size, interval: DropInterval?) -> Li
 
 pub fn rounds_of(season: Season) -> List<Round> { rounds.of(season.weekends, season.sailors.size) }
 
+// The rounds that a season would have if it had ended with this weekend.
+pub fn up_to(counted: [Round], weekend: Size) -> List<Round> {
+  counted.filter(round => round.weekend <= weekend)
+}
+
 // The table that some of a season's rounds add up to.
 pub fn table(season: Season, counted: [Round]) -> List<Row> {
   rank(contenders_in(counted, season.sailors.size, season.weekends_per_drop))

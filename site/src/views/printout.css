@@ -11,6 +11,9 @@ header p { font-size: 11pt; }
 section { margin-top: 10pt; }
 
 .provisional { padding: 4pt 6pt; border: 1.5pt solid #000; }
+.next > div { display: grid; grid-template-columns: repeat(3, minmax(0, 1fr)); gap: 10pt; }
+.next small { font-size: 7.5pt; }
+.overall h3 { margin-top: 8pt; }
 .key { margin-top: 6pt; font-size: 8pt; break-before: avoid; }
 
 /* A cell wraps at its spaces, and a name anywhere, so that twelve columns always fit. */
@@ -22,8 +25,10 @@ th, .net { font-weight: 700; }
 .who, .sail { text-align: start; overflow-wrap: anywhere; }
 .who { width: 22%; min-width: 60pt; }
 .sail { width: 9%; min-width: 38pt; }
-.printout :global(:is(small.code, .fraction)) { font-size: 6.5pt; font-weight: 400; }
+.printout :global(:is(small.code, .fraction)) { font-size: 6.5pt; font-weight: 400; white-space: normal; }
 
 @media print {
-  .printout { display: block; }
+  .printout { display: block; page: sheet; }
 }
+
+@page sheet { margin: 0.5in; }

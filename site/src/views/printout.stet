@@ -1,11 +1,16 @@
 // The chosen weekend's sheet, to print and pin up. It shows only on paper, in place of the page.
 import locale
+import ../rules/championship
+import ../rules/club { Fleet }
+import ../rules/promotion { Proposal }
 import ../rules/race { SailorId }
 import ../rules/standings { Standings }
 import ../store
 import ../words
 import ./parts { Figure, ScoreCell }
 import ./tie_break { Tied }
+
+const weekends_across = 12
 
 // A big club's sheet is slow to draw, so it waits until it's first printed. It then stays, since
 // some browsers lay out their pages only after `print` has returned.
@@ -54,6 +59,8 @@ view Sheet() {
     }
     for table in store.tables key table.fleet { <FleetStandings fleet_table={table}/> }
     <p class="key">{words.race_codes}</p>
+    <NextFleets/>
+    <Overall/>
   </article>
 }
 
@@ -102,6 +109,96 @@ view FleetStandings(fleet_table: Standings) {
         </tbody>
       </table>
       for at, tie in fleet_table.ties() key at { <TieLine tie={tie_break.in_fleet(tie)}/> }
+    }
+  </section>
+}
+
+view NextFleets() {
+  <section class="next">
+    <h2>
+      "{if store.is_latest { "Proposed fleets" } else { "Fleets" }} for weekend {store.weekend_at + 2}"
+    </h2>
+    <div>
+      for fleet in Fleet.all {
+        members = next_members(fleet)
+        <div class={fleet.name}>
+          <h3>{fleet.title}</h3>
+          if members.is_empty() { <p>"Nobody"</p> }
+          for at, (name, reason) in members key at { <p>{name}<small>{reason}</small></p> }
+        </div>
+      }
+    </div>
+  </section>
+}
+
+// The names in a fleet on the next weekend, each with the reason for any move that's proposed.
+fn next_members(fleet: Fleet) -> List<(Text, Text)> {
+  var members: List<(Text, Text)> = if store.saved.weekends.get(store.weekend_at + 1)
+      is some(next) {
+    next.members(fleet).map(sailor => (Text(store.saved.name_of(sailor)), Text("")))
+  } else {
+    store.proposals
+      .filter(it => it.to == fleet)
+      .map(it => (Text(store.saved.name_of(it.sailor)), move_of(it)))
+  }
+
+  locale.sort_by(edit members, member => member.0)
+  members
+}
+
+fn move_of(proposal: Proposal) -> Text {
+  if proposal.aim() == proposal.from { return "" }
+  way = if proposal.is_held() { "Stays" } else if proposal.is_promotion() { "Up" } else { "Down" }
+  " ({way}: {words.grounds(proposal)})"
+}
+
+view Overall() {
+  live counted = championship.up_to(store.rounds, store.weekend_at)
+  live rows = championship.table(store.saved, @counted)
+
+  <section class="overall">
+    <h2>"Championship after weekend {store.weekend_at + 1}"</h2>
+    if @rows.is_empty() {
+      <p>"No weekend counts yet."</p>
+    } else {
+      for block in 0..@counted.size.ceil_div(weekends_across) {
+        (from, to) = (block * weekends_across, min((block + 1) * weekends_across, @counted.size))
+        if block > 0 { <h3>"Championship, continued"</h3> }
+        <table>
+          <thead>
+            <tr>
+              <EntrantHeadings/>
+              for round in @counted[from..to] key round.weekend { <th>"W{round.weekend + 1}"</th> }
+              <th>"Net"</th>
+            </tr>
+          </thead>
+          <tbody>
+            for row in @rows key row.sailor() {
+              campaign = row.contender.campaign
+              <tr>
+                <EntrantCells place="{row.place}" sailor={campaign.sailor}/>
+                for score in campaign.scores[from..to] key score.weekend {
+                  <td>
+                    <ScoreCell
+                      value={score.points}
+                      parts={campaign.parts}
+                      code={words.weekend_code(score)}
+                      is_dropped={score.is_dropped}
+                    />
+                  </td>
+                }
+                <td class="net">
+                  <Figure value={row.contender.merit.net} parts={campaign.parts}/>
+                </td>
+              </tr>
+            }
+          </tbody>
+        </table>
+      }
+      for at, tie in championship.ties(@rows) key at {
+        <TieLine tie={tie_break.in_championship(tie)}/>
+      }
+      <p class="key">{words.weekend_codes}</p>
     }
   </section>
 }

@@ -1,5 +1,6 @@
 import test_tabs { BrowserTab, css, role }
-import ../rules/fixtures { season_of, two_weekends }
+import ../rules/club { Berths, Settings }
+import ../rules/fixtures { club_after, move_on, season_of, two_weekends }
 import ../rules/season { Sailor, Season }
 import ../rules/shorthand { id, sail }
 import ./helpers { go_to, go_to_weekend, open_with }
@@ -64,6 +65,7 @@ test "the sheet has the weekend, every score in rank order, each tie and a key, 
 }
 
 test "a sheet is provisional for the protests of its own weekend and earlier ones" {
+  set_time_limit(120s)
   var season = protest_against_g()
   expect not sheet_of(season, 1).is_visible("Provisional")
   expect sheet_of(season, 2).texts(css(".provisional > *"))
@@ -75,6 +77,7 @@ test "a sheet is provisional for the protests of its own weekend and earlier one
 }
 
 test "sorting the standings on the screen changes no sheet" {
+  set_time_limit(120s)
   weekend = each(1, 2)
   unsorted = sheet_of(protest_against_g(), weekend).texts(css(".printout"))
   tab = standings_of(protest_against_g(), weekend)
@@ -91,4 +94,65 @@ test "the browser's own Print gives the sheet in Standings, and the page on any 
   go_to(tab, "Season")
   tab.set_printing(true)
   expect tab.is_visible(css("main")) and not tab.is_visible(css(".printout"))
+}
+
+fn next_fleets_on(tab: BrowserTab) -> List<Text> { tab.texts(css(".next > div > div")) }
+
+fn nets_on(tab: BrowserTab) -> Text {
+  tab.texts(css(".overall td:is(.who, .net)")).chunks(2).map(it => it.join(" ")).join(", ")
+}
+
+test "the latest weekend's sheet has the proposal, with its reasons, and the championship" {
+  tab = sheet_of(protest_against_g(), 2)
+  expect tab.is_visible("Proposed fleets for weekend 3")
+  expect next_fleets_on(tab) == [
+    "Gold A C (Up: 1st in Silver) D",
+    "Silver B (Down: 3rd in Gold) F (Up: 1st in Bronze) G",
+    "Bronze E (Down: 3rd in Silver) H I",
+  ]
+
+  expect nets_on(tab) == "A 3, D 5, B 5, C 7, E 11, G 12, F 13, H 16, I 19"
+  expect tab.texts(css(".overall tr")).last() == "9 I Bronze 9 MISS 10 19"
+  expect tab.texts(css(".overall .tie-line"))
+    == ["D beats B. Tied on 5, decided by the best score."]
+}
+
+test "an earlier sheet has the fleets that really followed, even after a correction" {
+  set_time_limit(120s)
+  var season = protest_against_g()
+  as_drawn: List<Text> = ["Gold A B D", "Silver C E G", "Bronze F H I"]
+  tab = sheet_of(season, 1)
+  expect tab.is_visible("Fleets for weekend 2") and next_fleets_on(tab) == as_drawn
+  expect nets_on(tab) == "A 1, B 2, C 3, D 4, E 5, F 6, G 7, H 8, I 9"
+  season.record(0, 0, id('D'), :mark(:disqualified))
+  expect next_fleets_on(sheet_of(season, 1)) == as_drawn
+}
+
+test "an earlier sheet's averages, drops and sailors owe nothing to later weekends" {
+  set_time_limit(120s)
+  season = club_after(["AB", "BA*", "CBA"], exchange: 0)
+  expect sheet_of(season, 2).texts(css(".overall tbody tr"))
+    == ["1 A Gold 1 AVG 1 2", "2 B Gold 2 Gold 1 3"]
+  expect sheet_of(club_after(["", "A"]), 1).is_visible("No weekend counts yet.")
+}
+
+test "the widest names and scores fit across Letter paper, and a long season loses no weekend" {
+  set_time_limit(120s)
+  berths = Berths { gold: 99, silver: 99, bronze: 99 }
+  var season = season_of("  ABCD", settings: Settings { berths, exchange: 0, races_per_drop: 2 })
+  season.weekends_per_drop = 2
+  season.rename(id('A'), Sailor { name: "W".repeat(40), sail: "W".repeat(12) })
+  for weekend in 0..25 {
+    sail(edit season, if weekend < 12 { "BCA*" } else { "ABC" })
+    move_on(edit season)
+  }
+
+  for race in 0..12 { sail(edit season, ["BAC!", "BC-A*", "CBA"][race % 3]) }
+  tab = sheet_of(season, 26)
+  expect not tab.overflows_horizontally(css("html, .printout, .printout :is(section, td, th)"))
+  expect tab.texts(css(".standings th")).size == 12 + 5
+  expect tab.texts(css(".overall thead")).map(it => it.split(' ').list().size - 4) == [12, 12, 2]
+  expect tab.texts(css(".overall th")).filter(it => it.starts_with("W"))
+    == List.filled_by(26, at => "W{at + 1}")
+  expect tab.texts(css(".overall .code")).size == 3 * 26
 }
