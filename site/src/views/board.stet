@@ -6,8 +6,23 @@ import ../rules/weekend { max_races }
 import ../store
 import ./desk { Desk }
 import ./fleet_column { FleetColumn }
+import ./protests { OpenProtests }
+
+// A phone, held either way.
+const phone = "(max-width: 960px)"
 
 pub view Board() {
+  var is_phone = Window.matches_media(phone)
+
+  // The protests are moved here, and not by a style, so that Tab meets them where they're seen.
+  task follow_width {
+    loop {
+      await Window.wait_for(["resize"])
+      @is_phone = Window.matches_media(phone)
+    }
+  }
+
+  if @is_phone and not store.protests.is_empty() { <div class="protests"><OpenProtests/></div> }
   <RaceTabs/>
   <div class="board">
     <tabs.Panel id="races" class="fleets">
@@ -16,7 +31,7 @@ pub view Board() {
         <FleetColumn fleet={fleet}/>
       }
     </tabs.Panel>
-    <Desk/>
+    <Desk has_protests={not @is_phone}/>
   </div>
 }
 

@@ -1,4 +1,4 @@
-import test_tabs { BrowserTab, css, wait }
+import test_tabs { BrowserTab, css, open_tab, wait }
 import ../rules/fixtures { move_on, season_of }
 import ../rules/shorthand { sail }
 import ./helpers {
@@ -156,4 +156,26 @@ test "each weekend shows its own fleets, and an empty fleet says so" {
   expect pits_of(tab, "gold") == "B" and pits_of(tab, "silver") == "A C D"
   go_to_weekend(tab, 1)
   expect order_in(tab, "gold") == "1 B, 2 A" and tab.is_visible("Nobody is in Bronze this weekend.")
+}
+
+test "Enter finishes one sailor after another, and the focus ends on the last" {
+  tab = open_tab("/")
+  tab.press_in("Finish Mai Xiong", "enter")
+  for _ in 0..2 {
+    expect tab.count(css(".silver .pits .finish:focus")) == 1
+    tab.press("enter")
+  }
+
+  finishers = tab.texts(css(".silver .order .name"))
+  expect finishers.size == 7 and finishers[4] == "Mai Xiong"
+  expect tab.is_focused("Move {finishers[6]}")
+}
+
+test "the focus goes to the arrow below, which an Enter that's held down doesn't press" {
+  tab = open_with(small_club())
+  tab.focus("Finish E")
+  tab.key_down("enter")
+  tab.key_repeat("enter")
+  tab.key_up("enter")
+  expect order_in(tab, "silver") == "1 E" and tab.is_focused("Finish F")
 }

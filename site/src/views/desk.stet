@@ -7,10 +7,10 @@ import ./corrections { Corrections }
 import ./parts { MoveTag, Note }
 import ./protests { OpenProtests }
 
-pub view Desk() {
+pub view Desk(has_protests: Bool) {
   <aside aria-label="Scorer's desk">
     <Corrections/>
-    <OpenProtests/>
+    if has_protests { <OpenProtests/> }
     <Movers/>
   </aside>
 }

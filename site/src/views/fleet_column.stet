@@ -41,6 +41,18 @@ pub view FleetColumn(fleet: Fleet) {
     }
   }
 
+  // The arrow goes with its row, so a scorer who is using the keys is handed on to the next.
+  fn finish(sailor: SailorId, is_by_key: Bool) {
+    was_at = @waiting.find(sailor) else return
+    if not store.record(sailor, :place(none)) or not is_by_key { return }
+    column = ".fleet-card.{fleet.name}"
+    if @waiting.is_empty() {
+      Window.focus_match("{column} .order > li:last-of-type button", 0)
+    } else {
+      Window.focus_match("{column} .pits .finish", min(was_at, @waiting.size - 1))
+    }
+  }
+
   fn drop(move: sortable.Move<SailorId>) {
     if move.to.list == finish_line {
       record(move.id, :place(move.before))
@@ -63,13 +75,23 @@ pub view FleetColumn(fleet: Fleet) {
         class="boats order"
       >
         view row(boat) {
-          <BoatRow boat={boat} on.record={record(boat.id, value)} on.protest={protest(boat.id)}/>
+          <BoatRow
+            boat={boat}
+            on.finish={finish(boat.id, value)}
+            on.record={record(boat.id, value)}
+            on.protest={protest(boat.id)}
+          />
         }
       </sortable.Column>
       <h3>"In the pits"</h3>
       <sortable.Column board={@board} index={pits} label="{fleet.title} pits" class="boats pits">
         view row(boat) {
-          <BoatRow boat={boat} on.record={record(boat.id, value)} on.protest={protest(boat.id)}/>
+          <BoatRow
+            boat={boat}
+            on.finish={finish(boat.id, value)}
+            on.record={record(boat.id, value)}
+            on.protest={protest(boat.id)}
+          />
         }
       </sortable.Column>
     }
@@ -95,7 +117,8 @@ fn details_of(sailor: SailorId, lines: [Line]) -> (Text?, List<Line>) {
   (store.saved.sailors.get(sailor)?.name, lines.filter(it => it.sailor == sailor))
 }
 
-view BoatRow(boat: Boat, on.record: Change, on.protest) {
+// `on.finish` says whether the arrow was pressed by a key.
+view BoatRow(boat: Boat, on.finish: Bool, on.record: Change, on.protest) {
   match boat.outcome {
     :placed(place) => <span class="place">"{place}"</span>
     else => if boat.line is some(line) {
@@ -107,11 +130,13 @@ view BoatRow(boat: Boat, on.record: Change, on.protest) {
     <Icon name={icons.flag} class="protested" role="img" aria-label="Under protest"/>
   }
   if not boat.outcome.has_started() {
+    // An Enter that's held down mustn't finish the whole pits.
     <button
-      class="icon small"
+      class="icon small finish"
       aria-label="Finish {boat.name}"
       data-tip="Next across the line"
-      on.click={on.record(:place(none))}
+      on.click={on.finish(event.click_count == 0)}
+      on.keydown.enter={if event.repeat { event.prevent_default() }}
     >
       <Icon name={icons.arrow_up_to_line}/>
     </button>

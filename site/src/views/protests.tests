@@ -100,3 +100,12 @@ test "coming to share the lead is a change" {
   expect open_with(season).texts(css(".new-lead"))
     == ["If it's upheld, A and B would share the lead in the championship."]
 }
+
+test "open protests are above the fleets on a phone, and beside them on a wide screen" {
+  tab = open_tab("/")
+  tab.resize(390, 800)
+  (protest, gold) = (tab.bounding_box(css(".hearing")), tab.bounding_box(css("section.gold")))
+  expect protest.y + protest.height <= gold.y
+  tab.resize(1360, 900)
+  expect tab.bounding_box(css(".hearing")).x > tab.bounding_box(css("section.bronze")).x
+}

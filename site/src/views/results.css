@@ -4,6 +4,9 @@
 .scores { --background: var(--card); --row-background: var(--card); font-variant-numeric: tabular-nums; }
 .legend { flex: 1 1 20rem; margin: 0; color: var(--muted-foreground); font-size: 0.85rem; }
 
+/* A row keeps room for a tag even if it has none, so that the nets line up on a phone. */
+.next { width: 4.5rem; }
+
 @media (max-width: 960px) {
   .sheet { grid-template-columns: minmax(0, 1fr); }
 }

@@ -113,9 +113,9 @@ view ScoreTable(fleet_table: Standings, on.pick: SailorId) {
     view cell(row, field) {
       match field {
         "name" => <Entrant place={row.place} name={row.name} on.pick={on.pick(row.sailor)}/>
-        "next" => if store.proposal_for(row.sailor) is some(proposal) {
-          <MoveTag proposal={proposal}/>
-        }
+        "next" => <div class="next">
+          if store.proposal_for(row.sailor) is some(proposal) { <MoveTag proposal={proposal}/> }
+        </div>
         "gross" => if row.gross is some(gross) { <Figure value={gross}/> } else { "–" }
         "net" => if row.net is some(net) { <b><Figure value={net}/></b> } else { "–" }
         else => if score_of(row.sailor, field) is some(score) {

@@ -1,4 +1,4 @@
-import test_tabs { BrowserTab, css, role, wait }
+import test_tabs { BrowserTab, css, open_tab, role, wait }
 import ../rules/chance { any_season }
 import ../rules/club { Berths, Fleet, Settings }
 import ../rules/fixtures { season_of }
@@ -6,7 +6,7 @@ import ../rules/model
 import ../rules/points
 import ../rules/season { Sailor }
 import ../rules/shorthand { sail }
-import ./helpers { go_to, go_to_weekend, open_with }
+import ./helpers { go_to, go_to_weekend, open_on_a_phone, open_with }
 
 with test_tabs
 
@@ -98,4 +98,26 @@ test "each weekend of a made-up season shows the model's order, net scores and n
         == next.keys().filter(it => next[it] == fleet).map(it => "Sailor {it}").sorted()
     }
   }
+}
+
+fn right_edges_of_nets(tab: BrowserTab) -> List<F64> {
+  go_to(tab, "Standings")
+  tab.bounding_boxes(css(".gold tbody .card-top b")).map(it => (it.x + it.width).round())
+}
+
+test "on a phone, the example's nets line up whether or not a row has a tag" {
+  tab = open_tab("/")
+  tab.resize(390, 800)
+  edges = right_edges_of_nets(tab)
+  expect tab.count(css(".gold .move")) == 2 and edges == List.filled(7, edges[0])
+}
+
+test "on a phone, the nets line up beside the widest tag and the longest name" {
+  var season = season_of("ABCD E", settings: Settings { berths: Berths { silver: 2 } })
+  season.rename(2, Sailor { name: "W".repeat(40) })
+  sail(edit season, "ABCD")
+  tab = open_on_a_phone(season)
+  edges = right_edges_of_nets(tab)
+  expect tab.texts(css(".gold .move")) == ["No berth", "Down to Silver"]
+  expect edges == List.filled(4, edges[0]) and not tab.overflows_horizontally(css("html, .next"))
 }
