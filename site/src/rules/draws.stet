@@ -22,10 +22,31 @@ pub spec fn is_handed_on(run: [Weekend], sailor: SailorId) -> Bool {
   }
 }
 
+// The rule for `owed`, however the sailor's draw changed along the run.
+pub spec fn debt(run: [Weekend], sailor: SailorId, proposed: Fleet?) -> Fleet? {
+  last = try run.last()
+  drawn = last.draw_of(sailor)
+
+  // The first draw answers to the proposal, and so does one that a correction made.
+  if run.size == 1 or (last.carried.has(sailor) and proposed is not none) {
+    return if drawn is none or drawn == proposed { none } else { proposed }
+  }
+
+  // A draw that was only handed on leaves the debt as it was.
+  (earlier, stayed_in) =
+    (debt(run[..run.size - 1], sailor, proposed), run[run.size - 2].fleet_of(sailor))
+  if drawn is none or drawn == stayed_in { return earlier }
+
+  // Any other should have been the fleet that they were owed, or else the one that they were in.
+  called_for = if earlier is none { stayed_in } else { earlier }
+  if drawn == called_for { none } else { called_for }
+}
+
 // The fleet that a sailor is owed on the last weekend of `run`, or none if their draw stands, and
 // with it any move by hand. The run starts just after the source, which now proposes `proposed`.
 pub fn owed(run: [Weekend], sailor: SailorId, proposed: Fleet?) -> Fleet? {
   proved require not run.is_empty()
+  claim result == debt(run, sailor, proposed)
 
   // The proposal is compared with the first draw, or with the one that a correction has since made.
   claim if is_handed_on(run, sailor) { result == instead_of(run[0].draw_of(sailor), proposed) }
@@ -39,6 +60,7 @@ pub fn owed(run: [Weekend], sailor: SailorId, proposed: Fleet?) -> Fleet? {
 
   var owing: Fleet? = none
   for at, weekend in run {
+    invariant owing == debt(run[..at], sailor, proposed)
     invariant if at > 0 and is_handed_on(run, sailor) {
       owing == instead_of(run[0].draw_of(sailor), proposed)
     }

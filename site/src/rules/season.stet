@@ -176,15 +176,18 @@ pub spec fn contradicts(proposal: Proposal, entry: Entry) -> Bool {
     and proposal.to != entry.fleet
 }
 
-// Whether `due` is a fleet that the results now allow for an entry of a weekend.
+// Whether `due` is the one fleet that the results now call for, for an entry of a weekend.
 pub spec fn is_due(season: Season, weekend: Size, entry: Entry, due: Fleet) -> Bool {
   opaque
   if weekend == 0 or weekend >= season.weekends.size { return due == entry.fleet }
   source = draws.source_of(season.weekends, weekend)
   run = season.weekends[source + 1..weekend + 1]
   proposals = season.proposals(source)
+  proposed = proposals.first_where(it => it.sailor == entry.sailor)?.to
+  if due != (draws.debt(run, entry.sailor, proposed) else entry.fleet) { return false }
 
-  // The draw is the one from just after the source, or the one that a correction made here.
+  // Unless the draw changed along the run, that comes to comparing the proposal with one draw: the
+  // one from just after the source, or the one that a correction made here.
   is_carried = season.weekends[weekend].carried.has(entry.sailor)
   as_drawn = if is_carried { entry } else { Entry { ..entry, drawn: run[0].draw_of(entry.sailor) } }
   if run.size == 1
@@ -196,10 +199,7 @@ pub spec fn is_due(season: Season, weekend: Size, entry: Entry, due: Fleet) -> B
       and (due == entry.fleet or any it in proposals { contradicts(it, as_drawn) and due == it.to })
   }
 
-  // Otherwise the draw changed along the run, and it's at least a fleet that they earned or were
-  // in.
-  (any it in proposals { it.sailor == entry.sailor and it.to == due })
-    or any passed in run { passed.fleet_of(entry.sailor) == due }
+  true
 }
 
 // The fleet that each entry of a weekend should have, now that earlier results may have changed.

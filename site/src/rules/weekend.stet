@@ -100,6 +100,10 @@ pub fn Weekend.draw_of(self, sailor: SailorId) -> Fleet? {
     if entry.sailor == sailor { result == entry.drawn }
   }
 
+  claim if @fleet_of(sailor) is none {
+    result == @withdrawn.first_where(gone => gone.sailor == sailor)?.drawn
+  }
+
   if @entries.first_where(entry => entry.sailor == sailor) is some(entry) { return entry.drawn }
   @withdrawal_of(sailor)?.drawn
 }
