@@ -109,13 +109,23 @@ fn drop_worst(edit scores: List<Score>, interval: DropInterval?) {
 
   claim are_drops_right(scores, interval)
 
-  for _ in 0..drops_allowed(scores.size, interval) {
+  for dropped in 0..drops_allowed(scores.size, interval) {
+    invariant scores.count(score => score.is_dropped) == dropped and are_worst_dropped(scores)
+
     worst = worst_kept(scores) else panic("at most half are dropped")
     scores[worst].is_dropped = true
   }
 }
 
 fn worst_kept(scores: [Score]) -> Size? {
+  claim if result is some(at) { at < scores.size and not scores[at].is_dropped }
+  claim every other, score in scores {
+    score.is_dropped
+      or (result is some(at)
+        and (score.points < scores[at].points
+          or (score.points == scores[at].points and at <= other)))
+  }
+
   var worst: Size? = none
   for at, score in scores {
     if score.is_dropped or (worst is some(other) and scores[other].points >= score.points) {
@@ -135,9 +145,14 @@ pub spec fn is_campaign(campaign: Campaign, counted: [Round], interval: DropInte
     and are_drops_right(campaign.scores, interval)
 }
 
+pub spec fn was_ranked(counted: [Round], sailor: SailorId) -> Bool {
+  opaque
+  any round in counted { round.outing_of(sailor) is :ranked(_, _) }
+}
+
 // Returns none for a sailor who has no ranked weekend.
 pub fn of(counted: [Round], sailor: SailorId, interval: DropInterval?) -> Campaign? {
-  claim (result is none) == every round in counted { round.outing_of(sailor) is not :ranked(_, _) }
+  claim (result is none) == not was_ranked(counted, sailor)
   claim if result is some(it) { it.sailor == sailor and is_campaign(it, counted, interval) }
 
   ranked = ranked_costs(counted, sailor)

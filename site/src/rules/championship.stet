@@ -1,5 +1,5 @@
 // The season's championship: one table for the whole club, on which the lowest net wins.
-import ./campaigns { Campaign, is_campaign, is_merit_of }
+import ./campaigns { Campaign, is_campaign, is_merit_of, was_ranked }
 import ./club { DropInterval }
 import ./corrections { Protest }
 import ./points { Points }
@@ -53,20 +53,148 @@ fn beats(a: Contender, b: Contender) -> Bool {
   (mine.best_first, mine.latest_first) < (theirs.best_first, theirs.latest_first)
 }
 
+// A place is one more than the number who are ahead, so level sailors share one and the following
+// places are skipped. Nobody is listed below, or level with, someone that they're ahead of.
+spec fn is_in_order(rows: [Row]) -> Bool {
+  (every row in rows {
+    row.place == 1 + rows.count(other => is_ahead(other.contender, row.contender))
+  })
+    and (every later in 0..rows.size {
+      every earlier in 0..later { rows[earlier].place <= rows[later].place }
+    })
+    and every a in rows {
+      every b in rows {
+        if is_ahead(a.contender, b.contender) { a.place < b.place }
+      }
+    }
+}
+
+proof fn scaling_keeps_order(a: [Int], b: [Int], factor: Int) {
+  require factor >= 1
+  claim (times(a, factor) < times(b, factor)) == (a < b)
+  claim (times(a, factor) == times(b, factor)) == (a == b)
+}
+
+// Comparing two sailors' scores in their own parts is the same as in parts that a third shares.
+proof fn in_shared_parts(a: [Int], b: [Int], a_parts: Int, b_parts: Int, third: Int) {
+  require third >= 1
+  claim (times(a, b_parts) < times(b, a_parts))
+    == (times(a, b_parts * third) < times(b, a_parts * third))
+  claim (times(a, b_parts) == times(b, a_parts))
+    == (times(a, b_parts * third) == times(b, a_parts * third))
+
+  prove times(times(a, b_parts), third) == times(a, b_parts * third)
+  prove times(times(b, a_parts), third) == times(b, a_parts * third)
+
+  scaling_keeps_order(times(a, b_parts), times(b, a_parts), third)
+}
+
+spec fn key_of(merit: Merit, factor: Int) -> (Int, [Int], [Int]) {
+  (merit.net * factor, times(merit.best_first, factor), times(merit.latest_first, factor))
+}
+
+proof fn ahead_by_key(a: Contender, b: Contender, third: Int) {
+  spec (m, n) = (a.campaign.parts, b.campaign.parts)
+
+  require third >= 1
+
+  claim is_ahead(a, b) == (key_of(a.merit, n * third) < key_of(b.merit, m * third))
+
+  in_shared_parts(a.merit.best_first, b.merit.best_first, m, n, third)
+  in_shared_parts(a.merit.latest_first, b.merit.latest_first, m, n, third)
+}
+
+proof fn ahead_is_transitive(a: Contender, b: Contender, c: Contender) {
+  claim if is_ahead(a, b) and is_ahead(b, c) { is_ahead(a, c) }
+
+  ahead_by_key(a, b, c.campaign.parts)
+  ahead_by_key(b, c, a.campaign.parts)
+  ahead_by_key(a, c, b.campaign.parts)
+}
+
+// Whoever is ahead of `a` is ahead of `b` too, and so is `a`.
+proof fn has_fewer_ahead(all: [Contender], a: Contender, b: Contender) {
+  require is_ahead(a, b)
+  claim all.count(it => is_ahead(it, a)) + Int(all.has(a)) <= all.count(it => is_ahead(it, b))
+
+  if all.size > 0 {
+    ahead_is_transitive(all[0], a, b)
+    has_fewer_ahead(all[1..], a, b)
+  }
+}
+
+proof fn has_as_many_ahead(rows: [Row], all: [Contender], a: Contender) {
+  require is_permutation(rows.map(row => row.contender), all)
+  claim rows.count(it => is_ahead(it.contender, a)) == all.count(it => is_ahead(it, a))
+
+  prove rows.map(row => row.contender).count(it => is_ahead(it, a))
+    == all.count(it => is_ahead(it, a))
+}
+
 // Sailors who are level share a place, and stay in the order that they were given in.
 fn rank(contenders: [Contender]) -> List<Row> {
+  claim is_permutation(result.map(row => row.contender), contenders)
+  claim is_in_order(result)
+
+  prove every a in contenders {
+    every b in contenders {
+      if is_ahead(a, b) {
+        contenders.count(it => is_ahead(it, a)) < contenders.count(it => is_ahead(it, b))
+      }
+    }
+  } by {
+    has_fewer_ahead(contenders, a, b)
+  }
+
   var rows = contenders.map(contender => Row {
     place: 1 + contenders.count(other => beats(other, contender)),
     contender,
   })
 
   rows.sort_by(row => row.place)
+  prove every row in rows {
+    contenders.has(row.contender)
+      and row.place == 1 + contenders.count(it => is_ahead(it, row.contender))
+  }
+
+  prove every row in rows {
+    rows.count(it => is_ahead(it.contender, row.contender))
+      == contenders.count(it => is_ahead(it, row.contender))
+  } by {
+    has_as_many_ahead(rows, contenders, row.contender)
+  }
+
   rows
 }
 
+// Just those who have a ranked weekend are listed, once each, with their own scores.
+spec fn are_all_listed(
+  listed: [Contender],
+  counted: [Round],
+  sailors: Size,
+  interval: DropInterval?,
+) -> Bool {
+  listed.all_distinct(it => it.campaign.sailor)
+    and (every it in listed {
+      it.campaign.sailor < sailors
+        and was_ranked(counted, it.campaign.sailor)
+        and is_campaign(it.campaign, counted, interval)
+        and is_merit_of(it.merit, it.campaign)
+    })
+    and every sailor in 0..sailors {
+      if was_ranked(counted, sailor) {
+        any it in listed { it.campaign.sailor == sailor }
+      }
+    }
+}
+
 fn contenders_in(counted: [Round], sailors: Size, interval: DropInterval?) -> List<Contender> {
+  claim are_all_listed(result, counted, sailors, interval)
+
   var contenders = List<Contender>()
   for sailor in 0..sailors {
+    invariant are_all_listed(contenders, counted, sailor, interval)
+
     campaign = campaigns.of(counted, sailor, interval) else continue
     contenders.push(Contender { campaign, merit: campaign.merit() })
   }
@@ -83,6 +211,14 @@ pub fn up_to(counted: [Round], weekend: Size) -> List<Round> {
 
 // The table that some of a season's rounds add up to.
 pub fn table(season: Season, counted: [Round]) -> List<Row> {
+  claim are_all_listed(
+    result.map(row => row.contender),
+    counted,
+    season.sailors.size,
+    season.weekends_per_drop,
+  )
+  claim is_in_order(result)
+
   rank(contenders_in(counted, season.sailors.size, season.weekends_per_drop))
 }
 
@@ -90,6 +226,14 @@ pub fn table(season: Season, counted: [Round]) -> List<Row> {
 pub data Tie { ahead: Row, behind: Row }
 
 pub fn ties(rows: [Row]) -> List<Tie> {
+  // Every tie is there to be shown, the right way round, and nothing else is.
+  claim every tie: Tie {
+    (a, b) = (tie.ahead.contender, tie.behind.contender)
+    result.has(tie)
+      == (a.merit.net * b.campaign.parts == b.merit.net * a.campaign.parts
+        and any at in 1..rows.size { tie.ahead == rows[at - 1] and tie.behind == rows[at] })
+  }
+
   var found = List<Tie>()
   for at in 1..rows.size {
     (a, b) = (rows[at - 1].contender, rows[at].contender)
@@ -103,15 +247,22 @@ pub fn ties(rows: [Row]) -> List<Tie> {
 
 // Those who have first place in the table, in the order that they joined the club.
 fn leaders(season: Season, counted: [Round]) -> List<SailorId> {
-  table(season, counted).filter(row => row.place == 1).map(row => row.sailor())
+  table(season, counted).filter(row => row.place == 1).map(row => row.sailor()).sorted()
 }
 
 // Who would lead if a protest were upheld, or none if that's who leads now. The caller passes the
 // season's rounds, so that each protest has only its own weekend to score again.
 pub fn lead_at_stake(season: Season, counted: [Round], protest: Protest) -> List<SailorId>? {
+  claim if counted == rounds_of(season)
+      and corrections.is_open(protest, season)
+      and season.weekends[protest.weekend].had_racing() {
+    then = leaders(season, rounds_of(corrections.upheld(season, protest)))
+    if then == leaders(season, counted) { result is none } else { result == then }
+  }
+
   trial = corrections.upheld(season, protest)
-  rescored = rounds.round_of(trial.weekends[protest.weekend], protest.weekend, season.sailors.size)
   after =
-    leaders(season, counted.map(it => if it.weekend == protest.weekend { rescored } else { it }))
+    leaders(season, rounds.rescored(counted, trial.weekends, protest.weekend, season.sailors.size))
+  proof rounds.one_is_enough(season.weekends, trial.weekends, protest.weekend, season.sailors.size)
   if after == leaders(season, counted) { none } else { after }
 }

@@ -136,7 +136,7 @@ spec fn are_offers_kept(offered: [Shift], before: Weekend, after: Weekend) -> Bo
 // A protest against `sailor` that hasn't been heard.
 pub data Protest { weekend: Size, race: Size, sailor: SailorId, reason: Text }
 
-spec fn is_open(protest: Protest, season: Season) -> Bool {
+pub spec fn is_open(protest: Protest, season: Season) -> Bool {
   protest.weekend < season.weekends.size
     and protest.race < season.weekends[protest.weekend].races.size
     and any line in season.weekends[protest.weekend].races[protest.race].lines {
@@ -210,6 +210,11 @@ pub fn stakes(season: Season, protest: Protest) -> List<Stake> {
 // The season as it would be if the protest were upheld.
 pub fn upheld(season: Season, protest: Protest) -> Season {
   claim result.weekends.size == season.weekends.size
+  claim result.sailors == season.sailors
+  claim every at, other in season.weekends {
+    at == protest.weekend or identical(result.weekends[at], other)
+  }
+
   claim if is_open(protest, season) {
     result.weekends[protest.weekend].races[protest.race].line_of(protest.sailor)?.mark
       == Mark.disqualified

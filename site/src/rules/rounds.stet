@@ -47,10 +47,23 @@ fn judge(weekend: Weekend, tables: [Standings], sailor: SailorId) -> Outing {
   if weekend.has_raced(fleet) { :no_result(fleet) } else { :no_racing(fleet) }
 }
 
+spec fn is_above(mine: Outing, theirs: Outing) -> Bool {
+  :ranked(fleet, place) = mine else return false
+  :ranked(their_fleet, their_place) = theirs else return true
+  Int(fleet) < Int(their_fleet) or (fleet == their_fleet and place < their_place)
+}
+
 pub fn round_of(weekend: Weekend, at: Size, sailors: Size) -> Round {
   claim result.weekend == at and result.berths == weekend.settings.berths
   claim result.outings.size == sailors
   claim every sailor, outing in result.outings { is_outing(outing, weekend, sailor) }
+
+  // A ranked sailor scores better than everyone who is below them, in a lower fleet or missing.
+  claim every mine in result.outings {
+    every theirs in result.outings {
+      if is_above(mine, theirs) { charge(mine, result.berths) < charge(theirs, result.berths) }
+    }
+  }
 
   tables = Fleet.all.map(fleet => standings.of(weekend, fleet))
   outings = List.filled_by(sailors, sailor => judge(weekend, tables, sailor))
@@ -72,6 +85,51 @@ pub fn of(weekends: [Weekend], sailors: Size) -> List<Round> {
   }
 
   counted
+}
+
+// Scores one weekend again, after a change to its results.
+pub fn rescored(counted: [Round], weekends: [Weekend], at: Size, sailors: Size) -> List<Round> {
+  counted.map(round => if round.weekend == at {
+    round_of(weekends[at], at, sailors)
+  } else {
+    round
+  })
+}
+
+// That's as good as scoring them all again, if no other weekend has changed.
+pub proof fn one_is_enough(before: [Weekend], after: [Weekend], at: Size, sailors: Size) {
+  claim if differ_only_at(before, after, at)
+      and of(before, sailors) returns was
+      and of(after, sailors) returns now {
+    if rescored(was, after, at, sailors) returns again { again == now }
+  }
+
+  if differ_only_at(before, after, at)
+      and of(before, sailors) returns was
+      and of(after, sailors) returns now {
+    same_weekends_count(before, after, before.size)
+    prove was.map(round => Int(round.weekend)) == now.map(round => Int(round.weekend))
+    prove was.size == now.size and every i, round in was { round.weekend == now[i].weekend }
+  }
+}
+
+proof fn same_weekends_count(before: [Weekend], after: [Weekend], count: Int) {
+  require 0 <= count <= before.size and before.size == after.size
+  require every at in 0..count { had_ice(before[at]) == had_ice(after[at]) }
+  claim range_list(0, count).filter(at => had_ice(before[at]))
+    == range_list(0, count).filter(at => had_ice(after[at]))
+
+  if count > 0 {
+    same_weekends_count(before, after, count - 1)
+    prove range_list(0, count) == range_list(0, count - 1) + [count - 1]
+  }
+}
+
+pub spec fn differ_only_at(before: [Weekend], after: [Weekend], at: Size) -> Bool {
+  at < before.size
+    and before.size == after.size
+    and had_ice(before[at]) == had_ice(after[at])
+    and every other, weekend in before { other == at or identical(after[other], weekend) }
 }
 
 pub fn berths_above(fleet: Fleet, berths: Berths) -> Int {
