@@ -189,16 +189,17 @@ fn heats_of(weekend: Weekend, fleet: Fleet) -> List<Heat> {
 fn card_of(
   weekend: Weekend,
   fleet: Fleet,
+  heats: [Heat],
   scoring_size: Int,
   sailor: SailorId,
   seed: Size,
 ) -> Card {
   proved require scoring_size == counted_in(weekend, fleet)
+  proved require heats == heats_of(weekend, fleet)
   claim result.sailor == sailor and result.seed == seed
   claim is_scored_right(result, weekend, fleet)
   claim if result.has_sailed() { weekend.has_result(result.sailor) }
 
-  heats = heats_of(weekend, fleet)
   scores = scoring.scores_of(sailor, heats, scoring_size, weekend.settings)
   Card { sailor, seed, scores }
 }
@@ -238,8 +239,11 @@ pub fn of(weekend: Weekend, fleet: Fleet) -> Standings {
   }
 
   (members, scoring_size) = (weekend.members(fleet), weekend.scoring_size(fleet))
-  cards =
-    List.filled_by(members.size, seed => card_of(weekend, fleet, scoring_size, members[seed], seed))
+  heats = heats_of(weekend, fleet)
+  cards = List.filled_by(
+    members.size,
+    seed => card_of(weekend, fleet, heats, scoring_size, members[seed], seed),
+  )
   ranked = rank(cards)
   absent = cards.filter(card => not card.has_sailed())
   prove cards.map(card => card.sailor) == seeded
@@ -251,11 +255,5 @@ pub fn of(weekend: Weekend, fleet: Fleet) -> Standings {
   proof permutation_map(ranked.map(row => row.card) + absent, cards, card => card.sailor)
   prove ranked.size == cards.count(card => card.has_sailed())
   prove every card in ranked.map(row => row.card) { weekend.has_result(card.sailor) }
-  Standings {
-    fleet,
-    scoring_size,
-    races: heats_of(weekend, fleet).map(heat => heat.race),
-    ranked,
-    absent,
-  }
+  Standings { fleet, scoring_size, races: heats.map(heat => heat.race), ranked, absent }
 }
