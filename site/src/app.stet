@@ -43,8 +43,8 @@ view Page() {
           :board => <WeekendStrip><Board/></WeekendStrip>
           :standings => <WeekendStrip><Results/></WeekendStrip>
           :next => <WeekendStrip><NextFleets/></WeekendStrip>
-          :championship => <Championship/>
           :season => <SeasonChart/>
+          :championship => <Championship/>
           :roster => <Roster/>
           :rules => <Rulebook/>
         }

@@ -57,8 +57,8 @@ pub table Screen | title: Str {
   board          | "Race board"
   standings      | "Standings"
   next           | "Next fleets"
-  championship   | "Championship"
   season         | "Season"
+  championship   | "Championship"
   roster         | "Sailors"
   rules          | "Club rules"
 }

@@ -89,7 +89,15 @@ view Table(on.pick: SailorId) {
   live columns = columns_for(store.rounds)
   live table = data_table.table(@rows, row => "{row.sailor}", @columns, is_paged: false)
 
-  <data_table.Table table={@table} label="Championship scores" class="scores pin-first">
+  // The last column would otherwise take all the spare room, and stand far from the rest.
+  live widest = @columns.sum(it => Int(it.width else 0)) + 48
+
+  <data_table.Table
+    table={@table}
+    label="Championship scores"
+    class="scores pin-first"
+    style.max-width="{@widest}px"
+  >
     view cell(row, field) {
       <Cell row={row} field={field} on.pick={on.pick(row.sailor)}/>
     }

@@ -33,6 +33,8 @@ test "the table marks drops, averages, missed weekends and the fleet sailed" {
     "9 I 18 Bronze 9 (MISS 10) AVG 9",
   ]
 
+  tab.resize(1360, 900)
+  expect not tab.overflows_horizontally(css(".pin-first, td"))
   for _ in 0..2 { tab.click(role(:button, "Net")) }
   expect tab.texts(css("tbody .link")).join("") == "IHFGEBCAD"
 }

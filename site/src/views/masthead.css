@@ -37,11 +37,11 @@ h1 { margin: 0; color: inherit; font-size: clamp(1.25rem, 3.4vw, 1.9rem); overfl
 .rig { fill: none; stroke: #f2f8fd; stroke-width: 1.3; stroke-linecap: round; }
 
 /* The boats sail between the name and the toolbar, and fade when there's no room for them there. */
-@media (min-width: 1181px) {
+@media (min-width: 1301px) {
   hgroup { max-width: calc(50% - 2rem); }
 }
 
-@media (max-width: 1180px) {
+@media (max-width: 1300px) {
   .lake { left: calc(100% - 30rem); opacity: 0.2; }
 }
 
