@@ -247,6 +247,12 @@ pub fn ties(rows: [Row]) -> List<Tie> {
 
 // Those who have first place in the table, in the order that they joined the club.
 fn leaders(season: Season, counted: [Round]) -> List<SailorId> {
+  spec rows = table(season, counted)
+  claim every sailor: SailorId {
+    result.has(sailor)
+      == any row in rows { row.place == 1 and row.contender.campaign.sailor == sailor }
+  }
+
   table(season, counted).filter(row => row.place == 1).map(row => row.sailor()).sorted()
 }
 
