@@ -17,10 +17,12 @@ from the weekend before and see whose fleet would have changed. **Start your own
 
 - **Race board.** Drag sailors out of the pits as they finish, or tap the arrow beside each. A row's
   ⋯ menu marks a retirement, a disqualification or club duty, or lodges a protest. Pick an earlier
-  weekend to correct it.
+  weekend to correct it. Enter on an arrow moves the focus on to the next in those pits.
 - **Standings** has the scores and each tie break. Pick a name to see that score worked out.
+  **Print the sheet** there prints the chosen weekend, to pin up, and so does the browser's Print.
 - **Next fleets** has the proposal, with a reason for every sailor, and opens the next weekend.
 - **Season** charts everyone's track through the fleets.
+- **Championship** has the table for the season's trophy, with its ties and each sailor's working.
 - **Sailors** adds people and moves them by hand, and **Club rules** has the settings.
 
 Undo (Ctrl+Z) takes back the last 200 changes, until the page is reloaded or another tab saves.
@@ -153,36 +155,50 @@ calls that return. That they do return, and don't panic, is only tested.
   proposed fleets, and so does a new season that keeps its sailors.
 - **Corrections.** A weekend with no racing lists nothing, unless it's the latest. On any other, a
   sailor who is in a fleet is listed, once, just when the last weekend with racing now proposes one
-  that they weren't drawn in and aren't in. The reason given for staying is true, and the moves that
-  are made are just those that were offered.
+  that they weren't drawn in and aren't in. That's exact for every season, even where a draw changed
+  along empty weekends. One that a correction made is compared with the proposal. One from results
+  that were then erased is compared with the fleet that the sailor was owed, or else was in, on the
+  weekend before. The reason given for staying is true, and the moves that are made are just those
+  that were offered.
 - **Moves by hand.** Moving a sailor to another fleet, or taking them out and putting them straight
   back, moves nobody else and changes nobody's draw or seed.
 - **Protests.** Every open one is listed, with just the sailors whose proposed fleet would change if
   it were upheld. The changes that count as dropping a protest are just those that lose it unheard.
+- **Championship scores.** Just the weekends with racing count, and just those who were ranked on
+  one are listed, once each. Their points, averages and drops are as stated above, with nothing
+  rounded. On each weekend, a ranked sailor scores better than everyone below them, in a lower fleet
+  or missing. The setting for drops carries into a new season that keeps its sailors.
+- **Championship order.** A place is one more than the number who are ahead, by net and then by the
+  tie breaks, and nobody is listed below or level with someone that they're ahead of. Every two
+  neighbors with the same net are listed as a tie. An open protest on a weekend that counts names
+  those who would be first if it were upheld, just when they aren't those who are first now.
 - **Races sailed.** No change to a season takes a sailor who has a result out of that weekend's
   fleet. The scorer can still erase a result, use Undo, or replace the whole season.
 
 The proofs stop at these, which are only tested:
 
 - That a proposal is given the season's weekends up to its own.
-- The seeding that a weekend gets from the one before, and which of two equal scores is dropped.
+- The seeding that a weekend gets from the one before, and which of two equal races is dropped.
 - That a sailor gets their draw and seed back when other changes were made while they were out, and
   that the scorer's choice of fleet is turned into the right move.
 - That a change to the roster leaves everyone else's place alone, and the same one of their scores
-  dropped. The results and the size that those come from are proved to stay.
+  dropped. The results and the size that those come from are proved to stay. So it's only tested
+  that such a change leaves everyone else's championship scores alone.
+- That the sheet's championship and protests stop at its weekend, and the order of level sailors.
+- That a long season's sums fit in an Int. The longest that's tested has 163 weekends, and it would
+  take some 300,000 to overflow, which would panic rather than round.
 - After a correction, that sailors can trade places, and who gets the last berth.
-- Remembering that a correction's moves were made across bad ice, and the draw of a sailor who sat
-  out the empty weekend. Also who is listed when their draw changed along the empty weekends, by
-  such a move or by results that were then erased.
+- Recording that a correction's moves were made across bad ice. Who is listed is proved from what
+  the season has recorded.
 - What removing a weekend would lose.
 - How a fraction is written, the total before drops, and that a season is read back as it was saved,
   or with the same scores if an earlier version saved it.
 - All that's on the screen: turning a drag by mouse, finger or keys into a change, the wording, the
-  figures, the chart, Undo, asking first, files, an unreadable season and two tabs at once. Touch is
-  tried on Chromium's emulated touch screen, and not on a phone. If two tabs save within a few
-  milliseconds of each other, one change may be lost.
+  figures, the chart, the sheet, the focus, Undo, asking first, files, an unreadable season and two
+  tabs at once. Touch and printing are tried as Chromium emulates them, and not on a phone or a
+  printer. If two tabs save within a few milliseconds of each other, one change may be lost.
 
-The standings, proposals, corrections and protests are also compared with a slow model
+The standings, proposals, corrections, protests and championship are also compared with a slow model
 (model.tests), on made-up seasons with any settings, absences and too few berths (chance.tests).
 Other tests check that those seasons do reach the hard cases.
 
@@ -191,4 +207,6 @@ Other tests check that those seasons do reach the hard cases.
 The page uses the look, extra/sortable, extra/data_table, extra/undo, uploads, icons, and the
 dialog, menus, shortcuts, tabs, toasts and tooltips widgets. It leaves out the combobox, since a
 plain select is enough to pick one of a club's sailors. The two rows of a tie break aren't a data
-table, since sorting them would undo their meaning. Stet has no part for charts, so that's plain SVG.
+table, since sorting them would undo their meaning. Nor are the sheet's tables, since a data table
+has buttons to sort by, and cuts off what's too wide for paper. Stet has no part for charts, so
+that's plain SVG.
