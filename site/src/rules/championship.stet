@@ -69,6 +69,7 @@ spec fn is_in_order(rows: [Row]) -> Bool {
     }
 }
 
+// This is why sailors whose points have different parts can still be put in one order.
 proof fn scaling_keeps_order(a: [Int], b: [Int], factor: Int) {
   require factor >= 1
   claim (times(a, factor) < times(b, factor)) == (a < b)
@@ -193,8 +194,6 @@ fn contenders_in(counted: [Round], sailors: Size, interval: DropInterval?) -> Li
 
   var contenders = List<Contender>()
   for sailor in 0..sailors {
-    invariant are_all_listed(contenders, counted, sailor, interval)
-
     campaign = campaigns.of(counted, sailor, interval) else continue
     contenders.push(Contender { campaign, merit: campaign.merit() })
   }

@@ -109,7 +109,6 @@ pub proof fn one_is_enough(before: [Weekend], after: [Weekend], at: Size, sailor
       and of(after, sailors) returns now {
     same_weekends_count(before, after, before.size)
     prove was.map(round => Int(round.weekend)) == now.map(round => Int(round.weekend))
-    prove was.size == now.size and every i, round in was { round.weekend == now[i].weekend }
   }
 }
 
@@ -119,10 +118,7 @@ proof fn same_weekends_count(before: [Weekend], after: [Weekend], count: Int) {
   claim range_list(0, count).filter(at => had_ice(before[at]))
     == range_list(0, count).filter(at => had_ice(after[at]))
 
-  if count > 0 {
-    same_weekends_count(before, after, count - 1)
-    prove range_list(0, count) == range_list(0, count - 1) + [count - 1]
-  }
+  if count > 0 { same_weekends_count(before, after, count - 1) }
 }
 
 pub spec fn differ_only_at(before: [Weekend], after: [Weekend], at: Size) -> Bool {
