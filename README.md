@@ -23,7 +23,8 @@ from the weekend before and see whose fleet would have changed. **Start your own
 - **Next fleets** has the proposal, with a reason for every sailor, and opens the next weekend.
 - **Season** charts everyone's track through the fleets.
 - **Championship** has the table for the season's trophy, with its ties and each sailor's working.
-- **Sailors** adds people and moves them by hand, and **Club rules** has the settings.
+- **Sailors** adds people, moves them by hand, and promotes the next in line into a spare berth.
+- **Club rules** has the settings.
 
 Undo (Ctrl+Z) takes back the last 200 changes, until the page is reloaded or another tab saves.
 Download the season now and then, since clearing the browser's data erases it.
@@ -53,6 +54,8 @@ closes if another tab changes what it was editing.
    or in a lower fleet, and everyone scored as missing it.
 9. Adding, moving or taking out a sailor who has no result changes nobody else's championship
    scores.
+10. One press of Promote moves just the sailor that it names, up one fleet, and never into a full
+    one.
 
 The brief leaves the rest open, and these settle it. They mostly follow Appendix A of the
 Racing Rules of Sailing, and the numbers in bold are settings.
@@ -69,7 +72,8 @@ Racing Rules of Sailing, and the numbers in bold are settings.
   started, as a fraction. Whoever starts no race isn't ranked. They keep their fleet for **1** missed
   weekend in a row, and then go down in place of someone who sailed. Duty isn't an absence, and nor
   is a weekend on which the fleet didn't race. Whoever joined it after the racing began isn't
-  charged one, and their count starts again, as it does after a change of fleet.
+  charged one, and their count starts again, as it does after a change of fleet. With no race to
+  average, duty is shown as just "AVG", with no figure or brackets.
 - **Promotion.** The top **2** go up and the bottom **2** down, but only from the top and bottom
   halves of those who sailed. A sailor in a promotion place who finished no race stays, and the
   place doesn't pass to the next. Trades between fleets always happen, spare berths go to promotions
@@ -91,6 +95,20 @@ Racing Rules of Sailing, and the numbers in bold are settings.
   racing, so a correction still reaches them. A newcomer is seeded last.
 - Settings and fleets can be changed only on the latest weekend. A weekend has up to 12 races, and a
   fleet up to 99 berths.
+
+### Spare berths
+
+Nothing fills one by itself. Gold or Silver offers to promote the next in line while it has a spare
+berth and hasn't raced on the latest weekend.
+
+- **The line** comes from the last earlier weekend on which any fleet raced, by its results as they
+  stand now. It has those who were ranked in the fleet just below, best first, however far down.
+  They must have been drawn in that fleet for the latest weekend, and be in it now.
+- **Two kinds of sailor are passed over,** and the next is offered. One finished no race on that
+  earlier weekend (rule 6). The other already has a result on the latest, even if it's only duty,
+  since nobody is moved out of a fleet in which they have one.
+- **A press** promotes that sailor without asking, and is then kept as a move by hand is. Holding
+  Enter down counts as one press, and so does a double click.
 
 ### The championship
 
@@ -125,7 +143,8 @@ It's one table for the whole club, on which the lowest net wins. It moves nobody
   that found no berth. Otherwise they're those that the following weekend really has. Each is in
   order of name.
 - Twelve races or weekends fit across Letter paper. A longer season goes on in another table, twelve
-  weekends at a time.
+  weekends at a time. A number stays on one line with its fraction, and a table that would then be
+  too wide is set smaller.
 
 ## What's proved, and what's only tested
 
