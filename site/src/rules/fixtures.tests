@@ -68,3 +68,12 @@ pub fn two_weekends() -> Season { club_after(["ABC DEF GHI", "DAB CGE FH"]) }
 
 // Those two, then one with no ice, and one on which only Gold raced.
 pub fn four_weekends() -> Season { club_after(["ABC DEF GHI", "DAB CGE FH", "", "CDA"]) }
+
+// Full fleets of three, four and four, with a second weekend opened after a race for each order.
+pub fn eleven_after(orders: [Str] = ["ABC DEFG HIJK"]) -> Season {
+  berths = Berths { gold: 3, silver: 4, bronze: 4 }
+  var season = season_of("ABC DEFG HIJK", settings: Settings { berths, exchange: 1 })
+  for order in orders { sail(edit season, order) }
+  move_on(edit season)
+  season
+}

@@ -167,6 +167,28 @@ pub fn next_fleets(weekends: [Weekend]) -> Map<Int, Fleet> {
   fleets
 }
 
+// Who is offered a spare berth in a fleet, on the last of `weekends`.
+pub fn next_in_line(weekends: [Weekend], fleet: Fleet) -> Int? {
+  latest = weekends[weekends.size - 1]
+  berths = latest.settings.berths
+  (below, room) = match fleet {
+    :gold => (Fleet.silver, berths.gold)
+    :silver => (Fleet.bronze, berths.silver)
+    :bronze => return none
+  }
+
+  if members(latest, fleet).size >= room or not ranking(latest, fleet).is_empty() { return none }
+  raced = try weekends[..weekends.size - 1].filter(had_racing).pop()
+  finishes = raced.races.flat_map(race => race.lines).filter(line => line.mark == :finished)
+  var line = ranking(raced, below).map(it => it.sailor)
+  line.retain(sailor => {
+    latest.entries.any(it => it.sailor == sailor and it.drawn == below and it.fleet == below)
+  })
+
+  line.retain(sailor => finishes.any(it => it.sailor == sailor) and not has_line(latest, sailor))
+  try line.first()
+}
+
 // A sailor's line of the championship. Its points are over one huge denominator, `common_parts`.
 pub data Placing {
   sailor: Int,
