@@ -1,10 +1,11 @@
-// The club's sailors in the latest weekend's fleets, where they can be added and moved by hand.
+// The club's sailors in the latest weekend's fleets, where they can be added, moved and promoted.
 import icons { Icon }
 import locale
 import extra/sortable
 import ../rules/club { Fleet }
 import ../rules/race { SailorId }
 import ../rules/season { Sailor }
+import ../rules/vacancies
 import ../store
 import ./parts { BerthDots, FleetHeading, SailorName }
 import ./sailor_form { AddSailor, EditSailor }
@@ -39,6 +40,7 @@ pub view Roster() {
             "{@lists[at].size} of {berths.with_noun("berth", "berths")}"
           </FleetHeading>
           <BerthDots taken={@lists[at].size} berths={berths}/>
+          <Promote fleet={fleet}/>
         } else {
           <header class="fleet-heading">
             <h2>"Not racing"</h2><small>"They hold no berth"</small>
@@ -62,6 +64,28 @@ pub view Roster() {
       <EditSailor id={id} on.close={@editing = none}/>
     </WhileUnchanged>
   }
+}
+
+view Promote(fleet: Fleet) {
+  live next = vacancies.next_in_line(store.saved, fleet)
+
+  fn promote(named: SailorId) {
+    store.change(season => vacancies.promote(edit season, named, fleet))
+  }
+
+  // A press leaves another name on the button, which a double click or a held Enter mustn't
+  // promote.
+  <div class="offer" tabindex="-1">
+    if @next is some(sailor) {
+      <button
+        class="small promote"
+        on.click={if event.click_count <= 1 { promote(sailor) }}
+        on.keydown.enter={if event.repeat { event.prevent_default() }}
+      >
+        <Icon name={icons.chevrons_up}/>"Promote {store.saved.name_of(sailor)}"
+      </button>
+    }
+  </div>
 }
 
 view MemberRow(member: Member, on.change) {

@@ -1,8 +1,11 @@
 import test_tabs { BrowserTab, css }
-import ../rules/fixtures { season_of }
-import ../rules/season { Season }
-import ../rules/shorthand { sail }
-import ./helpers { drag, go_to, open_with, order_in, pits_of, small_club }
+import ../rules/club { Berths, Settings }
+import ../rules/fixtures { eleven_after, move_on, season_of }
+import ../rules/season { Sailor, Season }
+import ../rules/shorthand { id, sail }
+import ./helpers {
+  drag, go_to, go_to_weekend, mark, open_on_a_phone, open_with, order_in, pits_of, small_club,
+}
 
 with test_tabs
 
@@ -71,4 +74,107 @@ test "a sailor who has raced can be renamed, and one who hasn't can leave too" {
   tab.click("Save")
   go_to(tab, "Race board")
   expect order_in(tab, "gold") == "1 Ann" and pits_of(tab, "gold") == "C"
+}
+
+fn offers_on(tab: BrowserTab) -> List<Text> {
+  ["gold", "silver", "bronze", "ashore"].flat_map(group => {
+    tab.texts(css(".{group} .promote")).map(it => "{group}: {it}")
+  })
+}
+
+fn move_by_hand(tab: BrowserTab, sailor: Str, to: Str) {
+  tab.click("Edit {sailor}")
+  tab.type(css("dialog select"), to)
+  tab.click("Save")
+}
+
+fn six_gold_berths() -> Season {
+  var season = eleven_after()
+  berths = Berths { gold: 6, silver: 4, bronze: 4 }
+  season.adopt(Settings { ..season.latest().settings, berths })
+  season
+}
+
+test "a spare berth is offered to the next in line, and Undo takes back one press at a time" {
+  tab = roster_of(eleven_after())
+  expect offers_on(tab) == []
+  move_by_hand(tab, "B", "Not racing")
+  expect offers_on(tab) == ["gold: Promote E"]
+  tab.click("Promote E")
+  expect offers_on(tab) == ["silver: Promote I"]
+  tab.click("Promote I")
+  expect groups_on(tab) == ["A D E", "C F H I", "G J K", "B"] and offers_on(tab) == []
+  for _ in 0..2 { tab.click("Undo") }
+  expect groups_on(tab) == ["A D", "C E F H", "G I J K", "B"]
+}
+
+test "a line ends with those who were ranked in the fleet below, and its promotions are saved" {
+  tab = roster_of(six_gold_berths())
+  for sailor in ["E", "F"] { tab.click("Promote {sailor}") }
+  expect offers_on(tab) == ["silver: Promote I"]
+  for sailor in ["I", "J"] { tab.click("Promote {sailor}") }
+  tab.reload()
+  go_to(tab, "Sailors")
+  expect groups_on(tab) == ["A B D E F", "C H I J", "G K", ""] and offers_on(tab) == []
+}
+
+test "removing a weekend asks first about a promotion, which was offered across bad ice" {
+  var season = eleven_after()
+  move_on(edit season)
+  tab = roster_of(season)
+  move_by_hand(tab, "B", "Not racing")
+  tab.click("Promote E")
+  go_to(tab, "Race board")
+  tab.click("Edit weekend 3")
+  tab.click("Remove this weekend")
+  expect tab.texts(css("dialog li")) == ["B was put in Not racing", "E was put in Gold"]
+}
+
+test "the offer goes with the fleet's first start, and is for the latest weekend whichever is shown" {
+  tab = roster_of(eleven_after())
+  move_by_hand(tab, "B", "Not racing")
+  go_to(tab, "Race board")
+  tab.click("Finish A")
+  go_to(tab, "Sailors")
+  expect offers_on(tab) == []
+  go_to(tab, "Race board")
+  mark(tab, "A", "Did not start")
+  go_to_weekend(tab, 1)
+  go_to(tab, "Sailors")
+  expect offers_on(tab) == ["gold: Promote E"]
+}
+
+test "a double click promotes one sailor" {
+  tab = roster_of(six_gold_berths())
+  tab.double_click(css(".gold .promote"))
+  expect groups_on(tab) == ["A B D E", "C F H", "G I J K", ""]
+}
+
+test "a held Enter promotes one sailor, and the focus stays in the fleet when its button goes" {
+  tab = roster_of(six_gold_berths())
+  tab.focus("Promote E")
+  tab.key_down("enter")
+  tab.key_repeat("enter")
+  tab.key_up("enter")
+  expect groups_on(tab)[0] == "A B D E" and tab.is_focused("Promote F")
+  tab.press("enter")
+  expect groups_on(tab)[0] == "A B D E F" and tab.is_focused(css(".gold .offer"))
+}
+
+test "a berth that one tab fills is no longer offered in another" {
+  var season = eleven_after()
+  season.assign(id('B'), none)
+  (first, second) = (roster_of(season), roster_of(season))
+  expect offers_on(second) == ["gold: Promote E"]
+  first.click("Promote E")
+  expect offers_on(second) == ["silver: Promote I"] and groups_on(second)[0] == "A D E"
+}
+
+test "the longest name fits on the button on a phone" {
+  var season = six_gold_berths()
+  season.rename(id('E'), Sailor { name: "W".repeat(40) })
+  tab = open_on_a_phone(season)
+  go_to(tab, "Sailors")
+  expect tab.is_visible("Promote {"W".repeat(40)}")
+  expect not tab.overflows_horizontally(css("html, .gold, .promote"))
 }
