@@ -77,3 +77,8 @@ pub fn eleven_after(orders: [Str] = ["ABC DEFG HIJK"]) -> Season {
   move_on(edit season)
   season
 }
+
+// Twelve races for those fleets. C is on duty for all of them, and E for the last.
+pub fn twelve_races() -> Season {
+  eleven_after(orders: ["ABC* EDFG HIJK"] + List.filled(10, "ABC* DEFG HIJK") + ["ABC* DE*FG HIJK"])
+}

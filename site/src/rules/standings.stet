@@ -12,6 +12,11 @@ pub fn Card.has_sailed(self) -> Bool { @scores.any(score => score.outcome.has_st
 
 pub fn Card.was_on_duty(self) -> Bool { @scores.any(score => score.outcome is :excused) }
 
+// Duty with no race to average has points only to fill the card, and they'd read as last place.
+pub fn Card.has_figure_for(self, score: Score) -> Bool {
+  score.outcome is not :excused or @has_sailed()
+}
+
 pub fn Card.gross(self) -> Points { @scores.sum(score => score.points) }
 
 pub fn Card.kept(self) -> List<Points> {

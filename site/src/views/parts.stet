@@ -5,7 +5,10 @@ import ../rules/club { Fleet }
 import ../rules/points { Points }
 import ../rules/promotion { Proposal }
 import ../rules/race { SailorId }
+import ../rules/scoring { Score }
+import ../rules/standings { Card }
 import ../store
+import ../words
 
 pub view FleetHeading(fleet: Fleet, children: view()) {
   <header class="fleet-heading">
@@ -37,6 +40,17 @@ pub view ScoreCell(value: Points, code: Str, is_dropped: Bool, parts: Int = poin
     <Figure value={value} parts={parts}/>
     if is_dropped { ")" }
   </span>
+}
+
+// One of a card's races, as a table has it.
+pub view RaceCell(card: Card, score: Score) {
+  code = words.code(score.outcome)
+
+  if card.has_figure_for(score) {
+    <ScoreCell value={score.points} code={code} is_dropped={score.is_dropped}/>
+  } else {
+    <small class="code">{code}</small>
+  }
 }
 
 // The start of a table's row: a place, and a name that can be picked.

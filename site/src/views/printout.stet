@@ -7,7 +7,7 @@ import ../rules/race { SailorId }
 import ../rules/standings { Standings }
 import ../store
 import ../words
-import ./parts { Figure, ScoreCell }
+import ./parts { Figure, RaceCell, ScoreCell }
 import ./tie_break { Tied }
 
 const weekends_across = 12
@@ -89,13 +89,7 @@ view FleetStandings(fleet_table: Standings) {
                 sailor={card.sailor}
               />
               for score in card.scores key score.race {
-                <td>
-                  <ScoreCell
-                    value={score.points}
-                    code={words.code(score.outcome)}
-                    is_dropped={score.is_dropped}
-                  />
-                </td>
+                <td><RaceCell card={card} score={score}/></td>
               }
               if card.has_sailed() {
                 <td><Figure value={card.gross()}/></td>

@@ -1,6 +1,6 @@
 import test_tabs { BrowserTab, css, role }
 import ../rules/club { Berths, Settings }
-import ../rules/fixtures { club_after, move_on, season_of, two_weekends }
+import ../rules/fixtures { club_after, move_on, season_of, twelve_races, two_weekends }
 import ../rules/season { Sailor, Season }
 import ../rules/shorthand { id, sail }
 import ./helpers { go_to, go_to_weekend, open_with }
@@ -62,6 +62,13 @@ test "the sheet has the weekend, every score in rank order, each tie and a key, 
   expect tab.has_text(css(".key"), "RET is retired") and tab.texts(css("button, [role=tab]")) == []
   tab.set_printing(false)
   expect tab.is_visible("Print the sheet") and not tab.is_visible(css(".printout"))
+}
+
+test "duty with no race to average is just AVG on the sheet" {
+  tab = sheet_of(twelve_races(), 1)
+  expect tab.texts(css(".standings.gold tr")).last() == "– C {"AVG ".repeat(12)}– –"
+  expect tab.texts(css(".standings.silver tr"))[2]
+    == "2 E 1 (2) (2) (2) 2 2 2 2 2 2 2 AVG 1 10/11 22 10/11 16 10/11"
 }
 
 test "a sheet is provisional for the protests of its own weekend and earlier ones" {

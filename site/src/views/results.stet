@@ -8,7 +8,7 @@ import ../rules/scoring { Score }
 import ../rules/standings { Card, Standings }
 import ../store
 import ../words
-import ./parts { Entrant, Figure, FleetHeading, MoveTag, ScoreCell }
+import ./parts { Entrant, Figure, FleetHeading, MoveTag, RaceCell }
 import ./printout
 import ./tie_break { TieBreak }
 import ./working { Working }
@@ -100,9 +100,9 @@ view ScoreTable(fleet_table: Standings, on.pick: SailorId) {
   live columns = columns_for(fleet_table.races)
   live table = data_table.table(@rows, row => "{row.sailor}", @columns, is_paged: false)
 
-  fn score_of(sailor: SailorId, field: Str) -> Score? {
+  fn score_of(sailor: SailorId, field: Str) -> (Card, Score)? {
     card = try @cards.first_where(it => it.sailor == sailor)
-    try card.scores.first_where(score => race_field(score.race) == field)
+    (card, try card.scores.first_where(score => race_field(score.race) == field))
   }
 
   <data_table.Table
@@ -118,12 +118,8 @@ view ScoreTable(fleet_table: Standings, on.pick: SailorId) {
         </div>
         "gross" => if row.gross is some(gross) { <Figure value={gross}/> } else { "–" }
         "net" => if row.net is some(net) { <b><Figure value={net}/></b> } else { "–" }
-        else => if score_of(row.sailor, field) is some(score) {
-          <ScoreCell
-            value={score.points}
-            code={words.code(score.outcome)}
-            is_dropped={score.is_dropped}
-          />
+        else => if score_of(row.sailor, field) is some((card, score)) {
+          <RaceCell card={card} score={score}/>
         }
       }
     }

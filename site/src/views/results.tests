@@ -1,7 +1,7 @@
 import test_tabs { BrowserTab, css, open_tab, role, wait }
 import ../rules/chance { any_season }
 import ../rules/club { Berths, Fleet, Settings }
-import ../rules/fixtures { season_of }
+import ../rules/fixtures { season_of, twelve_races }
 import ../rules/model
 import ../rules/points
 import ../rules/season { Sailor }
@@ -40,6 +40,19 @@ test "a fraction is shown exactly, and sorts by its value" {
   expect tab.is_visible("No ties to break.")
   for _ in 0..2 { tab.click(role(:button, "Net")) }
   expect tab.texts(css(".gold tbody tr:has(b) .link")) == ["A", "B"]
+}
+
+test "duty with no race to average is just AVG, even where it would be dropped" {
+  tab = open_with(twelve_races())
+  go_to_weekend(tab, 1)
+  go_to(tab, "Standings")
+  expect tab.texts(css(".gold tbody tr:has(td + td)")).last() == "– C {"AVG ".repeat(12)}– –"
+  expect tab.texts(css(".silver tbody .code, .silver tbody .fraction"))[..2] == ["AVG", "10/11"]
+}
+
+test "a sailor who started no race still has a figure for each that they missed" {
+  tab = standings_after(["AB", "ABC*", "ABC*", "AB"])
+  expect tab.texts(css(".gold tbody tr:has(td + td)"))[2] == "– C (DNS 6) AVG AVG DNS 6 – –"
 }
 
 test "a tie that the best scores break stops at that step" {

@@ -64,10 +64,12 @@ pub view Steps(name: Str, subject: Str, metal: Fleet, children: view(), on.close
 }
 
 view RaceScore(score: Score, card: Card, fleet_size: Int) {
-  <div class="race" class.dropped={score.is_dropped}>
+  has_figure = card.has_figure_for(score)
+
+  <div class="race" class.dropped={has_figure and score.is_dropped}>
     <span class="number">"Race {score.race + 1}"</span>
     <span>{scoring_of(score, card, fleet_size)}</span>
-    <b><Figure value={score.points}/></b>
+    if has_figure { <b><Figure value={score.points}/></b> }
   </div>
 }
 
@@ -91,8 +93,7 @@ fn scoring_of(score: Score, card: Card, fleet_size: Int) -> Text {
     :retired(starters) => "Retired: {starters.with_noun("starter", "starters")} + 1"
     :disqualified(starters) => "Disqualified: {starters.with_noun("starter", "starters")} + 1"
     :missed => "Did not start: {fleet_size} in the fleet + 1"
-    :excused if started.is_empty() =>
-      "On duty, with no race to average: {fleet_size} in the fleet + 1"
+    :excused if started.is_empty() => "On duty, with no race to average"
     :excused => "On duty: ({started.map(it => "{it}").join(" + ")}) ÷ {started.size}"
   }
 }

@@ -48,6 +48,13 @@ test "an absentee is told of the absence rule" {
   ]
 }
 
+test "duty with no race to average has no figure" {
+  tab = working_for("C", ["ABC*", "AB", "ABC*", "ABC*"])
+  expect tab.texts(css(".race"))[..2]
+    == ["Race 1 On duty, with no race to average", "Race 2 Did not start: 5 in the fleet + 1 6"]
+  expect tab.count(css(".race.dropped")) == 0
+}
+
 test "a missed race shows the size that it was scored by, and a later arrival isn't an absentee" {
   var season = season_of("ABCD")
   for order in ["ABC", "BC"] { sail(edit season, order) }
