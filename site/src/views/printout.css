@@ -16,7 +16,7 @@ section { margin-top: 10pt; }
 .overall h3 { margin-top: 8pt; }
 .key { margin-top: 6pt; font-size: 8pt; break-before: avoid; }
 
-/* A cell wraps at its spaces, and a name anywhere, so that twelve columns always fit. */
+/* A score wraps after its code, and a name anywhere, to make room for twelve columns. */
 table { display: table; width: 100%; margin: 0; border-collapse: collapse; font-size: 8.5pt; font-variant-numeric: tabular-nums; }
 tr { break-inside: avoid; }
 th, td { height: auto; padding: 1.5pt 2pt; border-bottom: 0.5pt solid #000; background: none; font-size: inherit; text-align: center; white-space: normal; overflow-wrap: normal; }
@@ -25,7 +25,7 @@ th, .net { font-weight: 700; }
 .who, .sail { text-align: start; overflow-wrap: anywhere; }
 .who { width: 22%; min-width: 60pt; }
 .sail { width: 9%; min-width: 38pt; }
-.printout :global(:is(small.code, .fraction)) { font-size: 6.5pt; font-weight: 400; white-space: normal; }
+.printout :global(:is(small.code, .fraction)) { font-size: 6.5pt; font-weight: 400; }
 
 @media print {
   .printout { display: block; page: sheet; }

@@ -2,15 +2,22 @@
 import locale
 import ../rules/championship
 import ../rules/club { Fleet }
+import ../rules/points
 import ../rules/promotion { Proposal }
 import ../rules/race { SailorId }
-import ../rules/standings { Standings }
+import ../rules/standings { Card, Standings }
 import ../store
 import ../words
 import ./parts { Figure, RaceCell, ScoreCell }
 import ./tie_break { Tied }
 
 const weekends_across = 12
+
+// Widths in a figure's characters: of the page, of a place with its name and sail number, and of
+// the narrowest column, which has to hold a heading or a code.
+const page_width = 136
+const entrant_width = 30
+const least_figure_width = 5
 
 // A big club's sheet is slow to draw, so it waits until it's first printed. It then stays, since
 // some browsers lay out their pages only after `print` has returned.
@@ -72,7 +79,7 @@ view FleetStandings(fleet_table: Standings) {
     if fleet_table.races.is_empty() {
       <p>"{fleet.title} didn't race this weekend."</p>
     } else {
-      <table>
+      <table style.zoom="{percent_to_fit(fleet_table.cards().map(race_figures))}%">
         <thead>
           <tr>
             <EntrantHeadings/>
@@ -158,7 +165,7 @@ view Overall() {
       for block in 0..@counted.size.ceil_div(weekends_across) {
         (from, to) = (block * weekends_across, min((block + 1) * weekends_across, @counted.size))
         if block > 0 { <h3>"Championship, continued"</h3> }
-        <table>
+        <table style.zoom="{percent_to_fit(@rows.map(row => weekend_figures(row, from, to)))}%">
           <thead>
             <tr>
               <EntrantHeadings/>
@@ -195,6 +202,31 @@ view Overall() {
       <p class="key">{words.weekend_codes}</p>
     }
   </section>
+}
+
+// A figure can't wrap, so a table with long ones in most of its columns has to be set smaller. The
+// sheet has no layout to measure until it's printed, so this counts characters.
+fn percent_to_fit(rows: [List<Text>]) -> Int {
+  var width = entrant_width
+  for column in 0..(rows.first()?.size else 0) {
+    longest = rows.map(figures => figures[column].size).max() else 0
+
+    // The two are for a bracket and the padding.
+    width += max(longest, least_figure_width) + 2
+  }
+
+  min(100, 100 * page_width / width)
+}
+
+fn race_figures(card: Card) -> List<Text> {
+  (card.scores.map(it => it.points) + [card.gross(), card.kept().sum()]).map(it => points.show(it))
+}
+
+fn weekend_figures(row: championship.Row, from: Size, to: Size) -> List<Text> {
+  campaign = row.contender.campaign
+  (campaign.scores[from..to].map(it => it.points) + [row.contender.merit.net]).map(
+    it => points.show(it, parts: campaign.parts)
+  )
 }
 
 view EntrantHeadings() {

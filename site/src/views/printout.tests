@@ -163,3 +163,49 @@ test "the widest names and scores fit across Letter paper, and a long season los
     == List.filled_by(26, at => "W{at + 1}")
   expect tab.texts(css(".overall .code")).size == 3 * 26
 }
+
+// A fraction that had a line of its own would be in the middle of its cell, and not to the right.
+fn are_figures_whole(tab: BrowserTab) -> Bool {
+  cells = tab.bounding_boxes(css(".printout td:has(.fraction)"))
+  fractions = tab.bounding_boxes(css(".printout td .fraction"))
+  not cells.is_empty()
+    and List
+      .filled_by(cells.size, at => (cells[at], fractions[at]))
+      .all(((cell, it)) => it.x + it.width / 2.0 > cell.x + cell.width / 2.0 + 1.0)
+}
+
+fn is_cut_off(tab: BrowserTab) -> Bool {
+  tab.overflows_horizontally(css("html, .printout, .printout :is(section, td, th)"))
+}
+
+test "a number stays on one line with its fraction, with twelve races across" {
+  tab = sheet_of(twelve_races(), 1)
+  expect are_figures_whole(tab) and not is_cut_off(tab)
+}
+
+// A Bronze fleet in which the last twelve take turns of duty over races or weekends.
+fn duty_rota(size: Int, weekends: Int, races: Int) -> Season {
+  berths = Berths { gold: 99, silver: 99, bronze: 99 }
+  var season = season_of("", settings: Settings { berths, exchange: 0, races_per_drop: 2 })
+  for sailor in 0..size {
+    season.add_sailor(Sailor { name: "Greta Halvorsen {sailor}", sail: "US 5074" }, :bronze)
+  }
+
+  for weekend in 0..weekends {
+    if weekend > 0 { move_on(edit season) }
+    for race in 0..races {
+      if race > 0 { season.add_race(weekend) }
+      for sailor in 0..size { season.record(weekend, race, sailor, :place(none)) }
+      season.record(weekend, race, size - 1 - (weekend + race) % 12, :mark(:excused))
+    }
+  }
+
+  season
+}
+
+test "a sheet still fits when every column has a long fraction" {
+  set_time_limit(120s)
+  (size, weekends, races) = each((99, 1, 12), (14, 12, 1), (14, 25, 1))
+  tab = sheet_of(duty_rota(size, weekends, races), weekends)
+  expect are_figures_whole(tab) and not is_cut_off(tab)
+}
