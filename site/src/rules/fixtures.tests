@@ -82,3 +82,23 @@ pub fn eleven_after(orders: [Str] = ["ABC DEFG HIJK"]) -> Season {
 pub fn twelve_races() -> Season {
   eleven_after(orders: ["ABC* EDFG HIJK"] + List.filled(10, "ABC* DEFG HIJK") + ["ABC* DE*FG HIJK"])
 }
+
+// A Bronze fleet in which the last twelve take turns of duty over races or weekends.
+pub fn duty_rota(size: Int, weekends: Int, races: Int) -> Season {
+  berths = Berths { gold: 99, silver: 99, bronze: 99 }
+  var season = season_of("", settings: Settings { berths, exchange: 0, races_per_drop: 2 })
+  for sailor in 0..size {
+    season.add_sailor(Sailor { name: "Greta Halvorsen {sailor}", sail: "US 5074" }, :bronze)
+  }
+
+  for weekend in 0..weekends {
+    if weekend > 0 { move_on(edit season) }
+    for race in 0..races {
+      if race > 0 { season.add_race(weekend) }
+      for sailor in 0..size { season.record(weekend, race, sailor, :place(none)) }
+      season.record(weekend, race, size - 1 - (weekend + race) % 12, :mark(:excused))
+    }
+  }
+
+  season
+}

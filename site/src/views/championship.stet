@@ -69,7 +69,7 @@ fn columns_for(counted: [Round]) -> List<data_table.Column> {
       data_table.column(
         weekend_field(round.weekend),
         "W{round.weekend + 1}",
-        width: 130,
+        width: 90,
         numeric: true,
         cell_class: "wide-only",
         has_data: false,

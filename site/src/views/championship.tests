@@ -1,6 +1,6 @@
 import test_tabs { BrowserTab, css, role }
-import ../rules/fixtures { club_after, four_weekends, two_weekends }
-import ../rules/season { Season }
+import ../rules/fixtures { club_after, duty_rota, four_weekends, two_weekends }
+import ../rules/season { Sailor, Season }
 import ./helpers { go_to, go_to_weekend, mark, open_with, small_club }
 
 with test_tabs
@@ -37,6 +37,27 @@ test "the table marks drops, averages, missed weekends and the fleet sailed" {
   expect not tab.overflows_horizontally(css(".pin-first, td"))
   for _ in 0..2 { tab.click(role(:button, "Net")) }
   expect tab.texts(css("tbody .link")).join("") == "IHFGEBCAD"
+}
+
+test "ten weekends fit at a width of 1360, with even the longest scores whole" {
+  set_time_limit(120s)
+  var season = duty_rota(14, 10, 1)
+  season.weekends_per_drop = 2
+  season.rename(0, Sailor { name: "W".repeat(40) })
+  tab = championship_of(season)
+  tab.resize(1360, 900)
+  expect tab.texts(css("thead th")).last() == "W10"
+  expect tab.texts(css("td")).has("(AVG 210 1/9)") and tab.texts(css("td")).has("(Bronze 211)")
+  expect not tab.overflows_horizontally(css("html, .pin-first, td, th"))
+}
+
+test "a longer season's longer fractions aren't cut off" {
+  set_time_limit(120s)
+  var season = duty_rota(14, 12, 1)
+  season.weekends_per_drop = 2
+  tab = championship_of(season)
+  tab.resize(1360, 900)
+  expect tab.texts(css("td")).has("AVG 201 10/11") and not tab.overflows_horizontally(css("td"))
 }
 
 test "the drops belong to the season, and outlast the weekend on which they were set" {

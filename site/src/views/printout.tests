@@ -1,6 +1,6 @@
 import test_tabs { BrowserTab, css, role }
 import ../rules/club { Berths, Settings }
-import ../rules/fixtures { club_after, move_on, season_of, twelve_races, two_weekends }
+import ../rules/fixtures { club_after, duty_rota, move_on, season_of, twelve_races, two_weekends }
 import ../rules/season { Sailor, Season }
 import ../rules/shorthand { id, sail }
 import ./helpers { go_to, go_to_weekend, open_with }
@@ -181,26 +181,6 @@ fn is_cut_off(tab: BrowserTab) -> Bool {
 test "a number stays on one line with its fraction, with twelve races across" {
   tab = sheet_of(twelve_races(), 1)
   expect are_figures_whole(tab) and not is_cut_off(tab)
-}
-
-// A Bronze fleet in which the last twelve take turns of duty over races or weekends.
-fn duty_rota(size: Int, weekends: Int, races: Int) -> Season {
-  berths = Berths { gold: 99, silver: 99, bronze: 99 }
-  var season = season_of("", settings: Settings { berths, exchange: 0, races_per_drop: 2 })
-  for sailor in 0..size {
-    season.add_sailor(Sailor { name: "Greta Halvorsen {sailor}", sail: "US 5074" }, :bronze)
-  }
-
-  for weekend in 0..weekends {
-    if weekend > 0 { move_on(edit season) }
-    for race in 0..races {
-      if race > 0 { season.add_race(weekend) }
-      for sailor in 0..size { season.record(weekend, race, sailor, :place(none)) }
-      season.record(weekend, race, size - 1 - (weekend + race) % 12, :mark(:excused))
-    }
-  }
-
-  season
 }
 
 test "a sheet still fits when every column has a long fraction" {
