@@ -90,7 +90,7 @@ fn columns_for(races: [Size]) -> List<data_table.Column> {
   columns + [
     data_table.column("gross", "Total", width: 76, cell_class: "wide-only"),
     data_table.column("net", "Net", width: 76, cell_class: "card-top"),
-    data_table.column("next", "Next", width: 100, cell_class: "card-top", has_data: false),
+    data_table.column("next", "Next", width: 120, cell_class: "card-top", has_data: false),
   ]
 }
 

@@ -1,7 +1,7 @@
 import test_tabs { BrowserTab, css, open_tab, role, wait }
 import ../rules/chance { any_season }
 import ../rules/club { Berths, Fleet, Settings }
-import ../rules/fixtures { season_of, twelve_races }
+import ../rules/fixtures { duty_rota, season_of, twelve_races }
 import ../rules/model
 import ../rules/points
 import ../rules/season { Sailor }
@@ -48,6 +48,14 @@ test "duty with no race to average is just AVG, even where it would be dropped" 
   go_to(tab, "Standings")
   expect tab.texts(css(".gold tbody tr:has(td + td)")).last() == "– C {"AVG ".repeat(12)}– –"
   expect tab.texts(css(".silver tbody .code, .silver tbody .fraction"))[..2] == ["AVG", "10/11"]
+}
+
+test "nothing in a row is cut off, with twelve races and long fractions" {
+  tab = open_with(duty_rota(14, 1, 12))
+  tab.resize(1360, 900)
+  go_to(tab, "Standings")
+  expect tab.texts(css("td")).has("(AVG 12 1/11)")
+  expect not tab.overflows_horizontally(css("td"))
 }
 
 test "a sailor who started no race still has a figure for each that they missed" {
