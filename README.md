@@ -23,6 +23,7 @@ from the weekend before and see whose fleet would have changed. **Start your own
 - **Next fleets** has the proposal, with a reason for every sailor, and opens the next weekend.
 - **Season** charts everyone's track through the fleets.
 - **Championship** has the table for the season's trophy, with its ties and each sailor's working.
+  Ten weekends fit across a window that's 1360 wide, and more scroll sideways.
 - **Sailors** adds people, moves them by hand, and promotes the next in line into a spare berth.
 - **Club rules** has the settings.
 
@@ -143,8 +144,8 @@ It's one table for the whole club, on which the lowest net wins. It moves nobody
   that found no berth. Otherwise they're those that the following weekend really has. Each is in
   order of name.
 - Twelve races or weekends fit across Letter paper. A longer season goes on in another table, twelve
-  weekends at a time. A number stays on one line with its fraction, and a table that would then be
-  too wide is set smaller.
+  weekends at a time. A number stays on one line with its fraction, and a table with long figures in
+  most of its columns is set smaller.
 
 ## What's proved, and what's only tested
 
@@ -181,6 +182,11 @@ calls that return. That they do return, and don't panic, is only tested.
   that were offered.
 - **Moves by hand.** Moving a sailor to another fleet, or taking them out and putting them straight
   back, moves nobody else and changes nobody's draw or seed.
+- **Spare berths.** A promotion is offered just when the fleet has a spare berth, hasn't raced and
+  has a line, and it goes to the best ranked in that line. Nobody is offered one without a finish,
+  or with a result on the latest weekend. Taking it always works, and moves just that sailor up one
+  fleet. It overfills no fleet, and changes no setting, draw or seed. Asking to promote anyone else
+  changes nothing.
 - **Protests.** Every open one is listed, with just the sailors whose proposed fleet would change if
   it were upheld. The changes that count as dropping a protest are just those that lose it unheard.
 - **Championship scores.** Just the weekends with racing count, and just those who were ranked on
@@ -214,12 +220,13 @@ The proofs stop at these, which are only tested:
   or with the same scores if an earlier version saved it.
 - All that's on the screen: turning a drag by mouse, finger or keys into a change, the wording, the
   figures, the chart, the sheet, the focus, Undo, asking first, files, an unreadable season and two
-  tabs at once. Touch and printing are tried as Chromium emulates them, and not on a phone or a
-  printer. If two tabs save within a few milliseconds of each other, one change may be lost.
+  tabs at once. That includes Promote's button asking for the sailor that it names. Touch and
+  printing are tried as Chromium emulates them, and not on a phone or a printer. If two tabs save
+  within a few milliseconds of each other, one change may be lost.
 
-The standings, proposals, corrections, protests and championship are also compared with a slow model
-(model.tests), on made-up seasons with any settings, absences and too few berths (chance.tests).
-Other tests check that those seasons do reach the hard cases.
+The standings, proposals, corrections, protests, championship and next in line are also compared
+with a slow model (model.tests), on made-up seasons with any settings, absences and too few berths
+(chance.tests). Other tests check that those seasons do reach the hard cases.
 
 ## Stet's parts
 
