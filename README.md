@@ -149,14 +149,17 @@ It's one table for the whole club, on which the lowest net wins. It moves nobody
 
 ## What's proved, and what's only tested
 
-The rules are in site/src/rules, which has no vars or views. These are proved for every input, of
-calls that return. That they do return, and don't panic, is only tested.
+The rules are in site/src/rules, which has no vars or views. What follows is proved for every input,
+whenever the code gives an answer. That it always gives one, and doesn't panic, is only tested.
+Undo, Redo and replacing the season swap one whole season for another, and aren't "changes" here.
 
 - **Fleets.** No weekend has a sailor twice, a fleet with more sailors than berths, or a result in a
   fleet other than the sailor's own. A saved or opened season is checked for the same as it's read.
 - **Results.** Anyone in a weekend's fleets gets the place, mark or protest that the scorer asked
   for. That changes no fleet, no other race, and nobody else's mark or order. No other change to a
   season alters or loses a result, and none alters an earlier weekend's fleets or settings.
+- **Races sailed.** No change to a season takes a sailor who has a result out of that weekend's
+  fleet. The scorer can still erase the result first.
 - **Scores.** Each member of a fleet has one row in its standings, with a score from the sheet of
   each race that the fleet sailed. The points are as stated above, and an average loses nothing to
   rounding. Just as many are dropped as the settings allow, and they're the worst that may be.
@@ -173,13 +176,10 @@ calls that return. That they do return, and don't panic, is only tested.
   overfilled. Trades always happen, and Silver's spare berths go to promotions first. Of two who are
   due the same move, the better goes up first and the worse down first. A new weekend has just the
   proposed fleets, and so does a new season that keeps its sailors.
-- **Corrections.** A weekend with no racing lists nothing, unless it's the latest. On any other, a
-  sailor who is in a fleet is listed, once, just when the last weekend with racing now proposes one
-  that they weren't drawn in and aren't in. That's exact for every season, even where a draw changed
-  along empty weekends. One that a correction made is compared with the proposal. One from results
-  that were then erased is compared with the fleet that the sailor was owed, or else was in, on the
-  weekend before. The reason given for staying is true, and the moves that are made are just those
-  that were offered.
+- **Corrections.** A sailor is listed on a weekend, once, just when the last results before it now
+  call for a fleet that they weren't drawn in and aren't in. After bad ice, they're listed on the
+  next weekend with racing, or else the latest, allowing for any moves made or results erased since.
+  Any reason given for staying is true, and just the moves that were offered are made.
 - **Moves by hand.** Moving a sailor to another fleet, or taking them out and putting them straight
   back, moves nobody else and changes nobody's draw or seed.
 - **Spare berths.** A promotion is offered just when the fleet has a spare berth, hasn't raced and
@@ -187,34 +187,34 @@ calls that return. That they do return, and don't panic, is only tested.
   or with a result on the latest weekend. Taking it always works, and moves just that sailor up one
   fleet. It overfills no fleet, and changes no setting, draw or seed. Asking to promote anyone else
   changes nothing.
-- **Protests.** Every open one is listed, with just the sailors whose proposed fleet would change if
-  it were upheld. The changes that count as dropping a protest are just those that lose it unheard.
+- **Protests.** Every open one is listed. It names just the sailors whose proposed fleet would
+  change if it were upheld, and the championship's leaders just when they would change. A change
+  counts as dropping a protest just when it would lose it unheard.
 - **Championship scores.** Just the weekends with racing count, and just those who were ranked on
   one are listed, once each. Their points, averages and drops are as stated above, with nothing
-  rounded. On each weekend, a ranked sailor scores better than everyone below them, in a lower fleet
-  or missing. The setting for drops carries into a new season that keeps its sailors.
+  rounded. On each weekend, a ranked sailor scores better than everyone ranked below them or in a
+  lower fleet, and everyone scored as missing it. An average can still beat them. The setting for
+  drops carries into a new season that keeps its sailors.
 - **Championship order.** A place is one more than the number who are ahead, by net and then by the
   tie breaks, and nobody is listed below or level with someone that they're ahead of. Every two
-  neighbors with the same net are listed as a tie. An open protest on a weekend that counts names
-  those who would be first if it were upheld, just when they aren't those who are first now.
-- **Races sailed.** No change to a season takes a sailor who has a result out of that weekend's
-  fleet. The scorer can still erase a result, use Undo, or replace the whole season.
+  neighbors with the same net are listed as a tie.
 
 The proofs stop at these, which are only tested:
 
-- That a proposal is given the season's weekends up to its own.
+- That the proposal and the championship are worked out from the right weekends.
+- That the championship looks up each sailor's own result for a weekend. Their place that weekend is
+  proved, and so is the scoring of whatever is looked up.
+- That "if it were upheld" changes nothing on a protest's weekend but that one disqualification.
 - The seeding that a weekend gets from the one before, and which of two equal races is dropped.
-- That a sailor gets their draw and seed back when other changes were made while they were out, and
-  that the scorer's choice of fleet is turned into the right move.
-- That a change to the roster leaves everyone else's place alone, and the same one of their scores
-  dropped. The results and the size that those come from are proved to stay. So it's only tested
-  that such a change leaves everyone else's championship scores alone.
+- That a move by hand goes through whenever it's allowed, and to the fleet that the scorer chose.
+- That a sailor gets their draw and seed back when other changes were made while they were out.
+- That a change to the roster leaves everyone else's place, dropped scores and championship scores
+  alone (rules 5 and 9). It's proved to leave their results and the fleet's size alone.
 - That the sheet's championship and protests stop at its weekend, and the order of level sailors.
 - That a long season's sums fit in an Int. The longest that's tested has 163 weekends, and it would
   take some 300,000 to overflow, which would panic rather than round.
 - After a correction, that sailors can trade places, and who gets the last berth.
-- Recording that a correction's moves were made across bad ice. Who is listed is proved from what
-  the season has recorded.
+- That the season remembers a correction's moves across bad ice, so as not to list them again.
 - What removing a weekend would lose.
 - How a fraction is written, the total before drops, and that a season is read back as it was saved,
   or with the same scores if an earlier version saved it.
