@@ -43,3 +43,59 @@ ABD, CEFH and GIJK.
 4. **Two tabs that save at the same instant lose a result, with no warning.** Finishing A in one and
    C in the other kept just one of them, six times out of six. It took a script to press them that
    close together.
+
+## 2027-01-09, again, at f964ebb
+
+**Two bugs found.** The letters below are the club of the review above: Gold ABC, Silver DEFG and
+Bronze HIJK, all full, with one up and one down and the other settings at their defaults.
+
+### Bugs
+
+1. **A correction across bad ice wipes out a missed weekend, and the wrong sailor goes down.**
+   - *Input.* A stays home on weekend 1, which finishes BC, DEFG, HIJK, and on weekend 2, which
+     finishes BD, CEFH, GIJK. Open weekend 3, which has A in Silver. Nobody races, so open weekend 4.
+     Correct weekend 1 to put A on duty, and press "Move 2 sailors", which gives A back Gold. A stays
+     home again on weekend 4, which finishes BC, DEFG, HIJK.
+   - *Right answer.* A goes down and C stays. A has missed weekends 2 and 4, both in Gold, and Club
+     rules says that two in a row send a sailor down "in place of someone who sailed", and that
+     "weekends when their fleet doesn't race aren't counted". The page does answer that if the empty
+     weekend is left out. README.md restarts the count after a change of fleet, but A's only change
+     was the mistake that the correction took back, and nobody raced under it.
+   - *What it did.* A "Missed the weekend" and keeps Gold. C, "2nd in Gold", is proposed for Silver.
+     Nothing warns of it.
+2. **After a click on a sailor's handle, another sailor's Finish arrow erases the first one's result.**
+   - *Input.* In the example, click the six dots beside Elsa Lindqvist, who is first in Silver, and
+     don't drag. Then click Mai Xiong's Finish arrow. It's the same half a minute later, and by touch.
+   - *Right answer.* Mai finishes fifth, as README.md and the arrow's tip, "Next across the line",
+     both say. At the least, Elsa keeps her win.
+   - *What it did.* Elsa's result is erased, Mai isn't finished, and Greta Halvorsen is first. Only a
+     shadow on Elsa's row showed that it had been picked up, and no message is shown, though Undo
+     takes it back. Tapping a handle and then a new place is meant to move a row, but here the buttons
+     still look live. In the same way a ⋯ button reorders the finish, and on Sailors a pencil moves
+     the first sailor into that row's fleet, if it has room.
+
+### For the owner to decide
+
+1. **Not racing over bad ice also wipes out a missed weekend.** A misses weekend 1. Put A in Not racing
+   on weekend 2, which has no ice, and back in Gold on weekend 3, which A misses. A keeps Gold, and
+   the last who sailed goes down. Without the empty weekend, A goes down. Should that be a change of
+   fleet?
+2. **A new season fixes its fleets with no word of what's unsettled.** Weekend 1 finishes in order,
+   and D has an open protest. New season, keeping the sailors, puts D in Gold and drops the protest,
+   without the warning that opening a weekend gives. If weekend 2 is open and blank, and D has been
+   disqualified on weekend 1, it still puts D in Gold, and drops the three moves that were on offer.
+   Should it warn of both?
+
+### What was tried
+
+All of it was on the built page, in Chromium, where the review above hadn't looked. Apart from the
+above, it all held.
+
+- Absences across bad ice, against the same season without it.
+- Undo, another tab's change or another race in the middle of a drag, and Ctrl+Z under a dialog.
+  Double clicks on Dismiss, on Uphold with a second protest below it, and on each mark in the ⋯ menu.
+- Seasons saved by real builds of 2e80dc6 and bc2107d, with the old tab left open. A crashed tab,
+  Back after another tab's save, and blocked storage.
+- The same file opened twice, and files with a byte order mark, in UTF-16, doubled or deeply nested.
+  Odd berth counts, settings of "none" after a reload, and three far-apart time zones.
+- Sorted tables, the chart with a correction across bad ice, and the browser's own Print in dark mode.
