@@ -4,7 +4,8 @@ import ../rules/fixtures { eleven_after, move_on, season_of }
 import ../rules/season { Sailor, Season }
 import ../rules/shorthand { id, sail }
 import ./helpers {
-  drag, go_to, go_to_weekend, mark, open_on_a_phone, open_with, order_in, pits_of, small_club,
+  Pointer, drag, go_to, go_to_weekend, mark, open_on_a_phone, open_with, order_in, pits_of,
+  press_with, rows_held, small_club,
 }
 
 with test_tabs
@@ -74,6 +75,21 @@ test "a sailor who has raced can be renamed, and one who hasn't can leave too" {
   tab.click("Save")
   go_to(tab, "Race board")
   expect order_in(tab, "gold") == "1 Ann" and pits_of(tab, "gold") == "C"
+}
+
+test "a pencil edits its own sailor while another is picked up, who can still go to a name" {
+  pointer = each(Pointer.all)
+  var season = eleven_after()
+  season.assign(id('B'), none)
+  tab = roster_of(season)
+  for target in ["Move C", "Edit A"] { press_with(tab, pointer, target) }
+  expect tab.value(css("dialog label:first-of-type input")) == "A"
+  tab.click("Cancel")
+  expect groups_on(tab) == ["A D", "C E F H", "G I J K", "B"] and rows_held(tab) == 0
+  press_with(tab, pointer, "Move C")
+  expect rows_held(tab) == 1
+  press_with(tab, pointer, css(".name", text: "A"))
+  expect groups_on(tab) == ["A C D", "E F H", "G I J K", "B"]
 }
 
 fn offers_on(tab: BrowserTab) -> List<Text> {
