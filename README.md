@@ -27,6 +27,9 @@ from the weekend before and see whose fleet would have changed. **Start your own
 - **Sailors** adds people, moves them by hand, and promotes the next in line into a spare berth.
 - **Club rules** has the settings.
 
+A row can also be moved by tapping its handle and then a name. An arrow, ⋯ or pencil does its own
+job instead, and puts the row that was picked up back.
+
 Undo (Ctrl+Z) takes back the last 200 changes, until the page is reloaded or another tab saves.
 Download the season now and then, since clearing the browser's data erases it.
 
@@ -57,6 +60,7 @@ closes if another tab changes what it was editing.
    scores.
 10. One press of Promote moves just the sailor that it names, up one fleet, and never into a full
     one.
+11. An arrow, ⋯ or pencil acts only on its own row's sailor.
 
 The brief leaves the rest open, and these settle it. They mostly follow Appendix A of the
 Racing Rules of Sailing, and the numbers in bold are settings.
@@ -220,9 +224,10 @@ The proofs stop at these, which are only tested:
   or with the same scores if an earlier version saved it.
 - All that's on the screen: turning a drag by mouse, finger or keys into a change, the wording, the
   figures, the chart, the sheet, the focus, Undo, asking first, files, an unreadable season and two
-  tabs at once. That includes Promote's button asking for the sailor that it names. Touch and
-  printing are tried as Chromium emulates them, and not on a phone or a printer. If two tabs save
-  within a few milliseconds of each other, one change may be lost.
+  tabs at once. That includes Promote's button asking for the sailor that it names, and a row's
+  buttons acting on its own sailor (rule 11). Touch and printing are tried as Chromium emulates
+  them, and not on a phone or a printer. If two tabs save within a few milliseconds of each other,
+  one change may be lost.
 
 The standings, proposals, corrections, protests, championship and next in line are also compared
 with a slow model (model.tests), on made-up seasons with any settings, absences and too few berths

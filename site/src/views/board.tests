@@ -125,6 +125,15 @@ test "a row's menu opens for its own sailor, and puts back one who was picked up
   expect order_in(tab, "silver") == silver_so_far.replace("4 Dale", "RET Dale")
 }
 
+test "a press that slips off an arrow doesn't move a sailor who was picked up" {
+  tab = with_elsa_held(:mouse)
+  tab.point_at("Finish Mai Xiong", 9.0, 9.0)
+  tab.pointer_down()
+  tab.point_at(name_of("Mai Xiong"), 9.0, 9.0)
+  tab.pointer_up()
+  expect order_in(tab, "silver") == silver_so_far and rows_held(tab) == 0
+}
+
 test "a swipe over a sailor scrolls the page, and changes no result" {
   tab = phone_after_one_race()
   top = tab.bounding_box(css(".gold .order")).y

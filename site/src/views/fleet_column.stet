@@ -10,6 +10,7 @@ import ../store
 import ../words
 import ./parts { FleetHeading, SailorName }
 import ./protests { DropProtest, ProtestForm }
+import ./row_buttons { RowButtons }
 import ./while_unchanged { WhileUnchanged }
 
 data Boat { id: SailorId, name: Text, line: Line?, outcome: Outcome }
@@ -129,19 +130,21 @@ view BoatRow(boat: Boat, on.finish: Bool, on.record: Change, on.protest) {
   if boat.line?.protest is not none {
     <Icon name={icons.flag} class="protested" role="img" aria-label="Under protest"/>
   }
-  if not boat.outcome.has_started() {
-    // An Enter that's held down mustn't finish the whole pits.
-    <button
-      class="icon small finish"
-      aria-label="Finish {boat.name}"
-      data-tip="Next across the line"
-      on.click={on.finish(event.click_count == 0)}
-      on.keydown.enter={if event.repeat { event.prevent_default() }}
-    >
-      <Icon name={icons.arrow_up_to_line}/>
-    </button>
-  }
-  <MarkMenu boat={boat} on.record={on.record(value)} on.protest={on.protest()}/>
+  <RowButtons>
+    if not boat.outcome.has_started() {
+      // An Enter that's held down mustn't finish the whole pits.
+      <button
+        class="icon small finish"
+        aria-label="Finish {boat.name}"
+        data-tip="Next across the line"
+        on.click={on.finish(event.click_count == 0)}
+        on.keydown.enter={if event.repeat { event.prevent_default() }}
+      >
+        <Icon name={icons.arrow_up_to_line}/>
+      </button>
+    }
+    <MarkMenu boat={boat} on.record={on.record(value)} on.protest={on.protest()}/>
+  </RowButtons>
 }
 
 view MarkMenu(boat: Boat, on.record: Change, on.protest) {

@@ -8,6 +8,7 @@ import ../rules/season { Sailor }
 import ../rules/vacancies
 import ../store
 import ./parts { BerthDots, FleetHeading, SailorName }
+import ./row_buttons { RowButtons }
 import ./sailor_form { AddSailor, EditSailor }
 import ./while_unchanged { WhileUnchanged }
 
@@ -93,9 +94,11 @@ view MemberRow(member: Member, on.change) {
   if store.saved.latest().has_result(member.id) {
     <Icon name={icons.lock} class="locked" role="img" aria-label="Has a result"/>
   }
-  <button class="ghost icon small" aria-label="Edit {member.name}" on.click={on.change()}>
-    <Icon name={icons.pencil}/>
-  </button>
+  <RowButtons>
+    <button class="ghost icon small" aria-label="Edit {member.name}" on.click={on.change()}>
+      <Icon name={icons.pencil}/>
+    </button>
+  </RowButtons>
 }
 
 fn details_of(id: SailorId) -> (Sailor, Fleet?)? {
