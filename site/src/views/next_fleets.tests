@@ -1,9 +1,9 @@
 import test_tabs { BrowserTab, css }
 import ../rules/club { Berths, Settings }
-import ../rules/fixtures { move_on }
-import ../rules/season { Sailor }
+import ../rules/fixtures { eleven_after, move_on }
+import ../rules/season { Sailor, Season }
 import ../rules/shorthand { id, sail }
-import ./helpers { go_to, go_to_weekend, open_with, pits_of, small_club }
+import ./helpers { go_to, go_to_weekend, mark, open_with, pits_of, small_club }
 
 with test_tabs
 
@@ -53,6 +53,53 @@ test "a second missed weekend sends a sailor down" {
   tab = open_with(season)
   go_to(tab, "Next fleets")
   expect tab.texts(css(".silver li"))[0] == "A Missed 2 weekends in a row Down to Silver"
+}
+
+// The reason that A is given, and the next fleets.
+fn fate_of_a(tab: BrowserTab) -> (Text, Text) {
+  go_to(tab, "Next fleets")
+  fleets = ["gold", "silver", "bronze"].map(it => tab.texts(css(".{it} .name")).sorted().join(""))
+  row = tab.texts(css(".fleet-card li")).filter(it => it.starts_with("A ")).join("")
+  (row, fleets.join(" "))
+}
+
+// A stayed home on weekend 1, and weekend 2 has just been opened with ABD, CEFH and GIJK.
+fn after_one_miss() -> Season { eleven_after(orders: ["BC DEFG HIJK"]) }
+
+test "a correction across bad ice doesn't wipe out a missed weekend" {
+  var season = after_one_miss()
+  sail(edit season, "BD CEFH GIJK")
+  for _ in 0..2 { move_on(edit season) }
+  tab = open_with(season)
+  expect pits_of(tab, "silver").has('A')
+  go_to_weekend(tab, 1)
+  mark(tab, "A", "On duty")
+  tab.click("Move 2 sailors")
+  go_to_weekend(tab, 4)
+  for sailor in "BCDEFGHIJK".chars { tab.click("Finish {sailor}") }
+  expect fate_of_a(tab) == ("A Missed 2 weekends in a row Down to Silver", "BCD AEFH GIJK")
+}
+
+// Gives weekend 2 these results, and has A stay home in Gold on weekend 3.
+fn missed_again(take season: Season, second_weekend: Str) -> BrowserTab {
+  sail(edit season, second_weekend)
+  move_on(edit season)
+  season.assign(id('A'), :gold)
+  sail(edit season, "BD CEFH GIJK")
+  open_with(season)
+}
+
+test "being in Not racing wipes out a missed weekend only if some fleet raced" {
+  var season = after_one_miss()
+  season.assign(id('A'), none)
+  expect fate_of_a(missed_again(season, ""))
+    == ("A Missed 2 weekends in a row Down to Silver", "BCD AEFG HIJK")
+  expect fate_of_a(missed_again(season, "GIJK")).0 == "A Missed the weekend"
+}
+
+test "duty on a weekend of bad ice starts the count of missed weekends again" {
+  expect fate_of_a(missed_again(after_one_miss(), "A*"))
+    == ("A Missed the weekend", "ABC DEFG HIJK")
 }
 
 test "opening a weekend puts the proposed fleets on a fresh board" {
