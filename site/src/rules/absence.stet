@@ -1,7 +1,7 @@
 // The absence rule. A sailor who misses more weekends in a row than the club's grace goes down.
 import ./club { Fleet, Settings }
 import ./race { SailorId }
-import ./weekend { Weekend, came_late, has_a_starter, is_on_a_sheet }
+import ./weekend { Weekend, came_late, had_ice, has_a_starter, is_on_a_sheet }
 
 // The rule for the claims, from the sheets themselves.
 pub spec fn absences(weekends: [Weekend], sailor: SailorId, fleet: Fleet) -> Int {
@@ -31,6 +31,15 @@ pub fn missed_in_a_row(weekends: [Weekend], sailor: SailorId, fleet: Fleet) -> S
   }
 
   missed
+}
+
+// Strike out every weekend on which nobody raced and the sailor had no duty, and their count is the
+// same, whichever fleets they were in on those.
+pub proof fn bad_ice_changes_no_count(weekends: [Weekend], sailor: SailorId, fleet: Fleet) {
+  claim absences(weekends, sailor, fleet)
+    == absences(weekends.filter(it => had_ice(it) or is_on_a_sheet(it, sailor)), sailor, fleet)
+
+  if weekends.size > 0 { bad_ice_changes_no_count(weekends[..weekends.size - 1], sailor, fleet) }
 }
 
 pub fn is_past_grace(missed: Size, settings: Settings) -> Bool {

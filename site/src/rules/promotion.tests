@@ -183,6 +183,28 @@ test "just the right sailors go up and down, all through a season" (seed: Int) {
   _ = compare_with_model(seed)
 }
 
+// A weekend with no results, on which each of the club is in any fleet or none.
+fn empty_weekend(sailors: Size, edit rng: random.Rng) -> Weekend {
+  var weekend =
+    weekend_of("", settings: Settings { berths: Berths { gold: 99, silver: 99, bronze: 99 } })
+  for sailor in 0..sailors {
+    weekend.enter(sailor, Fleet.all.get(rng.below(4)) else continue)
+  }
+
+  weekend
+}
+
+test "weekends of bad ice, with any fleets, change no later proposal or its reason" (seed: Int) {
+  season = any_season(seed)
+  var padded = List<Weekend>(), rng = random.new(seed)
+  for at, weekend in season.weekends {
+    for _ in 0..rng.below(3) { padded.push(empty_weekend(season.sailors.size, edit rng)) }
+    padded.push(weekend)
+    expect propose(padded) == season.proposals(at)
+    expect model.next_fleets(padded) == model.next_fleets(season.weekends[..at + 1])
+  }
+}
+
 test "the made-up seasons reach long absences, and every way of running out of berths" {
   var weekends = List<List<Proposal>>()
   for seed in 0..200 { weekends += compare_with_model(seed) }
