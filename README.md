@@ -61,6 +61,7 @@ closes if another tab changes what it was editing.
 10. One press of Promote moves just the sailor that it names, up one fleet, and never into a full
     one.
 11. An arrow, ⋯ or pencil acts only on its own row's sailor.
+12. A weekend with no racing and no duty never changes anyone's count of missed weekends.
 
 The brief leaves the rest open, and these settle it. They mostly follow Appendix A of the
 Racing Rules of Sailing, and the numbers in bold are settings.
@@ -77,8 +78,11 @@ Racing Rules of Sailing, and the numbers in bold are settings.
   started, as a fraction. Whoever starts no race isn't ranked. They keep their fleet for **1** missed
   weekend in a row, and then go down in place of someone who sailed. Duty isn't an absence, and nor
   is a weekend on which the fleet didn't race. Whoever joined it after the racing began isn't
-  charged one, and their count starts again, as it does after a change of fleet. With no race to
-  average, duty is shown as just "AVG", with no figure or brackets.
+  charged one. With no race to average, duty is shown as just "AVG", with no figure or brackets.
+- **The count of missed weekends** starts again after a start, a turn of duty, a late arrival, or a
+  weekend with any racing that the sailor spent in another fleet or in Not racing. A weekend on
+  which no fleet raced has no bearing on it, wherever the sailor was, unless they had duty on it. A
+  saved weekend that was drawn otherwise shows as a correction does.
 - **Promotion.** The top **2** go up and the bottom **2** down, but only from the top and bottom
   halves of those who sailed. A sailor in a promotion place who finished no race stays, and the
   place doesn't pass to the next. Trades between fleets always happen, spare berths go to promotions
@@ -176,6 +180,8 @@ Undo, Redo and replacing the season swap one whole season for another, and aren'
   in a row that they've missed, as stated above. First is never a relegation place, and no proposal
   skips a fleet or promotes anyone without a finish. With the switch on, a thin turnout sends down
   nobody who sailed.
+- **Missed weekends.** A sailor's count is the same with every weekend struck out on which nobody
+  raced and they had no duty.
 - **Who does move.** Everyone who is due to does, unless that fleet ends up full, and none is
   overfilled. Trades always happen, and Silver's spare berths go to promotions first. Of two who are
   due the same move, the better goes up first and the worse down first. A new weekend has just the

@@ -9,12 +9,14 @@ pub spec fn absences(weekends: [Weekend], sailor: SailorId, fleet: Fleet) -> Int
 
   last = weekends.last() else return 0
   is_member = last.entries.any(entry => entry.sailor == sailor and entry.fleet == fleet)
-  if not is_member or came_late(last, sailor, fleet) or is_on_a_sheet(last, sailor) { return 0 }
+  is_elsewhere = had_ice(last) and not is_member
+  if is_elsewhere or came_late(last, sailor, fleet) or is_on_a_sheet(last, sailor) { return 0 }
   absences(weekends[..weekends.size - 1], sailor, fleet) + Int(has_a_starter(last, fleet))
 }
 
 // Counts back from the last of `weekends`. One on which the fleet didn't race is passed over, and
-// the count starts again after a race, a turn of duty, a change of fleet or a late arrival.
+// the count starts again after a race, a turn of duty, a late arrival, or a weekend with any racing
+// that the sailor spent outside the fleet.
 pub fn missed_in_a_row(weekends: [Weekend], sailor: SailorId, fleet: Fleet) -> Size {
   claim result == absences(weekends, sailor, fleet)
 
@@ -25,8 +27,8 @@ pub fn missed_in_a_row(weekends: [Weekend], sailor: SailorId, fleet: Fleet) -> S
   for at, weekend in reverse weekends {
     invariant missed + absences(weekends[..at], sailor, fleet) == absences(weekends, sailor, fleet)
 
-    if weekend.fleet_of(sailor) != fleet or weekend.has_result(sailor) { break }
-    if weekend.is_late(sailor, fleet) { break }
+    if weekend.has_result(sailor) or weekend.is_late(sailor, fleet) { break }
+    if weekend.fleet_of(sailor) != fleet and weekend.had_racing() { break }
     if weekend.has_raced(fleet) { missed += 1 }
   }
 

@@ -91,6 +91,7 @@ fn has_line(weekend: Weekend, sailor: Int) -> Bool {
 pub fn missed(weekends: [Weekend], sailor: Int, fleet: Fleet) -> Int {
   var run = 0
   for weekend in weekends {
+    if not had_racing(weekend) and not has_line(weekend, sailor) { continue }
     if has_line(weekend, sailor) or not members(weekend, fleet).has(sailor) {
       run = 0
     } else if not ranking(weekend, fleet).is_empty() {

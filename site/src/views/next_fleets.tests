@@ -102,6 +102,23 @@ test "duty on a weekend of bad ice starts the count of missed weekends again" {
     == ("A Missed the weekend", "ABC DEFG HIJK")
 }
 
+test "a weekend that was drawn without a missed weekend shows as a correction, and moves nobody" {
+  // Duty that's erased after the draw leaves just what an earlier version would have saved.
+  var season = eleven_after(orders: ["A*BC DEFG HIJK"])
+  season.assign(id('A'), none)
+  move_on(edit season)
+  season.assign(id('A'), :gold)
+  sail(edit season, "BD CEFH GIJK")
+  move_on(edit season)
+  season.record(0, 0, id('A'), :erase)
+  tab = open_with(season)
+  expect pits_of(tab, "gold") == "B A C"
+  expect tab.texts(css(".shifts li p"))
+    == ["D would have been in Gold.", "A would have been in Silver."]
+  tab.click("Move 2 sailors")
+  expect pits_of(tab, "gold") == "B D C"
+}
+
 test "opening a weekend puts the proposed fleets on a fresh board" {
   tab = proposed_after("BAC FED HG")
   tab.click("Open weekend 2")
