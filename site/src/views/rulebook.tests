@@ -1,5 +1,5 @@
 import test_tabs { BrowserTab, css }
-import ../rules/fixtures { move_on, season_of }
+import ../rules/fixtures { eleven_after, move_on, season_of }
 import ../rules/shorthand { sail }
 import ./helpers { go_to, go_to_weekend, open_with, small_club }
 
@@ -103,4 +103,57 @@ test "the championship's drops are saved by themselves, and the form follows an 
   tab.click("Undo")
   expect tab.has_text(css(".championship"), "For every 3 weekends that count")
   expect tab.is_disabled("Save the rules")
+}
+
+// Both weekends have finished in order.
+fn rules_after_racing() -> BrowserTab {
+  var season = eleven_after()
+  sail(edit season, "ABD CEFH GIJK")
+  open_with(season)
+}
+
+fn save_gold_berths(tab: BrowserTab, berths: Int) {
+  go_to(tab, "Club rules")
+  tab.type("Gold berths", "{berths}")
+  tab.click("Save the rules")
+}
+
+fn net_of_c(tab: BrowserTab) -> List<Text> {
+  go_to(tab, "Championship")
+  tab.texts(css("tbody :is(.link, .card-top b)"))
+    .chunks(2)
+    .filter(it => it[0] == "C")
+    .map(it => it[1])
+}
+
+test "new berths for a weekend that has had racing are saved only once the scorer agrees" {
+  tab = rules_after_racing()
+  save_gold_berths(tab, 6)
+  expect tab.texts(css("dialog p")) == [
+    "This weekend's championship scores go by its berths, so changing them rescores it.",
+    "Opening the next weekend first leaves those scores alone.",
+  ]
+
+  tab.click("Cancel")
+  expect tab.is_disabled("Undo") and net_of_c(tab) == ["7"]
+  save_gold_berths(tab, 6)
+  tab.click("Change the berths")
+  expect tab.is_visible("The rules are saved.") and net_of_c(tab) == ["10"]
+  tab.click("Undo")
+  expect tab.is_disabled("Undo") and net_of_c(tab) == ["7"]
+}
+
+test "too few berths, other settings and the next weekend's berths need no question" {
+  tab = rules_after_racing()
+  save_gold_berths(tab, 2)
+  expect tab.count(css("dialog")) == 0 and tab.has_text(css(".toasts"), "Gold has more sailors")
+  tab.type("Gold berths", "3")
+  tab.type("Dropped scores", "Every race counts")
+  tab.click("Save the rules")
+  expect tab.count(css("dialog")) == 0 and tab.is_visible("Every race counts.")
+  go_to(tab, "Next fleets")
+  for step in ["Open weekend 3", "Draw the fleets"] { tab.click(step) }
+  save_gold_berths(tab, 6)
+  expect tab.count(css("dialog")) == 0 and tab.is_disabled("Save the rules")
+  expect net_of_c(tab) == ["7"]
 }
