@@ -4,13 +4,9 @@ import test_tabs { BrowserTab, css, open_tab }
 import ./rules/fixtures { january, move_on, season_of }
 import ./rules/season { Sailor }
 import ./rules/shorthand { id, sail }
-import ./views/helpers { go_to, go_to_weekend, mark, open_with, order_in, small_club }
+import ./views/helpers { go_to, go_to_weekend, mark, open_with, order_in, saved_in, small_club }
 
 with test_tabs
-
-fn saved_in(tab: BrowserTab) -> Season? {
-  json.try_decode<Season>(try tab.stored(:unsent, "season"))
-}
 
 // A tab that's frozen, or in the back/forward cache, isn't told of another tab's saves.
 fn save_unheard(tab: BrowserTab, season: Season) {

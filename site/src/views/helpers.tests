@@ -22,6 +22,10 @@ pub fn open_on_a_phone(season: Season) -> BrowserTab {
   tab
 }
 
+pub fn saved_in(tab: BrowserTab) -> Season? {
+  json.try_decode<Season>(try tab.stored(:unsent, "season"))
+}
+
 // Three full fleets of three, of which one sailor goes up and one goes down.
 pub fn small_club() -> Season {
   berths = Berths { gold: 3, silver: 3, bronze: 3 }

@@ -1,7 +1,9 @@
+import json
 import test_tabs { BrowserTab, css }
+import ../rules/club { Berths, Fleet, Settings }
 import ../rules/fixtures { eleven_after, move_on, season_of }
 import ../rules/shorthand { sail }
-import ./helpers { go_to, go_to_weekend, open_with, small_club }
+import ./helpers { go_to, go_to_weekend, open_with, saved_in, small_club }
 
 with test_tabs
 
@@ -156,4 +158,38 @@ test "too few berths, other settings and the next weekend's berths need no quest
   save_gold_berths(tab, 6)
   expect tab.count(css("dialog")) == 0 and tab.is_disabled("Save the rules")
   expect net_of_c(tab) == ["7"]
+}
+
+test "no berths that a weekend is scored by are changed unasked, and nothing else asks" {
+  set_time_limit(120s)
+  (results, has_raced) =
+    each(("", false), ("A* C* G*", false), ("A", true), ("C-", true), ("G!", true))
+  var before = eleven_after()
+  before.adopt(Settings {
+    ..before.latest().settings,
+    berths: Berths { gold: 4, silver: 5, bronze: 5 },
+  })
+
+  sail(edit before, results)
+  tab = open_with(before)
+
+  // Each fleet has one berth to spare. The club's name is changed along with them.
+  for fleet in Fleet.all {
+    for added in [-2, -1, 0, 1] {
+      tab.store(:unsent, "season", json.encode(before))
+      tab.reload()
+      go_to(tab, "Club rules")
+      berths = Int(before.latest().settings.berths.of(fleet)) + added
+      tab.type("{fleet.title} berths", "{berths}")
+      tab.type("Club name", "Pepin Runners")
+      tab.click("Save the rules")
+      is_asked = tab.count(css("dialog")) == 1
+      expect is_asked == (has_raced and added.abs() == 1)
+      expect (saved_in(tab) == before) == (is_asked or added == -2)
+      if added == -2 { continue }
+      if is_asked { tab.click("Change the berths") }
+      after = saved_in(tab) else panic("the season was saved")
+      expect after.club == "Pepin Runners" and after.latest().settings.berths.of(fleet) == berths
+    }
+  }
 }
