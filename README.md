@@ -37,6 +37,10 @@ The page asks first if erasing a result or changing it to duty would drop an ope
 removing a blank weekend would drop changes to its rules or roster. It says what would be lost. A
 correction's moves count as such changes if they were made across bad ice.
 
+It also asks before saving different berths once any fleet has raced on the latest weekend, since
+that weekend's championship scores go by them. Cancel saves none of the form. Too few berths are
+refused without asking.
+
 If the saved season can't be read, the page shows the example and a warning. That stays, with a
 button that downloads the text as it was stored, until the scorer discards it.
 

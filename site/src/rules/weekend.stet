@@ -2,7 +2,7 @@
 import json { Json }
 import time
 import ./berths { Request }
-import ./club { Fleet, Settings }
+import ./club { Berths, Fleet, Settings }
 import ./race { Change, Race, SailorId, is_marked_as_asked, is_placed_as_asked }
 
 pub const max_races = 12
@@ -389,6 +389,13 @@ pub fn Weekend.adopt(edit self, settings: Settings) {
   }
 
   @settings = settings
+}
+
+// Whether `adopt` would take these berths in place of others that the championship is scored by.
+pub fn Weekend.is_rescored_by(self, room: Berths) -> Bool {
+  room != @settings.berths
+    and @had_racing()
+    and Fleet.all.all(fleet => @size_of(fleet) <= room.of(fleet))
 }
 
 // Whether a correction may still send this sailor to `fleet`. It's too late once they have a

@@ -95,12 +95,12 @@ pub view Note(title: Str, icon: icons.Drawing, children: view(), ...section) {
 }
 
 // Asks before something is thrown away. The children say what would be lost.
-pub view AskFirst(title: Str, accept: Str, children: view(), on.accept, on.close) {
+pub view AskFirst(title: Str, accept: Str, decline: Str = "Keep it", children: view(), on.accept, on.close) {
   <dialog.AlertDialog aria-label={title} on.close={on.close()}>
     <h2>{title}</h2>
     children()
     <footer>
-      <button type="button" autofocus on.click={on.close()}>"Keep it"</button>
+      <button type="button" autofocus on.click={on.close()}>{decline}</button>
       <button type="button" class="danger" on.click={on.accept()}>{accept}</button>
     </footer>
   </dialog.AlertDialog>

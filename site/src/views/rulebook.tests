@@ -1,5 +1,5 @@
 import json
-import test_tabs { BrowserTab, css }
+import test_tabs { BrowserTab, css, open_tab }
 import ../rules/club { Berths, Fleet, Settings }
 import ../rules/fixtures { eleven_after, move_on, season_of }
 import ../rules/shorthand { sail }
@@ -61,6 +61,7 @@ test "berths are refused if they aren't a number, or are too few for the fleet" 
   expect tab.has_text(css(".toasts"), "Silver has more sailors than that.")
   tab.type("Silver berths", "5")
   tab.click("Save the rules")
+  tab.click("Change the berths")
   go_to(tab, "Sailors")
   expect tab.texts(css(".fleet-heading small"))[..3]
     == ["3 of 3 berths", "3 of 5 berths", "3 of 3 berths"]
@@ -71,6 +72,7 @@ test "an earlier weekend is still explained by the rules that it was sailed unde
   tab.type("Dropped scores", "Every race counts")
   tab.type("Gold berths", "9")
   tab.click("Save the rules")
+  tab.click("Change the berths")
   go_to(tab, "Next fleets")
   expect tab.texts(css(".gold .fleet-heading small")) == ["3 of 9 berths"]
   go_to_weekend(tab, 1)
@@ -158,6 +160,16 @@ test "too few berths, other settings and the next weekend's berths need no quest
   save_gold_berths(tab, 6)
   expect tab.count(css("dialog")) == 0 and tab.is_disabled("Save the rules")
   expect net_of_c(tab) == ["7"]
+}
+
+test "the question about berths closes if another tab opens the next weekend" {
+  first = rules_after_racing()
+  second = open_tab("/")
+  save_gold_berths(first, 6)
+  go_to(second, "Next fleets")
+  for step in ["Open weekend 3", "Draw the fleets"] { second.click(step) }
+  expect first.count(css("dialog")) == 0 and first.has_text(css(".toasts"), "another tab")
+  expect first.value("Gold berths") == "6" and saved_in(first)?.latest().settings.berths.gold == 3
 }
 
 test "no berths that a weekend is scored by are changed unasked, and nothing else asks" {

@@ -3,6 +3,8 @@ import unicode
 import widgets/toasts
 import ../rules/club { BerthCount, Berths, DropInterval, Grace, Settings }
 import ../store
+import ./parts { AskFirst }
+import ./while_unchanged { WhileUnchanged }
 
 pub view SettingsForm(club_name: Str, saved: Settings, saved_interval: DropInterval?) {
   var name: Text = club_name
@@ -11,6 +13,7 @@ pub view SettingsForm(club_name: Str, saved: Settings, saved_interval: DropInter
   var bronze: BerthCount? = saved.berths.bronze
   var rest = saved
   var weekends_per_drop = saved_interval
+  var is_asking = false
 
   fn entered() -> Settings? {
     Settings {
@@ -24,7 +27,13 @@ pub view SettingsForm(club_name: Str, saved: Settings, saved_interval: DropInter
     and entered() is some(new)
     and (new != saved or @title != club_name or @weekends_per_drop != saved_interval)
 
+  fn submit() {
+    settings = entered() else return
+    if store.saved.latest().is_rescored_by(settings.berths) { @is_asking = true } else { save() }
+  }
+
   fn save() {
+    @is_asking = false
     (settings, new_name, interval) = (entered() else return, Text(@title), @weekends_per_drop)
     is_saved = store.change(season => {
       season.adopt(settings)
@@ -35,7 +44,7 @@ pub view SettingsForm(club_name: Str, saved: Settings, saved_interval: DropInter
     if is_saved { toasts.show("The rules are saved.", kind: :success) }
   }
 
-  <form class="card" on.submit={save()}>
+  <form class="card" on.submit={submit()}>
     <label>"Club name" <input maxlength="60" value={edit @name}/></label>
     <div class="berths">
       <label>"Gold berths" <input inputmode="numeric" value={edit @gold}/></label>
@@ -90,4 +99,18 @@ pub view SettingsForm(club_name: Str, saved: Settings, saved_interval: DropInter
     </label>
     <footer><button class="primary" disabled={not @can_save}>"Save the rules"</button></footer>
   </form>
+  if @is_asking {
+    <WhileUnchanged subject={store.saved.last()} on.close={@is_asking = false}>
+      <AskFirst
+        title="Change the berths for weekend {store.saved.weekends.size}?"
+        accept="Change the berths"
+        decline="Cancel"
+        on.accept={save()}
+        on.close={@is_asking = false}
+      >
+        <p>"This weekend's championship scores go by its berths, so changing them rescores it."</p>
+        <p>"Opening the next weekend first leaves those scores alone."</p>
+      </AskFirst>
+    </WhileUnchanged>
+  }
 }
