@@ -160,6 +160,30 @@ test "the offer goes with the fleet's first start, and is for the latest weekend
   expect offers_on(tab) == ["gold: Promote E"]
 }
 
+fn offers_after(tab: BrowserTab, sailor: Str, result: Str) -> List<Text> {
+  go_to(tab, "Race board")
+  mark(tab, sailor, result)
+  go_to(tab, "Sailors")
+  offers_on(tab)
+}
+
+test "Gold's offer goes with Silver's first start, but not with Bronze's or with duty" {
+  tab = roster_of(eleven_after())
+  move_by_hand(tab, "B", "Not racing")
+  expect offers_after(tab, "G", "Finished") == ["gold: Promote E"]
+  expect offers_after(tab, "E", "Finished") == []
+  expect offers_after(tab, "E", "On duty") == ["gold: Promote F"]
+}
+
+test "Silver's offer goes with Bronze's first start, and a move by hand still goes through" {
+  tab = roster_of(eleven_after())
+  move_by_hand(tab, "F", "Not racing")
+  expect offers_on(tab) == ["silver: Promote I"]
+  expect offers_after(tab, "G", "Finished") == []
+  move_by_hand(tab, "I", "Silver")
+  expect groups_on(tab) == ["A B D", "C E H I", "G J K", "F"]
+}
+
 test "a double click promotes one sailor" {
   tab = roster_of(six_gold_berths())
   tab.double_click(css(".gold .promote"))
