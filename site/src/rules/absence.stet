@@ -41,7 +41,9 @@ pub proof fn bad_ice_changes_no_count(weekends: [Weekend], sailor: SailorId, fle
   claim absences(weekends, sailor, fleet)
     == absences(weekends.filter(it => had_ice(it) or is_on_a_sheet(it, sailor)), sailor, fleet)
 
-  if weekends.size > 0 { bad_ice_changes_no_count(weekends[..weekends.size - 1], sailor, fleet) }
+  if weekends.size > 0 {
+    bad_ice_changes_no_count(weekends[..weekends.size - 1], sailor, fleet)
+  }
 }
 
 pub fn is_past_grace(missed: Size, settings: Settings) -> Bool {

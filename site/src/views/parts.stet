@@ -95,7 +95,14 @@ pub view Note(title: Str, icon: icons.Drawing, children: view(), ...section) {
 }
 
 // Asks before something is thrown away. The children say what would be lost.
-pub view AskFirst(title: Str, accept: Str, decline: Str = "Keep it", children: view(), on.accept, on.close) {
+pub view AskFirst(
+  title: Str,
+  accept: Str,
+  decline: Str = "Keep it",
+  children: view(),
+  on.accept,
+  on.close,
+) {
   <dialog.AlertDialog aria-label={title} on.close={on.close()}>
     <h2>{title}</h2>
     children()
