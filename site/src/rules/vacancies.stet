@@ -50,6 +50,11 @@ pub fn next_in_line(season: Season, fleet: Fleet) -> SailorId? {
     }
   }
 
+  // Nobody goes up by staying home while their own fleet raced.
+  claim every entry in now.entries {
+    if result == entry.sailor { not has_a_starter(now, entry.fleet) }
+  }
+
   below = try Fleet.all.get(Int(fleet) + 1)
   latest = season.latest()
   if season.last() == 0 or not latest.has_room(fleet) or latest.has_raced(fleet) { return none }
@@ -80,6 +85,11 @@ pub fn promote(edit season: Season, named: SailorId, fleet: Fleet) {
       or (was.sailor == named
         and Int(fleet) == Int(was.fleet) - 1
         and now == Entry { ..was, fleet })
+  }
+
+  // Nobody leaves a fleet that has raced.
+  claim every at, was in before.entries {
+    if has_a_starter(before, was.fleet) { season.latest().entries[at] == was }
   }
 
   // No berth is made for them, and no fleet is overfilled.
