@@ -66,6 +66,8 @@ closes if another tab changes what it was editing.
     one.
 11. An arrow, ⋯ or pencil acts only on its own row's sailor.
 12. A weekend with no racing and no duty never changes anyone's count of missed weekends.
+13. Nobody is offered a promotion out of a fleet that has raced on the latest weekend. That's
+    the offer of a spare berth, and a correction's moves go by their own rule below.
 
 The brief leaves the rest open, and these settle it. They mostly follow Appendix A of the
 Racing Rules of Sailing, and the numbers in bold are settings.
@@ -112,14 +114,17 @@ Racing Rules of Sailing, and the numbers in bold are settings.
 ### Spare berths
 
 Nothing fills one by itself. Gold or Silver offers to promote the next in line while it has a spare
-berth and hasn't raced on the latest weekend.
+berth, and neither it nor the fleet just below has raced on the latest weekend. Duty alone isn't
+racing.
 
 - **The line** comes from the last earlier weekend on which any fleet raced, by its results as they
   stand now. It has those who were ranked in the fleet just below, best first, however far down.
-  They must have been drawn in that fleet for the latest weekend, and be in it now.
+  They must have been drawn in that fleet for the latest weekend, and be in it now. That goes by
+  the latest weekend's own draw even after bad ice, so it includes any moves by hand on the empty
+  weekends.
 - **Two kinds of sailor are passed over,** and the next is offered. One finished no race on that
-  earlier weekend (rule 6). The other already has a result on the latest, even if it's only duty,
-  since nobody is moved out of a fleet in which they have one.
+  earlier weekend (rule 6). The other has had duty on the latest, since nobody is moved out of a
+  fleet in which they have a result.
 - **A press** promotes that sailor without asking, and is then kept as a move by hand is. Holding
   Enter down counts as one press, and so does a double click.
 
@@ -196,11 +201,11 @@ Undo, Redo and replacing the season swap one whole season for another, and aren'
   Any reason given for staying is true, and just the moves that were offered are made.
 - **Moves by hand.** Moving a sailor to another fleet, or taking them out and putting them straight
   back, moves nobody else and changes nobody's draw or seed.
-- **Spare berths.** A promotion is offered just when the fleet has a spare berth, hasn't raced and
-  has a line, and it goes to the best ranked in that line. Nobody is offered one without a finish,
-  or with a result on the latest weekend. Taking it always works, and moves just that sailor up one
-  fleet. It overfills no fleet, and changes no setting, draw or seed. Asking to promote anyone else
-  changes nothing.
+- **Spare berths.** A promotion is offered just when the fleet has a spare berth and a line, and
+  neither it nor the one below has raced. It goes to the best ranked in that line. Nobody is offered
+  one without a finish, with a result on the latest weekend, or out of a fleet that has raced on it.
+  Taking it always works, and moves just that sailor up one fleet. It overfills no fleet, and
+  changes no setting, draw or seed. Asking to promote anyone else changes nothing.
 - **Protests.** Every open one is listed. It names just the sailors whose proposed fleet would
   change if it were upheld, and the championship's leaders just when they would change. A change
   counts as dropping a protest just when it would lose it unheard.

@@ -179,6 +179,7 @@ pub fn next_in_line(weekends: [Weekend], fleet: Fleet) -> Int? {
   }
 
   if members(latest, fleet).size >= room or not ranking(latest, fleet).is_empty() { return none }
+  if not ranking(latest, below).is_empty() { return none }
   raced = try weekends[..weekends.size - 1].filter(had_racing).pop()
   finishes = raced.races.flat_map(race => race.lines).filter(line => line.mark == :finished)
   var line = ranking(raced, below).map(it => it.sailor)

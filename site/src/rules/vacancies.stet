@@ -31,10 +31,11 @@ spec fn is_last_with_ice(weekends: [Weekend], at: Int, before: Int) -> Bool {
 pub fn next_in_line(season: Season, fleet: Fleet) -> SailorId? {
   spec last = season.weekends.size - 1
   spec now = season.weekends[last]
+  spec lower = if fleet == :gold { Fleet.silver } else { Fleet.bronze }
   spec is_open = fleet != :bronze
     and now.entries.count(entry => entry.fleet == fleet) < now.settings.berths.of(fleet)
     and not has_a_starter(now, fleet)
-  spec lower = if fleet == :gold { Fleet.silver } else { Fleet.bronze }
+    and not has_a_starter(now, lower)
 
   // There's an offer just when the fleet is open and has a line, and it goes to the head of that.
   claim if result is some(sailor) {
@@ -57,7 +58,8 @@ pub fn next_in_line(season: Season, fleet: Fleet) -> SailorId? {
 
   below = try Fleet.all.get(Int(fleet) + 1)
   latest = season.latest()
-  if season.last() == 0 or not latest.has_room(fleet) or latest.has_raced(fleet) { return none }
+  if season.last() == 0 or not latest.has_room(fleet) { return none }
+  if latest.has_raced(fleet) or latest.has_raced(below) { return none }
 
   source = season.weekends[draws.source_of(season.weekends, season.last())]
   order = standings.of(source, below).ranked.map(row => row.card.sailor)

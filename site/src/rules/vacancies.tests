@@ -87,10 +87,24 @@ test "a sailor who finished no race is passed over" {
   expect season.latest().fleet_of(id('E')) == Fleet.silver and offers(season) == "F--"
 }
 
-test "a sailor who has a result on the latest weekend is passed over" {
+test "a sailor who has duty on the latest weekend is passed over" {
   var season = without_b()
-  sail(edit season, each("E", "E-", "E!", "E*"))
+  sail(edit season, "E*")
   expect offers(season) == "F--"
+}
+
+test "any start in the fleet below ends the offer" {
+  var season = without_b()
+  sail(edit season, each("E", "E-", "E!", "C"))
+  expect offers(season) == "---"
+}
+
+test "after bad ice, the line goes by the latest weekend's draw" {
+  var season = eleven_after()
+  season.assign(id('F'), none)
+  season.assign(id('D'), :silver)
+  move_on(edit season)
+  expect offers(season) == "D--"
 }
 
 // A made-up season whose latest weekend has had anything done to it, perhaps after bad ice.
