@@ -1,5 +1,9 @@
+import random
 import test_tabs { BrowserTab, css }
-import ../rules/fixtures { eleven_after }
+import ../rules/chance
+import ../rules/corrections
+import ../rules/fixtures { eleven_after, move_on }
+import ../rules/season { Season }
 import ../rules/shorthand { id }
 import ./helpers { go_to_weekend, mark, open_with }
 
@@ -37,4 +41,46 @@ test "a new season warns of a correction's moves until they're made" {
   for step in ["Undo", "Move 3 sailors", "New season"] { tab.click(step) }
   expect warnings_on(tab) == []
   expect fleets_after_starting(tab) == "ABE CFGH DIJK"
+}
+
+// A made-up season with corrections and protests, whose latest weekend may be blank or part sailed.
+fn unsettled(seed: Int) -> Season {
+  var season = chance.any_season(seed), rng = random.new(seed)
+  for _ in 0..1 + rng.below(2) { move_on(edit season) }
+  for _ in 0..rng.below(30) { chance.correct(edit season, edit rng) }
+  season
+}
+
+// The protests on all of a season's sheets, and the sailors whom its corrections would really move.
+fn at_stake(season: Season) -> (Int, Int) {
+  lines = season.weekends.flat_map(it => it.races).flat_map(it => it.lines)
+  var settled = copy season
+  settled.redraw()
+  (
+    lines.count(it => it.protest is not none),
+    season.latest().entries.count(it => settled.latest().fleet_of(it.sailor) != it.fleet),
+  )
+}
+
+const seasons_tried = 16
+
+test "a new season counts just the protests and moves that it would lose, from any weekend" {
+  set_time_limit(120s)
+  season = unsettled(each(0..seasons_tried))
+  (protests, moves) = at_stake(season)
+  tab = open_with(season)
+  go_to_weekend(tab, 1)
+  tab.click("New season")
+  expect warnings_on(tab).map(it => it.words().list()[..2].join(" "))
+    == [protests.with_noun("protest", "protests"), moves.with_noun("move", "moves")].filter(
+      it => not it.starts_with("0 ")
+    )
+  tab.click(keeps_sailors)
+  expect warnings_on(tab) == []
+}
+
+test "those seasons have both, neither and each alone, and moves that can no longer be made" {
+  seasons = List.filled_by(seasons_tried, seed => unsettled(seed))
+  expect Set.of(seasons.map(at_stake).map(it => (it.0 > 0, it.1 > 0))).size == 4
+  expect seasons.any(it => 0 < at_stake(it).1 < corrections.shifts(it).size)
 }
