@@ -41,6 +41,9 @@ It also asks before saving different berths once any fleet has raced on the late
 that weekend's championship scores go by them. Cancel saves none of the form. Too few berths are
 refused without asking.
 
+While New season is set to keep the sailors, it says how many protests are open on any weekend, and
+how many of a correction's moves can still be made. The scorer can go ahead without settling them.
+
 If the saved season can't be read, the page shows the example and a warning. That stays, with a
 button that downloads the text as it was stored, until the scorer discards it.
 

@@ -40,6 +40,7 @@ pub view NewSeason(on.close) {
         <input type="checkbox" checked={edit @keeps_sailors}/>
         "Keep the rules, and the sailors in their proposed fleets"
       </label>
+      if @keeps_sailors { <Unsettled/> }
       <footer>
         <button type="button" class="ghost" on.click={show_example()}>"Load the example"</button>
         <button type="button" on.click={on.close()}>"Cancel"</button>
@@ -49,4 +50,21 @@ pub view NewSeason(on.close) {
       </footer>
     </form>
   </dialog.Dialog>
+}
+
+// What could still change the proposed fleets, and ends with this season.
+view Unsettled() {
+  protests = store.protests.size
+  moves = store.shifts.count(it => it.remedy == :can_move)
+
+  if protests > 0 {
+    <p class="alert warning">
+      "{protests.with_noun("protest is", "protests are")} still open, and would never be heard."
+    </p>
+  }
+  if moves > 0 {
+    <p class="alert warning">
+      "{moves.with_noun("move", "moves")} can still be made after a correction, and would be lost."
+    </p>
+  }
 }
