@@ -1,7 +1,7 @@
 import test_tabs { BrowserTab, css, open_tab, role, wait }
 import ../rules/chance { any_season }
 import ../rules/club { Berths, Fleet, Settings }
-import ../rules/fixtures { duty_rota, season_of, twelve_races }
+import ../rules/fixtures { duty_rota, eleven_after, season_of, twelve_races }
 import ../rules/model
 import ../rules/points
 import ../rules/season { Sailor }
@@ -56,6 +56,18 @@ test "nothing in a row is cut off, with twelve races and long fractions" {
   go_to(tab, "Standings")
   expect tab.texts(css("td")).has("(AVG 12 1/11)")
   expect not tab.overflows_horizontally(css("td"))
+}
+
+test "twelve races show the nets and tags at a width of 1360, with no scrolling" {
+  tab = open_with(eleven_after(orders: List.filled(12, "ABC DEFG HIJK")))
+  tab.resize(1360, 900)
+  go_to_weekend(tab, 1)
+  go_to(tab, "Standings")
+  rows = tab.texts(css("tbody tr:has(b)"))
+  expect rows[2].starts_with("3 C") and rows[2].ends_with("36 27 Down to Silver")
+  expect rows[3].starts_with("1 D") and rows[3].ends_with("12 9 Up to Gold")
+  expect tab.bounding_boxes(css(".card-top b, .move")).all(it => it.x + it.width < 1360.0)
+  expect not tab.overflows_horizontally(css("html, .scores, th, td"))
 }
 
 test "a sailor who started no race still has a figure for each that they missed" {
