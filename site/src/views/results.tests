@@ -4,7 +4,7 @@ import ../rules/club { Berths, Fleet, Settings }
 import ../rules/fixtures { duty_rota, eleven_after, season_of, twelve_races }
 import ../rules/model
 import ../rules/points
-import ../rules/season { Sailor }
+import ../rules/season { Sailor, Season }
 import ../rules/shorthand { sail }
 import ./helpers { go_to, go_to_weekend, open_on_a_phone, open_with }
 
@@ -67,6 +67,35 @@ test "twelve races show the nets and tags at a width of 1360, with no scrolling"
   expect rows[2].starts_with("3 C") and rows[2].ends_with("36 27 Down to Silver")
   expect rows[3].starts_with("1 D") and rows[3].ends_with("12 9 Up to Gold")
   expect tab.bounding_boxes(css(".card-top b, .move")).all(it => it.x + it.width < 1360.0)
+  expect not tab.overflows_horizontally(css("html, .scores, th, td"))
+}
+
+// The largest fleet, whose last few have the longest scores of each kind, both kept and dropped.
+fn longest_scores(races: Int) -> Season {
+  var season = season_of("", settings: Settings { berths: Berths { gold: 99 } })
+  for sailor in 0..99 {
+    season.add_sailor(Sailor { name: "Sailor {sailor + 1}" }, :gold)
+  }
+
+  for race in 0..races {
+    if race > 0 { season.add_race(0) }
+    for sailor in 0..98 { season.record(0, race, sailor, :place(none)) }
+    season.record(0, race, 97, :mark(if race % 2 == 0 { :retired } else { :disqualified }))
+  }
+
+  // One place better in one race makes an average just short of a whole number.
+  season.record(0, 0, 96, :place(95))
+  season.record(0, races - 1, 96, :mark(:excused))
+  season.record(0, races - 1, 95, :mark(:excused))
+  season
+}
+
+test "any number of races fits a width of 1360, less a scroll bar, and no score is cut off" {
+  set_time_limit(5m)
+  tab = open_with(longest_scores(each(1..=12)))
+  tab.resize(1360 - 17, 5000)
+  go_to(tab, "Standings")
+  expect tab.texts(css("tbody .link")).last() == "Sailor 99"
   expect not tab.overflows_horizontally(css("html, .scores, th, td"))
 }
 
