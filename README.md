@@ -20,6 +20,7 @@ from the weekend before and see whose fleet would have changed. **Start your own
   weekend to correct it. Enter on an arrow moves the focus on to the next in those pits.
 - **Standings** has the scores and each tie break. Pick a name to see that score worked out.
   **Print the sheet** there prints the chosen weekend, to pin up, and so does the browser's Print.
+  Twelve races fit across a window that's 1360 wide.
 - **Next fleets** has the proposal, with a reason for every sailor, and opens the next weekend.
 - **Season** charts everyone's track through the fleets.
 - **Championship** has the table for the season's trophy, with its ties and each sailor's working.

@@ -4,8 +4,8 @@
 .scores { --background: var(--card); --row-background: var(--card); font-variant-numeric: tabular-nums; }
 .legend { flex: 1 1 20rem; margin: 0; color: var(--muted-foreground); font-size: 0.85rem; }
 
-/* A score with a long fraction would be cut off, so it may go under its code. */
-.scores :global(td:has(.fraction)) { padding-block: 0; padding-inline-start: 0; white-space: normal; }
+/* A score with a code or a long fraction would be cut off, so it may go under its code. */
+.scores :global(td:has(.code, .fraction)) { padding-block: 0; padding-inline-start: 0; white-space: normal; }
 
 /* A row keeps room for a tag even if it has none, so that the nets line up on a phone. */
 .next { width: 4.5rem; }

@@ -71,6 +71,9 @@ fn row_of(card: Card, fleet_table: Standings) -> Row {
 
 fn race_field(race: Size) -> Text { "race-{race}" }
 
+// What's left for the races in a window that's 1360 wide and has a scroll bar.
+const room_for_races = 756
+
 // On a phone each row is a card, which leaves the races to the sailor's own working.
 fn columns_for(races: [Size]) -> List<data_table.Column> {
   var columns: List<data_table.Column> = [data_table.column("name", "Sailor", width: 230)]
@@ -79,7 +82,7 @@ fn columns_for(races: [Size]) -> List<data_table.Column> {
       data_table.column(
         race_field(race),
         "R{race + 1}",
-        width: 84,
+        width: min(84, room_for_races / races.size),
         numeric: true,
         cell_class: "wide-only",
         has_data: false,
