@@ -238,7 +238,7 @@ The proofs stop at these, which are only tested:
   take some 300,000 to overflow, which would panic rather than round.
 - After a correction, that sailors can trade places, and who gets the last berth.
 - That the season remembers a correction's moves across bad ice, so as not to list them again.
-- What removing a weekend would lose.
+- What removing a weekend would lose, when new berths ask first, and what a new season warns of.
 - How a fraction is written, the total before drops, and that a season is read back as it was saved,
   or with the same scores if an earlier version saved it.
 - All that's on the screen: turning a drag by mouse, finger or keys into a change, the wording, the
