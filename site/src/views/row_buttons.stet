@@ -12,6 +12,17 @@ fn is_on_a_button(event: Event) -> Bool {
 
 fn is_a_row_held() -> Bool { page.exists(".boats [aria-pressed=true]") }
 
+// The list has no call for this, but does it at a click outside. It then scrolls to the row, which
+// would take the button away from under the pointer.
+action put_back() {
+  restart if running
+
+  (left, top) = (window.scroll_x, window.scroll_y)
+  Window.click_match("main", 0)
+  _ = await Window.next_frame()
+  window.scroll_to(left, top)
+}
+
 pub view RowButtons(children: view()) {
   // If the list heard of the press, the click that follows would go to the list itself.
   <div class="row-buttons" on.pointerdown={if is_a_row_held() { event.stop_propagation() }}>
@@ -21,13 +32,11 @@ pub view RowButtons(children: view()) {
 
 // The list hears a click before the button does, and this hears it sooner still. It can't be done
 // at the press, since the rows may shift as one goes back, and bring another button under a finger.
-task put_the_row_back {
+task hear_clicks_first {
   window.on_pointerdown(press => @was_pressed = is_on_a_button(press), capture: true)
   window.on_click(click => {
     is_for_a_button = @was_pressed or is_on_a_button(click)
     @was_pressed = false
-
-    // The list has no call that puts a row back, but does so at a click outside it.
-    if is_for_a_button and is_a_row_held() { Window.click_match("main", 0) }
+    if is_for_a_button and is_a_row_held() { put_back() }
   }, capture: true)
 }

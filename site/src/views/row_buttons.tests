@@ -1,6 +1,6 @@
 // Whatever buttons a sailor's row has, picking up a row first makes no difference to what they do.
 import json
-import test_tabs { BrowserTab, css, wait }
+import test_tabs { BoundingBox, BrowserTab, css, open_tab, wait }
 import ../rules/fixtures { season_of }
 import ../rules/season { Season }
 import ../rules/shorthand { sail }
@@ -63,4 +63,20 @@ test "every button in a row does the same whichever row is picked up, and puts t
       expect outcome(tab) == expected and rows_held(tab) == 0
     }
   }
+}
+
+test "the page stays where it is when a row that's out of sight is put back" {
+  pointer = each(Pointer.all)
+  tab = open_tab("/")
+  tab.resize(390, 600)
+  press_with(tab, pointer, "Move Bud Kowalski")
+  tab.hover("Mark Tess Whitaker")
+  wait(1s)
+  row = css(".boats li", showing: "Tess Whitaker")
+  before = tab.bounding_box(row)
+  press_with(tab, pointer, "Mark Tess Whitaker")
+  wait(1s)
+  expect rows_held(tab) == 0 and tab.bounding_box(row) == before
+  expect tab.bounding_box(css("[role=menu]"))
+    .overlaps(BoundingBox { ..before, y: before.y - 10.0, height: before.height + 20.0 })
 }
