@@ -51,75 +51,84 @@ button that downloads the text as it was stored, until the scorer discards it.
 Tabs share the season. One that has missed a save refuses its next change, and catches up. A dialog
 closes if another tab changes what it was editing.
 
-## The rules that it keeps
+## The rules that must always hold
 
 1. Each sailor belongs to one fleet on a weekend.
-2. Promotions never overfill a fleet.
-3. Scores and tie breaks are exact, and are shown step by step.
-4. A correction never moves anyone out of a race that they have sailed, and never overfills a
-   fleet.
-5. Once a fleet has raced, adding, moving or taking out a sailor who has no result changes nobody
-   else's points or place in it.
+2. No promotion, correction or other move ever overfills a fleet.
+3. Scores and tie breaks are exact and are shown step by step, both for a weekend and in the
+   championship, however long the season is.
+4. A correction never moves anyone out of a race that they have sailed.
+5. Adding, moving or taking out a sailor who has no result changes nobody else's championship
+   scores. Once a fleet has raced, it changes nobody else's points or place in that fleet either.
 6. Nobody is promoted without a finish.
-7. Championship scores and tie breaks are exact and shown step by step, however long the season.
-8. On any weekend, a ranked sailor scores better in the championship than everyone ranked below them
-   or in a lower fleet, and everyone scored as missing it.
-9. Adding, moving or taking out a sailor who has no result changes nobody else's championship
-   scores.
-10. One press of Promote moves just the sailor that it names, up one fleet, and never into a full
-    one.
-11. An arrow, ⋯ or pencil acts only on its own row's sailor.
-12. A weekend with no racing and no duty never changes anyone's count of missed weekends.
-13. Nobody is offered a promotion out of a fleet that has raced on the latest weekend. That's
-    the offer of a spare berth, and a correction's moves go by their own rule below.
+7. On any weekend, a ranked sailor scores better in the championship than everyone who is ranked
+   below them, is in a lower fleet, or is scored as missing it.
+8. One press of Promote moves just the sailor that it names, up one fleet. That button never offers
+   a sailor whose fleet has raced on the latest weekend.
+9. An arrow, ⋯ or pencil acts only on its own row's sailor.
+10. A weekend with no racing and no duty never changes anyone's count of missed weekends.
 
-The brief leaves the rest open, and these settle it. They mostly follow Appendix A of the
-Racing Rules of Sailing, and the numbers in bold are settings.
+## The other rules
 
-- **Scoring.** A finisher scores their place. Retiring or being disqualified scores the starters
-  plus one. One score is dropped for every **4** races, though not a disqualification unless the
-  club allows it. A race that a fleet didn't sail doesn't count for it.
-- **Ties** go to the better kept scores, then back from the last race, and then to the seeding, which
-  is the order of the weekend before.
-- **A fleet's size** is those who were in it at its first start that weekend, even if they've since
-  left, plus any later arrival who has a result in it. Erasing all of its starts leaves it open
-  again. Berths are counted by who is in the fleet now.
-- **Absence.** A missed race scores the fleet's size plus one. Duty scores the average of the races
-  started, as a fraction. Whoever starts no race isn't ranked. They keep their fleet for **1** missed
-  weekend in a row, and then go down in place of someone who sailed. Duty isn't an absence, and nor
-  is a weekend on which the fleet didn't race. Whoever joined it after the racing began isn't
-  charged one. With no race to average, duty is shown as just "AVG", with no figure or brackets.
-- **The count of missed weekends** starts again after a start, a turn of duty, a late arrival, or a
-  weekend with any racing that the sailor spent in another fleet or in Not racing. A weekend on
-  which no fleet raced has no bearing on it, wherever the sailor was, unless they had duty on it. A
-  saved weekend that was drawn otherwise shows as a correction does.
-- **Promotion.** The top **2** go up and the bottom **2** down, but only from the top and bottom
-  halves of those who sailed. A sailor in a promotion place who finished no race stays, and the
-  place doesn't pass to the next. Trades between fleets always happen, spare berths go to promotions
-  first, and anyone left without a berth stays put. The better sailor goes up first, and the worse
-  down first, with absentees counted as last.
-- **A thin turnout** sends down nobody who sailed. That's when fewer than half of the fleet's size
-  started a race that weekend. It changes neither who is due up nor the absence rule. The switch is
-  **on**, except in a season that was saved before there was one.
-- **Corrections** move nobody by themselves. On the latest weekend, the scorer is offered the move if
-  the sailor has no result, and the new fleet has a berth and hasn't raced. Sailors who can trade
-  places need no spare berth, and the last spare one goes to the higher seed. The page doesn't guess
-  how anyone would have done in a fleet that they didn't sail in, and a weekend keeps the seeding
-  that it was opened with.
-- **Bad ice** doesn't stop a correction. It passes through any run of weekends on which no fleet
-  raced, and is listed once, on the next that had racing or else on the latest. The empty weekends
-  keep their fleets, and a move by hand on one of them counts like one on the weekend that's listed.
-  Moves that have been made aren't listed again, and taking the correction back offers the reverse.
-- **Moves by hand** keep a sailor's seed and the fleet that they were drawn in, even by way of Not
-  racing, so a correction still reaches them. A newcomer is seeded last.
-- Settings and fleets can be changed only on the latest weekend. A weekend has up to 12 races, and a
-  fleet up to 99 berths.
+SPEC.md leaves the rest open, and these rules settle it. They mostly follow Appendix A of the Racing
+Rules of Sailing. The values in bold are the defaults of settings in Club rules.
+
+A weekend has up to 12 races, and a fleet has up to 99 berths. Settings and fleets can be changed
+only on the latest weekend.
+
+### Scoring a weekend
+
+- **Points.** A finisher scores their place. Retiring or being disqualified scores the number of
+  starters plus one, and missing a race scores the fleet's size plus one. A race that a fleet didn't
+  sail doesn't count for it. Whoever starts no race isn't ranked.
+- **Duty** scores the average of the races that the sailor started, as a fraction. With no race to
+  average, it's shown as just "AVG", with no figure or brackets.
+- **A fleet's size** counts those who were in it at its first start that weekend, even if they've
+  since left, and any later arrival who has a result in it. Erasing all of its starts leaves the size
+  open again. Berths don't go by this size, but by who is in the fleet now.
+- **Drops.** Each sailor's worst score is dropped for every **4** races, the earlier of equals first.
+  A disqualification can't be dropped unless the club allows it.
+- **Ties** go to the better kept scores, best first. If those are level, they go back from the last
+  race, dropped scores included, and then to the higher seed.
+
+### Going up and down
+
+- **Promotion.** The top **2** go up and the bottom **2** go down, but only from the top and bottom
+  halves of those who sailed. A promotion place that's lost for want of a finish doesn't pass to the
+  next sailor.
+- **Too few berths.** Sailors who can trade places always do, spare berths go to promotions first,
+  and anyone who is left without a berth stays put. The better sailor goes up first and the worse
+  goes down first, with absentees counted as last.
+- **A thin turnout** is when fewer than half of a fleet's size started a race that weekend. Nobody
+  who sailed in that fleet then goes down. The switch for this is **on**, except in a season that was
+  saved before there was one.
+- **Absence.** A sailor keeps their fleet for **1** missed weekend in a row, and then goes down in
+  place of someone who sailed. A weekend on which their fleet didn't race isn't a missed one.
+- **The count of missed weekends** starts again after a start, a turn of duty, or a weekend on which
+  the sailor joined the fleet after its racing began. It also starts again after a weekend with any
+  racing that they spent in another fleet or in Not racing.
+- **Moves by hand** keep a sailor's seed and their draw, even by way of Not racing, so a correction
+  still reaches them. A newcomer is seeded last.
+
+### Corrections
+
+- **Nobody moves until the scorer says so.** A move is offered on the latest weekend if the sailor
+  has no result, and their new fleet has a berth and hasn't raced. Sailors who can trade places need
+  no spare berth, and the last spare one goes to the higher seed.
+- **The page doesn't guess** how anyone would have done in a fleet that they didn't sail in, and a
+  weekend keeps the seeding that it was opened with.
+- **A correction passes through bad ice,** and is listed once, on the next weekend that had racing or
+  else on the latest. The empty weekends keep their fleets, and a move by hand on one of them counts
+  like one on the weekend that's listed.
+- **Moves that have been made** aren't listed again, and taking the correction back offers the
+  reverse.
+- **A weekend that an earlier version drew** by another count of missed weekends shows as a
+  correction does.
 
 ### Spare berths
 
-Nothing fills one by itself. Gold or Silver offers to promote the next in line while it has a spare
-berth, and neither it nor the fleet just below has raced on the latest weekend. Duty alone isn't
-racing.
+Gold or Silver has a Promote button for the next sailor in line while it has a spare berth, and
+neither it nor the fleet just below has raced on the latest weekend. Duty alone isn't racing.
 
 - **The line** comes from the last earlier weekend on which any fleet raced, by its results as they
   stand now. It has those who were ranked in the fleet just below, best first, however far down.
@@ -127,40 +136,39 @@ racing.
   the latest weekend's own draw even after bad ice, so it includes any moves by hand on the empty
   weekends.
 - **Two kinds of sailor are passed over,** and the next is offered. One finished no race on that
-  earlier weekend (rule 6). The other has had duty on the latest, since nobody is moved out of a
-  fleet in which they have a result.
+  earlier weekend. The other has had duty on the latest, since nobody is moved out of a fleet in
+  which they have a result.
 - **A press** promotes that sailor without asking, and is then kept as a move by hand is. Holding
   Enter down counts as one press, and so does a double click.
 
 ### The championship
 
-It's one table for the whole club, on which the lowest net wins. It moves nobody between fleets.
+The championship is one table for the whole club, on which the lowest net wins.
 
 - **A weekend counts** once any fleet has raced, and goes by its own berths. Whoever has no ranked
   weekend isn't listed.
-- **A ranked sailor** scores their place plus the berths of all higher fleets. After a correction,
-  that's still by the fleet that they really sailed in.
-- **An average** goes to an unranked sailor who had duty, or whose fleet didn't race. It's the exact
+- **A ranked sailor** scores their place in the fleet that they really sailed in, plus the berths of
+  all higher fleets.
+- **An average** goes to an unranked sailor who had duty, or whose fleet didn't race. It's the
   average of all their ranked weekends, dropped ones included. They get at most as many as they have
   ranked weekends, earliest first. Duty counts even in a race that their fleet didn't sail. Their
   fleet is the one that they ended the weekend in, even if they were moved there by hand.
 - **Any other weekend is missed,** and scores all three fleets' berths plus one. That includes
   weekends before joining, in Not racing, or as a late arrival with no result.
-- **Drops.** Each sailor drops their worst weekend for every **3** that count, the earlier of equals
-  first. This one setting covers the whole season, and carries into a new one that keeps its
-  sailors. A season that was saved before there was one gets 3.
-- **Ties** go to the better kept scores, best first, and then back from the last weekend, dropped
-  scores included. Sailors who are still level share the place, in the order that they joined the
-  club, and the following places are skipped.
+- **Drops and ties** work as they do on a weekend, with one weekend dropped for every **3** that
+  count. That one setting covers the whole season, and carries into a new one that keeps its sailors.
+  A season that was saved before there was such a setting gets 3.
+- **There's no seeding,** so sailors who are level on every weekend share the place, and the
+  following places are skipped. They're listed in the order that they joined the club.
 - **Protests.** While any is open, the table is provisional. A protest says who would lead if it
   alone were upheld, just when that would change. Coming to share the lead, or ceasing to, is a
   change.
 
-### The sheet
+### The printed sheet
 
-- It has the chosen weekend's standings in rank order, its ties, the next fleets, and the
+- The sheet has the chosen weekend's standings in rank order, its ties, the next fleets, and the
   championship as if the season had ended with that weekend. It's provisional if a protest of that
-  weekend or an earlier one is open, and lists those.
+  weekend or an earlier one is open, and it lists those.
 - On the latest weekend the next fleets are the proposal, with the reason for each move, and for any
   that found no berth. Otherwise they're those that the following weekend really has. Each is in
   order of name.
@@ -232,7 +240,7 @@ The proofs stop at these, which are only tested:
 - That a move by hand goes through whenever it's allowed, and to the fleet that the scorer chose.
 - That a sailor gets their draw and seed back when other changes were made while they were out.
 - That a change to the roster leaves everyone else's place, dropped scores and championship scores
-  alone (rules 5 and 9). It's proved to leave their results and the fleet's size alone.
+  alone (rule 5). It's proved to leave their results and the fleet's size alone.
 - That the sheet's championship and protests stop at its weekend, and the order of level sailors.
 - That a long season's sums fit in an Int. The longest that's tested has 163 weekends, and it would
   take some 300,000 to overflow, which would panic rather than round.
@@ -244,7 +252,7 @@ The proofs stop at these, which are only tested:
 - All that's on the screen: turning a drag by mouse, finger or keys into a change, the wording, the
   figures, the chart, the sheet, the focus, Undo, asking first, files, an unreadable season and two
   tabs at once. That includes Promote's button asking for the sailor that it names, and a row's
-  buttons acting on its own sailor (rule 11). Touch and printing are tried as Chromium emulates
+  buttons acting on its own sailor (rule 9). Touch and printing are tried as Chromium emulates
   them, and not on a phone or a printer. If two tabs save within a few milliseconds of each other,
   one change may be lost.
 
