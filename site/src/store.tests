@@ -1,10 +1,10 @@
 // Two tabs share one saved season, and neither may erase what the other has saved.
 import json
 import test_tabs { BrowserTab, css, open_tab }
-import ./rules/fixtures { january, move_on, season_of }
+import ./rules/fixtures { club_after, january, move_on, season_of, second_weekend, small_club }
 import ./rules/season { Sailor }
-import ./rules/shorthand { id, sail }
-import ./views/helpers { go_to, go_to_weekend, mark, open_with, order_in, saved_in, small_club }
+import ./rules/shorthand { id }
+import ./views/helpers { go_to, go_to_weekend, mark, open_with, order_in, saved_in }
 
 with test_tabs
 
@@ -15,8 +15,7 @@ fn save_unheard(tab: BrowserTab, season: Season) {
 
 test "a tab that slept through a race doesn't erase it, and goes on from there" {
   tab = open_with(small_club())
-  var later = small_club()
-  sail(edit later, "CA DEF GHI")
+  later = club_after(["CA DEF GHI"])
   save_unheard(tab, later)
   tab.click("Finish B")
   expect order_in(tab, "gold") == "1 C, 2 A" and saved_in(tab) == later
@@ -50,9 +49,7 @@ type Deed =
 
 // A blank second weekend, with a spare race and berth, an open protest and two moves on offer.
 fn busy_season() -> Season {
-  var season = small_club()
-  sail(edit season, "ABC DEF GHI")
-  move_on(edit season)
+  var season = second_weekend()
   season.record(0, 0, id('G'), :mark(:retired))
   season.record(0, 0, id('A'), :protest("Port and starboard"))
   season.assign(id('I'), none)
@@ -189,9 +186,7 @@ test "a weekend's date and lake aren't written over one that another tab has jus
 }
 
 test "a protest that's being typed outlasts the next race's start in another tab" {
-  var season = small_club()
-  sail(edit season, "ABC")
-  (first, second) = (open_with(season), open_tab("/"))
+  (first, second) = (open_with(club_after(["ABC"])), open_tab("/"))
   mark(first, "A", "Protest…")
   first.type("What happened", "Port and starboard")
   second.click("Add a race")

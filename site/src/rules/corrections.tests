@@ -2,21 +2,11 @@ import json
 import random
 import ./chance
 import ./club { Berths, Settings }
-import ./fixtures { fleets_of, move_on, season_of }
+import ./fixtures { fleets_of, move_on, season_of, second_weekend }
 import ./model
 import ./shorthand { id, sail }
 import ./race { Change, Mark }
 import ./season { Sailor }
-
-const tight = Settings { berths: Berths { gold: 3, silver: 3, bronze: 3 }, exchange: 1 }
-
-// The second weekend's fleets are ABD, CEG and FHI.
-fn second_weekend() -> Season {
-  var season = season_of("ABC DEF GHI", settings: tight)
-  sail(edit season, "ABC DEF GHI")
-  move_on(edit season)
-  season
-}
 
 // After this, E should have gone up, D down, and F nowhere.
 fn disqualify_d(edit season: Season) { season.record(0, 0, id('D'), :mark(:disqualified)) }

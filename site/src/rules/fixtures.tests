@@ -1,6 +1,6 @@
 // Builds weekends and seasons for tests, from shorthand.
 import time
-import ./club { Berths, Exchange, Fleet, Settings }
+import ./club { BerthCount, Berths, Exchange, Fleet, Settings }
 import ./race { SailorId }
 import ./season { Sailor, Season }
 import ./shorthand { changes_in, id, sail }
@@ -52,10 +52,15 @@ pub fn move_on(edit season: Season) {
   season.open_weekend(january(2 + 7 * (season.weekends.size % 5)), "Lake Monona")
 }
 
-// Three full fleets of three, after a weekend of one race for each of `orders`.
+// Three fleets of three, with no results. By default all are full, and one goes up and one down.
+pub fn small_club(exchange: Exchange = 1, gold_berths: BerthCount = 3) -> Season {
+  berths = Berths { gold: gold_berths, silver: 3, bronze: 3 }
+  season_of("ABC DEF GHI", settings: Settings { berths, exchange })
+}
+
+// That club after a weekend of one race for each of `orders`. An empty order leaves one blank.
 pub fn club_after(orders: [Str], exchange: Exchange = 1) -> Season {
-  berths = Berths { gold: 3, silver: 3, bronze: 3 }
-  var season = season_of("ABC DEF GHI", settings: Settings { berths, exchange })
+  var season = small_club(exchange: exchange)
   for at, order in orders {
     if at > 0 { move_on(edit season) }
     sail(edit season, order)
@@ -63,6 +68,9 @@ pub fn club_after(orders: [Str], exchange: Exchange = 1) -> Season {
 
   season
 }
+
+// The first weekend finished in order, and the second has just opened with ABD, CEG and FHI.
+pub fn second_weekend() -> Season { club_after(["ABC DEF GHI", ""]) }
 
 pub fn two_weekends() -> Season { club_after(["ABC DEF GHI", "DAB CGE FH"]) }
 

@@ -1,7 +1,7 @@
 import random
 import ./chance { any_season }
 import ./club { Berths, Exchange, Settings }
-import ./fixtures { letters, sailed, weekend_of }
+import ./fixtures { club_after, letters, sailed, weekend_of }
 import ./model
 import ./shorthand { id }
 
@@ -76,8 +76,7 @@ test "a later arrival isn't sent down, even with no grace, and saves nobody who 
 }
 
 test "a fleet's only starter doesn't go up if they're disqualified" {
-  settings = Settings { berths: Berths { gold: 3, silver: 3, bronze: 3 }, exchange: 1 }
-  weekend = sailed("ABC DEF GHI", ["ABC D! GHI"], settings: settings)
+  weekend = club_after(["ABC D! GHI"]).latest()
   expect next_fleets([weekend]) == "ABC DEF GHI"
     and reason_for('D', [weekend]) == Reason.no_finish(1)
   expect letters(propose([weekend]).filter(it => it.is_held()).map(it => it.sailor)) == "CG"

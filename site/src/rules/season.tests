@@ -2,7 +2,7 @@ import json
 import random
 import ./chance { any_season }
 import ./club { Berths }
-import ./fixtures { fleets_of, january, letters, move_on, season_of }
+import ./fixtures { fleets_of, january, letters, move_on, season_of, small_club }
 import ./model
 import ./points
 import ./scoring { Score }
@@ -154,8 +154,7 @@ test "a season from the first release is still read" {
 
 // Three fleets of three, with a spare berth in Gold, after two races. C is due down.
 fn spare_berth_in_gold() -> Season {
-  berths = Berths { gold: 4, silver: 3, bronze: 3 }
-  var season = season_of("ABC DEF GHI", settings: Settings { berths, exchange: 1 })
+  var season = small_club(gold_berths: 4)
   sail(edit season, "ABC DEF GHI")
   sail(edit season, "BC")
   season
@@ -190,8 +189,7 @@ test "a later arrival counts toward the fleet's size while they have a result" {
 }
 
 test "a sailor who was there at the first start still counts after they're taken out" {
-  berths = Berths { gold: 4, silver: 3, bronze: 3 }
-  var season = season_of("ABC DEF GHI", settings: Settings { berths, exchange: 1 })
+  var season = small_club(gold_berths: 4)
   season.add_sailor(Sailor { name: "J" }, :gold)
   sail(edit season, "ABC DEF GHI")
   sail(edit season, "BC")

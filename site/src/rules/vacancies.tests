@@ -108,7 +108,7 @@ test "after bad ice, the line goes by the latest weekend's draw" {
 }
 
 // A made-up season whose latest weekend has had anything done to it, perhaps after bad ice.
-fn unsettled(seed: Int) -> Season {
+fn with_roster_changed(seed: Int) -> Season {
   var season = chance.any_season(seed), rng = random.new(seed)
   for _ in 0..1 + rng.below(3) {
     move_on(edit season)
@@ -121,7 +121,7 @@ fn unsettled(seed: Int) -> Season {
 }
 
 test "each offer is the model's, and taking it is a move by hand" (seed: Int) {
-  var season = unsettled(seed)
+  var season = with_roster_changed(seed)
   for fleet in Fleet.all {
     loop {
       offered = next_in_line(season, fleet)
@@ -136,7 +136,7 @@ test "each offer is the model's, and taking it is a move by hand" (seed: Int) {
 }
 
 test "those seasons do have offers, from both fleets" {
-  seasons = List.filled_by(100, seed => unsettled(seed))
+  seasons = List.filled_by(100, seed => with_roster_changed(seed))
   expect seasons.count(it => next_in_line(it, :gold) is not none) >= 10
   expect seasons.count(it => next_in_line(it, :silver) is not none) >= 10
 }

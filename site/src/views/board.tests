@@ -1,18 +1,14 @@
 import test_tabs { BrowserTab, css, open_tab, wait }
-import ../rules/fixtures { move_on, season_of }
+import ../rules/fixtures { club_after, move_on, season_of, small_club }
 import ../rules/shorthand { sail }
 import ./helpers {
   Pointer, carry, drag, go_to, go_to_weekend, mark, open_on_a_phone, open_with, order_in, pits_of,
-  press_with, rows_held, small_club,
+  press_with, rows_held,
 }
 
 with test_tabs
 
-fn after_one_race() -> BrowserTab {
-  var season = small_club()
-  sail(edit season, "ABC DE")
-  open_with(season)
-}
+fn after_one_race() -> BrowserTab { open_with(club_after(["ABC DE"])) }
 
 test "sailors are finished with a tap each, and the order outlasts a reload" {
   tab = open_with(small_club())
@@ -49,11 +45,7 @@ test "a drag that's given up changes nothing, and none crosses into another flee
   expect order_in(tab, "gold") == "1 A, 2 B, 3 C" and order_in(tab, "silver") == "1 D, 2 E"
 }
 
-fn phone_after_one_race() -> BrowserTab {
-  var season = small_club()
-  sail(edit season, "AB DE")
-  open_on_a_phone(season)
-}
+fn phone_after_one_race() -> BrowserTab { open_on_a_phone(club_after(["AB DE"])) }
 
 fn name_of(sailor: Str) -> Text { css(".boats .name", text: sailor) }
 

@@ -1,7 +1,7 @@
 import test_tabs { BrowserTab, css, role }
-import ../rules/fixtures { club_after, duty_rota, four_weekends, two_weekends }
+import ../rules/fixtures { club_after, duty_rota, four_weekends, small_club, two_weekends }
 import ../rules/season { Sailor, Season }
-import ./helpers { go_to, go_to_weekend, mark, open_with, small_club }
+import ./helpers { go_to, go_to_weekend, mark, open_with }
 
 with test_tabs
 

@@ -1,17 +1,12 @@
 import test_tabs { BrowserTab, css }
-import ../rules/fixtures { move_on }
-import ../rules/shorthand { sail }
-import ./helpers { go_to, go_to_weekend, mark, open_with, order_in, pits_of, small_club }
+import ../rules/fixtures { club_after, small_club }
+import ./helpers { go_to, go_to_weekend, mark, open_with, order_in, pits_of }
 
 with test_tabs
 
 // Opens the first weekend, after which the fleets were ABD, CEG and FHI.
 fn first_weekend(second_weekends_race: Str) -> BrowserTab {
-  var season = small_club()
-  sail(edit season, "ABC DEF GHI")
-  move_on(edit season)
-  sail(edit season, second_weekends_race)
-  tab = open_with(season)
+  tab = open_with(club_after(["ABC DEF GHI", second_weekends_race]))
   go_to_weekend(tab, 1)
   tab
 }
@@ -67,12 +62,7 @@ test "a correction that changes no fleet says so" {
 }
 
 test "a weekend that's over is reported, but not on the weekends after it" {
-  var season = small_club()
-  sail(edit season, "ABC DEF GHI")
-  move_on(edit season)
-  sail(edit season, "A")
-  move_on(edit season)
-  tab = open_with(season)
+  tab = open_with(club_after(["ABC DEF GHI", "A", ""]))
   go_to_weekend(tab, 1)
   mark(tab, "G", "Retired")
   expect tab.texts(css(".shifts small")) == [
@@ -85,10 +75,7 @@ test "a weekend that's over is reported, but not on the weekends after it" {
 }
 
 test "a correction is offered past a weekend with no ice, which keeps its fleets" {
-  var season = small_club()
-  sail(edit season, "ABC DEF GHI")
-  for _ in 0..2 { move_on(edit season) }
-  tab = open_with(season)
+  tab = open_with(club_after(["ABC DEF GHI", "", ""]))
   go_to_weekend(tab, 1)
   mark(tab, "D", "Disqualified")
   expect tab.texts(css(".shifts h2")) == ["Weekend 3 would have differed"]

@@ -1,8 +1,6 @@
 // Opens the page on a given season, and reads it back.
 import json
 import test_tabs { BrowserTab, css, open_blank_tab, open_tab, role, wait }
-import ../rules/club { Berths, Settings }
-import ../rules/fixtures { season_of }
 import ../rules/season { Season }
 
 pub fn open_with(season: Season) -> BrowserTab {
@@ -24,12 +22,6 @@ pub fn open_on_a_phone(season: Season) -> BrowserTab {
 
 pub fn saved_in(tab: BrowserTab) -> Season? {
   json.try_decode<Season>(try tab.stored(:unsent, "season"))
-}
-
-// Three full fleets of three, of which one sailor goes up and one goes down.
-pub fn small_club() -> Season {
-  berths = Berths { gold: 3, silver: 3, bronze: 3 }
-  season_of("ABC DEF GHI", settings: Settings { berths, exchange: 1 })
 }
 
 // A fleet's finishing order on the board, as in "1 B, RET A".

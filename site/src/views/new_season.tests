@@ -44,7 +44,7 @@ test "a new season warns of a correction's moves until they're made" {
 }
 
 // A made-up season with corrections and protests, whose latest weekend may be blank or part sailed.
-fn unsettled(seed: Int) -> Season {
+fn with_loose_ends(seed: Int) -> Season {
   var season = chance.any_season(seed), rng = random.new(seed)
   for _ in 0..1 + rng.below(2) { move_on(edit season) }
   for _ in 0..rng.below(30) { chance.correct(edit season, edit rng) }
@@ -66,7 +66,7 @@ const seasons_tried = 16
 
 test "a new season counts just the protests and moves that it would lose, from any weekend" {
   set_time_limit(120s)
-  season = unsettled(each(0..seasons_tried))
+  season = with_loose_ends(each(0..seasons_tried))
   (protests, moves) = at_stake(season)
   tab = open_with(season)
   go_to_weekend(tab, 1)
@@ -80,7 +80,7 @@ test "a new season counts just the protests and moves that it would lose, from a
 }
 
 test "those seasons have both, neither and each alone, and moves that can no longer be made" {
-  seasons = List.filled_by(seasons_tried, seed => unsettled(seed))
+  seasons = List.filled_by(seasons_tried, seed => with_loose_ends(seed))
   expect Set.of(seasons.map(at_stake).map(it => (it.0 > 0, it.1 > 0))).size == 4
   expect seasons.any(it => 0 < at_stake(it).1 < corrections.shifts(it).size)
 }

@@ -1,16 +1,14 @@
 import test_tabs { BrowserTab, css }
 import ../rules/club { Berths, Settings }
-import ../rules/fixtures { eleven_after, move_on }
+import ../rules/fixtures { club_after, eleven_after, move_on, small_club }
 import ../rules/season { Sailor, Season }
 import ../rules/shorthand { id, sail }
-import ./helpers { go_to, go_to_weekend, mark, open_with, pits_of, small_club }
+import ./helpers { go_to, go_to_weekend, mark, open_with, pits_of }
 
 with test_tabs
 
 fn proposed_after(order: Str) -> BrowserTab {
-  var season = small_club()
-  sail(edit season, order)
-  tab = open_with(season)
+  tab = open_with(club_after([order]))
   go_to(tab, "Next fleets")
   tab
 }
@@ -46,11 +44,7 @@ test "a disqualified starter stays for want of a finish, and frees no berth" {
 }
 
 test "a second missed weekend sends a sailor down" {
-  var season = small_club()
-  sail(edit season, "B DEF")
-  move_on(edit season)
-  sail(edit season, "BC DEF")
-  tab = open_with(season)
+  tab = open_with(club_after(["B DEF", "BC DEF"]))
   go_to(tab, "Next fleets")
   expect tab.texts(css(".silver li"))[0] == "A Missed 2 weekends in a row Down to Silver"
 }

@@ -1,4 +1,4 @@
-import test_tabs { BrowserTab, css, role }
+import test_tabs { BrowserTab, css }
 import ../rules/club { Berths, Settings }
 import ../rules/fixtures { club_after, duty_rota, move_on, season_of, twelve_races, two_weekends }
 import ../rules/season { Sailor, Season }

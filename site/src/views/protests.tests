@@ -1,14 +1,12 @@
 import test_tabs { BrowserTab, css, open_tab }
 import ../rules/fixtures { club_after, two_weekends }
-import ../rules/shorthand { id, sail }
-import ./helpers { drag, go_to, mark, open_with, order_in, pits_of, small_club }
+import ../rules/shorthand { id }
+import ./helpers { drag, go_to, mark, open_with, order_in, pits_of }
 
 with test_tabs
 
 fn protest_against(sailor: Str) -> BrowserTab {
-  var season = small_club()
-  sail(edit season, "ABC DEF GH")
-  tab = open_with(season)
+  tab = open_with(club_after(["ABC DEF GH"]))
   mark(tab, sailor, "Protest…")
   tab.type("What happened", "Port and starboard")
   tab

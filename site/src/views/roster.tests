@@ -1,11 +1,11 @@
 import test_tabs { BrowserTab, css }
 import ../rules/club { Berths, Settings }
-import ../rules/fixtures { eleven_after, move_on, season_of }
+import ../rules/fixtures { club_after, eleven_after, move_on, season_of, small_club }
 import ../rules/season { Sailor, Season }
-import ../rules/shorthand { id, sail }
+import ../rules/shorthand { id }
 import ./helpers {
   Pointer, drag, go_to, go_to_weekend, mark, open_on_a_phone, open_with, order_in, pits_of,
-  press_with, rows_held, small_club,
+  press_with, rows_held,
 }
 
 with test_tabs
@@ -46,9 +46,7 @@ test "a full fleet takes nobody, and the form keeps what was typed" {
 }
 
 test "sailors are dragged between fleets, unless they have raced or there's no berth" {
-  var season = small_club()
-  sail(edit season, "A")
-  tab = roster_of(season)
+  tab = roster_of(club_after(["A"]))
   tab.resize(1360, 900)
   drag(tab, "D", css(".gold .members"))
   expect tab.has_text(css(".toasts"), "Gold is full.")
@@ -60,9 +58,7 @@ test "sailors are dragged between fleets, unless they have raced or there's no b
 }
 
 test "a sailor who has raced can be renamed, and one who hasn't can leave too" {
-  var season = small_club()
-  sail(edit season, "A")
-  tab = roster_of(season)
+  tab = roster_of(club_after(["A"]))
   tab.click("Edit A")
   expect tab.is_disabled(css("dialog select"))
   tab.type(css("dialog label:first-of-type input"), "Ann")

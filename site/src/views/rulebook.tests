@@ -1,9 +1,9 @@
 import json
 import test_tabs { BrowserTab, css, open_tab }
 import ../rules/club { Berths, Fleet, Settings }
-import ../rules/fixtures { eleven_after, move_on, season_of }
+import ../rules/fixtures { eleven_after, move_on, season_of, small_club }
 import ../rules/shorthand { sail }
-import ./helpers { go_to, go_to_weekend, open_with, saved_in, small_club }
+import ./helpers { go_to, go_to_weekend, open_with, saved_in }
 
 with test_tabs
 

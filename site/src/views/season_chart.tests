@@ -1,19 +1,13 @@
 import test_tabs { BrowserTab, css }
-import ../rules/fixtures { move_on, season_of }
+import ../rules/fixtures { club_after, move_on, season_of }
 import ../rules/season { Season }
-import ../rules/shorthand { id, sail }
-import ./helpers { go_to, open_with, small_club }
+import ../rules/shorthand { id }
+import ./helpers { go_to, open_with }
 
 with test_tabs
 
 // H wins Bronze and then Silver. On the second weekend, A is away.
-fn two_weekends() -> Season {
-  var season = small_club()
-  sail(edit season, "ABC DEF HGI")
-  move_on(edit season)
-  sail(edit season, "DB HEC GFI")
-  season
-}
+fn rise_of_h() -> Season { club_after(["ABC DEF HGI", "DB HEC GFI"]) }
 
 fn chart_of(season: Season) -> BrowserTab {
   tab = open_with(season)
@@ -23,7 +17,7 @@ fn chart_of(season: Season) -> BrowserTab {
 
 // The bands are 86 high and 6 apart, from 44 down, with a row every 24 from 19 into each.
 test "the best climber is followed, from Bronze through Silver to Gold" {
-  tab = chart_of(two_weekends())
+  tab = chart_of(rise_of_h())
   expect tab.texts(css(".story")) == ["H: 1st in Bronze → 1st in Silver → Gold next"]
   expect tab.attribute(css(".followed .leg:not(.proposed)"), "d")
     == "M170 247C410 247 410 155 650 155"
@@ -34,7 +28,7 @@ test "the best climber is followed, from Bronze through Silver to Gold" {
 }
 
 test "another sailor can be followed, and their absence is a hollow dot" {
-  tab = chart_of(two_weekends())
+  tab = chart_of(rise_of_h())
   tab.type("Follow", "A")
   expect tab.texts(css(".story")) == ["A: 1st in Gold → no starts in Gold → Gold next"]
   expect tab.texts(css(".followed .stop text")) == ["1"]
@@ -42,7 +36,7 @@ test "another sailor can be followed, and their absence is a hollow dot" {
 }
 
 test "a correction leaves the track alone, and rings the fleet that it would have given" {
-  var season = two_weekends()
+  var season = rise_of_h()
   season.record(0, 0, id('H'), :mark(:disqualified))
   tab = chart_of(season)
   expect tab.texts(css(".story")) == ["H: 3rd in Bronze → 1st in Silver → Gold next"]

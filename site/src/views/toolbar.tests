@@ -1,5 +1,6 @@
 import test_tabs { css, open_tab }
-import ./helpers { go_to, mark, open_with, order_in, pits_of, small_club }
+import ../rules/fixtures { small_club }
+import ./helpers { go_to, mark, open_with, order_in, pits_of }
 
 with test_tabs
 

@@ -1,6 +1,7 @@
 import json
 import test_tabs { BrowserTab, css, open_tab }
-import ./helpers { go_to, small_club }
+import ../rules/fixtures { small_club }
+import ./helpers { go_to }
 
 with test_tabs
 
