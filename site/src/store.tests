@@ -4,7 +4,9 @@ import test_tabs { BrowserTab, css, open_tab }
 import ./rules/fixtures { club_after, january, move_on, season_of, second_weekend, small_club }
 import ./rules/season { Sailor }
 import ./rules/shorthand { id }
-import ./views/helpers { go_to, go_to_weekend, mark, open_with, order_in, saved_in }
+import ./views/helpers {
+  begin_opening_weekend, go_to, go_to_weekend, mark, open_weekend, open_with, order_in, saved_in,
+}
 
 with test_tabs
 
@@ -86,11 +88,7 @@ fn prepare(tab: BrowserTab, deed: Deed) -> Text {
       tab.click("Remove this weekend")
       "Remove it"
     }
-    :open_weekend => {
-      go_to(tab, "Next fleets")
-      tab.click("Open weekend 3")
-      "Draw the fleets"
-    }
+    :open_weekend => begin_opening_weekend(tab, 3)
     :add_sailor => {
       go_to(tab, "Sailors")
       tab.type("Name", "Zed")
@@ -178,9 +176,7 @@ test "a weekend's date and lake aren't written over one that another tab has jus
   (first, second) = (open_with(small_club()), open_tab("/"))
   first.click("Edit weekend 1")
   first.type("Lake", "Lake Pepin")
-  go_to(second, "Next fleets")
-  second.click("Open weekend 2")
-  second.click("Draw the fleets")
+  open_weekend(second, 2)
   first.click("Save")
   expect second.texts(css(".weekend-tabs small")) == ["Jan 2 · Lake Pepin", "Jan 9 · Lake Mendota"]
 }

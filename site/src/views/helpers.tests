@@ -10,6 +10,12 @@ pub fn open_with(season: Season) -> BrowserTab {
   tab
 }
 
+pub fn open_at(screen: Str, season: Season) -> BrowserTab {
+  tab = open_with(season)
+  go_to(tab, screen)
+  tab
+}
+
 pub fn open_on_a_phone(season: Season) -> BrowserTab {
   tab = open_blank_tab()
   tab.add_touch_screen()
@@ -36,6 +42,20 @@ pub fn pits_of(tab: BrowserTab, fleet: Str) -> Text {
   tab.texts(css(".{fleet} .pits :is(.code, .name)")).join(" ")
 }
 
+// The names in each fleet as they're listed, from Gold down. Sailors has Not racing after those.
+pub fn fleets_on(tab: BrowserTab) -> List<Text> {
+  cards = ["gold", "silver", "bronze", "ashore"].map(it => ".fleet-card.{it}")
+  cards.filter(it => tab.count(css(it)) > 0).map(it => tab.texts(css("{it} .name")).join(" "))
+}
+
+// The championship on the screen or on the printed sheet, as in "A 3, D 5".
+pub fn nets_on(tab: BrowserTab) -> Text {
+  tab.texts(css(".overall tbody :is(.link, .card-top b, td.who, td.net)"))
+    .chunks(2)
+    .map(it => it.join(" "))
+    .join(", ")
+}
+
 pub fn mark(tab: BrowserTab, sailor: Str, item: Str) {
   tab.click("Mark {sailor}")
   tab.click(item)
@@ -46,6 +66,15 @@ pub fn go_to(tab: BrowserTab, screen: Str) { tab.click(role(:tab, screen)) }
 pub fn go_to_weekend(tab: BrowserTab, number: Int) {
   tab.click(css("[role=tab]", showing: "Weekend {number}"))
 }
+
+// Goes as far as the dialog that opens a weekend, and returns the button that finishes it.
+pub fn begin_opening_weekend(tab: BrowserTab, number: Int) -> Text {
+  go_to(tab, "Next fleets")
+  tab.click("Open weekend {number}")
+  "Draw the fleets"
+}
+
+pub fn open_weekend(tab: BrowserTab, number: Int) { tab.click(begin_opening_weekend(tab, number)) }
 
 // Lifts a sailor with the mouse, and holds them over the top of an element.
 pub fn carry(tab: BrowserTab, sailor: Str, to: Str) {

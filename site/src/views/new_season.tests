@@ -5,18 +5,13 @@ import ../rules/corrections
 import ../rules/fixtures { eleven_after, move_on }
 import ../rules/season { Season }
 import ../rules/shorthand { id }
-import ./helpers { go_to_weekend, mark, open_with }
+import ./helpers { fleets_on, go_to_weekend, mark, open_with }
 
 with test_tabs
 
 const keeps_sailors = "Keep the rules, and the sailors in their proposed fleets"
 
 fn warnings_on(tab: BrowserTab) -> List<Text> { tab.texts(css("dialog .alert")) }
-
-fn fleets_after_starting(tab: BrowserTab) -> Text {
-  tab.click("Start the season")
-  ["gold", "silver", "bronze"].map(it => tab.texts(css(".{it} .name")).join("")).join(" ")
-}
 
 test "a new season warns of an open protest while it keeps the sailors, and can still go ahead" {
   var season = eleven_after()
@@ -28,7 +23,8 @@ test "a new season warns of an open protest while it keeps the sailors, and can 
   tab.click(keeps_sailors)
   expect warnings_on(tab) == []
   tab.click(keeps_sailors)
-  expect fleets_after_starting(tab) == "ABD CEFH GIJK"
+  tab.click("Start the season")
+  expect fleets_on(tab) == ["A B D", "C E F H", "G I J K", ""]
 }
 
 test "a new season warns of a correction's moves until they're made" {
@@ -37,10 +33,12 @@ test "a new season warns of a correction's moves until they're made" {
   mark(tab, "D", "Disqualified")
   tab.click("New season")
   expect warnings_on(tab) == ["3 moves can still be made after a correction, and would be lost."]
-  expect fleets_after_starting(tab) == "ABD CEFH GIJK"
+  tab.click("Start the season")
+  expect fleets_on(tab) == ["A B D", "C E F H", "G I J K", ""]
   for step in ["Undo", "Move 3 sailors", "New season"] { tab.click(step) }
   expect warnings_on(tab) == []
-  expect fleets_after_starting(tab) == "ABE CFGH DIJK"
+  tab.click("Start the season")
+  expect fleets_on(tab) == ["A B E", "C F G H", "D I J K", ""]
 }
 
 // A made-up season with corrections and protests, whose latest weekend may be blank or part sailed.

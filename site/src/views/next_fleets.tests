@@ -3,15 +3,13 @@ import ../rules/club { Berths, Settings }
 import ../rules/fixtures { club_after, eleven_after, move_on, small_club }
 import ../rules/season { Sailor, Season }
 import ../rules/shorthand { id, sail }
-import ./helpers { go_to, go_to_weekend, mark, open_with, pits_of }
+import ./helpers {
+  fleets_on, go_to, go_to_weekend, mark, open_at, open_weekend, open_with, pits_of,
+}
 
 with test_tabs
 
-fn proposed_after(order: Str) -> BrowserTab {
-  tab = open_with(club_after([order]))
-  go_to(tab, "Next fleets")
-  tab
-}
+fn proposed_after(order: Str) -> BrowserTab { open_at("Next fleets", club_after([order])) }
 
 test "each sailor is listed in their next fleet, with the reason" {
   tab = proposed_after("BAC FED HG")
@@ -44,17 +42,12 @@ test "a disqualified starter stays for want of a finish, and frees no berth" {
 }
 
 test "a second missed weekend sends a sailor down" {
-  tab = open_with(club_after(["B DEF", "BC DEF"]))
-  go_to(tab, "Next fleets")
+  tab = open_at("Next fleets", club_after(["B DEF", "BC DEF"]))
   expect tab.texts(css(".silver li"))[0] == "A Missed 2 weekends in a row Down to Silver"
 }
 
-// The reason that A is given, and the next fleets.
-fn fate_of_a(tab: BrowserTab) -> (Text, Text) {
-  go_to(tab, "Next fleets")
-  fleets = ["gold", "silver", "bronze"].map(it => tab.texts(css(".{it} .name")).sorted().join(""))
-  row = tab.texts(css(".fleet-card li")).filter(it => it.starts_with("A ")).join("")
-  (row, fleets.join(" "))
+fn row_of_a(tab: BrowserTab) -> Text {
+  tab.texts(css(".fleet-card li")).filter(it => it.starts_with("A ")).join("")
 }
 
 // A stayed home on weekend 1, and weekend 2 has just been opened with ABD, CEFH and GIJK.
@@ -71,7 +64,9 @@ test "a correction across bad ice doesn't wipe out a missed weekend" {
   tab.click("Move 2 sailors")
   go_to_weekend(tab, 4)
   for sailor in "BCDEFGHIJK".chars { tab.click("Finish {sailor}") }
-  expect fate_of_a(tab) == ("A Missed 2 weekends in a row Down to Silver", "BCD AEFH GIJK")
+  go_to(tab, "Next fleets")
+  expect row_of_a(tab) == "A Missed 2 weekends in a row Down to Silver"
+  expect fleets_on(tab) == ["B C D", "A E F H", "G I J K"]
 }
 
 // Gives weekend 2 these results, and has A stay home in Gold on weekend 3.
@@ -80,20 +75,22 @@ fn missed_again(take season: Season, second_weekend: Str) -> BrowserTab {
   move_on(edit season)
   season.assign(id('A'), :gold)
   sail(edit season, "BD CEFH GIJK")
-  open_with(season)
+  open_at("Next fleets", season)
 }
 
 test "being in Not racing wipes out a missed weekend only if some fleet raced" {
   var season = after_one_miss()
   season.assign(id('A'), none)
-  expect fate_of_a(missed_again(season, ""))
-    == ("A Missed 2 weekends in a row Down to Silver", "BCD AEFG HIJK")
-  expect fate_of_a(missed_again(season, "GIJK")).0 == "A Missed the weekend"
+  tab = missed_again(season, "")
+  expect row_of_a(tab) == "A Missed 2 weekends in a row Down to Silver"
+  expect fleets_on(tab) == ["B D C", "A E F G", "H I J K"]
+  expect row_of_a(missed_again(season, "GIJK")) == "A Missed the weekend"
 }
 
 test "duty on a weekend of bad ice starts the count of missed weekends again" {
-  expect fate_of_a(missed_again(after_one_miss(), "A*"))
-    == ("A Missed the weekend", "ABC DEFG HIJK")
+  tab = missed_again(after_one_miss(), "A*")
+  expect row_of_a(tab) == "A Missed the weekend"
+  expect fleets_on(tab) == ["B A C", "D E F G", "H I J K"]
 }
 
 test "a weekend that was drawn without a missed weekend shows as a correction, and moves nobody" {
@@ -133,8 +130,7 @@ test "opening a weekend puts the proposed fleets on a fresh board" {
 
 test "a weekend can be moved to another lake, or removed while it has no results" {
   tab = proposed_after("BAC")
-  tab.click("Open weekend 2")
-  tab.click("Draw the fleets")
+  open_weekend(tab, 2)
   tab.click("Edit weekend 2")
   tab.click("Remove this weekend")
   tab.click("Edit weekend 1")

@@ -3,7 +3,7 @@ import ../rules/club { Berths, Settings }
 import ../rules/fixtures { club_after, duty_rota, move_on, season_of, twelve_races, two_weekends }
 import ../rules/season { Sailor, Season }
 import ../rules/shorthand { id, sail }
-import ./helpers { go_to, go_to_weekend, open_with }
+import ./helpers { go_to, go_to_weekend, nets_on, open_with }
 
 with test_tabs
 
@@ -104,10 +104,6 @@ test "the browser's own Print gives the sheet in Standings, and the page on any 
 }
 
 fn next_fleets_on(tab: BrowserTab) -> List<Text> { tab.texts(css(".next > div > div")) }
-
-fn nets_on(tab: BrowserTab) -> Text {
-  tab.texts(css(".overall td:is(.who, .net)")).chunks(2).map(it => it.join(" ")).join(", ")
-}
 
 test "the latest weekend's sheet has the proposal, with its reasons, and the championship" {
   tab = sheet_of(protest_against_g(), 2)

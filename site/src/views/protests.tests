@@ -1,7 +1,7 @@
 import test_tabs { BrowserTab, css, open_tab }
 import ../rules/fixtures { club_after, two_weekends }
 import ../rules/shorthand { id }
-import ./helpers { drag, go_to, mark, open_with, order_in, pits_of }
+import ./helpers { begin_opening_weekend, drag, mark, open_with, order_in, pits_of }
 
 with test_tabs
 
@@ -37,8 +37,7 @@ test "a protest that's dismissed, or never lodged, leaves the result alone" {
 test "opening a weekend warns of a protest that hasn't been heard" {
   tab = protest_against("A")
   tab.click("Lodge the protest")
-  go_to(tab, "Next fleets")
-  tab.click("Open weekend 2")
+  _ = begin_opening_weekend(tab, 2)
   expect tab.is_visible("1 protest is still to be heard, which may change the fleets.")
 }
 

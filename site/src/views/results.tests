@@ -6,16 +6,14 @@ import ../rules/model
 import ../rules/points
 import ../rules/season { Sailor, Season }
 import ../rules/shorthand { sail }
-import ./helpers { go_to, go_to_weekend, open_on_a_phone, open_with }
+import ./helpers { go_to, go_to_weekend, open_at, open_on_a_phone, open_with }
 
 with test_tabs
 
 fn standings_after(orders: [Str]) -> BrowserTab {
   var season = season_of("ABCDE FG")
   for order in orders { sail(edit season, order) }
-  tab = open_with(season)
-  go_to(tab, "Standings")
-  tab
+  open_at("Standings", season)
 }
 
 test "the table has each score, what's dropped, and the totals" {
@@ -131,8 +129,7 @@ test "the last sailor of the largest fleet is in the table" {
     season.record(0, 0, sailor, :place(none))
   }
 
-  tab = open_with(season)
-  go_to(tab, "Standings")
+  tab = open_at("Standings", season)
   tab.scroll_by(css("html"), 0, 9000)
   wait(1s)
   expect tab.texts(css("tbody tr:has(b)")).last() == "99 Sailor 99 99 99 99 Down to Silver"

@@ -4,24 +4,14 @@ import ../rules/fixtures { club_after, eleven_after, move_on, season_of, small_c
 import ../rules/season { Sailor, Season }
 import ../rules/shorthand { id }
 import ./helpers {
-  Pointer, drag, go_to, go_to_weekend, mark, open_on_a_phone, open_with, order_in, pits_of,
+  Pointer, drag, fleets_on, go_to, go_to_weekend, mark, open_at, open_on_a_phone, order_in, pits_of,
   press_with, rows_held,
 }
 
 with test_tabs
 
-fn roster_of(season: Season) -> BrowserTab {
-  tab = open_with(season)
-  go_to(tab, "Sailors")
-  tab
-}
-
-fn groups_on(tab: BrowserTab) -> List<Text> {
-  ["gold", "silver", "bronze", "ashore"].map(it => tab.texts(css(".{it} .name")).join(" "))
-}
-
 test "a new sailor joins a fleet, once" {
-  tab = roster_of(season_of("AB"))
+  tab = open_at("Sailors", season_of("AB"))
   tab.type("Name", "  ")
   expect tab.is_disabled("Add sailor")
   tab.type("Name", " Åse ")
@@ -38,15 +28,15 @@ test "a new sailor joins a fleet, once" {
 }
 
 test "a full fleet takes nobody, and the form keeps what was typed" {
-  tab = roster_of(small_club())
+  tab = open_at("Sailors", small_club())
   tab.type("Name", "Zed")
   tab.click("Add sailor")
   expect tab.has_text(css(".toast"), "Bronze is full.") and tab.value("Name") == "Zed"
-  expect groups_on(tab) == ["A B C", "D E F", "G H I", ""]
+  expect fleets_on(tab) == ["A B C", "D E F", "G H I", ""]
 }
 
 test "sailors are dragged between fleets, unless they have raced or there's no berth" {
-  tab = roster_of(club_after(["A"]))
+  tab = open_at("Sailors", club_after(["A"]))
   tab.resize(1360, 900)
   drag(tab, "D", css(".gold .members"))
   expect tab.has_text(css(".toasts"), "Gold is full.")
@@ -54,11 +44,11 @@ test "sailors are dragged between fleets, unless they have raced or there's no b
   expect tab.has_text(css(".toasts"), "They already have a result in Gold")
   drag(tab, "B", css(".ashore .members"))
   drag(tab, "D", css(".gold .members"))
-  expect groups_on(tab) == ["A C D", "E F", "G H I", "B"]
+  expect fleets_on(tab) == ["A C D", "E F", "G H I", "B"]
 }
 
 test "a sailor who has raced can be renamed, and one who hasn't can leave too" {
-  tab = roster_of(club_after(["A"]))
+  tab = open_at("Sailors", club_after(["A"]))
   tab.click("Edit A")
   expect tab.is_disabled(css("dialog select"))
   tab.type(css("dialog label:first-of-type input"), "Ann")
@@ -77,15 +67,15 @@ test "a pencil edits its own sailor while another is picked up, who can still go
   pointer = each(Pointer.all)
   var season = eleven_after()
   season.assign(id('B'), none)
-  tab = roster_of(season)
+  tab = open_at("Sailors", season)
   for target in ["Move C", "Edit A"] { press_with(tab, pointer, target) }
   expect tab.value(css("dialog label:first-of-type input")) == "A"
   tab.click("Cancel")
-  expect groups_on(tab) == ["A D", "C E F H", "G I J K", "B"] and rows_held(tab) == 0
+  expect fleets_on(tab) == ["A D", "C E F H", "G I J K", "B"] and rows_held(tab) == 0
   press_with(tab, pointer, "Move C")
   expect rows_held(tab) == 1
   press_with(tab, pointer, css(".name", text: "A"))
-  expect groups_on(tab) == ["A C D", "E F H", "G I J K", "B"]
+  expect fleets_on(tab) == ["A C D", "E F H", "G I J K", "B"]
 }
 
 fn offers_on(tab: BrowserTab) -> List<Text> {
@@ -108,32 +98,32 @@ fn six_gold_berths() -> Season {
 }
 
 test "a spare berth is offered to the next in line, and Undo takes back one press at a time" {
-  tab = roster_of(eleven_after())
+  tab = open_at("Sailors", eleven_after())
   expect offers_on(tab) == []
   move_by_hand(tab, "B", "Not racing")
   expect offers_on(tab) == ["gold: Promote E"]
   tab.click("Promote E")
   expect offers_on(tab) == ["silver: Promote I"]
   tab.click("Promote I")
-  expect groups_on(tab) == ["A D E", "C F H I", "G J K", "B"] and offers_on(tab) == []
+  expect fleets_on(tab) == ["A D E", "C F H I", "G J K", "B"] and offers_on(tab) == []
   for _ in 0..2 { tab.click("Undo") }
-  expect groups_on(tab) == ["A D", "C E F H", "G I J K", "B"]
+  expect fleets_on(tab) == ["A D", "C E F H", "G I J K", "B"]
 }
 
 test "a line ends with those who were ranked in the fleet below, and its promotions are saved" {
-  tab = roster_of(six_gold_berths())
+  tab = open_at("Sailors", six_gold_berths())
   for sailor in ["E", "F"] { tab.click("Promote {sailor}") }
   expect offers_on(tab) == ["silver: Promote I"]
   for sailor in ["I", "J"] { tab.click("Promote {sailor}") }
   tab.reload()
   go_to(tab, "Sailors")
-  expect groups_on(tab) == ["A B D E F", "C H I J", "G K", ""] and offers_on(tab) == []
+  expect fleets_on(tab) == ["A B D E F", "C H I J", "G K", ""] and offers_on(tab) == []
 }
 
 test "removing a weekend asks first about a promotion, which was offered across bad ice" {
   var season = eleven_after()
   move_on(edit season)
-  tab = roster_of(season)
+  tab = open_at("Sailors", season)
   move_by_hand(tab, "B", "Not racing")
   tab.click("Promote E")
   go_to(tab, "Race board")
@@ -143,7 +133,7 @@ test "removing a weekend asks first about a promotion, which was offered across 
 }
 
 test "the offer goes with the fleet's first start, and is for the latest weekend whichever is shown" {
-  tab = roster_of(eleven_after())
+  tab = open_at("Sailors", eleven_after())
   move_by_hand(tab, "B", "Not racing")
   go_to(tab, "Race board")
   tab.click("Finish A")
@@ -164,7 +154,7 @@ fn offers_after(tab: BrowserTab, sailor: Str, result: Str) -> List<Text> {
 }
 
 test "Gold's offer goes with Silver's first start, but not with Bronze's or with duty" {
-  tab = roster_of(eleven_after())
+  tab = open_at("Sailors", eleven_after())
   move_by_hand(tab, "B", "Not racing")
   expect offers_after(tab, "G", "Finished") == ["gold: Promote E"]
   expect offers_after(tab, "E", "Finished") == []
@@ -172,38 +162,38 @@ test "Gold's offer goes with Silver's first start, but not with Bronze's or with
 }
 
 test "Silver's offer goes with Bronze's first start, and a move by hand still goes through" {
-  tab = roster_of(eleven_after())
+  tab = open_at("Sailors", eleven_after())
   move_by_hand(tab, "F", "Not racing")
   expect offers_on(tab) == ["silver: Promote I"]
   expect offers_after(tab, "G", "Finished") == []
   move_by_hand(tab, "I", "Silver")
-  expect groups_on(tab) == ["A B D", "C E H I", "G J K", "F"]
+  expect fleets_on(tab) == ["A B D", "C E H I", "G J K", "F"]
 }
 
 test "a double click promotes one sailor" {
-  tab = roster_of(six_gold_berths())
+  tab = open_at("Sailors", six_gold_berths())
   tab.double_click(css(".gold .promote"))
-  expect groups_on(tab) == ["A B D E", "C F H", "G I J K", ""]
+  expect fleets_on(tab) == ["A B D E", "C F H", "G I J K", ""]
 }
 
 test "a held Enter promotes one sailor, and the focus stays in the fleet when its button goes" {
-  tab = roster_of(six_gold_berths())
+  tab = open_at("Sailors", six_gold_berths())
   tab.focus("Promote E")
   tab.key_down("enter")
   tab.key_repeat("enter")
   tab.key_up("enter")
-  expect groups_on(tab)[0] == "A B D E" and tab.is_focused("Promote F")
+  expect fleets_on(tab)[0] == "A B D E" and tab.is_focused("Promote F")
   tab.press("enter")
-  expect groups_on(tab)[0] == "A B D E F" and tab.is_focused(css(".gold .offer"))
+  expect fleets_on(tab)[0] == "A B D E F" and tab.is_focused(css(".gold .offer"))
 }
 
 test "a berth that one tab fills is no longer offered in another" {
   var season = eleven_after()
   season.assign(id('B'), none)
-  (first, second) = (roster_of(season), roster_of(season))
+  (first, second) = (open_at("Sailors", season), open_at("Sailors", season))
   expect offers_on(second) == ["gold: Promote E"]
   first.click("Promote E")
-  expect offers_on(second) == ["silver: Promote I"] and groups_on(second)[0] == "A D E"
+  expect offers_on(second) == ["silver: Promote I"] and fleets_on(second)[0] == "A D E"
 }
 
 test "the longest name fits on the button on a phone" {

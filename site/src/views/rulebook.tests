@@ -3,7 +3,7 @@ import test_tabs { BrowserTab, css, open_tab }
 import ../rules/club { Berths, Fleet, Settings }
 import ../rules/fixtures { eleven_after, move_on, season_of, small_club }
 import ../rules/shorthand { sail }
-import ./helpers { go_to, go_to_weekend, open_with, saved_in }
+import ./helpers { go_to, go_to_weekend, nets_on, open_at, open_weekend, open_with, saved_in }
 
 with test_tabs
 
@@ -13,9 +13,7 @@ fn rules_on_second_weekend() -> BrowserTab {
   for order in ["ABC", "BAC"] { sail(edit season, order) }
   move_on(edit season)
   for order in ["ABC", "BA!C"] { sail(edit season, order) }
-  tab = open_with(season)
-  go_to(tab, "Club rules")
-  tab
+  open_at("Club rules", season)
 }
 
 test "the stated rules follow the settings" {
@@ -85,8 +83,7 @@ test "an earlier weekend is still explained by the rules that it was sailed unde
 test "whoever a thin turnout spares is told both numbers, until the switch is turned off" {
   var season = season_of("ABCDEFGH")
   sail(edit season, "ABC")
-  tab = open_with(season)
-  go_to(tab, "Next fleets")
+  tab = open_at("Next fleets", season)
   expect tab.texts(css(".gold li"))[2] == "C 3rd in Gold, but only 3 of 8 started"
   go_to(tab, "Club rules")
   switch = "Nobody who sailed goes down if fewer than half started"
@@ -122,12 +119,9 @@ fn save_gold_berths(tab: BrowserTab, berths: Int) {
   tab.click("Save the rules")
 }
 
-fn net_of_c(tab: BrowserTab) -> List<Text> {
+fn has_net(tab: BrowserTab, sailor: Str, net: Int) -> Bool {
   go_to(tab, "Championship")
-  tab.texts(css("tbody :is(.link, .card-top b)"))
-    .chunks(2)
-    .filter(it => it[0] == "C")
-    .map(it => it[1])
+  nets_on(tab).contains(" {sailor} {net},")
 }
 
 test "new berths for a weekend that has had racing are saved only once the scorer agrees" {
@@ -139,12 +133,12 @@ test "new berths for a weekend that has had racing are saved only once the score
   ]
 
   tab.click("Cancel")
-  expect tab.is_disabled("Undo") and net_of_c(tab) == ["7"]
+  expect tab.is_disabled("Undo") and has_net(tab, "C", 7)
   save_gold_berths(tab, 6)
   tab.click("Change the berths")
-  expect tab.is_visible("The rules are saved.") and net_of_c(tab) == ["10"]
+  expect tab.is_visible("The rules are saved.") and has_net(tab, "C", 10)
   tab.click("Undo")
-  expect tab.is_disabled("Undo") and net_of_c(tab) == ["7"]
+  expect tab.is_disabled("Undo") and has_net(tab, "C", 7)
 }
 
 test "too few berths, other settings and the next weekend's berths need no question" {
@@ -155,19 +149,17 @@ test "too few berths, other settings and the next weekend's berths need no quest
   tab.type("Dropped scores", "Every race counts")
   tab.click("Save the rules")
   expect tab.count(css("dialog")) == 0 and tab.is_visible("Every race counts.")
-  go_to(tab, "Next fleets")
-  for step in ["Open weekend 3", "Draw the fleets"] { tab.click(step) }
+  open_weekend(tab, 3)
   save_gold_berths(tab, 6)
   expect tab.count(css("dialog")) == 0 and tab.is_disabled("Save the rules")
-  expect net_of_c(tab) == ["7"]
+  expect has_net(tab, "C", 7)
 }
 
 test "the question about berths closes if another tab opens the next weekend" {
   first = rules_after_racing()
   second = open_tab("/")
   save_gold_berths(first, 6)
-  go_to(second, "Next fleets")
-  for step in ["Open weekend 3", "Draw the fleets"] { second.click(step) }
+  open_weekend(second, 3)
   expect first.count(css("dialog")) == 0 and first.has_text(css(".toasts"), "another tab")
   expect first.value("Gold berths") == "6" and saved_in(first)?.latest().settings.berths.gold == 3
 }

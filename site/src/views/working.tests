@@ -2,15 +2,14 @@ import test_tabs { BrowserTab, css, role }
 import ../rules/fixtures { season_of }
 import ../rules/season { Sailor }
 import ../rules/shorthand { id, sail }
-import ./helpers { go_to, open_with }
+import ./helpers { open_at }
 
 with test_tabs
 
 fn working_for(sailor: Str, orders: [Str]) -> BrowserTab {
   var season = season_of("ABCDE FG")
   for order in orders { sail(edit season, order) }
-  tab = open_with(season)
-  go_to(tab, "Standings")
+  tab = open_at("Standings", season)
   tab.click(role(:button, sailor))
   tab
 }
@@ -60,8 +59,7 @@ test "a missed race shows the size that it was scored by, and a later arrival is
   for order in ["ABC", "BC"] { sail(edit season, order) }
   for sailor in ["J", "K"] { season.add_sailor(Sailor { name: sailor }, :gold) }
   season.assign(id('D'), none)
-  tab = open_with(season)
-  go_to(tab, "Standings")
+  tab = open_at("Standings", season)
   tab.click(role(:button, "A"))
   expect tab.texts(css(".race"))[1] == "Race 2 Did not start: 4 in the fleet + 1 5"
   tab.click("Close")
