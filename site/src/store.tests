@@ -10,6 +10,17 @@ import ./views/helpers {
 
 with test_tabs
 
+test "two tabs score one race together, and neither can undo the other's work" {
+  first = open_with(small_club())
+  second = open_tab("/")
+  first.click("Finish C")
+  second.click("Finish A")
+  first.click("Finish B")
+  expect order_in(second, "gold") == "1 C, 2 A, 3 B" and second.is_disabled("Undo")
+  first.click("Undo")
+  expect order_in(second, "gold") == "1 C, 2 A" and first.is_disabled("Undo")
+}
+
 // A tab that's frozen, or in the back/forward cache, isn't told of another tab's saves.
 fn save_unheard(tab: BrowserTab, season: Season) {
   tab.store(:unsent, "season", json.encode(season), is_heard: false)

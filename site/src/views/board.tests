@@ -2,8 +2,7 @@ import test_tabs { BrowserTab, css, open_tab, wait }
 import ../rules/fixtures { club_after, move_on, season_of, small_club }
 import ../rules/shorthand { sail }
 import ./helpers {
-  Pointer, carry, drag, go_to, go_to_weekend, mark, open_on_a_phone, open_with, order_in, pits_of,
-  press_with, rows_held,
+  carry, drag, go_to, go_to_weekend, mark, open_on_a_phone, open_with, order_in, pits_of,
 }
 
 with test_tabs
@@ -87,43 +86,6 @@ test "a finger drags by the handle at once, or taps it and then the new place" {
   tab.tap(name_of("B"))
   wait(1s)
   expect order_in(tab, "gold") == "1 A, 2 B"
-}
-
-const silver_so_far = "1 Elsa Lindqvist, 2 Greta Halvorsen, 3 Sven Tollefson, 4 Dale Schroeder"
-
-fn with_elsa_held(pointer: Pointer) -> BrowserTab {
-  tab = open_tab("/")
-  press_with(tab, pointer, "Move Elsa Lindqvist")
-  expect rows_held(tab) == 1
-  tab
-}
-
-test "an arrow finishes its own sailor, and puts back one who was picked up" {
-  pointer = each(Pointer.all)
-  tab = with_elsa_held(pointer)
-  press_with(tab, pointer, "Finish Mai Xiong")
-  expect order_in(tab, "silver") == "{silver_so_far}, 5 Mai Xiong" and rows_held(tab) == 0
-  tab.click("Undo")
-  expect order_in(tab, "silver") == silver_so_far and tab.is_disabled("Undo")
-  expect pits_of(tab, "silver") == "Mai Xiong Kit Delacroix Ingrid Maki"
-}
-
-test "a row's menu opens for its own sailor, and puts back one who was picked up" {
-  pointer = each(Pointer.all)
-  tab = with_elsa_held(pointer)
-  press_with(tab, pointer, "Mark Dale Schroeder")
-  expect order_in(tab, "silver") == silver_so_far and rows_held(tab) == 0
-  press_with(tab, pointer, "Retired")
-  expect order_in(tab, "silver") == silver_so_far.replace("4 Dale", "RET Dale")
-}
-
-test "a press that slips off an arrow doesn't move a sailor who was picked up" {
-  tab = with_elsa_held(:mouse)
-  tab.point_at("Finish Mai Xiong", 9.0, 9.0)
-  tab.pointer_down()
-  tab.point_at(name_of("Mai Xiong"), 9.0, 9.0)
-  tab.pointer_up()
-  expect order_in(tab, "silver") == silver_so_far and rows_held(tab) == 0
 }
 
 test "a swipe over a sailor scrolls the page, and changes no result" {

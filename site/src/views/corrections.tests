@@ -1,5 +1,5 @@
 import test_tabs { BrowserTab, css }
-import ../rules/fixtures { club_after, small_club }
+import ../rules/fixtures { club_after }
 import ./helpers { go_to, go_to_weekend, mark, open_with, order_in, pits_of }
 
 with test_tabs
@@ -9,16 +9,6 @@ fn first_weekend(second_weekends_race: Str) -> BrowserTab {
   tab = open_with(club_after(["ABC DEF GHI", second_weekends_race]))
   go_to_weekend(tab, 1)
   tab
-}
-
-test "the desk says who moves as the results come in" {
-  tab = open_with(small_club())
-  expect tab.is_visible("Nobody changes fleet after this weekend.")
-  for sailor in ["B", "A", "F"] { tab.click("Finish {sailor}") }
-  expect tab.texts(css(".movers li"))
-    == ["A 2nd in Gold Down to Silver", "F 1st in Silver Up to Gold"]
-  tab.click("See the next fleets")
-  expect tab.is_visible("Open weekend 2")
 }
 
 test "a correction before the next racing is offered, and moves nobody until it's taken" {

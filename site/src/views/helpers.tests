@@ -91,15 +91,3 @@ pub fn drag(tab: BrowserTab, sailor: Str, to: Str) {
   tab.pointer_up()
   wait(1s)
 }
-
-pub type Pointer = mouse | finger
-
-pub fn press_with(tab: BrowserTab, pointer: Pointer, target: Str) {
-  match pointer {
-    :mouse => tab.click(target)
-    :finger => tab.tap(target)
-  }
-}
-
-// How many rows have been picked up by their handles.
-pub fn rows_held(tab: BrowserTab) -> Int { tab.count(css(".boats [aria-pressed=true]")) }

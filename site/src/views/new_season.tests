@@ -1,17 +1,46 @@
 import random
-import test_tabs { BrowserTab, css }
+import test_tabs { BrowserTab, css, open_tab }
 import ../rules/chance
 import ../rules/corrections
-import ../rules/fixtures { eleven_after, move_on }
+import ../rules/fixtures { eleven_after, move_on, small_club }
 import ../rules/season { Season }
 import ../rules/shorthand { id }
-import ./helpers { fleets_on, go_to_weekend, mark, open_with }
+import ./helpers { fleets_on, go_to, go_to_weekend, mark, open_with, order_in, pits_of }
 
 with test_tabs
 
 const keeps_sailors = "Keep the rules, and the sailors in their proposed fleets"
 
 fn warnings_on(tab: BrowserTab) -> List<Text> { tab.texts(css("dialog .alert")) }
+
+test "a club starts its own season with no sailors, and every screen copes" {
+  tab = open_tab("/")
+  tab.click("Start your own")
+  expect tab.is_disabled("Start the season")
+  tab.type("Club name", "Pepin Runners")
+  tab.click("Start the season")
+  expect tab.texts(css("h1")) == ["Pepin Runners"] and tab.count(css(".name")) == 0
+  for (screen, shows) in [
+    ("Race board", "Nobody is in Gold this weekend."),
+    ("Standings", "Gold hasn't raced this weekend."),
+    ("Next fleets", "Nobody would be in Gold."),
+  ] {
+    go_to(tab, screen)
+    expect tab.is_visible(shows)
+  }
+
+  tab.click("Undo")
+  expect tab.texts(css("h1")) == ["Four Winds Ice Yacht Club"]
+}
+
+test "a new season can keep the sailors, in the fleets that they earned" {
+  tab = open_with(small_club())
+  for sailor in ["C", "A", "F"] { tab.click("Finish {sailor}") }
+  tab.click("New season")
+  tab.click("Start the season")
+  go_to(tab, "Race board")
+  expect order_in(tab, "gold") == "" and pits_of(tab, "gold") == "C B F"
+}
 
 test "a new season warns of an open protest while it keeps the sailors, and can still go ahead" {
   var season = eleven_after()

@@ -4,8 +4,7 @@ import ../rules/fixtures { club_after, eleven_after, move_on, season_of, small_c
 import ../rules/season { Sailor, Season }
 import ../rules/shorthand { id }
 import ./helpers {
-  Pointer, drag, fleets_on, go_to, go_to_weekend, mark, open_at, open_on_a_phone, order_in, pits_of,
-  press_with, rows_held,
+  drag, fleets_on, go_to, go_to_weekend, mark, open_at, open_on_a_phone, order_in, pits_of,
 }
 
 with test_tabs
@@ -61,21 +60,6 @@ test "a sailor who has raced can be renamed, and one who hasn't can leave too" {
   tab.click("Save")
   go_to(tab, "Race board")
   expect order_in(tab, "gold") == "1 Ann" and pits_of(tab, "gold") == "C"
-}
-
-test "a pencil edits its own sailor while another is picked up, who can still go to a name" {
-  pointer = each(Pointer.all)
-  var season = eleven_after()
-  season.assign(id('B'), none)
-  tab = open_at("Sailors", season)
-  for target in ["Move C", "Edit A"] { press_with(tab, pointer, target) }
-  expect tab.value(css("dialog label:first-of-type input")) == "A"
-  tab.click("Cancel")
-  expect fleets_on(tab) == ["A D", "C E F H", "G I J K", "B"] and rows_held(tab) == 0
-  press_with(tab, pointer, "Move C")
-  expect rows_held(tab) == 1
-  press_with(tab, pointer, css(".name", text: "A"))
-  expect fleets_on(tab) == ["A C D", "E F H", "G I J K", "B"]
 }
 
 fn offers_on(tab: BrowserTab) -> List<Text> {

@@ -87,3 +87,10 @@ test "the text isn't lost when there's no room to set it aside, and nor is the c
   tab.click("Discard it for good")
   expect warnings_in(tab) == 0 and tab.is_visible("Race 4")
 }
+
+test "a saved season that can't be read is reported, and set aside at the next save" {
+  tab = opened_on("damaged")
+  expect tab.has_text(css("main .alert"), "couldn't be read")
+  tab.click("Add a race")
+  expect tab.is_visible("Remove race 4") and tab.stored(:unsent, "season.unread") == "damaged"
+}
