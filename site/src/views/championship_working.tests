@@ -1,6 +1,6 @@
 import test_tabs { css, role }
 import ../rules/fixtures { club_after, four_weekends }
-import ./helpers { open_at }
+import ./helpers { go_to, open_at }
 
 with test_tabs
 
@@ -34,4 +34,22 @@ test "the working says why a weekend was missed" {
     "Weekend 4 No result in Gold: 9 berths + 1 10",
     "Weekend 5 In no fleet: 9 berths + 1 10",
   ]
+}
+
+test "the working says why nothing is dropped" {
+  tab = open_at("Championship", club_after(["ABC DEF GHI", "DAB"]))
+  tab.click(role(:button, "D"))
+  expect tab.texts(css(".steps > li > p")) == [
+    "Nothing is dropped until 3 weekends count.",
+    "4 + 1 = 5",
+    "2nd of the 9 in the championship.",
+  ]
+  tab.click("Close")
+  go_to(tab, "Club rules")
+  tab.type("Championship drops", "None")
+  tab.click("Save the rules")
+  go_to(tab, "Championship")
+  tab.click(role(:button, "D"))
+  expect tab.texts(css(".steps > li > p"))
+    == ["The club drops no weekend.", "4 + 1 = 5", "2nd of the 9 in the championship."]
 }

@@ -120,6 +120,11 @@ test "the latest weekend's sheet has the proposal, with its reasons, and the cha
     == ["D beats B. Tied on 5, decided by the best score."]
 }
 
+test "a move that found no berth is on the sheet, with its reason" {
+  expect next_fleets_on(sheet_of(club_after(["FED"]), 1))[1]
+    == "Silver D (Stays: 3rd in Silver, but Bronze is full) E F (Stays: 1st in Silver, but Gold is full)"
+}
+
 test "an earlier sheet has the fleets that really followed, even after a correction" {
   set_time_limit(120s)
   var season = protest_against_g()

@@ -1,7 +1,9 @@
 import test_tabs { BrowserTab, css, open_tab }
 import ../rules/fixtures { club_after, two_weekends }
 import ../rules/shorthand { id }
-import ./helpers { begin_opening_weekend, drag, mark, open_with, order_in, pits_of }
+import ./helpers {
+  begin_opening_weekend, drag, go_to, mark, nets_on, open_at, open_with, order_in, pits_of,
+}
 
 with test_tabs
 
@@ -96,6 +98,16 @@ test "coming to share the lead is a change" {
   season.record(1, 0, id('C'), :protest(""))
   expect open_with(season).texts(css(".new-lead"))
     == ["If it's upheld, A and B would share the lead in the championship."]
+}
+
+test "ceasing to share the lead is a change, even if nobody's fleet would change" {
+  var season = club_after(["ACB*", "BCA*"], exchange: 0)
+  season.record(1, 0, id('B'), :protest(""))
+  tab = open_at("Championship", season)
+  expect nets_on(tab) == "A 2, B 2, C 4"
+  go_to(tab, "Race board")
+  expect tab.is_visible("Upholding it would change nobody's fleet.")
+  expect tab.texts(css(".new-lead")) == ["If it's upheld, A would lead the championship."]
 }
 
 test "open protests are above the fleets on a phone, and beside them on a wide screen" {

@@ -62,6 +62,18 @@ test "a sailor who has raced can be renamed, and one who hasn't can leave too" {
   expect order_in(tab, "gold") == "1 Ann" and pits_of(tab, "gold") == "C"
 }
 
+test "a sailor can't be given another's name, but can have their own in other letters" {
+  tab = open_at("Sailors", club_after(["ABC"]))
+  name = css("dialog label:first-of-type input")
+  tab.click("Edit A")
+  tab.type(name, "b")
+  expect tab.is_disabled("Save") and tab.is_visible("The club already has a sailor of that name.")
+  tab.type(name, "a")
+  tab.click("Save")
+  go_to(tab, "Race board")
+  expect order_in(tab, "gold") == "1 a, 2 B, 3 C"
+}
+
 fn offers_on(tab: BrowserTab) -> List<Text> {
   ["gold", "silver", "bronze", "ashore"].flat_map(group => {
     tab.texts(css(".{group} .promote")).map(it => "{group}: {it}")

@@ -35,6 +35,17 @@ test "the stated rules follow the settings" {
   expect tab.is_disabled("Save the rules")
 }
 
+test "the stated rules cover no promotion, no grace and a disqualification that can be dropped" {
+  tab = open_at("Club rules", small_club())
+  tab.type("Promotion and relegation", "Nobody moves on results")
+  tab.type("Weekends a sailor may miss", "None")
+  tab.click("A disqualification can be dropped")
+  tab.click("Save the rules")
+  expect tab.is_visible("Nobody changes fleet on their results.")
+  expect tab.has_text(css(".absence"), "After missing a weekend they go down a fleet")
+  expect tab.has_text(css(".scoring"), "a sailor drops their worst score, even a disqualification.")
+}
+
 test "new settings rescore the latest weekend, and no earlier one" {
   tab = rules_on_second_weekend()
   tab.type("Dropped scores", "One for every 2 races")

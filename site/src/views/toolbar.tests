@@ -18,6 +18,23 @@ test "Undo goes back to where a change was made, and takes it back" {
   expect order_in(tab, "gold") == "1 B, 2 A"
 }
 
+test "Undo takes back just the last 200 changes" {
+  set_time_limit(120s)
+  tab = open_with(small_club())
+  tab.click("Finish A")
+  for _ in 0..100 {
+    tab.click("Add a race")
+    tab.click("Remove race 2")
+  }
+
+  for _ in 0..200 {
+    expect not tab.is_disabled("Undo")
+    tab.click("Undo")
+  }
+
+  expect tab.is_disabled("Undo") and order_in(tab, "gold") == "1 A"
+}
+
 test "a change that changes nothing isn't a step" {
   tab = open_with(small_club())
   mark(tab, "A", "Did not start")

@@ -1,10 +1,17 @@
 import test_tabs { BrowserTab, css, role }
-import ../rules/fixtures { season_of }
+import ../rules/fixtures { club_after, season_of, small_club }
 import ../rules/season { Sailor }
 import ../rules/shorthand { id, sail }
-import ./helpers { open_at }
+import ./helpers { go_to, open_at, open_with }
 
 with test_tabs
+
+// Opens a sailor's working from the standings, and returns what each of its steps says.
+fn steps_for(tab: BrowserTab, sailor: Str) -> List<Text> {
+  go_to(tab, "Standings")
+  tab.click(role(:button, sailor))
+  tab.texts(css(".steps > li > p"))
+}
 
 fn working_for(sailor: Str, orders: [Str]) -> BrowserTab {
   var season = season_of("ABCDE FG")
@@ -30,6 +37,41 @@ test "a score is worked out from the finishes to the next fleet" {
     "3rd of the 3 who sailed.",
     "3rd in Gold. That's a relegation place, so they go down to Silver.",
   ]
+}
+
+test "disqualifications may leave nothing to drop, and so may the club's rules" {
+  var season = small_club()
+  for _ in 0..4 { sail(edit season, "A!BC") }
+  tab = open_with(season)
+  expect steps_for(tab, "A")[..2] == [
+    "With one drop for every 4 races, 4 races drop nothing. A disqualification can't be dropped.",
+    "4 + 4 + 4 + 4 = 16",
+  ]
+
+  tab.click("Close")
+  go_to(tab, "Club rules")
+  tab.type("Dropped scores", "Every race counts")
+  tab.click("Save the rules")
+  expect steps_for(tab, "B")[..2] == ["The club counts every race.", "1 + 1 + 1 + 1 = 4"]
+}
+
+test "two drops are both named, and are the earliest of the worst" {
+  var season = small_club()
+  for race in 0..8 {
+    sail(edit season, if race < 5 { "ABC" } else { "BAC" })
+  }
+
+  expect steps_for(open_with(season), "A")[..2] == [
+    "With one drop for every 4 races, 8 races drop the 2 from race 6 and the 2 from race 7.",
+    "1 + 1 + 1 + 1 + 1 + 2 = 7",
+  ]
+}
+
+test "a winner who stays is told whether that's for want of a berth or of a finish" {
+  expect steps_for(open_with(club_after(["FED"])), "F").last()
+    == "1st in Silver, but Gold is full. A fleet is never overfilled, so they stay in Silver."
+  expect steps_for(open_with(club_after(["D!"])), "D").last()
+    == "1st in Silver, but finished no race. Going up needs a finish, so they stay in Silver."
 }
 
 test "a sailor's own ties are shown, and nobody else's" {
