@@ -1,7 +1,8 @@
 // Works out whose fleet a correction would have changed, and what a protest would do if upheld.
 import ./club { Fleet }
+import ./draws { is_due }
 import ./race { Mark, SailorId }
-import ./season { Season, is_due }
+import ./season { Season }
 import ./weekend { Weekend, had_ice, has_a_starter, is_on_a_sheet }
 
 // Whether a sailor can still be put in the fleet that they're due, or else why not.
@@ -22,7 +23,7 @@ pub fn shifts_on(season: Season, weekend: Size) -> List<Shift> {
   // On any other, everyone who is due in another fleet is listed, once, and nobody else.
   claim if is_listed {
     every entry in entries {
-      is_due(season, weekend, entry, entry.fleet)
+      is_due(season.weekends, weekend, entry, entry.fleet)
         or any shift in result { shift.sailor == entry.sailor }
     }
   }
@@ -31,14 +32,14 @@ pub fn shifts_on(season: Season, weekend: Size) -> List<Shift> {
     shift.weekend == weekend and shift.due != shift.fleet and any entry in entries {
       entry.sailor == shift.sailor
         and entry.fleet == shift.fleet
-        and is_due(season, weekend, entry, shift.due)
+        and is_due(season.weekends, weekend, entry, shift.due)
     }
   }
 
   // It's the same list that a redraw goes by.
   claim if is_listed {
     every at, entry in entries {
-      fleet = season.due_fleets(weekend)[at]
+      fleet = draws.due_on(season.weekends, weekend)[at].fleet
       (fleet == entry.fleet or any shift in result { shift.sailor == entry.sailor })
         and every shift in result { shift.sailor != entry.sailor or shift.due == fleet }
     }
@@ -55,7 +56,7 @@ pub fn shifts_on(season: Season, weekend: Size) -> List<Shift> {
   }
 
   if weekend < season.last() and not season.weekends[weekend].had_racing() { return [] }
-  due = season.due_fleets(weekend)
+  fleets = draws.due_on(season.weekends, weekend)
   var shifts = List<Shift>()
   for at, entry in season.weekends[weekend].entries {
     // These spare the prover a long search.
@@ -64,9 +65,10 @@ pub fn shifts_on(season: Season, weekend: Size) -> List<Shift> {
       every later in at..entries.size { entries[later].sailor != shift.sailor }
     }
 
-    if due[at] == entry.fleet { continue }
-    remedy = remedy_for(season, weekend, entry.sailor, due[at])
-    shifts.push(Shift { weekend, sailor: entry.sailor, fleet: entry.fleet, due: due[at], remedy })
+    due = fleets[at].fleet
+    if due == entry.fleet { continue }
+    remedy = remedy_for(season, weekend, entry.sailor, due)
+    shifts.push(Shift { weekend, sailor: entry.sailor, fleet: entry.fleet, due, remedy })
   }
 
   shifts

@@ -78,6 +78,15 @@ test "a correction passes through a weekend with no ice, and can be taken back" 
   expect listed(season) == ["D gold can_move", "E silver can_move", "F bronze can_move"]
 }
 
+test "moves across bad ice are saved under the name that they've always had" {
+  var season = second_weekend()
+  move_on(edit season)
+  disqualify_d(edit season)
+  season.redraw()
+  saved = json.encode(season)
+  expect saved.contains(`"carried":[3,4,5]`) and json.decode<Season>(saved) == season
+}
+
 test "a correction that has passed through bad ice moves nobody out of a race" {
   var season = second_weekend()
   move_on(edit season)
@@ -215,8 +224,8 @@ test "a redraw moves just those who were told that they can move" (steps: List<S
 // so that they don't rest on what the season remembers in `drawn`.
 type Draws = Map<(Int, Int), Draw>
 
-// A draw is carried if a correction made it, across weekends with no racing.
-data Draw { fleet: Fleet, is_carried: Bool = false }
+// A draw is across bad ice if a correction made it, past weekends with no racing.
+data Draw { fleet: Fleet, is_across_bad_ice: Bool = false }
 
 // What the last weekend with racing before `at`, or else the first, now gives a sailor.
 fn earned(season: Season, at: Int, sailor: Int) -> Fleet? {
@@ -232,7 +241,7 @@ fn follows_bad_ice(season: Season, at: Int) -> Bool {
 fn correction(season: Season, draws: Draws, at: Int, sailor: Int) -> Fleet? {
   draw = draws.get((at, sailor))
   var due = earned(season, at, sailor)
-  if follows_bad_ice(season, at) and (due is none or draw?.is_carried != true) {
+  if follows_bad_ice(season, at) and (due is none or draw?.is_across_bad_ice != true) {
     earlier = correction(season, draws, at - 1, sailor)
     stayed_in = season.weekends[at - 1].entries.first_where(it => it.sailor == sailor)?.fleet
     if draw is none or draw?.fleet == stayed_in { return earlier }
@@ -281,8 +290,11 @@ fn check_redraw(edit season: Season, edit draws: Draws) {
     expect latest.fleet_of(entry.sailor) == (due else entry.fleet)
     fleet = due else continue
     at = (Int(season.last()), Int(entry.sailor))
-    is_carried = follows_bad_ice(season, at.0) and earned(season, at.0, at.1) == fleet
-    draws[at] = Draw { fleet, is_carried: is_carried or draws.get(at)?.is_carried == true }
+    is_across_bad_ice = follows_bad_ice(season, at.0) and earned(season, at.0, at.1) == fleet
+    draws[at] = Draw {
+      fleet,
+      is_across_bad_ice: is_across_bad_ice or draws.get(at)?.is_across_bad_ice == true,
+    }
   }
 
   waiting = told.filter(it => it.remedy == :fleet_is_full)

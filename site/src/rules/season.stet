@@ -168,81 +168,27 @@ pub fn entry_for(proposal: Proposal) -> Entry {
   Entry { sailor: proposal.sailor, fleet: proposal.to, drawn: proposal.to }
 }
 
-// Whether a proposal now gives its sailor a fleet that they weren't drawn in, and aren't in.
-pub spec fn contradicts(proposal: Proposal, entry: Entry) -> Bool {
-  proposal.sailor == entry.sailor
-    and entry.drawn is some(drawn)
-    and proposal.to != drawn
-    and proposal.to != entry.fleet
-}
-
-// Whether `due` is the one fleet that the results now call for, for an entry of a weekend.
-pub spec fn is_due(season: Season, weekend: Size, entry: Entry, due: Fleet) -> Bool {
-  opaque
-  if weekend == 0 or weekend >= season.weekends.size { return due == entry.fleet }
-  source = draws.source_of(season.weekends, weekend)
-  run = season.weekends[source + 1..weekend + 1]
-  proposals = season.proposals(source)
-  proposed = proposals.first_where(it => it.sailor == entry.sailor)?.to
-  if due != (draws.debt(run, entry.sailor, proposed) else entry.fleet) { return false }
-
-  // Unless the draw changed along the run, that comes to comparing the proposal with one draw: the
-  // one from just after the source, or the one that a correction made here.
-  is_carried = season.weekends[weekend].carried.has(entry.sailor)
-  as_drawn = if is_carried { entry } else { Entry { ..entry, drawn: run[0].draw_of(entry.sailor) } }
-  if run.size == 1
-      or draws.is_handed_on(run, entry.sailor)
-      or (is_carried and proposals.any(it => it.sailor == entry.sailor)) {
-    return (every it in proposals {
-      if contradicts(it, as_drawn) { due == it.to }
-    })
-      and (due == entry.fleet or any it in proposals { contradicts(it, as_drawn) and due == it.to })
-  }
-
-  true
-}
-
-// The fleet that each entry of a weekend should have, now that earlier results may have changed.
-pub fn Season.due_fleets(self, weekend: Size) -> List<Fleet> {
-  require weekend < @weekends.size
-  claim result.size == @weekends[weekend].entries.size
-  claim every at, entry in @weekends[weekend].entries { is_due(self, weekend, entry, result[at]) }
-
-  if weekend == 0 { return @weekends[0].entries.map(entry => entry.fleet) }
-  source = draws.source_of(@weekends, weekend)
-  proposals = @proposals(source)
-  run = @weekends[source + 1..weekend + 1]
-  @weekends[weekend].entries.map(entry => {
-    proposed = proposals.first_where(it => it.sailor == entry.sailor)?.to
-    draws.owed(run, entry.sailor, proposed) else entry.fleet
-  })
-}
-
-// Carries corrections into the latest weekend's fleets, for the sailors who can still move.
+// Moves each sailor of the latest weekend to the fleet that they're due, if they can still go.
 pub fn Season.redraw(edit self) {
   claim @weekends.size == old @weekends.size and @weekends[..@last()] == (old @weekends)[..@last()]
   claim @latest().races == (old self).latest().races
 
   // Just those who can be sent go where they're due, unless that fleet ends up full.
   spec before = (old self).latest()
-  spec wanted = (old self).due_fleets(old @last())
+  spec due = draws.due_on(old @weekends, old @last())
   claim @latest().entries.size == before.entries.size and every at, was in before.entries {
-    (now, can_go) = (@latest().entries[at], before.can_send(was.sailor, wanted[at]))
+    (now, can_go) = (@latest().entries[at], before.can_send(was.sailor, due[at].fleet))
     now.sailor == was.sailor
-      and if now.fleet == wanted[at] {
+      and if now.fleet == due[at].fleet {
         can_go or now == was
       } else {
         now == was
           and (not can_go
-            or @latest().size_of(wanted[at]) == @latest().settings.berths.of(wanted[at]))
+            or @latest().size_of(due[at].fleet) == @latest().settings.berths.of(due[at].fleet))
       }
   }
 
-  if @last() == 0 { return }
-  due = @due_fleets(@last())
-  source = draws.source_of(@weekends, @last())
-  from_afar = if source + 1 < @last() { @proposals(source).map(entry_for) } else { List<Entry>() }
-  @weekends[@last()].redraw(due, from_afar: from_afar)
+  if @last() > 0 { @weekends[@last()].redraw(draws.due_on(@weekends, @last())) }
 }
 
 pub fn Season.can_cancel_weekend(self) -> Bool { @weekends.size > 1 and @latest().is_blank() }
@@ -252,16 +198,18 @@ pub fn Season.cancel_weekend(edit self) {
   if @can_cancel_weekend() { @weekends.pop() }
 }
 
-// The sailors who were added, moved or taken out since the latest weekend was opened, where opening
-// it again wouldn't do the same. A correction to the weekend just before would.
+// The sailors whose place on the latest weekend's roster would be lost if it were removed and
+// opened again. They were added, moved or taken out by hand, or moved by a correction across bad
+// ice. Any other correction's moves aren't lost, since they're in the proposal that the weekend
+// opens with.
 pub fn Season.roster_changes(self) -> List<SailorId> {
   require @weekends.size > 1
 
   (before, latest) = (@weekends[@last() - 1], @latest())
   List.filled_by(@sailors.size, sailor => SailorId(sailor)).filter(sailor => {
     fleet = latest.fleet_of(sailor) else return before.fleet_of(sailor) is not none
-    fleet
-      != if latest.carried.has(sailor) { before.fleet_of(sailor) } else { latest.draw_of(sailor) }
+    if latest.moved_across_bad_ice.has(sailor) { return fleet != before.fleet_of(sailor) }
+    fleet != latest.draw_of(sailor)
   })
 }
 

@@ -27,7 +27,7 @@ pub type Weekend {
   pub readonly lineups: [List<SailorId>; 3] = [[], [], []],
   // Those whom a correction moved here across weekends with no racing. Their draw is then that
   // correction's, and not just the fleet that they were in on the weekend before.
-  pub readonly carried: List<SailorId> = [],
+  pub readonly moved_across_bad_ice: List<SailorId> = [],
 } where 1 <= races.size <= max_races
   // Each sailor belongs to one fleet.
   // allow(slow-guard): There's an entry for each sailor in one club.
@@ -50,7 +50,8 @@ pub type Weekend {
     }
   }
 
-pub Weekend is Json
+// Saved seasons have the field under its first name.
+pub Weekend is Json { moved_across_bad_ice as "carried" }
 
 pub type Refusal =
   | full(Fleet)
@@ -81,7 +82,7 @@ pub fn Weekend.followed_by(self, day: time.Date, lake: Str, take entries: List<E
     races: [Race()],
     withdrawn: [],
     lineups: [[], [], []],
-    carried: [],
+    moved_across_bad_ice: [],
   }
 }
 
@@ -406,27 +407,31 @@ pub fn Weekend.can_send(self, sailor: SailorId, fleet: Fleet) -> Bool {
   not @has_result(sailor) and not @has_raced(fleet)
 }
 
+// The fleet that a sailor is due, as draws.stet works it out. It's across bad ice if it's the one
+// that's proposed by results from before a weekend with no racing.
+pub data Due { fleet: Fleet, is_across_bad_ice: Bool = false }
+
 // Sends each entry to the fleet at its position in `due`, where there's still time and a berth.
-// `from_afar` has the entries that a correction calls for across weekends with no racing.
-pub fn Weekend.redraw(edit self, due: [Fleet], from_afar: [Entry] = []) {
+pub fn Weekend.redraw(edit self, due: [Due]) {
   require due.size == @entries.size
   claim @races == old @races and @entries.size == old @entries.size
   claim every at, was in old @entries {
     @entries[at] == was
-      or ((old self).can_send(was.sailor, due[at])
-        and @entries[at] == Entry { sailor: was.sailor, fleet: due[at], drawn: due[at] })
+      or ((old self).can_send(was.sailor, due[at].fleet)
+        and @entries[at]
+          == Entry { sailor: was.sailor, fleet: due[at].fleet, drawn: due[at].fleet })
   }
 
   // Whoever could be sent and wasn't finds that fleet full.
   claim every at, was in old @entries {
-    if (old self).can_send(was.sailor, due[at]) and @entries[at].fleet != due[at] {
-      @entries.count(entry => entry.fleet == due[at]) == @settings.berths.of(due[at])
+    if (old self).can_send(was.sailor, due[at].fleet) and @entries[at].fleet != due[at].fleet {
+      @entries.count(entry => entry.fleet == due[at].fleet) == @settings.berths.of(due[at].fleet)
     }
   }
 
   requests = List.filled_by(@entries.size, at => {
     entry = @entries[at]
-    to = if @can_send(entry.sailor, due[at]) { due[at] } else { entry.fleet }
+    to = if @can_send(entry.sailor, due[at].fleet) { due[at].fleet } else { entry.fleet }
     Request { from: entry.fleet, to, turn: at }
   })
 
@@ -436,7 +441,12 @@ pub fn Weekend.redraw(edit self, due: [Fleet], from_afar: [Entry] = []) {
     if fleet == entry.fleet { entry } else { Entry { ..entry, fleet, drawn: fleet } }
   })
 
-  arrivals = from_afar.filter(it => redrawn.has(it) and not @entries.has(it)).map(it => it.sailor)
-  @carried += arrivals.filter(sailor => not @carried.has(sailor))
+  for at, entry in redrawn {
+    has_crossed = due[at].is_across_bad_ice and entry.fleet != @entries[at].fleet
+    if has_crossed and not @moved_across_bad_ice.has(entry.sailor) {
+      @moved_across_bad_ice.push(entry.sailor)
+    }
+  }
+
   @entries = redrawn
 }

@@ -43,7 +43,7 @@ test "races are added up to the limit, and only an empty one is removed" {
 
 test "when a correction sends two sailors to one berth, the higher seed gets it" {
   var weekend = weekend_of("A CB D", settings: two_each)
-  weekend.redraw([:gold, :gold, :gold, :bronze])
+  weekend.redraw([Fleet.gold, :gold, :gold, :bronze].map(fleet => Due { fleet }))
   expect fleets_of(weekend) == "AC B D"
 }
 
