@@ -100,8 +100,8 @@ pub const race_codes = "Lowest wins, and a score in brackets is dropped. RET is 
 
 // What a championship score is marked with: the fleet that it was sailed in, or else what it is.
 pub fn weekend_code(score: campaigns.Score) -> Text {
-  if score.outing is :ranked(fleet, _) { return fleet.title }
-  if score.is_average { "AVG" } else { "MISS" }
+  if score.outcome.outing is :ranked(fleet, _) { return fleet.title }
+  if score.outcome.is_average { "AVG" } else { "MISS" }
 }
 
 pub const weekend_codes = "Lowest wins, and a score in brackets is dropped. Gold, Silver or Bronze is the fleet sailed, AVG an average, and MISS a missed weekend."

@@ -4,15 +4,13 @@ import ./club { DropInterval }
 import ./points { Points }
 import ./race { SailorId }
 import ./rounds { Outing, Round, charge }
+import ./series
 import ./standings { Merit }
 
-pub data Score {
-  weekend: Size,
-  outing: Outing,
-  is_average: Bool,
-  points: Points,
-  is_dropped: Bool = false,
-}
+// How a weekend went for a sailor, and whether they get an average for it.
+pub data Outcome { outing: Outing, is_average: Bool }
+
+pub type Score = series.Score<Outcome>
 
 // A season has no limit on its length, so no one size of part would hold every average. Each
 // sailor's point has `parts`, one for each of their ranked weekends.
@@ -43,16 +41,13 @@ pub spec fn are_scores_right(scores: [Score], counted: [Round], sailor: SailorId
   ranked = ranked_charges(counted, sailor)
   scores.size == counted.size and every at, score in scores {
     earlier = counted[..at].count(it => it.outing_of(sailor) is :on_duty(_) | :no_racing(_))
-    score.weekend == counted[at].weekend
-      and score.outing == counted[at].outing_of(sailor)
-      and score.is_average
-        == (score.outing is :on_duty(_) | :no_racing(_) and earlier < ranked.size)
+    Outcome { outing, is_average } = score.outcome
+    score.event == counted[at].weekend
+      and score.can_be_dropped
+      and outing == counted[at].outing_of(sailor)
+      and is_average == (outing is :on_duty(_) | :no_racing(_) and earlier < ranked.size)
       and score.points
-        == if score.is_average {
-          ranked.sum()
-        } else {
-          charge(score.outing, counted[at].berths) * ranked.size
-        }
+        == if is_average { ranked.sum() } else { charge(outing, counted[at].berths) * ranked.size }
   }
 }
 
@@ -67,9 +62,8 @@ fn scores_of(counted: [Round], sailor: SailorId, ranked: [Int]) -> List<Score> {
     outing = round.outing_of(sailor)
     is_average = outing.is_excused() and excused < ranked.size
     scores.push(Score {
-      weekend: round.weekend,
-      outing,
-      is_average,
+      event: round.weekend,
+      outcome: Outcome { outing, is_average },
       points: if is_average { sum } else { rounds.cost(outing, round.berths) * ranked.size },
     })
 
@@ -79,70 +73,11 @@ fn scores_of(counted: [Round], sailor: SailorId, ranked: [Int]) -> List<Score> {
   scores
 }
 
-pub fn drops_allowed(weekends: Size, interval: DropInterval?) -> Size {
-  weekends / (interval else return 0)
-}
-
-// Whether just the right number of scores are dropped, and those are the worst.
-pub spec fn are_drops_right(scores: [Score], interval: DropInterval?) -> Bool {
-  earned = if interval is some(weekends) { scores.size / weekends } else { 0 }
-  scores.count(score => score.is_dropped) == earned and are_worst_dropped(scores)
-}
-
-// Of equal scores, the earliest goes first.
-spec fn are_worst_dropped(scores: [Score]) -> Bool {
-  every i, gone in scores {
-    every j, kept in scores {
-      if gone.is_dropped and not kept.is_dropped {
-        kept.points < gone.points or (kept.points == gone.points and i < j)
-      }
-    }
-  }
-}
-
-fn drop_worst(edit scores: List<Score>, interval: DropInterval?) {
-  proved require every score in scores { not score.is_dropped }
-  claim scores.size == old scores.size
-  claim every at, score in scores {
-    score == Score { ..(old scores)[at], is_dropped: score.is_dropped }
-  }
-
-  claim are_drops_right(scores, interval)
-
-  for dropped in 0..drops_allowed(scores.size, interval) {
-    invariant scores.count(score => score.is_dropped) == dropped and are_worst_dropped(scores)
-
-    worst = worst_kept(scores) else panic("at most half are dropped")
-    scores[worst].is_dropped = true
-  }
-}
-
-fn worst_kept(scores: [Score]) -> Size? {
-  claim if result is some(at) { at < scores.size and not scores[at].is_dropped }
-  claim every other, score in scores {
-    score.is_dropped
-      or (result is some(at)
-        and (score.points < scores[at].points
-          or (score.points == scores[at].points and at <= other)))
-  }
-
-  var worst: Size? = none
-  for at, score in scores {
-    if score.is_dropped or (worst is some(other) and scores[other].points >= score.points) {
-      continue
-    }
-
-    worst = at
-  }
-
-  worst
-}
-
 pub spec fn is_campaign(campaign: Campaign, counted: [Round], interval: DropInterval?) -> Bool {
   opaque
   campaign.parts == ranked_charges(counted, campaign.sailor).size
     and are_scores_right(campaign.scores, counted, campaign.sailor)
-    and are_drops_right(campaign.scores, interval)
+    and series.are_drops_right(campaign.scores, interval)
 }
 
 pub spec fn was_ranked(counted: [Round], sailor: SailorId) -> Bool {
@@ -158,12 +93,8 @@ pub fn of(counted: [Round], sailor: SailorId, interval: DropInterval?) -> Campai
   ranked = ranked_costs(counted, sailor)
   if ranked.is_empty() { return none }
   var scores = scores_of(counted, sailor, ranked)
-  drop_worst(edit scores, interval)
+  series.drop_worst(edit scores, interval)
   Campaign { sailor, parts: ranked.size, scores }
-}
-
-pub fn Campaign.kept(self) -> List<Points> {
-  @scores.filter(score => not score.is_dropped).map(score => score.points)
 }
 
 pub spec fn is_merit_of(merit: Merit, campaign: Campaign) -> Bool {
@@ -180,8 +111,8 @@ pub fn Campaign.merit(self) -> Merit {
   claim is_merit_of(result, self)
 
   Merit {
-    net: @kept().sum(),
-    best_first: @kept().sorted(),
+    net: series.kept(@scores).sum(),
+    best_first: series.kept(@scores).sorted(),
     latest_first: @scores.map(score => score.points).reversed(),
     seed: 0,
   }

@@ -8,7 +8,7 @@ fn scored(season: Season, letter: u8, interval: DropInterval? = 3) -> Text? {
   campaign.scores
     .map(score => {
       figure = points.show(score.points, parts: campaign.parts)
-        + if score.is_average { "*" } else { "" }
+        + if score.outcome.is_average { "*" } else { "" }
       if score.is_dropped { "({figure})" } else { figure }
     })
     .join(", ")

@@ -122,7 +122,9 @@ test "the made-up seasons reach fractions, spent averages and each step of a tie
   }
 
   expect scores.count(((score, parts)) => score.points % parts != 0) >= 5
-  expect scores.count(((score, _)) => score.outing.is_excused() and not score.is_average) >= 5
+  expect scores.count(
+    ((score, _)) => score.outcome.outing.is_excused() and not score.outcome.is_average
+  ) >= 5
   for step in ["best", "latest", "level"] { expect steps.count(it => it == step) >= 3 }
   expect not steps.has("net")
 }
@@ -150,7 +152,7 @@ test "a ranked sailor scores better than those below them, in a lower fleet or m
       campaign = row.contender.campaign
       (
         Int(row.sailor()),
-        (campaign.scores[at].points / campaign.parts, campaign.scores[at].is_average),
+        (campaign.scores[at].points / campaign.parts, campaign.scores[at].outcome.is_average),
       )
     })
 

@@ -4,6 +4,7 @@
 import ./club { Settings }
 import ./points { Points }
 import ./race { Line, SailorId }
+import ./series
 
 // What became of a sailor in one race.
 pub type Outcome =
@@ -103,8 +104,7 @@ pub proof fn effort_pays(lines: [Line], fleet_size: Size, a: SailorId, b: Sailor
   prove if first is :placed(place) { place <= lines.count(line => line.mark == :finished) }
 }
 
-// `race` is the race's position in the weekend.
-pub data Score { race: Size, outcome: Outcome, points: Points, is_dropped: Bool = false }
+pub type Score = series.Score<Outcome>
 
 // The whole points of each race that a sailor started, which are what duty is averaged over.
 pub fn started_costs(outcomes: [Outcome], fleet_size: Int) -> List<Int> {
@@ -125,84 +125,21 @@ pub fn points_for(outcome: Outcome, started: [Int], fleet_size: Int) -> Points {
   points.whole(cost(outcome, fleet_size))
 }
 
-spec fn may_go(score: Score, settings: Settings) -> Bool {
-  if score.outcome is :disqualified(_) { settings.can_drop_disqualification } else { true }
+spec fn spec_can_drop(outcome: Outcome, settings: Settings) -> Bool {
+  if outcome is :disqualified(_) { settings.can_drop_disqualification } else { true }
 }
 
-// Whether just the right number of scores are dropped, and those are the worst that may be.
+// Whether the club's settings drop just these scores.
 pub spec fn are_drops_right(scores: [Score], settings: Settings) -> Bool {
-  earned = if settings.races_per_drop is some(races) { scores.size / races } else { 0 }
-  scores.count(score => score.is_dropped)
-      == min(earned, scores.count(score => may_go(score, settings)))
-    and are_worst_dropped(scores, settings)
+  (every score in scores {
+    score.can_be_dropped == spec_can_drop(score.outcome, settings)
+  }) and series.are_drops_right(scores, settings.races_per_drop)
 }
 
-pub fn drops_allowed(races: Size, settings: Settings) -> Size {
-  // At least half of the races always count.
-  claim result * 2 <= races
+fn can_drop(outcome: Outcome, settings: Settings) -> Bool {
+  claim result == spec_can_drop(outcome, settings)
 
-  races / (settings.races_per_drop else return 0)
-}
-
-pub fn can_drop(outcome: Outcome, settings: Settings) -> Bool {
   settings.can_drop_disqualification or outcome is not :disqualified(_)
-}
-
-// Marks the worst scores as dropped. Of equal scores, the earliest goes first.
-pub fn drop_worst(edit scores: List<Score>, settings: Settings) {
-  proved require every score in scores { not score.is_dropped }
-  claim scores.size == old scores.size
-  claim every at, score in scores {
-    score == Score { ..(old scores)[at], is_dropped: score.is_dropped }
-  }
-
-  // As many are dropped as the settings allow, unless no more can be.
-  claim scores.count(score => score.is_dropped) <= drops_allowed(scores.size, settings)
-  claim scores.count(score => score.is_dropped) == drops_allowed(scores.size, settings)
-    or every score in scores { score.is_dropped or not can_drop(score.outcome, settings) }
-
-  // No score is kept that could have been dropped in place of a better one.
-  claim are_drops_right(scores, settings)
-
-  for dropped in 0..drops_allowed(scores.size, settings) {
-    invariant scores.count(score => score.is_dropped) == dropped
-
-    worst = worst_kept(scores, settings) else return
-    scores[worst].is_dropped = true
-  }
-}
-
-spec fn are_worst_dropped(scores: [Score], settings: Settings) -> Bool {
-  every gone in scores {
-    if gone.is_dropped {
-      may_go(gone, settings) and every kept in scores {
-        kept.is_dropped or not may_go(kept, settings) or kept.points <= gone.points
-      }
-    }
-  }
-}
-
-fn worst_kept(scores: [Score], settings: Settings) -> Size? {
-  claim match result {
-    some(at) =>
-      at < scores.size and not scores[at].is_dropped and can_drop(scores[at].outcome, settings)
-    none => true
-  }
-
-  claim every score in scores {
-    score.is_dropped
-      or not can_drop(score.outcome, settings)
-      or (result is some(at) and score.points <= scores[at].points)
-  }
-
-  var worst: Size? = none
-  for at, score in scores {
-    if score.is_dropped or not can_drop(score.outcome, settings) { continue }
-    if worst is some(other) and scores[other].points >= score.points { continue }
-    worst = at
-  }
-
-  worst
 }
 
 // One fleet's lines in a race that it sailed.
@@ -217,21 +154,21 @@ pub fn scores_of(
   require heats.size <= 12
   claim result.size == heats.size
   claim every at, heat in heats {
-    result[at].race == heat.race and result[at].outcome == outcome_in(heat.lines, sailor)
+    result[at].event == heat.race and result[at].outcome == outcome_in(heat.lines, sailor)
   }
 
   claim are_points_right(result, fleet_size)
   claim are_drops_right(result, settings)
-  claim result.count(score => score.is_dropped) <= drops_allowed(heats.size, settings)
 
   outcomes = heats.map(heat => outcome_in(heat.lines, sailor))
   started = started_costs(outcomes, fleet_size)
   var scores = List.filled_by(heats.size, at => Score {
-    race: heats[at].race,
+    event: heats[at].race,
     outcome: outcomes[at],
     points: points_for(outcomes[at], started, fleet_size),
+    can_be_dropped: can_drop(outcomes[at], settings),
   })
 
-  drop_worst(edit scores, settings)
+  series.drop_worst(edit scores, settings.races_per_drop)
   scores
 }

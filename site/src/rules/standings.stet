@@ -3,6 +3,7 @@ import ./club { Fleet }
 import ./points { Points }
 import ./race { SailorId }
 import ./scoring { Heat, Score, are_drops_right, are_points_right, is_outcome, is_start }
+import ./series
 import ./weekend { Weekend, counted_in }
 
 // One sailor's scores. `seed` is their position in the fleet as the weekend began.
@@ -18,10 +19,6 @@ pub fn Card.has_figure_for(self, score: Score) -> Bool {
 }
 
 pub fn Card.gross(self) -> Points { @scores.sum(score => score.points) }
-
-pub fn Card.kept(self) -> List<Points> {
-  @scores.filter(score => not score.is_dropped).map(score => score.points)
-}
 
 // What a sailor is ranked by, in the order that it's looked at. Lower is better throughout.
 pub data Merit { net: Points, best_first: List<Points>, latest_first: List<Points>, seed: Size }
@@ -40,8 +37,8 @@ pub fn Card.merit(self) -> Merit {
   claim is_merit_of(result, self)
 
   Merit {
-    net: @kept().sum(),
-    best_first: @kept().sorted(),
+    net: series.kept(@scores).sum(),
+    best_first: series.kept(@scores).sorted(),
     latest_first: @scores.map(score => score.points).reversed(),
     seed: @seed,
   }
@@ -158,12 +155,12 @@ pub spec fn races_sailed(weekend: Weekend, fleet: Fleet) -> [Int] {
 // Whether a card has its sailor's scores, from the sheet of each race that the fleet sailed.
 pub spec fn is_scored_right(card: Card, weekend: Weekend, fleet: Fleet) -> Bool {
   opaque
-  card.scores.map(score => Int(score.race)) == races_sailed(weekend, fleet)
+  card.scores.map(score => Int(score.event)) == races_sailed(weekend, fleet)
     and (every score in card.scores {
-      score.race < weekend.races.size
+      score.event < weekend.races.size
         and is_outcome(
           score.outcome,
-          weekend.races[score.race].lines.filter(line => line.fleet == fleet),
+          weekend.races[score.event].lines.filter(line => line.fleet == fleet),
           card.sailor,
         )
     })

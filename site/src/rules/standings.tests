@@ -98,5 +98,5 @@ test "the made-up seasons reach every tie break, a fraction and a dropped disqua
   expect ["best_scores", "latest_race", "seeding"].all(name => deciders.has(name))
   expect scores.any(score => score.points % points.one != 0)
   expect scores.any(score => score.is_dropped and score.outcome is :disqualified(_))
-  expect scores.any(score => score.race == 11)
+  expect scores.any(score => score.event == 11)
 }

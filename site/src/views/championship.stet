@@ -5,6 +5,7 @@ import ../rules/campaigns { Score }
 import ../rules/championship
 import ../rules/race { SailorId }
 import ../rules/rounds { Round }
+import ../rules/series
 import ../store
 import ../words
 import ./championship_working { ChampionshipWorking }
@@ -14,7 +15,7 @@ import ./tie_break { TieBreak }
 pub view Championship() {
   var explained: SailorId? = none
   live ties = championship.ties(store.overall)
-  live drops = campaigns.drops_allowed(store.rounds.size, store.saved.weekends_per_drop)
+  live drops = series.drops_allowed(store.rounds.size, store.saved.weekends_per_drop)
 
   <header class="lead">
     <hgroup>
@@ -111,15 +112,14 @@ view Cell(row: Row, field: Str, on.pick) {
   match field {
     "name" => <Entrant place={placed.place} name={row.name} on.pick={on.pick()}/>
     "position" => <b><Figure value={placed.contender.merit.net} parts={campaign.parts}/></b>
-    else => if campaign.scores.first_where(it => weekend_field(it.weekend) == field)
-        is some(score) {
+    else => if campaign.scores.first_where(it => weekend_field(it.event) == field) is some(score) {
       <WeekendCell score={score} parts={campaign.parts}/>
     }
   }
 }
 
 pub view WeekendCell(score: Score, parts: Int) {
-  <span class="outing {if score.outing is :ranked(fleet, _) { fleet.name } else { "unranked" }}">
+  <span class="outing {if score.outcome.outing is :ranked(fleet, _) { fleet.name } else { "unranked" }}">
     <ScoreCell
       value={score.points}
       parts={parts}

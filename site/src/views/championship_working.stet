@@ -6,6 +6,7 @@ import ../rules/club { Berths }
 import ../rules/points
 import ../rules/race { SailorId }
 import ../rules/rounds
+import ../rules/series
 import ../store
 import ../words
 import ./parts { Figure }
@@ -25,9 +26,9 @@ pub view ChampionshipWorking(sailor: SailorId, on.close) {
   >
     <li>
       <h3>"Score each weekend"</h3>
-      for at, score in campaign.scores key score.weekend {
+      for at, score in campaign.scores key score.event {
         <div class="weekend" class.dropped={score.is_dropped}>
-          <span class="when">"Weekend {score.weekend + 1}"</span>
+          <span class="when">"Weekend {score.event + 1}"</span>
           <span>{scoring_of(score, store.rounds[at].berths, ranked)}</span>
           <b><Figure value={score.points} parts={campaign.parts}/></b>
         </div>
@@ -55,7 +56,7 @@ view Ranking(row: Row) {
 
 // `ranked` has the points of each of the sailor's ranked weekends.
 fn scoring_of(score: Score, berths: Berths, ranked: [Int]) -> Text {
-  why: Text = match score.outing {
+  why: Text = match score.outcome.outing {
     :ranked(:gold, place) => return "{words.ordinal(place)} in Gold"
     :ranked(fleet, place) => {
       above = rounds.berths_above(fleet, berths).with_noun("berth", "berths")
@@ -67,11 +68,11 @@ fn scoring_of(score: Score, berths: Berths, ranked: [Int]) -> Text {
     :in_no_fleet => "In no fleet"
   }
 
-  if score.is_average {
+  if score.outcome.is_average {
     return "{why}: ({ranked.map(it => "{it}").join(" + ")}) ÷ {ranked.size}"
   }
 
-  spent = if score.outing.is_excused() {
+  spent = if score.outcome.outing.is_excused() {
     ", but has had an average for each ranked weekend"
   } else {
     ""
@@ -88,11 +89,11 @@ fn dropping(campaign: Campaign) -> Text {
 
   dropped = campaign.scores
     .filter(it => it.is_dropped)
-    .map(it => "the {points.show(it.points, parts: campaign.parts)} from weekend {it.weekend + 1}")
+    .map(it => "the {points.show(it.points, parts: campaign.parts)} from weekend {it.event + 1}")
   "With one drop for every {interval} weekends, {campaign.scores.size} weekends drop {locale.list(dropped)}."
 }
 
 fn adding(campaign: Campaign) -> Text {
-  kept = campaign.kept().map(it => points.show(it, parts: campaign.parts))
+  kept = series.kept(campaign.scores).map(it => points.show(it, parts: campaign.parts))
   "{kept.join(" + ")} = {points.show(campaign.merit().net, parts: campaign.parts)}"
 }

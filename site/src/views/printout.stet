@@ -5,6 +5,7 @@ import ../rules/club { Fleet }
 import ../rules/points
 import ../rules/promotion { Proposal }
 import ../rules/race { SailorId }
+import ../rules/series
 import ../rules/standings { Card, Standings }
 import ../store
 import ../words
@@ -95,7 +96,7 @@ view FleetStandings(fleet_table: Standings) {
                 place={if card.has_sailed() { "{at + 1}" } else { "–" }}
                 sailor={card.sailor}
               />
-              for score in card.scores key score.race {
+              for score in card.scores key score.event {
                 <td><RaceCell card={card} score={score}/></td>
               }
               if card.has_sailed() {
@@ -178,7 +179,7 @@ view Overall() {
               campaign = row.contender.campaign
               <tr>
                 <EntrantCells place="{row.place}" sailor={campaign.sailor}/>
-                for score in campaign.scores[from..to] key score.weekend {
+                for score in campaign.scores[from..to] key score.event {
                   <td>
                     <ScoreCell
                       value={score.points}
@@ -219,7 +220,9 @@ fn percent_to_fit(rows: [List<Text>]) -> Int {
 }
 
 fn race_figures(card: Card) -> List<Text> {
-  (card.scores.map(it => it.points) + [card.gross(), card.kept().sum()]).map(it => points.show(it))
+  (card.scores.map(it => it.points) + [card.gross(), series.kept(card.scores).sum()]).map(
+    it => points.show(it)
+  )
 }
 
 fn weekend_figures(row: championship.Row, from: Size, to: Size) -> List<Text> {

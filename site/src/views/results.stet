@@ -5,6 +5,7 @@ import extra/data_table
 import ../rules/points { Points }
 import ../rules/race { SailorId }
 import ../rules/scoring { Score }
+import ../rules/series
 import ../rules/standings { Card, Standings }
 import ../store
 import ../words
@@ -32,7 +33,7 @@ pub view Results() {
 
 view FleetResults(fleet_table: Standings, on.pick: SailorId) {
   fleet = fleet_table.fleet
-  drops = scoring.drops_allowed(fleet_table.races.size, store.shown.settings)
+  drops = series.drops_allowed(fleet_table.races.size, store.shown.settings.races_per_drop)
 
   <section class="fleet-card {fleet.name}" aria-label="{fleet.title} standings">
     <FleetHeading fleet={fleet}>
@@ -105,7 +106,7 @@ view ScoreTable(fleet_table: Standings, on.pick: SailorId) {
 
   fn score_of(sailor: SailorId, field: Str) -> (Card, Score)? {
     card = try @cards.first_where(it => it.sailor == sailor)
-    (card, try card.scores.first_where(score => race_field(score.race) == field))
+    (card, try card.scores.first_where(score => race_field(score.event) == field))
   }
 
   <data_table.Table

@@ -24,7 +24,7 @@ pub fn in_fleet(tie: standings.Tie) -> Tied {
     ahead: Side { name: store.saved.name_of(tie.ahead.card.sailor), merit: tie.ahead.merit },
     behind: Side { name: store.saved.name_of(tie.behind.card.sailor), merit: tie.behind.merit },
     parts: points.one,
-    latest_first: tie.ahead.card.scores.map(score => score.race).reversed(),
+    latest_first: tie.ahead.card.scores.map(score => score.event).reversed(),
   }
 }
 
@@ -35,7 +35,7 @@ pub fn in_championship(tie: championship.Tie) -> Tied {
     ahead: Side { name: store.saved.name_of(a.campaign.sailor), merit: a.merit_beside(b) },
     behind: Side { name: store.saved.name_of(b.campaign.sailor), merit: b.merit_beside(a) },
     parts: a.campaign.parts * b.campaign.parts,
-    latest_first: a.campaign.scores.map(score => score.weekend).reversed(),
+    latest_first: a.campaign.scores.map(score => score.event).reversed(),
   }
 }
 

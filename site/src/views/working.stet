@@ -6,6 +6,7 @@ import ../rules/club { Fleet }
 import ../rules/points
 import ../rules/race { SailorId }
 import ../rules/scoring { Score }
+import ../rules/series
 import ../rules/standings { Card, Standings }
 import ../store
 import ../words
@@ -26,7 +27,7 @@ pub view Working(sailor: SailorId, on.close) {
   >
     <li>
       <h3>"Score each race"</h3>
-      for score in card.scores key score.race {
+      for score in card.scores key score.event {
         <RaceScore score={score} card={card} fleet_size={fleet_table.scoring_size}/>
       }
     </li>
@@ -67,7 +68,7 @@ view RaceScore(score: Score, card: Card, fleet_size: Int) {
   has_figure = card.has_figure_for(score)
 
   <div class="race" class.dropped={has_figure and score.is_dropped}>
-    <span class="number">"Race {score.race + 1}"</span>
+    <span class="number">"Race {score.event + 1}"</span>
     <span>{scoring_of(score, card, fleet_size)}</span>
     if has_figure { <b><Figure value={score.points}/></b> }
   </div>
@@ -107,13 +108,13 @@ fn dropping(card: Card) -> Text {
 
   dropped = card.scores
     .filter(it => it.is_dropped)
-    .map(it => "the {points.show(it.points)} from race {it.race + 1}")
+    .map(it => "the {points.show(it.points)} from race {it.event + 1}")
   listed = if dropped.is_empty() { "nothing" } else { locale.list(dropped) }
-  is_stuck = card.scores.any(it => not scoring.can_drop(it.outcome, settings))
+  is_stuck = card.scores.any(it => not it.can_be_dropped)
   caveat = if is_stuck { " A disqualification can't be dropped." } else { "" }
   "With one drop for every {interval} races, {card.scores.size} races drop {listed}.{caveat}"
 }
 
 fn adding(card: Card) -> Text {
-  "{card.kept().map(points.show).join(" + ")} = {points.show(card.merit().net)}"
+  "{series.kept(card.scores).map(points.show).join(" + ")} = {points.show(card.merit().net)}"
 }
