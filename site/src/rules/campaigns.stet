@@ -1,11 +1,9 @@
 // One sailor's scores in the championship. As in scoring.stet, the spec functions state the rules
 // for the claims, and call none of the code that they judge.
 import ./club { DropInterval }
-import ./points { Points }
 import ./race { SailorId }
 import ./rounds { Outing, Round, charge }
 import ./series
-import ./standings { Merit }
 
 // How a weekend went for a sailor, and whether they get an average for it.
 pub data Outcome { outing: Outing, is_average: Bool }
@@ -95,25 +93,4 @@ pub fn of(counted: [Round], sailor: SailorId, interval: DropInterval?) -> Campai
   var scores = scores_of(counted, sailor, ranked)
   series.drop_worst(edit scores, interval)
   Campaign { sailor, parts: ranked.size, scores }
-}
-
-pub spec fn is_merit_of(merit: Merit, campaign: Campaign) -> Bool {
-  opaque
-  kept = campaign.scores.filter(score => not score.is_dropped).map(score => score.points)
-  merit.net == kept.sum()
-    and is_permutation(merit.best_first, kept)
-    and merit.best_first.is_sorted()
-    and merit.latest_first == campaign.scores.map(score => score.points).reversed()
-}
-
-// This is in the sailor's own parts. The championship has no seeding, so everyone's is the same.
-pub fn Campaign.merit(self) -> Merit {
-  claim is_merit_of(result, self)
-
-  Merit {
-    net: series.kept(@scores).sum(),
-    best_first: series.kept(@scores).sorted(),
-    latest_first: @scores.map(score => score.points).reversed(),
-    seed: 0,
-  }
 }

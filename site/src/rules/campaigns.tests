@@ -1,6 +1,7 @@
 import ./fixtures { club_after, four_weekends, move_on }
 import ./season { Sailor, Season }
 import ./shorthand { id, sail }
+import ./points
 
 // A sailor's scores, with a star on each average.
 fn scored(season: Season, letter: u8, interval: DropInterval? = 3) -> Text? {

@@ -1,12 +1,12 @@
 // The season's championship: one table for the whole club, on which the lowest net wins.
-import ./campaigns { Campaign, is_campaign, is_merit_of, was_ranked }
+import ./campaigns { Campaign, is_campaign, was_ranked }
 import ./club { DropInterval }
 import ./corrections { Protest }
 import ./points { Points }
 import ./race { SailorId }
 import ./rounds { Round }
 import ./season { Season }
-import ./standings { Merit }
+import ./series { Decider, Merit, is_merit_of }
 
 // `merit` is in the campaign's own parts.
 pub data Contender { campaign: Campaign, merit: Merit }
@@ -40,7 +40,6 @@ pub fn Contender.merit_beside(self, other: Contender) -> Merit {
     net: @merit.net * factor,
     best_first: @merit.best_first.map(score => score * factor),
     latest_first: @merit.latest_first.map(score => score * factor),
-    seed: @merit.seed,
   }
 }
 
@@ -180,7 +179,7 @@ spec fn are_all_listed(
       it.campaign.sailor < sailors
         and was_ranked(counted, it.campaign.sailor)
         and is_campaign(it.campaign, counted, interval)
-        and is_merit_of(it.merit, it.campaign)
+        and is_merit_of(it.merit, it.campaign.scores)
     })
     and every sailor in 0..sailors {
       if was_ranked(counted, sailor) {
@@ -195,7 +194,7 @@ fn contenders_in(counted: [Round], sailors: Size, interval: DropInterval?) -> Li
   var contenders = List<Contender>()
   for sailor in 0..sailors {
     campaign = campaigns.of(counted, sailor, interval) else continue
-    contenders.push(Contender { campaign, merit: campaign.merit() })
+    contenders.push(Contender { campaign, merit: series.merit_of(campaign.scores) })
   }
 
   contenders
@@ -223,6 +222,11 @@ pub fn table(season: Season, counted: [Round]) -> List<Row> {
 
 // Two neighbors in the table who have the same net points.
 pub data Tie { ahead: Row, behind: Row }
+
+pub fn Tie.decider(self) -> Decider {
+  (a, b) = (@ahead.contender, @behind.contender)
+  series.decider(a.merit_beside(b), b.merit_beside(a)) else :shared_place
+}
 
 pub fn ties(rows: [Row]) -> List<Tie> {
   // Every tie is there to be shown, the right way round, and nothing else is.

@@ -109,15 +109,8 @@ test "the made-up seasons reach fractions, spent averages and each step of a tie
     }
 
     for tie in ties(rows) {
-      (a, b) = (tie.ahead.contender, tie.behind.contender)
-      decider = standings.decider(a.merit_beside(b), b.merit_beside(a))
-      expect (decider is :seeding) == (tie.ahead.place == tie.behind.place)
-      steps.push(match decider {
-        :net => "net"
-        :best_scores(_) => "best"
-        :latest_race(_) => "latest"
-        :seeding => "level"
-      })
+      expect (tie.decider() is :shared_place) == (tie.ahead.place == tie.behind.place)
+      steps.push(tie.decider().name)
     }
   }
 
@@ -125,7 +118,10 @@ test "the made-up seasons reach fractions, spent averages and each step of a tie
   expect scores.count(
     ((score, _)) => score.outcome.outing.is_excused() and not score.outcome.is_average
   ) >= 5
-  for step in ["best", "latest", "level"] { expect steps.count(it => it == step) >= 3 }
+  for step in ["best_scores", "latest_event", "shared_place"] {
+    expect steps.count(it => it == step) >= 3
+  }
+
   expect not steps.has("net")
 }
 

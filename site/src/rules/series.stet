@@ -89,3 +89,67 @@ fn worst_kept<O: Owned>(scores: [Score<O>]) -> Size? {
 pub fn kept<O: Owned + Copy>(scores: [Score<O>]) -> List<Points> {
   scores.filter(score => not score.is_dropped).map(score => score.points)
 }
+
+// What a sailor is ranked by, in the order that it's looked at. Lower is better throughout.
+pub data Merit { net: Points, best_first: List<Points>, latest_first: List<Points> }
+
+pub spec fn is_merit_of<O: Owned + Copy>(merit: Merit, scores: [Score<O>]) -> Bool {
+  opaque
+  counted = scores.filter(score => not score.is_dropped).map(score => score.points)
+  merit.net == counted.sum()
+    and is_permutation(merit.best_first, counted)
+    and merit.best_first.is_sorted()
+    and merit.latest_first == scores.map(score => score.points).reversed()
+}
+
+pub fn merit_of<O: Owned + Copy>(scores: [Score<O>]) -> Merit {
+  claim is_merit_of(result, scores)
+
+  counted = kept(scores)
+  Merit {
+    net: counted.sum(),
+    best_first: counted.sorted(),
+    latest_first: scores.map(score => score.points).reversed(),
+  }
+}
+
+// The step that parts two sailors, and the position in their lists at which it does. If every score
+// is level, a fleet goes by their seeds, and in the championship they share the place.
+pub type Decider =
+  | net
+  | best_scores(at: Size)
+  | latest_event(at: Size)
+  | seeding(ahead: Size, behind: Size)
+  | shared_place
+
+// Returns none if the two are level in every score.
+pub fn decider(a: Merit, b: Merit) -> Decider? {
+  // Every earlier step was level, and this one isn't.
+  claim (result is some(:net)) == (a.net != b.net)
+  claim match result {
+    some(:net) => true
+    some(:best_scores(at)) => first_differ_at(a.best_first, b.best_first, at)
+    some(:latest_event(at)) =>
+      a.best_first == b.best_first and first_differ_at(a.latest_first, b.latest_first, at)
+    some(_) => false
+    none => a.best_first == b.best_first and a.latest_first == b.latest_first
+  }
+
+  if a.net != b.net { return Decider.net }
+  if first_difference(a.best_first, b.best_first) is some(at) { return Decider.best_scores(at) }
+  Decider.latest_event(try first_difference(a.latest_first, b.latest_first))
+}
+
+spec fn first_differ_at(a: [Points], b: [Points], at: Int) -> Bool {
+  a.get(at) != b.get(at) and every before in 0..at { a.get(before) == b.get(before) }
+}
+
+fn first_difference(a: [Points], b: [Points]) -> Size? {
+  claim if result is some(at) { first_differ_at(a, b, at) } else { a == b }
+
+  for at in 0..max(a.size, b.size) {
+    if a.get(at) != b.get(at) { return at }
+  }
+
+  none
+}

@@ -3,7 +3,7 @@ import ./club { Fleet }
 import ./points { Points }
 import ./race { SailorId }
 import ./scoring { Heat, Score, are_drops_right, are_points_right, is_outcome, is_start }
-import ./series
+import ./series { Decider, Merit, is_merit_of }
 import ./weekend { Weekend, counted_in }
 
 // One sailor's scores. `seed` is their position in the fleet as the weekend began.
@@ -20,89 +20,35 @@ pub fn Card.has_figure_for(self, score: Score) -> Bool {
 
 pub fn Card.gross(self) -> Points { @scores.sum(score => score.points) }
 
-// What a sailor is ranked by, in the order that it's looked at. Lower is better throughout.
-pub data Merit { net: Points, best_first: List<Points>, latest_first: List<Points>, seed: Size }
-
-pub spec fn is_merit_of(merit: Merit, card: Card) -> Bool {
-  opaque
-  counted = card.scores.filter(score => not score.is_dropped).map(score => score.points)
-  merit.net == counted.sum()
-    and is_permutation(merit.best_first, counted)
-    and merit.best_first.is_sorted()
-    and merit.latest_first == card.scores.map(score => score.points).reversed()
-    and merit.seed == card.seed
-}
-
-pub fn Card.merit(self) -> Merit {
-  claim is_merit_of(result, self)
-
-  Merit {
-    net: series.kept(@scores).sum(),
-    best_first: series.kept(@scores).sorted(),
-    latest_first: @scores.map(score => score.points).reversed(),
-    seed: @seed,
-  }
-}
+pub fn Card.net(self) -> Points { series.kept(@scores).sum() }
 
 pub data Ranked { card: Card, merit: Merit }
 
-pub spec fn is_no_worse(a: Merit, b: Merit) -> Bool {
+pub spec fn is_no_worse(first: Ranked, second: Ranked) -> Bool {
+  (a, b) = (first.merit, second.merit)
   if a.net != b.net { return a.net < b.net }
   if a.best_first != b.best_first { return a.best_first < b.best_first }
   if a.latest_first != b.latest_first { return a.latest_first < b.latest_first }
-  a.seed <= b.seed
+  first.card.seed <= second.card.seed
 }
 
 // Puts those who started a race in order, from the winner down.
 pub fn rank(cards: [Card]) -> List<Ranked> {
   claim is_permutation(result.map(row => row.card), cards.filter(card => card.has_sailed()))
   claim every row in result {
-    row.merit == row.card.merit() and is_merit_of(row.merit, row.card)
+    row.merit == series.merit_of(row.card.scores) and is_merit_of(row.merit, row.card.scores)
   }
 
   claim every row in result { row.card.scores.any(score => is_start(score.outcome)) }
   claim every later in 0..result.size {
-    every earlier in 0..later { is_no_worse(result[earlier].merit, result[later].merit) }
+    every earlier in 0..later { is_no_worse(result[earlier], result[later]) }
   }
 
-  var rows =
-    cards.filter(card => card.has_sailed()).map(card => Ranked { card, merit: card.merit() })
-  rows.sort_by(row => (row.merit.net, row.merit.best_first, row.merit.latest_first, row.merit.seed))
+  var rows = cards
+    .filter(card => card.has_sailed())
+    .map(card => Ranked { card, merit: series.merit_of(card.scores) })
+  rows.sort_by(row => (row.merit.net, row.merit.best_first, row.merit.latest_first, row.card.seed))
   rows
-}
-
-// The step that parts two sailors, and the position in their lists at which it does.
-pub type Decider = net | best_scores(at: Size) | latest_race(at: Size) | seeding
-
-pub fn decider(a: Merit, b: Merit) -> Decider {
-  // Every earlier step was level, and this one isn't.
-  claim (result is :net) == (a.net != b.net)
-  claim match result {
-    :net => true
-    :best_scores(at) => first_differ_at(a.best_first, b.best_first, at)
-    :latest_race(at) =>
-      a.best_first == b.best_first and first_differ_at(a.latest_first, b.latest_first, at)
-    :seeding => a.best_first == b.best_first and a.latest_first == b.latest_first
-  }
-
-  if a.net != b.net { return :net }
-  if first_difference(a.best_first, b.best_first) is some(at) { return :best_scores(at) }
-  if first_difference(a.latest_first, b.latest_first) is some(at) { return :latest_race(at) }
-  :seeding
-}
-
-pub spec fn first_differ_at(a: [Points], b: [Points], at: Int) -> Bool {
-  a.get(at) != b.get(at) and every before in 0..at { a.get(before) == b.get(before) }
-}
-
-fn first_difference(a: [Points], b: [Points]) -> Size? {
-  claim if result is some(at) { first_differ_at(a, b, at) } else { a == b }
-
-  for at in 0..max(a.size, b.size) {
-    if a.get(at) != b.get(at) { return at }
-  }
-
-  none
 }
 
 // One fleet's weekend. `races` are those that it sailed, and `absent` the sailors who started none.
@@ -125,6 +71,10 @@ pub fn Standings.cards(self) -> List<Card> { @ranked.map(row => row.card) + @abs
 
 // Two neighbors in the standings who have the same net points.
 pub data Tie { ahead: Ranked, behind: Ranked }
+
+pub fn Tie.decider(self) -> Decider {
+  series.decider(@ahead.merit, @behind.merit) else :seeding(@ahead.card.seed, @behind.card.seed)
+}
 
 pub fn Standings.ties(self) -> List<Tie> {
   // Every tie is there to be shown, the right way round, and nothing else is.
@@ -233,11 +183,9 @@ pub fn of(weekend: Weekend, fleet: Fleet) -> Standings {
   // Just those who started a race are ranked, by those scores, from the winner down.
   claim every row in result.ranked { row.card.scores.any(score => is_start(score.outcome)) }
   claim every card in result.absent { not card.scores.any(score => is_start(score.outcome)) }
-  claim every row in result.ranked { is_merit_of(row.merit, row.card) }
+  claim every row in result.ranked { is_merit_of(row.merit, row.card.scores) }
   claim every later in 0..result.ranked.size {
-    every earlier in 0..later {
-      is_no_worse(result.ranked[earlier].merit, result.ranked[later].merit)
-    }
+    every earlier in 0..later { is_no_worse(result.ranked[earlier], result.ranked[later]) }
   }
 
   (members, scoring_size) = (weekend.members(fleet), weekend.scoring_size(fleet))

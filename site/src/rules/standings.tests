@@ -8,7 +8,7 @@ fn gold_after(orders: [Str]) -> Standings { of(sailed("ABCD", orders), :gold) }
 
 fn Standings.order(self) -> Text { letters(@ranked.map(row => row.card.sailor)) }
 
-fn Standings.first_tie(self) -> Decider { decider(@ranked[0].merit, @ranked[1].merit) }
+fn Standings.first_tie(self) -> Decider { Tie { ahead: @ranked[0], behind: @ranked[1] }.decider() }
 
 test "the lowest total wins, and whoever started nothing isn't ranked" {
   gold = gold_after(["CAB", "CBA", "BCAD*"])
@@ -27,17 +27,17 @@ test "then it goes to the last race, even a dropped one" {
   // Both keep 1, 2, 2. In the last race, B drops a 3 and A drops a 4.
   gold = gold_after(["ABCD", "BACD", "CADB", "DBCA"])
   expect gold.ranked[0].merit.best_first == gold.ranked[1].merit.best_first
-  expect gold.order() == "BACD" and gold.first_tie() == :latest_race(0)
+  expect gold.order() == "BACD" and gold.first_tie() == :latest_event(0)
 }
 
 test "a last race that both missed passes the tie to the one before" {
   gold = gold_after(["AB", "BA", "C"])
-  expect gold.order() == "BAC" and gold.first_tie() == :latest_race(1)
+  expect gold.order() == "BAC" and gold.first_tie() == :latest_event(1)
 }
 
 test "sailors with the same score in every race stay as they were seeded" {
   gold = gold_after(["C-B-"])
-  expect gold.order() == "BC" and gold.first_tie() == :seeding
+  expect gold.order() == "BC" and gold.first_tie() == :seeding(1, 2)
 }
 
 test "a race that only another fleet sailed doesn't count" {
@@ -86,16 +86,14 @@ test "the made-up seasons reach every tie break, a fraction and a dropped disqua
       for fleet in Fleet.all {
         compare_with_model(weekend, fleet)
         table = of(weekend, fleet)
-        for tie in table.ties() {
-          deciders.add(decider(tie.ahead.merit, tie.behind.merit).name)
-        }
+        for tie in table.ties() { deciders.add(tie.decider().name) }
 
         for row in table.ranked { scores += row.card.scores }
       }
     }
   }
 
-  expect ["best_scores", "latest_race", "seeding"].all(name => deciders.has(name))
+  expect ["best_scores", "latest_event", "seeding"].all(name => deciders.has(name))
   expect scores.any(score => score.points % points.one != 0)
   expect scores.any(score => score.is_dropped and score.outcome is :disqualified(_))
   expect scores.any(score => score.event == 11)

@@ -95,5 +95,5 @@ fn dropping(campaign: Campaign) -> Text {
 
 fn adding(campaign: Campaign) -> Text {
   kept = series.kept(campaign.scores).map(it => points.show(it, parts: campaign.parts))
-  "{kept.join(" + ")} = {points.show(campaign.merit().net, parts: campaign.parts)}"
+  "{kept.join(" + ")} = {points.show(series.kept(campaign.scores).sum(), parts: campaign.parts)}"
 }

@@ -5,7 +5,6 @@ import ../rules/club { Fleet }
 import ../rules/points
 import ../rules/promotion { Proposal }
 import ../rules/race { SailorId }
-import ../rules/series
 import ../rules/standings { Card, Standings }
 import ../store
 import ../words
@@ -101,7 +100,7 @@ view FleetStandings(fleet_table: Standings) {
               }
               if card.has_sailed() {
                 <td><Figure value={card.gross()}/></td>
-                <td class="net"><Figure value={card.merit().net}/></td>
+                <td class="net"><Figure value={card.net()}/></td>
               } else {
                 <td>"–"</td>
                 <td>"–"</td>
@@ -220,9 +219,7 @@ fn percent_to_fit(rows: [List<Text>]) -> Int {
 }
 
 fn race_figures(card: Card) -> List<Text> {
-  (card.scores.map(it => it.points) + [card.gross(), series.kept(card.scores).sum()]).map(
-    it => points.show(it)
-  )
+  (card.scores.map(it => it.points) + [card.gross(), card.net()]).map(it => points.show(it))
 }
 
 fn weekend_figures(row: championship.Row, from: Size, to: Size) -> List<Text> {

@@ -1,7 +1,8 @@
 // Shows how one tie was broken, a step at a time, as far as the step that decided it.
 import ../rules/championship
 import ../rules/points { Points }
-import ../rules/standings { Merit }
+import ../rules/series { Decider, Merit }
+import ../rules/standings
 import ../store
 import ../words
 import ./parts { Figure }
@@ -16,13 +17,21 @@ pub table Contest | unit: Str {
 
 // A tie as it's told. In both merits, `parts` make a point. `latest_first` has the race or the
 // weekend that each score of that name came from.
-pub data Tied { contest: Contest, ahead: Side, behind: Side, parts: Int, latest_first: List<Size> }
+pub data Tied {
+  contest: Contest,
+  ahead: Side,
+  behind: Side,
+  decider: Decider,
+  parts: Int,
+  latest_first: List<Size>,
+}
 
 pub fn in_fleet(tie: standings.Tie) -> Tied {
   Tied {
     contest: :fleet,
     ahead: Side { name: store.saved.name_of(tie.ahead.card.sailor), merit: tie.ahead.merit },
     behind: Side { name: store.saved.name_of(tie.behind.card.sailor), merit: tie.behind.merit },
+    decider: tie.decider(),
     parts: points.one,
     latest_first: tie.ahead.card.scores.map(score => score.event).reversed(),
   }
@@ -34,23 +43,18 @@ pub fn in_championship(tie: championship.Tie) -> Tied {
     contest: :championship,
     ahead: Side { name: store.saved.name_of(a.campaign.sailor), merit: a.merit_beside(b) },
     behind: Side { name: store.saved.name_of(b.campaign.sailor), merit: b.merit_beside(a) },
+    decider: tie.decider(),
     parts: a.campaign.parts * b.campaign.parts,
     latest_first: a.campaign.scores.map(score => score.event).reversed(),
   }
 }
 
-// The championship has no seeding to fall back on.
-fn Tied.is_shared(self) -> Bool {
-  @contest == :championship and standings.decider(@ahead.merit, @behind.merit) is :seeding
-}
-
 pub fn Tied.verb(self) -> Text {
-  if @is_shared() { "shares the place with" } else { "beats" }
+  if @decider is :shared_place { "shares the place with" } else { "beats" }
 }
 
 pub view TieBreak(tie: Tied, is_open: Bool = false) {
-  (a, b) = (tie.ahead.merit, tie.behind.merit)
-  decider = standings.decider(a, b)
+  (a, b, decider) = (tie.ahead.merit, tie.behind.merit, tie.decider)
 
   <details class="tie" open={is_open}>
     <summary>
@@ -69,22 +73,22 @@ pub view TieBreak(tie: Tied, is_open: Bool = false) {
           decided_at={if decider is :best_scores(at) { some(at) } else { none }}
         />
       </li>
-      if decider is :latest_race(_) | :seeding {
+      if decider is :latest_event(_) | :seeding(_, _) | :shared_place {
         <li>
           "Still level, so go back from the last {tie.contest.unit}, counting dropped scores too."
           <Comparison
             tie={tie}
             ahead={a.latest_first}
             behind={b.latest_first}
-            decided_at={if decider is :latest_race(at) { some(at) } else { none }}
+            decided_at={if decider is :latest_event(at) { some(at) } else { none }}
           />
         </li>
       }
-      if tie.is_shared() {
+      if decider is :shared_place {
         <li>"Level on every weekend, so they share the place."</li>
-      } else if decider is :seeding {
+      } else if decider is :seeding(ahead, behind) {
         <li>
-          "Level in every race, so the seeding stands: {words.ordinal(a.seed + 1)} before {words.ordinal(b.seed + 1)}."
+          "Level in every race, so the seeding stands: {words.ordinal(ahead + 1)} before {words.ordinal(behind + 1)}."
         </li>
       }
     </ol>
@@ -92,13 +96,13 @@ pub view TieBreak(tie: Tied, is_open: Bool = false) {
 }
 
 pub fn verdict(tie: Tied) -> Text {
-  match standings.decider(tie.ahead.merit, tie.behind.merit) {
+  match tie.decider {
     :net => "decided on points"
     :best_scores(0) => "decided by the best score"
     :best_scores(at) => "decided by the {words.ordinal(at + 1)} best score"
-    :latest_race(at) => "decided by {tie.contest.unit} {tie.latest_first[at] + 1}"
-    :seeding if tie.is_shared() => "and level on every weekend"
-    :seeding => "decided by seeding"
+    :latest_event(at) => "decided by {tie.contest.unit} {tie.latest_first[at] + 1}"
+    :seeding(_, _) => "decided by seeding"
+    :shared_place => "and level on every weekend"
   }
 }
 

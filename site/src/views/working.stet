@@ -116,5 +116,5 @@ fn dropping(card: Card) -> Text {
 }
 
 fn adding(card: Card) -> Text {
-  "{series.kept(card.scores).map(points.show).join(" + ")} = {points.show(card.merit().net)}"
+  "{series.kept(card.scores).map(points.show).join(" + ")} = {points.show(card.net())}"
 }
