@@ -1,8 +1,11 @@
 // The sentences that the page makes from the rules' answers.
+import locale
 import ./rules/campaigns
-import ./rules/club { Fleet, Settings }
+import ./rules/club { DropInterval, Fleet, Settings }
+import ./rules/points
 import ./rules/promotion { Proposal }
 import ./rules/scoring { Outcome }
+import ./rules/series { Score }
 import ./rules/weekend { Refusal }
 
 pub fn refusal(why: Refusal) -> Text {
@@ -85,6 +88,41 @@ test "a change to any setting is named" (was: Settings, now: Settings) {
   ] {
     expect changed_settings(was, changed).is_empty() == (changed == was)
   }
+}
+
+// The two kinds of series, with the words that differ between them. `unit` is what a score is for.
+pub table Contest | unit: Literal | heading: Str | no_drops: Str                 | are_counted: Str {
+  fleet           | "race"        | "Race"       | "The club counts every race." | "have been sailed"
+  championship    | "weekend"     | "Weekend"    | "The club drops no weekend."  | "count"
+}
+
+// Which of a sailor's scores are dropped, and why. `parts` of their points make one.
+pub fn dropping<O: Copy + Owned>(
+  contest: Contest,
+  scores: [Score<O>],
+  interval: DropInterval?,
+  parts: Int,
+) -> Text {
+  per_drop = interval else return contest.no_drops
+  units = "{contest.unit}s"
+  if scores.size < per_drop {
+    return "Nothing is dropped until {per_drop} {units} {contest.are_counted}."
+  }
+
+  dropped = scores
+    .filter(it => it.is_dropped)
+    .map(it => "the {points.show(it.points, parts: parts)} from {contest.unit} {it.event + 1}")
+  listed = if dropped.is_empty() { "nothing" } else { locale.list(dropped) }
+  is_stuck = scores.any(it => not it.can_be_dropped)
+  caveat = if is_stuck { " A disqualification can't be dropped." } else { "" }
+  "With one drop for every {per_drop} {units}, {scores.size} {units} drop {listed}.{caveat}"
+}
+
+// The sum of the scores that count, as in "1 + 2 1/2 = 3 1/2".
+pub fn adding<O: Copy + Owned>(scores: [Score<O>], parts: Int) -> Text {
+  kept = series.kept(scores)
+  terms = kept.map(it => points.show(it, parts: parts))
+  "{terms.join(" + ")} = {points.show(kept.sum(), parts: parts)}"
 }
 
 // The racing rules' abbreviation, which a plain finish doesn't need.

@@ -1,17 +1,13 @@
 // One sailor's championship, worked out a step at a time from their weekends to their place.
-import locale
-import ../rules/campaigns { Campaign, Score }
+import ../rules/campaigns { Score }
 import ../rules/championship { Row }
 import ../rules/club { Berths }
-import ../rules/points
 import ../rules/race { SailorId }
 import ../rules/rounds
-import ../rules/series
 import ../store
 import ../words
-import ./parts { Figure }
+import ./steps { NetSteps, ScoreLine, Steps }
 import ./tie_break { TieBreak }
-import ./working { Steps }
 
 pub view ChampionshipWorking(sailor: SailorId, on.close) {
   row = store.overall.first_where(it => it.sailor() == sailor) else return
@@ -27,15 +23,17 @@ pub view ChampionshipWorking(sailor: SailorId, on.close) {
     <li>
       <h3>"Score each weekend"</h3>
       for at, score in campaign.scores key score.event {
-        <div class="weekend" class.dropped={score.is_dropped}>
-          <span class="when">"Weekend {score.event + 1}"</span>
-          <span>{scoring_of(score, store.rounds[at].berths, ranked)}</span>
-          <b><Figure value={score.points} parts={campaign.parts}/></b>
-        </div>
+        <ScoreLine contest={:championship} score={score} parts={campaign.parts}>
+          {scoring_of(score, store.rounds[at].berths, ranked)}
+        </ScoreLine>
       }
     </li>
-    <li><h3>"Drop the worst"</h3><p>{dropping(campaign)}</p></li>
-    <li><h3>"Add up the rest"</h3><p class="sum">{adding(campaign)}</p></li>
+    <NetSteps
+      contest={:championship}
+      scores={campaign.scores}
+      interval={store.saved.weekends_per_drop}
+      parts={campaign.parts}
+    />
     <li><h3>"Rank the club"</h3><Ranking row={row}/></li>
   </Steps>
 }
@@ -79,21 +77,4 @@ fn scoring_of(score: Score, berths: Berths, ranked: [Int]) -> Text {
   }
 
   "{why}{spent}: {berths.gold + berths.silver + berths.bronze} berths + 1"
-}
-
-fn dropping(campaign: Campaign) -> Text {
-  interval = store.saved.weekends_per_drop else return "The club drops no weekend."
-  if campaign.scores.size < interval {
-    return "Nothing is dropped until {interval} weekends count."
-  }
-
-  dropped = campaign.scores
-    .filter(it => it.is_dropped)
-    .map(it => "the {points.show(it.points, parts: campaign.parts)} from weekend {it.event + 1}")
-  "With one drop for every {interval} weekends, {campaign.scores.size} weekends drop {locale.list(dropped)}."
-}
-
-fn adding(campaign: Campaign) -> Text {
-  kept = series.kept(campaign.scores).map(it => points.show(it, parts: campaign.parts))
-  "{kept.join(" + ")} = {points.show(series.kept(campaign.scores).sum(), parts: campaign.parts)}"
 }

@@ -4,16 +4,10 @@ import ../rules/points { Points }
 import ../rules/series { Decider, Merit }
 import ../rules/standings
 import ../store
-import ../words
+import ../words { Contest }
 import ./parts { Figure }
 
 pub data Side { name: Text, merit: Merit }
-
-// What a tie is in, and what each score there is for.
-pub table Contest | unit: Str {
-  fleet           | "race"
-  championship    | "weekend"
-}
 
 // A tie as it's told. In both merits, `parts` make a point. `latest_first` has the race or the
 // weekend that each score of that name came from.

@@ -26,6 +26,9 @@ hgroup p { margin: 0; color: var(--metal-text); font-weight: 600; }
 .steps :global(h3) { display: flex; align-items: center; gap: 0.5rem; min-height: 1.6rem; margin: 0; font-size: 1rem; }
 .steps :global(p) { margin: 0; }
 .sum { font-size: 1.15rem; font-variant-numeric: tabular-nums; }
-.race { display: grid; grid-template-columns: 3.7rem 1fr auto; gap: 0.5rem; }
-.number, .dropped { color: var(--muted-foreground); }
+
+.score-line { display: grid; gap: 0.5rem; }
+.race { grid-template-columns: 3.7rem 1fr auto; }
+.weekend { grid-template-columns: 6rem 1fr auto; }
+.when, .dropped { color: var(--muted-foreground); }
 .dropped b { text-decoration: line-through; }
