@@ -29,6 +29,7 @@ hgroup p { margin: 0; color: var(--metal-text); font-weight: 600; }
 
 .score-line { display: grid; gap: 0.5rem; }
 .race { grid-template-columns: 3.7rem 1fr auto; }
+.race .when { font-variant-numeric: tabular-nums; }
 .weekend { grid-template-columns: 6rem 1fr auto; }
 .when, .dropped { color: var(--muted-foreground); }
 .dropped b { text-decoration: line-through; }
