@@ -78,6 +78,10 @@ main { box-sizing: border-box; max-width: var(--page-width); margin-inline: auto
   }
 }
 
+/* A fleet's table of scores or the championship's, and the key above it. */
+.score-table { --background: var(--card); --row-background: var(--card); font-variant-numeric: tabular-nums; }
+.legend { margin: 0; color: var(--muted-foreground); font-size: 0.85rem; }
+
 .fraction { font-size: 0.72em; white-space: nowrap; }
 
 .move {

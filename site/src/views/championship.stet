@@ -10,11 +10,11 @@ import ../store
 import ../words
 import ./championship_working { ChampionshipWorking }
 import ./parts { Entrant, Figure, ScoreCell }
-import ./tie_break { TieBreak }
+import ./tie_break { Ties }
 
 pub view Championship() {
   var explained: SailorId? = none
-  live ties = championship.ties(store.overall)
+  live ties = championship.ties(store.overall).map(tie_break.in_championship)
   live drops = series.drops_allowed(store.rounds.size, store.saved.weekends_per_drop)
 
   <header class="lead">
@@ -37,12 +37,7 @@ pub view Championship() {
       <p class="legend">"Pick a name to see that score worked out. {words.weekend_codes}"</p>
       <section class="fleet-card overall" aria-label="Championship">
         <Table on.pick={@explained = value}/>
-        <div class="ties">
-          for at, tie in @ties key (tie.ahead.sailor(), tie.behind.sailor()) {
-            <TieBreak tie={tie_break.in_championship(tie)} is_open={at == 0}/>
-          }
-          if @ties.is_empty() { <p class="hint">"No ties to break."</p> }
-        </div>
+        <Ties ties={@ties}/>
       </section>
     }
   </div>
@@ -96,7 +91,7 @@ view Table(on.pick: SailorId) {
   <data_table.Table
     table={@table}
     label="Championship scores"
-    class="scores pin-first"
+    class="score-table pin-first"
     style.max-width="{@widest}px"
   >
     view cell(row, field) {

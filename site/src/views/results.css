@@ -1,11 +1,9 @@
 .sheet { display: grid; grid-template-columns: minmax(0, 1fr) 22rem; align-items: start; gap: 1rem; padding: 0.25rem 0.85rem 0.85rem; }
 .sheet.long { grid-template-columns: minmax(0, 1fr); }
-.ties { display: grid; grid-template-columns: repeat(auto-fill, minmax(min(20rem, 100%), 1fr)); align-items: start; gap: 0.5rem; }
-.scores { --background: var(--card); --row-background: var(--card); font-variant-numeric: tabular-nums; }
-.legend { flex: 1 1 20rem; margin: 0; color: var(--muted-foreground); font-size: 0.85rem; }
+.legend { flex: 1 1 20rem; }
 
 /* A score with a code or a long fraction would be cut off, so it may go under its code. */
-.scores :global(td:has(.code, .fraction)) { padding-block: 0; padding-inline-start: 0; white-space: normal; }
+.score-table :global(td:has(.code, .fraction)) { padding-block: 0; padding-inline-start: 0; white-space: normal; }
 
 /* A row keeps room for a tag even if it has none, so that the nets line up on a phone. */
 .next { width: 4.5rem; }

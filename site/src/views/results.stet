@@ -11,7 +11,7 @@ import ../store
 import ../words
 import ./parts { Entrant, Figure, FleetHeading, MoveTag, RaceCell }
 import ./printout
-import ./tie_break { TieBreak }
+import ./tie_break { Ties }
 import ./working { Working }
 
 pub view Results() {
@@ -44,12 +44,7 @@ view FleetResults(fleet_table: Standings, on.pick: SailorId) {
     } else {
       <div class="sheet" class.long={fleet_table.races.size > 4}>
         <ScoreTable fleet_table={fleet_table} on.pick={on.pick(value)}/>
-        <div class="ties">
-          for at, tie in fleet_table.ties() key (tie.ahead.card.sailor, tie.behind.card.sailor) {
-            <TieBreak tie={tie_break.in_fleet(tie)} is_open={at == 0}/>
-          }
-          if fleet_table.ties().is_empty() { <p class="hint">"No ties to break."</p> }
-        </div>
+        <Ties ties={fleet_table.ties().map(tie_break.in_fleet)}/>
       </div>
     }
   </section>
@@ -112,7 +107,7 @@ view ScoreTable(fleet_table: Standings, on.pick: SailorId) {
   <data_table.Table
     table={@table}
     label="{fleet_table.fleet.title} scores"
-    class="scores pin-first"
+    class="score-table pin-first"
   >
     view cell(row, field) {
       match field {

@@ -65,7 +65,7 @@ test "twelve races show the nets and tags at a width of 1360, with no scrolling"
   expect rows[2].starts_with("3 C") and rows[2].ends_with("36 27 Down to Silver")
   expect rows[3].starts_with("1 D") and rows[3].ends_with("12 9 Up to Gold")
   expect tab.bounding_boxes(css(".card-top b, .move")).all(it => it.x + it.width < 1360.0)
-  expect not tab.overflows_horizontally(css("html, .scores, th, td"))
+  expect not tab.overflows_horizontally(css("html, .score-table, .scores, th, td"))
 }
 
 // The largest fleet, whose last few have the longest scores of each kind, both kept and dropped.
@@ -94,7 +94,7 @@ test "any number of races fits a width of 1360, less a scroll bar, and no score 
   tab.resize(1360 - 17, 5000)
   go_to(tab, "Standings")
   expect tab.texts(css("tbody .link")).last() == "Sailor 99"
-  expect not tab.overflows_horizontally(css("html, .scores, th, td"))
+  expect not tab.overflows_horizontally(css("html, .score-table, .scores, th, td"))
 }
 
 test "a sailor who started no race still has a figure for each that they missed" {

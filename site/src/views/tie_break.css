@@ -1,3 +1,4 @@
+.ties { display: grid; grid-template-columns: repeat(auto-fill, minmax(min(20rem, 100%), 1fr)); align-items: start; gap: 0.5rem; }
 .tie { min-width: 0; margin: 0; padding: 0.5rem 0.75rem; border: 1px solid var(--border); border-radius: var(--radius); font-size: 0.85rem; }
 summary { padding: 0; font-weight: 400; }
 summary small { display: block; color: var(--muted-foreground); }

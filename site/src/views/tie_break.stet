@@ -1,13 +1,18 @@
 // Shows how one tie was broken, a step at a time, as far as the step that decided it.
 import ../rules/championship
 import ../rules/points { Points }
+import ../rules/race { SailorId }
 import ../rules/series { Decider, Merit }
 import ../rules/standings
 import ../store
 import ../words { Contest }
 import ./parts { Figure }
 
-pub data Side { name: Text, merit: Merit }
+pub data Side { sailor: SailorId, name: Text, merit: Merit }
+
+fn side(sailor: SailorId, merit: Merit) -> Side {
+  Side { sailor, name: store.saved.name_of(sailor), merit }
+}
 
 // A tie as it's told. In both merits, `parts` make a point. `latest_first` has the race or the
 // weekend that each score of that name came from.
@@ -23,8 +28,8 @@ pub data Tied {
 pub fn in_fleet(tie: standings.Tie) -> Tied {
   Tied {
     contest: :fleet,
-    ahead: Side { name: store.saved.name_of(tie.ahead.card.sailor), merit: tie.ahead.merit },
-    behind: Side { name: store.saved.name_of(tie.behind.card.sailor), merit: tie.behind.merit },
+    ahead: side(tie.ahead.card.sailor, tie.ahead.merit),
+    behind: side(tie.behind.card.sailor, tie.behind.merit),
     decider: tie.decider(),
     parts: points.one,
     latest_first: tie.ahead.card.scores.map(score => score.event).reversed(),
@@ -35,8 +40,8 @@ pub fn in_championship(tie: championship.Tie) -> Tied {
   (a, b) = (tie.ahead.contender, tie.behind.contender)
   Tied {
     contest: :championship,
-    ahead: Side { name: store.saved.name_of(a.campaign.sailor), merit: a.merit_beside(b) },
-    behind: Side { name: store.saved.name_of(b.campaign.sailor), merit: b.merit_beside(a) },
+    ahead: side(a.campaign.sailor, a.merit_beside(b)),
+    behind: side(b.campaign.sailor, b.merit_beside(a)),
     decider: tie.decider(),
     parts: a.campaign.parts * b.campaign.parts,
     latest_first: a.campaign.scores.map(score => score.event).reversed(),
@@ -45,6 +50,16 @@ pub fn in_championship(tie: championship.Tie) -> Tied {
 
 pub fn Tied.verb(self) -> Text {
   if @decider is :shared_place { "shares the place with" } else { "beats" }
+}
+
+// All of a table's ties, with the first one open.
+pub view Ties(ties: List<Tied>) {
+  <div class="ties">
+    for at, tie in ties key (tie.ahead.sailor, tie.behind.sailor) {
+      <TieBreak tie={tie} is_open={at == 0}/>
+    }
+    if ties.is_empty() { <p class="hint">"No ties to break."</p> }
+  </div>
 }
 
 pub view TieBreak(tie: Tied, is_open: Bool = false) {
