@@ -1,7 +1,7 @@
 // Proposes the fleets for the next weekend.
 import ./absence { absences }
 import ./berths { Request, crossings }
-import ./club { Berths, Fleet }
+import ./club { Berths, Fleet, Settings }
 import ./race { SailorId }
 import ./standings { Standings, has_row }
 import ./weekend { Weekend, came_late, counted_in, has_a_finish, has_a_starter, is_on_a_sheet }
@@ -107,34 +107,44 @@ spec fn is_judged_right(proposal: Proposal, weekends: [Weekend], table: Standing
   }
 }
 
-// Judges the sailor who came in `place` of `ranked`. Only the top half can go up and only the
-// bottom half down, and each of the `overdue` absentees goes down in place of someone who sailed.
-pub fn judge_place(
-  fleet: Fleet,
-  place: Size,
-  ranked: Size,
-  overdue: Size,
-  exchange: Size,
-  has_finished: Bool,
-) -> Reason {
-  require 1 <= place <= ranked
-  claim if result is :top(_) | :no_finish(_) { (result is :top(_)) == has_finished }
+// How a fleet turned out for a weekend. Of its `size`, some `started` a race, and some are
+// `overdue` under the absence rule.
+data Turnout { fleet: Fleet, size: Int, started: Size, overdue: Size }
+
+// The whole rule for a sailor who is ranked. Only the top half can go up, and only with a finish.
+// Only the bottom half can go down, and each overdue absentee goes in place of one of them. If the
+// turnout was thin and the club says so, the rest are spared.
+fn judge_place(place: Size, turnout: Turnout, settings: Settings, has_finished: Bool) -> Reason {
+  require 1 <= place <= turnout.started
+  spec is_top_half = place * 2 <= turnout.started + 1
+  spec is_last_few = turnout.started - place + turnout.overdue < settings.exchange
+
+  // These are the promotion places, and who goes up from one.
   claim (result is :top(_) | :no_finish(_))
-    == (fleet != :gold and place <= exchange and place * 2 <= ranked + 1)
-  claim (result is :bottom(_))
-    == (fleet != :bronze and ranked - place + overdue < exchange and place * 2 > ranked + 1)
+    == (turnout.fleet != :gold and is_top_half and place <= settings.exchange)
+  claim if result is :top(_) | :no_finish(_) { (result is :top(_)) == has_finished }
 
-  // The winner of a fleet never goes down, however few sailed.
-  claim if place == 1 { result is not :bottom(_) }
+  // These are the relegation places, and who goes down from one.
+  claim (result is :bottom(_) | :spared(_, _, _))
+    == (turnout.fleet != :bronze and not is_top_half and is_last_few)
+  claim if result is :bottom(_) | :spared(_, _, _) {
+    (result is :bottom(_))
+      == (not settings.spares_thin_turnout or turnout.started * 2 >= turnout.size)
+  }
 
-  going_up = if fleet == :gold { 0 } else { min(exchange, ranked.ceil_div(2)) }
-  going_down = if fleet == :bronze { 0 } else { min(exchange - overdue, ranked / 2) }
+  // The winner of a fleet is never in a relegation place, however few sailed.
+  claim if place == 1 { result is not :bottom(_) | :spared(_, _, _) }
+
+  Turnout { fleet, size, started, overdue } = turnout
+  going_up = if fleet == :gold { 0 } else { min(settings.exchange, started.ceil_div(2)) }
+  going_down = if fleet == :bronze { 0 } else { min(settings.exchange - overdue, started / 2) }
   if place <= going_up {
     return if has_finished { :top(place) } else { :no_finish(place) }
   }
 
-  if place > ranked - going_down { return :bottom(place) }
-  :middle(place)
+  if place <= started - going_down { return :middle(place) }
+  is_spared = settings.spares_thin_turnout and started * 2 < size
+  if is_spared { :spared(place, started, size) } else { :bottom(place) }
 }
 
 // Judges a sailor who started no race on the last of `weekends`.
@@ -153,31 +163,34 @@ fn judge_absence(weekends: [Weekend], sailor: SailorId, fleet: Fleet) -> Reason 
   if goes_down { :away_too_long(missed) } else { :away(missed) }
 }
 
-// Judges one sailor, and leaves them where they are for now.
-fn judge(weekends: [Weekend], table: Standings, sailor: SailorId, fleet: Fleet) -> Proposal {
+// Judges the sailor at `position` among a fleet's ranked, on the last of `weekends`.
+fn judge_ranked(weekends: [Weekend], table: Standings, position: Size) -> Reason {
+  require not weekends.is_empty() and position < table.ranked.size
+
+  (weekend, fleet) = (weekends[weekends.size - 1], table.fleet)
+  overdue =
+    table.absent.count(card => judge_absence(weekends, card.sailor, fleet) is :away_too_long(_))
+  turnout = Turnout { fleet, size: table.scoring_size, started: table.ranked.size, overdue }
+  has_finished = weekend.has_finished(table.ranked[position].card.sailor)
+  judge_place(position + 1, turnout, weekend.settings, has_finished: has_finished)
+}
+
+// Gives a sailor the reason for their row of `table`, and leaves them where they are for now.
+fn judge(weekends: [Weekend], table: Standings, sailor: SailorId) -> Proposal {
   require not weekends.is_empty()
   proved require has_row(table, sailor)
-  claim result.sailor == sailor and result.from == fleet
+  claim result.sailor == sailor and result.from == table.fleet
   claim is_judged_right(result, weekends, table) and result.position < table.size()
   claim if result.reason is :top(_) { has_a_finish(weekends[weekends.size - 1], sailor) }
 
-  at = table.position_of(sailor) else {
-    row = table.absent.find_where(card => card.sailor == sailor)
-      else panic("every member has a row")
-    position = table.ranked.size + row
-    reason = judge_absence(weekends, sailor, fleet)
-    return Proposal { sailor, from: fleet, position, reason, to: fleet }
+  position = table.row_of(sailor) else panic("every member has a row")
+  reason = if position < table.ranked.size {
+    judge_ranked(weekends, table, position)
+  } else {
+    judge_absence(weekends, sailor, table.fleet)
   }
 
-  overdue =
-    table.absent.count(card => judge_absence(weekends, card.sailor, fleet) is :away_too_long(_))
-  weekend = weekends[weekends.size - 1]
-  (exchange, has_finished) = (weekend.settings.exchange, weekend.has_finished(sailor))
-  started = table.ranked.size
-  var reason = judge_place(fleet, at + 1, started, overdue, exchange, has_finished)
-  is_thin = weekend.settings.spares_thin_turnout and started * 2 < table.scoring_size
-  if is_thin and reason is :bottom(place) { reason = :spared(place, started, table.scoring_size) }
-  Proposal { sailor, from: fleet, position: at, reason, to: fleet }
+  Proposal { sailor, from: table.fleet, position, reason, to: table.fleet }
 }
 
 // Promotions get spare berths first, from the winner down, and then relegations, from the last up.
@@ -316,7 +329,7 @@ pub fn propose(weekends: [Weekend]) -> List<Proposal> {
 
   weekend = weekends[weekends.size - 1]
   tables = Fleet.all.map(fleet => standings.of(weekend, fleet))
-  judged = weekend.entries.map(it => judge(weekends, tables[Int(it.fleet)], it.sailor, it.fleet))
+  judged = weekend.entries.map(it => judge(weekends, tables[Int(it.fleet)], it.sailor))
   give_berths(judged, weekend.settings.berths)
 }
 

@@ -67,6 +67,12 @@ pub fn Standings.position_of(self, sailor: SailorId) -> Size? {
   try @ranked.find_where(row => row.card.sailor == sailor)
 }
 
+// A sailor's position among all of the cards, where the absent come last.
+pub fn Standings.row_of(self, sailor: SailorId) -> Size? {
+  if @position_of(sailor) is some(at) { return at }
+  @ranked.size + try @absent.find_where(card => card.sailor == sailor)
+}
+
 pub fn Standings.cards(self) -> List<Card> { @ranked.map(row => row.card) + @absent }
 
 // Two neighbors in the standings who have the same net points.
