@@ -1,8 +1,8 @@
 // The season, which is saved in the browser, and the part of it that's on the screen.
-import json
 import storage
 import extra/undo
 import widgets/toasts
+import ./rescue
 import ./rules/championship
 import ./rules/club { Fleet }
 import ./rules/corrections
@@ -21,37 +21,10 @@ live slot =
 pub live saved = @slot.value
 pub live is_example = @saved.club == example.sample.club
 
-// A save first copies any text that the slot can't read to "season.unread", or if that's taken to
-// "season.unread.2" and so on.
-var stored = read_stored()
-live other_tabs = storage.watch("season", on.outside_change: @stored = read_stored())
+// Whether the text that's stored isn't a season, so that `saved` is the example.
+pub live is_unreadable = @slot.is_unreadable
 
-pub live unreadable_now: Text? = if @slot.is_unreadable { @stored.get("season") } else { none }
-
-pub live unread =
-  Set.of(@stored.filter((key, _) => key != "season" or @slot.is_unreadable).values()).keys()
-
-fn read_stored() -> Map<Text, Text> {
-  var texts = Map<Text, Text>()
-  for key in Storage.keys(:unsent) {
-    if key == "season" or key.starts_with("season.unread") {
-      texts[key] = Storage.get(:unsent, key) else continue
-    }
-  }
-
-  texts
-}
-
-// This goes by what's stored now, since another tab may have saved a season in that text's place.
-pub fn discard_unread(text: Str) {
-  for key, found in read_stored() {
-    is_in_use = key == "season" and json.try_decode<Season>(found) is not none
-    if found == text and not is_in_use { _ = Storage.set(:unsent, key, none) }
-  }
-
-  @stored = read_stored()
-  @slot.read_again()
-}
+pub fn read_again() { @slot.read_again() }
 
 pub table Screen | title: Str {
   board          | "Race board"
@@ -155,7 +128,7 @@ fn restore(version: Version) -> Bool {
   }
 
   @changed_at = version.made_at
-  @stored = read_stored()
+  rescue.look_again()
   true
 }
 
