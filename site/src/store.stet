@@ -8,6 +8,7 @@ import ./rules/club { Fleet }
 import ./rules/corrections
 import ./rules/example
 import ./rules/promotion { Proposal }
+import ./rules/protests
 import ./rules/race { Change, SailorId }
 import ./rules/season { Season }
 import ./rules/standings
@@ -61,7 +62,7 @@ pub live race_at: Size = min(@chosen_race else @last_begun, @shown.races.size - 
 
 pub live tables = Fleet.all.map(fleet => standings.of(@shown, fleet))
 pub live proposals = @saved.proposals(@weekend_at)
-pub live protests = corrections.open_protests(@saved)
+pub live protests = protests.open_protests(@saved)
 pub live shifts = corrections.shifts(@saved)
 pub live rounds = championship.rounds_of(@saved)
 pub live overall = championship.table(@saved, @rounds)

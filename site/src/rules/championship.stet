@@ -1,7 +1,6 @@
 // The season's championship: one table for the whole club, on which the lowest net wins.
 import ./campaigns { Campaign, is_campaign, was_ranked }
 import ./club { DropInterval }
-import ./corrections { Protest }
 import ./points { Points }
 import ./race { SailorId }
 import ./rounds { Round }
@@ -249,7 +248,7 @@ pub fn ties(rows: [Row]) -> List<Tie> {
 }
 
 // Those who have first place in the table, in the order that they joined the club.
-fn leaders(season: Season, counted: [Round]) -> List<SailorId> {
+pub fn leaders(season: Season, counted: [Round]) -> List<SailorId> {
   spec rows = table(season, counted)
   claim every sailor: SailorId {
     result.has(sailor)
@@ -257,21 +256,4 @@ fn leaders(season: Season, counted: [Round]) -> List<SailorId> {
   }
 
   table(season, counted).filter(row => row.place == 1).map(row => row.sailor()).sorted()
-}
-
-// Who would lead if a protest were upheld, or none if that's who leads now. The caller passes the
-// season's rounds, so that each protest has only its own weekend to score again.
-pub fn lead_at_stake(season: Season, counted: [Round], protest: Protest) -> List<SailorId>? {
-  claim if counted == rounds_of(season)
-      and corrections.is_open(protest, season)
-      and season.weekends[protest.weekend].had_racing() {
-    then = leaders(season, rounds_of(corrections.upheld(season, protest)))
-    if then == leaders(season, counted) { result is none } else { result == then }
-  }
-
-  trial = corrections.upheld(season, protest)
-  after =
-    leaders(season, rounds.rescored(counted, trial.weekends, protest.weekend, season.sailors.size))
-  proof rounds.one_is_enough(season.weekends, trial.weekends, protest.weekend, season.sailors.size)
-  if after == leaders(season, counted) { none } else { after }
 }

@@ -1,5 +1,5 @@
 import random
-import ./chance { any_season }
+import ./chance { any_season, close_season }
 import ./club { Berths, Fleet, Settings }
 import ./fixtures { club_after, four_weekends, two_weekends }
 import ./model
@@ -72,22 +72,6 @@ fn check_against_the_model(season: Season) {
     expect common.mul_int(merit.net) == model.net_of(placing).mul_int(campaign.parts)
     for round, score in campaign.scores { expect score.is_dropped == placing.dropped.has(round) }
   }
-}
-
-// Three sailors who are so often on duty that they may end level, as a whole club hardly ever does.
-fn close_season(seed: Int) -> Season {
-  var rng = random.new(seed), orders = List<Text>(), sailors: List<Text> = ["A", "B", "C"]
-  for _ in 0..2 + rng.below(5) {
-    rng.shuffle(edit sailors)
-    var order = ""
-    for sailor in sailors {
-      order += if rng.chance(0.5) { "{sailor}*" } else { sailor }
-    }
-
-    orders.push(order)
-  }
-
-  club_after(orders.map(it => it[..]), exchange: 0)
 }
 
 test "any season has the model's table" (seed: Int, interval: DropInterval?) {
@@ -177,30 +161,4 @@ test "a change to the roster alters the scores of nobody whose fleet it leaves a
       }
     }
   }
-}
-
-fn models_leaders(season: Season) -> List<SailorId> {
-  model.championship(season.weekends, season.sailors.size, season.weekends_per_drop)
-    .filter(it => it.place == 1)
-    .map(it => SailorId(it.sailor))
-    .sorted()
-}
-
-test "a protest names the leaders that upholding it would give, just when they'd be different" {
-  var changes = 0, others = 0
-  for seed in 0..100 {
-    var season = if seed % 2 == 0 { any_season(seed) } else { close_season(seed) }
-    var rng = random.new(seed)
-    for _ in 0..20 { chance.correct(edit season, edit rng) }
-    for protest in corrections.open_protests(season) {
-      var heard = copy season
-      heard.record(protest.weekend, protest.race, protest.sailor, :mark(:disqualified))
-      told = lead_at_stake(season, rounds_of(season), protest)
-      expect (told is none) == (models_leaders(heard) == models_leaders(season))
-      expect told is none or told == models_leaders(heard)
-      if told is none { others += 1 } else { changes += 1 }
-    }
-  }
-
-  expect changes >= 10 and others >= 10
 }

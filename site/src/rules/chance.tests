@@ -2,7 +2,7 @@
 // fleet or keep someone away for weeks, so these are built the way that a club would sail them.
 import random { Rng }
 import ./club { Berths, Fleet, Settings }
-import ./fixtures { january, move_on }
+import ./fixtures { club_after, january, move_on }
 import ./race { Change, Mark, SailorId }
 import ./season { Sailor, Season }
 
@@ -118,6 +118,22 @@ pub fn any_season(seed: Int) -> Season {
   }
 
   season
+}
+
+// Three sailors who are so often on duty that they may end level, as a whole club hardly ever does.
+pub fn close_season(seed: Int) -> Season {
+  var rng = random.new(seed), orders = List<Text>(), sailors: List<Text> = ["A", "B", "C"]
+  for _ in 0..2 + rng.below(5) {
+    rng.shuffle(edit sailors)
+    var order = ""
+    for sailor in sailors {
+      order += if rng.chance(0.5) { "{sailor}*" } else { sailor }
+    }
+
+    orders.push(order)
+  }
+
+  club_after(orders.map(it => it[..]), exchange: 0)
 }
 
 // Changes one result on any weekend, or lodges a protest against it.

@@ -1,7 +1,7 @@
-// Works out whose fleet a correction would have changed, and what a protest would do if upheld.
+// Works out whose fleet a correction would have changed.
 import ./club { Fleet }
 import ./draws { is_due }
-import ./race { Mark, SailorId }
+import ./race { SailorId }
 import ./season { Season }
 import ./weekend { Weekend, had_ice, has_a_starter, is_on_a_sheet }
 
@@ -133,99 +133,4 @@ spec fn are_offers_kept(offered: [Shift], before: Weekend, after: Weekend) -> Bo
         after.size_of(shift.due) == after.settings.berths.of(shift.due)
       }
     }
-}
-
-// A protest against `sailor` that hasn't been heard.
-pub data Protest { weekend: Size, race: Size, sailor: SailorId, reason: Text }
-
-pub spec fn is_open(protest: Protest, season: Season) -> Bool {
-  protest.weekend < season.weekends.size
-    and protest.race < season.weekends[protest.weekend].races.size
-    and any line in season.weekends[protest.weekend].races[protest.race].lines {
-      line.sailor == protest.sailor and line.protest == protest.reason
-    }
-}
-
-pub fn open_protests(season: Season) -> List<Protest> {
-  // None is overlooked, and none is made up.
-  claim every protest: Protest { result.has(protest) == is_open(protest, season) }
-
-  var protests = List<Protest>()
-  for weekend, sailed in season.weekends {
-    for race, sheet in sailed.races {
-      invariant every it: Protest {
-        protests.has(it) == (is_open(it, season) and (it.weekend, it.race) < (weekend, race))
-      }
-
-      spec earlier = protests
-      for at, line in sheet.lines {
-        invariant every it: Protest {
-          protests.has(it)
-            == (earlier.has(it)
-              or (it.weekend == weekend and it.race == race and any done in sheet.lines[..at] {
-                done.sailor == it.sailor and done.protest == it.reason
-              }))
-        }
-
-        reason = line.protest else continue
-        protests.push(Protest { weekend, race, sailor: line.sailor, reason })
-      }
-    }
-  }
-
-  protests
-}
-
-// A sailor whose next fleet hangs on a protest.
-pub data Stake { sailor: SailorId, if_dismissed: Fleet, if_upheld: Fleet }
-
-pub fn stakes(season: Season, protest: Protest) -> List<Stake> {
-  spec before = season.proposals(protest.weekend)
-  spec after = upheld(season, protest).proposals(protest.weekend)
-
-  // Just those are listed whose proposed fleet would be different, with both fleets.
-  claim every now in before {
-    every then in after {
-      if now.sailor == then.sailor and now.to != then.to {
-        result.has(Stake { sailor: now.sailor, if_dismissed: now.to, if_upheld: then.to })
-      }
-    }
-  }
-
-  claim every stake in result {
-    stake.if_dismissed != stake.if_upheld
-      and (any now in before { now.sailor == stake.sailor and now.to == stake.if_dismissed })
-      and (any then in after { then.sailor == stake.sailor and then.to == stake.if_upheld })
-  }
-
-  standing = season.proposals(protest.weekend)
-  changed = upheld(season, protest).proposals(protest.weekend)
-  List
-    .filled_by(standing.size, at => Stake {
-      sailor: standing[at].sailor,
-      if_dismissed: standing[at].to,
-      if_upheld: changed[at].to,
-    })
-    .filter(stake => stake.if_dismissed != stake.if_upheld)
-}
-
-// The season as it would be if the protest were upheld.
-pub fn upheld(season: Season, protest: Protest) -> Season {
-  claim result.weekends.size == season.weekends.size
-  claim result.sailors == season.sailors
-  claim every at, other in season.weekends {
-    at == protest.weekend or identical(result.weekends[at], other)
-  }
-
-  claim if is_open(protest, season) {
-    result.weekends[protest.weekend].races[protest.race].line_of(protest.sailor)?.mark
-      == Mark.disqualified
-  }
-
-  var trial = copy season
-  trial.record(protest.weekend, protest.race, protest.sailor, :uphold) catch _ {
-    panic("a sailor who has a line is entered")
-  }
-
-  trial
 }

@@ -172,19 +172,6 @@ test "finding that an absentee did sail reaches two weekends on" {
   expect shifts_on(season, 2).map(it => (it.sailor, it.due)) == [(id('A'), Fleet.gold)]
 }
 
-test "an open protest says whose fleet hangs on it" {
-  var season = second_weekend()
-  season.record(0, 0, id('G'), :protest("Tacked too close"))
-  season.record(0, 0, id('I'), :protest("Missed a mark"))
-  [first, second] = open_protests(season) else panic("there are two")
-  expect stakes(season, first) == [
-    Stake { sailor: id('G'), if_dismissed: :silver, if_upheld: :bronze },
-    Stake { sailor: id('H'), if_dismissed: :bronze, if_upheld: :silver },
-  ]
-
-  expect stakes(season, second) == []
-}
-
 type Anyone = Int where 0 <= it <= 8
 
 type Step =
@@ -309,34 +296,9 @@ fn check_redraw(edit season: Season, edit draws: Draws) {
   expect shifts(season).all(it => it.remedy != :can_move)
 }
 
-// Checks that each protest is listed, and that upholding it moves just those who were named.
-fn check_protests(season: Season) -> List<Stake> {
-  protests = open_protests(season)
-  lines = season.weekends.flat_map(it => it.races).flat_map(it => it.lines)
-  expect protests.size == lines.count(line => line.protest is not none)
-  var all = List<Stake>()
-  for protest in protests {
-    var upheld = copy season, dismissed = copy season
-    upheld.record(protest.weekend, protest.race, protest.sailor, :mark(:disqualified))
-    dismissed.record(protest.weekend, protest.race, protest.sailor, :dismiss)
-    expect open_protests(dismissed) == protests.filter(it => it != protest)
-    after = model.next_fleets(upheld.weekends[..protest.weekend + 1])
-    var expected = List<Stake>()
-    for sailor, fleet in model.next_fleets(dismissed.weekends[..protest.weekend + 1]) {
-      if after[sailor] != fleet {
-        expected.push(Stake { sailor, if_dismissed: fleet, if_upheld: after[sailor] })
-      }
-    }
-
-    expect stakes(season, protest) == expected
-    all += expected
-  }
-
-  all
-}
-
-// Plays a season in which the scorer keeps going back to old results. It returns what they saw.
-fn play(seed: Int) -> (List<Shift>, List<Stake>) {
+// Plays a season in which the scorer keeps going back to old results. It returns that season, with
+// all that was listed on the way.
+pub fn play(seed: Int) -> (Season, List<Shift>) {
   var rng = random.new(seed)
   var season = chance.new_club(edit rng), draws = Draws(), seen = List<Shift>()
   for _ in 0..1 + rng.below(4) {
@@ -355,23 +317,14 @@ fn play(seed: Int) -> (List<Shift>, List<Stake>) {
     }
   }
 
-  (seen, check_protests(season))
+  (season, seen)
 }
 
-test "corrections and protests name just the sailors whose fleet they change" (seed: Int) {
-  _ = play(seed)
-}
+test "corrections name just the sailors whose fleet they change" (seed: Int) { _ = play(seed) }
 
-test "the made-up corrections reach every remedy, and protests that matter" {
-  var seen = List<Shift>(), at_stake = List<Stake>()
-  for seed in 0..100 {
-    (more_shifts, more_stakes) = play(seed)
-    seen += more_shifts
-    at_stake += more_stakes
-  }
-
+test "the made-up corrections reach every remedy" {
+  seen = List.filled_by(100, seed => play(seed).1).flatten()
   for remedy in Remedy.all { expect seen.count(it => it.remedy == remedy) >= 5 }
-  expect at_stake.size >= 5
 }
 
 // What's listed, whatever the order of seeding.

@@ -3,8 +3,7 @@ import icons
 import locale
 import unicode
 import widgets/dialog
-import ../rules/championship
-import ../rules/corrections { Protest }
+import ../rules/protests { Protest }
 import ../rules/race { Change, SailorId }
 import ../store
 import ./parts { AskFirst, FleetName, Note }
@@ -18,8 +17,8 @@ pub view OpenProtests() {
 
 view Hearing(protest: Protest) {
   live name = store.saved.name_of(protest.sailor)
-  live stakes = corrections.stakes(store.saved, protest)
-  live new_lead = championship.lead_at_stake(store.saved, store.rounds, protest)
+  live stakes = protests.stakes(store.saved, protest)
+  live new_lead = protests.lead_at_stake(store.saved, store.rounds, protest)
 
   // This turns the board to the protest's race, so that the scorer sees what was changed.
   fn settle(decision: Change) {
