@@ -5,6 +5,8 @@ import ./berths { Request }
 import ./club { Berths, Fleet, Settings }
 import ./race { Change, Race, SailorId, is_marked_as_asked, is_placed_as_asked }
 
+part weekend_upgrade
+
 pub const max_races = 12
 
 // `drawn` is the fleet that the weekend before gave this sailor, unless they joined since. It's
@@ -200,33 +202,6 @@ pub fn Weekend.scoring_size(self, fleet: Fleet) -> Int {
   @lineups[Int(fleet)].size + @entries.count(
     it => it.fleet == fleet and @is_late(it.sailor, fleet) and @has_result(it.sailor)
   )
-}
-
-// Gives a weekend from the first version of a saved season the rules that it was scored under. A
-// missed race went by whoever was in the fleet, and a thin turnout spared nobody.
-pub fn Weekend.keep_first_rules(edit self) {
-  claim every fleet: Fleet { counted_in(self, fleet) == @size_of(fleet) }
-  claim @settings == Settings { ..old @settings, spares_thin_turnout: false }
-
-  @settings.spares_thin_turnout = false
-  @lineups = [@lineup_now(:gold), @lineup_now(:silver), @lineup_now(:bronze)]
-
-  // With all of its members in its lineup, no fleet has a later arrival.
-  prove every fleet: Fleet { counted_in(self, fleet) == @size_of(fleet) } by {
-    counts_its_members(self, fleet)
-  }
-}
-
-proof fn counts_its_members(weekend: Weekend, fleet: Fleet) {
-  spec lineup = weekend.lineups[Int(fleet)]
-
-  require if has_a_starter(weekend, fleet) { lineup == weekend.members(fleet) }
-
-  claim counted_in(weekend, fleet) == weekend.size_of(fleet)
-
-  prove every entry in weekend.entries {
-    if has_a_starter(weekend, fleet) and entry.fleet == fleet { lineup.has(entry.sailor) }
-  }
 }
 
 fn Weekend.lineup_now(self, fleet: Fleet) -> List<SailorId> {
