@@ -2,7 +2,7 @@
 // for the claims, and call none of the code that they judge.
 import ./club { DropInterval }
 import ./race { SailorId }
-import ./rounds { Outing, Round, charge }
+import ./rounds { Outing, Round, spec_cost }
 import ./series
 
 // How a weekend went for a sailor, and whether they get an average for it.
@@ -14,15 +14,15 @@ pub type Score = series.Score<Outcome>
 // sailor's point has `parts`, one for each of their ranked weekends.
 pub data Campaign { sailor: SailorId, parts: Int, scores: List<Score> } where parts >= 1
 
-pub spec fn ranked_charges(counted: [Round], sailor: SailorId) -> [Int] {
+pub spec fn spec_ranked_costs(counted: [Round], sailor: SailorId) -> [Int] {
   counted
     .filter(round => round.outing_of(sailor) is :ranked(_, _))
-    .map(round => charge(round.outing_of(sailor), round.berths))
+    .map(round => spec_cost(round.outing_of(sailor), round.berths))
 }
 
 // The whole points of each ranked weekend, which are what an average is taken over.
 pub fn ranked_costs(counted: [Round], sailor: SailorId) -> List<Int> {
-  claim result == ranked_charges(counted, sailor)
+  claim result == spec_ranked_costs(counted, sailor)
 
   var costs = List<Int>()
   for round in counted {
@@ -36,7 +36,7 @@ pub fn ranked_costs(counted: [Round], sailor: SailorId) -> List<Int> {
 // Whether a sailor has the right score for each round. An average is the sum of the ranked weekends
 // over their number, so in that many parts it's just the sum.
 pub spec fn are_scores_right(scores: [Score], counted: [Round], sailor: SailorId) -> Bool {
-  ranked = ranked_charges(counted, sailor)
+  ranked = spec_ranked_costs(counted, sailor)
   scores.size == counted.size and every at, score in scores {
     earlier = counted[..at].count(it => it.outing_of(sailor) is :on_duty(_) | :no_racing(_))
     Outcome { outing, is_average } = score.outcome
@@ -45,12 +45,16 @@ pub spec fn are_scores_right(scores: [Score], counted: [Round], sailor: SailorId
       and outing == counted[at].outing_of(sailor)
       and is_average == (outing is :on_duty(_) | :no_racing(_) and earlier < ranked.size)
       and score.points
-        == if is_average { ranked.sum() } else { charge(outing, counted[at].berths) * ranked.size }
+        == if is_average {
+          ranked.sum()
+        } else {
+          spec_cost(outing, counted[at].berths) * ranked.size
+        }
   }
 }
 
 fn scores_of(counted: [Round], sailor: SailorId, ranked: [Int]) -> List<Score> {
-  proved require ranked == ranked_charges(counted, sailor)
+  proved require ranked == spec_ranked_costs(counted, sailor)
   claim are_scores_right(result, counted, sailor)
   claim every score in result { not score.is_dropped }
 
@@ -73,7 +77,7 @@ fn scores_of(counted: [Round], sailor: SailorId, ranked: [Int]) -> List<Score> {
 
 pub spec fn is_campaign(campaign: Campaign, counted: [Round], interval: DropInterval?) -> Bool {
   opaque
-  campaign.parts == ranked_charges(counted, campaign.sailor).size
+  campaign.parts == spec_ranked_costs(counted, campaign.sailor).size
     and are_scores_right(campaign.scores, counted, campaign.sailor)
     and series.are_drops_right(campaign.scores, interval)
 }

@@ -17,7 +17,7 @@ pub fn Row.sailor(self) -> SailorId { @contender.campaign.sailor }
 spec fn times(scores: [Points], factor: Int) -> [Int] { scores.map(score => score * factor) }
 
 // Two fractions are compared by multiplying each by the other's parts, so nothing is rounded.
-spec fn is_ahead(a: Contender, b: Contender) -> Bool {
+spec fn spec_is_ahead(a: Contender, b: Contender) -> Bool {
   opaque
   (mine, theirs, m, n) = (a.merit, b.merit, b.campaign.parts, a.campaign.parts)
   if mine.net * m != theirs.net * n { return mine.net * m < theirs.net * n }
@@ -42,8 +42,8 @@ pub fn Contender.merit_beside(self, other: Contender) -> Merit {
   }
 }
 
-fn beats(a: Contender, b: Contender) -> Bool {
-  claim result == is_ahead(a, b)
+fn is_ahead(a: Contender, b: Contender) -> Bool {
+  claim result == spec_is_ahead(a, b)
 
   (my_net, their_net) = (a.merit.net * b.campaign.parts, b.merit.net * a.campaign.parts)
   if my_net != their_net { return my_net < their_net }
@@ -55,14 +55,14 @@ fn beats(a: Contender, b: Contender) -> Bool {
 // places are skipped. Nobody is listed below, or level with, someone that they're ahead of.
 spec fn is_in_order(rows: [Row]) -> Bool {
   (every row in rows {
-    row.place == 1 + rows.count(other => is_ahead(other.contender, row.contender))
+    row.place == 1 + rows.count(other => spec_is_ahead(other.contender, row.contender))
   })
     and (every later in 0..rows.size {
       every earlier in 0..later { rows[earlier].place <= rows[later].place }
     })
     and every a in rows {
       every b in rows {
-        if is_ahead(a.contender, b.contender) { a.place < b.place }
+        if spec_is_ahead(a.contender, b.contender) { a.place < b.place }
       }
     }
 }
@@ -97,14 +97,14 @@ proof fn ahead_by_key(a: Contender, b: Contender, third: Int) {
 
   require third >= 1
 
-  claim is_ahead(a, b) == (key_of(a.merit, n * third) < key_of(b.merit, m * third))
+  claim spec_is_ahead(a, b) == (key_of(a.merit, n * third) < key_of(b.merit, m * third))
 
   in_shared_parts(a.merit.best_first, b.merit.best_first, m, n, third)
   in_shared_parts(a.merit.latest_first, b.merit.latest_first, m, n, third)
 }
 
 proof fn ahead_is_transitive(a: Contender, b: Contender, c: Contender) {
-  claim if is_ahead(a, b) and is_ahead(b, c) { is_ahead(a, c) }
+  claim if spec_is_ahead(a, b) and spec_is_ahead(b, c) { spec_is_ahead(a, c) }
 
   ahead_by_key(a, b, c.campaign.parts)
   ahead_by_key(b, c, a.campaign.parts)
@@ -113,8 +113,9 @@ proof fn ahead_is_transitive(a: Contender, b: Contender, c: Contender) {
 
 // Whoever is ahead of `a` is ahead of `b` too, and so is `a`.
 proof fn has_fewer_ahead(all: [Contender], a: Contender, b: Contender) {
-  require is_ahead(a, b)
-  claim all.count(it => is_ahead(it, a)) + Int(all.has(a)) <= all.count(it => is_ahead(it, b))
+  require spec_is_ahead(a, b)
+  claim all.count(it => spec_is_ahead(it, a)) + Int(all.has(a))
+    <= all.count(it => spec_is_ahead(it, b))
 
   if all.size > 0 {
     ahead_is_transitive(all[0], a, b)
@@ -124,10 +125,10 @@ proof fn has_fewer_ahead(all: [Contender], a: Contender, b: Contender) {
 
 proof fn has_as_many_ahead(rows: [Row], all: [Contender], a: Contender) {
   require is_permutation(rows.map(row => row.contender), all)
-  claim rows.count(it => is_ahead(it.contender, a)) == all.count(it => is_ahead(it, a))
+  claim rows.count(it => spec_is_ahead(it.contender, a)) == all.count(it => spec_is_ahead(it, a))
 
-  prove rows.map(row => row.contender).count(it => is_ahead(it, a))
-    == all.count(it => is_ahead(it, a))
+  prove rows.map(row => row.contender).count(it => spec_is_ahead(it, a))
+    == all.count(it => spec_is_ahead(it, a))
 }
 
 // Sailors who are level share a place, and stay in the order that they were given in.
@@ -137,8 +138,8 @@ fn rank(contenders: [Contender]) -> List<Row> {
 
   prove every a in contenders {
     every b in contenders {
-      if is_ahead(a, b) {
-        contenders.count(it => is_ahead(it, a)) < contenders.count(it => is_ahead(it, b))
+      if spec_is_ahead(a, b) {
+        contenders.count(it => spec_is_ahead(it, a)) < contenders.count(it => spec_is_ahead(it, b))
       }
     }
   } by {
@@ -146,19 +147,19 @@ fn rank(contenders: [Contender]) -> List<Row> {
   }
 
   var rows = contenders.map(contender => Row {
-    place: 1 + contenders.count(other => beats(other, contender)),
+    place: 1 + contenders.count(other => is_ahead(other, contender)),
     contender,
   })
 
   rows.sort_by(row => row.place)
   prove every row in rows {
     contenders.has(row.contender)
-      and row.place == 1 + contenders.count(it => is_ahead(it, row.contender))
+      and row.place == 1 + contenders.count(it => spec_is_ahead(it, row.contender))
   }
 
   prove every row in rows {
-    rows.count(it => is_ahead(it.contender, row.contender))
-      == contenders.count(it => is_ahead(it, row.contender))
+    rows.count(it => spec_is_ahead(it.contender, row.contender))
+      == contenders.count(it => spec_is_ahead(it, row.contender))
   } by {
     has_as_many_ahead(rows, contenders, row.contender)
   }

@@ -3,7 +3,7 @@ import ./club { Fleet }
 import ./draws { is_due }
 import ./race { SailorId }
 import ./season { Season }
-import ./weekend { Weekend, had_ice, has_a_starter, is_on_a_sheet }
+import ./weekend { Weekend, spec_had_racing, spec_has_raced, spec_has_result }
 
 // Whether a sailor can still be put in the fleet that they're due, or else why not.
 pub type Remedy = can_move | has_raced | weekend_is_over | fleet_has_raced | fleet_is_full
@@ -17,7 +17,7 @@ pub fn shifts_on(season: Season, weekend: Size) -> List<Shift> {
   spec entries = season.weekends[weekend].entries
 
   // A weekend with no racing passes its corrections on, unless it's the latest.
-  spec is_listed = weekend == season.weekends.size - 1 or had_ice(season.weekends[weekend])
+  spec is_listed = weekend == season.weekends.size - 1 or spec_had_racing(season.weekends[weekend])
   claim if not is_listed { result.is_empty() }
 
   // On any other, everyone who is due in another fleet is listed, once, and nobody else.
@@ -90,12 +90,12 @@ fn remedy_for(season: Season, weekend: Size, sailor: SailorId, due: Fleet) -> Re
   require weekend < season.weekends.size
   spec sailed = season.weekends[weekend]
   spec is_latest = weekend == season.weekends.size - 1
-  claim (result == :has_raced) == is_on_a_sheet(sailed, sailor)
+  claim (result == :has_raced) == spec_has_result(sailed, sailor)
   claim if result == :weekend_is_over { not is_latest }
-  claim if result == :fleet_has_raced { is_latest and has_a_starter(sailed, due) }
+  claim if result == :fleet_has_raced { is_latest and spec_has_raced(sailed, due) }
   claim if result is :can_move | :fleet_is_full {
     is_latest
-      and not has_a_starter(sailed, due)
+      and not spec_has_raced(sailed, due)
       and (result == :can_move) == (redrawn(season).latest().fleet_of(sailor) == due)
   }
 

@@ -5,7 +5,7 @@
 import ./club { Fleet }
 import ./promotion { Proposal }
 import ./race { SailorId }
-import ./weekend { Due, Entry, Weekend, had_ice }
+import ./weekend { Due, Entry, Weekend, spec_had_racing }
 
 // The rule: an entry is due the fleet that it's in, unless another is due instead of its draw.
 pub spec fn is_due(weekends: [Weekend], weekend: Size, entry: Entry, fleet: Fleet) -> Bool {
@@ -44,8 +44,8 @@ spec fn spec_due_instead(run: [Weekend], sailor: SailorId, proposed: Fleet?) -> 
 // racing, or else the first.
 pub fn source_of(weekends: [Weekend], weekend: Size) -> Size {
   proved require 0 < weekend < weekends.size
-  claim result < weekend and (result == 0 or had_ice(weekends[result]))
-  claim every between in result + 1..weekend { not had_ice(weekends[between]) }
+  claim result < weekend and (result == 0 or spec_had_racing(weekends[result]))
+  claim every between in result + 1..weekend { not spec_had_racing(weekends[between]) }
 
   weekends[..weekend].find_last_where(it => it.had_racing()) else 0
 }

@@ -1,10 +1,12 @@
 // Proposes the fleets for the next weekend.
-import ./absence { absences }
+import ./absence { spec_missed_in_a_row }
 import ./berths { Request, crossings }
 import ./club { Berths, Fleet, Settings }
 import ./race { SailorId }
 import ./standings { Standings, has_row }
-import ./weekend { Weekend, came_late, counted_in, has_a_finish, has_a_starter, is_on_a_sheet }
+import ./weekend {
+  Weekend, spec_is_late, spec_scoring_size, spec_has_finished, spec_has_raced, spec_has_result,
+}
 
 // How a sailor's weekend went, as far as their fleet is concerned.
 pub type Reason =
@@ -57,7 +59,9 @@ pub fn Proposal.is_held(self) -> Bool { @to != @aim() }
 spec fn is_overdue(weekends: [Weekend], sailor: SailorId, fleet: Fleet) -> Bool {
   last = weekends.last() else return false
   grace = last.settings.grace else return false
-  fleet != :bronze and has_a_starter(last, fleet) and absences(weekends, sailor, fleet) > grace
+  fleet != :bronze
+    and spec_has_raced(last, fleet)
+    and spec_missed_in_a_row(weekends, sailor, fleet) > grace
 }
 
 // Whether this is the reason for a sailor who started no race on the last of `weekends`.
@@ -68,14 +72,14 @@ spec fn is_absentees_reason(
   fleet: Fleet,
 ) -> Bool {
   last = weekends.last() else return false
-  if not has_a_starter(last, fleet) { return reason is :no_racing }
-  if is_on_a_sheet(last, sailor) { return reason is :on_duty }
-  if came_late(last, sailor, fleet) { return reason is :joined_late }
+  if not spec_has_raced(last, fleet) { return reason is :no_racing }
+  if spec_has_result(last, sailor) { return reason is :on_duty }
+  if spec_is_late(last, sailor, fleet) { return reason is :joined_late }
   match reason {
-    :away(missed) =>
-      missed == absences(weekends, sailor, fleet) and not is_overdue(weekends, sailor, fleet)
-    :away_too_long(missed) =>
-      missed == absences(weekends, sailor, fleet) and is_overdue(weekends, sailor, fleet)
+    :away(missed) => missed == spec_missed_in_a_row(weekends, sailor, fleet)
+      and not is_overdue(weekends, sailor, fleet)
+    :away_too_long(missed) => missed == spec_missed_in_a_row(weekends, sailor, fleet)
+      and is_overdue(weekends, sailor, fleet)
     else => false
   }
 }
@@ -97,8 +101,8 @@ spec fn is_judged_right(proposal: Proposal, weekends: [Weekend], table: Standing
     fleet != :bronze and not is_top_half and ranked - place + overdue < last.settings.exchange
   is_thin = last.settings.spares_thin_turnout and ranked * 2 < table.scoring_size
   table.ranked[proposal.position].card.sailor == proposal.sailor and match proposal.reason {
-    :top(said) => said == place and goes_up and has_a_finish(last, proposal.sailor)
-    :no_finish(said) => said == place and goes_up and not has_a_finish(last, proposal.sailor)
+    :top(said) => said == place and goes_up and spec_has_finished(last, proposal.sailor)
+    :no_finish(said) => said == place and goes_up and not spec_has_finished(last, proposal.sailor)
     :bottom(said) => said == place and goes_down and not is_thin
     :spared(said, started, size) =>
       said == place and goes_down and is_thin and started == ranked and size == table.scoring_size
@@ -181,7 +185,7 @@ fn judge(weekends: [Weekend], table: Standings, sailor: SailorId) -> Proposal {
   proved require has_row(table, sailor)
   claim result.sailor == sailor and result.from == table.fleet
   claim is_judged_right(result, weekends, table) and result.position < table.size()
-  claim if result.reason is :top(_) { has_a_finish(weekends[weekends.size - 1], sailor) }
+  claim if result.reason is :top(_) { spec_has_finished(weekends[weekends.size - 1], sailor) }
 
   position = table.row_of(sailor) else panic("every member has a row")
   reason = if position < table.ranked.size {
@@ -311,14 +315,14 @@ pub fn propose(weekends: [Weekend]) -> List<Proposal> {
 
   // Nobody goes up without a finish, and so nobody by staying home.
   claim every proposal in result {
-    if Int(proposal.to) < Int(proposal.from) { has_a_finish(last, proposal.sailor) }
+    if Int(proposal.to) < Int(proposal.from) { spec_has_finished(last, proposal.sailor) }
   }
 
   // Where the club says so, turning out never costs a sailor their fleet when most stayed home.
   claim every proposal in result {
     table = standings.of(last, proposal.from)
     if last.settings.spares_thin_turnout
-        and table.ranked.size * 2 < counted_in(last, proposal.from)
+        and table.ranked.size * 2 < spec_scoring_size(last, proposal.from)
         and proposal.position < table.ranked.size {
       Int(proposal.to) <= Int(proposal.from)
     }

@@ -2,7 +2,7 @@
 import ./club { Berths, Fleet }
 import ./race { SailorId }
 import ./standings { Standings }
-import ./weekend { Weekend, had_ice, has_a_starter, is_on_a_sheet }
+import ./weekend { Weekend, spec_had_racing, spec_has_raced, spec_has_result }
 
 pub type Outing =
   | ranked(fleet: Fleet, place: Int)
@@ -30,8 +30,8 @@ pub spec fn is_outing(outing: Outing, weekend: Weekend, sailor: SailorId) -> Boo
     return outing is :ranked(said, place) and said == fleet and place == row + 1
   }
 
-  if is_on_a_sheet(weekend, sailor) { return outing == :on_duty(fleet) }
-  if has_a_starter(weekend, fleet) {
+  if spec_has_result(weekend, sailor) { return outing == :on_duty(fleet) }
+  if spec_has_raced(weekend, fleet) {
     outing == :no_result(fleet)
   } else {
     outing == :no_racing(fleet)
@@ -61,7 +61,9 @@ pub fn round_of(weekend: Weekend, at: Size, sailors: Size) -> Round {
   // A ranked sailor scores better than everyone who is below them, in a lower fleet or missing.
   claim every mine in result.outings {
     every theirs in result.outings {
-      if is_above(mine, theirs) { charge(mine, result.berths) < charge(theirs, result.berths) }
+      if is_above(mine, theirs) {
+        spec_cost(mine, result.berths) < spec_cost(theirs, result.berths)
+      }
     }
   }
 
@@ -73,7 +75,7 @@ pub fn round_of(weekend: Weekend, at: Size, sailors: Size) -> Round {
 pub fn of(weekends: [Weekend], sailors: Size) -> List<Round> {
   // A weekend counts once any fleet has raced.
   claim result.map(round => Int(round.weekend))
-    == range_list(0, weekends.size).filter(at => had_ice(weekends[at]))
+    == range_list(0, weekends.size).filter(at => spec_had_racing(weekends[at]))
   claim every round in result {
     round.weekend < weekends.size
       and round == round_of(weekends[round.weekend], round.weekend, sailors)
@@ -114,9 +116,9 @@ pub proof fn one_is_enough(before: [Weekend], after: [Weekend], at: Size, sailor
 
 proof fn same_weekends_count(before: [Weekend], after: [Weekend], count: Int) {
   require 0 <= count <= before.size and before.size == after.size
-  require every at in 0..count { had_ice(before[at]) == had_ice(after[at]) }
-  claim range_list(0, count).filter(at => had_ice(before[at]))
-    == range_list(0, count).filter(at => had_ice(after[at]))
+  require every at in 0..count { spec_had_racing(before[at]) == spec_had_racing(after[at]) }
+  claim range_list(0, count).filter(at => spec_had_racing(before[at]))
+    == range_list(0, count).filter(at => spec_had_racing(after[at]))
 
   if count > 0 { same_weekends_count(before, after, count - 1) }
 }
@@ -124,7 +126,7 @@ proof fn same_weekends_count(before: [Weekend], after: [Weekend], count: Int) {
 pub spec fn differ_only_at(before: [Weekend], after: [Weekend], at: Size) -> Bool {
   at < before.size
     and before.size == after.size
-    and had_ice(before[at]) == had_ice(after[at])
+    and spec_had_racing(before[at]) == spec_had_racing(after[at])
     and every other, weekend in before { other == at or identical(after[other], weekend) }
 }
 
@@ -136,7 +138,7 @@ pub fn berths_above(fleet: Fleet, berths: Berths) -> Int {
   }
 }
 
-pub spec fn charge(outing: Outing, berths: Berths) -> Int {
+pub spec fn spec_cost(outing: Outing, berths: Berths) -> Int {
   match outing {
     :ranked(:gold, place) => place
     :ranked(:silver, place) => place + berths.gold
@@ -147,7 +149,7 @@ pub spec fn charge(outing: Outing, berths: Berths) -> Int {
 
 // The whole points for an outing, unless it's given an average.
 pub fn cost(outing: Outing, berths: Berths) -> Int {
-  claim result == charge(outing, berths)
+  claim result == spec_cost(outing, berths)
 
   match outing {
     :ranked(fleet, place) => place + berths_above(fleet, berths)

@@ -55,9 +55,9 @@ pub fn outcome_in(lines: [Line], sailor: SailorId) -> Outcome {
   }
 }
 
-pub spec fn is_start(outcome: Outcome) -> Bool { outcome is not :excused | :missed }
+pub spec fn spec_has_started(outcome: Outcome) -> Bool { outcome is not :excused | :missed }
 
-spec fn charge(outcome: Outcome, fleet_size: Int) -> Int {
+spec fn spec_cost(outcome: Outcome, fleet_size: Int) -> Int {
   match outcome {
     :placed(place) => place
     :retired(starters) => starters + 1
@@ -68,12 +68,13 @@ spec fn charge(outcome: Outcome, fleet_size: Int) -> Int {
 
 // Whether each score has the points for its outcome, with duty at the exact average of the starts.
 pub spec fn are_points_right(scores: [Score], fleet_size: Int) -> Bool {
-  starts = scores.map(score => score.outcome).filter(is_start).map(it => charge(it, fleet_size))
+  starts =
+    scores.map(score => score.outcome).filter(spec_has_started).map(it => spec_cost(it, fleet_size))
   every score in scores {
     if score.outcome is :excused and starts.size > 0 {
       score.points * starts.size == starts.sum() * points.one
     } else {
-      score.points == charge(score.outcome, fleet_size) * points.one
+      score.points == spec_cost(score.outcome, fleet_size) * points.one
     }
   }
 }
@@ -81,7 +82,7 @@ pub spec fn are_points_right(scores: [Score], fleet_size: Int) -> Bool {
 // The whole points for an outcome. Duty costs as much as a missed race if there's nothing to
 // average.
 pub fn cost(outcome: Outcome, fleet_size: Int) -> Int {
-  claim result == charge(outcome, fleet_size)
+  claim result == spec_cost(outcome, fleet_size)
 
   match outcome {
     :placed(place) => place
@@ -108,7 +109,7 @@ pub type Score = series.Score<Outcome>
 
 // The whole points of each race that a sailor started, which are what duty is averaged over.
 pub fn started_costs(outcomes: [Outcome], fleet_size: Int) -> List<Int> {
-  claim result == outcomes.filter(is_start).map(it => charge(it, fleet_size))
+  claim result == outcomes.filter(spec_has_started).map(it => spec_cost(it, fleet_size))
 
   outcomes.filter(outcome => outcome.has_started()).map(outcome => cost(outcome, fleet_size))
 }

@@ -2,9 +2,9 @@
 import ./club { Fleet }
 import ./points { Points }
 import ./race { SailorId }
-import ./scoring { Heat, Score, are_drops_right, are_points_right, is_outcome, is_start }
+import ./scoring { Heat, Score, are_drops_right, are_points_right, is_outcome, spec_has_started }
 import ./series { Decider, Merit, is_merit_of }
-import ./weekend { Weekend, counted_in }
+import ./weekend { Weekend, spec_scoring_size }
 
 // One sailor's scores. `seed` is their position in the fleet as the weekend began.
 pub data Card { sailor: SailorId, seed: Size, scores: List<Score> }
@@ -39,7 +39,10 @@ pub fn rank(cards: [Card]) -> List<Ranked> {
     row.merit == series.merit_of(row.card.scores) and is_merit_of(row.merit, row.card.scores)
   }
 
-  claim every row in result { row.card.scores.any(score => is_start(score.outcome)) }
+  claim every row in result {
+    row.card.scores.any(score => spec_has_started(score.outcome))
+  }
+
   claim every later in 0..result.size {
     every earlier in 0..later { is_no_worse(result[earlier], result[later]) }
   }
@@ -120,7 +123,7 @@ pub spec fn is_scored_right(card: Card, weekend: Weekend, fleet: Fleet) -> Bool 
           card.sailor,
         )
     })
-    and are_points_right(card.scores, counted_in(weekend, fleet))
+    and are_points_right(card.scores, spec_scoring_size(weekend, fleet))
     and are_drops_right(card.scores, weekend.settings)
 }
 
@@ -152,7 +155,7 @@ fn card_of(
   sailor: SailorId,
   seed: Size,
 ) -> Card {
-  proved require scoring_size == counted_in(weekend, fleet)
+  proved require scoring_size == spec_scoring_size(weekend, fleet)
   proved require heats == heats_of(weekend, fleet)
   claim result.sailor == sailor and result.seed == seed
   claim is_scored_right(result, weekend, fleet)
@@ -183,12 +186,18 @@ pub fn of(weekend: Weekend, fleet: Fleet) -> Standings {
   claim every card in all_cards { seeded.get(card.seed) == card.sailor }
   claim every card in all_cards { is_scored_right(card, weekend, fleet) }
   claim result.fleet == fleet
-    and result.scoring_size == counted_in(weekend, fleet)
+    and result.scoring_size == spec_scoring_size(weekend, fleet)
     and result.races.map(race => Int(race)) == races_sailed(weekend, fleet)
 
   // Just those who started a race are ranked, by those scores, from the winner down.
-  claim every row in result.ranked { row.card.scores.any(score => is_start(score.outcome)) }
-  claim every card in result.absent { not card.scores.any(score => is_start(score.outcome)) }
+  claim every row in result.ranked {
+    row.card.scores.any(score => spec_has_started(score.outcome))
+  }
+
+  claim every card in result.absent {
+    not card.scores.any(score => spec_has_started(score.outcome))
+  }
+
   claim every row in result.ranked { is_merit_of(row.merit, row.card.scores) }
   claim every later in 0..result.ranked.size {
     every earlier in 0..later { is_no_worse(result.ranked[earlier], result.ranked[later]) }

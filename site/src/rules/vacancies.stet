@@ -4,13 +4,15 @@ import ./draws
 import ./race { SailorId }
 import ./season { Season }
 import ./standings
-import ./weekend { Entry, Weekend, had_ice, has_a_finish, has_a_starter, is_on_a_sheet }
+import ./weekend {
+  Entry, Weekend, spec_had_racing, spec_has_finished, spec_has_raced, spec_has_result,
+}
 
 // Whether a sailor who was ranked in `below` on `raced` may go up from it on `latest`.
 spec fn is_free_to_go(sailor: SailorId, below: Fleet, raced: Weekend, latest: Weekend) -> Bool {
   latest.entries.has(Entry { sailor, fleet: below, drawn: below })
-    and has_a_finish(raced, sailor)
-    and not is_on_a_sheet(latest, sailor)
+    and spec_has_finished(raced, sailor)
+    and not spec_has_result(latest, sailor)
 }
 
 // Whether `offered` was ranked, and at least as high as everyone who is free to go.
@@ -24,7 +26,8 @@ spec fn heads_the_line(offered: SailorId?, below: Fleet, raced: Weekend, latest:
 }
 
 spec fn is_last_with_ice(weekends: [Weekend], at: Int, before: Int) -> Bool {
-  had_ice(weekends[at]) and every later in at + 1..before { not had_ice(weekends[later]) }
+  spec_had_racing(weekends[at])
+    and every later in at + 1..before { not spec_had_racing(weekends[later]) }
 }
 
 // The sailor whom `fleet` offers its spare berth to on the latest weekend.
@@ -34,8 +37,8 @@ pub fn next_in_line(season: Season, fleet: Fleet) -> SailorId? {
   spec lower = if fleet == :gold { Fleet.silver } else { Fleet.bronze }
   spec is_open = fleet != :bronze
     and now.entries.count(entry => entry.fleet == fleet) < now.settings.berths.of(fleet)
-    and not has_a_starter(now, fleet)
-    and not has_a_starter(now, lower)
+    and not spec_has_raced(now, fleet)
+    and not spec_has_raced(now, lower)
 
   // There's an offer just when the fleet is open and has a line, and it goes to the head of that.
   claim if result is some(sailor) {
@@ -53,7 +56,7 @@ pub fn next_in_line(season: Season, fleet: Fleet) -> SailorId? {
 
   // Nobody goes up by staying home while their own fleet raced.
   claim every entry in now.entries {
-    if result == entry.sailor { not has_a_starter(now, entry.fleet) }
+    if result == entry.sailor { not spec_has_raced(now, entry.fleet) }
   }
 
   below = try Fleet.all.get(Int(fleet) + 1)
@@ -91,7 +94,7 @@ pub fn promote(edit season: Season, named: SailorId, fleet: Fleet) {
 
   // Nobody leaves a fleet that has raced.
   claim every at, was in before.entries {
-    if has_a_starter(before, was.fleet) { season.latest().entries[at] == was }
+    if spec_has_raced(before, was.fleet) { season.latest().entries[at] == was }
   }
 
   // No berth is made for them, and no fleet is overfilled.

@@ -1,4 +1,9 @@
 // A weekend of racing: who is in each fleet, and the sheet of each race.
+//
+// Several questions here are answered twice. `spec_has_result` states the rule straight from the
+// sheets, for claims to use, and never runs. `has_result` is the code that runs, and is proved to
+// agree with it. Keep each such pair apart, so that one slip can't change both the code and the
+// claims that judge it.
 import json { Json }
 import time
 import ./berths { Request }
@@ -119,89 +124,91 @@ pub fn Weekend.size_of(self, fleet: Fleet) -> Int { @entries.count(entry => entr
 
 pub fn Weekend.has_room(self, fleet: Fleet) -> Bool { @size_of(fleet) < @settings.berths.of(fleet) }
 
-pub spec fn is_on_a_sheet(weekend: Weekend, sailor: SailorId) -> Bool {
+pub spec fn spec_has_result(weekend: Weekend, sailor: SailorId) -> Bool {
   any race in weekend.races {
     any line in race.lines { line.sailor == sailor }
   }
 }
 
 pub fn Weekend.has_result(self, sailor: SailorId) -> Bool {
-  claim result == is_on_a_sheet(self, sailor)
+  claim result == spec_has_result(self, sailor)
 
   @races.any(race => race.has(sailor))
 }
 
-pub spec fn has_a_finish(weekend: Weekend, sailor: SailorId) -> Bool {
+pub spec fn spec_has_finished(weekend: Weekend, sailor: SailorId) -> Bool {
   any race in weekend.races {
     any line in race.lines { line.sailor == sailor and line.mark == :finished }
   }
 }
 
 pub fn Weekend.has_finished(self, sailor: SailorId) -> Bool {
-  claim result == has_a_finish(self, sailor)
+  claim result == spec_has_finished(self, sailor)
 
   @races.any(race => race.lines.any(line => line.sailor == sailor and line.mark == :finished))
 }
 
 pub fn Weekend.is_blank(self) -> Bool { @races.all(race => race.lines.is_empty()) }
 
-pub spec fn has_a_starter(weekend: Weekend, fleet: Fleet) -> Bool {
+pub spec fn spec_has_raced(weekend: Weekend, fleet: Fleet) -> Bool {
   any race in weekend.races {
     any line in race.lines { line.fleet == fleet and line.mark != :excused }
   }
 }
 
 pub fn Weekend.has_raced(self, fleet: Fleet) -> Bool {
-  claim result == has_a_starter(self, fleet)
+  claim result == spec_has_raced(self, fleet)
 
   @races.any(race => race.was_sailed_by(fleet))
 }
 
-pub spec fn had_ice(weekend: Weekend) -> Bool {
-  any fleet: Fleet { has_a_starter(weekend, fleet) }
+pub spec fn spec_had_racing(weekend: Weekend) -> Bool {
+  any fleet: Fleet { spec_has_raced(weekend, fleet) }
 }
 
 pub fn Weekend.had_racing(self) -> Bool {
-  claim result == had_ice(self)
+  claim result == spec_had_racing(self)
 
   Fleet.all.any(fleet => @has_raced(fleet))
 }
 
 // Whether a sailor wasn't in a fleet when it began racing.
+pub spec fn spec_is_late(weekend: Weekend, sailor: SailorId, fleet: Fleet) -> Bool {
+  spec_has_raced(weekend, fleet) and not weekend.lineups[Int(fleet)].has(sailor)
+}
+
 pub fn Weekend.is_late(self, sailor: SailorId, fleet: Fleet) -> Bool {
-  claim result == came_late(self, sailor, fleet)
+  claim result == spec_is_late(self, sailor, fleet)
 
   not @lineups[Int(fleet)].has(sailor) and @has_raced(fleet)
 }
 
-pub spec fn came_late(weekend: Weekend, sailor: SailorId, fleet: Fleet) -> Bool {
-  has_a_starter(weekend, fleet) and not weekend.lineups[Int(fleet)].has(sailor)
-}
-
 // Those who were in a fleet at its first start, even if they've left, and later arrivals who have a
 // result. Until there's a start, it's whoever is in the fleet.
-pub spec fn counted_in(weekend: Weekend, fleet: Fleet) -> Int {
-  if not has_a_starter(weekend, fleet) { return weekend.entries.count(it => it.fleet == fleet) }
+pub spec fn spec_scoring_size(weekend: Weekend, fleet: Fleet) -> Int {
+  if not spec_has_raced(weekend, fleet) { return weekend.entries.count(it => it.fleet == fleet) }
   lineup = weekend.lineups[Int(fleet)]
   lineup.size + weekend.entries.count(it => {
-    it.fleet == fleet and not lineup.has(it.sailor) and is_on_a_sheet(weekend, it.sailor)
+    it.fleet == fleet and not lineup.has(it.sailor) and spec_has_result(weekend, it.sailor)
   })
-}
-
-pub spec fn keeps_sizes(before: Weekend, after: Weekend) -> Bool {
-  every fleet: Fleet {
-    if has_a_starter(before, fleet) { counted_in(after, fleet) == counted_in(before, fleet) }
-  }
 }
 
 // The size that a missed race is scored by. Berths go by `size_of`.
 pub fn Weekend.scoring_size(self, fleet: Fleet) -> Int {
-  claim result == counted_in(self, fleet)
+  claim result == spec_scoring_size(self, fleet)
 
   if not @has_raced(fleet) { return @size_of(fleet) }
   @lineups[Int(fleet)].size + @entries.count(
     it => it.fleet == fleet and @is_late(it.sailor, fleet) and @has_result(it.sailor)
   )
+}
+
+pub spec fn keeps_sizes(before: Weekend, after: Weekend) -> Bool {
+  every fleet: Fleet {
+    if spec_has_raced(before, fleet) {
+      spec_scoring_size(after, fleet) == spec_scoring_size(before, fleet)
+    }
+  }
 }
 
 fn Weekend.lineup_now(self, fleet: Fleet) -> List<SailorId> {
@@ -227,9 +234,13 @@ pub fn Weekend.record(edit self, race: Size, sailor: SailorId, change: Change) {
 
   // A fleet's lineup is taken at its first start, and stands until all of its starts are erased.
   claim every fleet: Fleet {
-    if has_a_starter(self, fleet) {
+    if spec_has_raced(self, fleet) {
       @lineups[Int(fleet)]
-        == if has_a_starter(old self, fleet) { (old @lineups)[Int(fleet)] } else { @members(fleet) }
+        == if spec_has_raced(old self, fleet) {
+          (old @lineups)[Int(fleet)]
+        } else {
+          @members(fleet)
+        }
     }
   }
 
@@ -377,7 +388,7 @@ pub fn Weekend.is_rescored_by(self, room: Berths) -> Bool {
 // Whether a correction may still send this sailor to `fleet`. It's too late once they have a
 // result, and also once that fleet has raced, since they would be scored for missing its races.
 pub fn Weekend.can_send(self, sailor: SailorId, fleet: Fleet) -> Bool {
-  claim result == (not is_on_a_sheet(self, sailor) and not has_a_starter(self, fleet))
+  claim result == (not spec_has_result(self, sailor) and not spec_has_raced(self, fleet))
 
   not @has_result(sailor) and not @has_raced(fleet)
 }

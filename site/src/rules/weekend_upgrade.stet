@@ -5,14 +5,14 @@ part of weekend
 // Gives a weekend from the first version of a saved season the rules that it was scored under. A
 // missed race went by whoever was in the fleet, and a thin turnout spared nobody.
 pub fn Weekend.keep_first_rules(edit self) {
-  claim every fleet: Fleet { counted_in(self, fleet) == @size_of(fleet) }
+  claim every fleet: Fleet { spec_scoring_size(self, fleet) == @size_of(fleet) }
   claim @settings == Settings { ..old @settings, spares_thin_turnout: false }
 
   @settings.spares_thin_turnout = false
   @lineups = [@lineup_now(:gold), @lineup_now(:silver), @lineup_now(:bronze)]
 
   // With all of its members in its lineup, no fleet has a later arrival.
-  prove every fleet: Fleet { counted_in(self, fleet) == @size_of(fleet) } by {
+  prove every fleet: Fleet { spec_scoring_size(self, fleet) == @size_of(fleet) } by {
     counts_its_members(self, fleet)
   }
 }
@@ -20,11 +20,11 @@ pub fn Weekend.keep_first_rules(edit self) {
 proof fn counts_its_members(weekend: Weekend, fleet: Fleet) {
   spec lineup = weekend.lineups[Int(fleet)]
 
-  require if has_a_starter(weekend, fleet) { lineup == weekend.members(fleet) }
+  require if spec_has_raced(weekend, fleet) { lineup == weekend.members(fleet) }
 
-  claim counted_in(weekend, fleet) == weekend.size_of(fleet)
+  claim spec_scoring_size(weekend, fleet) == weekend.size_of(fleet)
 
   prove every entry in weekend.entries {
-    if has_a_starter(weekend, fleet) and entry.fleet == fleet { lineup.has(entry.sailor) }
+    if spec_has_raced(weekend, fleet) and entry.fleet == fleet { lineup.has(entry.sailor) }
   }
 }
