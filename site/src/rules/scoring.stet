@@ -16,7 +16,8 @@ pub type Outcome =
 
 pub fn Outcome.has_started(self) -> Bool { self is :placed(_) | :retired(_) | :disqualified(_) }
 
-// Whether `outcome` is what a fleet's lines in one race say of a sailor.
+// Whether `outcome` is what a fleet's lines in one race say of a sailor. A place counts only the
+// finishers ahead, so a disqualification moves up everyone behind it.
 pub spec fn is_outcome(outcome: Outcome, lines: [Line], sailor: SailorId) -> Bool {
   at = lines.find_where(line => line.sailor == sailor) else return outcome is :missed
   mark = lines[at].mark
@@ -34,16 +35,6 @@ pub spec fn is_outcome(outcome: Outcome, lines: [Line], sailor: SailorId) -> Boo
 // `lines` are those of one fleet in one race.
 pub fn outcome_in(lines: [Line], sailor: SailorId) -> Outcome {
   claim is_outcome(result, lines, sailor)
-  claim (result is :missed) == every line in lines { line.sailor != sailor }
-
-  // A place counts only the finishers ahead, so a disqualification moves up everyone behind it.
-  claim if result is :placed(place) {
-    any at, line in lines {
-      line.sailor == sailor
-        and line.mark == :finished
-        and place == 1 + lines[..at].count(ahead => ahead.mark == :finished)
-    }
-  }
 
   at = lines.find_where(line => line.sailor == sailor) else return :missed
   starters = lines.count(line => line.has_started())

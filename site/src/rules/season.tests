@@ -204,7 +204,7 @@ fn as_scored(season: Season) -> List<List<(SailorId, List<Score>)>> {
   Fleet.all.map(fleet => {
     standings.of(season.latest(), fleet)
       .cards()
-      .filter(card => card.has_sailed() or card.was_on_duty())
+      .filter(card => card.has_sailed() or card.scores.any(it => it.outcome is :excused))
       .map(card => (card.sailor, card.scores))
   })
 }

@@ -11,8 +11,6 @@ pub data Card { sailor: SailorId, seed: Size, scores: List<Score> }
 
 pub fn Card.has_sailed(self) -> Bool { @scores.any(score => score.outcome.has_started()) }
 
-pub fn Card.was_on_duty(self) -> Bool { @scores.any(score => score.outcome is :excused) }
-
 // Duty with no race to average has points only to fill the card, and they'd read as last place.
 pub fn Card.has_figure_for(self, score: Score) -> Bool {
   score.outcome is not :excused or @has_sailed()

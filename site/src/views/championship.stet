@@ -76,6 +76,10 @@ fn columns_for(counted: [Round]) -> List<data_table.Column> {
   columns
 }
 
+// A data table is some 20 pixels wider than its columns, and scrolls sideways if it's given less.
+// This allows for those, with some to spare, which goes to the last column.
+const room_beside_columns = 48
+
 view Table(on.pick: SailorId) {
   live rows = List.filled_by(store.overall.size, position => {
     sailor = store.overall[position].sailor()
@@ -86,7 +90,7 @@ view Table(on.pick: SailorId) {
   live table = data_table.table(@rows, row => "{row.sailor}", @columns, is_paged: false)
 
   // The last column would otherwise take all the spare room, and stand far from the rest.
-  live widest = @columns.sum(it => Int(it.width else 0)) + 48
+  live widest = @columns.sum(it => Int(it.width else 0)) + room_beside_columns
 
   <data_table.Table
     table={@table}

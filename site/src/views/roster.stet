@@ -74,10 +74,12 @@ view Promote(fleet: Fleet) {
     store.change(season => vacancies.promote(edit season, named, fleet))
   }
 
-  // A press leaves another name on the button, which a double click or a held Enter mustn't
-  // promote.
+  // The last promotion takes the button away. The tabindex lets this box take over its focus, so
+  // that a scorer who is using the keys or a screen reader keeps their place.
   <div class="offer" tabindex="-1">
     if @next is some(sailor) {
+      // A press leaves another name on the button, which a double click or a held Enter mustn't
+      // promote.
       <button
         class="small promote"
         on.click={if event.click_count <= 1 { promote(sailor) }}
