@@ -82,9 +82,11 @@ proof fn in_shared_parts(a: [Int], b: [Int], a_parts: Int, b_parts: Int, third: 
   claim (times(a, b_parts) == times(b, a_parts))
     == (times(a, b_parts * third) == times(b, a_parts * third))
 
+  // Both sides are the first comparison's, scaled by the same factor.
   prove times(times(a, b_parts), third) == times(a, b_parts * third)
   prove times(times(b, a_parts), third) == times(b, a_parts * third)
 
+  // Scaling both sides leaves their order as it was.
   scaling_keeps_order(times(a, b_parts), times(b, a_parts), third)
 }
 

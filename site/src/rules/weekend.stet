@@ -342,8 +342,6 @@ pub fn Weekend.withdraw(edit self, sailor: SailorId) {
   ahead = @entries[..at].map(entry => entry.sailor)
     + @withdrawn.filter(other => not other.ahead.has(sailor)).map(other => other.sailor)
   drawn = @entries.remove(at).drawn
-  prove every entry in @entries[..at] { ahead.has(entry.sailor) }
-  prove every entry in @entries[at..] { not ahead.has(entry.sailor) }
   prove @entries[..at].count(entry => ahead.has(entry.sailor)) == at
   prove @entries[at..].count(entry => ahead.has(entry.sailor)) == 0
   @withdrawn.push(Withdrawal { sailor, drawn, ahead })
